@@ -1,0 +1,135 @@
+// The orchards, their blocks and the adviser's rules, as orchards.json describes them.
+import json { Json }
+import system
+import ./units { Degrees, Minutes, Temperature, Unit }
+
+// A name has to fit in one cell of a log's line, and cells are trimmed.
+pub type Name = Text where is_name(it), "can't be blank, have a space at an end or a line break"
+
+fn is_name(text: Str) -> Bool {
+  not text.is_empty() and text.trim() == text and not text.has('\n') and not text.has('\r')
+}
+
+// Beyond these latitudes, some days have no sunset to measure the cooling from.
+pub type Latitude = F64 where -65.0 <= it <= 65.0, "must be from -65 to 65"
+pub type Longitude = F64 where -180.0 <= it <= 180.0, "must be from -180 to 180"
+pub type Inversion = Degrees where 0 < it <= 100, "must be above 0 and at most 100"
+pub type Margin = Degrees where 0 <= it <= 100, "must be from 0 to 100"
+pub type Silence = Int where 1 <= it <= 1440
+pub type Sensors = List<Name> where it.size > 0, "needs at least one sensor"
+
+pub data Block {
+  name: Name,
+  tolerates: Temperature,
+  // Other thresholds, whose minutes are recorded but which start no fan.
+  also_count: List<Temperature> = [],
+  // The sensors at bud height.
+  sensors: Sensors,
+  pole: Name? = none,
+  // How long it takes from the orchard's gate until the fan is running, or none if there's no fan.
+  minutes_to_fan: Minutes? = none,
+}
+
+// `drive_minutes` is the drive from the adviser's base to the gate.
+pub data Orchard { name: Name, drive_minutes: Minutes, blocks: List<Block> }
+
+pub data Rules {
+  // A fan needs the pole to be at least this much warmer than the buds.
+  min_inversion: Inversion,
+  // A fan should be running by the time that the buds are this close to what they tolerate.
+  margin: Margin,
+  // A sensor that has been silent for longer than this is dead.
+  dead_after: Silence,
+}
+
+pub data Site {
+  unit: Unit,
+  latitude: Latitude,
+  longitude: Longitude,
+  rules: Rules,
+  orchards: List<Orchard>,
+}
+
+data SiteFile {
+  unit: Unit,
+  latitude: Latitude,
+  longitude: Longitude,
+  min_inversion: Inversion? = none,
+  margin: Margin? = none,
+  dead_after_minutes: Silence = 15,
+  orchards: List<Orchard>,
+}
+
+pub Block is Json
+pub Orchard is Json
+SiteFile is Json
+
+pub data InvalidSite { reason: Text }
+
+pub InvalidSite is Shown {
+  fn text(self) -> LogLine { system.unquoted_line(@reason) }
+}
+
+// An unknown field is refused, since a misspelled "pole" would quietly switch a fan's advice off.
+pub fn Site.parse(source: [u8]) -> Site {
+  file = json.decode_strict<SiteFile>(source) catch e { fail InvalidSite { reason: "{e}" } }
+  rules = Rules {
+    min_inversion: file.min_inversion else file.unit.min_inversion,
+    margin: file.margin else file.unit.margin,
+    dead_after: file.dead_after_minutes,
+  }
+
+  site = Site {
+    unit: file.unit,
+    latitude: file.latitude,
+    longitude: file.longitude,
+    rules,
+    orchards: file.orchards,
+  }
+
+  if site.naming_mistake() is some(reason) { fail InvalidSite { reason } }
+  site
+}
+
+fn Site.naming_mistake(self) -> Text? {
+  blocks = @blocks()
+  if blocks.is_empty() { return "there are no blocks" }
+  if repeated(@orchards.map(orchard => Text(orchard.name))) is some(name) {
+    return "two orchards are called {name}"
+  }
+
+  if repeated(blocks.map(block => Text(block.name))) is some(name) {
+    return "two blocks are called {name}"
+  }
+
+  buds = @bud_sensors()
+  for block in blocks {
+    if block.pole is some(pole) and buds.has(pole) {
+      return "the sensor {pole} is both on a pole and at bud height"
+    }
+  }
+
+  none
+}
+
+fn repeated(names: [Text]) -> Text? {
+  var seen = Set<Text>()
+  for name in names {
+    if seen.has(name) { return name }
+    seen.add(name)
+  }
+
+  none
+}
+
+pub fn Site.blocks(self) -> List<Block> { @orchards.flat_map(orchard => orchard.blocks) }
+
+// Blocks may share a sensor, and it's here once.
+pub fn Site.bud_sensors(self) -> Set<Text> {
+  var names = Set<Text>()
+  for block in @blocks() {
+    for name in block.sensors { names.add(name) }
+  }
+
+  names
+}
