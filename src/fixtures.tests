@@ -1,5 +1,7 @@
 // A small site that the tests share.
+import time
 import ./site { Site }
+import ./units { Minute, minute_of }
 
 pub const site_json = """
   \{"unit": "C", "latitude": 45, "longitude": 0, "orchards": [
@@ -15,3 +17,5 @@ pub const site_json = """
 pub fn small_site() -> Site {
   Site.parse(site_json) catch e { panic("{e.reason}") }
 }
+
+pub fn utc(timestamp: Str) -> Minute { minute_of(time.parse(timestamp) else panic("not a time")) }

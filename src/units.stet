@@ -21,3 +21,10 @@ pub Unit is Json {
 
 // A length of time within one night.
 pub type Minutes = Int where 0 <= it <= 1440
+
+// A time, in whole minutes since 1970 began in UTC.
+pub type Minute = Int
+
+pub fn minute_of(moment: Moment) -> Minute { moment.ms().floor_div(60_000) }
+
+pub fn moment_of(minute: Minute) -> Moment { Moment.from_ms(minute * 60_000) }
