@@ -1,0 +1,60 @@
+// What one sensor has reported.
+import ./units { Minute, Temperature }
+
+// `temperature` is none if the sensor reported a fault.
+pub data Reading { minute: Minute, temperature: Temperature? }
+
+pub type Series { pub readonly readings: List<Reading> = [] }
+  // There's at most one reading for a minute, and they're in order.
+  claim every i in 0..@readings.size {
+    every j in 0..i { @readings[j].minute < @readings[i].minute }
+  }
+
+pub fn Series.new() -> Series { Series {} }
+
+// Readings may come in any order, or twice. Of two in one minute, the colder is kept, and any
+// temperature is kept over a fault.
+pub fn Series.add(edit self, reading: Reading) {
+  at = @count_before(reading.minute)
+  if at == @readings.size or @readings[at].minute != reading.minute {
+    return @readings.insert(at, reading)
+  }
+
+  temperature = reading.temperature else return
+  if @readings[at].temperature is some(kept) and kept <= temperature { return }
+  @readings[at] = reading
+}
+
+fn Series.count_before(self, minute: Minute) -> Size {
+  claim result <= @readings.size
+  claim every i in 0..@readings.size { (i < result) == (@readings[i].minute < minute) }
+
+  @readings.partition_point(reading => reading.minute < minute)
+}
+
+// Returns the readings from `from` up to and including `through`.
+pub fn Series.between(self, from: Minute, through: Minute) -> [Reading] {
+  if through < from { return [] }
+  @readings[@count_before(from)..@count_before(through + 1)]
+}
+
+// Whether the reading at this position is the last one by `minute`, and recent enough to believe.
+pub spec fn Series.is_current(self, position: Int, minute: Minute, dead_after: Int) -> Bool {
+  0 <= position < @readings.size
+    and minute - dead_after <= @readings[position].minute <= minute
+    and (position == @readings.size - 1 or @readings[position + 1].minute > minute)
+}
+
+// Returns the temperature at this minute, or none if the sensor is dead then. It's dead if its last
+// report was a fault, or came more than `dead_after` minutes before.
+pub fn Series.at(self, minute: Minute, dead_after: Int) -> Temperature? {
+  claim every i in 0..@readings.size {
+    if @is_current(i, minute, dead_after) { result == @readings[i].temperature }
+  }
+
+  claim result is none or any i in 0..@readings.size { @is_current(i, minute, dead_after) }
+
+  count = @count_before(minute + 1)
+  if count == 0 or @readings[count - 1].minute < minute - dead_after { return none }
+  @readings[count - 1].temperature
+}
