@@ -1,7 +1,9 @@
 // A small site that the tests share.
 import time
+import ./history { Entry, History }
+import ./night { Night }
 import ./site { Site }
-import ./units { Minute, minute_of }
+import ./units { Minute, Temperature, minute_of }
 
 pub const site_json = """
   \{"unit": "C", "latitude": 45, "longitude": 0, "orchards": [
@@ -19,3 +21,26 @@ pub fn small_site() -> Site {
 }
 
 pub fn utc(timestamp: Str) -> Minute { minute_of(time.parse(timestamp) else panic("not a time")) }
+
+// The night that the tests are set in. The sun sets at 18:38 UTC, and rises at 05:24.
+pub fn april_night() -> Night { Night.containing(small_site(), utc("2027-04-10T22:00:00Z")) }
+
+// Returns the minute in that night when UTC shows this time.
+pub fn clock(hours_and_minutes: Str) -> Minute {
+  minute = utc("2027-04-10T{hours_and_minutes}:00Z")
+  if minute < april_night().start { minute + 1440 } else { minute }
+}
+
+pub fn reading(sensor: Str, minute: Minute, temperature: Temperature?) -> Entry {
+  Entry { minute, event: :reading(sensor, temperature) }
+}
+
+pub fn fan_switch(block: Str, minute: Minute, is_on: Bool) -> Entry {
+  Entry { minute, event: :fan(block, is_on) }
+}
+
+pub fn history_of(entries: [Entry]) -> History {
+  var history = History.new()
+  for entry in entries { history.add(entry) }
+  history
+}

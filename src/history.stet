@@ -1,0 +1,81 @@
+// All that the logs have said: readings, fans going on and off, and where the adviser is.
+import ./night { Night }
+import ./series { Reading, Series }
+import ./units { Minute, Temperature }
+
+pub type Event =
+  | reading(sensor: Text, temperature: Temperature?)  // none is a fault
+  | fan(block: Text, is_on: Bool)
+  | arrival(orchard: Text?)  // none is the base
+
+pub data Entry { minute: Minute, event: Event }
+
+// `until` is none while the fan is still running.
+pub data FanRun { from: Minute, until: Minute? }
+
+pub type History {
+  pub readonly sensors: Map<Text, Series> = Map(),
+  // Fans and arrivals in order of time, and within a minute as they were entered.
+  actions: List<Entry> = [],
+}
+
+pub fn History.new() -> History { History {} }
+
+pub fn History.add(edit self, entry: Entry) {
+  match entry.event {
+    :reading(sensor, temperature) => {
+      edit series = @sensors.get_or_insert(sensor, Series.new())
+      series.add(Reading { minute: entry.minute, temperature })
+    }
+    :fan(_, _) | :arrival(_) => {
+      @actions.insert(@actions.partition_point(action => action.minute <= entry.minute), entry)
+    }
+  }
+}
+
+// Returns what a sensor shows at this minute, or none if it's dead or has never reported.
+pub fn History.measured(self, sensor: Str, minute: Minute, dead_after: Int) -> Temperature? {
+  series = try @sensors.get(sensor)
+  series.at(minute, dead_after)
+}
+
+// Returns a sensor's readings from `from` up to and including `through`.
+pub fn History.readings(self, sensor: Str, from: Minute, through: Minute) -> [Reading] {
+  series = @sensors.get(sensor) else return []
+  series.between(from, through)
+}
+
+// An action lasts only for its night. Otherwise a fan that nobody marked as stopped would still
+// pass for running tomorrow, and nobody would be sent to start it.
+fn History.actions_in(self, night: Night, now: Minute) -> [Entry] {
+  first = @actions.partition_point(action => action.minute < night.start)
+  rest = @actions[first..]
+  rest[..rest.partition_point(action => action.minute <= now and action.minute < night.end())]
+}
+
+// Returns the times that a block's fan has run in this night, up to `now`.
+pub fn History.fan_runs(self, block: Str, night: Night, now: Minute) -> List<FanRun> {
+  var runs = List<FanRun>(), started: Minute? = none
+  for action in @actions_in(night, now) {
+    :fan(name, is_on) = action.event else continue
+    if name != block { continue }
+    if is_on {
+      started = started else action.minute
+    } else if started.take() is some(from) and from < action.minute {
+      // Off in the same minute as on is a slip of the finger, and no run.
+      runs.push(FanRun { from, until: action.minute })
+    }
+  }
+
+  if started is some(from) { runs.push(FanRun { from, until: none }) }
+  runs
+}
+
+// Returns the orchard where the adviser is, or none for the base.
+pub fn History.position(self, night: Night, now: Minute) -> Text? {
+  for action in reverse @actions_in(night, now) {
+    if action.event is :arrival(orchard) { return orchard }
+  }
+
+  none
+}

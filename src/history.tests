@@ -1,0 +1,42 @@
+import ./fixtures { april_night, clock, fan_switch, history_of, reading }
+
+test "each sensor has its own readings" {
+  history = history_of([reading("h1", 100, 1.0), reading("h2", 100, 2.0)])
+  expect history.measured("h2", 110, 15) == 2.0
+  expect history.measured("b1", 110, 15) is none
+}
+
+test "a fan runs from its first start to its first stop" {
+  var history = History.new()
+  for (time, is_on) in [("01:30", true), ("02:00", false), ("01:00", true), ("02:10", false)] {
+    history.add(fan_switch("Hollow", clock(time), is_on))
+  }
+
+  runs = history.fan_runs("Hollow", april_night(), clock("03:00"))
+  expect runs == [FanRun { from: clock("01:00"), until: clock("02:00") }]
+  expect history.fan_runs("Hollow", april_night(), clock("01:59"))[0].until is none
+  expect history.fan_runs("Ridge", april_night(), clock("03:00")).is_empty()
+}
+
+test "a start that's taken back at once is no run" {
+  var history = History.new()
+  history.add(fan_switch("Hollow", clock("01:00"), true))
+  history.add(fan_switch("Hollow", clock("01:00"), false))
+  expect history.fan_runs("Hollow", april_night(), clock("01:00")).is_empty()
+}
+
+test "last night's fan and position don't carry over" {
+  var history = History.new()
+  history.add(fan_switch("Hollow", clock("01:00") - 1440, true))
+  history.add(Entry { minute: clock("01:00") - 1440, event: :arrival("Far") })
+  expect history.fan_runs("Hollow", april_night(), clock("01:00")).is_empty()
+  expect history.position(april_night(), clock("01:00")) is none
+}
+
+test "the adviser is where they last arrived" {
+  var history = History.new()
+  history.add(Entry { minute: clock("01:00"), event: :arrival("Far") })
+  history.add(Entry { minute: clock("02:00"), event: :arrival(none) })
+  expect history.position(april_night(), clock("01:30")) == "Far"
+  expect history.position(april_night(), clock("02:00")) is none
+}
