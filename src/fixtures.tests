@@ -3,7 +3,7 @@ import time
 import ./history { Entry, History }
 import ./night { Night }
 import ./site { Site }
-import ./units { Minute, Temperature, minute_of }
+import ./units { Degrees, Minute, Temperature, minute_of }
 
 pub const site_json = """
   \{"unit": "C", "latitude": 45, "longitude": 0, "orchards": [
@@ -43,4 +43,17 @@ pub fn history_of(entries: [Entry]) -> History {
   var history = History.new()
   for entry in entries { history.add(entry) }
   history
+}
+
+// Returns a sensor's readings in a textbook night, at each fifth minute from sunset through
+// `until`.
+pub fn clear_night(sensor: Str, at_sunset: F64, rate: F64, until: Minute) -> List<Entry> {
+  sunset = april_night().sunset
+  var entries = List<Entry>()
+  for minute in sunset..=until by 5 {
+    degrees = Degrees.from_float(at_sunset - rate * F64(minute - sunset).sqrt(), :half_up)
+    entries.push(reading(sensor, minute, degrees else panic("it's finite")))
+  }
+
+  entries
 }

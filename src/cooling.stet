@@ -1,0 +1,107 @@
+// Fits the night's cooling. Under a clear sky, the air at the ground falls by the square root of
+// the time since sunset (Brunt, 1932), so a fit is a straight line against that root.
+import ./history { History }
+import ./night { Night }
+import ./site { Site }
+import ./stirring { Stirring }
+import ./units { Degrees, Minute }
+
+// Fewer readings than this, or a shorter span of them, would fit the noise.
+const min_readings = 3
+const min_span_minutes = 30
+
+// The span of a sensor's own fit, which is what notices a sky that clears or a breeze that drops.
+const recent_minutes = 90
+
+// `rate` is in degrees for each root of a minute. It's never negative, since warming in the dark
+// can't be counted on.
+pub data Curve { night: Night, rate: F64 }
+
+// Returns how far the air falls between two minutes.
+pub fn Curve.fall(self, from: Minute, to: Minute) -> Degrees {
+  fall = @rate * (progress(@night, to) - progress(@night, from))
+  Degrees.from_float(fall, :half_up) else panic("a fit of real temperatures is finite")
+}
+
+// Returns the first minute from `now` on when air that's at `temperature` now will be down to
+// `target`, or none if the cooling ends first.
+pub fn Curve.reaches(self, target: Degrees, temperature: Degrees, now: Minute) -> Minute? {
+  for minute in now..=max(now, @night.coldest()) {
+    if temperature - @fall(now, minute) <= target { return minute }
+  }
+
+  none
+}
+
+// The curve is flat before sunset and after the coldest time.
+fn progress(night: Night, minute: Minute) -> F64 {
+  F64(max(min(minute, night.coldest()) - night.sunset, 0)).sqrt()
+}
+
+pub type Cooling {
+  // The mean of all the bud sensors' fits since sunset, or none if there's too little to go by.
+  pub readonly overall: Curve?,
+  recent_rates: Map<Text, F64>,
+}
+
+pub fn Cooling.fit(
+  site: Site,
+  history: History,
+  stirring: Stirring,
+  night: Night,
+  now: Minute,
+) -> Cooling {
+  through = min(now, night.coldest())
+  recently = max(night.sunset, through - recent_minutes)
+  var rates = List<F64>(), recent_rates = Map<Text, F64>()
+  for sensor in site.bud_sensors() {
+    if fit_rate(history, stirring, night, sensor, night.sunset, through) is some(rate) {
+      rates.push(rate)
+    }
+
+    if fit_rate(history, stirring, night, sensor, recently, through) is some(rate) {
+      recent_rates[sensor] = rate
+    }
+  }
+
+  if rates.is_empty() { return Cooling { overall: none, recent_rates } }
+  Cooling { overall: Curve { night, rate: max(mean(rates), 0.0) }, recent_rates }
+}
+
+// A sensor is projected by the steeper of the night's fit and its own recent one. A lull in the
+// cooling may end at any time, so it isn't trusted.
+pub fn Cooling.curve(self, sensor: Str) -> Curve? {
+  overall = try @overall
+  recent = @recent_rates.get(sensor) else return overall
+  Curve { ..overall, rate: max(overall.rate, recent) }
+}
+
+// Returns the least-squares rate of one sensor's unstirred readings in a span.
+fn fit_rate(
+  history: History,
+  stirring: Stirring,
+  night: Night,
+  sensor: Str,
+  from: Minute,
+  through: Minute,
+) -> F64? {
+  points = history.readings(sensor, from, through).filter_map(reading => {
+    if stirring.covers(sensor, reading.minute) { return none }
+    (reading.minute, F64(try reading.temperature))
+  })
+
+  if points.size < min_readings { return none }
+  if points[points.size - 1].0 - points[0].0 < min_span_minutes { return none }
+
+  mean_progress = mean(points.map(((minute, _)) => progress(night, minute)))
+  var covariance = 0.0, variance = 0.0
+  for (minute, temperature) in points {
+    distance = progress(night, minute) - mean_progress
+    covariance += distance * temperature
+    variance += distance * distance
+  }
+
+  -covariance / variance
+}
+
+fn mean(values: [F64]) -> F64 { values.sum() / F64(values.size) }

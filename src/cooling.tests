@@ -1,0 +1,68 @@
+import ./fixtures { april_night, clear_night, clock, fan_switch, history_of, reading, small_site }
+import ./history { Entry }
+
+fn fit_at(now: Minute, entries: [Entry]) -> Cooling {
+  (site, history, night) = (small_site(), history_of(entries), april_night())
+  Cooling.fit(site, history, Stirring.of(site, history, night, now), night, now)
+}
+
+fn Cooling.has_rate(self, sensor: Str, rate: F64) -> Bool {
+  @curve(sensor) is some(curve) and (curve.rate - rate).abs() < 0.03
+}
+
+test "a textbook night gives back its rate" {
+  now = clock(each("20:00", "23:00", "04:00"))
+  expect fit_at(now, clear_night("h1", 8.0, 0.4, now)).has_rate("h1", 0.4)
+}
+
+test "there's no fit until half an hour after sunset" {
+  sunset = april_night().sunset
+  entries = clear_night("h1", 8.0, 0.4, clock("04:00"))
+  expect fit_at(sunset - 60, entries).overall is none
+  expect fit_at(sunset + 29, entries).overall is none
+  expect fit_at(sunset + 30, entries).overall is not none
+}
+
+test "a sensor follows the night's fit unless its own is steeper" {
+  now = clock("23:00")
+  cooling = fit_at(now, clear_night("h1", 8.0, 0.6, now) + clear_night("b1", 8.0, 0.2, now))
+  expect cooling.has_rate("h1", 0.6) and cooling.has_rate("b1", 0.4) and cooling.has_rate("r1", 0.4)
+}
+
+test "a sky that clears late steepens the curve" {
+  now = clock("01:00")
+  cloudy = clear_night("h1", 5.0, 0.0, clock("23:25"))
+  cleared = clear_night("h1", 5.0 + 17.0, 1.0, now).filter(entry => entry.minute > clock("23:25"))
+  expect fit_at(now, cloudy + cleared).has_rate("h1", 1.0)
+}
+
+test "a warming night is projected as flat" {
+  now = clock("23:00")
+  expect fit_at(now, clear_night("h1", 1.0, -0.3, now)).has_rate("h1", 0.0)
+}
+
+test "the warmth from a fan, and its settling, aren't fitted" {
+  stirred = [
+    fan_switch("Hollow", clock("23:00"), true),
+    reading("h1", clock("23:20"), 9.0),
+    fan_switch("Hollow", clock("23:30"), false),
+    reading("h1", clock("23:59"), 9.0),
+  ]
+
+  entries = clear_night("h1", 8.0, 0.4, clock("22:59")) + stirred
+  expect fit_at(clock("23:59"), entries).has_rate("h1", 0.4)
+}
+
+test "a curve says when it reaches a temperature" {
+  night = april_night()
+  curve = Curve { night, rate: 0.5 }
+  now = night.sunset + 100
+  expect curve.fall(now, night.sunset + 400) == 5.0
+
+  // Temperatures are rounded to tenths, so it's reached a little before 400.
+  expect curve.reaches(-2.0, 3.0, now) == night.sunset + 397
+  expect curve.reaches(3.0, 3.0, now) == now
+  expect curve.reaches(-9.0, 3.0, now) is none
+  expect curve.reaches(2.9, 3.0, night.coldest() + 5) is none
+  expect curve.reaches(3.0, 3.0, night.coldest() + 5) == night.coldest() + 5
+}
