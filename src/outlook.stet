@@ -1,0 +1,168 @@
+// Works out where one block stands now, and where it's heading.
+import ./advice { Advice, Facts, Fan, advise }
+import ./cooling { Cooling, Curve }
+import ./history { History }
+import ./hollows { Hollows }
+import ./night { Night }
+import ./site { Block, Rules, Site }
+import ./stirring { Stirring }
+import ./units { Degrees, Minute }
+
+// What has been worked out for the whole site at one minute.
+pub data Weather {
+  now: Minute,
+  night: Night,
+  stirring: Stirring,
+  cooling: Cooling,
+  hollows: Hollows,
+}
+
+pub fn Weather.of(site: Site, history: History, now: Minute) -> Weather {
+  night = Night.containing(site, now)
+  stirring = Stirring.of(site, history, night, now)
+  cooling = Cooling.fit(site, history, stirring, night, now)
+  Weather { now, night, stirring, cooling, hollows: Hollows.learn(site, history, now) }
+}
+
+// The place of one bud sensor. Each is projected by itself, so that when the coldest one dies, its
+// block doesn't seem to warm up.
+pub data Spot { sensor: Text, is_measured: Bool, temperature: Degrees?, curve: Curve? }
+
+fn Spot.of(site: Site, history: History, weather: Weather, sensor: Str) -> Spot {
+  measured = history.measured(sensor, weather.now, site.rules.dead_after)
+  temperature: Degrees? = if measured is some(shown) {
+    shown
+  } else {
+    estimate(site, history, weather, sensor)
+  }
+
+  Spot {
+    sensor,
+    is_measured: measured is not none,
+    temperature,
+    curve: weather.cooling.curve(sensor),
+  }
+}
+
+// Takes the colder of what the other sensors suggest and where this one was heading.
+fn estimate(site: Site, history: History, weather: Weather, sensor: Str) -> Degrees? {
+  suggested = weather.hollows.estimate(site, history, weather.stirring, sensor, weather.now)
+  [suggested, carried_forward(history, weather, sensor)].filter_map(guess => guess).min()
+}
+
+// Carries a sensor's last reading tonight down the curve, which says nothing about the morning.
+fn carried_forward(history: History, weather: Weather, sensor: Str) -> Degrees? {
+  if weather.now > weather.night.coldest() { return none }
+  readings = history.readings(sensor, weather.night.sunset, weather.now)
+  last = try readings.last_where(reading => reading.temperature is not none)
+  (try last.temperature) - (try weather.cooling.curve(sensor)).fall(last.minute, weather.now)
+}
+
+fn Spot.reaches(self, target: Degrees, now: Minute) -> Minute? {
+  temperature = try @temperature
+  if temperature <= target { return now }
+  (try @curve).reaches(target, temperature, now)
+}
+
+pub data Outlook {
+  block: Block,
+  spots: List<Spot>,
+  facts: Facts,
+  // When the buds will be down to what they tolerate, or none if that isn't foreseen.
+  limit_at: Minute?,
+  advice: Advice,
+}
+
+pub fn Outlook.of(site: Site, history: History, weather: Weather, block: Block) -> Outlook {
+  claim result.block == block
+  claim result.keeps_fan_rule(history, site.rules, weather.now)
+  claim result.keeps_dead_sensor_rule(history, site.rules, weather.now)
+  claim result.is_honest(history, site.rules, weather.now)
+
+  now = weather.now
+  spots = block.sensors.map(sensor => Spot.of(site, history, weather, sensor))
+  above = if block.pole is some(pole) {
+    history.measured(pole, now, site.rules.dead_after)
+  } else {
+    none
+  }
+
+  is_pole_dead = block.pole is not none and above is none
+  is_stirred = block.sensors.any(sensor => weather.stirring.covers(sensor, now))
+  facts = Facts {
+    buds: spots.filter_map(spot => spot.temperature).min(),
+    above,
+    is_estimated: is_pole_dead or spots.any(spot => not spot.is_measured),
+    due: first_to_reach(spots, block.tolerates + site.rules.margin, now),
+    is_foreseeable: now >= weather.night.coldest()
+      or (weather.cooling.overall is not none and not is_stirred),
+    is_morning: now >= weather.night.coldest(),
+    fan: fan_state(history, weather, block),
+  }
+
+  limit_at = first_to_reach(spots, block.tolerates, now)
+  Outlook { block, spots, facts, limit_at, advice: advise(facts, site.rules) }
+}
+
+fn first_to_reach(spots: [Spot], target: Degrees, now: Minute) -> Minute? {
+  spots.filter_map(spot => spot.reaches(target, now)).min()
+}
+
+fn fan_state(history: History, weather: Weather, block: Block) -> Fan {
+  if block.minutes_to_fan is none { return :absent }
+  runs = history.fan_runs(block.name, weather.night, weather.now)
+  if runs.last() is some(run) and run.until is none { :running(run.from) } else { :idle }
+}
+
+// Returns how cold the block is expected to be at a later minute, or none if there's no fit.
+pub fn Outlook.projected(self, now: Minute, minute: Minute) -> Degrees? {
+  @spots.filter_map(spot => (try spot.temperature) - (try spot.curve).fall(now, minute)).min()
+}
+
+// A fan is recommended exactly when it's standing still, trouble is foreseen, and the block's own
+// pole is working and warm enough.
+pub spec fn Outlook.keeps_fan_rule(self, history: History, rules: Rules, now: Minute) -> Bool {
+  (@advice is :start_fan)
+    == (@block.minutes_to_fan is not none
+      and @facts.fan is not :running(_)
+      and @facts.due is not none
+      and @block.pole is some(pole)
+      and history.measured(pole, now, rules.dead_after) is some(above)
+      and @facts.buds is some(buds)
+      and above - buds >= rules.min_inversion)
+}
+
+pub spec fn Outlook.keeps_dead_sensor_rule(
+  self,
+  history: History,
+  rules: Rules,
+  now: Minute,
+) -> Bool {
+  has_dead_pole =
+    @block.pole is some(pole) and history.measured(pole, now, rules.dead_after) is none
+  has_dead_bud_sensor = any sensor in @block.sensors {
+    history.measured(sensor, now, rules.dead_after) is none
+  }
+
+  if has_dead_pole or has_dead_bud_sensor { @facts.is_estimated and @advice is not :safe }
+}
+
+// The buds are never shown warmer than a working sensor says, or called safe while one of them is
+// within the margin. Unless they're marked as estimated, they're just what a sensor says.
+pub spec fn Outlook.is_honest(self, history: History, rules: Rules, now: Minute) -> Bool {
+  is_covered = every sensor in @block.sensors {
+    if history.measured(sensor, now, rules.dead_after) is some(shown) {
+      @facts.buds is some(buds)
+        and buds <= shown
+        and (@advice is not :safe or shown > @block.tolerates + rules.margin)
+    }
+  }
+
+  is_measured = any sensor in @block.sensors {
+    history.measured(sensor, now, rules.dead_after) is some(shown)
+      and @facts.buds is some(buds)
+      and buds == shown
+  }
+
+  is_covered and (@facts.is_estimated or is_measured)
+}

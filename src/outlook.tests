@@ -1,0 +1,77 @@
+import ./fixtures { april_night, clear_night, clock, fan_switch, history_of, reading, small_site }
+import ./history { Entry }
+
+// The Hollow tolerates -2, so its fan is due at -1.
+fn hollow_at(now: Minute, entries: [Entry]) -> Outlook {
+  (site, history) = (small_site(), history_of(entries))
+  Outlook.of(site, history, Weather.of(site, history, now), site.blocks()[0])
+}
+
+// h1 starts from `at_sunset`, and h2 runs 2 degrees warmer.
+fn hollow_night(at_sunset: F64, h1_until: Minute, until: Minute) -> List<Entry> {
+  clear_night("h1", at_sunset, 0.4, h1_until)
+    + clear_night("h2", at_sunset + 2.0, 0.4, until)
+    + clear_night("hp", at_sunset, 0.1, until)
+}
+
+fn after_sunset(minutes: Int) -> Minute { april_night().sunset + minutes }
+
+fn is_near(found: Minute?, expected: Minute) -> Bool {
+  found is some(minute) and (minute - expected).abs() <= 15
+}
+
+test "the coldest spot is projected to the margin and to the limit" {
+  now = after_sunset(225)
+  outlook = hollow_at(now, hollow_night(7.0, now, now))
+  expect outlook.facts.buds == 1.0 and outlook.advice == :start_fan
+  expect is_near(outlook.facts.due, after_sunset(400))
+  expect is_near(outlook.limit_at, after_sunset(506))
+
+  // The true curve gives -3.0, but the readings are rounded to tenths, which fits a little steeper.
+  expect outlook.projected(now, after_sunset(625)) == -3.1
+}
+
+test "a mild night is safe" {
+  now = after_sunset(225)
+  expect hollow_at(now, hollow_night(12.0, now, now)).advice == :safe
+}
+
+test "when the coldest sensor dies, the block doesn't warm up" {
+  now = after_sunset(225)
+  outlook = hollow_at(now, hollow_night(7.0, after_sunset(100), now))
+  expect outlook.facts.buds == 1.0 and outlook.facts.is_estimated
+}
+
+test "however mild the night, any dead sensor keeps a block from being safe" {
+  now = after_sunset(225)
+  fault = reading(each("h1", "h2", "hp"), now + 1, none)
+  outlook = hollow_at(now + 1, hollow_night(30.0, now, now) + [fault])
+  expect outlook.advice == :watch and outlook.facts.is_estimated
+}
+
+test "if every sensor falls silent, the block follows its curve and gets no fan" {
+  outlook = hollow_at(after_sunset(400), hollow_night(7.0, after_sunset(225), after_sunset(225)))
+  expect outlook.facts.buds == -1.0 and outlook.advice == :unmeasured
+}
+
+test "before there's a fit, a block isn't safe, and one that's cold already is due" {
+  now = clock("23:00")
+  others = [reading("h2", now, 20.0), reading("hp", now, 20.0)]
+  expect hollow_at(now, others[..] + [reading("h1", now, 20.0)]).advice == :watch
+  expect hollow_at(now, others[..] + [reading("h1", now, -1.0)]).facts.due == now
+  expect hollow_at(now, []).advice == :no_data
+}
+
+test "a block isn't safe on the warmth of a fan that has just stopped" {
+  now = after_sunset(225)
+  run = [fan_switch("Hollow", now - 60, true), fan_switch("Hollow", now - 5, false)]
+  expect hollow_at(now, hollow_night(12.0, now, now) + run).advice == :watch
+  expect hollow_at(now, hollow_night(12.0, now, now) + run[..1]).advice == :keep_running
+}
+
+test "in the morning, a warm block's fan can stop" {
+  now = clock("07:00")
+  warm = ["h1", "h2", "hp"].map(sensor => reading(sensor, now, 2.0))
+  expect hollow_at(now, warm + [fan_switch("Hollow", clock("02:00"), true)]).advice == :can_stop
+  expect hollow_at(now, warm).advice == :safe
+}
