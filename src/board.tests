@@ -1,0 +1,62 @@
+import ./fixtures { april_night, clear_night, fan_switch, history_of, reading, small_site }
+import ./history { Entry }
+import ./units { Temperature }
+
+fn late_evening() -> Minute { april_night().sunset + 225 }
+
+fn board_of(entries: [Entry]) -> Board {
+  Board.of(small_site(), history_of(entries), late_evening())
+}
+
+fn Board.names(self) -> List<Text> { @rows.map(row => Text(row.outlook.block.name)) }
+
+// Each block starts from the given temperature, under a strong inversion.
+fn night_from(hollow: F64, bench: F64, ridge: F64) -> List<Entry> {
+  starts = [
+    ("h1", hollow),
+    ("h2", hollow),
+    ("b1", bench),
+    ("r1", ridge),
+    ("hp", 15.0),
+    ("rp", 15.0),
+  ]
+  starts.flat_map(((sensor, start)) => clear_night(sensor, start, 0.4, late_evening()))
+}
+
+test "blocks are ordered by time left, which isn't by temperature" {
+  // The Ridge is warmer than the Bench, but its buds tolerate less.
+  expect board_of(night_from(20.0, 6.5, 7.0)).names() == ["Ridge", "Bench", "Hollow"]
+  expect board_of(night_from(3.0, 2.0, 7.0)).names() == ["Bench", "Hollow", "Ridge"]
+  expect board_of(night_from(25.0, 20.0, 30.0)).names() == ["Bench", "Hollow", "Ridge"]
+}
+
+test "with no readings, every block is still listed" {
+  expect board_of([]).names() == ["Hollow", "Bench", "Ridge"]
+}
+
+test "the round starts from the adviser, and drops a fan once it's running" {
+  entries = night_from(6.0, 6.0, 7.5)
+  expect board_of(entries).trips.map(trip => trip.travel) == [9, 35]
+
+  started = fan_switch("Hollow", late_evening(), true)
+  arrived = Entry { minute: late_evening(), event: :arrival("Far") }
+  expect board_of(entries + [started]).trip_to("Ridge")?.travel == 26
+  expect board_of(entries + [started, arrived]).trips.map(trip => trip.travel) == [6]
+}
+
+type Sensor = h1 | h2 | b1 | r1 | hp | rp
+type Step = report(Sensor, Temperature?) | switch_hollow(Bool)
+
+test "whatever is reported, the round has just the recommended fans" (steps: List<(u8, Step)>) {
+  entries = steps.map(((ago, step)) => match step {
+    :report(sensor, value) => reading(sensor.name, late_evening() - Int(ago), value)
+    :switch_hollow(is_on) => fan_switch("Hollow", late_evening() - Int(ago), is_on)
+  })
+
+  board = board_of(entries + night_from(6.0, 6.0, 7.5).filter(entry => entry.minute % 3 == 0))
+  expect board.rows.size == 3
+  for row in board.rows {
+    due = board.trip_to(row.outlook.block.name)?.machine.due
+    expect due == if row.outlook.advice is :start_fan { row.outlook.facts.due } else { none }
+  }
+}
