@@ -1,5 +1,6 @@
 // A small site that the tests share.
 import time
+import zone { Zone }
 import ./history { Entry, History }
 import ./night { Night }
 import ./site { Site }
@@ -56,4 +57,8 @@ pub fn clear_night(sensor: Str, at_sunset: F64, rate: F64, until: Minute) -> Lis
   }
 
   entries
+}
+
+pub fn pacific_time() -> Zone {
+  zone.parse_posix("PST8PDT,M3.2.0,M11.1.0") else panic("not a zone")
 }

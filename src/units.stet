@@ -8,10 +8,19 @@ pub type Degrees = Decimal(1)
 // Wide enough for the air in either unit.
 pub type Temperature = Degrees where -80 <= it <= 140
 
-// `min_inversion` and `margin` are the defaults for a site's rules.
-pub table Unit | symbol: Str | min_inversion: Degrees | margin: Degrees {
-  celsius      | "°C"        | 1.5                    | 1.0
-  fahrenheit   | "°F"        | 2.7                    | 1.8
+// `min_inversion` and `margin` are the defaults for a site's rules. A reading outside `lowest` to
+// `highest` is a logger's code for a fault, such as 85 or -127.
+pub table Unit | symbol: Str | min_inversion: Degrees | margin: Degrees | lowest: F64
+    | highest: F64 {
+  celsius    | "°C" | 1.5 | 1.0 | -60.0 | 60.0
+  fahrenheit | "°F" | 2.7 | 1.8 | -76.0 | 140.0
+}
+
+// Returns the temperature that a reading shows, to the nearest tenth, or none if it can't be one.
+pub fn Unit.read(self, text: Str) -> Temperature? {
+  value = try text.to_float()
+  if not (@lowest <= value <= @highest) { return none }
+  Temperature.of(try Degrees.from_float(value, :half_up))
 }
 
 pub Unit is Json {

@@ -1,0 +1,89 @@
+// The lines of a log, which loggers and the board write alike:
+//
+//     2027-04-10T23:05:00-07:00,creek-1,-0.4    a reading
+//     2027-04-10T23:20:00-07:00,Creek,on        a block's fan, on or off
+//     2027-04-10T23:40:00-07:00,Home,here       the adviser at an orchard, or with no name, the base
+import csv
+import zone { Zone }
+import ./history { Entry, Event }
+import ./site { Site }
+import ./units { Minute, Unit, minute_of, moment_of }
+
+pub const header = "time,name,value\n"
+
+// A logger whose clock is further ahead than this would make old readings pass for fresh ones.
+const max_minutes_ahead = 5
+
+pub table Problem | message: Str {
+  malformed       | "isn't a time, a name and a value"
+  bad_time        | "has a time that can't be read"
+  in_the_future   | "is dated in the future"
+  unknown_name    | "names no sensor, fan or orchard"
+}
+
+pub type LineReader {
+  unit: Unit,
+  local: Zone,
+  sensors: Set<Text>,
+  fans: Set<Text>,
+  orchards: Set<Text>,
+}
+
+// A time that has no offset is taken to be in the zone `local`.
+pub fn LineReader.new(site: Site, local: Zone) -> LineReader {
+  var sensors = site.bud_sensors(), fans = Set<Text>(), orchards = Set<Text>()
+  for block in site.blocks() {
+    if block.pole is some(pole) { sensors.add(pole) }
+    if block.minutes_to_fan is not none { fans.add(block.name) }
+  }
+
+  for orchard in site.orchards { orchards.add(orchard.name) }
+  LineReader { unit: site.unit, local, sensors, fans, orchards }
+}
+
+// Returns none for a blank line or a header.
+pub fn LineReader.read(self, line: [u8], now: Minute) -> Entry? {
+  text = line.utf8() else fail Problem.malformed
+  rows = csv.rows(text.trim(), ',') catch _ { fail Problem.malformed }
+  cells = rows.first() else return none
+  [time, name, value] = cells else fail Problem.malformed
+  if time.trim().equals_no_case_ascii("time") { return none }
+
+  minute = @read_time(time.trim()) else fail Problem.bad_time
+  if minute > now + max_minutes_ahead { fail Problem.in_the_future }
+  Entry { minute, event: @read_event(name.trim(), value.trim()) else fail Problem.unknown_name }
+}
+
+fn LineReader.read_time(self, text: Str) -> Minute? {
+  parsed = try zone.parse_iso8601(text)
+
+  // Around a change of the clocks, the earlier choice can't make a reading seem fresher than it is.
+  match parsed.moment_in(@local) {
+    :unique(moment) | :ambiguous(moment, _) | :skipped(moment, _) => minute_of(moment)
+  }
+}
+
+fn LineReader.read_event(self, name: Str, value: Str) -> Event? {
+  match value {
+    "on" | "off" if @fans.has(name) => Event.fan(name, value == "on")
+    "here" if name.is_empty() => Event.arrival(none)
+    "here" if @orchards.has(name) => Event.arrival(name)
+    _ if @sensors.has(name) => Event.reading(name, @unit.read(value))
+    else => none
+  }
+}
+
+// Returns the entry as a line, with its ending.
+pub fn write(entry: Entry, local: Zone) -> Text {
+  (name, value): (Text, Text) = match entry.event {
+    :reading(sensor, some(temperature)) => (sensor, "{temperature}")
+    :reading(sensor, none) => (sensor, "fault")
+    :fan(block, is_on) => (block, if is_on { "on" } else { "off" })
+    :arrival(orchard) => (orchard else "", "here")
+  }
+
+  time = local.format("%Y-%m-%dT%H:%M:%S%:z", moment_of(entry.minute))
+  var line = ""
+  csv.add_exact_row(edit line, [time, name, value], ',', line_ending: :lf)
+  line
+}

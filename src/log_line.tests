@@ -1,0 +1,53 @@
+import ./fixtures { clock, fan_switch, pacific_time, reading, site_json, small_site }
+
+fn read(line: [u8]) -> Entry? {
+  LineReader.new(small_site(), pacific_time()).read(line, clock("23:00"))
+}
+
+test "a time may have any offset, or be local" {
+  time = each("2027-04-10T22:05:59Z", "2027-04-10T15:05:00-07:00", "2027-04-10 15:05")
+  expect read("{time},h1,-0.4") == reading("h1", clock("22:05"), -0.4)
+}
+
+test "spaces, quotes, extra digits and a spreadsheet's marks are accepted" {
+  expected = reading("hp", clock("22:05"), -2.1)
+  expect read("2027-04-10T22:05Z, hp , -2.0625\r") == expected
+  expect read(`"2027-04-10T22:05Z","hp","-2.1"`) == expected
+  expect read("\u{feff}Time,Sensor,Temperature\r") is none and read(" \r") is none
+}
+
+test "a value that can't be the air's is a fault" {
+  value = each("85", "-127", "-99.9", "NaN", "inf", "", "ERR", "off")
+  expect read("2027-04-10T22:05Z,h1,{value}") == reading("h1", clock("22:05"), none)
+}
+
+expect Unit.fahrenheit.read("85") == 85.0 and Unit.fahrenheit.read("185") is none
+
+test "a bad line is refused with its reason" {
+  expect read("2027-04-10T22:05Z,h1") fails :malformed
+  expect read("2027-04-10T22:05Z,h1,-2,5") fails :malformed
+  expect read("yesterday,h1,1") fails :bad_time
+  expect read("2027-04-10T23:06Z,h1,1") fails :in_the_future
+  expect read("2027-04-10T23:05Z,h9,1") fails :unknown_name
+  expect read("2027-04-10T23:05Z,Bench,on") fails :unknown_name
+  expect read("2027-04-10T23:05Z,Nowhere,here") fails :unknown_name
+}
+
+test "what the board writes reads back" {
+  site = Site.parse(site_json.replace("Hollow", `Joe's \"low\", wet`))
+  minute = clock("22:05")
+  entry = each(
+    reading("h1", minute, -0.4),
+    reading("h1", minute, none),
+    fan_switch(`Joe's "low", wet`, minute, true),
+    fan_switch("Ridge", minute, false),
+    Entry { minute, event: :arrival("Far") },
+    Entry { minute, event: :arrival(none) },
+  )
+
+  expect LineReader.new(site, pacific_time()).read(write(entry, pacific_time()), minute) == entry
+}
+
+test "no line causes a panic" (line: List<u8>) {
+  _ = read(line) catch _ { none }
+}
