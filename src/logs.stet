@@ -1,0 +1,128 @@
+// Follows the CSV files in a folder as loggers add to them, and adds the board's own entries to
+// one. They're the only record, so a board that's started again sees the same night.
+import io
+import zone { Zone }
+import ./history { Entry, History }
+import ./log_line { LineReader }
+import ./site { Site }
+import ./units { Minute }
+
+const own_log = "board.csv"
+
+// How far a file has been read. `last_line` shows whether what was read is still there.
+data Bookmark { stat: io.Stat, offset: Size = 0, line_count: Size = 0, last_line: List<u8> = [] }
+
+pub type Logs {
+  folder: Path,
+  local: Zone,
+  reader: LineReader,
+  bookmarks: Map<Text, Bookmark> = Map(),
+  pub readonly history: History = History.new(),
+  // Entries that are in the history, but that couldn't be written yet.
+  pub readonly unsaved: List<Entry> = [],
+  // The lines that couldn't be used, and the last of them.
+  skipped_count: Size = 0,
+  last_skipped: Text = "",
+  // What went wrong in the last `sync`.
+  pub readonly failures: List<Text> = [],
+}
+
+pub fn Logs.new(folder: Path, site: Site, local: Zone) -> Logs {
+  Logs { folder, local, reader: LineReader.new(site, local) }
+}
+
+// The entry counts at once, and is written by the next `sync`.
+pub fn Logs.record(edit self, entry: Entry) {
+  @history.add(entry)
+  @unsaved.push(entry)
+}
+
+// Writes what's unsaved and reads what's new. The frost won't wait for a full disk or one bad file,
+// so a failure is only noted, and tried again next time.
+pub fn Logs.sync(edit self, now: Minute) {
+  @failures.clear()
+  @save() catch e { @failures.push("Not saved: {e}") }
+  names = @log_names() catch e { return @failures.push("Can't read {e}") }
+
+  // A file that can't be looked at is reported when it's read, below.
+  if @bookmarks.any(
+    (name, bookmark) => not names.has(name) or (@is_rewritten(name, bookmark) catch _ { false })
+  ) {
+    @start_over()
+  }
+
+  for name in names {
+    @read_on(name, now) catch e { @failures.push("Can't read {e}") }
+  }
+}
+
+pub fn Logs.warnings(self) -> List<Text> {
+  if @skipped_count == 0 { return @failures }
+  @failures + ["Skipped {@skipped_count.with_noun("line", "lines")}: {@last_skipped}"]
+}
+
+pub fn Logs.unsaved_lines(self) -> Text {
+  @unsaved.map(entry => log_line.write(entry, @local)).join("")
+}
+
+fn Logs.save(edit self) {
+  if @unsaved.is_empty() { return }
+  io.make_folders(@folder)
+  io.append_lines("{@folder}/{own_log}", @unsaved_lines(), header: log_line.header, wait: 1s)
+  @unsaved.clear()
+}
+
+fn Logs.log_names(self) -> List<Text> {
+  names = io.list_names(@folder) catch io.Error { reason: :missing, .. } { return [] }
+  names.filter(name => name.lower_ascii().ends_with(".csv") and not name.starts_with("."))
+}
+
+// Returns whether anything has happened to a file apart from growing.
+fn Logs.is_rewritten(self, name: Str, bookmark: Bookmark) -> Bool {
+  file = io.open("{@folder}/{name}")
+  stat = file.stat()
+  if stat == bookmark.stat { return false }
+  if not stat.is_same_file(bookmark.stat) or stat.size <= bookmark.stat.size { return true }
+  file.read_exact(bookmark.offset - bookmark.last_line.size, bookmark.last_line.size)
+    != bookmark.last_line
+}
+
+fn Logs.start_over(edit self) {
+  @bookmarks.clear()
+  @skipped_count = 0
+  @history = History.new()
+  for entry in @unsaved { @history.add(entry) }
+}
+
+// A line isn't read until it has its ending, since "-1" may be the start of "-12.5".
+fn Logs.read_on(edit self, name: Str, now: Minute) {
+  file = io.open("{@folder}/{name}")
+  stat = file.stat()
+  var bookmark = Bookmark { ..(@bookmarks.get(name) else Bookmark { stat }), stat }
+  var line = List<u8>()
+  file.read_with(at: bookmark.offset, chunk => {
+    for byte in chunk {
+      line.push(byte)
+      if byte != '\n' { continue }
+      bookmark.offset += line.size
+      bookmark.line_count += 1
+      @add_line(name, bookmark.line_count, line, now)
+      swap(edit bookmark.last_line, edit line)
+      line.clear()
+    }
+
+    @bookmarks[name] = bookmark
+  })
+
+  @bookmarks[name] = bookmark
+}
+
+fn Logs.add_line(edit self, name: Str, number: Size, line: [u8], now: Minute) {
+  entry = @reader.read(line, now) catch problem {
+    @skipped_count += 1
+    @last_skipped = "line {number} of {name} {problem.message}"
+    return
+  }
+
+  if entry is some(found) { @history.add(found) }
+}

@@ -1,0 +1,118 @@
+import system { FakeDisk }
+import tasks
+import ./fixtures { april_night, clock, fan_switch, small_site }
+import ./units { Temperature }
+
+with Fs, Disk, FileInfo, FileControl = FakeDisk.new()
+
+fn opened() -> Logs {
+  var logs = Logs.new("logs", small_site(), Zone.new_utc())
+  logs.catch_up()
+  logs
+}
+
+fn Logs.catch_up(edit self) { @sync(clock("22:10")) }
+
+fn Logs.shows(self, sensor: Str) -> Temperature? { @history.measured(sensor, clock("22:10"), 15) }
+
+fn Logs.is_fan_on(self) -> Bool {
+  @history.fan_runs("Hollow", april_night(), clock("22:10")).any(run => run.until is none)
+}
+
+fn append(name: Str, text: Str) { Fs.files.get_or_insert("logs/{name}", []).extend(text) }
+
+test "every CSV file is followed as it grows" {
+  var logs = opened()
+  append("home.csv", "time,name,value\n2027-04-10T22:00Z,h1,1.0\n")
+  append("FAR.CSV", "2027-04-10T22:00Z,r1,3.0\n")
+  append("notes.txt", "2027-04-10T22:00Z,b1,3.0\n")
+  logs.catch_up()
+  append("home.csv", "2027-04-10T22:05Z,h1,0.5\n")
+  logs.catch_up()
+  expect logs.shows("h1") == 0.5 and logs.shows("r1") == 3.0 and logs.shows("b1") is none
+  expect logs.warnings().is_empty()
+}
+
+test "half a line waits for the rest" {
+  append("home.csv", "2027-04-10T22:00Z,h1,-1")
+  var logs = opened()
+  expect logs.shows("h1") is none
+  append("home.csv", "2.5\n")
+  logs.catch_up()
+  expect logs.shows("h1") == -12.5
+}
+
+test "a bad line is reported once, and the rest are used" {
+  append("home.csv", "oops\n2027-04-10T22:00Z,h9,1.0\n2027-04-10T22:00Z,h1,1.0\n")
+  var logs = opened()
+  logs.catch_up()
+  expect logs.shows("h1") == 1.0
+  expect logs.warnings() == ["Skipped 2 lines: line 2 of home.csv names no sensor, fan or orchard"]
+}
+
+test "a file that's corrected or removed is read afresh" {
+  append("home.csv", "2027-04-10T22:00Z,h1,-9.0\n")
+  var logs = opened()
+  io.save("logs/home.csv", "2027-04-10T22:00Z,h1,{each("9", "+9.0", "9.000")}\n")
+  logs.catch_up()
+  expect logs.shows("h1") == 9.0
+  io.remove("logs/home.csv")
+  logs.catch_up()
+  expect logs.shows("h1") is none
+}
+
+test "so is one that's overwritten in place with more" {
+  append("home.csv", "2027-04-10T22:00Z,h1,-9.0\n")
+  var logs = opened()
+  io.open_to_write("logs/home.csv")
+    .write_at(0, "2027-04-10T22:00Z,h2,1.0\n2027-04-10T22:00Z,b1,2.0\n")
+  logs.catch_up()
+  expect logs.shows("h1") is none and logs.shows("h2") == 1.0 and logs.warnings().is_empty()
+}
+
+test "one unreadable file doesn't hide the others" {
+  append("a.csv", "2027-04-10T22:00Z,h1,1.0\n")
+  append("b.csv", "2027-04-10T22:00Z,h2,2.0\n")
+  Fs.denied = ["logs/a.csv"]
+  logs = opened()
+  expect logs.shows("h2") == 2.0 and logs.warnings()[0].contains("a.csv")
+}
+
+test "what's recorded survives a power cut" {
+  var logs = opened()
+  logs.record(fan_switch("Hollow", clock("22:05"), true))
+  logs.catch_up()
+  Disk.restart(each(0..10))
+  expect Fs.files["logs/board.csv"] == "time,name,value\n2027-04-10T22:05:00+00:00,Hollow,on\n"
+  expect opened().is_fan_on()
+}
+
+test "on a full disk an entry still counts, and is saved once there's room" {
+  append("home.csv", "\n")
+  var logs = opened()
+  Fs.free_bytes = 0
+  logs.record(fan_switch("Hollow", clock("22:05"), true))
+  io.remove("logs/home.csv")
+  logs.catch_up()
+  expect logs.is_fan_on() and logs.warnings()[0].starts_with("Not saved")
+
+  Fs.free_bytes = 10_000
+  logs.catch_up()
+  expect logs.warnings().is_empty() and opened().is_fan_on()
+}
+
+test "two boards that save at the same time both get both entries" {
+  boards = tasks.map(["Hollow", "Ridge"], block => {
+    var logs = opened()
+    logs.record(fan_switch(block, clock("22:05"), true))
+    logs.catch_up()
+    logs
+  })
+
+  for taken in boards {
+    var logs = copy taken
+    logs.catch_up()
+    expect logs.is_fan_on() and logs.warnings().is_empty()
+    expect logs.history.fan_runs("Ridge", april_night(), clock("22:10")).size == 1
+  }
+}
