@@ -23,7 +23,7 @@ pub fn small_site() -> Site {
 
 pub fn utc(timestamp: Str) -> Minute { minute_of(time.parse(timestamp) else panic("not a time")) }
 
-// The night that the tests are set in. The sun sets at 18:38 UTC, and rises at 05:24.
+// The night that the tests are set in. The sun sets at 18:38 UTC, and rises at 05:22.
 pub fn april_night() -> Night { Night.containing(small_site(), utc("2027-04-10T22:00:00Z")) }
 
 // Returns the minute in that night when UTC shows this time.

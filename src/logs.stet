@@ -98,7 +98,8 @@ fn Logs.start_over(edit self) {
 fn Logs.read_on(edit self, name: Str, now: Minute) {
   file = io.open("{@folder}/{name}")
   stat = file.stat()
-  var bookmark = Bookmark { ..(@bookmarks.get(name) else Bookmark { stat }), stat }
+  var bookmark = copy @bookmarks.get(name) else Bookmark { stat }
+  bookmark.stat = stat
   var line = List<u8>()
   file.read_with(at: bookmark.offset, chunk => {
     for byte in chunk {

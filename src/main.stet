@@ -4,20 +4,26 @@
 import cli
 import io
 import screen_io { ScreenIo }
+import system
 import terminal
+import zone { Zone }
 import extra/term_ui as ui
+import ./app { App }
+import ./logs { Logs }
 import ./site { Site }
+import ./units { minute_of }
 import ./view
 
 // Projects tonight's cooling in each orchard block, and says when to start wind machines.
 data Options {
-  folder: cli.File,  // holds orchards.json
+  folder: cli.File,  // holds orchards.json, and the CSV files in logs/
 }
 
 Options is cli.Cli { folder as "FOLDER" }
 
 // How long the program has to finish after a signal such as SIGTERM.
 const time_to_stop = 5s
+const sync_interval = 2s
 
 type Failure { message: LogLine }
 
@@ -43,9 +49,29 @@ fn run_on_screen(show: fn(edit ui.ViewProvider)) -> u8 {
   }
 }
 
+fn local_zone() -> Zone {
+  zone.local(system.time_zone()) catch e { fail Failure { message: "{e}" } }
+}
+
+fn catch_up(edit app: App, edit logs: Logs) {
+  now = minute_of(Clock.now())
+  logs.sync(now)
+  app.refresh(logs.history, now)
+  app.warnings = logs.warnings()
+}
+
 fn watch(folder: Path) -> u8 {
   site = load_site(folder)
-  run_on_screen((edit provider) => with ui.View = edit provider { view.show(site) })
+  local = local_zone()
+  now = minute_of(Clock.now())
+  var logs = Logs.new("{folder}/logs", site, local)
+  logs.sync(now)
+  var app = App.new(site, local, logs.history, now)
+  app.warnings = logs.warnings()
+  run_on_screen((edit provider) => with ui.View = edit provider {
+    view.show(edit app)
+    if ui.every("sync", sync_interval) { catch_up(edit app, edit logs) }
+  })
 }
 
 fn main() -> u8 {

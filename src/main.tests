@@ -10,7 +10,7 @@ fn disk_with_site() -> FakeDisk {
   disk
 }
 
-with Env = FakeEnv { arguments: ["farm"] },
+with Env = FakeEnv { vars: Map.of_pairs([("TZ", "UTC")]), arguments: ["farm"] },
   Fs, Disk, FileInfo, FileControl = disk_with_site(),
   Log = FakeLog.new(),
   Signals = FakeSignals.new(),

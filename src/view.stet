@@ -1,16 +1,104 @@
 // What the screen shows, and what each key does.
 import extra/term_ui as ui
-import ./site { Site }
+import extra/tui { Run, Style }
+import ./app { App }
+import ./board { Row }
+import ./units { moment_of }
+import ./wording { clock, degrees, muted, urgent }
 
-pub fn show(site: Site) {
-  ui.panel(
-    "Frost night",
-    height: :fill,
-    () => for block in site.blocks() {
-      ui.label("{block.name} tolerates {block.tolerates}{site.unit.symbol}")
+table Column | title: Str | width: ui.Length | align: ui.Align {
+  block      | "Block"    | :fill            | :left
+  buds       | "Buds"     | :fixed(5)        | :right
+  estimated  | ""         | :fixed(3)        | :left
+  limit      | "Limit"    | :fixed(5)        | :right
+  low        | "Low"      | :fixed(5)        | :right
+  left       | "Left"     | :fixed(5)        | :right
+  above      | "Above"    | :fixed(5)        | :right
+  below      | "Below"    | :fixed(5)        | :right
+  advice     | " Advice"  | :fixed(23)       | :left
+}
+
+pub fn show(edit app: App) {
+  status_line(app)
+  ui.styled_text([wording.headline(app)])
+  block_table(edit app)
+  for warning in app.warnings { ui.label(warning, style: urgent) }
+  if ui.is_pressed(:char('q'), help: "quit") { ui.quit() }
+  ui.key_help()
+}
+
+fn status_line(app: App) {
+  weather = app.board.weather
+  sun = if app.now() < weather.night.sunset {
+    "sunset {clock(app, weather.night.sunset)}"
+  } else {
+    "sunrise {clock(app, weather.night.sunrise)}"
+  }
+
+  symbol = app.site.unit.symbol
+  cooling = match weather.cooling.overall {
+    _ if app.now() >= weather.night.coldest() => "cooling is over, {symbol}"
+    some(curve) => "falling {curve.fall(app.now(), app.now() + 60)}{symbol} in 1h"
+    none => "no fit yet, {symbol}"
+  }
+
+  time = app.local.format("%a %-d %b %H:%M", moment_of(app.now()))
+  place = app.board.position.orchard else "base"
+  ui.label(" {time} · {sun} · {cooling} · you're at {place}", style: Style { reverse: true })
+}
+
+fn block_table(edit app: App) {
+  columns = Column.all.map(column => ui.TableColumn {
+    title: column.title,
+    width: column.width,
+    align: column.align,
+  })
+
+  selected = ui.table_list(
+    "blocks",
+    columns,
+    app.board.rows.size,
+    app.selected,
+    (row, position) => {
+      column = Column.all[position]
+      ui.styled_text([cell(app, app.board.rows[row], column)], wraps: false, align: column.align)
     },
   )
 
-  if ui.is_pressed(:char('q'), help: "quit") { ui.quit() }
-  ui.key_help()
+  app.select(selected)
+}
+
+fn cell(app: App, row: Row, column: Column) -> Run {
+  outlook = row.outlook
+  facts = outlook.facts
+  match column {
+    :block => Run { text: outlook.block.name }
+    :buds => Run {
+      text: degrees(facts.buds),
+      style: if outlook.limit_at == app.now() { urgent } else { Style {} },
+    }
+    :estimated => Run { text: if facts.is_estimated { "est" } else { "" }, style: wording.caution }
+    :limit => Run { text: "{outlook.block.tolerates}", style: muted }
+    :low => Run { text: degrees(outlook.projected(app.now(), app.board.weather.night.coldest())) }
+    :left => Run { text: wording.time_left(app, outlook), style: Style { bold: true } }
+    :above => Run { text: inversion(row) }
+    :below => Run { text: minutes_below(row) }
+    :advice => {
+      advice = wording.short_advice(app, outlook)
+      Run { ..advice, text: " {advice.text}" }
+    }
+  }
+}
+
+fn inversion(row: Row) -> Text {
+  if row.outlook.block.pole is none { return "-" }
+  (some(above), some(buds)) = (row.outlook.facts.above, row.outlook.facts.buds) else return "?"
+  wording.signed(above - buds)
+}
+
+// A plus says that a sensor was dead for a time, so there may have been more.
+fn minutes_below(row: Row) -> Text {
+  minutes =
+    row.exposure.minutes_below(row.outlook.block.tolerates) else panic("the limit has a tally")
+  if row.exposure.blind_minutes > 0 { "{minutes}m+" } else { "{minutes}m" }
 }

@@ -1,8 +1,71 @@
 // A Session runs the view with no terminal.
-import ./fixtures { small_site }
+import zone { Zone }
+import ./fixtures { clear_night, history_of, reading, small_site }
+import ./history { Entry, History }
+import ./units { Minute }
 
-test "the screen lists the blocks" {
-  var session = ui.Session.new((80, 24))
-  frame = session.render((edit provider) => with ui.View = edit provider { show(small_site()) })
-  expect frame.text().contains("Ridge tolerates -1.0°C")
+type Screen { app: App, history: History, session: ui.Session }
+
+// The Hollow is under a strong inversion, the Ridge is under none, and the Bench is mild.
+fn frosty_night(now: Minute) -> List<Entry> {
+  curves = [
+    ("h1", 6.0, 0.4),
+    ("h2", 7.0, 0.4),
+    ("hp", 7.0, 0.2),
+    ("b1", 12.0, 0.4),
+    ("r1", 8.0, 0.4),
+    ("rp", 8.5, 0.4),
+  ]
+
+  curves.flat_map(((sensor, start, rate)) => clear_night(sensor, start, rate, now))
+}
+
+fn screen_at(time: Str, more: [Entry] = []) -> Screen {
+  now = fixtures.clock(time)
+  history = history_of(frosty_night(now) + more)
+  app = App.new(small_site(), Zone.new_utc(), history, now)
+  Screen { app, history, session: ui.Session.new((80, 24)) }
+}
+
+// Returns the text on the screen after these keys are typed.
+fn Screen.press(edit self, keys: Str) -> Text {
+  @session.send_keys(keys)
+  frame = @session.render((edit provider) => with ui.View = edit provider { show(edit @app) })
+  frame.text()
+}
+
+fn Screen.lines(edit self) -> List<Text> {
+  @press("").lines().map(line => line.words().list().join(" "))
+}
+
+test "the board gives the time left and the advice for each block" {
+  var screen = screen_at("22:23")
+  expect screen.lines()[..6] == [
+    "Sat 10 Apr 22:23 · sunrise 05:22 · falling 0.8°C in 1h · you're at base",
+    "Leave by 23:30 (in 1h07) to start the fan in Hollow, 9m away.",
+    "Block Buds Limit Low Left Above Below Advice",
+    "Hollow 0.0 -2.0 -4.5 2h47 +4.0 0m fan: leave by 23:30",
+    "Ridge 2.0 -1.0 -2.5 4h31 +0.5 0m fan would do no good",
+    "Bench 6.0 -2.0 1.5 - - 0m safe",
+  ]
+}
+
+test "a fan that's overdue is called for at once" {
+  var screen = screen_at("01:58")
+  expect screen.lines()[1] == "GO NOW to start the fan in Hollow, 9m away. 1 fan will be late."
+  expect screen.lines()[3].contains("NONE") and screen.lines()[3].ends_with("GO NOW: start fan")
+}
+
+test "a block with a dead sensor is marked, and the word safe is gone" {
+  var screen = screen_at("22:23", [reading("b1", fixtures.clock("22:20"), none)])
+  screen.app.refresh(screen.history, fixtures.clock("22:20"))
+  expect screen.lines()[5].contains(" est ") and not screen.press("").contains("safe")
+}
+
+test "the selection follows its block when the order changes" {
+  var screen = screen_at("22:23")
+  _ = screen.press("\x1b[B")
+  screen.history.add(reading("b1", screen.app.now(), -9.0))
+  screen.app.refresh(screen.history, screen.app.now())
+  expect screen.app.selected == 2 and screen.app.selected_row().outlook.block.name == "Ridge"
 }

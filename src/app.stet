@@ -1,0 +1,37 @@
+// The state of the interface. There are no ports here, so the caller says what time it is.
+import zone { Zone }
+import ./board { Board, Row }
+import ./history { History }
+import ./site { Site }
+import ./units { Minute }
+
+pub type App {
+  pub readonly site: Site,
+  pub readonly local: Zone,
+  pub readonly board: Board,
+  pub readonly selected: Size = 0,
+  pub warnings: List<Text> = [],
+}
+
+pub fn App.new(site: Site, local: Zone, history: History, now: Minute) -> App {
+  App { site, local, board: Board.of(site, history, now) }
+}
+
+// The selection stays with its block as the order changes, so that a key can't land on another.
+pub fn App.refresh(edit self, history: History, now: Minute) {
+  name = @selected_row().outlook.block.name
+  board = Board.of(@site, history, now)
+  @selected = board.rows.find_where(row => row.outlook.block.name == name)
+    else panic("every block is on the board")
+  @board = board
+}
+
+pub fn App.now(self) -> Minute { @board.weather.now }
+
+pub fn App.selected_row(self) -> read Row { @board.rows[@selected] }
+
+pub fn App.select(edit self, position: Size) {
+  require position < @board.rows.size
+
+  @selected = position
+}

@@ -1,0 +1,76 @@
+// The words and colors in which the board gives its advice.
+import extra/tui { Run, Style }
+import ./advice { Advice }
+import ./app { App }
+import ./outlook { Outlook }
+import ./round { Trip }
+import ./units { Degrees, Minute, moment_of }
+
+pub const urgent = Style { color: :red, bold: true }
+pub const caution = Style { color: :yellow }
+pub const muted = Style { dim: true }
+
+pub fn clock(app: App, minute: Minute) -> Text { app.local.format("%H:%M", moment_of(minute)) }
+
+pub fn span(minutes: Int) -> Text {
+  if minutes < 60 { "{minutes}m" } else { "{minutes / 60}h{(minutes % 60).zero_pad(2)}" }
+}
+
+pub fn degrees(value: Degrees?) -> Text {
+  if value is some(known) { "{known}" } else { "?" }
+}
+
+pub fn signed(value: Degrees) -> Text {
+  if value > 0 { "+{value}" } else { "{value}" }
+}
+
+pub fn time_left(app: App, outlook: Outlook) -> Text {
+  if outlook.limit_at is some(limit) {
+    return if limit > app.now() { span(limit - app.now()) } else { "NONE" }
+  }
+
+  if outlook.facts.is_foreseeable and outlook.facts.buds is not none { "-" } else { "?" }
+}
+
+table brief(advice: Advice) -> (Str, Style) {
+  :start_fan    => ("GO NOW: start fan", urgent)
+  :no_good      => ("fan would do no good", Style { color: :magenta })
+  :unmeasured   => ("no fan: air unmeasured", Style { color: :magenta })
+  :no_fan       => ("at risk, has no fan", Style { color: :magenta })
+  :keep_running => ("fan running", Style { color: :cyan })
+  :check_fan    => ("CHECK FAN: cold above", urgent)
+  :can_stop     => ("fan can stop", Style { color: :green })
+  :no_data      => ("NO DATA", urgent)
+  :watch        => ("keep watch", caution)
+  :safe         => ("safe", Style { color: :green })
+}
+
+// The advice in a few words, for the table.
+pub fn short_advice(app: App, outlook: Outlook) -> Run {
+  if app.board.trip_to(outlook.block.name) is some(trip) and trip.leave_by > app.now() {
+    return Run { text: "fan: leave by {clock(app, trip.leave_by)}", style: caution }
+  }
+
+  (text, style) = brief(outlook.advice)
+  Run { text, style }
+}
+
+// The one thing to do next.
+pub fn headline(app: App) -> Run {
+  trip = app.board.trips.first() else return Run { text: "No fan to start for now.", style: muted }
+  errand = "start the fan in {trip.machine.block}, {span(trip.travel)} away"
+  if trip.leave_by > app.now() {
+    wait = span(trip.leave_by - app.now())
+    return Run {
+      text: "Leave by {clock(app, trip.leave_by)} (in {wait}) to {errand}.",
+      style: caution,
+    }
+  }
+
+  Run { text: "GO NOW to {errand}.{lateness(app.board.trips)}", style: urgent }
+}
+
+fn lateness(trips: [Trip]) -> Text {
+  late = trips.count(trip => trip.earliest > trip.machine.due)
+  if late == 0 { "" } else { " {late.with_noun("fan", "fans")} will be late." }
+}
