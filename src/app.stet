@@ -2,6 +2,7 @@
 import zone { Zone }
 import ./board { Board, Row }
 import ./history { History }
+import ./reading_form { ReadingForm }
 import ./site { Site }
 import ./units { Minute }
 
@@ -10,6 +11,7 @@ pub type App {
   pub readonly local: Zone,
   pub readonly board: Board,
   pub readonly selected: Size = 0,
+  pub form: ReadingForm? = none,
   pub warnings: List<Text> = [],
 }
 

@@ -9,6 +9,7 @@ import terminal
 import zone { Zone }
 import extra/term_ui as ui
 import ./app { App }
+import ./history { Entry }
 import ./logs { Logs }
 import ./site { Site }
 import ./units { minute_of }
@@ -68,13 +69,25 @@ fn watch(folder: Path) -> u8 {
   logs.sync(now)
   var app = App.new(site, local, logs.history, now)
   app.warnings = logs.warnings()
-  run_on_screen((edit provider) => with ui.View = edit provider {
-    view.show(edit app)
-    if ui.every("sync", sync_interval) { catch_up(edit app, edit logs) }
+  exit_code = run_on_screen((edit provider) => with ui.View = edit provider {
+    event = view.show(edit app)
+    if event is some(told) {
+      logs.record(Entry { minute: minute_of(Clock.now()), event: told })
+    }
+
+    if ui.every("sync", sync_interval) or event is not none { catch_up(edit app, edit logs) }
   })
+
+  logs.sync(minute_of(Clock.now()))
+  if not logs.unsaved.is_empty() {
+    Console.print(logs.unsaved_lines().trim_end())
+    fail Failure { message: "the lines above couldn't be saved in logs/board.csv" }
+  }
+
+  exit_code
 }
 
-fn main() -> u8 {
+pub fn main() -> u8 {
   options = cli.read<Options>("frost") catch e { return cli.report(e) }
   watch(options.folder.path()) catch e { io.report(1, "frost: {e.message}") }
 }

@@ -50,3 +50,12 @@ test "it says what's wrong with the site" {
   Fs.files["farm/orchards.json"] = copy site_json.replace("Bench", "Ridge").bytes
   expect main() == 1 and Log.lines == ["frost: orchards.json: two blocks are called Ridge"]
 }
+
+test "entries that can't be saved are printed at the end" {
+  run_as_written()
+  Fs.free_bytes = 0
+  Stdin.after(1s, "f")
+  Stdin.after(5s, "q")
+  expect main() == 1
+  expect Stdout.out.contains("Not saved") and Stdout.out.contains(",Hollow,on\n")
+}

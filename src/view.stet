@@ -3,6 +3,8 @@ import extra/term_ui as ui
 import extra/tui { Run, Style }
 import ./app { App }
 import ./board { Row }
+import ./history { Event }
+import ./reading_form { ReadingForm }
 import ./units { moment_of }
 import ./wording { clock, degrees, muted, urgent }
 
@@ -18,13 +20,40 @@ table Column | title: Str | width: ui.Length | align: ui.Align {
   advice     | " Advice"  | :fixed(23)       | :left
 }
 
-pub fn show(edit app: App) {
+// Returns what the adviser has just told the board, for the caller to record.
+pub fn show(edit app: App) -> Event? {
   status_line(app)
   ui.styled_text([wording.headline(app)])
   block_table(edit app)
   for warning in app.warnings { ui.label(warning, style: urgent) }
+  pressed = block_keys(edit app)
   if ui.is_pressed(:char('q'), help: "quit") { ui.quit() }
   ui.key_help()
+  reading_dialog(edit app) else pressed
+}
+
+fn block_keys(edit app: App) -> Event? {
+  row = app.selected_row()
+  block = row.outlook.block
+  var event: Event? = none
+  if row.outlook.facts.fan is not :absent {
+    is_on = row.outlook.facts.fan is :running(_)
+    if ui.is_pressed(:char('f'), help: if is_on { "fan stopped" } else { "fan started" }) {
+      event = :fan(block.name, not is_on)
+    }
+  }
+
+  if ui.is_pressed(:char('h'), help: "I'm here") { event = :arrival(row.gate.orchard) }
+  if ui.is_pressed(:char('b'), help: "at base") { event = :arrival(none) }
+  if ui.is_pressed(:char('r'), help: "reading") { app.form = ReadingForm.new(block) }
+  event
+}
+
+fn reading_dialog(edit app: App) -> Event? {
+  edit form = app.form else return none
+  outcome = form.show(app.site.unit)
+  if outcome is not :still_open { app.form = none }
+  if outcome is :entered(event) { event } else { none }
 }
 
 fn status_line(app: App) {

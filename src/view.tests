@@ -30,7 +30,13 @@ fn screen_at(time: Str, more: [Entry] = []) -> Screen {
 // Returns the text on the screen after these keys are typed.
 fn Screen.press(edit self, keys: Str) -> Text {
   @session.send_keys(keys)
-  frame = @session.render((edit provider) => with ui.View = edit provider { show(edit @app) })
+  frame = @session.render((edit provider) => with ui.View = edit provider {
+    if show(edit @app) is some(event) {
+      @history.add(Entry { minute: @app.now(), event })
+      @app.refresh(@history, @app.now())
+    }
+  })
+
   frame.text()
 }
 
@@ -68,4 +74,47 @@ test "the selection follows its block when the order changes" {
   screen.history.add(reading("b1", screen.app.now(), -9.0))
   screen.app.refresh(screen.history, screen.app.now())
   expect screen.app.selected == 2 and screen.app.selected_row().outlook.block.name == "Ridge"
+}
+
+test "f marks the selected fan as started, and then as stopped" {
+  var screen = screen_at("22:23")
+  started = screen.press("f")
+  expect started.contains("fan running") and started.contains("No fan to start")
+  expect screen.press("f").contains("fan: leave by 23:30")
+  expect not screen.press("\x1b[Ff").contains("fan running")  // The Bench has no fan.
+}
+
+test "h and b move the adviser, which changes when to leave" {
+  var screen = screen_at("22:23")
+  expect screen.press("\x1b[Bh").contains("you're at Far")
+  expect screen.lines()[1] == "Leave by 23:10 (in 47m) to start the fan in Hollow, 29m away."
+  expect screen.press("b").contains("Leave by 23:30")
+}
+
+test "a reading by hand stands in for a dead sensor" {
+  var screen = screen_at("22:23")
+  screen.app.refresh(screen.history, fixtures.clock("23:00"))
+  expect screen.press("").contains("air unmeasured")
+  expect screen.press("r\x1b[B\x1b[B3.5\r").contains("fan: leave by")
+  expect screen.history.measured("hp", fixtures.clock("23:00"), 0) == 3.5
+}
+
+test "a reading that isn't a temperature is refused" {
+  var screen = screen_at("22:23")
+  expect screen.press("r{each("", "q", "99", "1,5")}\r").contains("Type a number from -60 to 60.")
+  expect not screen.press("\x1b").contains("A reading in")
+  expect screen.history == screen_at("22:23").history
+}
+
+test "no keys and no size of screen cause a panic" (choices: List<u8>, columns: u8, rows: u8) {
+  var screen = screen_at("22:23")
+  screen.session.resize((Int(columns), Int(rows) / 4))
+  _ = screen.press("")
+  for choice in choices.first_items(12) {
+    events = screen.session.active_events()
+    screen.session.send_event(events[choice % events.size])
+    _ = screen.press("")
+  }
+
+  expect screen.app.selected < 3
 }

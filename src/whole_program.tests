@@ -1,0 +1,34 @@
+// These tests run the real main as processes on a simulated machine.
+import extra/tui
+import server/scenarios { HostProcess, becomes_true, power_loss, start_command, write_file }
+import ./fixtures { site_json }
+import ./main
+
+fn screen(board: HostProcess) -> Text {
+  var pane = tui.Pane.new(80, 24, 0)
+  _ = pane.push(board.terminal_output().bytes)
+  pane.frame(0).text()
+}
+
+// Types the keys, and waits for the screen to show the text.
+fn press(board: HostProcess, keys: Str, expected: Str) {
+  board.type_text(keys)
+  expect becomes_true(5s, () => screen(board).contains(expected))
+}
+
+test "a second board, and one that starts after a power cut, know what the first was told"
+    with scenarios {
+  scenarios.run(main.main, autostart: false, () => {
+    write_file("farm/orchards.json", site_json)
+    first = start_command("farm", has_terminal: true)
+    second = start_command("farm", has_terminal: true)
+    press(first, "f", "fan running")
+    press(second, "\x1b[Fh", "you're at Far")
+    press(second, "", "fan running")
+    press(first, "r-7.5\r", "-7.5")
+    power_loss()
+
+    third = start_command("farm", has_terminal: true)
+    for told in ["fan running", "you're at Far", "-7.5"] { press(third, "", told) }
+  })
+}
