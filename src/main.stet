@@ -70,7 +70,7 @@ fn watch(folder: Path) -> u8 {
   var app = App.new(site, local, logs.history, now)
   app.warnings = logs.warnings()
   exit_code = run_on_screen((edit provider) => with ui.View = edit provider {
-    event = view.show(edit app)
+    event = view.show(edit app, logs.history)
     if event is some(told) {
       logs.record(Entry { minute: minute_of(Clock.now()), event: told })
     }

@@ -3,7 +3,8 @@ import extra/term_ui as ui
 import extra/tui { Run, Style }
 import ./app { App }
 import ./board { Row }
-import ./history { Event }
+import ./details
+import ./history { Event, History }
 import ./reading_form { ReadingForm }
 import ./units { moment_of }
 import ./wording { clock, degrees, muted, urgent }
@@ -21,10 +22,11 @@ table Column | title: Str | width: ui.Length | align: ui.Align {
 }
 
 // Returns what the adviser has just told the board, for the caller to record.
-pub fn show(edit app: App) -> Event? {
+pub fn show(edit app: App, history: History) -> Event? {
   status_line(app)
   ui.styled_text([wording.headline(app)])
   block_table(edit app)
+  selected_block(app, history)
   for warning in app.warnings { ui.label(warning, style: urgent) }
   pressed = block_keys(edit app)
   if ui.is_pressed(:char('q'), help: "quit") { ui.quit() }
@@ -130,4 +132,12 @@ fn minutes_below(row: Row) -> Text {
   minutes =
     row.exposure.minutes_below(row.outlook.block.tolerates) else panic("the limit has a tally")
   if row.exposure.blind_minutes > 0 { "{minutes}m+" } else { "{minutes}m" }
+}
+
+fn selected_block(app: App, history: History) {
+  row = app.selected_row()
+  title = "{row.outlook.block.name}, {row.gate.orchard else panic("a block is in an orchard")}"
+  ui.panel(title, height: :percent(50), padding: (1, 0), () => {
+    for paragraph in details.paragraphs(app, history, row) { ui.styled_text([paragraph]) }
+  })
 }

@@ -31,7 +31,7 @@ fn screen_at(time: Str, more: [Entry] = []) -> Screen {
 fn Screen.press(edit self, keys: Str) -> Text {
   @session.send_keys(keys)
   frame = @session.render((edit provider) => with ui.View = edit provider {
-    if show(edit @app) is some(event) {
+    if show(edit @app, @history) is some(event) {
       @history.add(Entry { minute: @app.now(), event })
       @app.refresh(@history, @app.now())
     }
@@ -117,4 +117,31 @@ test "no keys and no size of screen cause a panic" (choices: List<u8>, columns: 
   }
 
   expect screen.app.selected < 3
+}
+
+fn Screen.details(self) -> List<Text> {
+  details.paragraphs(@app, @history, @app.selected_row()).map(paragraph => paragraph.text)
+}
+
+test "the details give the reason for the advice" {
+  var screen = screen_at("22:23")
+  expect screen.press("").contains("Hollow, Home")
+  expect screen.details() == [
+    "The buds reach their limit at 01:10. Have the fan on by 23:39. It's 9m from you.",
+    "h1 0.0, h2 1.0, hp 4.0",
+    "Runs 2.2° colder than the average.",  // 6 against a mean of 8.25
+    "Lowest 0.0; 0m below 0.0, 0m below -2.0, 0m below -4.0.",
+  ]
+
+  _ = screen.press("\x1b[B")
+  expect screen.details()[0].ends_with("A fan needs the air above to be 1.5° warmer, and it isn't.")
+}
+
+test "the details name a dead sensor, and give the night's record" {
+  var screen = screen_at("22:23")
+  _ = screen.press("f")
+  screen.app.refresh(screen.history, fixtures.clock("22:50"))
+  expect screen.details()[1] == "h1 DEAD (estimated -0.4), h2 DEAD (estimated 0.6), hp DEAD"
+  expect screen.details()[3].ends_with("A sensor was dead for 11m.")
+  expect screen.details()[4] == "Fan on since 22:23."
 }

@@ -1,0 +1,104 @@
+// The selected block in full sentences: why the board advises what it does, and what's on record.
+import extra/tui { Run, Style }
+import ./app { App }
+import ./board { Row }
+import ./history { History }
+import ./outlook { Outlook, Spot }
+import ./wording { clock, degrees, span }
+
+pub fn paragraphs(app: App, history: History, row: Row) -> List<Run> {
+  outlook = row.outlook
+  var runs: List<Run> = [
+    Run { text: reason(app, outlook), style: wording.short_advice(app, outlook).style },
+    Run {
+      text: sensors(outlook),
+      style: if outlook.facts.is_estimated { wording.caution } else { Style {} },
+    },
+  ]
+
+  for fact in [hollow(app, outlook), endured(row), fan_runs(app, history, outlook)] {
+    if fact is some(text) { runs.push(Run { text }) }
+  }
+
+  runs
+}
+
+fn reason(app: App, outlook: Outlook) -> Text {
+  match outlook.advice {
+    :start_fan => "{threat(app, outlook)} {errand(app, outlook)}"
+    :no_good => "{threat(app, outlook)} A fan needs the air above to be {app.site.rules.min_inversion}° warmer, and it isn't."
+    :unmeasured =>
+      "{threat(app, outlook)} With no reading from a pole, a fan might mix colder air down."
+    :no_fan => "{threat(app, outlook)} There's no fan here."
+    :keep_running => "The fan is running. The low doesn't count on more help from it."
+    :check_fan => "The air above is colder than the buds, so the fan may be chilling them."
+    :can_stop => "The cooling is over, and the buds are clear of their limit."
+    :no_data => "There's no reading, and nothing to estimate from."
+    :watch if outlook.facts.is_estimated => "No trouble is foreseen, but part of that is a guess."
+    :watch if app.board.weather.cooling.overall is none =>
+      "A fit needs half an hour of readings after sunset."
+    :watch => "The air is still settling after the fan."
+    :safe =>
+      "On the present trend, the buds stay more than {app.site.rules.margin}° above their limit."
+  }
+}
+
+fn threat(app: App, outlook: Outlook) -> Text {
+  limit =
+    outlook.limit_at else return "The buds come within {app.site.rules.margin}° of their limit."
+  if limit <= app.now() { return "The buds have reached their limit." }
+  "The buds reach their limit at {clock(app, limit)}."
+}
+
+fn errand(app: App, outlook: Outlook) -> Text {
+  trip = app.board.trip_to(outlook.block.name) else panic("a fan to start is on the round")
+  if trip.earliest > trip.machine.due {
+    return "The soonest that you can have the fan on is {clock(app, trip.earliest)}."
+  }
+
+  from = if app.board.trips[0] == trip { "you" } else { "the fan before it" }
+  "Have the fan on by {clock(app, trip.machine.due)}. It's {span(trip.travel)} from {from}."
+}
+
+fn sensors(outlook: Outlook) -> Text {
+  var parts = outlook.spots.map(spot => describe(spot))
+  if outlook.block.pole is some(pole) {
+    parts.push(if outlook.facts.above is some(above) { "{pole} {above}" } else { "{pole} DEAD" })
+  }
+
+  parts.join(", ")
+}
+
+fn describe(spot: Spot) -> Text {
+  shown = degrees(spot.temperature)
+  if spot.is_measured { "{spot.sensor} {shown}" } else { "{spot.sensor} DEAD (estimated {shown})" }
+}
+
+fn hollow(app: App, outlook: Outlook) -> Text? {
+  offset =
+    try outlook.block.sensors.filter_map(sensor => app.board.weather.hollows.offset(sensor)).min()
+  "Runs {offset.abs()}° {if offset < 0 { "colder" } else { "warmer" }} than the average."
+}
+
+fn endured(row: Row) -> Text {
+  exposure = row.exposure
+  tallies = exposure.tallies.map(tally => "{tally.minutes}m below {tally.threshold}").join(", ")
+  gap = if exposure.blind_minutes > 0 {
+    " A sensor was dead for {exposure.blind_minutes}m."
+  } else {
+    ""
+  }
+
+  "Lowest {degrees(exposure.lowest)}; {tallies}.{gap}"
+}
+
+fn fan_runs(app: App, history: History, outlook: Outlook) -> Text? {
+  runs = history.fan_runs(outlook.block.name, app.board.weather.night, app.now())
+  if runs.is_empty() { return none }
+  times = runs.map(run => match run.until {
+    some(until) => "{clock(app, run.from)} to {clock(app, until)}"
+    none => "since {clock(app, run.from)}"
+  })
+
+  "Fan on {times.join(", ")}."
+}
