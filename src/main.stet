@@ -1,4 +1,4 @@
-// frost FOLDER
+// frost FOLDER | --demo
 //
 // Shows the overnight board for the orchards that FOLDER describes.
 import cli
@@ -9,6 +9,7 @@ import terminal
 import zone { Zone }
 import extra/term_ui as ui
 import ./app { App }
+import ./demo { Demo }
 import ./history { Entry }
 import ./logs { Logs }
 import ./site { Site }
@@ -17,14 +18,16 @@ import ./view
 
 // Projects tonight's cooling in each orchard block, and says when to start wind machines.
 data Options {
-  folder: cli.File,  // holds orchards.json, and the CSV files in logs/
-}
+  folder: cli.File?,  // holds orchards.json, and the CSV files in logs/
+  demo: Bool,         // play a made-up night, and save nothing
+} where demo == (folder is none), "give either a FOLDER or --demo"
 
 Options is cli.Cli { folder as "FOLDER" }
 
 // How long the program has to finish after a signal such as SIGTERM.
 const time_to_stop = 5s
 const sync_interval = 2s
+const demo_minute = 250ms
 
 type Failure { message: LogLine }
 
@@ -87,7 +90,29 @@ fn watch(folder: Path) -> u8 {
   exit_code
 }
 
+fn play_demo() -> u8 {
+  var night = Demo.new(), is_paused = false
+  var app = App.new(night.site, demo.local_zone(), night.history, night.now)
+  run_on_screen((edit provider) => with ui.View = edit provider {
+    event = view.show(edit app, night.history)
+    if event is some(told) { night.record(told) }
+    if ui.is_pressed(:char('p'), help: if is_paused { "play" } else { "pause" }) {
+      is_paused = not is_paused
+    }
+
+    is_playing = not is_paused and app.form is none and not night.is_over()
+    has_ticked = is_playing and ui.every("minute", demo_minute)
+    if has_ticked { night.advance() }
+    if has_ticked or event is not none { app.refresh(night.history, night.now) }
+  })
+}
+
+fn run(options: Options) -> u8 {
+  folder = options.folder else return play_demo()
+  watch(folder.path())
+}
+
 pub fn main() -> u8 {
   options = cli.read<Options>("frost") catch e { return cli.report(e) }
-  watch(options.folder.path()) catch e { io.report(1, "frost: {e.message}") }
+  run(options) catch e { io.report(1, "frost: {e.message}") }
 }

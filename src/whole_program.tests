@@ -32,3 +32,14 @@ test "a second board, and one that starts after a power cut, know what the first
     for told in ["fan running", "you're at Far", "-7.5"] { press(third, "", told) }
   })
 }
+
+test "the demo needs no files, and can be paused" with scenarios {
+  scenarios.run(main.main, autostart: false, () => {
+    board = start_command("--demo", has_terminal: true)
+    press(board, "", "Creek cherries")
+    press(board, "p", "p play")
+    press(board, "f", "fan running")
+    board.type_text("q")
+    expect board.wait_for_exit(1s) == 0
+  })
+}
