@@ -3,6 +3,7 @@ import extra/term_ui as ui
 import extra/tui { Run, Style }
 import ./app { App }
 import ./board { Row }
+import ./chart
 import ./details
 import ./history { Event, History }
 import ./reading_form { ReadingForm }
@@ -137,7 +138,11 @@ fn minutes_below(row: Row) -> Text {
 fn selected_block(app: App, history: History) {
   row = app.selected_row()
   title = "{row.outlook.block.name}, {row.gate.orchard else panic("a block is in an orchard")}"
-  ui.panel(title, height: :percent(50), padding: (1, 0), () => {
-    for paragraph in details.paragraphs(app, history, row) { ui.styled_text([paragraph]) }
-  })
+  ui.panel(title, height: :percent(50), padding: (1, 0), () => ui.row(gap: 1, () => {
+    ui.column(width: :fill, () => {
+      for paragraph in details.paragraphs(app, history, row) { ui.styled_text([paragraph]) }
+    })
+
+    ui.canvas((edit frame) => chart.draw(edit frame, app, history, row.outlook))
+  }))
 }

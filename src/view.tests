@@ -145,3 +145,17 @@ test "the details name a dead sensor, and give the night's record" {
   expect screen.details()[3].ends_with("A sensor was dead for 11m.")
   expect screen.details()[4] == "Fan on since 22:23."
 }
+
+test "the chart has the readings, the projection and the limit" {
+  screen = screen_at("22:23")
+  var frame = tui.Frame.new((36, 6))
+  chart.draw(edit frame, screen.app, screen.history, screen.app.selected_row().outlook)
+  expect frame.text().lines() == [
+    "      buds  projected  pole  limit",
+    "  6.9  ⠠⡀⠒⠤⠤⠤⣀⣀⣀",
+    "        ⠈⠑⠒⠤⢄⣀",
+    "      ⣀⣀⣀⣀⣀⣀⣀⣀⠉⠉⠒⠒⠢⠤⠤⣀⣀⣀⣀⣀⣀⣀⣀⣀⣀⣀⣀⣀⣀⣀",
+    " -4.9                   ⠉⠉⠉⠑⠒⠒⠒⠤⠄",
+    "       19:00  22:00  01:00  04:00",
+  ]
+}
