@@ -1,5 +1,6 @@
 // The state of the interface. There are no ports here, so the caller says what time it is.
 import zone { Zone }
+import ./alarm { Alarm }
 import ./board { Board, Row }
 import ./history { History }
 import ./reading_form { ReadingForm }
@@ -11,12 +12,14 @@ pub type App {
   pub readonly local: Zone,
   pub readonly board: Board,
   pub readonly selected: Size = 0,
+  pub alarm: Alarm,
   pub form: ReadingForm? = none,
   pub warnings: List<Text> = [],
 }
 
 pub fn App.new(site: Site, local: Zone, history: History, now: Minute) -> App {
-  App { site, local, board: Board.of(site, history, now) }
+  board = Board.of(site, history, now)
+  App { site, local, alarm: Alarm.new(board), board }
 }
 
 // The selection stays with its block as the order changes, so that a key can't land on another.
@@ -25,6 +28,7 @@ pub fn App.refresh(edit self, history: History, now: Minute) {
   board = Board.of(@site, history, now)
   @selected = board.rows.find_where(row => row.outlook.block.name == name)
     else panic("every block is on the board")
+  @alarm.update(board)
   @board = board
 }
 

@@ -27,6 +27,7 @@ Options is cli.Cli { folder as "FOLDER" }
 // How long the program has to finish after a signal such as SIGTERM.
 const time_to_stop = 5s
 const sync_interval = 2s
+const bell_interval = 3s
 const demo_minute = 250ms
 
 type Failure { message: LogLine }
@@ -37,10 +38,10 @@ fn load_site(folder: Path) -> Site {
 }
 
 // Takes over the terminal, runs `show` until the user quits, and then puts the terminal back.
-// Returns the exit code.
-fn run_on_screen(show: fn(edit ui.ViewProvider)) -> u8 {
+// `show` returns whether to ring the bell, and this returns the exit code.
+fn run_on_screen(show: fn(edit ui.ViewProvider) -> Bool) -> u8 {
   (ending, received) = terminal.full_screen(time_to_stop, screen => with ScreenIo = screen.io() {
-    ui.run_without_undo(view: show)
+    ui.run_without_undo(view: (edit provider) => if show(edit provider) { ScreenIo.write("\x07") })
   }) catch e {
     fail Failure { message: "can't use the terminal: {e}" }
   }
@@ -55,6 +56,10 @@ fn run_on_screen(show: fn(edit ui.ViewProvider)) -> u8 {
 
 fn local_zone() -> Zone {
   zone.local(system.time_zone()) catch e { fail Failure { message: "{e}" } }
+}
+
+fn is_bell_due(app: App) -> Bool {
+  not app.alarm.ringing().is_empty() and ui.every("bell", bell_interval)
 }
 
 fn catch_up(edit app: App, edit logs: Logs) {
@@ -79,6 +84,7 @@ fn watch(folder: Path) -> u8 {
     }
 
     if ui.every("sync", sync_interval) or event is not none { catch_up(edit app, edit logs) }
+    is_bell_due(app)
   })
 
   logs.sync(minute_of(Clock.now()))
@@ -104,6 +110,7 @@ fn play_demo() -> u8 {
     has_ticked = is_playing and ui.every("minute", demo_minute)
     if has_ticked { night.advance() }
     if has_ticked or event is not none { app.refresh(night.history, night.now) }
+    is_bell_due(app)
   })
 }
 

@@ -59,3 +59,12 @@ test "entries that can't be saved are printed at the end" {
   expect main() == 1
   expect Stdout.out.contains("Not saved") and Stdout.out.contains(",Hollow,on\n")
 }
+
+test "the bell rings for a fan that's due" {
+  run_as_written()
+  lines = ["h1,-5", "h2,-5", "hp,0"].map(cells => "{Clock.now()},{cells}\n")
+  Fs.files["farm/logs/home.csv"] = copy lines.join("").bytes
+  Stdin.after(7s, "s")
+  Stdin.after(60s, "q")
+  expect main() == 0 and Stdout.out.count(byte => byte == 7) == 2
+}

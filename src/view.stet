@@ -28,11 +28,20 @@ pub fn show(edit app: App, history: History) -> Event? {
   ui.styled_text([wording.headline(app)])
   block_table(edit app)
   selected_block(app, history)
+  alarm_line(edit app)
   for warning in app.warnings { ui.label(warning, style: urgent) }
   pressed = block_keys(edit app)
   if ui.is_pressed(:char('q'), help: "quit") { ui.quit() }
   ui.key_help()
   reading_dialog(edit app) else pressed
+}
+
+fn alarm_line(edit app: App) {
+  alerts = app.alarm.ringing()
+  if alerts.is_empty() { return }
+  causes = alerts.map(alert => "{alert.block} {alert.cause.words}").join(", ")
+  ui.label(" ALARM (s silences): {causes}", style: Style { ..urgent, reverse: true })
+  if ui.is_pressed(:char('s')) { app.alarm.silence() }
 }
 
 fn block_keys(edit app: App) -> Event? {

@@ -159,3 +159,33 @@ test "the chart has the readings, the projection and the limit" {
     "       19:00  22:00  01:00  04:00",
   ]
 }
+
+// Moves on to a later time, with every sensor still reporting.
+fn Screen.wait_until(edit self, time: Str) {
+  for entry in frosty_night(fixtures.clock(time)) { @history.add(entry) }
+  @app.refresh(@history, fixtures.clock(time))
+}
+
+test "the alarm rings when it's time to leave, until it's silenced or the fan is started" {
+  var screen = screen_at("22:23")
+  expect not screen.press("").contains("ALARM")
+  screen.wait_until("23:38")
+  expect screen.press("").contains("ALARM (s silences): Hollow needs its fan")
+  _ = screen.press(each("s", "f"))
+  screen.wait_until("23:48")
+  expect not screen.press("").contains("ALARM")
+}
+
+test "silencing one alert doesn't silence the next" {
+  var screen = screen_at("23:38")
+  _ = screen.press("s")
+  for sensor in ["hp", "b1"] {
+    screen.history.add(reading(sensor, fixtures.clock("23:39"), none))
+  }
+
+  screen.wait_until("23:39")
+  expect screen.press("").contains("Hollow needs a reading from its pole, Bench has no")
+  _ = screen.press("s")
+  screen.wait_until("23:43")
+  expect screen.press("").contains("Hollow needs its fan")
+}

@@ -1,0 +1,47 @@
+// What's worth waking the adviser for.
+import ./board { Board }
+import ./outlook { Outlook }
+
+pub table Cause | words: Str {
+  time_to_leave | "needs its fan"
+  cold_above    | "has colder air above its fan"
+  pole_is_dead  | "needs a reading from its pole"
+  is_unwatched  | "has no working bud sensor"
+}
+
+pub data Alert { block: Text, cause: Cause }
+
+fn cause(board: Board, outlook: Outlook) -> Cause? {
+  (now, night) = (board.weather.now, board.weather.night)
+  if board.trip_to(outlook.block.name) is some(trip) and trip.leave_by <= now {
+    return :time_to_leave
+  }
+
+  if outlook.advice is :check_fan { return :cold_above }
+  if outlook.advice is :unmeasured and outlook.block.pole is not none { return :pole_is_dead }
+  is_dark = night.sunset <= now < night.coldest()
+  if is_dark and not outlook.spots.any(spot => spot.is_measured) { :is_unwatched } else { none }
+}
+
+pub type Alarm { alerts: List<Alert> = [], silenced: List<Alert> = [] }
+
+pub fn Alarm.new(board: Board) -> Alarm {
+  var alarm = Alarm {}
+  alarm.update(board)
+  alarm
+}
+
+// An alert that has passed is no longer silenced, so it rings again if it comes back.
+pub fn Alarm.update(edit self, board: Board) {
+  alerts = board.rows.filter_map(row => Alert {
+    block: row.outlook.block.name,
+    cause: try cause(board, row.outlook),
+  })
+
+  @silenced.retain(alert => alerts.has(alert))
+  @alerts = alerts
+}
+
+pub fn Alarm.ringing(self) -> List<Alert> { @alerts.filter(alert => not @silenced.has(alert)) }
+
+pub fn Alarm.silence(edit self) { @silenced = @alerts }
