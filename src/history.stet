@@ -45,6 +45,11 @@ pub fn History.readings(self, sensor: Str, from: Minute, through: Minute) -> [Re
   series.between(from, through)
 }
 
+// Returns the first minute in a span at which any sensor reported.
+pub fn History.first_reading(self, from: Minute, through: Minute) -> Minute? {
+  @sensors.filter_map((_, series) => series.between(from, through).first()?.minute).min()
+}
+
 // An action lasts only for its night. Otherwise a fan that nobody marked as stopped would still
 // pass for running tomorrow, and nobody would be sent to start it.
 fn History.actions_in(self, night: Night, now: Minute) -> [Entry] {

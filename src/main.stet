@@ -1,4 +1,4 @@
-// frost FOLDER | --demo
+// frost FOLDER [--report] | --demo
 //
 // Shows the overnight board for the orchards that FOLDER describes.
 import cli
@@ -12,6 +12,7 @@ import ./app { App }
 import ./demo { Demo }
 import ./history { Entry }
 import ./logs { Logs }
+import ./report
 import ./site { Site }
 import ./units { minute_of }
 import ./view
@@ -20,7 +21,8 @@ import ./view
 data Options {
   folder: cli.File?,  // holds orchards.json, and the CSV files in logs/
   demo: Bool,         // play a made-up night, and save nothing
-} where demo == (folder is none), "give either a FOLDER or --demo"
+  report: Bool,       // print the cold that each block endured in each night, as CSV
+} where demo == (folder is none) and not (demo and report), "give FOLDER, FOLDER --report or --demo"
 
 Options is cli.Cli { folder as "FOLDER" }
 
@@ -69,13 +71,8 @@ fn catch_up(edit app: App, edit logs: Logs) {
   app.warnings = logs.warnings()
 }
 
-fn watch(folder: Path) -> u8 {
-  site = load_site(folder)
-  local = local_zone()
-  now = minute_of(Clock.now())
-  var logs = Logs.new("{folder}/logs", site, local)
-  logs.sync(now)
-  var app = App.new(site, local, logs.history, now)
+fn watch(site: Site, local: Zone, edit logs: Logs) -> u8 {
+  var app = App.new(site, local, logs.history, minute_of(Clock.now()))
   app.warnings = logs.warnings()
   exit_code = run_on_screen((edit provider) => with ui.View = edit provider {
     event = view.show(edit app, logs.history)
@@ -114,9 +111,21 @@ fn play_demo() -> u8 {
   })
 }
 
+// A record that lacks a whole file isn't a success, but a stray line is only worth a warning.
+fn print_report(site: Site, logs: Logs) -> u8 {
+  record = report.cold_record(site, logs.history, minute_of(Clock.now()))
+  io.write_stdout(record) catch e { fail Failure { message: "the report was lost: {e}" } }
+  for warning in logs.warnings() { io.print_error("frost: {warning}") }
+  if logs.failures.is_empty() { 0 } else { 1 }
+}
+
 fn run(options: Options) -> u8 {
   folder = options.folder else return play_demo()
-  watch(folder.path())
+  site = load_site(folder.path())
+  local = local_zone()
+  var logs = Logs.new("{folder.path()}/logs", site, local)
+  logs.sync(minute_of(Clock.now()))
+  if options.report { print_report(site, logs) } else { watch(site, local, edit logs) }
 }
 
 pub fn main() -> u8 {

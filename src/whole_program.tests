@@ -1,6 +1,8 @@
 // These tests run the real main as processes on a simulated machine.
 import extra/tui
-import server/scenarios { HostProcess, becomes_true, power_loss, start_command, write_file }
+import server/scenarios {
+  HostProcess, becomes_true, power_loss, run_command, start_command, write_file,
+}
 import ./fixtures { site_json }
 import ./main
 
@@ -41,5 +43,23 @@ test "the demo needs no files, and can be paused" with scenarios {
     press(board, "f", "fan running")
     board.type_text("q")
     expect board.wait_for_exit(1s) == 0
+  })
+}
+
+test "the report needs no terminal, and warns of what it skipped" with scenarios {
+  scenarios.run(main.main, autostart: false, () => {
+    write_file("farm/orchards.json", site_json)
+    write_file("farm/logs/home.csv", "1969-04-11T01:00Z,b1,-3\n1969-04-11T01:07Z,b1,0\noops\n")
+    result = run_command("farm --report")
+    expect result.exit_code == 0 and result.stdout.contains("\n1969-04-10,Home,Bench,-2.0,7,-3.0,")
+    expect result.stderr.contains("line 3 of home.csv isn't a time, a name and a value")
+  })
+}
+
+test "a command line has to ask for one thing" with scenarios {
+  scenarios.run(main.main, autostart: false, () => {
+    for arguments in ["", "farm --demo", "--report", "--demo --report"] {
+      expect run_command(arguments).exit_code == 2
+    }
   })
 }
