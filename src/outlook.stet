@@ -6,7 +6,7 @@ import ./hollows { Hollows }
 import ./night { Night }
 import ./site { Block, Rules, Site }
 import ./stirring { Stirring }
-import ./units { Degrees, Minute }
+import ./units { Degrees, Minute, Unit }
 
 // What has been worked out for the whole site at one minute.
 pub data Weather {
@@ -24,24 +24,43 @@ pub fn Weather.of(site: Site, history: History, now: Minute) -> Weather {
   Weather { now, night, stirring, cooling, hollows: Hollows.learn(site, history, now) }
 }
 
+// A sensor that shows none of this much cooling is stuck. It allows for one that reads whole
+// degrees.
+table stuck_fall(unit: Unit) -> Degrees {
+  :celsius    => 2.0
+  :fahrenheit => 3.6
+}
+
 // The place of one bud sensor. Each is projected by itself, so that when the coldest one dies, its
 // block doesn't seem to warm up.
 pub data Spot { sensor: Text, is_measured: Bool, temperature: Degrees?, curve: Curve? }
 
 fn Spot.of(site: Site, history: History, weather: Weather, sensor: Str) -> Spot {
-  measured = history.measured(sensor, weather.now, site.rules.dead_after)
-  temperature: Degrees? = if measured is some(shown) {
-    shown
-  } else {
-    estimate(site, history, weather, sensor)
+  curve = weather.cooling.curve(sensor)
+  shown = history.measured(sensor, weather.now, site.rules.dead_after) else return Spot {
+    sensor,
+    is_measured: false,
+    temperature: estimate(site, history, weather, sensor),
+    curve,
   }
 
-  Spot {
-    sensor,
-    is_measured: measured is not none,
-    temperature,
-    curve: weather.cooling.curve(sensor),
+  fall = missed_fall(history, weather, sensor)
+  if fall is some(missed) and missed >= stuck_fall(site.unit) {
+    temperature = min(shown - missed, estimate(site, history, weather, sensor) else shown)
+    return Spot { sensor, is_measured: false, temperature, curve }
   }
+
+  Spot { sensor, is_measured: true, temperature: shown, curve }
+}
+
+// A sensor can also die by repeating one number. This returns how far the night has cooled since
+// its reading last changed, unless a fan may be what's holding it steady.
+fn missed_fall(history: History, weather: Weather, sensor: Str) -> Degrees? {
+  if weather.stirring.covers(sensor, weather.now) { return none }
+  readings = history.readings(sensor, weather.night.sunset, weather.now)
+  last = try readings.last()
+  changed = readings.find_last_where(reading => reading.temperature != last.temperature) else -1
+  (try weather.cooling.overall).fall(readings[changed + 1].minute, last.minute)
 }
 
 // Takes the colder of what the other sensors suggest and where this one was heading.

@@ -75,3 +75,18 @@ test "in the morning, a warm block's fan can stop" {
   expect hollow_at(now, warm + [fan_switch("Hollow", clock("02:00"), true)]).advice == :can_stop
   expect hollow_at(now, warm).advice == :safe
 }
+
+test "a sensor that repeats one number while the night cools is dead" {
+  for (minutes, advice) in [(130, Advice.safe), (500, Advice.watch)] {
+    now = after_sunset(minutes)
+    stuck = clear_night("h1", 26.0, 0.0, now).filter(entry => entry.minute > after_sunset(100))
+    outlook = hollow_at(now, hollow_night(30.0, after_sunset(100), now) + stuck)
+    expect outlook.advice == advice and outlook.facts.is_estimated == (advice is :watch)
+  }
+}
+
+test "sensors that are steady on a steady night aren't" {
+  now = after_sunset(500)
+  steady = ["h1", "h2", "hp"].flat_map(sensor => clear_night(sensor, 6.0, 0.0, now))
+  expect hollow_at(now, steady).advice == :safe
+}
