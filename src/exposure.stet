@@ -1,6 +1,7 @@
 // The cold that a block has endured in one night.
 import ./history { History }
 import ./night { Night }
+import ./series { Series }
 import ./site { Block, Name }
 import ./units { Minute, Temperature }
 
@@ -66,11 +67,23 @@ spec fn any_reads_below(
   threshold: Temperature,
 ) -> Bool {
   any sensor in sensors {
-    history.sensors.get(sensor) is some(series) and any i in 0..series.readings.size {
-      series.is_current(i, minute, dead_after)
-        and series.readings[i].temperature is some(shown)
-        and shown < threshold
-    }
+    (history.logged.get(sensor) is some(logged)
+        and reads_below(logged, minute, dead_after, threshold))
+      or (history.by_hand.get(sensor) is some(by_hand)
+        and reads_below(by_hand, minute, dead_after, threshold))
+  }
+}
+
+spec fn reads_below(
+  series: Series,
+  minute: Minute,
+  dead_after: Int,
+  threshold: Temperature,
+) -> Bool {
+  any i in 0..series.readings.size {
+    series.is_current(i, minute, dead_after)
+      and series.readings[i].temperature is some(shown)
+      and shown < threshold
   }
 }
 

@@ -5,6 +5,7 @@ import ./units { Minute, Temperature }
 
 pub type Event =
   | reading(sensor: Text, temperature: Temperature?)  // none is a fault
+  | hand_reading(sensor: Text, temperature: Temperature)
   | fan(block: Text, is_on: Bool)
   | arrival(orchard: Text?)  // none is the base
 
@@ -14,7 +15,9 @@ pub data Entry { minute: Minute, event: Event }
 pub data FanRun { from: Minute, until: Minute? }
 
 pub type History {
-  pub readonly sensors: Map<Text, Series> = Map(),
+  pub readonly logged: Map<Text, Series> = Map(),
+  // These are kept apart, so that a broken sensor's next line doesn't override one.
+  pub readonly by_hand: Map<Text, Series> = Map(),
   // Fans and arrivals in order of time, and within a minute as they were entered.
   actions: List<Entry> = [],
 }
@@ -24,8 +27,11 @@ pub fn History.new() -> History { History {} }
 pub fn History.add(edit self, entry: Entry) {
   match entry.event {
     :reading(sensor, temperature) => {
-      edit series = @sensors.get_or_insert(sensor, Series.new())
-      series.add(Reading { minute: entry.minute, temperature })
+      @logged.get_or_insert(sensor, Series.new()).add(Reading { minute: entry.minute, temperature })
+    }
+    :hand_reading(sensor, temperature) => {
+      @by_hand.get_or_insert(sensor, Series.new())
+        .add(Reading { minute: entry.minute, temperature })
     }
     :fan(_, _) | :arrival(_) => {
       @actions.insert(@actions.partition_point(action => action.minute <= entry.minute), entry)
@@ -33,21 +39,45 @@ pub fn History.add(edit self, entry: Entry) {
   }
 }
 
-// Returns what a sensor shows at this minute, or none if it's dead or has never reported.
+// Returns what a sensor shows at this minute, or none if it's dead or has never reported. If it has
+// also just been read by hand, the colder counts.
 pub fn History.measured(self, sensor: Str, minute: Minute, dead_after: Int) -> Temperature? {
-  series = try @sensors.get(sensor)
-  series.at(minute, dead_after)
+  logged = value_at(@logged, sensor, minute, dead_after)
+  by_hand = value_at(@by_hand, sensor, minute, dead_after) else return logged
+  min(by_hand, logged else by_hand)
 }
 
-// Returns a sensor's readings from `from` up to and including `through`.
-pub fn History.readings(self, sensor: Str, from: Minute, through: Minute) -> [Reading] {
-  series = @sensors.get(sensor) else return []
+pub fn History.is_read_by_hand(self, sensor: Str, minute: Minute, dead_after: Int) -> Bool {
+  value_at(@by_hand, sensor, minute, dead_after) is not none
+}
+
+fn value_at(
+  sensors: Map<Text, Series>,
+  sensor: Str,
+  minute: Minute,
+  dead_after: Int,
+) -> Temperature? {
+  (try sensors.get(sensor)).at(minute, dead_after)
+}
+
+// Returns a sensor's readings of both kinds in order, from `from` up to and including `through`.
+pub fn History.readings(self, sensor: Str, from: Minute, through: Minute) -> List<Reading> {
+  var readings = copy @logged_readings(sensor, from, through)
+  if @by_hand.get(sensor) is some(series) { readings.extend(series.between(from, through)) }
+  readings.sort_by(reading => reading.minute)
+  readings
+}
+
+pub fn History.logged_readings(self, sensor: Str, from: Minute, through: Minute) -> [Reading] {
+  series = @logged.get(sensor) else return []
   series.between(from, through)
 }
 
-// Returns the first minute in a span at which any sensor reported.
+// Returns the first minute in a span for which there's any reading.
 pub fn History.first_reading(self, from: Minute, through: Minute) -> Minute? {
-  @sensors.filter_map((_, series) => series.between(from, through).first()?.minute).min()
+  logged = @logged.filter_map((_, series) => series.between(from, through).first()?.minute)
+  by_hand = @by_hand.filter_map((_, series) => series.between(from, through).first()?.minute)
+  (logged + by_hand).min()
 }
 
 // An action lasts only for its night. Otherwise a fan that nobody marked as stopped would still

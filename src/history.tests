@@ -40,3 +40,10 @@ test "the adviser is where they last arrived" {
   expect history.position(april_night(), clock("01:30")) == "Far"
   expect history.position(april_night(), clock("02:00")) is none
 }
+
+test "a reading by hand outlasts the faults that a broken sensor keeps sending" {
+  by_hand = Entry { minute: 101, event: :hand_reading("hp", 2.0) }
+  history = history_of([reading("hp", 100, none), by_hand, reading("hp", 105, none)])
+  expect history.measured("hp", 116, 15) == 2.0 and history.measured("hp", 117, 15) is none
+  expect history.readings("hp", 0, 200).map(kept => kept.minute) == [100, 101, 105]
+}

@@ -1,6 +1,7 @@
 // The lines of a log, which loggers and the board write alike:
 //
 //     2027-04-10T23:05:00-07:00,creek-1,-0.4    a reading
+//     2027-04-10T23:10:00-07:00,creek-2,0.5 by hand
 //     2027-04-10T23:20:00-07:00,Creek,on        a block's fan, on or off
 //     2027-04-10T23:40:00-07:00,Home,here       the adviser at an orchard, or with no name, the base
 import csv
@@ -10,6 +11,7 @@ import ./site { Site }
 import ./units { Minute, Unit, minute_of, moment_of }
 
 pub const header = "time,name,value\n"
+const hand_mark = " by hand"
 
 // A logger whose clock is further ahead than this would make old readings pass for fresh ones.
 const max_minutes_ahead = 5
@@ -68,9 +70,17 @@ fn LineReader.read_event(self, name: Str, value: Str) -> Event? {
     "on" | "off" if @fans.has(name) => Event.fan(name, value == "on")
     "here" if name.is_empty() => Event.arrival(none)
     "here" if @orchards.has(name) => Event.arrival(name)
-    _ if @sensors.has(name) => Event.reading(name, @unit.read(value))
+    _ if @sensors.has(name) => @read_reading(name, value)
     else => none
   }
+}
+
+fn LineReader.read_reading(self, sensor: Str, value: Str) -> Event {
+  if value.strip_suffix(hand_mark) is some(number) and @unit.read(number) is some(temperature) {
+    return :hand_reading(sensor, temperature)
+  }
+
+  :reading(sensor, @unit.read(value))
 }
 
 // Returns the entry as a line, with its ending.
@@ -78,6 +88,7 @@ pub fn write(entry: Entry, local: Zone) -> Text {
   (name, value): (Text, Text) = match entry.event {
     :reading(sensor, some(temperature)) => (sensor, "{temperature}")
     :reading(sensor, none) => (sensor, "fault")
+    :hand_reading(sensor, temperature) => (sensor, "{temperature}{hand_mark}")
     :fan(block, is_on) => (block, if is_on { "on" } else { "off" })
     :arrival(orchard) => (orchard else "", "here")
   }

@@ -40,6 +40,7 @@ test "what the board writes reads back" {
     reading("h1", minute, -0.4),
     reading("h1", minute, none),
     fan_switch(`Joe's "low", wet`, minute, true),
+    Entry { minute, event: :hand_reading("h1", -0.4) },
     fan_switch("Ridge", minute, false),
     Entry { minute, event: :arrival("Far") },
     Entry { minute, event: :arrival(none) },

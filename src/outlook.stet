@@ -44,8 +44,10 @@ fn Spot.of(site: Site, history: History, weather: Weather, sensor: Str) -> Spot 
     curve,
   }
 
-  fall = missed_fall(history, weather, sensor)
-  if fall is some(missed) and missed >= stuck_fall(site.unit) {
+  is_checked = history.is_read_by_hand(sensor, weather.now, site.rules.dead_after)
+  if not is_checked
+      and missed_fall(history, weather, sensor) is some(missed)
+      and missed >= stuck_fall(site.unit) {
     temperature = min(shown - missed, estimate(site, history, weather, sensor) else shown)
     return Spot { sensor, is_measured: false, temperature, curve }
   }
@@ -57,7 +59,7 @@ fn Spot.of(site: Site, history: History, weather: Weather, sensor: Str) -> Spot 
 // its reading last changed, unless a fan may be what's holding it steady.
 fn missed_fall(history: History, weather: Weather, sensor: Str) -> Degrees? {
   if weather.stirring.covers(sensor, weather.now) { return none }
-  readings = history.readings(sensor, weather.night.sunset, weather.now)
+  readings = history.logged_readings(sensor, weather.night.sunset, weather.now)
   last = try readings.last()
   changed = readings.find_last_where(reading => reading.temperature != last.temperature) else -1
   (try weather.cooling.overall).fall(readings[changed + 1].minute, last.minute)

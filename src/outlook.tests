@@ -90,3 +90,12 @@ test "sensors that are steady on a steady night aren't" {
   steady = ["h1", "h2", "hp"].flat_map(sensor => clear_night(sensor, 6.0, 0.0, now))
   expect hollow_at(now, steady).advice == :safe
 }
+
+test "a reading by hand stands in for a stuck sensor, and doesn't make it pass for mended" {
+  now = after_sunset(500)
+  stuck = clear_night("h1", 26.0, 0.0, now).filter(entry => entry.minute > after_sunset(100))
+  entries = hollow_night(30.0, after_sunset(100), now) + stuck
+  recent = hollow_at(now, entries + [Entry { minute: now - 7, event: :hand_reading("h1", 20.0) }])
+  stale = hollow_at(now, entries + [Entry { minute: now - 17, event: :hand_reading("h1", 20.0) }])
+  expect recent.facts.buds == 20.0 and not recent.facts.is_estimated and stale.facts.is_estimated
+}

@@ -30,9 +30,7 @@ pub fn ReadingForm.show(edit self, unit: Unit) -> Outcome {
     if ui.text_input("temperature", edit @typed, placeholder: "temperature in {unit.symbol}") {
       temperature = unit.read(@typed.trim())
       @is_refused = temperature is none
-      if not @is_refused {
-        outcome = :entered(:reading(sensors[@chosen].0, temperature))
-      }
+      if temperature is some(value) { outcome = :entered(:hand_reading(sensors[@chosen].0, value)) }
     }
 
     if @is_refused {
