@@ -42,9 +42,38 @@ pub fn History.add(edit self, entry: Entry) {
 // Returns what a sensor shows at this minute, or none if it's dead or has never reported. If it has
 // also just been read by hand, the colder counts.
 pub fn History.measured(self, sensor: Str, minute: Minute, dead_after: Int) -> Temperature? {
+  // It's one of the sensor's current readings, and no other is colder.
+  claim if result is some(shown) { @is_showing(sensor, minute, dead_after, shown) }
+  claim every other: Temperature {
+    if @is_showing(sensor, minute, dead_after, other) { result is some(shown) and shown <= other }
+  }
+
   logged = value_at(@logged, sensor, minute, dead_after)
   by_hand = value_at(@by_hand, sensor, minute, dead_after) else return logged
   min(by_hand, logged else by_hand)
+}
+
+spec fn History.is_showing(
+  self,
+  sensor: Str,
+  minute: Minute,
+  dead_after: Int,
+  temperature: Temperature,
+) -> Bool {
+  (@logged.get(sensor) is some(logged) and is_showing(logged, minute, dead_after, temperature))
+    or (@by_hand.get(sensor) is some(by_hand)
+      and is_showing(by_hand, minute, dead_after, temperature))
+}
+
+spec fn is_showing(
+  series: Series,
+  minute: Minute,
+  dead_after: Int,
+  temperature: Temperature,
+) -> Bool {
+  any i in 0..series.readings.size {
+    series.is_current(i, minute, dead_after) and series.readings[i].temperature == temperature
+  }
 }
 
 pub fn History.is_read_by_hand(self, sensor: Str, minute: Minute, dead_after: Int) -> Bool {
