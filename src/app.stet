@@ -14,6 +14,7 @@ pub type App {
   pub readonly selected: Size = 0,
   pub alarm: Alarm,
   pub form: ReadingForm? = none,
+  pub is_helping: Bool = false,
   pub warnings: List<Text> = [],
 }
 

@@ -11,7 +11,7 @@ import ./units { moment_of }
 import ./wording { clock, degrees, muted, urgent }
 
 table Column | title: Str | width: ui.Length | align: ui.Align {
-  block      | "Block"    | :fill            | :left
+  block      | "Block"    | :weighted(2)     | :left
   buds       | "Buds"     | :fixed(5)        | :right
   estimated  | ""         | :fixed(3)        | :left
   limit      | "Limit"    | :fixed(5)        | :right
@@ -19,8 +19,23 @@ table Column | title: Str | width: ui.Length | align: ui.Align {
   left       | "Left"     | :fixed(5)        | :right
   above      | "Above"    | :fixed(5)        | :right
   below      | "Below"    | :fixed(5)        | :right
-  advice     | " Advice"  | :fixed(23)       | :left
+  advice     | " Advice"  | :weighted(3)     | :left
 }
+
+const help_text = """
+  Buds   The block's coldest spot. "est" means that a sensor is dead.
+  Limit  What its buds tolerate.
+  Low    How cold it's projected to get by dawn.
+  Left   The time until it reaches its limit, or - if it won't.
+  Above  How much warmer the pole is than the buds.
+  Below  Minutes under the limit tonight. With +, maybe more.
+
+  ↑ ↓    Choose a block.
+  f      Record that its fan has been started, or stopped.
+  h, b   Record that you're at its orchard, or back at base.
+  r      Enter a thermometer that you've read by hand.
+  s      Silence the alarm, until something new comes up.
+  """
 
 // Returns what the adviser has just told the board, for the caller to record.
 pub fn show(edit app: App, history: History) -> Event? {
@@ -31,8 +46,10 @@ pub fn show(edit app: App, history: History) -> Event? {
   alarm_line(edit app)
   for warning in app.warnings { ui.label(warning, style: urgent) }
   pressed = block_keys(edit app)
+  if ui.is_pressed(:char('?'), help: "help") { app.is_helping = true }
   if ui.is_pressed(:char('q'), help: "quit") { ui.quit() }
   ui.key_help()
+  if app.is_helping { help_dialog(edit app) }
   reading_dialog(edit app) else pressed
 }
 
@@ -59,6 +76,14 @@ fn block_keys(edit app: App) -> Event? {
   if ui.is_pressed(:char('b'), help: "at base") { event = :arrival(none) }
   if ui.is_pressed(:char('r'), help: "reading") { app.form = ReadingForm.new(block) }
   event
+}
+
+fn help_dialog(edit app: App) {
+  ui.dialog("help", "Help", width: :fixed(72), () => {
+    ui.text(help_text)
+    if ui.is_pressed(:escape, help: "close") or ui.is_pressed(:char('?')) { app.is_helping = false }
+    ui.key_help()
+  })
 }
 
 fn reading_dialog(edit app: App) -> Event? {

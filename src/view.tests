@@ -189,3 +189,19 @@ test "silencing one alert doesn't silence the next" {
   screen.wait_until("23:43")
   expect screen.press("").contains("Hollow needs its fan")
 }
+
+test "? explains the columns and the keys" {
+  var screen = screen_at("22:23")
+  expect screen.press("?").contains("What its buds tolerate.")
+  expect not screen.press(each("?", "\x1b")).contains("What its buds tolerate.")
+}
+
+test "a block that its fan will carry through the night has no time left to show" {
+  var screen = screen_at("22:23", [fixtures.fan_switch("Hollow", fixtures.clock("22:00"), true)])
+  for sensor in ["h1", "h2", "hp"] {
+    screen.history.add(reading(sensor, fixtures.clock("22:24"), 5.0))
+  }
+
+  screen.wait_until("22:24")
+  expect screen.lines()[4] == "Hollow 5.0 -2.0 0.5 - 0.0 0m fan running"
+}

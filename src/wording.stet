@@ -29,7 +29,8 @@ pub fn time_left(app: App, outlook: Outlook) -> Text {
     return if limit > app.now() { span(limit - app.now()) } else { "NONE" }
   }
 
-  if outlook.facts.is_foreseeable and outlook.facts.buds is not none { "-" } else { "?" }
+  has_forecast = outlook.facts.is_morning or app.board.weather.cooling.overall is not none
+  if has_forecast and outlook.facts.buds is not none { "-" } else { "?" }
 }
 
 table brief(advice: Advice) -> (Str, Style) {
