@@ -2,13 +2,14 @@
 import ./exposure { Exposure }
 import ./history { History }
 import ./outlook { Outlook, Weather }
-import ./round { Gate, Machine, Trip }
-import ./site { Orchard, Site }
+import ./round { Machine, Place, Trip }
+import ./site { Block, Orchard, Site }
 import ./units { Minute }
 
-pub data Row { gate: Gate, outlook: Outlook, exposure: Exposure }
+pub data Row { place: Place, outlook: Outlook, exposure: Exposure }
 
-pub data Board { weather: Weather, position: Gate, rows: List<Row>, trips: List<Trip> }
+// `position` is where the adviser is, or none for the base.
+pub data Board { weather: Weather, position: Place?, rows: List<Row>, trips: List<Trip> }
 
 pub fn Board.of(site: Site, history: History, now: Minute) -> Board {
   claim every orchard in site.orchards {
@@ -33,7 +34,7 @@ pub fn Board.of(site: Site, history: History, now: Minute) -> Board {
   for orchard in site.orchards {
     for block in orchard.blocks {
       rows.push(Row {
-        gate: gate_of(orchard),
+        place: place_of(orchard, block),
         outlook: Outlook.of(site, history, weather, block),
         exposure: Exposure.of(history, block, weather.night, now, site.rules.dead_after),
       })
@@ -41,7 +42,7 @@ pub fn Board.of(site: Site, history: History, now: Minute) -> Board {
   }
 
   rows.sort_by(row => urgency(row.outlook))
-  position = find_gate(site, history.position(weather.night, now))
+  position = history.position(weather.night, now).map(block => find_place(rows, block))
   trips = round.plan(rows.filter_map(row => row.machine_to_start()), position, now)
   Board { weather, position, rows, trips }
 }
@@ -68,25 +69,24 @@ fn urgency(outlook: Outlook) -> (Int, Minute, Int) {
 
 fn Row.machine_to_start(self) -> Machine? {
   if @outlook.advice is not :start_fan { return none }
-  Machine {
-    block: @outlook.block.name,
-    gate: @gate,
-    minutes_from_gate: @outlook.block.minutes_to_fan else panic("a fan to start is there"),
-    due: @outlook.facts.due else panic("a fan to start is due"),
+  Machine { place: @place, due: @outlook.facts.due else panic("a fan to start is due") }
+}
+
+// A block that has no fan is taken to be by the gate.
+fn place_of(orchard: Orchard, block: Block) -> Place {
+  Place {
+    block: block.name,
+    orchard: orchard.name,
+    drive_minutes: orchard.drive_minutes,
+    minutes_from_gate: block.minutes_to_fan else 0,
   }
 }
 
-fn gate_of(orchard: Orchard) -> Gate {
-  Gate { orchard: orchard.name, drive_minutes: orchard.drive_minutes }
-}
-
-fn find_gate(site: Site, name: Text?) -> Gate {
-  wanted = name else return Gate { orchard: none, drive_minutes: 0 }
-  orchard = site.orchards.first_where(orchard => orchard.name == wanted)
-    else panic("the history only has arrivals at the site's orchards")
-  gate_of(orchard)
+fn find_place(rows: [Row], block: Str) -> Place {
+  rows.first_where(row => row.place.block == block)?.place
+    else panic("the history only names the site's blocks")
 }
 
 pub fn Board.trip_to(self, block: Str) -> Trip? {
-  @trips.first_where(trip => trip.machine.block == block)
+  @trips.first_where(trip => trip.machine.place.block == block)
 }

@@ -39,8 +39,8 @@ test "the round starts from the adviser, and drops a fan once it's running" {
   expect board_of(entries).trips.map(trip => trip.travel) == [9, 35]
 
   started = fan_switch("Hollow", late_evening(), true)
-  arrived = Entry { minute: late_evening(), event: :arrival("Far") }
-  expect board_of(entries + [started]).trip_to("Ridge")?.travel == 26
+  arrived = Entry { minute: late_evening(), event: :arrival("Ridge") }
+  expect board_of(entries + [started]).trip_to("Ridge")?.travel == 35
   expect board_of(entries + [started, arrived]).trips.map(trip => trip.travel) == [6]
 }
 
@@ -59,4 +59,10 @@ test "whatever is reported, the round has just the recommended fans" (steps: Lis
     due = board.trip_to(row.outlook.block.name)?.machine.due
     expect due == if row.outlook.advice is :start_fan { row.outlook.facts.due } else { none }
   }
+}
+
+test "starting a fan on time doesn't change when to leave for the next" {
+  entries = night_from(6.0, 6.0, 7.5)
+  started = fan_switch("Hollow", late_evening(), true)
+  expect board_of(entries + [started]).trips[0].leave_by == board_of(entries).trips[1].leave_by
 }

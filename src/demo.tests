@@ -29,9 +29,8 @@ test "an adviser who does as the board says saves every block that a fan can" {
     // The adviser looks every five minutes, so leaves up to that much early.
     if demo.board().trips.first() is some(trip) and trip.leave_by < demo.now + 5 {
       for _ in 0..trip.travel { demo.advance() }
-      demo.record(:arrival(trip.machine.gate.orchard))
-      demo.record(:fan(trip.machine.block, true))
-      started.push(trip.machine.block)
+      demo.record(:fan(trip.machine.place.block, true))
+      started.push(trip.machine.place.block)
     } else {
       for _ in 0..5 { demo.advance() }
     }

@@ -7,7 +7,7 @@ pub type Event =
   | reading(sensor: Text, temperature: Temperature?)  // none is a fault
   | hand_reading(sensor: Text, temperature: Temperature)
   | fan(block: Text, is_on: Bool)
-  | arrival(orchard: Text?)  // none is the base
+  | arrival(block: Text?)  // none is the base
 
 pub data Entry { minute: Minute, event: Event }
 
@@ -135,10 +135,11 @@ pub fn History.fan_runs(self, block: Str, night: Night, now: Minute) -> List<Fan
   runs
 }
 
-// Returns the orchard where the adviser is, or none for the base.
+// Returns the block where the adviser is, or none for the base. Starting a fan puts them at it.
 pub fn History.position(self, night: Night, now: Minute) -> Text? {
   for action in reverse @actions_in(night, now) {
-    if action.event is :arrival(orchard) { return orchard }
+    if action.event is :arrival(block) { return block }
+    if action.event is :fan(block, true) { return block }
   }
 
   none

@@ -28,16 +28,16 @@ test "a start that's taken back at once is no run" {
 test "last night's fan and position don't carry over" {
   var history = History.new()
   history.add(fan_switch("Hollow", clock("01:00") - 1440, true))
-  history.add(Entry { minute: clock("01:00") - 1440, event: :arrival("Far") })
+  history.add(Entry { minute: clock("01:00") - 1440, event: :arrival("Ridge") })
   expect history.fan_runs("Hollow", april_night(), clock("01:00")).is_empty()
   expect history.position(april_night(), clock("01:00")) is none
 }
 
 test "the adviser is where they last arrived" {
   var history = History.new()
-  history.add(Entry { minute: clock("01:00"), event: :arrival("Far") })
+  history.add(Entry { minute: clock("01:00"), event: :arrival("Ridge") })
   history.add(Entry { minute: clock("02:00"), event: :arrival(none) })
-  expect history.position(april_night(), clock("01:30")) == "Far"
+  expect history.position(april_night(), clock("01:30")) == "Ridge"
   expect history.position(april_night(), clock("02:00")) is none
 }
 
@@ -46,4 +46,9 @@ test "a reading by hand outlasts the faults that a broken sensor keeps sending" 
   history = history_of([reading("hp", 100, none), by_hand, reading("hp", 105, none)])
   expect history.measured("hp", 116, 15) == 2.0 and history.measured("hp", 117, 15) is none
   expect history.readings("hp", 0, 200).map(kept => kept.minute) == [100, 101, 105]
+}
+
+test "starting a fan puts the adviser at it" {
+  history = history_of([fan_switch("Ridge", clock("01:00"), true)])
+  expect history.position(april_night(), clock("01:30")) == "Ridge"
 }

@@ -3,7 +3,7 @@
 //     2027-04-10T23:05:00-07:00,creek-1,-0.4    a reading
 //     2027-04-10T23:10:00-07:00,creek-2,0.5 by hand
 //     2027-04-10T23:20:00-07:00,Creek,on        a block's fan, on or off
-//     2027-04-10T23:40:00-07:00,Home,here       the adviser at an orchard, or with no name, the base
+//     2027-04-10T23:40:00-07:00,Creek,here      the adviser at a block, or with no name, the base
 import csv
 import zone { Zone }
 import ./history { Entry, Event }
@@ -20,7 +20,7 @@ pub table Problem | message: Str {
   malformed       | "isn't a time, a name and a value"
   bad_time        | "has a time that can't be read"
   in_the_future   | "is dated in the future"
-  unknown_name    | "names no sensor, fan or orchard"
+  unknown_name    | "names no sensor, fan or block"
 }
 
 pub type LineReader {
@@ -28,19 +28,19 @@ pub type LineReader {
   local: Zone,
   sensors: Set<Text>,
   fans: Set<Text>,
-  orchards: Set<Text>,
+  blocks: Set<Text>,
 }
 
 // A time that has no offset is taken to be in the zone `local`.
 pub fn LineReader.new(site: Site, local: Zone) -> LineReader {
-  var sensors = site.bud_sensors(), fans = Set<Text>(), orchards = Set<Text>()
+  var sensors = site.bud_sensors(), fans = Set<Text>(), blocks = Set<Text>()
   for block in site.blocks() {
+    blocks.add(block.name)
     if block.pole is some(pole) { sensors.add(pole) }
     if block.minutes_to_fan is not none { fans.add(block.name) }
   }
 
-  for orchard in site.orchards { orchards.add(orchard.name) }
-  LineReader { unit: site.unit, local, sensors, fans, orchards }
+  LineReader { unit: site.unit, local, sensors, fans, blocks }
 }
 
 // Returns none for a blank line or a header.
@@ -69,7 +69,7 @@ fn LineReader.read_event(self, name: Str, value: Str) -> Event? {
   match value {
     "on" | "off" if @fans.has(name) => Event.fan(name, value == "on")
     "here" if name.is_empty() => Event.arrival(none)
-    "here" if @orchards.has(name) => Event.arrival(name)
+    "here" if @blocks.has(name) => Event.arrival(name)
     _ if @sensors.has(name) => @read_reading(name, value)
     else => none
   }
@@ -90,7 +90,7 @@ pub fn write(entry: Entry, local: Zone) -> Text {
     :reading(sensor, none) => (sensor, "fault")
     :hand_reading(sensor, temperature) => (sensor, "{temperature}{hand_mark}")
     :fan(block, is_on) => (block, if is_on { "on" } else { "off" })
-    :arrival(orchard) => (orchard else "", "here")
+    :arrival(block) => (block else "", "here")
   }
 
   time = local.format("%Y-%m-%dT%H:%M:%S%:z", moment_of(entry.minute))

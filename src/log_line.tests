@@ -42,7 +42,7 @@ test "what the board writes reads back" {
     fan_switch(`Joe's "low", wet`, minute, true),
     Entry { minute, event: :hand_reading("h1", -0.4) },
     fan_switch("Ridge", minute, false),
-    Entry { minute, event: :arrival("Far") },
+    Entry { minute, event: :arrival("Bench") },
     Entry { minute, event: :arrival(none) },
   )
 

@@ -47,7 +47,7 @@ test "a bad line is reported once, and the rest are used" {
   var logs = opened()
   logs.catch_up()
   expect logs.shows("h1") == 1.0
-  expect logs.warnings() == ["Skipped 2 lines: line 2 of home.csv names no sensor, fan or orchard"]
+  expect logs.warnings() == ["Skipped 2 lines: line 2 of home.csv names no sensor, fan or block"]
 }
 
 test "a file that's corrected or removed is read afresh" {

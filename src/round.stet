@@ -1,34 +1,27 @@
 // Plans one person's round of the machines that need starting.
 import ./units { Minute, Minutes }
 
-// An orchard's gate, or the base if `orchard` is none.
-pub data Gate { orchard: Text?, drive_minutes: Minutes }
+// Where a block is. `drive_minutes` is from the base to its orchard's gate.
+pub data Place { block: Text, orchard: Text, drive_minutes: Minutes, minutes_from_gate: Minutes }
 
-pub data Machine { block: Text, gate: Gate, minutes_from_gate: Minutes, due: Minute }
+pub data Machine { place: Place, due: Minute }
 
 // `travel` and `leave_by` are from the machine before, or for the first, from where the round
 // starts. `earliest` is when the fan would be running if the round started now and never paused.
 pub data Trip { machine: Machine, travel: Int, leave_by: Minute, earliest: Minute }
 
-// Only the drives from the base are known, and no road between two orchards is longer than the one
-// through it.
-fn drive(from: Gate, to: Gate) -> Int {
-  if from.orchard == to.orchard { 0 } else { from.drive_minutes + to.drive_minutes }
-}
-
-fn travel_to(machines: [Machine], position: Size, start: Gate) -> Int {
-  machine = machines[position]
-  if position == 0 {
-    return drive(start, machine.gate) + machine.minutes_from_gate
-  }
-
-  previous = machines[position - 1]
-  previous.minutes_from_gate + drive(previous.gate, machine.gate) + machine.minutes_from_gate
+// `from` is none at the base. Only the drives from there are known, and no road between two
+// orchards is longer than the one through it.
+fn travel_minutes(from: Place?, to: Place) -> Int {
+  start = from else return to.drive_minutes + to.minutes_from_gate
+  if start.block == to.block { return to.minutes_from_gate }
+  drive = if start.orchard == to.orchard { 0 } else { start.drive_minutes + to.drive_minutes }
+  start.minutes_from_gate + drive + to.minutes_from_gate
 }
 
 // Visits the machines in the order that they fall due. It works back from the last, so that a
 // machine is started early if the next one would otherwise be missed.
-pub fn plan(machines: [Machine], start: Gate, now: Minute) -> List<Trip> {
+pub fn plan(machines: [Machine], start: Place?, now: Minute) -> List<Trip> {
   claim result.size == machines.size
   claim every machine in machines {
     any trip in result { trip.machine == machine }
@@ -51,7 +44,7 @@ pub fn plan(machines: [Machine], start: Gate, now: Minute) -> List<Trip> {
   for i, machine in ordered {
     invariant trips.size == i and every j in 0..i { trips[j].machine == ordered[j] }
 
-    travel = travel_to(ordered, i, start)
+    travel = travel_minutes(if i == 0 { start } else { ordered[i - 1].place }, machine.place)
     earliest += travel
     trips.push(Trip { machine, travel, leave_by: machine.due, earliest })
   }

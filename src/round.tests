@@ -1,23 +1,20 @@
-const base = Gate { orchard: none, drive_minutes: 0 }
-const home = Gate { orchard: "Home", drive_minutes: 5 }
-const far = Gate { orchard: "Far", drive_minutes: 20 }
+const base: Place? = none
+const in_hollow = Place { block: "Hollow", orchard: "Home", drive_minutes: 5, minutes_from_gate: 4 }
+const on_ridge = Place { block: "Ridge", orchard: "Far", drive_minutes: 20, minutes_from_gate: 6 }
 
-fn hollow(due: Minute) -> Machine {
-  Machine { block: "Hollow", gate: home, minutes_from_gate: 4, due }
-}
+fn hollow(due: Minute) -> Machine { Machine { place: in_hollow, due } }
 
-fn ridge(due: Minute) -> Machine {
-  Machine { block: "Ridge", gate: far, minutes_from_gate: 6, due }
-}
+fn ridge(due: Minute) -> Machine { Machine { place: on_ridge, due } }
 
 fn departures(trips: [Trip]) -> List<Text> {
-  trips.map(trip => "{trip.machine.block} {trip.leave_by}")
+  trips.map(trip => "{trip.machine.place.block} {trip.leave_by}")
 }
 
 test "travel depends on where the adviser is" {
   expect departures(plan([ridge(100)], base, 0)) == ["Ridge 74"]
-  expect departures(plan([ridge(100)], home, 0)) == ["Ridge 69"]
-  expect departures(plan([ridge(100)], far, 0)) == ["Ridge 94"]
+  expect departures(plan([ridge(100)], in_hollow, 0)) == ["Ridge 65"]
+  expect departures(plan([ridge(100)], on_ridge, 0)) == ["Ridge 94"]
+  expect departures(plan([ridge(100)], Place { ..on_ridge, block: "Slope" }, 0)) == ["Ridge 88"]
 }
 
 test "machines that are hours apart don't hurry each other" {

@@ -31,8 +31,8 @@ const help_text = """
   Below  Minutes under the limit tonight. With +, maybe more.
 
   ↑ ↓    Choose a block.
-  f      Record that its fan has been started, or stopped.
-  h, b   Record that you're at its orchard, or back at base.
+  f      Record that its fan has stopped, or that you've started it there.
+  h, b   Record that you're there, or back at base.
   r      Enter a thermometer that you've read by hand.
   s      Silence the alarm, until something new comes up.
   """
@@ -72,7 +72,7 @@ fn block_keys(edit app: App) -> Event? {
     }
   }
 
-  if ui.is_pressed(:char('h'), help: "I'm here") { event = :arrival(row.gate.orchard) }
+  if ui.is_pressed(:char('h'), help: "I'm here") { event = :arrival(block.name) }
   if ui.is_pressed(:char('b'), help: "at base") { event = :arrival(none) }
   if ui.is_pressed(:char('r'), help: "reading") { app.form = ReadingForm.new(block) }
   event
@@ -109,7 +109,7 @@ fn status_line(app: App) {
   }
 
   time = app.local.format("%a %-d %b %H:%M", moment_of(app.now()))
-  place = app.board.position.orchard else "base"
+  place = app.board.position?.block else "base"
   ui.label(" {time} · {sun} · {cooling} · you're at {place}", style: Style { reverse: true })
 }
 
@@ -171,7 +171,7 @@ fn minutes_below(row: Row) -> Text {
 
 fn selected_block(app: App, history: History) {
   row = app.selected_row()
-  title = "{row.outlook.block.name}, {row.gate.orchard else panic("a block is in an orchard")}"
+  title = "{row.outlook.block.name}, {row.place.orchard}"
   ui.panel(title, height: :percent(50), padding: (1, 0), () => ui.row(gap: 1, () => {
     ui.column(width: :fill, () => {
       for paragraph in details.paragraphs(app, history, row) { ui.styled_text([paragraph]) }

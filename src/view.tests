@@ -80,14 +80,14 @@ test "f marks the selected fan as started, and then as stopped" {
   var screen = screen_at("22:23")
   started = screen.press("f")
   expect started.contains("fan running") and started.contains("No fan to start")
-  expect screen.press("f").contains("fan: leave by 23:30")
+  expect screen.press("fb").contains("fan: leave by 23:30")
   expect not screen.press("\x1b[Ff").contains("fan running")  // The Bench has no fan.
 }
 
 test "h and b move the adviser, which changes when to leave" {
   var screen = screen_at("22:23")
-  expect screen.press("\x1b[Bh").contains("you're at Far")
-  expect screen.lines()[1] == "Leave by 23:10 (in 47m) to start the fan in Hollow, 29m away."
+  expect screen.press("\x1b[Bh").contains("you're at Ridge")
+  expect screen.lines()[1] == "Leave by 23:04 (in 41m) to start the fan in Hollow, 35m away."
   expect screen.press("b").contains("Leave by 23:30")
 }
 

@@ -25,13 +25,13 @@ test "a second board, and one that starts after a power cut, know what the first
     first = start_command("farm", has_terminal: true)
     second = start_command("farm", has_terminal: true)
     press(first, "f", "fan running")
-    press(second, "\x1b[Fh", "you're at Far")
+    press(second, "\x1b[Fh", "you're at Ridge")
     press(second, "", "fan running")
     press(first, "r-7.5\r", "-7.5")
     power_loss()
 
     third = start_command("farm", has_terminal: true)
-    for told in ["fan running", "you're at Far", "-7.5"] { press(third, "", told) }
+    for told in ["fan running", "you're at Ridge", "-7.5"] { press(third, "", told) }
   })
 }
 

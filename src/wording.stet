@@ -59,7 +59,7 @@ pub fn short_advice(app: App, outlook: Outlook) -> Run {
 // The one thing to do next.
 pub fn headline(app: App) -> Run {
   trip = app.board.trips.first() else return Run { text: "No fan to start for now.", style: muted }
-  errand = "start the fan in {trip.machine.block}, {span(trip.travel)} away"
+  errand = "start the fan in {trip.machine.place.block}, {span(trip.travel)} away"
   if trip.leave_by > app.now() {
     wait = span(trip.leave_by - app.now())
     return Run {
