@@ -7,6 +7,10 @@
   is estimated and never safe, even while its bud sensors work.
 - **May a fan be recommended for buds whose temperature is estimated?** The board says yes, since a
   dead sensor shouldn't cost the crop. The air above is never estimated.
+- **Is there one person to start the fans?** The board plans for one, who visits them in the order
+  that they fall due. So a log line that says a fan is on, whoever wrote it, puts the adviser there.
+- **Can a pole sensor be told to be stuck?** Air overhead often holds steady, so the board believes a
+  pole for as long as it keeps reporting.
 
 ## Rules that must always hold
 1. I'm only sent to start a fan where a working pole sensor shows that the air above is
@@ -15,5 +19,38 @@
 3. A minute below a threshold is counted once, however many sensors report it.
 4. The block with the least time left is at the top, and no block is missing from the board.
 5. If I leave when the board says, I reach every machine in time, even when several fall due
-   together.
+   together. If it's too late for that, the board says so.
 6. If the board is stopped and started again, it shows the same night, with all that I told it.
+
+## Other rules
+- A night runs from noon to noon by the sun. Cooling ends 30 minutes after sunrise. Latitudes beyond
+  65° are refused, since some days there have no sunset.
+- At that noon, fans count as stopped and the adviser as back at base.
+- Readings are rounded to a tenth. Of a sensor's readings in one minute, the coldest counts.
+- A value that isn't a number, or is outside -60 to 60 °C (-76 to 140 °F), is a fault. The sensor is
+  dead until its next good reading.
+- A bud sensor that repeats one number while the night's fit falls 2 °C (3.6 °F) is dead too. Its
+  readings still count in the record.
+- A reading by hand stands for its sensor for `dead_after_minutes`. If the sensor works, the colder counts.
+- A log's line is read once it has its line ending. One that can't be read, names nothing known or is
+  over 5 minutes in the future is skipped, with a warning, until the logs are next read afresh.
+- A fit needs three readings over 30 minutes after sunset. Until then no block is safe.
+- A sensor is projected by the steeper of the whole night's fit and its own last 90 minutes, and never upward.
+- While a fan runs, and for 30 minutes after, its block's readings teach nothing, and the block isn't
+  safe before the cooling ends. A block whose fan is running is never safe.
+- Hollows are learned from tonight and the seven nights before. Each counts half as much as the next,
+  and clear nights count most.
+- A dead sensor is estimated as the colder of what the others suggest and where it was heading. One
+  that has never reported is taken for the coldest hollow.
+- Time left is until the limit, and doesn't take travel off. The time to leave does, and aims at the margin.
+- After the blocks that will reach their limit come those with no data, and then the rest.
+- A drive between two orchards is taken to go by way of the base. The time to leave for a later fan
+  is from the fan before it.
+- A running fan is questioned if its pole is 0.5° colder than the buds, and may stop once the cooling
+  is over and the buds are above the margin. Neither is said of an estimated block.
+- Minutes below a threshold are measured, never estimated, and a minute at the threshold isn't below it.
+  Minutes in the dark with a silent or faulty bud sensor are recorded beside them.
+- The alarm also rings for a questioned fan, for a threatened block whose fan's pole is dead, and for a
+  block with no working bud sensor in the dark. A silenced alert rings again if it passes and returns.
+- An entry that can't be saved still counts, and is retried. If it's unsaved at the end, it's printed,
+  and the exit code is 1. So it is for a report that couldn't read one of the logs.
