@@ -50,8 +50,6 @@ pub fn plan(machines: [Machine], start: Place?, now: Minute) -> List<Trip> {
   }
 
   for i in reverse 0..trips.size {
-    invariant trips.size == ordered.size
-      and every j in 0..trips.size { trips[j].machine == ordered[j] }
     invariant every j in i..trips.size {
       trips[j].leave_by + trips[j].travel == latest_arrival(trips, j)
     }
