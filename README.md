@@ -54,7 +54,7 @@ grow, and saves what you tell it in logs/board.csv. To correct a mistake, edit t
 ## What's proved
 
 - A fan is recommended only where the block's own pole has a current reading that's at least
-  `min_inversion` above the buds. It always is there, if it's idle and trouble is foreseen.
+  `min_inversion` above the buds. Where it has, an idle fan is recommended if trouble is foreseen.
 - A block is marked as estimated, and isn't called safe, if any of its sensors has gone silent or
   reported a fault, and hasn't just been read by hand.
 - The buds are never taken to be warmer than a working sensor says, and no block is called safe while
