@@ -34,9 +34,9 @@ fn reason(app: App, outlook: Outlook) -> Text {
     :check_fan => "The air above is colder than the buds, so the fan may be chilling them."
     :can_stop => "The cooling is over, and the buds are clear of their limit."
     :no_data => "There's no reading, and nothing to estimate from."
-    :watch if outlook.facts.is_estimated => "No trouble is foreseen, but part of that is a guess."
-    :watch if app.board.weather.cooling.overall is none =>
+    :watch if app.board.weather.cooling.overall is none and not outlook.facts.is_morning =>
       "A fit needs half an hour of readings after sunset."
+    :watch if outlook.facts.is_estimated => "No trouble is foreseen, but part of that is a guess."
     :watch => "The air is still settling after the fan."
     :safe =>
       "On the present trend, the buds stay more than {app.site.rules.margin}° above their limit."

@@ -205,3 +205,9 @@ test "a block that its fan will carry through the night has no time left to show
   screen.wait_until("22:24")
   expect screen.lines()[4] == "Hollow 5.0 -2.0 0.5 - 0.0 0m fan running"
 }
+
+test "before there's a fit, an estimated block gets no reassurance" {
+  screen = screen_at("18:50", [reading("h2", fixtures.clock("18:49"), none)])
+  expect screen.app.selected_row().outlook.facts.is_estimated
+  expect screen.details()[0] == "A fit needs half an hour of readings after sunset."
+}
