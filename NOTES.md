@@ -34,6 +34,8 @@
 - A reading by hand stands for its sensor for `dead_after_minutes`. If the sensor works, the colder counts.
 - A log's line is read once it has its line ending. One that can't be read, names nothing known or is
   over 5 minutes in the future is skipped, with a warning, until the logs are next read afresh.
+- If logs/board.csv ends in a line with no ending, as after a power cut, the next entry marks that line
+  `(cut short)`. It never counts, and is warned of until it's mended or removed.
 - A fit needs three readings over 30 minutes after sunset. Until then no block is safe.
 - A sensor is projected by the steeper of the whole night's fit and its own last 90 minutes, and never upward.
 - While a fan runs, and for 30 minutes after, its block's readings teach nothing, and the block isn't

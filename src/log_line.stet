@@ -13,11 +13,16 @@ import ./units { Minute, Unit, minute_of, moment_of }
 pub const header = "time,name,value\n"
 const hand_mark = " by hand"
 
+// Ends a line that a power cut left short. A bare line ending would make "-1" of "-12.5 by hand".
+const cut_mark = " (cut short)"
+pub const cut_ending = "{cut_mark}\n"
+
 // A logger whose clock is further ahead than this would make old readings pass for fresh ones.
 const max_minutes_ahead = 5
 
 pub table Problem | message: Str {
   malformed       | "isn't a time, a name and a value"
+  cut_short       | "was cut short"
   bad_time        | "has a time that can't be read"
   in_the_future   | "is dated in the future"
   unknown_name    | "names no sensor, fan or block"
@@ -45,6 +50,7 @@ pub fn LineReader.new(site: Site, local: Zone) -> LineReader {
 
 // Returns none for a blank line or a header.
 pub fn LineReader.read(self, line: [u8], now: Minute) -> Entry? {
+  if line.trim_end().ends_with(cut_mark) { fail Problem.cut_short }
   text = line.utf8() else fail Problem.malformed
   rows = csv.rows(text.trim(), ',') catch _ { fail Problem.malformed }
   cells = rows.first() else return none

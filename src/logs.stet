@@ -65,10 +65,21 @@ pub fn Logs.unsaved_lines(self) -> Text {
   @unsaved.map(entry => log_line.write(entry, @local)).join("")
 }
 
+// A last line with no ending is marked and not removed, since a person may have typed it.
 fn Logs.save(edit self) {
   if @unsaved.is_empty() { return }
   io.make_folders(@folder)
-  io.append_lines("{@folder}/{own_log}", @unsaved_lines(), header: log_line.header, wait: 1s)
+  var log = io.open_appender("{@folder}/{own_log}", wait: 1s)
+  lead: Str = if log.size == 0 {
+    log_line.header
+  } else if log.file.read_exact(log.size - 1, 1) == "\n" {
+    ""
+  } else {
+    log_line.cut_ending
+  }
+
+  log.add("{lead}{@unsaved_lines()}")
+  log.sync()
   @unsaved.clear()
 }
 

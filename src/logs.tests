@@ -116,3 +116,25 @@ test "two boards that save at the same time both get both entries" {
     expect logs.history.fan_runs("Ridge", april_night(), clock("22:10")).size == 1
   }
 }
+
+test "a line that a power cut left short never counts, whatever is saved after it" {
+  line = "2027-04-10T22:00:00+00:00,h1,-12.5 by hand"
+  append("board.csv", log_line.header + line[..each(1..=line.size)])
+  var logs = opened()
+  logs.record(fan_switch("Hollow", clock("22:05"), true))
+  logs.catch_up()
+  for board in [logs, opened()] {
+    expect board.is_fan_on() and board.history.readings("h1", 0, clock("22:10")).is_empty()
+    expect board.warnings() == ["Skipped 1 line: line 2 of board.csv was cut short"]
+  }
+}
+
+test "nor does it if the power fails again while it's being marked" {
+  ending = log_line.cut_ending
+  append("board.csv", "2027-04-10T22:00:00+00:00,h1,-1{ending[..each(0..ending.size)]}")
+  var logs = opened()
+  logs.record(fan_switch("Hollow", clock("22:05"), true))
+  logs.catch_up()
+  restarted = opened()
+  expect restarted.is_fan_on() and restarted.history.readings("h1", 0, clock("22:10")).is_empty()
+}

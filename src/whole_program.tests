@@ -1,7 +1,7 @@
 // These tests run the real main as processes on a simulated machine.
 import extra/tui
 import server/scenarios {
-  HostProcess, becomes_true, power_loss, run_command, start_command, write_file,
+  HostProcess, becomes_true, power_loss, run_command, start_command, wait, write_file,
 }
 import ./fixtures { site_json }
 import ./main
@@ -32,6 +32,34 @@ test "a second board, and one that starts after a power cut, know what the first
 
     third = start_command("farm", has_terminal: true)
     for told in ["fan running", "you're at Ridge", "-7.5"] { press(third, "", told) }
+  })
+}
+
+fn hollow_buds(board: HostProcess) -> Text? {
+  shown = screen(board)
+  (try shown.lines().first_where(line => line.starts_with("Hollow"))).words().get(1)
+}
+
+test "whatever fails during a save, a reading is kept whole or not at all" with scenarios {
+  scenarios.run(main.main, autostart: false, () => {
+    write_file("farm/orchards.json", site_json)
+    first = start_command("farm", has_terminal: true)
+    press(first, "r-12.5", "A reading in Hollow")
+    simulate(() => {
+      first.type_text("\r")
+      wait(1s)
+    })
+
+    is_saved = hollow_buds(first) == "-12.5" and not screen(first).contains("Not saved")
+    power_loss()
+
+    // This entry comes after whatever was left of the first.
+    press(start_command("farm", has_terminal: true), "f", "fan running")
+    power_loss()
+
+    third = start_command("farm", has_terminal: true)
+    press(third, "", "fan running")
+    expect hollow_buds(third) == "-12.5" or (hollow_buds(third) == "?" and not is_saved)
   })
 }
 
