@@ -26,6 +26,8 @@
 - A night runs from noon to noon by the sun. Cooling ends 30 minutes after sunrise. Latitudes beyond
   65° are refused, since some days there have no sunset.
 - At that noon, fans count as stopped and the adviser as back at base.
+- Lines about fans or the adviser in the same minute count in the order of their files' names, and
+  what was told to the board counts last.
 - Readings are rounded to a tenth. Of a sensor's readings in one minute, the coldest counts.
 - A value that isn't a number, or is outside -60 to 60 °C (-76 to 140 °F), is a fault. The sensor is
   dead until its next good reading.

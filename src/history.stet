@@ -11,6 +11,13 @@ pub type Event =
 
 pub data Entry { minute: Minute, event: Event }
 
+// A fan's switch or an arrival. `logger` is the file that it's from, or none for the board's own.
+data Action { minute: Minute, event: Event, logger: Text? }
+
+// Within a minute, the order can't depend on which file was read first, or a restart could change
+// it. The loggers go by name, and the adviser has the last word.
+fn Action.rank(self) -> (Minute, Bool, Str) { (@minute, @logger is none, @logger else "") }
+
 // `until` is none while the fan is still running.
 pub data FanRun { from: Minute, until: Minute? }
 
@@ -18,13 +25,13 @@ pub type History {
   pub readonly logged: Map<Text, Series> = Map(),
   // These are kept apart, so that a broken sensor's next line doesn't override one.
   pub readonly by_hand: Map<Text, Series> = Map(),
-  // Fans and arrivals in order of time, and within a minute as they were entered.
-  actions: List<Entry> = [],
+  // In order of rank, and then as they were entered.
+  actions: List<Action> = [],
 }
 
 pub fn History.new() -> History { History {} }
 
-pub fn History.add(edit self, entry: Entry) {
+pub fn History.add(edit self, entry: Entry, logger: Str? = none) {
   match entry.event {
     :reading(sensor, temperature) => {
       @logged.get_or_insert(sensor, Series.new()).add(Reading { minute: entry.minute, temperature })
@@ -34,7 +41,8 @@ pub fn History.add(edit self, entry: Entry) {
         .add(Reading { minute: entry.minute, temperature })
     }
     :fan(_, _) | :arrival(_) => {
-      @actions.insert(@actions.partition_point(action => action.minute <= entry.minute), entry)
+      action = Action { minute: entry.minute, event: entry.event, logger }
+      @actions.insert(@actions.partition_point(other => other.rank() <= action.rank()), action)
     }
   }
 }
@@ -111,7 +119,7 @@ pub fn History.first_reading(self, from: Minute, through: Minute) -> Minute? {
 
 // An action lasts only for its night. Otherwise a fan that nobody marked as stopped would still
 // pass for running tomorrow, and nobody would be sent to start it.
-fn History.actions_in(self, night: Night, now: Minute) -> [Entry] {
+fn History.actions_in(self, night: Night, now: Minute) -> [Action] {
   first = @actions.partition_point(action => action.minute < night.start)
   rest = @actions[first..]
   rest[..rest.partition_point(action => action.minute <= now and action.minute < night.end())]

@@ -136,5 +136,7 @@ fn Logs.add_line(edit self, name: Str, number: Size, line: [u8], now: Minute) {
     return
   }
 
-  if entry is some(found) { @history.add(found) }
+  if entry is some(found) {
+    @history.add(found, if name == own_log { none } else { name })
+  }
 }

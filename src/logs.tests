@@ -2,6 +2,7 @@ import system { FakeDisk }
 import tasks
 import ./fixtures { april_night, clock, fan_switch, small_site }
 import ./units { Temperature }
+import ./wording
 
 with Fs, Disk, FileInfo, FileControl = FakeDisk.new()
 
@@ -137,4 +138,68 @@ test "nor does it if the power fails again while it's being marked" {
   logs.catch_up()
   restarted = opened()
   expect restarted.is_fan_on() and restarted.history.readings("h1", 0, clock("22:10")).is_empty()
+}
+
+// What the logs say of the fans and the adviser, and of one sensor, at each of the last minutes.
+fn Logs.night_so_far(self) -> List<Text> {
+  [clock("22:04"), clock("22:05"), clock("22:10")].map(now => {
+    runs = ["Hollow", "Ridge"].map(block => @history.fan_runs(block, april_night(), now))
+    position = @history.position(april_night(), now) else "base"
+    "{runs} at {position}, {wording.degrees(@history.measured("h1", now, 15))}"
+  })
+}
+
+test "in the same minute as a logger's line, what the adviser said stands, and after a restart" {
+  var logs = opened()
+  append(each("a.csv", "home.csv"), "2027-04-10T22:05Z,Hollow,off\n2027-04-10T22:05Z,Ridge,on\n")
+  if each(true, false) { logs.catch_up() }
+  logs.record(fan_switch("Hollow", clock("22:05"), true))
+  logs.catch_up()
+  for board in [logs, opened()] {
+    expect board.is_fan_on() and board.history.position(april_night(), clock("22:10")) == "Hollow"
+  }
+}
+
+// With two minutes and few lines, the steps often clash.
+type Writer = adviser | second_board | early_logger | late_logger
+type Said = hollow_on | hollow_off | ridge_on | at_bench | at_base | cold | colder_by_hand | fault
+data Step { writer: Writer, said: Said, is_earlier: Bool, is_read_at_once: Bool }
+type Steps = List<Step> where it.size <= 12
+
+fn Step.entry(self) -> Entry {
+  Entry {
+    minute: clock(if @is_earlier { "22:04" } else { "22:05" }),
+    event: match @said {
+      :hollow_on => :fan("Hollow", true)
+      :hollow_off => :fan("Hollow", false)
+      :ridge_on => :fan("Ridge", true)
+      :at_bench => :arrival("Bench")
+      :at_base => :arrival(none)
+      :cold => :reading("h1", -1.0)
+      :colder_by_hand => :hand_reading("h1", -2.0)
+      :fault => :reading("h1", none)
+    },
+  }
+}
+
+test "whoever wrote what, and in whatever order, a restart shows the same night" (steps: Steps) {
+  var logs = opened(), second = opened()
+  for step in steps {
+    line = log_line.write(step.entry(), Zone.new_utc())
+    match step.writer {
+      :adviser => logs.record(step.entry())
+      :second_board => second.record(step.entry())
+      :early_logger => append("a.csv", line)
+      :late_logger => append("z.csv", line)
+    }
+
+    second.catch_up()
+    if step.is_read_at_once { logs.catch_up() }
+  }
+
+  logs.catch_up()
+  second.catch_up()
+  expected = opened().night_so_far()
+  expect logs.night_so_far() == expected and second.night_so_far() == expected
+  expect logs.warnings().is_empty()
 }
