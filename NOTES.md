@@ -11,6 +11,9 @@
   that they fall due. So a log line that says a fan is on, whoever wrote it, puts the adviser there.
 - **Can a pole sensor be told to be stuck?** Air overhead often holds steady, so the board believes a
   pole for as long as it keeps reporting.
+- **Is a bud sensor stuck if it holds one number under a running fan?** The fan may be what's holding
+  it, so the board believes it until 30 minutes after the fan stops, unless it was dead already. So
+  one that sticks during a run can be the ground for "fan can stop", and for "safe" in the morning.
 
 ## Rules that must always hold
 1. I'm only sent to start a fan where a working pole sensor shows that the air above is
@@ -31,8 +34,8 @@
 - Readings are rounded to a tenth. Of a sensor's readings in one minute, the coldest counts.
 - A value that isn't a number, or is outside -60 to 60 °C (-76 to 140 °F), is a fault. The sensor is
   dead until its next good reading.
-- A bud sensor that repeats one number while the night's fit falls 2 °C (3.6 °F) is dead too. Its
-  readings still count in the record.
+- A bud sensor that repeats one number while the night's fit falls 2 °C (3.6 °F) is dead too, even if
+  there are faults in between or a fan is started afterward. Its readings still count in the record.
 - A reading by hand stands for its sensor for `dead_after_minutes`. If the sensor works, the colder counts.
 - A log's line is read once it has its line ending. One that can't be read, names nothing known or is
   over 5 minutes in the future is skipped, with a warning, until the logs are next read afresh.

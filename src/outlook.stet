@@ -55,14 +55,21 @@ fn Spot.of(site: Site, history: History, weather: Weather, sensor: Str) -> Spot 
   Spot { sensor, is_measured: true, temperature: shown, curve }
 }
 
-// A sensor can also die by repeating one number. This returns how far the night has cooled since
-// its reading last changed, unless a fan may be what's holding it steady.
+// A sensor can also die by repeating one number, with or without faults in between. This returns
+// how far the night has cooled since that number last changed. While a fan may be what's holding it
+// steady, only the cooling from before the fan counts.
 fn missed_fall(history: History, weather: Weather, sensor: Str) -> Degrees? {
-  if weather.stirring.covers(sensor, weather.now) { return none }
-  readings = history.logged_readings(sensor, weather.night.sunset, weather.now)
-  last = try readings.last()
-  changed = readings.find_last_where(reading => reading.temperature != last.temperature) else -1
-  (try weather.cooling.overall).fall(readings[changed + 1].minute, last.minute)
+  numbers = history.logged_readings(sensor, weather.night.sunset, weather.now)
+    .filter(reading => reading.temperature is not none)
+  shown = (try numbers.last()).temperature
+  changed = numbers.find_last_where(reading => reading.temperature != shown) else -1
+  is_stirred = weather.stirring.covers(sensor, weather.now)
+  last = try numbers.find_last_where(reading => {
+    not (is_stirred and weather.stirring.covers(sensor, reading.minute))
+  })
+
+  if last <= changed { return none }
+  (try weather.cooling.overall).fall(numbers[changed + 1].minute, numbers[last].minute)
 }
 
 // Takes the colder of what the other sensors suggest and where this one was heading.

@@ -76,11 +76,16 @@ test "in the morning, a warm block's fan can stop" {
   expect hollow_at(now, warm).advice == :safe
 }
 
+// A mild night in which h1 has shown 26.0 ever since 105 minutes after sunset.
+fn night_with_stuck_h1(now: Minute) -> List<Entry> {
+  stuck = clear_night("h1", 26.0, 0.0, now).filter(entry => entry.minute > after_sunset(100))
+  hollow_night(30.0, after_sunset(100), now) + stuck
+}
+
 test "a sensor that repeats one number while the night cools is dead" {
   for (minutes, advice) in [(130, Advice.safe), (500, Advice.watch)] {
     now = after_sunset(minutes)
-    stuck = clear_night("h1", 26.0, 0.0, now).filter(entry => entry.minute > after_sunset(100))
-    outlook = hollow_at(now, hollow_night(30.0, after_sunset(100), now) + stuck)
+    outlook = hollow_at(now, night_with_stuck_h1(now))
     expect outlook.advice == advice and outlook.facts.is_estimated == (advice is :watch)
   }
 }
@@ -93,9 +98,33 @@ test "sensors that are steady on a steady night aren't" {
 
 test "a reading by hand stands in for a stuck sensor, and doesn't make it pass for mended" {
   now = after_sunset(500)
-  stuck = clear_night("h1", 26.0, 0.0, now).filter(entry => entry.minute > after_sunset(100))
-  entries = hollow_night(30.0, after_sunset(100), now) + stuck
+  entries = night_with_stuck_h1(now)
   recent = hollow_at(now, entries + [Entry { minute: now - 7, event: :hand_reading("h1", 20.0) }])
   stale = hollow_at(now, entries + [Entry { minute: now - 17, event: :hand_reading("h1", 20.0) }])
   expect recent.facts.buds == 20.0 and not recent.facts.is_estimated and stale.facts.is_estimated
+}
+
+test "starting the fan doesn't make a stuck sensor pass for mended" {
+  now = clock("07:00")
+  entries = night_with_stuck_h1(now) + [fan_switch("Hollow", clock("04:00"), true)]
+  running = hollow_at(now, entries)
+  stopped = hollow_at(now, entries + [fan_switch("Hollow", now - 5, false)])
+  expect running.facts.is_estimated and running.advice == :keep_running
+  expect stopped.facts.is_estimated and stopped.advice == :watch
+}
+
+test "nor does a fault among its readings" {
+  now = after_sunset(500)
+  outlook = hollow_at(now, night_with_stuck_h1(now) + [reading("h1", now - 12, none)])
+  expect outlook.facts.is_estimated and outlook.advice == :watch
+}
+
+test "a sensor that a fan holds steady is believed until the air has settled" {
+  now = after_sunset(500)
+  bench = clear_night("b1", 30.0, 0.4, now)
+  entries = night_with_stuck_h1(now) + bench + [fan_switch("Hollow", after_sunset(105), true)]
+  for (stopped_ago, is_estimated) in [(29, false), (30, true)] {
+    outlook = hollow_at(now, entries + [fan_switch("Hollow", now - stopped_ago, false)])
+    expect outlook.facts.is_estimated == is_estimated
+  }
 }
