@@ -18,7 +18,8 @@ pub fn Board.of(site: Site, history: History, now: Minute) -> Board {
     }
   }
 
-  claim every row in result.rows { row.keeps_rules(site, history, now) }
+  claim result.weather.now == now and identical(result.weather, Weather.of(site, history, now))
+  claim every row in result.rows { row.keeps_rules(site, history, result.weather) }
 
   // No block is listed above one that has less time left.
   claim every i in 0..result.rows.size {
@@ -30,27 +31,43 @@ pub fn Board.of(site: Site, history: History, now: Minute) -> Board {
   }
 
   weather = Weather.of(site, history, now)
-  var rows = List<Row>()
-  for orchard in site.orchards {
-    for block in orchard.blocks {
-      rows.push(Row {
-        place: place_of(orchard, block),
-        outlook: Outlook.of(site, history, weather, block),
-        exposure: Exposure.of(history, block, weather.night, now, site.rules.dead_after),
-      })
-    }
-  }
-
+  var rows = every_row(site, history, weather)
   rows.sort_by(row => urgency(row.outlook))
   position = history.position(weather.night, now).map(block => find_place(rows, block))
   trips = round.plan(rows.filter_map(row => row.machine_to_start()), position, now)
   Board { weather, position, rows, trips }
 }
 
-spec fn Row.keeps_rules(self, site: Site, history: History, now: Minute) -> Bool {
-  @outlook.keeps_fan_rule(history, site.rules, now)
-    and @outlook.keeps_dead_sensor_rule(history, site.rules, now)
-    and @outlook.is_honest(history, site.rules, now)
+fn every_row(site: Site, history: History, weather: Weather) -> List<Row> {
+  claim every orchard in site.orchards {
+    every block in orchard.blocks {
+      any row in result { row.outlook.block == block }
+    }
+  }
+
+  claim every row in result { row.keeps_rules(site, history, weather) }
+
+  site.orchards.flat_map(orchard => {
+    orchard.blocks.map(block => Row.of(site, history, weather, orchard, block))
+  })
+}
+
+fn Row.of(site: Site, history: History, weather: Weather, orchard: Orchard, block: Block) -> Row {
+  claim result.outlook.block == block
+  claim result.keeps_rules(site, history, weather)
+
+  Row {
+    place: place_of(orchard, block),
+    outlook: Outlook.of(site, history, weather, block),
+    exposure: Exposure.of(history, block, weather.night, weather.now, site.rules.dead_after),
+  }
+}
+
+spec fn Row.keeps_rules(self, site: Site, history: History, weather: Weather) -> Bool {
+  opaque
+  @outlook.keeps_fan_rule(history, site.rules, weather.now)
+    and @outlook.keeps_dead_sensor_rule(site, history, weather)
+    and @outlook.is_honest(history, site.rules, weather.now)
 }
 
 // Blocks that will reach their limit come first, and then those of which nothing is known. Ties,

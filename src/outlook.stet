@@ -4,6 +4,7 @@ import ./cooling { Cooling, Curve }
 import ./history { History }
 import ./hollows { Hollows }
 import ./night { Night }
+import ./series { Reading }
 import ./site { Block, Rules, Site }
 import ./stirring { Stirring }
 import ./units { Degrees, Minute, Unit }
@@ -36,6 +37,8 @@ table stuck_fall(unit: Unit) -> Degrees {
 pub data Spot { sensor: Text, is_measured: Bool, temperature: Degrees?, curve: Curve? }
 
 fn Spot.of(site: Site, history: History, weather: Weather, sensor: Str) -> Spot {
+  claim result.is_spot_of(site, history, weather, sensor)
+
   curve = weather.cooling.curve(sensor)
   shown = history.measured(sensor, weather.now, site.rules.dead_after) else return Spot {
     sensor,
@@ -59,6 +62,10 @@ fn Spot.of(site: Site, history: History, weather: Weather, sensor: Str) -> Spot 
 // how far the night has cooled since that number last changed. While a fan may be what's holding it
 // steady, only the cooling from before the fan counts.
 fn missed_fall(history: History, weather: Weather, sensor: Str) -> Degrees? {
+  claim every fall: Degrees {
+    (result is some(missed) and missed >= fall) == is_steady_through(history, weather, sensor, fall)
+  }
+
   numbers = history.logged_readings(sensor, weather.night.sunset, weather.now)
     .filter(reading => reading.temperature is not none)
   shown = (try numbers.last()).temperature
@@ -104,7 +111,7 @@ pub data Outlook {
 pub fn Outlook.of(site: Site, history: History, weather: Weather, block: Block) -> Outlook {
   claim result.block == block
   claim result.keeps_fan_rule(history, site.rules, weather.now)
-  claim result.keeps_dead_sensor_rule(history, site.rules, weather.now)
+  claim result.keeps_dead_sensor_rule(site, history, weather)
   claim result.is_honest(history, site.rules, weather.now)
 
   now = weather.now
@@ -160,19 +167,68 @@ pub spec fn Outlook.keeps_fan_rule(self, history: History, rules: Rules, now: Mi
       and above - buds >= rules.min_inversion)
 }
 
+// A block is marked as estimated just when one of its sensors is dead, and then it isn't called
+// safe, nor is its fan stopped or questioned.
 pub spec fn Outlook.keeps_dead_sensor_rule(
   self,
+  site: Site,
   history: History,
-  rules: Rules,
-  now: Minute,
+  weather: Weather,
 ) -> Bool {
   has_dead_pole =
-    @block.pole is some(pole) and history.measured(pole, now, rules.dead_after) is none
-  has_dead_bud_sensor = any sensor in @block.sensors {
-    history.measured(sensor, now, rules.dead_after) is none
-  }
+    @block.pole is some(pole) and history.measured(pole, weather.now, site.rules.dead_after) is none
+  has_dead_bud_sensor = any sensor in @block.sensors { is_dead(site, history, weather, sensor) }
 
-  if has_dead_pole or has_dead_bud_sensor { @facts.is_estimated and @advice is not :safe }
+  @facts.is_estimated == (has_dead_pole or has_dead_bud_sensor)
+    and not (@facts.is_estimated and @advice is :safe | :can_stop | :check_fan)
+}
+
+// A bud sensor is dead if it's silent or faulty, or if it's stuck and hasn't just been read by
+// hand.
+// `missed_fall` has its own claim, of what it measures.
+spec fn is_dead(site: Site, history: History, weather: Weather, sensor: Str) -> Bool {
+  fall: Degrees = if site.unit is :celsius { 2.0 } else { 3.6 }
+  history.measured(sensor, weather.now, site.rules.dead_after) is none
+    or (missed_fall(history, weather, sensor) is some(missed)
+      and missed >= fall
+      and not history.is_read_by_hand(sensor, weather.now, site.rules.dead_after))
+}
+
+// Whether the night's fit has fallen this far while the sensor has shown the number that it shows
+// now. If its air is stirred now, the span ends at its last reading in still air.
+spec fn is_steady_through(history: History, weather: Weather, sensor: Str, fall: Degrees) -> Bool {
+  overall = weather.cooling.overall else return false
+  numbers = history.logged_readings(sensor, weather.night.sunset, weather.now)
+    .filter(reading => reading.temperature is not none)
+  any first in 0..numbers.size {
+    any last in first..numbers.size {
+      starts_last_repeat(numbers, first)
+        and not is_excused(weather, sensor, numbers[last])
+        and every later in last + 1..numbers.size { is_excused(weather, sensor, numbers[later]) }
+        and overall.fall(numbers[first].minute, numbers[last].minute) >= fall
+    }
+  }
+}
+
+spec fn starts_last_repeat(numbers: [Reading], first: Int) -> Bool {
+  0 <= first < numbers.size
+    and (first == 0 or numbers[first - 1].temperature != numbers[first].temperature)
+    and every i in first..numbers.size { numbers[i].temperature == numbers[first].temperature }
+}
+
+spec fn is_excused(weather: Weather, sensor: Str, reading: Reading) -> Bool {
+  weather.stirring.covers(sensor, weather.now) and weather.stirring.covers(sensor, reading.minute)
+}
+
+// A working sensor's spot has just what it shows, and a stuck one's is no warmer.
+spec fn Spot.is_spot_of(self, site: Site, history: History, weather: Weather, sensor: Str) -> Bool {
+  shown = history.measured(sensor, weather.now, site.rules.dead_after)
+  @sensor == sensor
+    and identical(@curve, weather.cooling.curve(sensor))
+    and @is_measured == not is_dead(site, history, weather, sensor)
+    and if shown is some(number) {
+      @temperature is some(taken) and taken <= number and (taken == number or not @is_measured)
+    }
 }
 
 // The buds are never shown warmer than a working sensor says, or called safe while one of them is

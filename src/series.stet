@@ -34,6 +34,8 @@ fn Series.count_before(self, minute: Minute) -> Size {
 
 // Returns the readings from `from` up to and including `through`.
 pub fn Series.between(self, from: Minute, through: Minute) -> [Reading] {
+  claim result == @readings.filter(reading => from <= reading.minute <= through)
+
   if through < from { return [] }
   @readings[@count_before(from)..@count_before(through + 1)]
 }
