@@ -26,11 +26,28 @@ pub fn Curve.fall(self, from: Minute, to: Minute) -> Degrees {
 // Returns the first minute from `now` on when air that's at `temperature` now will be down to
 // `target`, or none if the cooling ends first.
 pub fn Curve.reaches(self, target: Degrees, temperature: Degrees, now: Minute) -> Minute? {
+  claim if result is some(first) { @is_down_to(target, temperature, now, first) }
+  claim every minute: Minute {
+    if @is_down_to(target, temperature, now, minute) { result is some(first) and first <= minute }
+  }
+
   for minute in now..=max(now, @night.coldest()) {
     if temperature - @fall(now, minute) <= target { return minute }
   }
 
   none
+}
+
+// Whether air that's at `temperature` now is projected to be at or under `target` at this minute,
+// which is now, or later and before the cooling is over.
+pub spec fn Curve.is_down_to(
+  self,
+  target: Degrees,
+  temperature: Degrees,
+  now: Minute,
+  minute: Minute,
+) -> Bool {
+  (minute == now or now < minute <= @night.coldest()) and temperature - @fall(now, minute) <= target
 }
 
 // The curve is flat before sunset and after the coldest time.

@@ -94,9 +94,20 @@ fn carried_forward(history: History, weather: Weather, sensor: Str) -> Degrees? 
 }
 
 fn Spot.reaches(self, target: Degrees, now: Minute) -> Minute? {
+  claim if result is some(first) { first >= now and @is_down_to(target, now, first) }
+  claim every minute: Minute {
+    if @is_down_to(target, now, minute) { result is some(first) and first <= minute }
+  }
+
   temperature = try @temperature
   if temperature <= target { return now }
   (try @curve).reaches(target, temperature, now)
+}
+
+spec fn Spot.is_down_to(self, target: Degrees, now: Minute, minute: Minute) -> Bool {
+  temperature = @temperature else return false
+  (minute == now and temperature <= target)
+    or (@curve is some(curve) and curve.is_down_to(target, temperature, now, minute))
 }
 
 pub data Outlook {
@@ -113,6 +124,33 @@ pub fn Outlook.of(site: Site, history: History, weather: Weather, block: Block) 
   claim result.keeps_fan_rule(history, site.rules, weather.now)
   claim result.keeps_dead_sensor_rule(site, history, weather)
   claim result.is_honest(history, site.rules, weather.now)
+
+  // Each bud sensor has its spot, and the buds are as cold as the coldest.
+  claim result.spots.size == block.sensors.size
+  claim every i, spot in result.spots { spot.is_spot_of(site, history, weather, block.sensors[i]) }
+  claim result.facts.buds is none or result.spots.any(spot => spot.temperature == result.facts.buds)
+  claim every spot in result.spots {
+    if spot.temperature is some(taken) { result.facts.buds is some(buds) and buds <= taken }
+  }
+
+  claim is_first_down_to(result.limit_at, result.spots, block.tolerates, weather.now)
+  claim is_first_down_to(
+    result.facts.due,
+    result.spots,
+    block.tolerates + site.rules.margin,
+    weather.now,
+  )
+
+  // No block runs out of time without being due first, or while it's called safe.
+  claim if result.limit_at is some(limit) {
+    result.facts.due is some(due) and weather.now <= due <= limit and result.advice is not :safe
+  }
+
+  // Until the cooling is over, "safe" takes a fit, and air that no fan has stirred.
+  claim if result.advice is :safe and weather.now < weather.night.coldest() {
+    weather.cooling.overall is not none
+      and every sensor in block.sensors { not weather.stirring.covers(sensor, weather.now) }
+  }
 
   now = weather.now
   spots = block.sensors.map(sensor => Spot.of(site, history, weather, sensor))
@@ -140,7 +178,19 @@ pub fn Outlook.of(site: Site, history: History, weather: Weather, block: Block) 
 }
 
 fn first_to_reach(spots: [Spot], target: Degrees, now: Minute) -> Minute? {
+  claim is_first_down_to(result, spots, target, now)
+
   spots.filter_map(spot => spot.reaches(target, now)).min()
+}
+
+// Whether `found` is the soonest that any spot reaches `target`, and none only if none does.
+// `Spot.reaches` has its own claims, of which minute that is.
+spec fn is_first_down_to(found: Minute?, spots: [Spot], target: Degrees, now: Minute) -> Bool {
+  is_soonest = every spot in spots {
+    if spot.reaches(target, now) is some(minute) { found is some(first) and first <= minute }
+  }
+
+  is_soonest and (found is none or any spot in spots { spot.reaches(target, now) == found })
 }
 
 fn fan_state(history: History, weather: Weather, block: Block) -> Fan {

@@ -31,6 +31,21 @@ test "the coldest spot is projected to the margin and to the limit" {
   expect outlook.projected(now, after_sunset(625)) == -3.1
 }
 
+test "the colder sensor sets the times, whichever is listed first" {
+  now = after_sunset(225)
+  (cold, warm) = each(("h1", "h2"), ("h2", "h1"))
+  outlook = hollow_at(now, clear_night(cold, 7.0, 0.4, now) + clear_night(warm, 9.0, 0.4, now))
+  expect is_near(outlook.facts.due, after_sunset(400))
+  expect is_near(outlook.limit_at, after_sunset(506))
+}
+
+test "a warmer spot that's falling faster can be the first to reach the limit" {
+  now = after_sunset(225)
+  outlook = hollow_at(now, clear_night("h1", 4.0, 0.2, now) + clear_night("h2", 14.0, 0.8, now))
+  expect outlook.facts.buds == 1.0 and outlook.spots[1].temperature == 2.0
+  expect is_near(outlook.limit_at, after_sunset(400))
+}
+
 test "a mild night is safe" {
   now = after_sunset(225)
   expect hollow_at(now, hollow_night(12.0, now, now)).advice == :safe
