@@ -13,10 +13,22 @@ pub data Trip { machine: Machine, travel: Int, leave_by: Minute, earliest: Minut
 // `from` is none at the base. Only the drives from there are known, and no road between two
 // orchards is longer than the one through it.
 fn travel_minutes(from: Place?, to: Place) -> Int {
+  claim result == legs(from, to)
+
   start = from else return to.drive_minutes + to.minutes_from_gate
   if start.block == to.block { return to.minutes_from_gate }
   drive = if start.orchard == to.orchard { 0 } else { start.drive_minutes + to.drive_minutes }
   start.minutes_from_gate + drive + to.minutes_from_gate
+}
+
+// The way out to the gate, the drive to the base, the drive from it, and the way in to the fan.
+spec fn legs(from: Place?, to: Place) -> Int {
+  is_same_block = from?.block == to.block
+  is_same_orchard = is_same_block or from?.orchard == to.orchard
+  out_to_gate = if is_same_block { 0 } else { from?.minutes_from_gate else 0 }
+  back_to_base = if is_same_orchard { 0 } else { from?.drive_minutes else 0 }
+  out_from_base = if is_same_orchard { 0 } else { to.drive_minutes }
+  out_to_gate + back_to_base + out_from_base + to.minutes_from_gate
 }
 
 // Visits the machines in the order that they fall due. It works back from the last, so that a
@@ -27,22 +39,21 @@ pub fn plan(machines: [Machine], start: Place?, now: Minute) -> List<Trip> {
     any trip in result { trip.machine == machine }
   }
 
-  // Each machine is reached by the time that it's due, and before it's time to leave for the next.
-  claim every trip in result { trip.leave_by + trip.travel <= trip.machine.due }
-  claim every i in 1..result.size {
-    result[i - 1].leave_by + result[i - 1].travel <= result[i].leave_by
-  }
+  claim is_permutation(result.map(trip => trip.machine), machines)
+  claim every i in 1..result.size { result[i - 1].machine.due <= result[i].machine.due }
+  claim is_timed_from(result, start, now)
+  claim is_just_in_time(result)
 
-  // Nobody is sent out sooner than that takes.
-  claim every i in 0..result.size {
-    arrival = result[i].leave_by + result[i].travel
-    arrival == result[i].machine.due or (i + 1 < result.size and arrival == result[i + 1].leave_by)
-  }
+  // A fan will be late just when the time to leave has passed, so "leave by" never hides one.
+  claim result.any(trip => trip.earliest > trip.machine.due)
+    == (result.size > 0 and result[0].leave_by < now)
 
   ordered = machines.sorted_by(machine => machine.due)
   var trips = List<Trip>(), earliest = now
   for i, machine in ordered {
     invariant trips.size == i and every j in 0..i { trips[j].machine == ordered[j] }
+    invariant is_timed_from(trips, start, now)
+    invariant earliest == if i == 0 { now } else { trips[i - 1].earliest }
 
     travel = travel_minutes(if i == 0 { start } else { ordered[i - 1].place }, machine.place)
     earliest += travel
@@ -50,6 +61,7 @@ pub fn plan(machines: [Machine], start: Place?, now: Minute) -> List<Trip> {
   }
 
   for i in reverse 0..trips.size {
+    invariant is_timed_from(trips, start, now)
     invariant every j in i..trips.size {
       trips[j].leave_by + trips[j].travel == latest_arrival(trips, j)
     }
@@ -57,7 +69,40 @@ pub fn plan(machines: [Machine], start: Place?, now: Minute) -> List<Trip> {
     trips[i].leave_by = latest_arrival(trips, i) - trips[i].travel
   }
 
+  proof late_only_if_past(trips, start, now)
   trips
+}
+
+// Each trip is from the machine before, and the first is from `start`, at `now`.
+pub spec fn is_timed_from(trips: [Trip], start: Place?, now: Minute) -> Bool {
+  every i, trip in trips {
+    from: Place? = if i == 0 { start } else { trips[i - 1].machine.place }
+    setting_out = if i == 0 { now } else { trips[i - 1].earliest }
+    trip.travel == legs(from, trip.machine.place) and trip.earliest == setting_out + trip.travel
+  }
+}
+
+// Each machine is reached by the time that it's due, and before it's time to leave for the next.
+// Nobody is sent out sooner than that takes.
+pub spec fn is_just_in_time(trips: [Trip]) -> Bool {
+  every i, trip in trips {
+    arrival = trip.leave_by + trip.travel
+    has_next = i + 1 < trips.size
+    arrival <= trip.machine.due
+      and (not has_next or arrival <= trips[i + 1].leave_by)
+      and (arrival == trip.machine.due or (has_next and arrival == trips[i + 1].leave_by))
+  }
+}
+
+proof fn late_only_if_past(trips: [Trip], start: Place?, now: Minute) {
+  require is_timed_from(trips, start, now), is_just_in_time(trips)
+  claim trips.any(trip => trip.earliest > trip.machine.due)
+    == (trips.size > 0 and trips[0].leave_by < now)
+  decreases trips.size
+
+  if trips.size > 0 {
+    late_only_if_past(trips[1..], trips[0].machine.place, trips[0].earliest)
+  }
 }
 
 fn latest_arrival(trips: [Trip], position: Size) -> Minute {

@@ -30,4 +30,10 @@ test "a round that's too late says when each machine can be reached" {
   expect trips.map(trip => trip.earliest) == [99, 134]
 }
 
+test "a round that starts at its time to leave is on time, and a minute later it isn't" {
+  machines = [hollow(100), ridge(100)]
+  expect plan(machines, base, 56).map(trip => trip.earliest) == [65, 100]
+  expect plan(machines, base, 57).map(trip => trip.earliest) == [66, 101]
+}
+
 expect plan([], base, 0).is_empty()
