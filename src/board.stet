@@ -12,40 +12,61 @@ pub data Row { place: Place, outlook: Outlook, exposure: Exposure }
 pub data Board { weather: Weather, position: Place?, rows: List<Row>, trips: List<Trip> }
 
 pub fn Board.of(site: Site, history: History, now: Minute) -> Board {
-  claim every orchard in site.orchards {
-    every block in orchard.blocks {
-      any row in result.rows { row.outlook.block == block }
-    }
-  }
-
   claim result.weather.now == now and identical(result.weather, Weather.of(site, history, now))
+
+  // There's one row for each block, and all of it is that block's own, for tonight.
+  claim has_every_block(result.rows, site)
   claim every row in result.rows { row.keeps_rules(site, history, result.weather) }
+  claim every row in result.rows { row.is_its_own(site, history, result.weather) }
 
   // No block is listed above one that has less time left.
-  claim every i in 0..result.rows.size {
-    every above in 0..i {
-      if result.rows[i].outlook.limit_at is some(limit) {
-        result.rows[above].outlook.limit_at is some(earlier) and earlier <= limit
-      }
-    }
-  }
+  claim is_by_time_left(result.rows)
+
+  // Every fan to start is on the round once, with its own due time, and no other is.
+  claim is_permutation(result.trips.map(trip => trip.machine), fans_to_start(result.rows))
+
+  // The round starts now, from where the adviser is.
+  claim result.position?.block == history.position(result.weather.night, now)
+  claim result.position is none or result.rows.any(row => row.place == result.position)
+  claim round.is_timed_from(result.trips, result.position, now)
+  claim round.is_just_in_time(result.trips)
 
   weather = Weather.of(site, history, now)
-  var rows = every_row(site, history, weather)
-  rows.sort_by(row => urgency(row.outlook))
+  rows = by_urgency(every_row(site, history, weather))
   position = history.position(weather.night, now).map(block => find_place(rows, block))
-  trips = round.plan(rows.filter_map(row => row.machine_to_start()), position, now)
+  trips = round.plan(machines_to_start(rows), position, now)
   Board { weather, position, rows, trips }
 }
 
-fn every_row(site: Site, history: History, weather: Weather) -> List<Row> {
-  claim every orchard in site.orchards {
-    every block in orchard.blocks {
-      any row in result { row.outlook.block == block }
+spec fn has_every_block(rows: [Row], site: Site) -> Bool {
+  rows.size == site.orchards.sum(orchard => orchard.blocks.size)
+    and every orchard in site.orchards {
+      every block in orchard.blocks {
+        any row in rows { row.outlook.block == block }
+      }
+    }
+}
+
+spec fn is_by_time_left(rows: [Row]) -> Bool {
+  every i in 0..rows.size {
+    every above in 0..i {
+      if rows[i].outlook.limit_at is some(limit) {
+        rows[above].outlook.limit_at is some(earlier) and earlier <= limit
+      }
     }
   }
+}
 
+spec fn fans_to_start(rows: [Row]) -> [Machine] {
+  rows
+    .filter(row => row.outlook.advice is :start_fan)
+    .map(row => Machine { place: row.place, due: row.outlook.facts.due else 0 })
+}
+
+fn every_row(site: Site, history: History, weather: Weather) -> List<Row> {
+  claim has_every_block(result, site)
   claim every row in result { row.keeps_rules(site, history, weather) }
+  claim every row in result { row.is_its_own(site, history, weather) }
 
   site.orchards.flat_map(orchard => {
     orchard.blocks.map(block => Row.of(site, history, weather, orchard, block))
@@ -53,8 +74,11 @@ fn every_row(site: Site, history: History, weather: Weather) -> List<Row> {
 }
 
 fn Row.of(site: Site, history: History, weather: Weather, orchard: Orchard, block: Block) -> Row {
-  claim result.outlook.block == block
+  claim result.outlook.block == block and is_place_of(result.place, orchard, block)
   claim result.keeps_rules(site, history, weather)
+  claim if site.orchards.has(orchard) and orchard.blocks.has(block) {
+    result.is_its_own(site, history, weather)
+  }
 
   Row {
     place: place_of(orchard, block),
@@ -68,6 +92,31 @@ spec fn Row.keeps_rules(self, site: Site, history: History, weather: Weather) ->
   @outlook.keeps_fan_rule(history, site.rules, weather.now)
     and @outlook.keeps_dead_sensor_rule(site, history, weather)
     and @outlook.is_honest(history, site.rules, weather.now)
+}
+
+// So all that `Outlook.of` and `Exposure.of` claim is true of the row.
+spec fn Row.is_its_own(self, site: Site, history: History, weather: Weather) -> Bool {
+  opaque
+  block = @outlook.block
+  identical(@outlook, Outlook.of(site, history, weather, block))
+    and @exposure == Exposure.of(history, block, weather.night, weather.now, site.rules.dead_after)
+    and any orchard in site.orchards {
+      orchard.blocks.has(block) and is_place_of(@place, orchard, block)
+    }
+}
+
+spec fn is_place_of(place: Place, orchard: Orchard, block: Block) -> Bool {
+  place.block == block.name
+    and place.orchard == orchard.name
+    and place.drive_minutes == orchard.drive_minutes
+    and place.minutes_from_gate == (block.minutes_to_fan else 0)
+}
+
+fn by_urgency(take rows: List<Row>) -> List<Row> {
+  claim is_permutation(result, old rows) and is_by_time_left(result)
+
+  rows.sort_by(row => urgency(row.outlook))
+  rows
 }
 
 // Blocks that will reach their limit come first, and then those of which nothing is known. Ties,
@@ -84,9 +133,13 @@ fn urgency(outlook: Outlook) -> (Int, Minute, Int) {
   if outlook.facts.due is some(due) { (2, due, headroom) } else { (3, 0, headroom) }
 }
 
-fn Row.machine_to_start(self) -> Machine? {
-  if @outlook.advice is not :start_fan { return none }
-  Machine { place: @place, due: @outlook.facts.due else panic("a fan to start is due") }
+fn machines_to_start(rows: [Row]) -> List<Machine> {
+  claim result == fans_to_start(rows)
+
+  rows.filter(row => row.outlook.advice is :start_fan).map(row => Machine {
+    place: row.place,
+    due: row.outlook.facts.due else panic("a fan to start is due"),
+  })
 }
 
 // A block that has no fan is taken to be by the gate.

@@ -66,3 +66,16 @@ test "starting a fan on time doesn't change when to leave for the next" {
   started = fan_switch("Hollow", late_evening(), true)
   expect board_of(entries + [started]).trips[0].leave_by == board_of(entries).trips[1].leave_by
 }
+
+test "each row has its own block's cold, and only tonight's" {
+  now = late_evening()
+  board = board_of([
+    reading("h2", now - 3, -5.0),
+    reading("r1", now - 7, -1.5),
+    reading("b1", now - 1440, -9.0),
+  ])
+
+  totals =
+    board.rows.map(row => "{row.place.block} {row.exposure.tallies.map(tally => tally.minutes)}")
+  expect totals.sorted() == ["Bench [0]", "Hollow [3, 3, 3]", "Ridge [7]"]
+}

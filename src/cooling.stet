@@ -68,6 +68,8 @@ pub fn Cooling.fit(
   night: Night,
   now: Minute,
 ) -> Cooling {
+  claim if result.overall is some(curve) { curve.night == night }
+
   through = min(now, night.coldest())
   recently = max(night.sunset, through - recent_minutes)
   var rates = List<F64>(), recent_rates = Map<Text, F64>()
@@ -88,6 +90,8 @@ pub fn Cooling.fit(
 // A sensor is projected by the steeper of the night's fit and its own recent one. A lull in the
 // cooling may end at any time, so it isn't trusted.
 pub fn Cooling.curve(self, sensor: Str) -> Curve? {
+  claim result?.night == @overall?.night
+
   overall = try @overall
   recent = @recent_rates.get(sensor) else return overall
   Curve { ..overall, rate: max(overall.rate, recent) }

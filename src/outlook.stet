@@ -19,6 +19,10 @@ pub data Weather {
 }
 
 pub fn Weather.of(site: Site, history: History, now: Minute) -> Weather {
+  claim result.now == now and result.night == Night.containing(site, now)
+  claim result.night.start <= now < result.night.end()
+  claim if result.cooling.overall is some(curve) { curve.night == result.night }
+
   night = Night.containing(site, now)
   stirring = Stirring.of(site, history, night, now)
   cooling = Cooling.fit(site, history, stirring, night, now)
