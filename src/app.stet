@@ -4,6 +4,7 @@ import ./alarm { Alarm }
 import ./board { Board, Row }
 import ./history { History }
 import ./reading_form { ReadingForm }
+import ./round
 import ./site { Site }
 import ./units { Minute }
 
@@ -17,6 +18,9 @@ pub type App {
   pub is_helping: Bool = false,
   pub warnings: List<Text> = [],
 }
+  // The round that's on show is always a planned one.
+  claim round.is_timed_from(@board.trips, @board.position, @board.weather.now)
+  claim round.is_just_in_time(@board.trips)
 
 pub fn App.new(site: Site, local: Zone, history: History, now: Minute) -> App {
   board = Board.of(site, history, now)

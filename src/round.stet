@@ -94,7 +94,7 @@ pub spec fn is_just_in_time(trips: [Trip]) -> Bool {
   }
 }
 
-proof fn late_only_if_past(trips: [Trip], start: Place?, now: Minute) {
+pub proof fn late_only_if_past(trips: [Trip], start: Place?, now: Minute) {
   require is_timed_from(trips, start, now), is_just_in_time(trips)
   claim trips.any(trip => trip.earliest > trip.machine.due)
     == (trips.size > 0 and trips[0].leave_by < now)

@@ -1,7 +1,8 @@
 // A Session runs the view with no terminal.
 import zone { Zone }
-import ./fixtures { clear_night, history_of, reading, small_site }
+import ./fixtures { clear_night, history_of, reading, site_json, small_site }
 import ./history { Entry, History }
+import ./site { Site }
 import ./units { Minute }
 
 type Screen { app: App, history: History, session: ui.Session }
@@ -60,6 +61,22 @@ test "a fan that's overdue is called for at once" {
   var screen = screen_at("01:58")
   expect screen.lines()[1] == "GO NOW to start the fan in Hollow, 9m away. 1 fan will be late."
   expect screen.lines()[3].contains("NONE") and screen.lines()[3].ends_with("GO NOW: start fan")
+}
+
+// The Hollow is due in 76 minutes, and its fan is 4 from the gate.
+test "the headline and the alarm turn at the time to leave, and a minute later the fan is late" {
+  for (drive, headline, is_ringing) in [
+    (71, "Leave by 22:24 (in 1m) to start the fan in Hollow, 1h15 away.", false),
+    (72, "GO NOW to start the fan in Hollow, 1h16 away.", true),
+    (73, "GO NOW to start the fan in Hollow, 1h17 away. 1 fan will be late.", true),
+  ] {
+    var screen = screen_at("22:23")
+    site = Site.parse(site_json.replace(`"drive_minutes": 5`, "\"drive_minutes\": {drive}"))
+    screen.app = App.new(site, Zone.new_utc(), screen.history, screen.app.now())
+    expect screen.lines()[1] == headline and screen.press("").contains("ALARM") == is_ringing
+    expect screen.lines()[3].ends_with("GO NOW: start fan") == is_ringing
+    expect screen.details()[0].ends_with("can have the fan on is 23:40.") == (drive == 73)
+  }
 }
 
 test "a block with a dead sensor is marked, and the word safe is gone" {

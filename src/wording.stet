@@ -48,6 +48,8 @@ table brief(advice: Advice) -> (Str, Style) {
 
 // The advice in a few words, for the table.
 pub fn short_advice(app: App, outlook: Outlook) -> Run {
+  claim if result.text == "safe" { outlook.advice is :safe }
+
   if app.board.trip_to(outlook.block.name) is some(trip) and trip.leave_by > app.now() {
     return Run { text: "fan: leave by {clock(app, trip.leave_by)}", style: caution }
   }
@@ -58,6 +60,16 @@ pub fn short_advice(app: App, outlook: Outlook) -> Run {
 
 // The one thing to do next.
 pub fn headline(app: App) -> Run {
+  // It says GO NOW just when the time to leave has come, and it counts every fan that will be late.
+  spec trips = app.board.trips
+  spec late = trips.count(trip => trip.earliest > trip.machine.due)
+  claim result.text.starts_with("GO NOW") == (trips.size > 0 and trips[0].leave_by <= app.now())
+  claim result.text.ends_with(" will be late.") == (late > 0)
+  claim if late > 0 {
+    result.text.ends_with(" {late.with_noun("fan", "fans")} will be late.")
+  }
+
+  proof round.late_only_if_past(app.board.trips, app.board.position, app.now())
   trip = app.board.trips.first() else return Run { text: "No fan to start for now.", style: muted }
   errand = "start the fan in {trip.machine.place.block}, {span(trip.travel)} away"
   if trip.leave_by > app.now() {
