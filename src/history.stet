@@ -28,10 +28,25 @@ pub type History {
   // In order of rank, and then as they were entered.
   actions: List<Action> = [],
 }
+  claim every i in 0..@actions.size {
+    every j in 0..i { @actions[j].minute <= @actions[i].minute }
+  }
 
 pub fn History.new() -> History { History {} }
 
 pub fn History.add(edit self, entry: Entry, logger: Str? = none) {
+  // A reading goes to its own sensor, and no entry is dropped.
+  claim match entry.event {
+    :reading(sensor, temperature) => @logged.get(sensor) is some(series)
+      and series.accounts_for(Reading { minute: entry.minute, temperature })
+    :hand_reading(sensor, temperature) => @by_hand.get(sensor) is some(series)
+      and series.accounts_for(Reading { minute: entry.minute, temperature })
+    else => @actions.any(action => action.minute == entry.minute and action.event == entry.event)
+  }
+
+  claim keeps_readings(old @logged, @logged) and keeps_readings(old @by_hand, @by_hand)
+  claim every action in old @actions { @actions.has(action) }
+
   match entry.event {
     :reading(sensor, temperature) => {
       @logged.get_or_insert(sensor, Series.new()).add(Reading { minute: entry.minute, temperature })
@@ -44,6 +59,13 @@ pub fn History.add(edit self, entry: Entry, logger: Str? = none) {
       action = Action { minute: entry.minute, event: entry.event, logger }
       @actions.insert(@actions.partition_point(other => other.rank() <= action.rank()), action)
     }
+  }
+}
+
+spec fn keeps_readings(before: Map<Text, Series>, after: Map<Text, Series>) -> Bool {
+  every sensor, series in before {
+    after.get(sensor) is some(kept)
+      and every reading in series.readings { kept.accounts_for(reading) }
   }
 }
 
@@ -120,15 +142,38 @@ pub fn History.first_reading(self, from: Minute, through: Minute) -> Minute? {
 // An action lasts only for its night. Otherwise a fan that nobody marked as stopped would still
 // pass for running tomorrow, and nobody would be sent to start it.
 fn History.actions_in(self, night: Night, now: Minute) -> [Action] {
+  claim result == @tonight(night, now)
+
   first = @actions.partition_point(action => action.minute < night.start)
   rest = @actions[first..]
   rest[..rest.partition_point(action => action.minute <= now and action.minute < night.end())]
 }
 
+spec fn History.tonight(self, night: Night, now: Minute) -> [Action] {
+  @actions.filter(action => night.start <= action.minute <= now and action.minute < night.end())
+}
+
+// Whether the last that was said of a block's fan tonight is that it's on.
+pub spec fn History.is_switched_on(self, block: Str, night: Night, now: Minute) -> Bool {
+  ends_switched_on(@tonight(night, now), block)
+}
+
+spec fn ends_switched_on(actions: [Action], block: Str) -> Bool {
+  last = actions.last() else return false
+  if last.event is :fan(name, is_on) and name == block { return is_on }
+  ends_switched_on(actions[..actions.size - 1], block)
+}
+
 // Returns the times that a block's fan has run in this night, up to `now`.
 pub fn History.fan_runs(self, block: Str, night: Night, now: Minute) -> List<FanRun> {
+  claim (result.last() is some(run) and run.until is none) == @is_switched_on(block, night, now)
+
+  actions = @actions_in(night, now)
   var runs = List<FanRun>(), started: Minute? = none
-  for action in @actions_in(night, now) {
+  for at, action in actions {
+    invariant (started is not none) == ends_switched_on(actions[..at], block)
+    invariant every run in runs { run.until is not none }
+
     :fan(name, is_on) = action.event else continue
     if name != block { continue }
     if is_on {
@@ -145,6 +190,13 @@ pub fn History.fan_runs(self, block: Str, night: Night, now: Minute) -> List<Fan
 
 // Returns the block where the adviser is, or none for the base. Starting a fan puts them at it.
 pub fn History.position(self, night: Night, now: Minute) -> Text? {
+  claim match @tonight(night, now)
+      .last_where(action => action.event is :arrival(_) | :fan(_, true))?.event {
+    some(:arrival(block)) => result == block
+    some(:fan(block, _)) => result == block
+    else => result is none
+  }
+
   for action in reverse @actions_in(night, now) {
     if action.event is :arrival(block) { return block }
     if action.event is :fan(block, true) { return block }

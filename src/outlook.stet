@@ -129,6 +129,11 @@ pub fn Outlook.of(site: Site, history: History, weather: Weather, block: Block) 
   claim result.keeps_dead_sensor_rule(site, history, weather)
   claim result.is_honest(history, site.rules, weather.now)
 
+  // A fan only counts as running, and so is only left off the round, if it was switched on tonight.
+  claim (result.facts.fan is :running(_))
+    == (block.minutes_to_fan is not none
+      and history.is_switched_on(block.name, weather.night, weather.now))
+
   // Each bud sensor has its spot, and the buds are as cold as the coldest.
   claim result.spots.size == block.sensors.size
   claim every i, spot in result.spots { spot.is_spot_of(site, history, weather, block.sensors[i]) }

@@ -15,6 +15,11 @@ pub fn Series.new() -> Series { Series {} }
 // Readings may come in any order, or twice. Of two in one minute, the colder is kept, and any
 // temperature is kept over a fault.
 pub fn Series.add(edit self, reading: Reading) {
+  // Nothing is made up, and a reading only gives way to one that's as cold in the same minute.
+  claim every kept in @readings { kept == reading or (old @readings).has(kept) }
+  claim @accounts_for(reading)
+  claim every earlier in old @readings { @accounts_for(earlier) }
+
   at = @count_before(reading.minute)
   if at == @readings.size or @readings[at].minute != reading.minute {
     return @readings.insert(at, reading)
@@ -23,6 +28,13 @@ pub fn Series.add(edit self, reading: Reading) {
   temperature = reading.temperature else return
   if @readings[at].temperature is some(kept) and kept <= temperature { return }
   @readings[at] = reading
+}
+
+pub spec fn Series.accounts_for(self, reading: Reading) -> Bool {
+  any kept in @readings {
+    kept.minute == reading.minute
+      and if reading.temperature is some(shown) { kept.temperature is some(held) and held <= shown }
+  }
 }
 
 fn Series.count_before(self, minute: Minute) -> Size {
