@@ -33,6 +33,16 @@ pub fn Alarm.new(board: Board) -> Alarm {
 
 // An alert that has passed is no longer silenced, so it rings again if it comes back.
 pub fn Alarm.update(edit self, board: Board) {
+  // Each block that it's time to leave for has an alert, and only the adviser silences one.
+  claim every row in board.rows {
+    name = row.outlook.block.name
+    if board.trip_to(name) is some(trip) and trip.leave_by <= board.weather.now {
+      @alerts.any(alert => alert.block == name and alert.cause is :time_to_leave)
+    }
+  }
+
+  claim every alert in @silenced { (old @silenced).has(alert) and @alerts.has(alert) }
+
   alerts = board.rows.filter_map(row => Alert {
     block: row.outlook.block.name,
     cause: try cause(board, row.outlook),
@@ -42,6 +52,10 @@ pub fn Alarm.update(edit self, board: Board) {
   @alerts = alerts
 }
 
-pub fn Alarm.ringing(self) -> List<Alert> { @alerts.filter(alert => not @silenced.has(alert)) }
+pub fn Alarm.ringing(self) -> List<Alert> {
+  claim every alert in @alerts { result.has(alert) != @silenced.has(alert) }
+
+  @alerts.filter(alert => not @silenced.has(alert))
+}
 
 pub fn Alarm.silence(edit self) { @silenced = @alerts }

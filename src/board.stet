@@ -158,5 +158,8 @@ fn find_place(rows: [Row], block: Str) -> Place {
 }
 
 pub fn Board.trip_to(self, block: Str) -> Trip? {
+  claim (result is none) == not @trips.any(trip => trip.machine.place.block == block)
+  claim if result is some(trip) { @trips.has(trip) and trip.machine.place.block == block }
+
   @trips.first_where(trip => trip.machine.place.block == block)
 }

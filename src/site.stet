@@ -72,6 +72,11 @@ pub InvalidSite is Shown {
 
 // An unknown field is refused, since a misspelled "pole" would quietly switch a fan's advice off.
 pub fn Site.parse(source: [u8]) -> Site {
+  // Logs, trips and alerts all name a block, so no two blocks may share a name.
+  claim if succeeds {
+    has_no_repeats(result.blocks().map(block => Text(block.name)))
+  }
+
   file = json.decode_strict<SiteFile>(source) catch e { fail InvalidSite { reason: "{e}" } }
   rules = Rules {
     min_inversion: file.min_inversion else file.unit.min_inversion,
@@ -112,9 +117,20 @@ fn Site.naming_mistake(self) -> Text? {
   none
 }
 
+spec fn has_no_repeats(names: [Text]) -> Bool {
+  every i in 0..names.size {
+    every j in 0..i { names[j] != names[i] }
+  }
+}
+
 fn repeated(names: [Text]) -> Text? {
+  claim (result is none) == has_no_repeats(names)
+
   var seen = Set<Text>()
-  for name in names {
+  for at, name in names {
+    invariant has_no_repeats(names[..at])
+      and every other: Text { seen.has(other) == names[..at].has(other) }
+
     if seen.has(name) { return name }
     seen.add(name)
   }
