@@ -79,3 +79,20 @@ test "each row has its own block's cold, and only tonight's" {
     board.rows.map(row => "{row.place.block} {row.exposure.tallies.map(tally => tally.minutes)}")
   expect totals.sorted() == ["Bench [0]", "Hollow [3, 3, 3]", "Ridge [7]"]
 }
+
+test "after the blocks that will reach their limit come those with no data, and then the rest" {
+  // There's no fit, and the Hollow's fan is running, so the Ridge can't be estimated from it.
+  now = late_evening()
+  fan = fan_switch("Hollow", now - 1, true)
+  expect board_of([fan, reading("h1", now, -3.0)]).names() == ["Hollow", "Bench", "Ridge"]
+  expect board_of([fan, reading("h1", now, -1.5)]).names() == ["Bench", "Ridge", "Hollow"]
+}
+
+test "a block that will come within its margin is above one that won't" {
+  now = late_evening()
+  falling = clear_night("r1", 15.4, 0.6, now)
+  steady = ["h1", "h2", "b1"].flat_map(sensor => clear_night(sensor, 6.0, 0.1, now))
+  board = board_of(falling + steady)
+  expect board.rows[0].outlook.limit_at is none and board.rows[0].outlook.facts.due is not none
+  expect board.names() == ["Ridge", "Hollow", "Bench"]
+}

@@ -66,3 +66,9 @@ test "a curve says when it reaches a temperature" {
   expect curve.reaches(2.9, 3.0, night.coldest() + 5) is none
   expect curve.reaches(3.0, 3.0, night.coldest() + 5) == night.coldest() + 5
 }
+
+test "a fit needs three readings, however far apart two are" {
+  entries = [reading("h1", clock("20:00"), 4.0), reading("h1", clock("23:00"), 1.0)]
+  expect fit_at(clock("23:00"), entries).overall is none
+  expect fit_at(clock("23:00"), entries + [reading("h1", clock("21:00"), 3.0)]).overall is not none
+}

@@ -54,3 +54,9 @@ test "a second sensor that agrees adds nothing" (drawn: List<(u8, Temperature?)>
   expect hollow_after(first + second, start + 300).tallies
     == hollow_after(first, start + 300).tallies
 }
+
+test "one dead sensor of two is a gap in the record" {
+  sunset = april_night().sunset
+  working = fixtures.clear_night("h1", 5.0, 0.0, sunset + 60)
+  expect hollow_after(working + [reading("h2", sunset, 1.0)], sunset + 60).blind_minutes == 44
+}

@@ -59,3 +59,14 @@ test "there's no estimate when every sensor is dead" {
   expect estimate_at(clock("04:00"), "h1", three_sensors(clock("22:00"), clock("22:00"))) is none
   expect estimate_at(clock("04:00"), "h1", []) is none
 }
+
+test "seven earlier nights are remembered, and no more" {
+  night = three_sensors(clock("04:00"), clock("04:00"))
+  expect learn_at(clock("20:00"), days_earlier(7, night)).offset("h1") == -2.0
+  expect learn_at(clock("20:00"), days_earlier(8, night)).offset("h1") is none
+}
+
+test "a sensor has no say in its own estimate" {
+  now = clock("04:00")
+  expect estimate_at(now, "h1", clear_night("h1", 6.0, 0.0, now)) is none
+}

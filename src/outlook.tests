@@ -143,3 +143,29 @@ test "a sensor that a fan holds steady is believed until the air has settled" {
     expect outlook.facts.is_estimated == is_estimated
   }
 }
+
+test "a dead sensor takes the colder of where it was heading and what the others suggest" {
+  (died, now) = (after_sunset(200), after_sunset(225))
+  entries = hollow_night(7.0, died, now - 5)
+
+  // The true curve gives 1.0, but its last reading and the fall since are each rounded.
+  expect hollow_at(now, entries + [reading("h2", now, 9.0)]).spots[0].temperature == 0.9
+  expect hollow_at(now, entries + [reading("h2", now, -5.0)]).spots[0].temperature == -7.0
+}
+
+test "a stuck sensor is taken to have cooled with the night" {
+  now = after_sunset(500)
+  spots = hollow_at(now, night_with_stuck_h1(now)).spots
+
+  // The truth is 21.1, but this sensor flattens the fit. To be stuck, it has missed at least 2.0.
+  expect spots[0].temperature is some(taken) and 21.1 <= taken <= 24.0
+}
+
+test "the cooling ends half an hour after sunrise, and a dead sensor's curve with it" {
+  last = april_night().sunrise + 30
+  entries = hollow_night(7.0, after_sunset(225), after_sunset(225))
+  expect not hollow_at(last - 1, entries).facts.is_morning
+  expect hollow_at(last, entries).facts.is_morning
+    and hollow_at(last, entries).facts.buds is not none
+  expect hollow_at(last + 1, entries).advice == :no_data
+}
