@@ -1,4 +1,6 @@
 import ./fixtures { clock, fan_switch, pacific_time, reading, site_json, small_site }
+import ./site { Block, Name, Orchard }
+import ./units { Temperature }
 
 fn read(line: [u8]) -> Entry? {
   LineReader.new(small_site(), pacific_time()).read(line, clock("23:00"))
@@ -7,6 +9,12 @@ fn read(line: [u8]) -> Entry? {
 test "a time may have any offset, or be local" {
   time = each("2027-04-10T22:05:59Z", "2027-04-10T15:05:00-07:00", "2027-04-10 15:05")
   expect read("{time},h1,-0.4") == reading("h1", clock("22:05"), -0.4)
+}
+
+test "a local time that the clocks show twice is taken for the earlier" {
+  reader = LineReader.new(small_site(), pacific_time())
+  entry = reader.read("2027-11-07T01:30,h1,1", fixtures.utc("2027-11-07T12:00:00Z"))
+  expect entry?.minute == fixtures.utc("2027-11-07T08:30:00Z")
 }
 
 test "spaces, quotes, extra digits and a spreadsheet's marks are accepted" {
@@ -47,6 +55,19 @@ test "what the board writes reads back" {
   )
 
   expect LineReader.new(site, pacific_time()).read(write(entry, pacific_time()), minute) == entry
+}
+
+test "so does any reading by hand, whatever the names" (name: Name, temperature: Temperature) {
+  block = Block { name, tolerates: 0.0, sensors: [name], minutes_to_fan: 1 }
+  orchards = [Orchard { name, drive_minutes: 0, blocks: [block] }]
+  reader = LineReader.new(Site { ..small_site(), unit: :fahrenheit, orchards }, pacific_time())
+
+  // The form refuses what's colder than a reading can be.
+  typed = Unit.fahrenheit.read("{temperature}") else -76.0
+  for event in [Event.hand_reading(name, typed), :fan(name, true), :arrival(name)] {
+    entry = Entry { minute: clock("22:05"), event }
+    expect reader.read(write(entry, pacific_time()), entry.minute) == entry
+  }
 }
 
 test "no line causes a panic" (line: List<u8>) {

@@ -68,3 +68,18 @@ test "the bell rings for a fan that's due" {
   Stdin.after(60s, "q")
   expect main() == 0 and Stdout.out.count(byte => byte == 7) == 2
 }
+
+test "an entry shows at once, and doesn't wait for the next look at the logs" {
+  run_as_written()
+  Stdin.after(500ms, "f")
+  Stdin.after(1s, "q")
+  expect main() == 0 and Stdout.out.contains("running")
+}
+
+test "a report that couldn't read a log isn't a success" {
+  run_as_written()
+  Env.arguments = ["farm", "--report"]
+  Fs.files["farm/logs/home.csv"] = []
+  Fs.denied = ["farm/logs/home.csv"]
+  expect main() == 1 and Stdout.out.starts_with("night,")
+}

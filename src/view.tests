@@ -3,7 +3,7 @@ import zone { Zone }
 import ./fixtures { clear_night, history_of, reading, site_json, small_site }
 import ./history { Entry, History }
 import ./site { Site }
-import ./units { Minute }
+import ./units { Minute, Temperature }
 
 type Screen { app: App, history: History, session: ui.Session }
 
@@ -227,4 +227,65 @@ test "before there's a fit, an estimated block gets no reassurance" {
   screen = screen_at("18:50", [reading("h2", fixtures.clock("18:49"), none)])
   expect screen.app.selected_row().outlook.facts.is_estimated
   expect screen.details()[0] == "A fit needs half an hour of readings after sunset."
+}
+
+fn Screen.row(edit self, block: Str) -> Text {
+  @lines().first_where(line => line.starts_with(block)) else panic("{block} has a row")
+}
+
+test "a dead pole marks its block as estimated too" {
+  var screen = screen_at("22:23", [reading("hp", fixtures.clock("22:24"), none)])
+  screen.wait_until("22:24")
+  expect screen.row("Hollow").starts_with("Hollow 0.0 est ")
+  expect screen.row("Hollow").ends_with("? 0m no fan: air unmeasured")
+}
+
+test "Below is the minutes under the block's own limit, with a plus if some went unseen" {
+  // From 22:13 to 22:18 the Hollow is under its limit, and until 22:23 it's under 0.
+  cold = [
+    reading("h1", fixtures.clock("22:13"), -3.0),
+    reading("h1", fixtures.clock("22:18"), -1.0),
+  ]
+  var screen = screen_at("22:23", cold[..] + [reading("b1", fixtures.clock("22:20"), none)])
+  expect screen.row("Hollow").contains(" 5m ") and screen.row("Bench").contains(" 0m+ ")
+}
+
+test "time left is unknown, and not ample, until there's a fit" {
+  var screen = screen_at("18:50")
+  expect screen.row("Bench") == "Bench 10.7 -2.0 ? ? - 0m keep watch"
+}
+
+test "the table tells a fan to check, a fan to stop and a cold block with none apart" {
+  now = fixtures.clock("07:00")
+  cases: List<(Temperature, Temperature, Text)> = [
+    (3.0, 2.0, "fan can stop"),
+    (-9.0, -8.0, "CHECK FAN: cold above"),
+  ]
+  for (pole, buds, expected) in cases {
+    var screen = screen_at("22:23")
+    var entries = ["h1", "h2"].map(sensor => reading(sensor, now, buds))
+    entries += [reading("hp", now, pole), reading("b1", now, -5.0)]
+    screen.history = history_of(entries + [fixtures.fan_switch("Hollow", now - 60, true)])
+    screen.app.refresh(screen.history, now)
+    expect screen.row("Hollow").ends_with(expected)
+    expect screen.row("Bench").ends_with("at risk, has no fan")
+  }
+}
+
+test "with two fans to start, the headline has the first, and counts each that will be late" {
+  now = fixtures.clock("22:23")
+  var screen = screen_at("22:23")
+  screen.history = history_of(
+    frosty_night(now).filter(entry => entry.event is not :reading("rp", _))
+      + [reading("rp", now, 9.0)]
+  )
+
+  screen.app.refresh(screen.history, now)
+  expect screen.lines()[1] == "Leave by 23:30 (in 1h07) to start the fan in Hollow, 9m away."
+  _ = screen.press("\x1b[B")
+  expect screen.details()[0].ends_with("It's 35m from the fan before it.")
+
+  for sensor in ["h1", "r1"] { screen.history.add(reading(sensor, now, -3.0)) }
+  screen.app.refresh(screen.history, now)
+  expect screen.lines()[1] == "GO NOW to start the fan in Ridge, 26m away. 2 fans will be late."
 }

@@ -1,7 +1,7 @@
 // These tests run the real main as processes on a simulated machine.
 import extra/tui
 import server/scenarios {
-  HostProcess, becomes_true, power_loss, run_command, start_command, wait, write_file,
+  HostProcess, becomes_true, main_host, power_loss, run_command, start_command, wait, write_file,
 }
 import ./fixtures { site_json }
 import ./main
@@ -60,6 +60,20 @@ test "whatever fails during a save, a reading is kept whole or not at all" with 
     third = start_command("farm", has_terminal: true)
     press(third, "", "fan running")
     expect hollow_buds(third) == "-12.5" or (hollow_buds(third) == "?" and not is_saved)
+  })
+}
+
+test "an entry that a full disk held up is saved at the end, if there's room by then"
+    with scenarios {
+  scenarios.run(main.main, autostart: false, () => {
+    write_file("farm/orchards.json", site_json)
+    board = start_command("farm", has_terminal: true)
+    main_host().edit_disk(disk => { disk.free_bytes = 0 })
+    press(board, "f", "Not saved")
+    main_host().edit_disk(disk => { disk.free_bytes = 10_000 })
+    if each(true, false) { board.type_text("q") } else { board.signal(:term) }
+    _ = board.wait_for_exit(1s)
+    press(start_command("farm", has_terminal: true), "", "fan running")
   })
 }
 
