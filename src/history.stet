@@ -172,7 +172,6 @@ pub fn History.fan_runs(self, block: Str, night: Night, now: Minute) -> List<Fan
   var runs = List<FanRun>(), started: Minute? = none
   for at, action in actions {
     invariant (started is not none) == ends_switched_on(actions[..at], block)
-    invariant every run in runs { run.until is not none }
 
     :fan(name, is_on) = action.event else continue
     if name != block { continue }

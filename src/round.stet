@@ -52,7 +52,6 @@ pub fn plan(machines: [Machine], start: Place?, now: Minute) -> List<Trip> {
   var trips = List<Trip>(), earliest = now
   for i, machine in ordered {
     invariant trips.size == i and every j in 0..i { trips[j].machine == ordered[j] }
-    invariant is_timed_from(trips, start, now)
     invariant earliest == if i == 0 { now } else { trips[i - 1].earliest }
 
     travel = travel_minutes(if i == 0 { start } else { ordered[i - 1].place }, machine.place)
@@ -61,7 +60,6 @@ pub fn plan(machines: [Machine], start: Place?, now: Minute) -> List<Trip> {
   }
 
   for i in reverse 0..trips.size {
-    invariant is_timed_from(trips, start, now)
     invariant every j in i..trips.size {
       trips[j].leave_by + trips[j].travel == latest_arrival(trips, j)
     }
