@@ -107,6 +107,11 @@ spec fn is_showing(
 }
 
 pub fn History.is_read_by_hand(self, sensor: Str, minute: Minute, dead_after: Int) -> Bool {
+  claim result
+    == (@by_hand.get(sensor) is some(series) and any i, reading in series.readings {
+      series.is_current(i, minute, dead_after) and reading.temperature is not none
+    })
+
   value_at(@by_hand, sensor, minute, dead_after) is not none
 }
 
@@ -128,6 +133,12 @@ pub fn History.readings(self, sensor: Str, from: Minute, through: Minute) -> Lis
 }
 
 pub fn History.logged_readings(self, sensor: Str, from: Minute, through: Minute) -> [Reading] {
+  claim if @logged.get(sensor) is some(series) {
+    result == series.readings.filter(reading => from <= reading.minute <= through)
+  } else {
+    result.is_empty()
+  }
+
   series = @logged.get(sensor) else return []
   series.between(from, through)
 }
