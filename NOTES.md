@@ -14,6 +14,8 @@
 - **Is a bud sensor stuck if it holds one number under a running fan?** The fan may be what's holding
   it, so the board believes it until 30 minutes after the fan stops, unless it was dead already. So
   one that sticks during a run can be the ground for "fan can stop", and for "safe" in the morning.
+- **Is it enough to judge a stuck sensor by a fit that includes it?** It flattens that fit, so with few
+  bud sensors it's noticed late, and with one perhaps never. The board has no other test for it.
 
 ## Rules that must always hold
 1. I'm only sent to start a fan where a working pole sensor shows that the air above is
@@ -58,6 +60,7 @@
 - Minutes below a threshold are measured, never estimated, and a minute at the threshold isn't below it.
   Minutes in the dark with a silent or faulty bud sensor are recorded beside them.
 - The alarm also rings for a questioned fan, for a threatened block whose fan's pole is dead, and for a
-  block with no working bud sensor in the dark. A silenced alert rings again if it passes and returns.
+  block with no working bud sensor in the dark. A silenced alert rings again if it passes and returns,
+  or if the board is restarted.
 - An entry that can't be saved still counts, and is retried. If it's unsaved at the end, it's printed,
   and the exit code is 1. So it is for a report that couldn't read one of the logs.

@@ -53,21 +53,47 @@ grow, and saves what you tell it in logs/board.csv. To correct a mistake, edit t
 
 ## What's proved
 
-- A fan is recommended only where the block's own pole has a current reading that's at least
-  `min_inversion` above the buds. Where it has, an idle fan is recommended if trouble is foreseen.
-- A block is marked as estimated, and isn't called safe, if any of its sensors has gone silent or
-  reported a fault, and hasn't just been read by hand.
-- The buds are never taken to be warmer than a working sensor says, and no block is called safe while
-  one of its sensors is within the margin of its limit.
-- Each threshold's total is just the number of minutes in which at least one bud sensor read below it.
-- Every block is on the board, and none is above one that's projected to have less time left.
-- Given the travel times and when each fan is due, the planned departures reach every machine on the
-  round in time, and none is earlier than that order of visits needs.
+The proofs begin with the lines once they've been read from the logs, and end with the board that's
+worked out from them. Of the screen, they cover only the headline's words and the word "safe" in the
+Advice column. They're about calls that return, and don't rule out a panic.
+
+- **Fans.** A fan is recommended only where the block's own pole has a current reading that's at least
+  `min_inversion` above the buds. Where it has, the fan is recommended if the buds are projected to
+  come within the margin, unless the last that was said of it tonight is that it's on. The buds may be
+  an estimate, which is only tested.
+- **Dead sensors.** A block is marked as estimated just when one of its sensors is silent or faulty, or
+  a bud sensor is stuck, and that sensor hasn't just been read by hand. It's then never called safe,
+  and its fan isn't stopped or questioned. "Stuck" is measured by the night's fit and by when fans
+  stirred the air, and both of those are only tested.
+- **Safe.** The buds are never taken to be warmer than a working sensor says. No block is called safe
+  while it's within the margin of its limit or projected to be, nor without a fit before the cooling ends.
+- **The record.** Each of a row's totals is just the number of tonight's minutes in which at least one
+  of that block's bud sensors read below the threshold. A reading is never dropped, except for one
+  that's as cold in the same minute.
+- **The order.** A block's time left is until the first minute at which any of its sensors' curves is
+  down to the limit, and its fan is due when one is down to the margin. Every block has one row, and
+  none is above one that has less time left. The curves themselves are only tested.
+- **The round.** Every fan to start is on it once, with its own due time. It begins now, from where the
+  adviser last arrived or started a fan tonight, and its travel times are the sums of the site's minutes.
+  Its departures reach every machine in time, and none is earlier than that order of visits needs.
+  The order is by due time, which isn't always the quickest.
+- **Being late.** The headline says GO NOW just when the first time to leave has come, and a block whose
+  time has come has an alert. It says that fans will be late just when some will, and how many. That
+  goes by the projection at that minute, which the next reading can move.
 
 ## What's only tested
 
-The projection itself, and so whether trouble is foreseen: the cooling fit, sunset and sunrise, the
-learned hollows, the estimates and noticing a stuck sensor. They've been tried on made-up nights, and
-not on a real orchard's. Also only tested are adding up travel times, which fans are running and which
-go on the round, reading and saving the logs, restarting after a power cut, the alarm, the report and
-all that's drawn on the screen. One test checks the report against a separate count of a million readings.
+- The projection: the cooling fit, sunset and sunrise, which readings a fan has stirred, the learned
+  hollows and the estimates. They've been tried on made-up nights, and not on a real orchard's. A stuck
+  sensor flattens the fit, so it's noticed late and its estimate runs warm. If it's the site's only bud
+  sensor, it may never be noticed.
+- Reading and saving the logs, and so that a restart shows the same night. The tests fail the disk and
+  cut the power during a save, cut a line short at every byte, and compare two running boards with a
+  fresh one after generated entries from four writers.
+- The rest of the screen, the bell, the alarm's other causes, the lowest temperature, the minutes with
+  a dead sensor, and the report. One test checks the report against a separate count of a million readings.
+
+## What's checked as it runs
+
+orchards.json is checked at the start, for its ranges and for names that mean two things. Each log
+line is checked as it's read. Arithmetic that overflows panics, and never gives a wrong number.
