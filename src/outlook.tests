@@ -169,3 +169,18 @@ test "the cooling ends half an hour after sunrise, and a dead sensor's curve wit
     and hollow_at(last, entries).facts.buds is not none
   expect hollow_at(last + 1, entries).advice == :no_data
 }
+
+test "a sensor that's put out late, in a lull, doesn't make another block safe" {
+  (lull, now) = (after_sunset(300), after_sunset(390))
+  var entries = hollow_night(7.0, lull, lull)
+  for minute in lull + 5..=now by 5 {
+    for sensor in ["h1", "h2", "hp"] {
+      level: Degrees = if sensor == "hp" { 5.0 } else if sensor == "h1" { 0.1 } else { 2.1 }
+      entries.push(reading(sensor, minute, if minute % 2 == 0 { level + 0.1 } else { level }))
+    }
+  }
+
+  late = [reading("b1", now - 30, 2.0), reading("b1", now - 15, 2.4), reading("b1", now, 3.0)]
+  expect hollow_at(now, entries).advice == :start_fan
+  expect hollow_at(now, entries + late).advice == :start_fan
+}
