@@ -72,3 +72,20 @@ test "a fit needs three readings, however far apart two are" {
   expect fit_at(clock("23:00"), entries).overall is none
   expect fit_at(clock("23:00"), entries + [reading("h1", clock("21:00"), 3.0)]).overall is not none
 }
+
+type Tenths = Int where -100 <= it <= 100
+type Start = Int where 0 <= it <= 570
+
+test "half an hour of one sensor can't overturn a whole night of the others" (
+  start: Start,
+  shown: [Tenths; 3],
+) {
+  now = april_night().sunset + 600
+  var entries = ["h1", "h2", "r1"].flat_map(sensor => clear_night(sensor, 8.0, 0.4, now))
+  for i, tenths in shown {
+    temperature = Degrees.from_float(F64(tenths) / 10.0, :half_up) else panic("it's finite")
+    entries.push(reading("b1", april_night().sunset + start + 15 * i, temperature))
+  }
+
+  expect fit_at(now, entries).overall is some(curve) and (curve.rate - 0.4).abs() < 0.03
+}
