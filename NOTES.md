@@ -44,6 +44,7 @@
 - If logs/board.csv ends in a line with no ending, as after a power cut, the next entry marks that line
   `(cut short)`. It never counts, and is warned of until it's mended or removed.
 - A fit needs three readings over 30 minutes after sunset. Until then no block is safe.
+- A sensor counts in the night's fit by how many readings it has, and how much of the cooling they span.
 - A sensor is projected by the steeper of the whole night's fit and its own last 90 minutes, and never upward.
 - While a fan runs, and for 30 minutes after, its block's readings teach nothing, and the block isn't
   safe before the cooling ends. A block whose fan is running is never safe.

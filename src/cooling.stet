@@ -56,7 +56,7 @@ fn progress(night: Night, minute: Minute) -> F64 {
 }
 
 pub type Cooling {
-  // The mean of all the bud sensors' fits since sunset, or none if there's too little to go by.
+  // The fit of all the bud sensors since sunset, or none if there's too little to go by.
   pub readonly overall: Curve?,
   recent_rates: Map<Text, F64>,
 }
@@ -72,19 +72,19 @@ pub fn Cooling.fit(
 
   through = min(now, night.coldest())
   recently = max(night.sunset, through - recent_minutes)
-  var rates = List<F64>(), recent_rates = Map<Text, F64>()
+  var trends = List<Trend>(), recent_rates = Map<Text, F64>()
   for sensor in site.bud_sensors() {
-    if fit_rate(history, stirring, night, sensor, night.sunset, through) is some(rate) {
-      rates.push(rate)
+    if Trend.of(history, stirring, night, sensor, night.sunset, through) is some(trend) {
+      trends.push(trend)
     }
 
-    if fit_rate(history, stirring, night, sensor, recently, through) is some(rate) {
-      recent_rates[sensor] = rate
+    if Trend.of(history, stirring, night, sensor, recently, through) is some(trend) {
+      recent_rates[sensor] = rate_of([trend])
     }
   }
 
-  if rates.is_empty() { return Cooling { overall: none, recent_rates } }
-  Cooling { overall: Curve { night, rate: max(mean(rates), 0.0) }, recent_rates }
+  if trends.is_empty() { return Cooling { overall: none, recent_rates } }
+  Cooling { overall: Curve { night, rate: max(rate_of(trends), 0.0) }, recent_rates }
 }
 
 // A sensor is projected by the steeper of the night's fit and its own recent one. A lull in the
@@ -97,15 +97,18 @@ pub fn Cooling.curve(self, sensor: Str) -> Curve? {
   Curve { ..overall, rate: max(overall.rate, recent) }
 }
 
-// Returns the least-squares rate of one sensor's unstirred readings in a span.
-fn fit_rate(
+// The least-squares sums of one sensor's unstirred readings in a span, against the curve's
+// progress.
+data Trend { covariance: F64, variance: F64 }
+
+fn Trend.of(
   history: History,
   stirring: Stirring,
   night: Night,
   sensor: Str,
   from: Minute,
   through: Minute,
-) -> F64? {
+) -> Trend? {
   points = history.readings(sensor, from, through).filter_map(reading => {
     if stirring.covers(sensor, reading.minute) { return none }
     (reading.minute, F64(try reading.temperature))
@@ -122,7 +125,13 @@ fn fit_rate(
     variance += distance * distance
   }
 
-  -covariance / variance
+  Trend { covariance, variance }
+}
+
+// Returns the one rate that best fits all of these sensors, each at its own level. In a mean of
+// their rates, half an hour's noise from one would count as much as a whole night from another.
+fn rate_of(trends: [Trend]) -> F64 {
+  -trends.sum(trend => trend.covariance) / trends.sum(trend => trend.variance)
 }
 
 fn mean(values: [F64]) -> F64 { values.sum() / F64(values.size) }
