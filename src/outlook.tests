@@ -184,3 +184,41 @@ test "a sensor that's put out late, in a lull, doesn't make another block safe" 
   expect hollow_at(now, entries).advice == :start_fan
   expect hollow_at(now, entries + late).advice == :start_fan
 }
+
+// A textbook night that goes on showing what it did `sticks` minutes after sunset.
+fn sticking(sensor: Str, at_sunset: F64, sticks: Int, until: Minute) -> List<Entry> {
+  number = at_sunset - 0.4 * F64(sticks).sqrt()
+  clear_night(sensor, at_sunset, 0.4, after_sunset(sticks) - 1)
+    + clear_night(sensor, number, 0.0, until).filter(entry => entry.minute >= after_sunset(sticks))
+}
+
+// h1 is truly at -1.0 by 400 minutes after sunset, and shows 3.9.
+fn frost_with_stuck_h1(until: Minute) -> List<Entry> {
+  sticking("h1", 7.0, 60, until)
+    + clear_night("h2", 12.0, 0.4, until)
+    + clear_night("hp", 7.0, 0.1, until)
+}
+
+test "a block whose coldest sensor is stuck still gets its fan, and after that sensor faults" {
+  now = after_sunset(400)
+  entries = frost_with_stuck_h1(now - 1) + [reading("h1", now, each(3.9, none))]
+  outlook = hollow_at(now, entries)
+  expect outlook.advice == :start_fan and is_near(outlook.facts.due, now)
+}
+
+test "a stuck sensor's estimate goes on from a reading by hand" {
+  now = after_sunset(400)
+  by_hand = Entry { minute: now - 20, event: :hand_reading("h1", -2.5) }
+  expect hollow_at(now, frost_with_stuck_h1(now) + [by_hand]).facts.buds == -2.7
+}
+
+test "a stuck sensor has no say in another's estimate" {
+  now = after_sunset(400)
+  entries = sticking("b1", 7.0, 60, now) + clear_night("r1", 7.0, 0.4, now)
+  expect hollow_at(now, entries).facts.buds == -1.0
+}
+
+test "a site's only bud sensor is found to be stuck" {
+  now = after_sunset(400)
+  expect not hollow_at(now, sticking("h1", 7.0, 60, now)).spots[0].is_measured
+}
