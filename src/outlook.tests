@@ -222,3 +222,31 @@ test "a site's only bud sensor is found to be stuck" {
   now = after_sunset(400)
   expect not hollow_at(now, sticking("h1", 7.0, 60, now)).spots[0].is_measured
 }
+
+// In readings after sunset. A fit needs the first seven.
+type Onset = Int where 7 <= it <= 115
+type Fate = works | falls_silent(Onset) | sticks(Onset) | sticks_and_falls_silent(Onset)
+
+test "however its sensors die, the board keeps track of a textbook night" (fates: [Fate; 4]) {
+  (site, now) = (small_site(), after_sunset(600))
+  places = [("h1", 6.0), ("h2", 7.5), ("b1", 11.0), ("r1", 8.0)]
+  var entries = List<Entry>()
+  for i, (sensor, start) in places {
+    entries += match fates[i] {
+      :works => clear_night(sensor, start, 0.4, now)
+      :falls_silent(onset) => clear_night(sensor, start, 0.4, after_sunset(onset * 5))
+      :sticks(onset) => sticking(sensor, start, onset * 5, now)
+      :sticks_and_falls_silent(onset) => sticking(sensor, start, onset * 5, now - 20)
+    }
+  }
+
+  history = history_of(entries)
+  weather = Weather.of(site, history, now)
+  for (sensor, start) in places {
+    spot = Spot.of(site, history, weather, sensor)
+    error = F64(spot.temperature else panic("it has reported")) - (start - 0.4 * 600.0.sqrt())
+
+    // A stuck sensor is believed until it has missed 2 degrees. The rest is rounding.
+    expect -0.4 < error < if spot.is_measured { 2.2 } else { 0.4 }
+  }
+}
