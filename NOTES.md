@@ -14,8 +14,6 @@
 - **Is a bud sensor stuck if it holds one number under a running fan?** The fan may be what's holding
   it, so the board believes it until 30 minutes after the fan stops, unless it was dead already. So
   one that sticks during a run can be the ground for "fan can stop", and for "safe" in the morning.
-- **Is it enough to judge a stuck sensor by a fit that includes it?** It flattens that fit, so with few
-  bud sensors it's noticed late, and with one perhaps never. The board has no other test for it.
 
 ## Rules that must always hold
 1. I'm only sent to start a fan where a working pole sensor shows that the air above is
@@ -46,12 +44,14 @@
 - A fit needs three readings over 30 minutes after sunset. Until then no block is safe.
 - A sensor counts in the night's fit by how many readings it has, and how much of the cooling they span.
 - A sensor is projected by the steeper of the whole night's fit and its own last 90 minutes, and never upward.
+- A number that a sensor is still repeating, or repeated to the end of a night, teaches the night's
+  fit and the hollows nothing. If there's nothing else to fit, the night is taken to be steady.
 - While a fan runs, and for 30 minutes after, its block's readings teach nothing, and the block isn't
   safe before the cooling ends. A block whose fan is running is never safe.
 - Hollows are learned from tonight and the seven nights before. Each counts half as much as the next,
   and clear nights count most.
-- A dead sensor is estimated as the colder of what the others suggest and where it was heading. One
-  that has never reported is taken for the coldest hollow.
+- A dead sensor is estimated as the colder of what the working ones suggest and where it was heading
+  when it last changed or was read by hand. One whose hollow isn't learned yet is taken for the coldest.
 - Time left is until the limit, and doesn't take travel off. The time to leave does, and aims at the margin.
 - After the blocks that will reach their limit come those with no data, and then the rest.
 - A drive between two orchards is taken to go by way of the base. The time to leave for a later fan

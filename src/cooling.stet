@@ -2,6 +2,7 @@
 // the time since sunset (Brunt, 1932), so a fit is a straight line against that root.
 import ./history { History }
 import ./night { Night }
+import ./series { Reading }
 import ./site { Site }
 import ./stirring { Stirring }
 import ./units { Degrees, Minute }
@@ -72,17 +73,26 @@ pub fn Cooling.fit(
 
   through = min(now, night.coldest())
   recently = max(night.sunset, through - recent_minutes)
-  var trends = List<Trend>(), recent_rates = Map<Text, F64>()
+  var trends = List<Trend>(), trends_with_repeats = List<Trend>(), recent_rates = Map<Text, F64>()
   for sensor in site.bud_sensors() {
-    if Trend.of(history, stirring, night, sensor, night.sunset, through) is some(trend) {
-      trends.push(trend)
+    since = history.repeating_since(sensor, night.sunset, through)
+    changing = history.readings(sensor, night.sunset, through, since.map(minute => minute - 1))
+    if Trend.of(changing, stirring, night, sensor) is some(trend) { trends.push(trend) }
+
+    readings = history.readings(sensor, night.sunset, through)
+    if Trend.of(readings, stirring, night, sensor) is some(trend) {
+      trends_with_repeats.push(trend)
     }
 
-    if Trend.of(history, stirring, night, sensor, recently, through) is some(trend) {
+    recent = readings.filter(reading => reading.minute >= recently)
+    if Trend.of(recent, stirring, night, sensor) is some(trend) {
       recent_rates[sensor] = rate_of([trend])
     }
   }
 
+  // A stuck sensor would flatten the fit that's to find it out. But if there's nothing to go by
+  // except repeats, the night is taken to be a steady one.
+  if trends.is_empty() { trends = trends_with_repeats }
   if trends.is_empty() { return Cooling { overall: none, recent_rates } }
   Cooling { overall: Curve { night, rate: max(rate_of(trends), 0.0) }, recent_rates }
 }
@@ -97,19 +107,11 @@ pub fn Cooling.curve(self, sensor: Str) -> Curve? {
   Curve { ..overall, rate: max(overall.rate, recent) }
 }
 
-// The least-squares sums of one sensor's unstirred readings in a span, against the curve's
-// progress.
+// The least-squares sums of one sensor's unstirred readings, against the curve's progress.
 data Trend { covariance: F64, variance: F64 }
 
-fn Trend.of(
-  history: History,
-  stirring: Stirring,
-  night: Night,
-  sensor: Str,
-  from: Minute,
-  through: Minute,
-) -> Trend? {
-  points = history.readings(sensor, from, through).filter_map(reading => {
+fn Trend.of(readings: [Reading], stirring: Stirring, night: Night, sensor: Str) -> Trend? {
+  points = readings.filter_map(reading => {
     if stirring.covers(sensor, reading.minute) { return none }
     (reading.minute, F64(try reading.temperature))
   })

@@ -125,8 +125,15 @@ fn value_at(
 }
 
 // Returns a sensor's readings of both kinds in order, from `from` up to and including `through`.
-pub fn History.readings(self, sensor: Str, from: Minute, through: Minute) -> List<Reading> {
-  var readings = copy @logged_readings(sensor, from, through)
+// With `logged_through`, the logger's readings end there, and only those by hand go on.
+pub fn History.readings(
+  self,
+  sensor: Str,
+  from: Minute,
+  through: Minute,
+  logged_through: Minute? = none,
+) -> List<Reading> {
+  var readings = copy @logged_readings(sensor, from, logged_through else through)
   if @by_hand.get(sensor) is some(series) { readings.extend(series.between(from, through)) }
   readings.sort_by(reading => reading.minute)
   readings
@@ -141,6 +148,24 @@ pub fn History.logged_readings(self, sensor: Str, from: Minute, through: Minute)
 
   series = @logged.get(sensor) else return []
   series.between(from, through)
+}
+
+// Returns when a sensor began to repeat the last number that it logged in a span, faults aside, or
+// none if that number is new. Until the number changes, the sensor may be stuck.
+pub fn History.repeating_since(self, sensor: Str, from: Minute, through: Minute) -> Minute? {
+  var shown: Temperature? = none, since: Minute? = none
+  for reading in reverse @logged_readings(sensor, from, through) {
+    if reading.temperature is none { continue }
+    if shown is none {
+      shown = reading.temperature
+    } else if reading.temperature == shown {
+      since = reading.minute
+    } else {
+      break
+    }
+  }
+
+  since
 }
 
 // Returns the first minute in a span for which there's any reading.

@@ -44,13 +44,17 @@ pub fn Hollows.learn(site: Site, history: History, now: Minute) -> Hollows {
 }
 
 fn collect_samples(site: Site, history: History, now: Minute) -> List<Sample> {
-  sensors = site.bud_sensors()
+  sensors = site.bud_sensors().keys()
   var samples = List<Sample>(), night = Night.containing(site, now), recency = 1.0
   for _ in 0..=nights_remembered {
     stirring = Stirring.of(site, history, night, now)
-    first = night.sunset + draining_minutes
-    for minute in first..=min(night.sunrise, now) by minutes_between_samples {
-      temperatures = unstirred(site, history, stirring, sensors, minute)
+    (first, last) = (night.sunset + draining_minutes, min(night.sunrise, now))
+
+    // A sensor that may be stuck teaches nothing from the time that it began to repeat itself.
+    ends = sensors.map(sensor => (sensor, history.repeating_since(sensor, night.sunset, last)))
+    for minute in first..=last by minutes_between_samples {
+      changing = ends.filter(((_, since)) => minute < (since else last + 1)).map(end => end.0)
+      temperatures = unstirred(site, history, stirring, changing, minute)
       if temperatures.size < 2 { continue }
 
       // Hollows only show on clear, calm nights, so a sample counts by how far its sensors differ.
@@ -70,7 +74,7 @@ fn unstirred(
   site: Site,
   history: History,
   stirring: Stirring,
-  sensors: Set<Text>,
+  sensors: [Text],
   minute: Minute,
 ) -> List<(Text, F64)> {
   sensors.filter_map(sensor => {
@@ -89,8 +93,8 @@ fn mean_level(offsets: Map<Text, F64>, temperatures: [(Text, F64)]) -> F64 {
 // another.
 pub fn Hollows.offset(self, sensor: Str) -> Degrees? { to_degrees(try @offsets.get(sensor)) }
 
-// Returns what a sensor would show now, going by the others, or none if they're all dead or
-// stirred. One that has never been seen is taken for the coldest hollow.
+// Returns what a sensor would show now, going by the others, or none if they're all dead, `stuck`
+// or stirred. One that has never been seen is taken for the coldest hollow.
 pub fn Hollows.estimate(
   self,
   site: Site,
@@ -98,9 +102,10 @@ pub fn Hollows.estimate(
   stirring: Stirring,
   sensor: Str,
   now: Minute,
+  stuck: Set<Text>,
 ) -> Degrees? {
-  others = unstirred(site, history, stirring, site.bud_sensors(), now)
-    .filter(((other, _)) => other != sensor)
+  sensors = site.bud_sensors().filter(other => other != sensor and not stuck.has(other))
+  others = unstirred(site, history, stirring, sensors.keys(), now)
   if others.is_empty() { return none }
 
   offset = @offsets.get(sensor) else @offsets.values().min() else 0.0

@@ -8,7 +8,7 @@ fn learn_at(now: Minute, entries: [Entry]) -> Hollows {
 fn estimate_at(now: Minute, sensor: Str, entries: [Entry]) -> Degrees? {
   (site, history) = (small_site(), history_of(entries))
   stirring = Stirring.of(site, history, april_night(), now)
-  learn_at(now, entries).estimate(site, history, stirring, sensor, now)
+  learn_at(now, entries).estimate(site, history, stirring, sensor, now, stuck: Set())
 }
 
 // h1 runs 2 degrees colder than b1, and r1 runs 2 warmer.
@@ -38,7 +38,7 @@ test "last night teaches tonight, and a cloudy night in between doesn't wash it 
   (now, dawn) = (clock("19:00"), april_night().sunrise)
   clear = days_earlier(2, three_sensors(dawn, dawn))
   cloudy =
-    days_earlier(1, ["h1", "b1", "r1"].flat_map(sensor => clear_night(sensor, 5.0, 0.0, dawn)))
+    days_earlier(1, ["h1", "b1", "r1"].flat_map(sensor => clear_night(sensor, 5.0, 0.1, dawn)))
   expect estimate_at(now, "h1", clear + [reading("b1", now, 3.0)]) == 1.0
   expect estimate_at(now, "h1", clear + cloudy + [reading("b1", now, 3.0)]) == 1.1
 }

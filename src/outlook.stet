@@ -62,6 +62,10 @@ fn Spot.of(site: Site, history: History, weather: Weather, sensor: Str) -> Spot 
   Spot { sensor, is_measured: true, temperature: shown, curve }
 }
 
+fn is_stuck(site: Site, history: History, weather: Weather, sensor: Str) -> Bool {
+  missed_fall(history, weather, sensor) is some(missed) and missed >= stuck_fall(site.unit)
+}
+
 // A sensor can also die by repeating one number, with or without faults in between. This returns
 // how far the night has cooled since that number last changed. While a fan may be what's holding it
 // steady, only the cooling from before the fan counts.
@@ -85,14 +89,17 @@ fn missed_fall(history: History, weather: Weather, sensor: Str) -> Degrees? {
 
 // Takes the colder of what the other sensors suggest and where this one was heading.
 fn estimate(site: Site, history: History, weather: Weather, sensor: Str) -> Degrees? {
-  suggested = weather.hollows.estimate(site, history, weather.stirring, sensor, weather.now)
+  stuck = site.bud_sensors().filter(other => is_stuck(site, history, weather, other))
+  suggested = weather.hollows.estimate(site, history, weather.stirring, sensor, weather.now, stuck)
   [suggested, carried_forward(history, weather, sensor)].filter_map(guess => guess).min()
 }
 
-// Carries a sensor's last reading tonight down the curve, which says nothing about the morning.
+// Carries the last news of a sensor tonight down the curve, which says nothing about the morning.
+// A number that it has gone on repeating isn't news.
 fn carried_forward(history: History, weather: Weather, sensor: Str) -> Degrees? {
   if weather.now > weather.night.coldest() { return none }
-  readings = history.readings(sensor, weather.night.sunset, weather.now)
+  since = history.repeating_since(sensor, weather.night.sunset, weather.now)
+  readings = history.readings(sensor, weather.night.sunset, weather.now, logged_through: since)
   last = try readings.last_where(reading => reading.temperature is not none)
   (try last.temperature) - (try weather.cooling.curve(sensor)).fall(last.minute, weather.now)
 }

@@ -157,8 +157,7 @@ test "a stuck sensor is taken to have cooled with the night" {
   now = after_sunset(500)
   spots = hollow_at(now, night_with_stuck_h1(now)).spots
 
-  // The truth is 21.1, but this sensor flattens the fit. To be stuck, it has missed at least 2.0.
-  expect spots[0].temperature is some(taken) and 21.1 <= taken <= 24.0
+  expect spots[0].temperature == 21.1
 }
 
 test "the cooling ends half an hour after sunrise, and a dead sensor's curve with it" {
@@ -242,11 +241,16 @@ test "however its sensors die, the board keeps track of a textbook night" (fates
 
   history = history_of(entries)
   weather = Weather.of(site, history, now)
-  for (sensor, start) in places {
+  for i, (sensor, start) in places {
     spot = Spot.of(site, history, weather, sensor)
     error = F64(spot.temperature else panic("it has reported")) - (start - 0.4 * 600.0.sqrt())
 
     // A stuck sensor is believed until it has missed 2 degrees. The rest is rounding.
-    expect -0.4 < error < if spot.is_measured { 2.2 } else { 0.4 }
+    expect error < if spot.is_measured { 2.2 } else { 0.4 }
+
+    // One that dies in the first hour, before the hollows fill, may be taken for the coldest.
+    is_unlearned =
+      fates[i] is :falls_silent(7..=12) | :sticks(7..=12) | :sticks_and_falls_silent(7..=12)
+    expect error > -0.4 + if is_unlearned { 6.0 - start } else { 0.0 }
   }
 }
