@@ -254,3 +254,16 @@ test "however its sensors die, the board keeps track of a textbook night" (fates
     expect error > -0.4 + if is_unlearned { 6.0 - start } else { 0.0 }
   }
 }
+
+test "a reading by hand overrules a sensor that's stuck too cold, so no fan chills the buds" {
+  now = after_sunset(400)
+  logged = clear_night("h1", -3.0, 0.0, now)
+    + clear_night("h2", 13.0, 0.4, now)
+    + clear_night("hp", 11.0, 0.4, now)
+  cases: List<(Int, Degrees, Advice)> = [(0, 5.0, :safe), (16, 4.8, :watch)]
+  for (ago, buds, advice) in cases {
+    outlook =
+      hollow_at(now, logged + [Entry { minute: now - ago, event: :hand_reading("h1", 5.0) }])
+    expect outlook.advice == advice and outlook.facts.buds == buds
+  }
+}
