@@ -91,7 +91,7 @@ spec fn Row.keeps_rules(self, site: Site, history: History, weather: Weather) ->
   opaque
   @outlook.keeps_fan_rule(history, site.rules, weather.now)
     and @outlook.keeps_dead_sensor_rule(site, history, weather)
-    and @outlook.is_honest(history, site.rules, weather.now)
+    and @outlook.is_honest(site, history, weather)
 }
 
 // So all that `Outlook.of` and `Exposure.of` claim is true of the row.

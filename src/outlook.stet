@@ -7,7 +7,7 @@ import ./night { Night }
 import ./series { Reading }
 import ./site { Block, Rules, Site }
 import ./stirring { Stirring }
-import ./units { Degrees, Minute, Unit }
+import ./units { Degrees, Minute, Temperature, Unit }
 
 // What has been worked out for the whole site at one minute.
 pub data Weather {
@@ -134,7 +134,7 @@ pub fn Outlook.of(site: Site, history: History, weather: Weather, block: Block) 
   claim result.block == block
   claim result.keeps_fan_rule(history, site.rules, weather.now)
   claim result.keeps_dead_sensor_rule(site, history, weather)
-  claim result.is_honest(history, site.rules, weather.now)
+  claim result.is_honest(site, history, weather)
 
   // A fan only counts as running, and so is only left off the round, if it was switched on tonight.
   claim (result.facts.fan is :running(_))
@@ -243,21 +243,23 @@ pub spec fn Outlook.keeps_dead_sensor_rule(
 ) -> Bool {
   has_dead_pole =
     @block.pole is some(pole) and history.measured(pole, weather.now, site.rules.dead_after) is none
-  has_dead_bud_sensor = any sensor in @block.sensors { is_dead(site, history, weather, sensor) }
+  has_dead_bud_sensor = any sensor in @block.sensors {
+    known(site, history, weather, sensor) is none
+  }
 
   @facts.is_estimated == (has_dead_pole or has_dead_bud_sensor)
     and not (@facts.is_estimated and @advice is :safe | :can_stop | :check_fan)
 }
 
-// A bud sensor is dead if it's silent or faulty, or if it's stuck and hasn't just been read by
-// hand.
-// `missed_fall` has its own claim, of what it measures.
-spec fn is_dead(site: Site, history: History, weather: Weather, sensor: Str) -> Bool {
+// What a bud sensor's place is known to be at. A stuck sensor's own number counts for nothing, so
+// then only a reading by hand does. `missed_fall` has its own claim, of what it measures.
+spec fn known(site: Site, history: History, weather: Weather, sensor: Str) -> Temperature? {
   fall: Degrees = if site.unit is :celsius { 2.0 } else { 3.6 }
-  history.measured(sensor, weather.now, site.rules.dead_after) is none
-    or (missed_fall(history, weather, sensor) is some(missed)
-      and missed >= fall
-      and not history.is_read_by_hand(sensor, weather.now, site.rules.dead_after))
+  if missed_fall(history, weather, sensor) is some(missed) and missed >= fall {
+    return (try history.by_hand.get(sensor)).at(weather.now, site.rules.dead_after)
+  }
+
+  history.measured(sensor, weather.now, site.rules.dead_after)
 }
 
 // Whether the night's fit has fallen this far while the sensor has shown the number that it shows
@@ -286,30 +288,28 @@ spec fn is_excused(weather: Weather, sensor: Str, reading: Reading) -> Bool {
   weather.stirring.covers(sensor, weather.now) and weather.stirring.covers(sensor, reading.minute)
 }
 
-// A working sensor's spot has just what it shows, and a stuck one's is no warmer.
+// A spot is measured just when its temperature is known, and then it has just that.
 spec fn Spot.is_spot_of(self, site: Site, history: History, weather: Weather, sensor: Str) -> Bool {
-  shown = history.measured(sensor, weather.now, site.rules.dead_after)
+  shown = known(site, history, weather, sensor)
   @sensor == sensor
     and identical(@curve, weather.cooling.curve(sensor))
-    and @is_measured == not is_dead(site, history, weather, sensor)
-    and if shown is some(number) {
-      @temperature is some(taken) and taken <= number and (taken == number or not @is_measured)
-    }
+    and @is_measured == (shown is not none)
+    and if shown is some(number) { @temperature is some(taken) and taken == number }
 }
 
 // The buds are never shown warmer than a working sensor says, or called safe while one of them is
 // within the margin. Unless they're marked as estimated, they're just what a sensor says.
-pub spec fn Outlook.is_honest(self, history: History, rules: Rules, now: Minute) -> Bool {
+pub spec fn Outlook.is_honest(self, site: Site, history: History, weather: Weather) -> Bool {
   is_covered = every sensor in @block.sensors {
-    if history.measured(sensor, now, rules.dead_after) is some(shown) {
+    if known(site, history, weather, sensor) is some(shown) {
       @facts.buds is some(buds)
         and buds <= shown
-        and (@advice is not :safe or shown > @block.tolerates + rules.margin)
+        and (@advice is not :safe or shown > @block.tolerates + site.rules.margin)
     }
   }
 
   is_measured = any sensor in @block.sensors {
-    history.measured(sensor, now, rules.dead_after) is some(shown)
+    known(site, history, weather, sensor) is some(shown)
       and @facts.buds is some(buds)
       and buds == shown
   }
