@@ -37,6 +37,7 @@
 - A bud sensor that repeats one number while the night's fit falls 2 °C (3.6 °F) is dead too, even if
   there are faults in between or a fan is started afterward. Its readings still count in the record.
 - A reading by hand stands for its sensor for `dead_after_minutes`. If the sensor works, the colder counts.
+  A stuck sensor's own number doesn't.
 - A log's line is read once it has its line ending. One that can't be read, names nothing known or is
   over 5 minutes in the future is skipped, with a warning, until the logs are next read afresh.
 - If logs/board.csv ends in a line with no ending, as after a power cut, the next entry marks that line

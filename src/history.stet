@@ -79,7 +79,7 @@ pub fn History.measured(self, sensor: Str, minute: Minute, dead_after: Int) -> T
   }
 
   logged = value_at(@logged, sensor, minute, dead_after)
-  by_hand = value_at(@by_hand, sensor, minute, dead_after) else return logged
+  by_hand = @read_by_hand(sensor, minute, dead_after) else return logged
   min(by_hand, logged else by_hand)
 }
 
@@ -106,13 +106,8 @@ spec fn is_showing(
   }
 }
 
-pub fn History.is_read_by_hand(self, sensor: Str, minute: Minute, dead_after: Int) -> Bool {
-  claim result
-    == (@by_hand.get(sensor) is some(series) and any i, reading in series.readings {
-      series.is_current(i, minute, dead_after) and reading.temperature is not none
-    })
-
-  value_at(@by_hand, sensor, minute, dead_after) is not none
+pub fn History.read_by_hand(self, sensor: Str, minute: Minute, dead_after: Int) -> Temperature? {
+  value_at(@by_hand, sensor, minute, dead_after)
 }
 
 fn value_at(

@@ -43,23 +43,22 @@ pub data Spot { sensor: Text, is_measured: Bool, temperature: Degrees?, curve: C
 fn Spot.of(site: Site, history: History, weather: Weather, sensor: Str) -> Spot {
   claim result.is_spot_of(site, history, weather, sensor)
 
-  curve = weather.cooling.curve(sensor)
-  shown = history.measured(sensor, weather.now, site.rules.dead_after) else return Spot {
+  shown = if is_stuck(site, history, weather, sensor) {
+    history.read_by_hand(sensor, weather.now, site.rules.dead_after)
+  } else {
+    history.measured(sensor, weather.now, site.rules.dead_after)
+  }
+
+  Spot {
     sensor,
-    is_measured: false,
-    temperature: estimate(site, history, weather, sensor),
-    curve,
+    is_measured: shown is not none,
+    temperature: if shown is some(number) {
+      number
+    } else {
+      estimate(site, history, weather, sensor)
+    },
+    curve: weather.cooling.curve(sensor),
   }
-
-  is_checked = history.is_read_by_hand(sensor, weather.now, site.rules.dead_after)
-  if not is_checked
-      and missed_fall(history, weather, sensor) is some(missed)
-      and missed >= stuck_fall(site.unit) {
-    temperature = min(shown - missed, estimate(site, history, weather, sensor) else shown)
-    return Spot { sensor, is_measured: false, temperature, curve }
-  }
-
-  Spot { sensor, is_measured: true, temperature: shown, curve }
 }
 
 fn is_stuck(site: Site, history: History, weather: Weather, sensor: Str) -> Bool {
