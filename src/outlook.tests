@@ -267,3 +267,15 @@ test "a reading by hand overrules a sensor that's stuck too cold, so no fan chil
     expect outlook.advice == advice and outlook.facts.buds == buds
   }
 }
+
+test "a sensor that stuck under its fan isn't the ground for stopping it in the morning" {
+  now = clock("05:58")
+  entries = frost_with_stuck_h1(now)
+    + [fan_switch("Hollow", after_sunset(60), true)]
+    + clear_night("b1", 7.0, 0.4, now)
+  expect hollow_at(now, entries).advice == :keep_running
+  expect hollow_at(now, entries + [fan_switch("Hollow", now - 1, false)]).advice != :safe
+
+  // The first number that's new shows that it works.
+  expect hollow_at(now + 1, entries + [reading("h1", now + 1, 4.0)]).advice == :can_stop
+}
