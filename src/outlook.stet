@@ -167,6 +167,14 @@ pub fn Outlook.of(site: Site, history: History, weather: Weather, block: Block) 
       and every sensor in block.sensors { not weather.stirring.covers(sensor, weather.now) }
   }
 
+  // Whatever its fan has done, a block is never let go on a number that the cooling hasn't moved.
+  claim if result.advice is :safe | :can_stop {
+    every sensor in block.sensors {
+      history.read_by_hand(sensor, weather.now, site.rules.dead_after) is not none
+        or not has_ignored_cooling(history, weather, sensor, stuck_fall(site.unit))
+    }
+  }
+
   now = weather.now
   spots = block.sensors.map(sensor => Spot.of(site, history, weather, sensor))
   above = if block.pole is some(pole) {
@@ -274,6 +282,22 @@ spec fn is_steady_through(history: History, weather: Weather, sensor: Str, fall:
         and every later in last + 1..numbers.size { is_excused(weather, sensor, numbers[later]) }
         and overall.fall(numbers[first].minute, numbers[last].minute) >= fall
     }
+  }
+}
+
+// The same, but through to its last reading, with no excuse for a fan.
+spec fn has_ignored_cooling(
+  history: History,
+  weather: Weather,
+  sensor: Str,
+  fall: Degrees,
+) -> Bool {
+  overall = weather.cooling.overall else return false
+  numbers = history.logged_readings(sensor, weather.night.sunset, weather.now)
+    .filter(reading => reading.temperature is not none)
+  any first in 0..numbers.size {
+    starts_last_repeat(numbers, first)
+      and overall.fall(numbers[first].minute, numbers[numbers.size - 1].minute) >= fall
   }
 }
 
