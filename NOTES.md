@@ -12,8 +12,8 @@
 - **Can a pole sensor be told to be stuck?** Air overhead often holds steady, so the board believes a
   pole for as long as it keeps reporting.
 - **Is a bud sensor stuck if it holds one number under a running fan?** The fan may be what's holding
-  it, so the board believes it until 30 minutes after the fan stops, unless it was dead already. So
-  one that sticks during a run can be the ground for "fan can stop", and for "safe" in the morning.
+  it, so the board believes it until 30 minutes after the fan stops, or until the cooling ends. Till
+  then it raises no alarm, but it's never the ground for "fan can stop" or "safe".
 
 ## Rules that must always hold
 1. I'm only sent to start a fan where a working pole sensor shows that the air above is

@@ -67,7 +67,8 @@ fn is_stuck(site: Site, history: History, weather: Weather, sensor: Str) -> Bool
 
 // A sensor can also die by repeating one number, with or without faults in between. This returns
 // how far the night has cooled since that number last changed. While a fan may be what's holding it
-// steady, only the cooling from before the fan counts.
+// steady, only the cooling from before the fan counts. That excuse ends with the cooling, since the
+// fan is then to be stopped on this sensor's word, and one that works will soon show the sun.
 fn missed_fall(history: History, weather: Weather, sensor: Str) -> Degrees? {
   claim every fall: Degrees {
     (result is some(missed) and missed >= fall) == is_steady_through(history, weather, sensor, fall)
@@ -77,9 +78,10 @@ fn missed_fall(history: History, weather: Weather, sensor: Str) -> Degrees? {
     .filter(reading => reading.temperature is not none)
   shown = (try numbers.last()).temperature
   changed = numbers.find_last_where(reading => reading.temperature != shown) else -1
-  is_stirred = weather.stirring.covers(sensor, weather.now)
+  may_be_held =
+    weather.now < weather.night.coldest() and weather.stirring.covers(sensor, weather.now)
   last = try numbers.find_last_where(reading => {
-    not (is_stirred and weather.stirring.covers(sensor, reading.minute))
+    not (may_be_held and weather.stirring.covers(sensor, reading.minute))
   })
 
   if last <= changed { return none }
@@ -270,7 +272,8 @@ spec fn known(site: Site, history: History, weather: Weather, sensor: Str) -> Te
 }
 
 // Whether the night's fit has fallen this far while the sensor has shown the number that it shows
-// now. If its air is stirred now, the span ends at its last reading in still air.
+// now. If its air is stirred now, and the cooling isn't over, the span ends at its last reading in
+// still air.
 spec fn is_steady_through(history: History, weather: Weather, sensor: Str, fall: Degrees) -> Bool {
   overall = weather.cooling.overall else return false
   numbers = history.logged_readings(sensor, weather.night.sunset, weather.now)
@@ -308,7 +311,9 @@ spec fn starts_last_repeat(numbers: [Reading], first: Int) -> Bool {
 }
 
 spec fn is_excused(weather: Weather, sensor: Str, reading: Reading) -> Bool {
-  weather.stirring.covers(sensor, weather.now) and weather.stirring.covers(sensor, reading.minute)
+  weather.now < weather.night.coldest()
+    and weather.stirring.covers(sensor, weather.now)
+    and weather.stirring.covers(sensor, reading.minute)
 }
 
 // A spot is measured just when its temperature is known, and then it has just that.
