@@ -279,3 +279,11 @@ test "a sensor that stuck under its fan isn't the ground for stopping it in the 
   // The first number that's new shows that it works.
   expect hollow_at(now + 1, entries + [reading("h1", now + 1, 4.0)]).advice == :can_stop
 }
+
+test "the time that's left runs down between readings" {
+  read_at = after_sunset(225)
+  entries = hollow_night(7.0, read_at, read_at)
+  (fresh, aged) = (hollow_at(read_at, entries), hollow_at(read_at + 15, entries))
+  expect aged.facts.buds == 1.0 and not aged.facts.is_estimated
+  expect aged.facts.due == fresh.facts.due and aged.limit_at == fresh.limit_at
+}
