@@ -287,3 +287,19 @@ test "the time that's left runs down between readings" {
   expect aged.facts.buds == 1.0 and not aged.facts.is_estimated
   expect aged.facts.due == fresh.facts.due and aged.limit_at == fresh.limit_at
 }
+
+type Beat = Int where 1 <= it <= 12
+type Evening = Int where 120 <= it <= 380
+
+test "however seldom a logger reports, its fan isn't due late" (beat: Beat, minutes: Evening) {
+  now = after_sunset(minutes)
+  rules = Rules { ..small_site().rules, dead_after: 60 }
+  site = Site { ..small_site(), rules }
+  history = history_of(
+    hollow_night(7.0, now, now).filter(entry => (entry.minute - after_sunset(0)) % (5 * beat) == 0)
+  )
+
+  // It's truly due at 400. A tenth of a degree takes ten minutes by then, and a fit is rounded too.
+  outlook = Outlook.of(site, history, Weather.of(site, history, now), site.blocks()[0])
+  expect outlook.facts.due is some(due) and due <= after_sunset(410)
+}
