@@ -45,6 +45,7 @@
 - A fit needs three readings over 30 minutes after sunset. Until then no block is safe.
 - A sensor counts in the night's fit by how many readings it has, and how much of the cooling they span.
 - A sensor is projected by the steeper of the whole night's fit and its own last 90 minutes, and never upward.
+  Its curve begins at the time of its reading, so time left can run out while the buds still show more.
 - A number that a sensor is still repeating, or repeated to the end of a night, teaches the night's
   fit and the hollows nothing. If there's nothing else to fit, the night is taken to be steady.
 - While a fan runs, and for 30 minutes after, its block's readings teach nothing, and the block isn't

@@ -26,7 +26,7 @@ fn Line.value(self, app: App, history: History, outlook: Outlook, minute: Minute
   match self {
     :limit => outlook.block.tolerates
     :projected if app.now() < minute <= app.board.weather.night.coldest() =>
-      outlook.projected(app.now(), minute)
+      outlook.projected(minute)
     :pole if minute <= app.now() => try history.measured(try outlook.block.pole, minute, dead_after)
     :buds if minute <= app.now() => {
       try outlook.block.sensors

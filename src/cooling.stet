@@ -24,31 +24,41 @@ pub fn Curve.fall(self, from: Minute, to: Minute) -> Degrees {
   Degrees.from_float(fall, :half_up) else panic("a fit of real temperatures is finite")
 }
 
-// Returns the first minute from `now` on when air that's at `temperature` now will be down to
-// `target`, or none if the cooling ends first.
-pub fn Curve.reaches(self, target: Degrees, temperature: Degrees, now: Minute) -> Minute? {
-  claim if result is some(first) { @is_down_to(target, temperature, now, first) }
+// Returns the first minute from `now` on when air that was at `temperature` at the minute `as_of`
+// will be down to `target`, or none if the cooling ends first.
+pub fn Curve.reaches(
+  self,
+  target: Degrees,
+  temperature: Degrees,
+  as_of: Minute,
+  now: Minute,
+) -> Minute? {
+  claim if result is some(first) { @is_down_to(target, temperature, as_of, now, first) }
   claim every minute: Minute {
-    if @is_down_to(target, temperature, now, minute) { result is some(first) and first <= minute }
+    if @is_down_to(target, temperature, as_of, now, minute) {
+      result is some(first) and first <= minute
+    }
   }
 
   for minute in now..=max(now, @night.coldest()) {
-    if temperature - @fall(now, minute) <= target { return minute }
+    if temperature - @fall(as_of, minute) <= target { return minute }
   }
 
   none
 }
 
-// Whether air that's at `temperature` now is projected to be at or under `target` at this minute,
-// which is now, or later and before the cooling is over.
+// Whether that air is projected to be at or under `target` at this minute, which is now, or later
+// and before the cooling is over.
 pub spec fn Curve.is_down_to(
   self,
   target: Degrees,
   temperature: Degrees,
+  as_of: Minute,
   now: Minute,
   minute: Minute,
 ) -> Bool {
-  (minute == now or now < minute <= @night.coldest()) and temperature - @fall(now, minute) <= target
+  (minute == now or now < minute <= @night.coldest())
+    and temperature - @fall(as_of, minute) <= target
 }
 
 // The curve is flat before sunset and after the coldest time.

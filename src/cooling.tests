@@ -56,15 +56,16 @@ test "the warmth from a fan, and its settling, aren't fitted" {
 test "a curve says when it reaches a temperature" {
   night = april_night()
   curve = Curve { night, rate: 0.5 }
-  now = night.sunset + 100
+  (now, morning) = (night.sunset + 100, night.coldest() + 5)
   expect curve.fall(now, night.sunset + 400) == 5.0
 
   // Temperatures are rounded to tenths, so it's reached a little before 400.
-  expect curve.reaches(-2.0, 3.0, now) == night.sunset + 397
-  expect curve.reaches(3.0, 3.0, now) == now
-  expect curve.reaches(-9.0, 3.0, now) is none
-  expect curve.reaches(2.9, 3.0, night.coldest() + 5) is none
-  expect curve.reaches(3.0, 3.0, night.coldest() + 5) == night.coldest() + 5
+  expect curve.reaches(-2.0, 3.0, now, now) == night.sunset + 397
+  expect curve.reaches(-2.0, 3.0, now, now + 60) == night.sunset + 397
+  expect curve.reaches(3.0, 3.0, now, now) == now
+  expect curve.reaches(-9.0, 3.0, now, now) is none
+  expect curve.reaches(2.9, 3.0, morning, morning) is none
+  expect curve.reaches(3.0, 3.0, morning, morning) == morning
 }
 
 test "a fit needs three readings, however far apart two are" {

@@ -37,8 +37,14 @@ table stuck_fall(unit: Unit) -> Degrees {
 }
 
 // The place of one bud sensor. Each is projected by itself, so that when the coldest one dies, its
-// block doesn't seem to warm up.
-pub data Spot { sensor: Text, is_measured: Bool, temperature: Degrees?, curve: Curve? }
+// block doesn't seem to warm up. `as_of` is when it had `temperature`, and where its curve begins.
+pub data Spot {
+  sensor: Text,
+  is_measured: Bool,
+  temperature: Degrees?,
+  as_of: Minute,
+  curve: Curve?,
+}
 
 fn Spot.of(site: Site, history: History, weather: Weather, sensor: Str) -> Spot {
   claim result.is_spot_of(site, history, weather, sensor)
@@ -57,8 +63,16 @@ fn Spot.of(site: Site, history: History, weather: Weather, sensor: Str) -> Spot 
     } else {
       estimate(site, history, weather, sensor)
     },
+    as_of: shown.map(number => read_at(history, weather.now, site.rules, sensor, number))
+      else weather.now,
     curve: weather.cooling.curve(sensor),
   }
+}
+
+fn read_at(history: History, now: Minute, rules: Rules, sensor: Str, shown: Temperature) -> Minute {
+  readings = history.readings(sensor, now - rules.dead_after, now)
+  readings.last_where(reading => reading.temperature == shown)?.minute
+    else panic("what a sensor shows is one of its recent readings")
 }
 
 fn is_stuck(site: Site, history: History, weather: Weather, sensor: Str) -> Bool {
@@ -113,13 +127,13 @@ fn Spot.reaches(self, target: Degrees, now: Minute) -> Minute? {
 
   temperature = try @temperature
   if temperature <= target { return now }
-  (try @curve).reaches(target, temperature, now)
+  (try @curve).reaches(target, temperature, @as_of, now)
 }
 
 spec fn Spot.is_down_to(self, target: Degrees, now: Minute, minute: Minute) -> Bool {
   temperature = @temperature else return false
   (minute == now and temperature <= target)
-    or (@curve is some(curve) and curve.is_down_to(target, temperature, now, minute))
+    or (@curve is some(curve) and curve.is_down_to(target, temperature, @as_of, now, minute))
 }
 
 pub data Outlook {
@@ -225,8 +239,10 @@ fn fan_state(history: History, weather: Weather, block: Block) -> Fan {
 }
 
 // Returns how cold the block is expected to be at a later minute, or none if there's no fit.
-pub fn Outlook.projected(self, now: Minute, minute: Minute) -> Degrees? {
-  @spots.filter_map(spot => (try spot.temperature) - (try spot.curve).fall(now, minute)).min()
+pub fn Outlook.projected(self, minute: Minute) -> Degrees? {
+  @spots
+    .filter_map(spot => (try spot.temperature) - (try spot.curve).fall(spot.as_of, minute))
+    .min()
 }
 
 // A fan is recommended exactly when it's standing still, trouble is foreseen, and the block's own

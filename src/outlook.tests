@@ -28,7 +28,7 @@ test "the coldest spot is projected to the margin and to the limit" {
   expect is_near(outlook.limit_at, after_sunset(506))
 
   // The true curve gives -3.0, but the readings are rounded to tenths, which fits a little steeper.
-  expect outlook.projected(now, after_sunset(625)) == -3.1
+  expect outlook.projected(after_sunset(625)) == -3.1
 }
 
 test "the colder sensor sets the times, whichever is listed first" {
@@ -282,7 +282,9 @@ test "a sensor that stuck under its fan isn't the ground for stopping it in the 
 
 test "the time that's left runs down between readings" {
   read_at = after_sunset(225)
-  entries = hollow_night(7.0, read_at, read_at)
+
+  // The steeper Bench sets the fit, so it doesn't matter that h1's own last 90 minutes move on.
+  entries = hollow_night(7.0, read_at, read_at) + clear_night("b1", 9.0, 0.6, read_at)
   (fresh, aged) = (hollow_at(read_at, entries), hollow_at(read_at + 15, entries))
   expect aged.facts.buds == 1.0 and not aged.facts.is_estimated
   expect aged.facts.due == fresh.facts.due and aged.limit_at == fresh.limit_at
