@@ -3,7 +3,7 @@ import zone { Zone }
 import ./fixtures { clear_night, history_of, reading, site_json, small_site }
 import ./history { Entry, History }
 import ./site { Site }
-import ./units { Minute, Temperature }
+import ./units { Degrees, Minute, Temperature }
 
 type Screen { app: App, history: History, session: ui.Session }
 
@@ -288,4 +288,41 @@ test "with two fans to start, the headline has the first, and counts each that w
   for sensor in ["h1", "r1"] { screen.history.add(reading(sensor, now, -3.0)) }
   screen.app.refresh(screen.history, now)
   expect screen.lines()[1] == "GO NOW to start the fan in Ridge, 26m away. 2 fans will be late."
+}
+
+// A site whose blocks are "Row 0" and so on, each with a sensor that's named by its number.
+fn screen_of_rows(count: Int) -> Screen {
+  blocks = List.filled_by(
+    count,
+    i => "\{\"name\": \"Row {i}\", \"tolerates\": -2, \"sensors\": [\"{i}\"]}",
+  )
+  (start, _) = site_json.cut_text(`{"name": "Hollow"`)
+  site = Site.parse("{start}{blocks.join(",")}]}]}") catch e { panic("{e.reason}") }
+  app = App.new(site, Zone.new_utc(), History.new(), fixtures.clock("22:23"))
+  Screen { app, history: History.new(), session: ui.Session.new((80, 24)) }
+}
+
+// Lets a minute pass, in which this block is reported to be colder than any has been.
+fn Screen.chill(edit self, block: Int) {
+  now = @app.now() + 1
+  colder =
+    Degrees.from_float(F64(fixtures.clock("22:23") - now), :half_up) else panic("it's finite")
+  @history.add(reading("{block}", now, colder))
+  @app.refresh(@history, now)
+}
+
+test "the coldest of many blocks stays at the top when the selected one sinks" {
+  var screen = screen_of_rows(12)
+  for block in 0..12 {
+    screen.chill(block)
+    _ = screen.press("")
+  }
+
+  expect screen.lines()[3].starts_with("Row 11 ")
+}
+
+test "logs that can't be read don't crowd the blocks off the screen" {
+  var screen = screen_at("22:23")
+  screen.app.warnings = List.filled_by(10, i => "Can't read {i}.csv")
+  expect screen.lines()[3].starts_with("Hollow ")
 }
