@@ -326,3 +326,36 @@ test "logs that can't be read don't crowd the blocks off the screen" {
   screen.app.warnings = List.filled_by(10, i => "Can't read {i}.csv")
   expect screen.lines()[3].starts_with("Hollow ")
 }
+
+type Few = Int where 1 <= it <= 16
+type Height = Int where 20 <= it <= 30
+type Happening = cools(Few) | warns(Few) | up | down | home | end | page_up | page_down
+type Happenings = List<Happening> where it.size <= 12
+
+test "whatever happens, the table begins with the most urgent blocks, and has the selected one" (
+  count: Few,
+  height: Height,
+  happenings: Happenings,
+) {
+  var screen = screen_of_rows(count)
+  screen.session.resize((80, height))
+  for happening in happenings {
+    match happening {
+      :cools(block) => screen.chill(block % count)
+      :warns(times) => screen.app.warnings = List.filled_by(times, i => "Can't read {i}.csv")
+      :up => _ = screen.press("\x1b[A")
+      :down => _ = screen.press("\x1b[B")
+      :home => _ = screen.press("\x1b[H")
+      :end => _ = screen.press("\x1b[F")
+      :page_up => _ = screen.press("\x1b[5~")
+      :page_down => _ = screen.press("\x1b[6~")
+    }
+
+    shown = screen.lines().filter(line => line.starts_with("Row "))
+    expect shown.size >= min(count, 2)
+    expect shown.any(line => line.starts_with("{screen.app.selected_row().place.block} "))
+    for i in 0..shown.size - 1 {
+      expect shown[i].starts_with("{screen.app.board.rows[i].place.block} ")
+    }
+  }
+}
