@@ -26,7 +26,7 @@ Below that are the selected block's reasons, record and chart. The bell rings wh
 
 | Key | What it does |
 |-|-|
-| ↑ ↓ | Chooses a block |
+| ↑ ↓ | Chooses a block. If they don't all fit, the most urgent stay put, and the chosen one takes the last line |
 | f | Records that you've started its fan, which also puts you there, or that the fan has stopped |
 | h, b | Records that you're at that block, or back at base |
 | r | Enters a thermometer that you've read by hand |

@@ -1,6 +1,6 @@
 // What the screen shows, and what each key does.
 import extra/term_ui as ui
-import extra/tui { Run, Style }
+import extra/tui { Key, Run, Style }
 import ./app { App }
 import ./board { Row }
 import ./chart
@@ -22,6 +22,9 @@ table Column | title: Str | width: ui.Length | align: ui.Align {
   advice     | " Advice"  | :weighted(3)     | :left
 }
 
+// More would crowd the blocks off a small screen.
+const max_warning_lines = 3
+
 const help_text = """
   Buds   The block's coldest spot. "est" means that a sensor is dead.
   Limit  What its buds tolerate.
@@ -41,10 +44,10 @@ const help_text = """
 pub fn show(edit app: App, history: History) -> Event? {
   status_line(app)
   ui.styled_text([wording.headline(app)])
-  block_table(edit app)
+  ui.with_size((_, height) => block_table(edit app, room: max(height - 1, 1)))
   selected_block(app, history)
   alarm_line(edit app)
-  for warning in app.warnings { ui.label(warning, style: urgent) }
+  warning_lines(app.warnings)
   pressed = block_keys(edit app)
   if ui.is_pressed(:char('?'), help: "help") { app.is_helping = true }
   if ui.is_pressed(:char('q'), help: "quit") { ui.quit() }
@@ -59,6 +62,14 @@ fn alarm_line(edit app: App) {
   causes = alerts.map(alert => "{alert.block} {alert.cause.words}").join(", ")
   ui.label(" ALARM (s silences): {causes}", style: Style { ..urgent, reverse: true })
   if ui.is_pressed(:char('s')) { app.alarm.silence() }
+}
+
+fn warning_lines(warnings: [Text]) {
+  shown = if warnings.size <= max_warning_lines { warnings.size } else { max_warning_lines - 1 }
+  for warning in warnings[..shown] { ui.label(warning, style: urgent) }
+  if shown < warnings.size {
+    ui.label("{warnings.size - shown} more warnings, which --report lists", style: urgent)
+  }
 }
 
 fn block_keys(edit app: App) -> Event? {
@@ -113,25 +124,50 @@ fn status_line(app: App) {
   ui.label(" {time} · {sun} · {cooling} · you're at {place}", style: Style { reverse: true })
 }
 
-fn block_table(edit app: App) {
+// The table never scrolls, since that would hide the blocks with the least time left. If there
+// isn't `room` for the selected block in its own place, it takes the last line.
+fn block_table(edit app: App, room: Int) {
+  count = app.board.rows.size
+  selection_keys(edit app, page: room)
+  shown =
+    List.filled_by(min(count, room), i => if i == room - 1 { max(i, app.selected) } else { i })
+
+  share = "{room} of {count} blocks"
   columns = Column.all.map(column => ui.TableColumn {
-    title: column.title,
+    title: if column is :block and room < count { share[..] } else { column.title },
     width: column.width,
     align: column.align,
   })
 
-  selected = ui.table_list(
+  clicked = ui.table_list(
     "blocks",
     columns,
-    app.board.rows.size,
-    app.selected,
-    (row, position) => {
-      column = Column.all[position]
-      ui.styled_text([cell(app, app.board.rows[row], column)], wraps: false, align: column.align)
+    shown.size,
+    min(app.selected, room - 1),
+    takes_focus: false,
+    (line, position) => {
+      (row, column) = (app.board.rows[shown[line]], Column.all[position])
+      ui.styled_text([cell(app, row, column)], wraps: false, align: column.align)
     },
   )
 
-  app.select(selected)
+  app.select(shown[clicked])
+}
+
+// These come before the table's own keys, which would only reach the blocks that it shows.
+fn selection_keys(edit app: App, page: Int) {
+  count = app.board.rows.size
+  moves: List<(Key, Int)> = [
+    (:up, -1),
+    (:down, 1),
+    (:page_up, -page),
+    (:page_down, page),
+    (:home, -count),
+    (:end, count),
+  ]
+  for (key, rows) in moves {
+    if ui.is_pressed(key) { app.select((app.selected + rows).clamp(0, count - 1)) }
+  }
 }
 
 fn cell(app: App, row: Row, column: Column) -> Run {

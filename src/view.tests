@@ -359,3 +359,22 @@ test "whatever happens, the table begins with the most urgent blocks, and has th
     }
   }
 }
+
+test "a block that doesn't fit is counted, and the arrows bring it to the last line" {
+  var screen = screen_of_rows(12)
+  expect screen.lines()[2].starts_with("7 of 12 blocks")
+  for block in 1..12 {
+    expect screen.press("\x1b[B").contains("Row {block}, Home")
+    expect screen.lines()[3 + min(block, 6)].starts_with("Row {block} ")
+  }
+
+  expect screen.press("\x1b[A").contains("Row 10, Home")
+}
+
+test "warnings that don't fit are counted" {
+  var screen = screen_at("22:23")
+  screen.app.warnings = ["one", "two", "three"]
+  expect screen.lines()[20..23] == ["one", "two", "three"]
+  screen.app.warnings.push("four")
+  expect screen.lines()[20..23] == ["one", "two", "2 more warnings, which --report lists"]
+}
