@@ -203,3 +203,13 @@ test "whoever wrote what, and in whatever order, a restart shows the same night"
   expect logs.night_so_far() == expected and second.night_so_far() == expected
   expect logs.warnings().is_empty()
 }
+
+test "a correction is read even if the file grows in the same save" {
+  last = "2027-04-10T22:00Z,h2,1.0\n"
+  append("home.csv", "2027-04-10T22:00Z,h1,+4.0\n{last}")
+  var logs = opened()
+  io.open_to_write("logs/home.csv")
+    .write_at(0, "2027-04-10T22:00Z,h1,-4.0\n{last}2027-04-10T22:00Z,b1,2.0\n")
+  logs.catch_up()
+  expect logs.shows("b1") == 2.0 and logs.shows("h1") == -4.0
+}
