@@ -213,3 +213,47 @@ test "a correction is read even if the file grows in the same save" {
   logs.catch_up()
   expect logs.shows("b1") == 2.0 and logs.shows("h1") == -4.0
 }
+
+type Digit = Int where 0 <= it <= 9
+type Edit = add(Digit) | correct(line: Digit, value: Digit) | remove(line: Digit)
+data Save { edits: [Edit; 2], is_in_place: Bool, is_during_a_look: Bool }
+type Saves = List<Save> where it.size <= 6
+
+fn Save.apply(self, edit values: List<Digit>) {
+  for change in @edits {
+    match change {
+      :add(value) => values.push(value)
+      :correct(line, value) if line < values.size => values[line] = value
+      :remove(line) if line < values.size => _ = values.remove(line)
+      else => {}
+    }
+  }
+}
+
+fn save_log(values: [Digit], is_in_place: Bool) {
+  var text = ""
+  for i, value in values { text.add("2027-04-10T21:{i.zero_pad(2)}Z,h1,{value}\n") }
+  if not is_in_place { return io.save("logs/home.csv", text) }
+  var file = io.open_to_write("logs/home.csv")
+  file.resize(0)
+  file.write_at(0, text)
+}
+
+test "however a log is edited, a running board has what a fresh one does" (saves: Saves) {
+  var values: List<Digit> = [0, 0, 0]
+  io.make_folders("logs")
+  save_log(values, is_in_place: false)
+  var logs = opened()
+  for save in saves {
+    _ = tasks.sleep(2s)
+    save.apply(edit values)
+    if save.is_during_a_look {
+      _ = tasks.all(() => logs.catch_up(), () => save_log(values, save.is_in_place))
+    } else {
+      save_log(values, save.is_in_place)
+    }
+
+    logs.catch_up()
+    expect logs.history == opened().history and logs.warnings().is_empty()
+  }
+}
