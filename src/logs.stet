@@ -1,6 +1,7 @@
 // Follows the CSV files in a folder as loggers add to them, and adds the board's own entries to
 // one. They're the only record, so a board that's started again sees the same night.
 import io
+import xxh { Xxh64 }
 import zone { Zone }
 import ./history { Entry, History }
 import ./log_line { LineReader }
@@ -9,8 +10,9 @@ import ./units { Minute }
 
 const own_log = "board.csv"
 
-// How far a file has been read. `last_line` shows whether what was read is still there.
-data Bookmark { stat: io.Stat, offset: Size = 0, line_count: Size = 0, last_line: List<u8> = [] }
+// How far a file has been read. `hash` shows whether what was read is still there, and `stat` is
+// the file as it was when that was last known.
+data Bookmark { stat: io.Stat, offset: Size = 0, line_count: Size = 0, hash: Xxh64 = Xxh64.new() }
 
 pub type Logs {
   folder: Path,
@@ -45,10 +47,10 @@ pub fn Logs.sync(edit self, now: Minute) {
   names = @log_names() catch e { return @failures.push("Can't read {e}") }
 
   // A file that can't be looked at is reported when it's read, below.
-  if @bookmarks.any(
-    (name, bookmark) => not names.has(name) or (@is_rewritten(name, bookmark) catch _ { false })
-  ) {
+  for name in @bookmarks.keys() {
+    if names.has(name) and (@has_only_grown(name) catch _ { true }) { continue }
     @start_over()
+    break
   }
 
   for name in names {
@@ -88,14 +90,20 @@ fn Logs.log_names(self) -> List<Text> {
   names.filter(name => name.lower_ascii().ends_with(".csv") and not name.starts_with("."))
 }
 
-// Returns whether anything has happened to a file apart from growing.
-fn Logs.is_rewritten(self, name: Str, bookmark: Bookmark) -> Bool {
+// Returns whether nothing has happened to a file apart from growing, and if so, notes how it is
+// now.
+fn Logs.has_only_grown(edit self, name: Str) -> Bool {
+  edit bookmark = @bookmarks[name]
   file = io.open("{@folder}/{name}")
   stat = file.stat()
-  if stat == bookmark.stat { return false }
-  if not stat.is_same_file(bookmark.stat) or stat.size <= bookmark.stat.size { return true }
-  file.read_exact(bookmark.offset - bookmark.last_line.size, bookmark.last_line.size)
-    != bookmark.last_line
+  if stat == bookmark.stat { return true }
+  if not stat.is_same_file(bookmark.stat) or stat.size <= bookmark.stat.size { return false }
+
+  var hash = Xxh64.new()
+  file.read_with(max_bytes: bookmark.offset, chunk => hash.add(chunk))
+  if hash.digest() != bookmark.hash.digest() { return false }
+  bookmark.stat = stat
+  true
 }
 
 fn Logs.start_over(edit self) {
@@ -108,9 +116,7 @@ fn Logs.start_over(edit self) {
 // A line isn't read until it has its ending, since "-1" may be the start of "-12.5".
 fn Logs.read_on(edit self, name: Str, now: Minute) {
   file = io.open("{@folder}/{name}")
-  stat = file.stat()
-  var bookmark = copy @bookmarks.get(name) else Bookmark { stat }
-  bookmark.stat = stat
+  var bookmark = copy @bookmarks.get(name) else Bookmark { stat: file.stat() }
   var line = List<u8>()
   file.read_with(at: bookmark.offset, chunk => {
     for byte in chunk {
@@ -119,7 +125,7 @@ fn Logs.read_on(edit self, name: Str, now: Minute) {
       bookmark.offset += line.size
       bookmark.line_count += 1
       @add_line(name, bookmark.line_count, line, now)
-      swap(edit bookmark.last_line, edit line)
+      bookmark.hash.add(line)
       line.clear()
     }
 
