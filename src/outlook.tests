@@ -305,3 +305,19 @@ test "however seldom a logger reports, its fan isn't due late" (beat: Beat, minu
   outlook = Outlook.of(site, history, Weather.of(site, history, now), site.blocks()[0])
   expect outlook.facts.due is some(due) and due <= after_sunset(410)
 }
+
+type Tenth = Int where 0 <= it <= 9
+
+test "coarse sensors aren't dead when clouds stop the cooling" (tenths: [Tenth; 2], is_half: Bool) {
+  step = if is_half { 0.5 } else { 1.0 }
+  var entries = List<Entry>()
+  for i, sensor in ["h1", "h2"] {
+    for minutes in 0..=600 by 5 {
+      air = 7.0 + F64(tenths[i]) / 10.0 - 0.4 * F64(min(minutes, 100)).sqrt()
+      shown = Degrees.from_float((air / step).round() * step, :half_up) else panic("it's finite")
+      entries.push(reading(sensor, after_sunset(minutes), shown))
+    }
+  }
+
+  expect hollow_at(after_sunset(600), entries).spots.all(spot => spot.is_measured)
+}
