@@ -47,7 +47,8 @@
 - A sensor is projected by the steeper of the whole night's fit and its own last 90 minutes, and never upward.
   Its curve begins at the time of its reading, so time left can run out while the buds still show more.
 - A number that a sensor is still repeating, or repeated to the end of a night, teaches the night's
-  fit and the hollows nothing. If there's nothing else to fit, the night is taken to be steady.
+  fit and the hollows nothing. The fit does keep the repeats of a sensor that moves in half or whole
+  degrees. If there's nothing else to fit, the night is taken to be steady.
 - While a fan runs, and for 30 minutes after, its block's readings teach nothing, and the block isn't
   safe before the cooling ends. A block whose fan is running is never safe.
 - Hollows are learned from tonight and the seven nights before. Each counts half as much as the next,

@@ -85,9 +85,8 @@ pub fn Cooling.fit(
   recently = max(night.sunset, through - recent_minutes)
   var trends = List<Trend>(), trends_with_repeats = List<Trend>(), recent_rates = Map<Text, F64>()
   for sensor in site.bud_sensors() {
-    since = history.repeating_since(sensor, night.sunset, through)
-    changing = history.readings(sensor, night.sunset, through, since.map(minute => minute - 1))
-    if Trend.of(changing, stirring, night, sensor) is some(trend) { trends.push(trend) }
+    trusted = trusted_readings(history, sensor, night.sunset, through)
+    if Trend.of(trusted, stirring, night, sensor) is some(trend) { trends.push(trend) }
 
     readings = history.readings(sensor, night.sunset, through)
     if Trend.of(readings, stirring, night, sensor) is some(trend) {
@@ -100,8 +99,7 @@ pub fn Cooling.fit(
     }
   }
 
-  // A stuck sensor would flatten the fit that's to find it out. But if there's nothing to go by
-  // except repeats, the night is taken to be a steady one.
+  // If there's nothing to go by except repeats, the night is taken to be a steady one.
   if trends.is_empty() { trends = trends_with_repeats }
   if trends.is_empty() { return Cooling { overall: none, recent_rates } }
   Cooling { overall: Curve { night, rate: max(rate_of(trends), 0.0) }, recent_rates }
@@ -115,6 +113,17 @@ pub fn Cooling.curve(self, sensor: Str) -> Curve? {
   overall = try @overall
   recent = @recent_rates.get(sensor) else return overall
   Curve { ..overall, rate: max(overall.rate, recent) }
+}
+
+// A stuck sensor would flatten the fit that's to find it out, so this leaves out a number that's
+// still being repeated. But a sensor that moves in half or whole degrees repeats itself whenever
+// the cooling stops, and the fit has to see that.
+fn trusted_readings(history: History, sensor: Str, from: Minute, through: Minute) -> List<Reading> {
+  numbers =
+    history.logged_readings(sensor, from, through).filter_map(reading => reading.temperature)
+  is_coarse = numbers.min() != numbers.max() and numbers.all(number => number.units % 5 == 0)
+  since = if is_coarse { none } else { history.repeating_since(sensor, from, through) }
+  history.readings(sensor, from, through, logged_through: since.map(minute => minute - 1))
 }
 
 // The least-squares sums of one sensor's unstirred readings, against the curve's progress.
