@@ -6,14 +6,30 @@
 - **Does a dead pole sensor count as the block's dead sensor?** The board says yes, so such a block
   is estimated and never safe, even while its bud sensors work.
 - **May a fan be recommended for buds whose temperature is estimated?** The board says yes, since a
-  dead sensor shouldn't cost the crop. The air above is never estimated.
+  dead sensor shouldn't cost the crop. The air above is never estimated. But an estimate leans cold,
+  so a fan can be called for while the pole is colder than the block's working bud sensor. The
+  alternative is to ask for a reading by hand first.
 - **Is there one person to start the fans?** The board plans for one, who visits them in the order
-  that they fall due. So a log line that says a fan is on, whoever wrote it, puts the adviser there.
+  that they fall due. That can go back and forth between orchards, and make a fan late that another
+  order would reach.
+- **Does every "fan on" put the adviser at that fan?** The board says yes, even for a logger's line or
+  an `f` that's undone at once. The time to leave is then from the wrong place, until `h` or `b`.
 - **Can a pole sensor be told to be stuck?** Air overhead often holds steady, so the board believes a
-  pole for as long as it keeps reporting.
+  pole for as long as it keeps reporting. One that sticks warm can send a fan into cold air.
+- **Is 2 °C the right test for a stuck bud sensor?** Until it has missed that much, which takes hours
+  late in the night, its block can be called safe. If every bud sensor is stuck from dusk, the night
+  passes for a steady one. A sensor that moves in half or whole degrees is found out later, and may be
+  taken for stuck when clouds stop the cooling. A limit in minutes would be quicker, with more false alarms.
 - **Is a bud sensor stuck if it holds one number under a running fan?** The fan may be what's holding
   it, so the board believes it until 30 minutes after the fan stops, or until the cooling ends. Till
   then it raises no alarm, but it's never the ground for "fan can stop" or "safe".
+- **Should the record flag a stuck sensor?** Its readings count as they stand, so a frozen block can
+  show 0 minutes below and 0 with a dead sensor. The alternative is to count them as dead minutes.
+- **Should a logger whose clock is ahead be believed?** A running board skips its lines, and it's dead.
+  After a restart, those whose time has come count as fresh, and its block can be called safe, with
+  only the warning about skipped lines. Distrusting it instead would let one stray date kill a sensor.
+- **Should the report warn of a last line that has no ending?** It's taken to be still being written,
+  and is left out without a word. So is a whole file whose lines end in CR alone.
 
 ## Rules that must always hold
 1. I'm only sent to start a fan where a working pole sensor shows that the air above is
@@ -37,9 +53,10 @@
 - A bud sensor that repeats one number while the night's fit falls 2 °C (3.6 °F) is dead too, even if
   there are faults in between or a fan is started afterward. Its readings still count in the record.
 - A reading by hand stands for its sensor for `dead_after_minutes`. If the sensor works, the colder counts.
-  A stuck sensor's own number doesn't.
+  If it's stuck, only the reading by hand does.
 - A log's line is read once it has its line ending. One that can't be read, names nothing known or is
   over 5 minutes in the future is skipped, with a warning, until the logs are next read afresh.
+- A local time in the hour that's repeated when the clocks go back is taken for the earlier one.
 - If logs/board.csv ends in a line with no ending, as after a power cut, the next entry marks that line
   `(cut short)`. It never counts, and is warned of until it's mended or removed.
 - A fit needs three readings over 30 minutes after sunset. Until then no block is safe.

@@ -63,8 +63,9 @@ Advice column. They're about calls that return, and don't rule out a panic.
   an estimate, which is only tested.
 - **Dead sensors.** A block is marked as estimated just when one of its sensors is silent or faulty, or
   a bud sensor is stuck, and that sensor hasn't just been read by hand. It's then never called safe,
-  and its fan isn't stopped or questioned. "Stuck" is measured by the night's fit and by when fans
-  stirred the air, and both of those are only tested.
+  and its fan isn't stopped or questioned. A stuck sensor's number is never shown as measured. A running
+  fan can excuse a steady number, but not as the ground for "safe" or "fan can stop". "Stuck" is measured
+  by the night's fit and by when fans stirred the air, and both of those are only tested.
 - **Safe.** The buds are never taken to be warmer than a working sensor says. No block is called safe
   while it's within the margin of its limit or projected to be, nor without a fit before the cooling ends.
 - **The record.** Each of a row's totals is just the number of tonight's minutes in which at least one
@@ -72,7 +73,7 @@ Advice column. They're about calls that return, and don't rule out a panic.
   that's as cold in the same minute.
 - **The order.** A block's time left is until the first minute at which any of its sensors' curves is
   down to the limit, and its fan is due when one is down to the margin. Every block has one row, and
-  none is above one that has less time left. The curves themselves are only tested.
+  none is above one that has less time left. The curves, and the times that they begin, are only tested.
 - **The round.** Every fan to start is on it once, with its own due time. It begins now, from where the
   adviser last arrived or started a fan tonight, and its travel times are the sums of the site's minutes.
   Its departures reach every machine in time, and none is earlier than that order of visits needs.
@@ -88,9 +89,10 @@ Advice column. They're about calls that return, and don't rule out a panic.
   test lets any of the sensors stick or fall silent, and compares the estimates with the truth.
 - Reading and saving the logs, and so that a restart shows the same night. The tests fail the disk and
   cut the power during a save, cut a line short at every byte, and compare two running boards with a
-  fresh one after generated entries from four writers.
-- The rest of the screen, the bell, the alarm's other causes, the lowest temperature, the minutes with
-  a dead sensor, and the report. One test checks the report against a separate count of a million readings.
+  fresh one after generated entries from four writers, and after generated edits of a log.
+- The rest of the screen, including that the most urgent blocks are in sight.
+- The bell, the alarm's other causes, the lowest temperature, the minutes with a dead sensor, and the
+  report. One test checks the report against a separate count of a million readings.
 
 ## What's checked as it runs
 
