@@ -33,6 +33,7 @@ pub fn Board.of(site: Site, history: History, now: Minute) -> Board {
 
   weather = Weather.of(site, history, now)
   rows = by_urgency(every_row(site, history, weather))
+  prove every row in rows { row.keeps_rules(site, history, weather) }
   position = history.position(weather.night, now).map(block => find_place(rows, block))
   trips = round.plan(machines_to_start(rows), position, now)
   Board { weather, position, rows, trips }
