@@ -1,0 +1,134 @@
+// These tests follow a night from the loggers' files to the screen.
+import system { FakeDisk }
+import zone { Zone }
+import extra/term_ui as ui
+import ./app { App }
+import ./fixtures { april_night, clear_night, clock, fan_switch, reading }
+import ./history { Entry }
+import ./log_line
+import ./logs { Logs }
+import ./site { Site }
+import ./units { Minute, Temperature }
+import ./view
+
+with Fs, Disk, FileInfo, FileControl = FakeDisk.new()
+
+// The blocks A and C share the pole p. `settings` goes among the fields of orchards.json.
+fn two_blocks(settings: Str = "") -> Site {
+  source = """
+    \{"unit": "C", "latitude": 45, "longitude": 0, {settings} "orchards": [
+      \{"name": "Home", "drive_minutes": 20, "blocks": [
+        \{"name": "A", "tolerates": -2.2, "sensors": ["a1"], "pole": "p", "minutes_to_fan": 5},
+        \{"name": "C", "tolerates": -2.2, "sensors": ["c1"], "pole": "p", "minutes_to_fan": 5}]}]}
+    """
+
+  Site.parse(source) catch e { panic("{e.reason}") }
+}
+
+fn log(entries: [Entry], file: Str = "home.csv") {
+  for entry in entries {
+    Fs.files.get_or_insert("logs/{file}", []).extend(log_line.write(entry, Zone.new_utc()))
+  }
+}
+
+// Returns the same reading for each fifth minute.
+fn steady(sensor: Str, temperature: Temperature, from: Str, through: Str) -> List<Entry> {
+  var entries = List<Entry>()
+  for minute in clock(from)..=clock(through) by 5 {
+    entries.push(reading(sensor, minute, temperature))
+  }
+
+  entries
+}
+
+// Returns a working sensor's readings in a night that cools slowly.
+fn cooling(sensor: Str, at_sunset: F64, through: Str) -> List<Entry> {
+  clear_night(sensor, at_sunset, 0.2, clock(through))
+}
+
+type Watch { app: App, logs: Logs }
+
+fn started_at(time: Str, site: Site = two_blocks()) -> Watch {
+  var logs = Logs.new("logs", site, Zone.new_utc())
+  logs.sync(clock(time))
+  app = App.new(site, Zone.new_utc(), logs.history, clock(time))
+  var watch = Watch { app, logs }
+  watch.catch_up(clock(time))
+  watch
+}
+
+fn Watch.catch_up(edit self, now: Minute) {
+  @logs.sync(now)
+  @app.refresh(@logs.history, now)
+  @app.warnings = @logs.warnings()
+}
+
+// Returns the lines on the screen after these keys are typed, with single spaces.
+fn Watch.press(edit self, keys: Str) -> List<Text> {
+  var session = ui.Session.new((80, 24))
+  session.send_keys(keys)
+  frame = session.render((edit provider) => with ui.View = edit provider {
+    if view.show(edit @app, @logs.history) is some(event) {
+      @logs.record(Entry { minute: @app.now(), event })
+      @catch_up(@app.now())
+    }
+  })
+
+  frame.text().lines().map(line => line.words().list().join(" "))
+}
+
+fn Watch.shows(edit self, text: Str) -> Bool { @press("").any(line => line.contains(text)) }
+
+fn Watch.row(edit self, block: Str) -> Text {
+  @press("").first_where(line => line.starts_with("{block} ")) else panic("{block} has a row")
+}
+
+fn Watch.is_measured(edit self, block: Str) -> Bool { not @row(block).contains(" est ") }
+
+fn Watch.is_safe(edit self, block: Str) -> Bool { @row(block).ends_with(" safe") }
+
+// a1 cools to 0.5 at 00:55, and the others work until 03:05.
+fn log_the_evening() {
+  log(cooling("a1", 4.4, "00:50") + [reading("a1", clock("00:55"), 0.5)])
+  log(cooling("c1", 9.0, "03:05") + cooling("p", 9.0, "03:05"))
+}
+
+type Holding = plainly | across_a_fault | under_its_fan
+
+test "a sensor is dead once it has held one number for two hours, until it logs another" {
+  log_the_evening()
+  var held = steady("a1", 0.4, "01:00", "03:00")
+  match each(Holding.all) {
+    :plainly => {}
+    :across_a_fault => held[12] = reading("a1", clock("02:00"), none)
+    :under_its_fan => held.push(fan_switch("A", clock("01:30"), true))
+  }
+
+  log(held)
+  var watch = started_at("02:59")
+  expect watch.is_measured("A")
+  watch.catch_up(clock("03:00"))
+  expect not watch.is_measured("A") and not watch.is_safe("A") and watch.is_safe("C")
+  log([reading("a1", clock("03:05"), 0.3)])
+  watch.catch_up(clock("03:05"))
+  expect watch.is_measured("A")
+}
+
+test "a site's only bud sensor isn't safe on a number that it has logged since dusk" {
+  log(steady("a1", 5.0, "18:40", "02:00") + cooling("p", 9.0, "02:00"))
+  var watch = started_at("02:00")
+  expect not watch.is_measured("A") and not watch.is_safe("A")
+}
+
+test "a stuck pole sends nobody to a fan, until it's read by hand" {
+  log(steady("p", each(9.0, -3.0), "18:40", "03:35"))
+  log(cooling("a1", 3.65, "03:38") + cooling("c1", 9.0, "03:38"))
+  var watch = started_at("03:38")
+  expect watch.row("A").starts_with("A -1.0 est ")
+  expect watch.row("A").ends_with(" ? 0m no fan: air unmeasured")
+  expect watch.shows("A needs a reading from its pole")
+
+  _ = watch.press("r\x1b[B3.0\r")
+  expect watch.is_measured("A") and watch.row("A").contains(" +4.0 ")
+  expect watch.shows("to start the fan in A, 25m away")
+}
