@@ -1,4 +1,4 @@
-const rules = Rules { min_inversion: 1.5, margin: 1.0, dead_after: 15 }
+const rules = Rules { min_inversion: 1.5, margin: 1.0, dead_after: 15, stuck_after: 120 }
 
 const threatened = Facts {
   buds: 0.0,

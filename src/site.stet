@@ -16,6 +16,7 @@ pub type Longitude = F64 where -180.0 <= it <= 180.0, "must be from -180 to 180"
 pub type Inversion = Degrees where 0 < it <= 100, "must be above 0 and at most 100"
 pub type Margin = Degrees where 0 <= it <= 100, "must be from 0 to 100"
 pub type Silence = Int where 1 <= it <= 1440
+pub type Repetition = Int where 30 <= it <= 1440, "must be from 30 to 1440"
 pub type Sensors = List<Name> where it.size > 0, "needs at least one sensor"
 
 pub data Block {
@@ -40,6 +41,8 @@ pub data Rules {
   margin: Margin,
   // A sensor that has been silent for longer than this is dead.
   dead_after: Silence,
+  // A sensor that has logged one number for this long is dead too.
+  stuck_after: Repetition,
 }
 
 pub data Site {
@@ -57,6 +60,7 @@ data SiteFile {
   min_inversion: Inversion? = none,
   margin: Margin? = none,
   dead_after_minutes: Silence = 15,
+  stuck_after_minutes: Repetition = 120,
   orchards: List<Orchard>,
 }
 
@@ -82,6 +86,7 @@ pub fn Site.parse(source: [u8]) -> Site {
     min_inversion: file.min_inversion else file.unit.min_inversion,
     margin: file.margin else file.unit.margin,
     dead_after: file.dead_after_minutes,
+    stuck_after: file.stuck_after_minutes,
   }
 
   site = Site {
