@@ -90,7 +90,7 @@ fn Row.of(site: Site, history: History, weather: Weather, orchard: Orchard, bloc
 
 spec fn Row.keeps_rules(self, site: Site, history: History, weather: Weather) -> Bool {
   opaque
-  @outlook.keeps_fan_rule(history, site.rules, weather.now)
+  @outlook.keeps_fan_rule(site, history, weather)
     and @outlook.keeps_dead_sensor_rule(site, history, weather)
     and @outlook.is_honest(site, history, weather)
 }

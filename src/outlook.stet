@@ -7,6 +7,7 @@ import ./night { Night }
 import ./series { Reading }
 import ./site { Block, Rules, Site }
 import ./stirring { Stirring }
+import ./stuck
 import ./units { Degrees, Minute, Temperature, Unit }
 
 // What has been worked out for the whole site at one minute.
@@ -104,8 +105,8 @@ fn missed_fall(history: History, weather: Weather, sensor: Str) -> Degrees? {
 
 // Takes the colder of what the other sensors suggest and where this one was heading.
 fn estimate(site: Site, history: History, weather: Weather, sensor: Str) -> Degrees? {
-  stuck = site.bud_sensors().filter(other => is_stuck(site, history, weather, other))
-  suggested = weather.hollows.estimate(site, history, weather.stirring, sensor, weather.now, stuck)
+  others = site.bud_sensors().filter(other => is_stuck(site, history, weather, other))
+  suggested = weather.hollows.estimate(site, history, weather.stirring, sensor, weather.now, others)
   [suggested, carried_forward(history, weather, sensor)].filter_map(guess => guess).min()
 }
 
@@ -147,7 +148,7 @@ pub data Outlook {
 
 pub fn Outlook.of(site: Site, history: History, weather: Weather, block: Block) -> Outlook {
   claim result.block == block
-  claim result.keeps_fan_rule(history, site.rules, weather.now)
+  claim result.keeps_fan_rule(site, history, weather)
   claim result.keeps_dead_sensor_rule(site, history, weather)
   claim result.is_honest(site, history, weather)
 
@@ -189,6 +190,19 @@ pub fn Outlook.of(site: Site, history: History, weather: Weather, block: Block) 
       history.read_by_hand(sensor, weather.now, site.rules.dead_after) is not none
         or not has_ignored_cooling(history, weather, sensor, stuck_fall(site.unit))
     }
+  }
+
+  // Nor on a discredited sensor of either kind, and such a pole never supplies the air above.
+  claim if result.advice is :safe | :can_stop {
+    every sensor in block.sensors {
+      history.read_by_hand(sensor, weather.now, site.rules.dead_after) is not none
+        or not is_discredited(site, history, weather, sensor)
+    }
+  }
+
+  claim if block.pole is some(pole) and is_discredited(site, history, weather, pole) {
+    result.facts.above == history.read_by_hand(pole, weather.now, site.rules.dead_after)
+      and (result.facts.above is not none or result.advice is not :safe | :can_stop)
   }
 
   now = weather.now
@@ -247,15 +261,15 @@ pub fn Outlook.projected(self, minute: Minute) -> Degrees? {
 
 // A fan is recommended exactly when it's standing still, trouble is foreseen, and the block's own
 // pole is working and warm enough.
-pub spec fn Outlook.keeps_fan_rule(self, history: History, rules: Rules, now: Minute) -> Bool {
+pub spec fn Outlook.keeps_fan_rule(self, site: Site, history: History, weather: Weather) -> Bool {
   (@advice is :start_fan)
     == (@block.minutes_to_fan is not none
       and @facts.fan is not :running(_)
       and @facts.due is not none
       and @block.pole is some(pole)
-      and history.measured(pole, now, rules.dead_after) is some(above)
+      and believed(site, history, weather, pole) is some(above)
       and @facts.buds is some(buds)
-      and above - buds >= rules.min_inversion)
+      and above - buds >= site.rules.min_inversion)
 }
 
 // A block is marked as estimated just when one of its sensors is dead, and then it isn't called
@@ -266,8 +280,7 @@ pub spec fn Outlook.keeps_dead_sensor_rule(
   history: History,
   weather: Weather,
 ) -> Bool {
-  has_dead_pole =
-    @block.pole is some(pole) and history.measured(pole, weather.now, site.rules.dead_after) is none
+  has_dead_pole = @block.pole is some(pole) and believed(site, history, weather, pole) is none
   has_dead_bud_sensor = any sensor in @block.sensors {
     known(site, history, weather, sensor) is none
   }
@@ -276,15 +289,29 @@ pub spec fn Outlook.keeps_dead_sensor_rule(
     and not (@facts.is_estimated and @advice is :safe | :can_stop | :check_fan)
 }
 
-// What a bud sensor's place is known to be at. A stuck sensor's own number counts for nothing, so
-// then only a reading by hand does. `missed_fall` has its own claim, of what it measures.
+// What any sensor's place is known to be at. A stuck sensor's own number counts for nothing, so
+// then only a reading by hand does.
+spec fn believed(site: Site, history: History, weather: Weather, sensor: Str) -> Temperature? {
+  if is_discredited(site, history, weather, sensor) {
+    return (try history.by_hand.get(sensor)).at(weather.now, site.rules.dead_after)
+  }
+
+  history.measured(sensor, weather.now, site.rules.dead_after)
+}
+
+spec fn is_discredited(site: Site, history: History, weather: Weather, sensor: Str) -> Bool {
+  stuck.has_held_one_number(history, sensor, weather.night, weather.now, site.rules.stuck_after)
+}
+
+// The same for a bud sensor, which is also stuck if it ignores the cooling. `missed_fall` has its
+// own claim, of what it measures.
 spec fn known(site: Site, history: History, weather: Weather, sensor: Str) -> Temperature? {
   fall: Degrees = if site.unit is :celsius { 2.0 } else { 3.6 }
   if missed_fall(history, weather, sensor) is some(missed) and missed >= fall {
     return (try history.by_hand.get(sensor)).at(weather.now, site.rules.dead_after)
   }
 
-  history.measured(sensor, weather.now, site.rules.dead_after)
+  believed(site, history, weather, sensor)
 }
 
 // Whether the night's fit has fallen this far while the sensor has shown the number that it shows

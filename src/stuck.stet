@@ -1,0 +1,20 @@
+// Finds when a sensor, at bud height or on a pole, has logged one number for too long.
+import ./history { History }
+import ./night { Night }
+import ./units { Minute }
+
+// Whether a sensor's numbers since sunset end in one that it has logged for `minutes` or more.
+pub spec fn has_held_one_number(
+  history: History,
+  sensor: Str,
+  night: Night,
+  now: Minute,
+  minutes: Int,
+) -> Bool {
+  numbers = history.logged_readings(sensor, night.sunset, now)
+    .filter(reading => reading.temperature is not none)
+  any first in 0..numbers.size {
+    numbers[numbers.size - 1].minute - numbers[first].minute >= minutes
+      and every i in first..numbers.size { numbers[i].temperature == numbers[first].temperature }
+  }
+}
