@@ -1,28 +1,11 @@
 # Notes
 
 ## Open questions
-- **How much warmer is "sufficiently warmer"?** The spec gives no number. The board asks for 1.5 °C
-  (2.7 °F) between the pole and the buds, and the adviser can set another.
-- **Does a dead pole sensor count as the block's dead sensor?** The board says yes, so such a block
-  is estimated and never safe, even while its bud sensors work.
-- **May a fan be recommended for buds whose temperature is estimated?** The board says yes, since a
-  dead sensor shouldn't cost the crop. The air above is never estimated. But an estimate leans cold,
-  so a fan can be called for while the pole is colder than the block's working bud sensor. The
-  alternative is to ask for a reading by hand first.
 - **Is there one person to start the fans?** The board plans for one, who visits them in the order
   that they fall due. That can go back and forth between orchards, and make a fan late that another
   order would reach.
 - **Does every "fan on" put the adviser at that fan?** The board says yes, even for a logger's line or
   an `f` that's undone at once. The time to leave is then from the wrong place, until `h` or `b`.
-- **Can a pole sensor be told to be stuck?** Air overhead often holds steady, so the board believes a
-  pole for as long as it keeps reporting. One that sticks warm can send a fan into cold air.
-- **Is 2 °C the right test for a stuck bud sensor?** Until it has missed that much, which takes hours
-  late in the night, its block can be called safe. If every bud sensor is stuck from dusk, the night
-  passes for a steady one. A sensor that moves in half or whole degrees is found out later, and may be
-  taken for stuck when clouds stop the cooling. A limit in minutes would be quicker, with more false alarms.
-- **Is a bud sensor stuck if it holds one number under a running fan?** The fan may be what's holding
-  it, so the board believes it until 30 minutes after the fan stops, or until the cooling ends. Till
-  then it raises no alarm, but it's never the ground for "fan can stop" or "safe".
 - **Should the record flag a stuck sensor?** Its readings count as they stand, so a frozen block can
   show 0 minutes below and 0 with a dead sensor. The alternative is to count them as dead minutes.
 - **Should a logger whose clock is ahead be believed?** A running board skips its lines, and it's dead.
@@ -40,6 +23,7 @@
 5. If I leave when the board says, I reach every machine in time, even when several fall due
    together. If it's too late for that, the board says so.
 6. If the board is stopped and started again, it shows the same night, with all that I told it.
+7. A sensor that the board finds stuck never makes a block safe or supplies the air above.
 
 ## Other rules
 - A night runs from noon to noon by the sun. Cooling ends 30 minutes after sunrise. Latitudes beyond
@@ -50,8 +34,15 @@
 - Readings are rounded to a tenth. Of a sensor's readings in one minute, the coldest counts.
 - A value that isn't a number, or is outside -60 to 60 °C (-76 to 140 °F), is a fault. The sensor is
   dead until its next good reading.
-- A bud sensor that repeats one number while the night's fit falls 2 °C (3.6 °F) is dead too, even if
-  there are faults in between or a fan is started afterward. Its readings still count in the record.
+- A sensor, bud or pole, is stuck and so dead once it has logged one number, faults aside, for
+  `stuck_after_minutes`, fan or no fan. That's counted from the first such reading at or after tonight's
+  sunset to the latest. It works again when it logs another number.
+- A bud sensor is also stuck if it repeats one number while the night's fit falls 2 °C (3.6 °F). A fan
+  excuses it from this test until 30 minutes after it stops, or until the cooling ends, but not as the
+  ground for "fan can stop" or "safe".
+- A stuck sensor's readings still count in the record.
+- A dead pole makes its block estimated. A fan may be recommended for estimated buds, though an estimate
+  leans cold. The air above is never estimated.
 - A reading by hand stands for its sensor for `dead_after_minutes`. If the sensor works, the colder counts.
   If it's stuck, only the reading by hand does.
 - A log's line is read once it has its line ending. One that can't be read, names nothing known or is

@@ -42,6 +42,7 @@ Below that are the selected block's reasons, record and chart. The bell rings wh
 | `min_inversion` | How much warmer the pole has to be for a fan. The default is 1.5 °C or 2.7 °F |
 | `margin` | How far above the buds' limit a fan should be running. The default is 1 °C or 1.8 °F |
 | `dead_after_minutes` | How long a sensor may be silent. The default is 15 |
+| `stuck_after_minutes` | How long a sensor may log one number, from 30 to 1440. The default is 120 |
 | An orchard's `drive_minutes` | From your base to its gate |
 | A block's `tolerates`, `also_count` | The grower's limit, and any other thresholds to total |
 | A block's `sensors`, `pole` | The names of its thermometers at bud height, and of the one overhead, if any |
@@ -51,6 +52,10 @@ Below that are the selected block's reasons, record and chart. The bell rings wh
 A time is in ISO 8601, and is local unless it has an offset. The board follows the files as they
 grow, and saves what you tell it in logs/board.csv. To correct a mistake, edit the file.
 
+A sensor, at bud height or on a pole, is dead once it has logged one number for `stuck_after_minutes`
+since sunset. **A stuck sensor can pass for that long,** and its block can be called safe meanwhile.
+A coarse one, which moves in half or whole degrees, may need a longer setting.
+
 ## What's proved
 
 The proofs begin with the lines once they've been read from the logs, and end with the board that's
@@ -58,14 +63,15 @@ worked out from them. Of the screen, they cover only the headline's words and th
 Advice column. They're about calls that return, and don't rule out a panic.
 
 - **Fans.** A fan is recommended only where the block's own pole has a current reading that's at least
-  `min_inversion` above the buds. Where it has, the fan is recommended if the buds are projected to
+  `min_inversion` above the buds. If the pole is stuck, only a reading by hand will do. Where it has, the fan is recommended if the buds are projected to
   come within the margin, unless the last that was said of it tonight is that it's on. The buds may be
   an estimate, which is only tested.
-- **Dead sensors.** A block is marked as estimated just when one of its sensors is silent or faulty, or
-  a bud sensor is stuck, and that sensor hasn't just been read by hand. It's then never called safe,
-  and its fan isn't stopped or questioned. A stuck sensor's number is never shown as measured. A running
-  fan can excuse a steady number, but not as the ground for "safe" or "fan can stop". "Stuck" is measured
-  by the night's fit and by when fans stirred the air, and both of those are only tested.
+- **Dead sensors.** A block is marked as estimated just when one of its sensors is silent, faulty or
+  stuck, and hasn't just been read by hand. It's then never called safe, and its fan isn't stopped or
+  questioned. A stuck sensor's number is never taken for the buds or the air above. Any sensor is stuck
+  once it has logged one number for `stuck_after_minutes`. A bud sensor is also stuck if it ignores 2 °C
+  of cooling. A running fan can excuse that, but not as the ground for "safe" or "fan can stop". The 2 °C
+  goes by the night's fit and by when fans stirred the air, and both of those are only tested.
 - **Safe.** The buds are never taken to be warmer than a working sensor says. No block is called safe
   while it's within the margin of its limit or projected to be, nor without a fit before the cooling ends.
 - **The record.** Each of a row's totals is just the number of tonight's minutes in which at least one

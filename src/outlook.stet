@@ -50,7 +50,7 @@ pub data Spot {
 fn Spot.of(site: Site, history: History, weather: Weather, sensor: Str) -> Spot {
   claim result.is_spot_of(site, history, weather, sensor)
 
-  shown = if is_stuck(site, history, weather, sensor) {
+  shown = if is_bud_sensor_distrusted(site, history, weather, sensor) {
     history.read_by_hand(sensor, weather.now, site.rules.dead_after)
   } else {
     history.measured(sensor, weather.now, site.rules.dead_after)
@@ -76,11 +76,29 @@ fn read_at(history: History, now: Minute, rules: Rules, sensor: Str, shown: Temp
     else panic("what a sensor shows is one of its recent readings")
 }
 
-fn is_stuck(site: Site, history: History, weather: Weather, sensor: Str) -> Bool {
-  missed_fall(history, weather, sensor) is some(missed) and missed >= stuck_fall(site.unit)
+// Whether a sensor of either kind is dead although it still reports.
+fn is_distrusted(site: Site, history: History, weather: Weather, sensor: Str) -> Bool {
+  claim result == is_discredited(site, history, weather, sensor)
+
+  stuck.is_stuck(history, sensor, weather.night, weather.now, site.rules.stuck_after)
 }
 
-// A sensor can also die by repeating one number, with or without faults in between. This returns
+fn is_bud_sensor_distrusted(site: Site, history: History, weather: Weather, sensor: Str) -> Bool {
+  is_distrusted(site, history, weather, sensor)
+    or (missed_fall(history, weather, sensor) is some(missed) and missed >= stuck_fall(site.unit))
+}
+
+fn air_above(site: Site, history: History, weather: Weather, pole: Str) -> Temperature? {
+  claim result == believed(site, history, weather, pole)
+
+  if is_distrusted(site, history, weather, pole) {
+    return history.read_by_hand(pole, weather.now, site.rules.dead_after)
+  }
+
+  history.measured(pole, weather.now, site.rules.dead_after)
+}
+
+// A bud sensor that repeats one number may be found out sooner by the cooling. This returns
 // how far the night has cooled since that number last changed. While a fan may be what's holding it
 // steady, only the cooling from before the fan counts. That excuse ends with the cooling, since the
 // fan is then to be stopped on this sensor's word, and one that works will soon show the sun.
@@ -105,8 +123,8 @@ fn missed_fall(history: History, weather: Weather, sensor: Str) -> Degrees? {
 
 // Takes the colder of what the other sensors suggest and where this one was heading.
 fn estimate(site: Site, history: History, weather: Weather, sensor: Str) -> Degrees? {
-  others = site.bud_sensors().filter(other => is_stuck(site, history, weather, other))
-  suggested = weather.hollows.estimate(site, history, weather.stirring, sensor, weather.now, others)
+  dead = site.bud_sensors().filter(other => is_bud_sensor_distrusted(site, history, weather, other))
+  suggested = weather.hollows.estimate(site, history, weather.stirring, sensor, weather.now, dead)
   [suggested, carried_forward(history, weather, sensor)].filter_map(guess => guess).min()
 }
 
@@ -207,12 +225,7 @@ pub fn Outlook.of(site: Site, history: History, weather: Weather, block: Block) 
 
   now = weather.now
   spots = block.sensors.map(sensor => Spot.of(site, history, weather, sensor))
-  above = if block.pole is some(pole) {
-    history.measured(pole, now, site.rules.dead_after)
-  } else {
-    none
-  }
-
+  above = if block.pole is some(pole) { air_above(site, history, weather, pole) } else { none }
   is_pole_dead = block.pole is not none and above is none
   is_stirred = block.sensors.any(sensor => weather.stirring.covers(sensor, now))
   facts = Facts {

@@ -1,9 +1,11 @@
 import ./fixtures { april_night, clear_night, clock, fan_switch, history_of, reading, small_site }
 import ./history { Entry }
+import ./site { Repetition }
 
 // The Hollow tolerates -2, so its fan is due at -1.
-fn hollow_at(now: Minute, entries: [Entry]) -> Outlook {
-  (site, history) = (small_site(), history_of(entries))
+fn hollow_at(now: Minute, entries: [Entry], stuck_after: Repetition = 120) -> Outlook {
+  site = Site { ..small_site(), rules: Rules { ..small_site().rules, stuck_after } }
+  history = history_of(entries)
   Outlook.of(site, history, Weather.of(site, history, now), site.blocks()[0])
 }
 
@@ -91,6 +93,9 @@ test "in the morning, a warm block's fan can stop" {
   expect hollow_at(now, warm).advice == :safe
 }
 
+// No night is this long, so with it a sensor can only be found stuck by the cooling.
+const all_day = 1440
+
 // A mild night in which h1 has shown 26.0 ever since 105 minutes after sunset.
 fn night_with_stuck_h1(now: Minute) -> List<Entry> {
   stuck = clear_night("h1", 26.0, 0.0, now).filter(entry => entry.minute > after_sunset(100))
@@ -100,15 +105,16 @@ fn night_with_stuck_h1(now: Minute) -> List<Entry> {
 test "a sensor that repeats one number while the night cools is dead" {
   for (minutes, advice) in [(130, Advice.safe), (500, Advice.watch)] {
     now = after_sunset(minutes)
-    outlook = hollow_at(now, night_with_stuck_h1(now))
+    outlook = hollow_at(now, night_with_stuck_h1(now), each(120, all_day))
     expect outlook.advice == advice and outlook.facts.is_estimated == (advice is :watch)
   }
 }
 
-test "sensors that are steady on a steady night aren't" {
+test "sensors that are steady on a steady night aren't, until they've held too long" {
   now = after_sunset(500)
   steady = ["h1", "h2", "hp"].flat_map(sensor => clear_night(sensor, 6.0, 0.0, now))
-  expect hollow_at(now, steady).advice == :safe
+  expect hollow_at(now, steady, stuck_after: 501).advice == :safe
+  expect hollow_at(now, steady, stuck_after: 500).facts.is_estimated
 }
 
 test "a reading by hand stands in for a stuck sensor, and doesn't make it pass for mended" {
@@ -122,24 +128,26 @@ test "a reading by hand stands in for a stuck sensor, and doesn't make it pass f
 test "starting the fan doesn't make a stuck sensor pass for mended" {
   now = clock("07:00")
   entries = night_with_stuck_h1(now) + [fan_switch("Hollow", clock("04:00"), true)]
-  running = hollow_at(now, entries)
-  stopped = hollow_at(now, entries + [fan_switch("Hollow", now - 5, false)])
+  stuck_after = each(120, all_day)
+  running = hollow_at(now, entries, stuck_after)
+  stopped = hollow_at(now, entries + [fan_switch("Hollow", now - 5, false)], stuck_after)
   expect running.facts.is_estimated and running.advice == :keep_running
   expect stopped.facts.is_estimated and stopped.advice == :watch
 }
 
 test "nor does a fault among its readings" {
   now = after_sunset(500)
-  outlook = hollow_at(now, night_with_stuck_h1(now) + [reading("h1", now - 12, none)])
+  outlook =
+    hollow_at(now, night_with_stuck_h1(now) + [reading("h1", now - 12, none)], each(120, all_day))
   expect outlook.facts.is_estimated and outlook.advice == :watch
 }
 
-test "a sensor that a fan holds steady is believed until the air has settled" {
+test "a fan excuses a sensor for ignoring the cooling until the air has settled" {
   now = after_sunset(500)
   bench = clear_night("b1", 30.0, 0.4, now)
   entries = night_with_stuck_h1(now) + bench + [fan_switch("Hollow", after_sunset(105), true)]
   for (stopped_ago, is_estimated) in [(29, false), (30, true)] {
-    outlook = hollow_at(now, entries + [fan_switch("Hollow", now - stopped_ago, false)])
+    outlook = hollow_at(now, entries + [fan_switch("Hollow", now - stopped_ago, false)], all_day)
     expect outlook.facts.is_estimated == is_estimated
   }
 }
@@ -219,7 +227,7 @@ test "a stuck sensor has no say in another's estimate" {
 
 test "a site's only bud sensor is found to be stuck" {
   now = after_sunset(400)
-  expect not hollow_at(now, sticking("h1", 7.0, 60, now)).spots[0].is_measured
+  expect not hollow_at(now, sticking("h1", 7.0, 60, now), each(120, all_day)).spots[0].is_measured
 }
 
 // In readings after sunset. A fit needs the first seven.
@@ -273,8 +281,10 @@ test "a sensor that stuck under its fan isn't the ground for stopping it in the 
   entries = frost_with_stuck_h1(now)
     + [fan_switch("Hollow", after_sunset(60), true)]
     + clear_night("b1", 7.0, 0.4, now)
-  expect hollow_at(now, entries).advice == :keep_running
-  expect hollow_at(now, entries + [fan_switch("Hollow", now - 1, false)]).advice != :safe
+  stuck_after = each(120, all_day)
+  expect hollow_at(now, entries, stuck_after).advice == :keep_running
+  stopped = hollow_at(now, entries + [fan_switch("Hollow", now - 1, false)], stuck_after)
+  expect stopped.advice != :safe
 
   // The first number that's new shows that it works.
   expect hollow_at(now + 1, entries + [reading("h1", now + 1, 4.0)]).advice == :can_stop
@@ -308,7 +318,10 @@ test "however seldom a logger reports, its fan isn't due late" (beat: Beat, minu
 
 type Tenth = Int where 0 <= it <= 9
 
-test "coarse sensors aren't dead when clouds stop the cooling" (tenths: [Tenth; 2], is_half: Bool) {
+test "with a longer setting, coarse sensors aren't dead when clouds stop the cooling" (
+  tenths: [Tenth; 2],
+  is_half: Bool,
+) {
   step = if is_half { 0.5 } else { 1.0 }
   var entries = List<Entry>()
   for i, sensor in ["h1", "h2"] {
@@ -319,5 +332,5 @@ test "coarse sensors aren't dead when clouds stop the cooling" (tenths: [Tenth; 
     }
   }
 
-  expect hollow_at(after_sunset(600), entries).spots.all(spot => spot.is_measured)
+  expect hollow_at(after_sunset(600), entries, all_day).spots.all(spot => spot.is_measured)
 }

@@ -132,3 +132,18 @@ test "a stuck pole sends nobody to a fan, until it's read by hand" {
   expect watch.is_measured("A") and watch.row("A").contains(" +4.0 ")
   expect watch.shows("to start the fan in A, 25m away")
 }
+
+test "the adviser can let a sensor hold one number for longer" {
+  log_the_evening()
+  log(steady("a1", 0.4, "01:00", "03:00"))
+  var watch = started_at("03:00", two_blocks(`"stuck_after_minutes": 180,`))
+  expect watch.is_measured("A")
+}
+
+test "the count begins with the first reading at or after sunset" {
+  log(steady("p", 9.0, "12:03", "20:38") + cooling("a1", 9.0, "20:38"))
+  var watch = started_at("20:37")
+  expect watch.is_measured("A")
+  watch.catch_up(april_night().sunset + 120)
+  expect not watch.is_measured("A")
+}
