@@ -7,6 +7,7 @@ import ./fixtures { april_night, clear_night, clock, fan_switch, reading }
 import ./history { Entry }
 import ./log_line
 import ./logs { Logs }
+import ./report
 import ./site { Site }
 import ./units { Minute, Temperature }
 import ./view
@@ -146,4 +147,24 @@ test "the count begins with the first reading at or after sunset" {
   expect watch.is_measured("A")
   watch.catch_up(april_night().sunset + 120)
   expect not watch.is_measured("A")
+}
+
+// Returns the report's rows, without the night's date and the orchard.
+fn Watch.record(self) -> List<Text> {
+  record = report.cold_record(@app.site, @logs.history, @app.now())
+  record.lines()[1..].map(line => Text(line.trim_prefix("2027-04-10,Home,")))
+}
+
+test "a stuck sensor's minutes are on record as dead, from its first repeat until it moves" {
+  log_the_evening()
+  log(steady("a1", 0.4, "01:00", "03:00") + [reading("a1", clock("03:05"), 0.3)])
+  var watch = started_at("03:10")
+  expect watch.record() == ["A,-2.2,0,0.3,125,0", "C,-2.2,0,4.5,0,0"]
+  expect watch.row("A").contains(" 0m+ ") and watch.shows("dead for 125m")
+}
+
+test "a sensor that moves just in time leaves no mark on the record" {
+  log_the_evening()
+  log(steady("a1", 0.4, "01:00", "02:55") + [reading("a1", clock("03:00"), 0.3)])
+  expect started_at("03:10").record()[0] == "A,-2.2,0,0.3,0,0"
 }
