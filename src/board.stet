@@ -84,7 +84,7 @@ fn Row.of(site: Site, history: History, weather: Weather, orchard: Orchard, bloc
   Row {
     place: place_of(orchard, block),
     outlook: Outlook.of(site, history, weather, block),
-    exposure: Exposure.of(history, block, weather.night, weather.now, site.rules.dead_after),
+    exposure: Exposure.of(history, block, weather.night, weather.now, site.rules),
   }
 }
 
@@ -100,7 +100,7 @@ spec fn Row.is_its_own(self, site: Site, history: History, weather: Weather) -> 
   opaque
   block = @outlook.block
   identical(@outlook, Outlook.of(site, history, weather, block))
-    and @exposure == Exposure.of(history, block, weather.night, weather.now, site.rules.dead_after)
+    and @exposure == Exposure.of(history, block, weather.night, weather.now, site.rules)
     and any orchard in site.orchards {
       orchard.blocks.has(block) and is_place_of(@place, orchard, block)
     }

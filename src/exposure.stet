@@ -2,7 +2,7 @@
 import ./history { History }
 import ./night { Night }
 import ./series { Series }
-import ./site { Block, Name }
+import ./site { Block, Name, Rules }
 import ./units { Minute, Temperature }
 
 pub data Tally { threshold: Temperature, minutes: Int }
@@ -26,7 +26,7 @@ pub fn Exposure.of(
   block: Block,
   night: Night,
   now: Minute,
-  dead_after: Int,
+  rules: Rules,
 ) -> Exposure {
   claim any tally in result.tallies { tally.threshold == block.tolerates }
   claim every other in block.also_count {
@@ -35,14 +35,14 @@ pub fn Exposure.of(
 
   claim every tally in result.tallies {
     tally.minutes == range_list(night.start, min(now, night.end())).count(minute => {
-      any_reads_below(history, block.sensors, minute, dead_after, tally.threshold)
+      any_reads_below(history, block.sensors, minute, rules.dead_after, tally.threshold)
     })
   }
 
   // No number of sensors can make the cold last longer than the night has.
   claim every tally in result.tallies { tally.minutes <= max(now - night.start, 0) }
 
-  until = min(now, night.end())
+  (until, dead_after) = (min(now, night.end()), rules.dead_after)
   tallies = thresholds(block).map(threshold => Tally {
     threshold,
     minutes: minutes_below(history, block.sensors, night.start, until, dead_after, threshold),

@@ -24,7 +24,7 @@ pub fn cold_record(site: Site, history: History, now: Minute) -> Text {
   for night in recorded_nights(site, history, now) {
     for orchard in site.orchards {
       for block in orchard.blocks {
-        exposure = Exposure.of(history, block, night, now, site.rules.dead_after)
+        exposure = Exposure.of(history, block, night, now, site.rules)
         lowest = if exposure.lowest is some(known) { "{known}" } else { "" }
         runs = history.fan_runs(block.name, night, now)
         fan_minutes = runs.sum(run => (run.until else min(now, night.end())) - run.from)
