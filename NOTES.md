@@ -6,8 +6,6 @@
   order would reach.
 - **Does every "fan on" put the adviser at that fan?** The board says yes, even for a logger's line or
   an `f` that's undone at once. The time to leave is then from the wrong place, until `h` or `b`.
-- **Should the record flag a stuck sensor?** Its readings count as they stand, so a frozen block can
-  show 0 minutes below and 0 with a dead sensor. The alternative is to count them as dead minutes.
 - **Should a logger whose clock is ahead be believed?** A running board skips its lines, and it's dead.
   After a restart, those whose time has come count as fresh, and its block can be called safe, with
   only the warning about skipped lines. Distrusting it instead would let one stray date kill a sensor.
@@ -40,7 +38,6 @@
 - A bud sensor is also stuck if it repeats one number while the night's fit falls 2 °C (3.6 °F). A fan
   excuses it from this test until 30 minutes after it stops, or until the cooling ends, but not as the
   ground for "fan can stop" or "safe".
-- A stuck sensor's readings still count in the record.
 - A dead pole makes its block estimated. A fan may be recommended for estimated buds, though an estimate
   leans cold. The air above is never estimated.
 - A reading by hand stands for its sensor for `dead_after_minutes`. If the sensor works, the colder counts.
@@ -70,7 +67,10 @@
 - A running fan is questioned if its pole is 0.5° colder than the buds, and may stop once the cooling
   is over and the buds are above the margin. Neither is said of an estimated block.
 - Minutes below a threshold are measured, never estimated, and a minute at the threshold isn't below it.
-  Minutes in the dark with a silent or faulty bud sensor are recorded beside them.
+  A stuck sensor's readings count in them, and in the lowest, as they stand.
+- Minutes in the dark with a silent or faulty bud sensor are recorded beside them, each once. So are those
+  from a bud sensor's first reading of a number that it goes on to hold for `stuck_after_minutes`, until it
+  logs another. The 2 °C test adds none, and a minute isn't counted for a sensor that's just been read by hand.
 - The alarm also rings for a questioned fan, for a threatened block whose fan's pole is dead, and for a
   block with no working bud sensor in the dark. A silenced alert rings again if it passes and returns,
   or if the board is restarted.

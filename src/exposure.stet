@@ -3,12 +3,13 @@ import ./history { History }
 import ./night { Night }
 import ./series { Series }
 import ./site { Block, Name, Rules }
+import ./stuck
 import ./units { Minute, Temperature }
 
 pub data Tally { threshold: Temperature, minutes: Int }
 
 // Only measurements count here. `blind_minutes` is how long in the dark one of the block's bud
-// sensors was dead, which is how far the tallies could fall short.
+// sensors was silent, faulty or stuck, which is how far the tallies could fall short.
 pub data Exposure { tallies: List<Tally>, lowest: Temperature?, blind_minutes: Int }
 
 // Returns a block's thresholds, each once, with the warmest first.
@@ -48,15 +49,37 @@ pub fn Exposure.of(
     minutes: minutes_below(history, block.sensors, night.start, until, dead_after, threshold),
   })
 
+  unseen = stuck_minutes(history, block.sensors, night, now, rules)
   var lowest: Temperature? = none, blind_minutes = 0
   for minute in night.start..min(now + 1, night.end()) {
     measured = block.sensors.filter_map(sensor => history.measured(sensor, minute, dead_after))
     if measured.min() is some(coldest) { lowest = min(coldest, lowest else coldest) }
     is_dark = night.sunset <= minute < min(now, night.coldest())
-    if is_dark and measured.size < block.sensors.size { blind_minutes += 1 }
+    if is_dark and (measured.size < block.sensors.size or unseen.has(minute)) { blind_minutes += 1 }
   }
 
   Exposure { tallies, lowest, blind_minutes }
+}
+
+// Returns the minutes in which one of the sensors was stuck, and no reading by hand stood for it.
+fn stuck_minutes(
+  history: History,
+  sensors: [Name],
+  night: Night,
+  now: Minute,
+  rules: Rules,
+) -> Set<Minute> {
+  through = min(now, night.end() - 1)
+  var minutes = Set<Minute>()
+  for sensor in sensors {
+    for spell in stuck.spells(history, sensor, night, through, rules.stuck_after) {
+      for minute in spell.from..(spell.until else through) {
+        if history.read_by_hand(sensor, minute, rules.dead_after) is none { minutes.add(minute) }
+      }
+    }
+  }
+
+  minutes
 }
 
 spec fn any_reads_below(

@@ -3,15 +3,51 @@ import ./history { History }
 import ./night { Night }
 import ./units { Minute }
 
-// A fault doesn't start the count again, and no fan excuses a sensor.
-pub fn is_stuck(history: History, sensor: Str, night: Night, now: Minute, minutes: Int) -> Bool {
-  claim result == has_held_one_number(history, sensor, night, now, minutes)
+// From the first reading of a number that was held too long, until the sensor logged another.
+// `until` is none while it's still stuck.
+pub data Spell { from: Minute, until: Minute? }
+
+// Returns the times in this night, up to `now`, that a sensor has held one number for `minutes` or
+// more. A fault doesn't start the count again, and no fan excuses a sensor.
+pub fn spells(
+  history: History,
+  sensor: Str,
+  night: Night,
+  now: Minute,
+  minutes: Int,
+) -> List<Spell> {
+  claim (result.last() is some(spell) and spell.until is none)
+    == has_held_one_number(history, sensor, night, now, minutes)
 
   numbers = history.logged_readings(sensor, night.sunset, now)
     .filter(reading => reading.temperature is not none)
-  latest = numbers.last() else return false
-  changed = numbers.find_last_where(reading => reading.temperature != latest.temperature) else -1
-  latest.minute - numbers[changed + 1].minute >= minutes
+  latest = numbers.last() else return []
+  var found = List<Spell>(), first = 0
+  for at, reading in numbers {
+    invariant first == 0
+      or (first < at and numbers[first - 1].temperature != numbers[first].temperature)
+    invariant every i in first..at { numbers[i].temperature == numbers[first].temperature }
+    invariant every spell in found { spell.until is not none }
+
+    if reading.temperature == numbers[first].temperature { continue }
+    if numbers[at - 1].minute - numbers[first].minute >= minutes {
+      found.push(Spell { from: numbers[first].minute, until: reading.minute })
+    }
+
+    first = at
+  }
+
+  if latest.minute - numbers[first].minute >= minutes {
+    found.push(Spell { from: numbers[first].minute, until: none })
+  }
+
+  found
+}
+
+pub fn is_stuck(history: History, sensor: Str, night: Night, now: Minute, minutes: Int) -> Bool {
+  claim result == has_held_one_number(history, sensor, night, now, minutes)
+
+  spells(history, sensor, night, now, minutes).last() is some(spell) and spell.until is none
 }
 
 // Whether a sensor's numbers since sunset end in one that it has logged for `minutes` or more.
