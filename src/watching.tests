@@ -49,14 +49,15 @@ fn cooling(sensor: Str, at_sunset: F64, through: Str) -> List<Entry> {
 
 type Watch { app: App, logs: Logs }
 
-fn started_at(time: Str, site: Site = two_blocks()) -> Watch {
+fn started(now: Minute, site: Site) -> Watch {
   var logs = Logs.new("logs", site, Zone.new_utc())
-  logs.sync(clock(time))
-  app = App.new(site, Zone.new_utc(), logs.history, clock(time))
-  var watch = Watch { app, logs }
-  watch.catch_up(clock(time))
+  logs.sync(now)
+  var watch = Watch { app: App.new(site, Zone.new_utc(), logs.history, now), logs }
+  watch.catch_up(now)
   watch
 }
+
+fn started_at(time: Str, site: Site = two_blocks()) -> Watch { started(clock(time), site) }
 
 fn Watch.catch_up(edit self, now: Minute) {
   @logs.sync(now)
@@ -167,4 +168,54 @@ test "a sensor that moves just in time leaves no mark on the record" {
   log_the_evening()
   log(steady("a1", 0.4, "01:00", "02:55") + [reading("a1", clock("03:00"), 0.3)])
   expect started_at("03:10").record()[0] == "A,-2.2,0,0.3,0,0"
+}
+
+// The adviser is at base, and A's fan is due in 24 minutes.
+fn with_a_fan_due() -> Watch {
+  log(cooling("a1", 3.65, "03:38") + cooling("c1", 9.0, "03:38") + cooling("p", 9.0, "03:38"))
+  watch = started_at("03:50")
+  expect watch.app.board.trips[0].machine.due == clock("03:50") + 24
+  watch
+}
+
+// Checks this board, and one that's started afresh.
+fn Watch.expect_to_show(edit self, texts: [Str]) {
+  var restarted = started(@app.now(), @app.site)
+  for text in texts { expect @shows(text) and restarted.shows(text) }
+}
+
+test "a logger's fan start leaves the adviser where they are" {
+  var watch = with_a_fan_due()
+  log([fan_switch("C", clock("03:50"), true)])
+  watch.catch_up(clock("03:50"))
+  expect watch.row("C").ends_with("fan running")
+  watch.expect_to_show(["you're at base", "GO NOW to start the fan in A, 25m away"])
+}
+
+test "the adviser's own fan start puts them at it" {
+  var watch = with_a_fan_due()
+  _ = watch.press("\x1b[Bf")
+  watch.expect_to_show(["you're at C", "the fan in A, 10m away"])
+}
+
+test "a start that's undone in the same minute leaves the adviser where they were" {
+  var watch = with_a_fan_due()
+  _ = watch.press("ff")
+  watch.expect_to_show(["you're at base", "the fan in A, 25m away"])
+  expect watch.logs.history.fan_runs("A", april_night(), clock("03:50")).is_empty()
+
+  _ = watch.press("\x1b[Bh\x1b[Aff")
+  watch.expect_to_show(["you're at C", "the fan in A, 10m away"])
+}
+
+test "so does a stop that's undone" {
+  var watch = with_a_fan_due()
+  log([
+    fan_switch("C", clock(each("03:00", "03:50")), true),
+    Entry { minute: clock("03:50"), event: :arrival(none) },
+  ])
+  watch.catch_up(clock("03:50"))
+  _ = watch.press("\x1b[Bff")
+  expect watch.row("C").ends_with("fan running")
+  watch.expect_to_show(["you're at base", "the fan in A, 25m away"])
 }
