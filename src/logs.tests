@@ -257,3 +257,62 @@ test "however a log is edited, a running board has what a fresh one does" (saves
     expect logs.history == opened().history and logs.warnings().is_empty()
   }
 }
+
+type Doing = presses_f | presses_h | presses_b | logs_on | logs_off | logs_here | a_minute_passes
+data Deed { doing: Doing, is_at_ridge: Bool, is_read_at_once: Bool }
+type Deeds = List<Deed> where it.size <= 16
+
+// `slip` is the block of an f that another in this minute would take back.
+data Move { to: Text?, is_a_stop: Bool = false, slip: Text? = none }
+
+test "only an arrival, or the adviser's own start that stands, moves them" (deeds: Deeds) {
+  var logs = opened(), now = clock("21:00"), moves = List<Move>()
+  for deed in deeds {
+    block: Text = if deed.is_at_ridge { "Ridge" } else { "Hollow" }
+
+    // A logger's "here" gets a new minute, since in the same one the adviser has the last word.
+    if deed.doing is :a_minute_passes | :logs_here {
+      now += 1
+      for edit move in moves { move.slip = none }
+    }
+
+    match deed.doing {
+      :presses_f => {
+        is_on = logs.history.fan_runs(block, april_night(), now).any(run => run.until is none)
+        logs.record(fan_switch(block, now, not is_on))
+        if moves.find_where(move => move.slip == block) is some(undone) {
+          _ = moves.remove(undone)
+        } else {
+          moves.push(Move { to: block, is_a_stop: is_on, slip: block })
+        }
+      }
+      :presses_h | :presses_b => {
+        to: Text? = if deed.doing is :presses_h { block } else { none }
+        logs.record(Entry { minute: now, event: :arrival(to) })
+        moves.push(Move { to })
+      }
+      :logs_on | :logs_off => {
+        append(
+          "z.csv",
+          log_line.write(fan_switch(block, now, deed.doing is :logs_on), Zone.new_utc()),
+        )
+      }
+      :logs_here => {
+        append(
+          "z.csv",
+          log_line.write(Entry { minute: now, event: :arrival(block) }, Zone.new_utc()),
+        )
+        moves.push(Move { to: block })
+      }
+      :a_minute_passes => {}
+    }
+
+    if deed.is_read_at_once { logs.catch_up() }
+  }
+
+  logs.catch_up()
+  expected = moves.last_where(move => not move.is_a_stop)?.to
+  for board in [logs, opened()] {
+    expect board.history.position(april_night(), now) == expected
+  }
+}
