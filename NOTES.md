@@ -4,8 +4,6 @@
 - **Is there one person to start the fans?** The board plans for one, who visits them in the order
   that they fall due. That can go back and forth between orchards, and make a fan late that another
   order would reach.
-- **Does every "fan on" put the adviser at that fan?** The board says yes, even for a logger's line or
-  an `f` that's undone at once. The time to leave is then from the wrong place, until `h` or `b`.
 - **Should a logger whose clock is ahead be believed?** A running board skips its lines, and it's dead.
   After a restart, those whose time has come count as fresh, and its block can be called safe, with
   only the warning about skipped lines. Distrusting it instead would let one stray date kill a sensor.
@@ -22,6 +20,7 @@
    together. If it's too late for that, the board says so.
 6. If the board is stopped and started again, it shows the same night, with all that I told it.
 7. A sensor that the board finds stuck never makes a block safe or supplies the air above.
+8. Nobody else's fan start changes where my time to leave is counted from.
 
 ## Other rules
 - A night runs from noon to noon by the sun. Cooling ends 30 minutes after sunrise. Latitudes beyond
@@ -29,6 +28,9 @@
 - At that noon, fans count as stopped and the adviser as back at base.
 - Lines about fans or the adviser in the same minute count in the order of their files' names, and
   what was told to the board counts last.
+- The adviser is moved by a "here" line in any log, and by a start in logs/board.csv. A logger's "on" only
+  marks the fan as running. Two presses of `f` on one block in the same minute move nobody, whether the
+  first was a start or a stop. A third counts as the first would have.
 - Readings are rounded to a tenth. Of a sensor's readings in one minute, the coldest counts.
 - A value that isn't a number, or is outside -60 to 60 °C (-76 to 140 °F), is a fault. The sensor is
   dead until its next good reading.

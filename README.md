@@ -27,7 +27,7 @@ Below that are the selected block's reasons, record and chart. The bell rings wh
 | Key | What it does |
 |-|-|
 | ↑ ↓ | Chooses a block. If they don't all fit, the most urgent stay put, and the chosen one takes the last line |
-| f | Records that you've started its fan, which also puts you there, or that the fan has stopped |
+| f | Records that you've started its fan, which also puts you there, or that the fan has stopped. Pressed again in the same minute, it leaves you where you were |
 | h, b | Records that you're at that block, or back at base |
 | r | Enters a thermometer that you've read by hand |
 | s | Silences the alarm |
@@ -82,6 +82,7 @@ Advice column. They're about calls that return, and don't rule out a panic.
   none is above one that has less time left. The curves, and the times that they begin, are only tested.
 - **The round.** Every fan to start is on it once, with its own due time. It begins now, from where the
   adviser last arrived or started a fan tonight, and its travel times are the sums of the site's minutes.
+  A logger's "on" doesn't move the adviser, and nor does a start and a stop told in the same minute.
   Its departures reach every machine in time, and none is earlier than that order of visits needs.
   The order is by due time, which isn't always the quickest.
 - **Being late.** The headline says GO NOW just when the first time to leave has come, and a block whose

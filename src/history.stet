@@ -12,11 +12,14 @@ pub type Event =
 pub data Entry { minute: Minute, event: Event }
 
 // A fan's switch or an arrival. `logger` is the file that it's from, or none for the board's own.
-data Action { minute: Minute, event: Event, logger: Text? }
+// It's provisional if the board was told of it, and hasn't yet read it back from its own log.
+data Action { minute: Minute, event: Event, logger: Text?, is_provisional: Bool }
 
 // Within a minute, the order can't depend on which file was read first, or a restart could change
 // it. The loggers go by name, and the adviser has the last word.
-fn Action.rank(self) -> (Minute, Bool, Str) { (@minute, @logger is none, @logger else "") }
+fn Action.rank(self) -> (Minute, Bool, Bool, Str) {
+  (@minute, @logger is none, @is_provisional, @logger else "")
+}
 
 // `until` is none while the fan is still running.
 pub data FanRun { from: Minute, until: Minute? }
@@ -34,7 +37,7 @@ pub type History {
 
 pub fn History.new() -> History { History {} }
 
-pub fn History.add(edit self, entry: Entry, logger: Str? = none) {
+pub fn History.add(edit self, entry: Entry, logger: Str? = none, is_provisional: Bool = false) {
   // A reading goes to its own sensor, and no entry is dropped.
   claim match entry.event {
     :reading(sensor, temperature) => @logged.get(sensor) is some(series)
@@ -56,10 +59,14 @@ pub fn History.add(edit self, entry: Entry, logger: Str? = none) {
         .add(Reading { minute: entry.minute, temperature })
     }
     :fan(_, _) | :arrival(_) => {
-      action = Action { minute: entry.minute, event: entry.event, logger }
+      action = Action { minute: entry.minute, event: entry.event, logger, is_provisional }
       @actions.insert(@actions.partition_point(other => other.rank() <= action.rank()), action)
     }
   }
+}
+
+pub fn History.forget_provisional(edit self) {
+  @actions.retain(action => not action.is_provisional)
 }
 
 spec fn keeps_readings(before: Map<Text, Series>, after: Map<Text, Series>) -> Bool {
@@ -218,19 +225,51 @@ pub fn History.fan_runs(self, block: Str, night: Night, now: Minute) -> List<Fan
   runs
 }
 
-// Returns the block where the adviser is, or none for the base. Starting a fan puts them at it.
+// Returns the block where the adviser is, or none for the base.
 pub fn History.position(self, night: Night, now: Minute) -> Text? {
-  claim match @tonight(night, now)
-      .last_where(action => action.event is :arrival(_) | :fan(_, true))?.event {
+  spec tonight = @tonight(night, now)
+  claim match tonight.last_where(action => action.moves_adviser(tonight))?.event {
     some(:arrival(block)) => result == block
     some(:fan(block, _)) => result == block
     else => result is none
   }
 
-  for action in reverse @actions_in(night, now) {
-    if action.event is :arrival(block) { return block }
-    if action.event is :fan(block, true) { return block }
+  actions = @actions_in(night, now)
+  match (try actions.last_where(action => action.moves_adviser(actions))).event {
+    :arrival(block) => block
+    :fan(block, _) => block
+    else => panic("a reading isn't an action")
+  }
+}
+
+// Starting a fan puts the adviser at it, unless the start is one half of a slip of the finger. This
+// goes by the minute's first and last presses and not by their number, since a save that's tried
+// again can write a line twice.
+fn Action.moves_adviser(self, actions: [Action]) -> Bool {
+  // An arrival always does, and a logger's word about a fan never does.
+  claim if @event is :arrival(_) { result }
+  claim if @event is :fan(_, is_on) and (@logger is not none or not is_on) { not result }
+
+  // Nor does a start that's taken back in its minute, or that takes a stop back. Any other does.
+  claim if @event is :fan(block, true) and @logger is none and actions.has(self) {
+    told = presses(actions, block, @minute)
+    (if told.size == 2 and told[0].event != told[1].event { not result })
+      and if told.all(press => press.event == @event) { result }
   }
 
-  none
+  if @event is :arrival(_) { return true }
+  :fan(block, true) = @event else return false
+  if @logger is not none { return false }
+  told = presses(actions, block, @minute)
+  told.first()?.event == @event and told.last()?.event == @event
+}
+
+// Returns what the board was told of a block's fan in one minute.
+fn presses(actions: [Action], block: Str, minute: Minute) -> List<Action> {
+  actions.filter(action => {
+    action.minute == minute
+      and action.logger is none
+      and action.event is :fan(name, _)
+      and name == block
+  })
 }

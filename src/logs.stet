@@ -35,7 +35,7 @@ pub fn Logs.new(folder: Path, site: Site, local: Zone) -> Logs {
 
 // The entry counts at once, and is written by the next `sync`.
 pub fn Logs.record(edit self, entry: Entry) {
-  @history.add(entry)
+  @history.add(entry, is_provisional: true)
   @unsaved.push(entry)
 }
 
@@ -110,7 +110,14 @@ fn Logs.start_over(edit self) {
   @bookmarks.clear()
   @skipped_count = 0
   @history = History.new()
-  for entry in @unsaved { @history.add(entry) }
+  @keep_only_unsaved()
+}
+
+// Once an entry has been read back, only its line counts. Another board's lines may have come
+// before it, and a restart would see them in that order.
+fn Logs.keep_only_unsaved(edit self) {
+  @history.forget_provisional()
+  for entry in @unsaved { @history.add(entry, is_provisional: true) }
 }
 
 // A line isn't read until it has its ending, since "-1" may be the start of "-12.5".
@@ -133,6 +140,7 @@ fn Logs.read_on(edit self, name: Str, now: Minute) {
   })
 
   @bookmarks[name] = bookmark
+  if name == own_log { @keep_only_unsaved() }
 }
 
 fn Logs.add_line(edit self, name: Str, number: Size, line: [u8], now: Minute) {

@@ -316,3 +316,21 @@ test "only an arrival, or the adviser's own start that stands, moves them" (deed
     expect board.history.position(april_night(), now) == expected
   }
 }
+
+test "a start that undoes another board's unread stop moves nobody, as after a restart" {
+  var logs = opened(), second = opened()
+  second.record(fan_switch("Hollow", clock("22:05"), false))
+  second.catch_up()
+  logs.record(fan_switch("Hollow", clock("22:05"), true))
+  logs.catch_up()
+  for board in [logs, opened()] {
+    expect board.is_fan_on() and board.history.position(april_night(), clock("22:10")) is none
+  }
+}
+
+test "presses that a failed save wrote twice count as they would once" {
+  (on, off) = ("2027-04-10T22:05Z,Hollow,on\n", "2027-04-10T22:05Z,Hollow,off\n")
+  (lines, is_moved) = each((on + on, true), (on + on + off, false), (off + on + off + on, false))
+  append("board.csv", lines)
+  expect (opened().history.position(april_night(), clock("22:10")) == "Hollow") == is_moved
+}
