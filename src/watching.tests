@@ -219,3 +219,56 @@ test "so does a stop that's undone" {
   expect watch.row("C").ends_with("fan running")
   watch.expect_to_show(["you're at base", "the fan in A, 25m away"])
 }
+
+const clock_warning = "Dead, as a logger's clock is ahead: a1"
+
+test "a sensor whose logger is an hour ahead is dead, whenever the board was started" {
+  var watch = started_at("18:40")
+  log(cooling("a1", 9.0, "03:00") + cooling("c1", 9.0, "02:00") + cooling("p", 12.0, "02:00"))
+  watch.catch_up(clock("02:00"))
+  for board in [watch, started_at("02:00")] {
+    var shown = copy board
+    expect not shown.is_measured("A") and not shown.is_safe("A") and shown.is_safe("C")
+    expect shown.app.warnings == [clock_warning] and shown.shows(clock_warning)
+  }
+}
+
+test "a stray line that's dated next year is warned of, and kills nothing" {
+  log([reading("a1", clock("02:00") + 365 * 1440, -9.0)])
+  log(cooling("a1", 9.0, "02:00") + cooling("c1", 9.0, "02:00") + cooling("p", 12.0, "02:00"))
+  var watch = started_at("02:00")
+  expect watch.is_safe("A")
+  expect watch.app.warnings == ["Skipped 1 line: line 1 of home.csv is dated in the future"]
+}
+
+test "a line that's dated ahead kills its sensor until it's nearly due, and then counts" {
+  evening = cooling("a1", 9.0, "02:30") + cooling("c1", 9.0, "02:30") + cooling("p", 12.0, "02:30")
+  log(evening.filter(entry => entry.minute < clock("02:00")))
+  var watch = started_at("01:59")
+  log([reading("a1", clock("02:30"), -3.0)])
+  for now in clock("02:00")..=clock("02:30") {
+    log(evening.filter(entry => entry.minute == now))
+    watch.catch_up(now)
+    expect watch.is_measured("A") == (now >= clock("02:25"))
+    expect watch.app.warnings.is_empty() == (now >= clock("02:25"))
+    expect watch.row("A").starts_with("A -3.0 ") == (now == clock("02:30"))
+  }
+
+  watch.expect_to_show(["A -3.0 -2.2"])
+}
+
+test "a reading by hand stands alone for a pole or a bud sensor that's ahead" {
+  log(cooling("a1", 1.0, "03:00") + cooling("c1", 9.0, "02:00") + cooling("p", 1.0, "03:00"))
+  var watch = started_at("02:00")
+  expect watch.row("A").ends_with("no fan: air unmeasured")
+  expect watch.app.warnings == ["{clock_warning}, p"]
+  _ = watch.press("r-1.5\rr\x1b[B3.0\r")
+  expect watch.row("A").starts_with("A -1.5 -2.2 ") and watch.row("A").contains(" +4.5 ")
+}
+
+test "the record of a sensor that's ahead goes by its lines' own times" {
+  log(cooling("a1", 1.0, "02:00") + cooling("c1", 9.0, "02:00"))
+  on_time = started_at("02:00").record()
+  log([reading("a1", clock("03:00"), -9.0)])
+  expect started_at("02:00").record() == on_time
+}
