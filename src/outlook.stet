@@ -302,8 +302,8 @@ pub spec fn Outlook.keeps_dead_sensor_rule(
     and not (@facts.is_estimated and @advice is :safe | :can_stop | :check_fan)
 }
 
-// What any sensor's place is known to be at. A stuck sensor's own number counts for nothing, so
-// then only a reading by hand does.
+// What any sensor's place is known to be at. If it's stuck or its clock is ahead, its own number
+// counts for nothing, and only a reading by hand does.
 spec fn believed(site: Site, history: History, weather: Weather, sensor: Str) -> Temperature? {
   if is_discredited(site, history, weather, sensor) {
     return (try history.by_hand.get(sensor)).at(weather.now, site.rules.dead_after)
@@ -314,6 +314,8 @@ spec fn believed(site: Site, history: History, weather: Weather, sensor: Str) ->
 
 spec fn is_discredited(site: Site, history: History, weather: Weather, sensor: Str) -> Bool {
   stuck.has_held_one_number(history, sensor, weather.night, weather.now, site.rules.stuck_after)
+    or (history.logged.get(sensor) is some(series)
+      and any reading in series.readings { 5 < reading.minute - weather.now <= 24 * 60 })
 }
 
 // The same for a bud sensor, which is also stuck if it ignores the cooling. `missed_fall` has its

@@ -272,3 +272,67 @@ test "the record of a sensor that's ahead goes by its lines' own times" {
   log([reading("a1", clock("03:00"), -9.0)])
   expect started_at("02:00").record() == on_time
 }
+
+table Span  | minutes: Int {
+  no_time   | 0
+  a_minute  | 1
+  five      | 5
+  six       | 6
+  half_hour | 30
+  a_day     | 1440
+  just_over | 1441
+  well_over | 1470
+}
+
+type Said = from_a1 | from_p | a1_fault | a1_by_hand | fan_on | here
+data Dated { said: Said, lead: Span, wait: Span }
+type DatedLines = List<Dated> where it.size <= 4
+
+fn Dated.entry(self, now: Minute) -> Entry {
+  Entry {
+    minute: now + @lead.minutes,
+    event: match @said {
+      :from_a1 => :reading("a1", 4.0)
+      :from_p => :reading("p", 4.0)
+      :a1_fault => :reading("a1", none)
+      :a1_by_hand => :hand_reading("a1", 4.0)
+      :fan_on => :fan("C", true)
+      :here => :arrival("C")
+    },
+  }
+}
+
+test "however lines are dated, just the sensors that are ahead are dead, as after a restart" (
+  lines: DatedLines,
+) {
+  var watch = started_at("22:00"), written = List<Entry>()
+  for i, line in lines {
+    written.push(line.entry(watch.app.now()))
+    log(written[i..])
+    watch.catch_up(watch.app.now())
+
+    // Both sensors have just logged a new number.
+    now = watch.app.now() + line.wait.minutes
+    log(["a1", "p"].map(sensor => reading(sensor, now, if i % 2 == 0 { 8.0 } else { 9.0 })))
+    watch.catch_up(now)
+
+    ahead = ["a1", "p"].filter(sensor => {
+      written.any(entry => {
+        entry.event is :reading(name, _) and name == sensor and 5 < entry.minute - now <= 1440
+      })
+    })
+
+    is_read_by_hand =
+      written.any(entry => entry.event is :hand_reading(_, _) and 0 <= now - entry.minute <= 15)
+    is_dead = ahead.has("p") or (ahead.has("a1") and not is_read_by_hand)
+    expect watch.is_measured("A") == not is_dead
+    expect watch.shows("clock is ahead: {ahead.join(", ")}") == not ahead.is_empty()
+    expect watch.shows("is dated in the future") == written.any(entry => {
+      entry.minute - now > if entry.event is :reading(_, _) { 1440 } else { 5 }
+    })
+
+    var restarted = started(now, two_blocks())
+    expect watch.logs.history == restarted.logs.history
+    expect watch.app.warnings == restarted.app.warnings
+  }
+}
