@@ -4,9 +4,6 @@
 - **Is there one person to start the fans?** The board plans for one, who visits them in the order
   that they fall due. That can go back and forth between orchards, and make a fan late that another
   order would reach.
-- **Should a logger whose clock is ahead be believed?** A running board skips its lines, and it's dead.
-  After a restart, those whose time has come count as fresh, and its block can be called safe, with
-  only the warning about skipped lines. Distrusting it instead would let one stray date kill a sensor.
 - **Should the report warn of a last line that has no ending?** It's taken to be still being written,
   and is left out without a word. So is a whole file whose lines end in CR alone.
 
@@ -19,7 +16,7 @@
 5. If I leave when the board says, I reach every machine in time, even when several fall due
    together. If it's too late for that, the board says so.
 6. If the board is stopped and started again, it shows the same night, with all that I told it.
-7. A sensor that the board finds stuck never makes a block safe or supplies the air above.
+7. A sensor that the board finds stuck or ahead of time never makes a block safe or supplies the air above.
 8. Nobody else's fan start changes where my time to leave is counted from.
 
 ## Other rules
@@ -43,9 +40,13 @@
 - A dead pole makes its block estimated. A fan may be recommended for estimated buds, though an estimate
   leans cold. The air above is never estimated.
 - A reading by hand stands for its sensor for `dead_after_minutes`. If the sensor works, the colder counts.
-  If it's stuck, only the reading by hand does.
-- A log's line is read once it has its line ending. One that can't be read, names nothing known or is
-  over 5 minutes in the future is skipped, with a warning, until the logs are next read afresh.
+  If it's stuck or ahead, only the reading by hand does.
+- A log's line is read once it has its line ending. One that can't be read or names nothing known is
+  skipped, with a warning.
+- A sensor, bud or pole, is ahead and so dead while the logs hold a logger's reading or fault for it that's
+  dated more than 5 minutes and at most 24 hours ahead. One warning names all such sensors, and comes first.
+- A logger's reading that's further ahead, or any other line that's over 5 minutes ahead, kills nothing, and
+  is warned of as skipped meanwhile. Every line counts once its time has come, and the record goes by its time.
 - A local time in the hour that's repeated when the clocks go back is taken for the earlier one.
 - If logs/board.csv ends in a line with no ending, as after a power cut, the next entry marks that line
   `(cut short)`. It never counts, and is warned of until it's mended or removed.
@@ -62,6 +63,7 @@
   and clear nights count most.
 - A dead sensor is estimated as the colder of what the working ones suggest and where it was heading
   when it last changed or was read by hand. One whose hollow isn't learned yet is taken for the coldest.
+  One that's ahead is also no warmer than where it was heading when it was last read by hand.
 - Time left is until the limit, and doesn't take travel off. The time to leave does, and aims at the margin.
 - After the blocks that will reach their limit come those with no data, and then the rest.
 - A drive between two orchards is taken to go by way of the base. The time to leave for a later fan

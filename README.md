@@ -56,6 +56,10 @@ A sensor, at bud height or on a pole, is dead once it has logged one number for 
 since sunset. **A stuck sensor can pass for that long,** and its block can be called safe meanwhile.
 A coarse one, which moves in half or whole degrees, may need a longer setting.
 
+A sensor is also dead, with a warning, while the logs hold a reading from it that's dated more than
+5 minutes and at most 24 hours ahead. **A wrong clock is only noticed while it has lines ahead.** If its
+logger stops, or sends its lines late, old readings can pass for fresh ones.
+
 ## What's proved
 
 The proofs begin with the lines once they've been read from the logs, and end with the board that's
@@ -63,15 +67,16 @@ worked out from them. Of the screen, they cover only the headline's words and th
 Advice column. They're about calls that return, and don't rule out a panic.
 
 - **Fans.** A fan is recommended only where the block's own pole has a current reading that's at least
-  `min_inversion` above the buds. If the pole is stuck, only a reading by hand will do. Where it has, the fan is recommended if the buds are projected to
+  `min_inversion` above the buds. If the pole is stuck or ahead of time, only a reading by hand will do. Where it has, the fan is recommended if the buds are projected to
   come within the margin, unless the last that was said of it tonight is that it's on. The buds may be
   an estimate, which is only tested.
-- **Dead sensors.** A block is marked as estimated just when one of its sensors is silent, faulty or
-  stuck, and hasn't just been read by hand. It's then never called safe, and its fan isn't stopped or
-  questioned. A stuck sensor's number is never taken for the buds or the air above. Any sensor is stuck
-  once it has logged one number for `stuck_after_minutes`. A bud sensor is also stuck if it ignores 2 °C
-  of cooling. A running fan can excuse that, but not as the ground for "safe" or "fan can stop". The 2 °C
-  goes by the night's fit and by when fans stirred the air, and both of those are only tested.
+- **Dead sensors.** A block is marked as estimated just when one of its sensors is silent, faulty,
+  stuck or ahead of time, and hasn't just been read by hand. It's then never called safe, and its fan
+  isn't stopped or questioned. The number from a sensor that's stuck or ahead is never taken as measured,
+  for the buds or the air above. Any sensor is stuck once it has logged one number for
+  `stuck_after_minutes`. A bud sensor is also stuck if it ignores 2 °C of cooling. A running fan can excuse
+  that, but not as the ground for "safe" or "fan can stop". The 2 °C goes by the night's fit and by when
+  fans stirred the air, and both of those are only tested.
 - **Safe.** The buds are never taken to be warmer than a working sensor says. No block is called safe
   while it's within the margin of its limit or projected to be, nor without a fit before the cooling ends.
 - **The record.** Each of a row's totals is just the number of tonight's minutes in which at least one
@@ -96,7 +101,8 @@ Advice column. They're about calls that return, and don't rule out a panic.
   test lets any of the sensors stick or fall silent, and compares the estimates with the truth.
 - Reading and saving the logs, and so that a restart shows the same night. The tests fail the disk and
   cut the power during a save, cut a line short at every byte, and compare two running boards with a
-  fresh one after generated entries from four writers, and after generated edits of a log.
+  fresh one after generated entries from four writers, generated edits of a log, and generated lines
+  that are dated ahead.
 - The rest of the screen, including that the most urgent blocks are in sight.
 - The bell, the alarm's other causes, the lowest temperature, the minutes with a dead sensor, and the
   report. One test checks the report against a separate count of a million readings.

@@ -93,8 +93,8 @@ fn mean_level(offsets: Map<Text, F64>, temperatures: [(Text, F64)]) -> F64 {
 // another.
 pub fn Hollows.offset(self, sensor: Str) -> Degrees? { to_degrees(try @offsets.get(sensor)) }
 
-// Returns what a sensor would show now, going by the others, or none if they're all dead, `stuck`
-// or stirred. One that has never been seen is taken for the coldest hollow.
+// Returns what a sensor would show now, going by the others, or none if they're all silent,
+// `distrusted` or stirred. One that has never been seen is taken for the coldest hollow.
 pub fn Hollows.estimate(
   self,
   site: Site,
@@ -102,9 +102,9 @@ pub fn Hollows.estimate(
   stirring: Stirring,
   sensor: Str,
   now: Minute,
-  stuck: Set<Text>,
+  distrusted: Set<Text>,
 ) -> Degrees? {
-  sensors = site.bud_sensors().filter(other => other != sensor and not stuck.has(other))
+  sensors = site.bud_sensors().filter(other => other != sensor and not distrusted.has(other))
   others = unstirred(site, history, stirring, sensors.keys(), now)
   if others.is_empty() { return none }
 

@@ -17,14 +17,10 @@ const hand_mark = " by hand"
 const cut_mark = " (cut short)"
 pub const cut_ending = "{cut_mark}\n"
 
-// A logger whose clock is further ahead than this would make old readings pass for fresh ones.
-const max_minutes_ahead = 5
-
 pub table Problem | message: Str {
   malformed       | "isn't a time, a name and a value"
   cut_short       | "was cut short"
   bad_time        | "has a time that can't be read"
-  in_the_future   | "is dated in the future"
   unknown_name    | "names no sensor, fan or block"
 }
 
@@ -49,7 +45,7 @@ pub fn LineReader.new(site: Site, local: Zone) -> LineReader {
 }
 
 // Returns none for a blank line or a header.
-pub fn LineReader.read(self, line: [u8], now: Minute) -> Entry? {
+pub fn LineReader.read(self, line: [u8]) -> Entry? {
   if line.trim_end().ends_with(cut_mark) { fail Problem.cut_short }
   text = line.utf8() else fail Problem.malformed
   rows = csv.rows(text.trim(), ',') catch _ { fail Problem.malformed }
@@ -58,7 +54,6 @@ pub fn LineReader.read(self, line: [u8], now: Minute) -> Entry? {
   if time.trim().equals_no_case_ascii("time") { return none }
 
   minute = @read_time(time.trim()) else fail Problem.bad_time
-  if minute > now + max_minutes_ahead { fail Problem.in_the_future }
   Entry { minute, event: @read_event(name.trim(), value.trim()) else fail Problem.unknown_name }
 }
 

@@ -2,9 +2,7 @@ import ./fixtures { clock, fan_switch, pacific_time, reading, site_json, small_s
 import ./site { Block, Name, Orchard }
 import ./units { Temperature }
 
-fn read(line: [u8]) -> Entry? {
-  LineReader.new(small_site(), pacific_time()).read(line, clock("23:00"))
-}
+fn read(line: [u8]) -> Entry? { LineReader.new(small_site(), pacific_time()).read(line) }
 
 test "a time may have any offset, or be local" {
   time = each("2027-04-10T22:05:59Z", "2027-04-10T15:05:00-07:00", "2027-04-10 15:05")
@@ -13,7 +11,7 @@ test "a time may have any offset, or be local" {
 
 test "a local time that the clocks show twice is taken for the earlier" {
   reader = LineReader.new(small_site(), pacific_time())
-  entry = reader.read("2027-11-07T01:30,h1,1", fixtures.utc("2027-11-07T12:00:00Z"))
+  entry = reader.read("2027-11-07T01:30,h1,1")
   expect entry?.minute == fixtures.utc("2027-11-07T08:30:00Z")
 }
 
@@ -35,7 +33,6 @@ test "a bad line is refused with its reason" {
   expect read("2027-04-10T22:05Z,h1") fails :malformed
   expect read("2027-04-10T22:05Z,h1,-2,5") fails :malformed
   expect read("yesterday,h1,1") fails :bad_time
-  expect read("2027-04-10T23:06Z,h1,1") fails :in_the_future
   expect read("2027-04-10T23:05Z,h9,1") fails :unknown_name
   expect read("2027-04-10T23:05Z,Bench,on") fails :unknown_name
   expect read("2027-04-10T23:05Z,Nowhere,here") fails :unknown_name
@@ -54,7 +51,7 @@ test "what the board writes reads back" {
     Entry { minute, event: :arrival(none) },
   )
 
-  expect LineReader.new(site, pacific_time()).read(write(entry, pacific_time()), minute) == entry
+  expect LineReader.new(site, pacific_time()).read(write(entry, pacific_time())) == entry
 }
 
 test "so does any reading by hand, whatever the names" (name: Name, temperature: Temperature) {
@@ -66,7 +63,7 @@ test "so does any reading by hand, whatever the names" (name: Name, temperature:
   typed = Unit.fahrenheit.read("{temperature}") else -76.0
   for event in [Event.hand_reading(name, typed), :fan(name, true), :arrival(name)] {
     entry = Entry { minute: clock("22:05"), event }
-    expect reader.read(write(entry, pacific_time()), entry.minute) == entry
+    expect reader.read(write(entry, pacific_time())) == entry
   }
 }
 

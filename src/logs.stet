@@ -3,6 +3,7 @@
 import io
 import xxh { Xxh64 }
 import zone { Zone }
+import ./ahead
 import ./history { Entry, History }
 import ./log_line { LineReader }
 import ./site { Site }
@@ -13,6 +14,10 @@ const own_log = "board.csv"
 // How far a file has been read. `hash` shows whether what was read is still there, and `stat` is
 // the file as it was when that was last known.
 data Bookmark { stat: io.Stat, offset: Size = 0, line_count: Size = 0, hash: Xxh64 = Xxh64.new() }
+
+// A line that's warned of as dated in the future, `until` that minute. `skipped_before` is how many
+// lines that can't be used had been read by then.
+data Stray { file: Text, number: Size, until: Minute, skipped_before: Size }
 
 pub type Logs {
   folder: Path,
@@ -25,6 +30,9 @@ pub type Logs {
   // The lines that couldn't be used, and the last of them.
   skipped_count: Size = 0,
   last_skipped: Text = "",
+  strays: List<Stray> = [],
+  // The time of the last `sync`.
+  now: Minute = 0,
   // What went wrong in the last `sync`.
   pub readonly failures: List<Text> = [],
 }
@@ -42,6 +50,8 @@ pub fn Logs.record(edit self, entry: Entry) {
 // Writes what's unsaved and reads what's new. The frost won't wait for a full disk or one bad file,
 // so a failure is only noted, and tried again next time.
 pub fn Logs.sync(edit self, now: Minute) {
+  @now = now
+  @strays.retain(stray => now < stray.until)
   @failures.clear()
   @save() catch e { @failures.push("Not saved: {e}") }
   names = @log_names() catch e { return @failures.push("Can't read {e}") }
@@ -54,13 +64,32 @@ pub fn Logs.sync(edit self, now: Minute) {
   }
 
   for name in names {
-    @read_on(name, now) catch e { @failures.push("Can't read {e}") }
+    @read_on(name) catch e { @failures.push("Can't read {e}") }
   }
 }
 
 pub fn Logs.warnings(self) -> List<Text> {
-  if @skipped_count == 0 { return @failures }
-  @failures + ["Skipped {@skipped_count.with_noun("line", "lines")}: {@last_skipped}"]
+  var warnings = List<Text>()
+  sensors = @history.logged.keys().filter(sensor => ahead.is_ahead(@history, sensor, @now))
+  if not sensors.is_empty() {
+    warnings.push("Dead, as a logger's clock is ahead: {sensors.sorted().join(", ")}")
+  }
+
+  warnings.extend(@failures)
+  count = @skipped_count + @strays.size
+  if count > 0 {
+    warnings.push("Skipped {count.with_noun("line", "lines")}: {@last_reason()}")
+  }
+
+  warnings
+}
+
+fn Logs.last_reason(self) -> Text {
+  if @strays.last() is some(stray) and stray.skipped_before == @skipped_count {
+    return "line {stray.number} of {stray.file} is dated in the future"
+  }
+
+  @last_skipped
 }
 
 pub fn Logs.unsaved_lines(self) -> Text {
@@ -109,6 +138,7 @@ fn Logs.has_only_grown(edit self, name: Str) -> Bool {
 fn Logs.start_over(edit self) {
   @bookmarks.clear()
   @skipped_count = 0
+  @strays.clear()
   @history = History.new()
   @keep_only_unsaved()
 }
@@ -121,7 +151,7 @@ fn Logs.keep_only_unsaved(edit self) {
 }
 
 // A line isn't read until it has its ending, since "-1" may be the start of "-12.5".
-fn Logs.read_on(edit self, name: Str, now: Minute) {
+fn Logs.read_on(edit self, name: Str) {
   file = io.open("{@folder}/{name}")
   var bookmark = copy @bookmarks.get(name) else Bookmark { stat: file.stat() }
   var line = List<u8>()
@@ -131,7 +161,7 @@ fn Logs.read_on(edit self, name: Str, now: Minute) {
       if byte != '\n' { continue }
       bookmark.offset += line.size
       bookmark.line_count += 1
-      @add_line(name, bookmark.line_count, line, now)
+      @add_line(name, bookmark.line_count, line)
       bookmark.hash.add(line)
       line.clear()
     }
@@ -143,14 +173,17 @@ fn Logs.read_on(edit self, name: Str, now: Minute) {
   if name == own_log { @keep_only_unsaved() }
 }
 
-fn Logs.add_line(edit self, name: Str, number: Size, line: [u8], now: Minute) {
-  entry = @reader.read(line, now) catch problem {
+fn Logs.add_line(edit self, name: Str, number: Size, line: [u8]) {
+  entry = @reader.read(line) catch problem {
     @skipped_count += 1
     @last_skipped = "line {number} of {name} {problem.message}"
     return
   }
 
-  if entry is some(found) {
-    @history.add(found, if name == own_log { none } else { name })
+  found = entry else return
+  @history.add(found, if name == own_log { none } else { name })
+  until = ahead.stray_until(found)
+  if @now < until {
+    @strays.push(Stray { file: name, number, until, skipped_before: @skipped_count })
   }
 }

@@ -334,3 +334,19 @@ test "presses that a failed save wrote twice count as they would once" {
   append("board.csv", lines)
   expect (opened().history.position(april_night(), clock("22:10")) == "Hollow") == is_moved
 }
+
+test "lines from the future are counted with the bad ones, until they're nearly due" {
+  (bad, early) = ("oops\n", "2027-04-10T22:16Z,Hollow,on\n")
+  (lines, last, bad_line) = each(
+    (bad + early, "is dated in the future", 1),
+    (early + bad, "isn't a time, a name and a value", 2),
+  )
+
+  append("home.csv", lines)
+  var logs = opened()
+  expect logs.warnings() == ["Skipped 2 lines: line 2 of home.csv {last}"]
+  logs.sync(clock("22:11"))
+  expect logs.warnings()
+    == ["Skipped 1 line: line {bad_line} of home.csv isn't a time, a name and a value"]
+  expect logs.history.fan_runs("Hollow", april_night(), clock("22:16")).size == 1
+}

@@ -1,5 +1,6 @@
 // Works out where one block stands now, and where it's heading.
 import ./advice { Advice, Facts, Fan, advise }
+import ./ahead
 import ./cooling { Cooling, Curve }
 import ./history { History }
 import ./hollows { Hollows }
@@ -81,6 +82,7 @@ fn is_distrusted(site: Site, history: History, weather: Weather, sensor: Str) ->
   claim result == is_discredited(site, history, weather, sensor)
 
   stuck.is_stuck(history, sensor, weather.night, weather.now, site.rules.stuck_after)
+    or ahead.is_ahead(history, sensor, weather.now)
 }
 
 fn is_bud_sensor_distrusted(site: Site, history: History, weather: Weather, sensor: Str) -> Bool {
@@ -125,15 +127,28 @@ fn missed_fall(history: History, weather: Weather, sensor: Str) -> Degrees? {
 fn estimate(site: Site, history: History, weather: Weather, sensor: Str) -> Degrees? {
   dead = site.bud_sensors().filter(other => is_bud_sensor_distrusted(site, history, weather, other))
   suggested = weather.hollows.estimate(site, history, weather.stirring, sensor, weather.now, dead)
-  [suggested, carried_forward(history, weather, sensor)].filter_map(guess => guess).min()
+
+  // A number that it has gone on repeating isn't news.
+  since = history.repeating_since(sensor, weather.night.sunset, weather.now)
+  var guesses: List<Degrees?> = [suggested, carried_forward(history, weather, sensor, since)]
+
+  // If its clock is ahead, its latest lines may be older than the last reading by hand.
+  if ahead.is_ahead(history, sensor, weather.now) {
+    guesses.push(carried_forward(history, weather, sensor, weather.night.sunset - 1))
+  }
+
+  guesses.filter_map(guess => guess).min()
 }
 
 // Carries the last news of a sensor tonight down the curve, which says nothing about the morning.
-// A number that it has gone on repeating isn't news.
-fn carried_forward(history: History, weather: Weather, sensor: Str) -> Degrees? {
+fn carried_forward(
+  history: History,
+  weather: Weather,
+  sensor: Str,
+  logged_through: Minute?,
+) -> Degrees? {
   if weather.now > weather.night.coldest() { return none }
-  since = history.repeating_since(sensor, weather.night.sunset, weather.now)
-  readings = history.readings(sensor, weather.night.sunset, weather.now, logged_through: since)
+  readings = history.readings(sensor, weather.night.sunset, weather.now, logged_through)
   last = try readings.last_where(reading => reading.temperature is not none)
   (try last.temperature) - (try weather.cooling.curve(sensor)).fall(last.minute, weather.now)
 }

@@ -336,3 +336,12 @@ test "however lines are dated, just the sensors that are ahead are dead, as afte
     expect watch.app.warnings == restarted.app.warnings
   }
 }
+
+test "the estimate for a sensor that's ahead goes on from a colder reading by hand" {
+  log(cooling("a1", 9.0, "03:00") + cooling("c1", 9.0, "02:00") + cooling("p", 12.0, "02:00"))
+  log([Entry { minute: clock("01:40"), event: :hand_reading("a1", -1.5) }])
+  var watch = started_at("02:00")
+
+  // The night's fit alone gives -1.6, but that reading also steepens a1's own last 90 minutes.
+  expect watch.row("A").starts_with("A -1.8 est ") and watch.row("A").ends_with("start fan")
+}
