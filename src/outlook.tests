@@ -334,3 +334,9 @@ test "with a longer setting, coarse sensors aren't dead when clouds stop the coo
 
   expect hollow_at(after_sunset(600), entries, all_day).spots.all(spot => spot.is_measured)
 }
+
+test "a stuck sensor's number doesn't freshen a reading by hand that happens to agree" {
+  now = after_sunset(400)
+  by_hand = Entry { minute: now - 12, event: :hand_reading("h1", 3.9) }
+  expect hollow_at(now, frost_with_stuck_h1(now) + [by_hand]).spots[0].as_of == now - 12
+}

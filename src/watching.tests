@@ -345,3 +345,19 @@ test "the estimate for a sensor that's ahead goes on from a colder reading by ha
   // The night's fit alone gives -1.6, but that reading also steepens a1's own last 90 minutes.
   expect watch.row("A").starts_with("A -1.8 est ") and watch.row("A").ends_with("start fan")
 }
+
+test "a stuck sensor's flat fit doesn't make safe a block whose own sensor has only just begun" {
+  log(steady("a1", 5.0, "18:40", "02:00") + cooling("p", 9.0, "02:00"))
+  log([reading("c1", clock("02:00"), -1.0)])
+  var watch = started_at("02:00")
+  expect watch.row("C").ends_with("keep watch")
+}
+
+test "nor does one that flattens the fit of a night whose cooling has only paused" {
+  // It seems to move in whole degrees, so its repeats are taken for a cloudy night's.
+  log([reading("a1", clock("18:39"), 6.0)] + steady("a1", 5.0, "18:40", "01:00"))
+  log(clear_night("c1", 6.6, 0.4, clock("23:25")) + cooling("p", 9.0, "01:00"))
+  log(steady("c1", 0.0, "23:30", "00:55") + [reading("c1", clock("01:00"), 0.1)])
+  var watch = started_at("01:00")
+  expect watch.row("C").contains("fan: leave by")
+}
