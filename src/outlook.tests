@@ -340,3 +340,37 @@ test "a stuck sensor's number doesn't freshen a reading by hand that happens to 
   by_hand = Entry { minute: now - 12, event: :hand_reading("h1", 3.9) }
   expect hollow_at(now, frost_with_stuck_h1(now) + [by_hand]).spots[0].as_of == now - 12
 }
+
+type Level = Int where 0 <= it <= 30
+type Lull = Int where 0 <= it <= 60
+type Untrue = sticks_at(Lull) | runs_ahead(Tenth)
+
+test "no block is safe on lines from a sensor that's stuck or ahead" (
+  untrue: Untrue,
+  level: Level,
+  lull: Lull,
+  is_put_out_late: Bool,
+) {
+  // The Hollow cools until a lull, in which its sensors flicker. It ends `level` tenths above -1.
+  now = after_sunset(420)
+  var entries = clear_night("hp", 9.0, 0.2, now)
+  for minutes in (if is_put_out_late { 410 } else { 0 })..=420 by 5 {
+    to_fall = 0.4 * (F64(lull * 5).sqrt() - F64(min(minutes, lull * 5)).sqrt())
+    air = F64(level + minutes % 2) / 10.0 - 1.0 + to_fall
+    shown = Degrees.from_float(air, :half_up) else panic("it's finite")
+    for sensor in ["h1", "h2"] { entries.push(reading(sensor, after_sunset(minutes), shown)) }
+  }
+
+  var lines = List<Entry>()
+  match untrue {
+    :sticks_at(onset) => {
+      entries += clear_night("b1", 6.0, 0.0, after_sunset(min(onset, 1) * 5) - 1)
+      lines =
+        clear_night("b1", 5.0, 0.0, now).filter(line => line.minute >= after_sunset(onset * 5))
+    }
+    :runs_ahead(rate) => lines = clear_night("b1", 5.0, F64(rate - 3) / 10.0, now + 60)
+  }
+
+  is_safe = hollow_at(now, entries + lines).advice is :safe
+  expect not is_safe or hollow_at(now, entries).advice is :safe
+}
