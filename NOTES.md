@@ -57,6 +57,9 @@
 - A number that a sensor is still repeating, or repeated to the end of a night, teaches the night's
   fit and the hollows nothing. The fit does keep the repeats of a sensor that moves in half or whole
   degrees. If there's nothing else to fit, the night is taken to be steady.
+- Once a bud sensor is found stuck or ahead, the night is also fitted without its repeats, or without all
+  that it has logged if it's ahead, and the steeper fit counts. If that leaves nothing to fit, no block is
+  safe before the cooling ends, even on a reading by hand.
 - While a fan runs, and for 30 minutes after, its block's readings teach nothing, and the block isn't
   safe before the cooling ends. A block whose fan is running is never safe.
 - Hollows are learned from tonight and the seven nights before. Each counts half as much as the next,

@@ -99,6 +99,7 @@ Advice column. They're about calls that return, and don't rule out a panic.
 - The projection: the cooling fit, sunset and sunrise, which readings a fan has stirred, the learned
   hollows and the estimates. They've been tried on made-up nights, and not on a real orchard's. A generated
   test lets any of the sensors stick or fall silent, and compares the estimates with the truth.
+  Another checks that a sensor that's stuck or ahead doesn't make a different block safe through the fit.
 - Reading and saving the logs, and so that a restart shows the same night. The tests fail the disk and
   cut the power during a save, cut a line short at every byte, and compare two running boards with a
   fresh one after generated entries from four writers, generated edits of a log, and generated lines

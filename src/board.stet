@@ -32,7 +32,14 @@ pub fn Board.of(site: Site, history: History, now: Minute) -> Board {
   claim round.is_just_in_time(result.trips)
 
   weather = Weather.of(site, history, now)
-  rows = by_urgency(every_row(site, history, weather))
+  unordered = every_row(site, history, weather)
+  prove every row in unordered { row.keeps_rules(site, history, weather) }
+  spec before = unordered
+  rows = by_urgency(unordered)
+  prove every row in rows {
+    any given in before { identical(row, given) }
+  }
+
   prove every row in rows { row.keeps_rules(site, history, weather) }
   position = history.position(weather.night, now).map(block => find_place(rows, block))
   trips = round.plan(machines_to_start(rows), position, now)

@@ -1,5 +1,6 @@
 // Fits the night's cooling. Under a clear sky, the air at the ground falls by the square root of
 // the time since sunset (Brunt, 1932), so a fit is a straight line against that root.
+import ./ahead
 import ./history { History }
 import ./night { Night }
 import ./series { Reading }
@@ -70,14 +71,18 @@ pub type Cooling {
   // The fit of all the bud sensors since sunset, or none if there's too little to go by.
   pub readonly overall: Curve?,
   recent_rates: Map<Text, F64>,
+  // Whether there's a fit only thanks to sensors that are stuck or ahead.
+  pub readonly is_doubtful: Bool = false,
 }
 
+// It leaves out what the `distrusted` sensors have logged since they went wrong.
 pub fn Cooling.fit(
   site: Site,
   history: History,
   stirring: Stirring,
   night: Night,
   now: Minute,
+  distrusted: Set<Text> = Set(),
 ) -> Cooling {
   claim if result.overall is some(curve) { curve.night == night }
 
@@ -85,12 +90,17 @@ pub fn Cooling.fit(
   recently = max(night.sunset, through - recent_minutes)
   var trends = List<Trend>(), trends_with_repeats = List<Trend>(), recent_rates = Map<Text, F64>()
   for sensor in site.bud_sensors() {
-    trusted = trusted_readings(history, sensor, night.sunset, through)
-    if Trend.of(trusted, stirring, night, sensor) is some(trend) { trends.push(trend) }
-
-    readings = history.readings(sensor, night.sunset, through)
+    since = if distrusted.has(sensor) { wrong_since(history, sensor, night, now) } else { none }
+    logged_through = since.map(minute => min(minute - 1, through))
+    readings = history.readings(sensor, night.sunset, through, logged_through)
     if Trend.of(readings, stirring, night, sensor) is some(trend) {
       trends_with_repeats.push(trend)
+      if since is not none { trends.push(trend) }
+    }
+
+    if since is none {
+      trusted = trusted_readings(history, sensor, night.sunset, through)
+      if Trend.of(trusted, stirring, night, sensor) is some(trend) { trends.push(trend) }
     }
 
     recent = readings.filter(reading => reading.minute >= recently)
@@ -103,6 +113,28 @@ pub fn Cooling.fit(
   if trends.is_empty() { trends = trends_with_repeats }
   if trends.is_empty() { return Cooling { overall: none, recent_rates } }
   Cooling { overall: Curve { night, rate: max(rate_of(trends), 0.0) }, recent_rates }
+}
+
+// Nothing tells when a clock went wrong, so that's taken to be all night.
+fn wrong_since(history: History, sensor: Str, night: Night, now: Minute) -> Minute? {
+  if ahead.is_ahead(history, sensor, now) { return night.sunset }
+  history.repeating_since(sensor, night.sunset, now)
+}
+
+// Takes the steeper of each rate here and in `sound`, the fit without the distrusted sensors. So
+// those can make the night look colder, and carry an estimate on, but can't make it look milder.
+pub fn Cooling.check_against(edit self, sound: Cooling) {
+  claim @overall?.night == (old @overall)?.night
+
+  @is_doubtful = @overall is not none and sound.overall is none
+  if edit @overall is some(curve) and sound.overall is some(other) {
+    curve.rate = max(curve.rate, other.rate)
+  }
+
+  for sensor, rate in sound.recent_rates {
+    edit kept = @recent_rates.get_or_insert(sensor, rate)
+    kept = max(kept, rate)
+  }
 }
 
 // A sensor is projected by the steeper of the night's fit and its own recent one. A lull in the

@@ -28,7 +28,17 @@ pub fn Weather.of(site: Site, history: History, now: Minute) -> Weather {
   night = Night.containing(site, now)
   stirring = Stirring.of(site, history, night, now)
   cooling = Cooling.fit(site, history, stirring, night, now)
-  Weather { now, night, stirring, cooling, hollows: Hollows.learn(site, history, now) }
+  hollows = Hollows.learn(site, history, now)
+  var weather = Weather { now, night, stirring, cooling, hollows }
+
+  // Without the sensors that are found out, the fit may be steeper, and so find out more.
+  var left_out = Set<Text>()
+  loop {
+    distrusted = distrusted_bud_sensors(site, history, weather)
+    if left_out.has_all(distrusted) { return weather }
+    left_out.add_all(distrusted)
+    weather.cooling.check_against(Cooling.fit(site, history, stirring, night, now, left_out))
+  }
 }
 
 // A sensor that shows none of this much cooling is stuck. It allows for one that reads whole
@@ -51,12 +61,15 @@ pub data Spot {
 fn Spot.of(site: Site, history: History, weather: Weather, sensor: Str) -> Spot {
   claim result.is_spot_of(site, history, weather, sensor)
 
-  shown = if is_bud_sensor_distrusted(site, history, weather, sensor) {
+  is_hand_only = is_bud_sensor_distrusted(site, history, weather, sensor)
+  shown = if is_hand_only {
     history.read_by_hand(sensor, weather.now, site.rules.dead_after)
   } else {
     history.measured(sensor, weather.now, site.rules.dead_after)
   }
 
+  as_of =
+    shown.map(number => read_at(history, weather.now, site.rules, sensor, number, is_hand_only))
   Spot {
     sensor,
     is_measured: shown is not none,
@@ -65,14 +78,21 @@ fn Spot.of(site: Site, history: History, weather: Weather, sensor: Str) -> Spot 
     } else {
       estimate(site, history, weather, sensor)
     },
-    as_of: shown.map(number => read_at(history, weather.now, site.rules, sensor, number))
-      else weather.now,
+    as_of: as_of else weather.now,
     curve: weather.cooling.curve(sensor),
   }
 }
 
-fn read_at(history: History, now: Minute, rules: Rules, sensor: Str, shown: Temperature) -> Minute {
-  readings = history.readings(sensor, now - rules.dead_after, now)
+fn read_at(
+  history: History,
+  now: Minute,
+  rules: Rules,
+  sensor: Str,
+  shown: Temperature,
+  is_hand_only: Bool,
+) -> Minute {
+  from = now - rules.dead_after
+  readings = history.readings(sensor, from, now, if is_hand_only { from - 1 } else { now })
   readings.last_where(reading => reading.temperature == shown)?.minute
     else panic("what a sensor shows is one of its recent readings")
 }
@@ -90,6 +110,10 @@ fn is_bud_sensor_distrusted(site: Site, history: History, weather: Weather, sens
     or (missed_fall(history, weather, sensor) is some(missed) and missed >= stuck_fall(site.unit))
 }
 
+fn distrusted_bud_sensors(site: Site, history: History, weather: Weather) -> Set<Text> {
+  site.bud_sensors().filter(sensor => is_bud_sensor_distrusted(site, history, weather, sensor))
+}
+
 fn air_above(site: Site, history: History, weather: Weather, pole: Str) -> Temperature? {
   claim result == believed(site, history, weather, pole)
 
@@ -100,10 +124,10 @@ fn air_above(site: Site, history: History, weather: Weather, pole: Str) -> Tempe
   history.measured(pole, weather.now, site.rules.dead_after)
 }
 
-// A bud sensor that repeats one number may be found out sooner by the cooling. This returns
-// how far the night has cooled since that number last changed. While a fan may be what's holding it
-// steady, only the cooling from before the fan counts. That excuse ends with the cooling, since the
-// fan is then to be stopped on this sensor's word, and one that works will soon show the sun.
+// A bud sensor that repeats one number may be found out sooner by the cooling. This returns how far
+// the night has cooled since that number last changed. While a fan may be what's holding it steady,
+// only the cooling from before the fan counts. That excuse ends with the cooling, since the fan is
+// then to be stopped on this sensor's word, and one that works will soon show the sun.
 fn missed_fall(history: History, weather: Weather, sensor: Str) -> Degrees? {
   claim every fall: Degrees {
     (result is some(missed) and missed >= fall) == is_steady_through(history, weather, sensor, fall)
@@ -125,7 +149,7 @@ fn missed_fall(history: History, weather: Weather, sensor: Str) -> Degrees? {
 
 // Takes the colder of what the other sensors suggest and where this one was heading.
 fn estimate(site: Site, history: History, weather: Weather, sensor: Str) -> Degrees? {
-  dead = site.bud_sensors().filter(other => is_bud_sensor_distrusted(site, history, weather, other))
+  dead = distrusted_bud_sensors(site, history, weather)
   suggested = weather.hollows.estimate(site, history, weather.stirring, sensor, weather.now, dead)
 
   // A number that it has gone on repeating isn't news.
@@ -211,9 +235,11 @@ pub fn Outlook.of(site: Site, history: History, weather: Weather, block: Block) 
     result.facts.due is some(due) and weather.now <= due <= limit and result.advice is not :safe
   }
 
-  // Until the cooling is over, "safe" takes a fit, and air that no fan has stirred.
+  // Until the cooling is over, "safe" takes a fit that isn't in doubt, and air that no fan has
+  // stirred.
   claim if result.advice is :safe and weather.now < weather.night.coldest() {
     weather.cooling.overall is not none
+      and not weather.cooling.is_doubtful
       and every sensor in block.sensors { not weather.stirring.covers(sensor, weather.now) }
   }
 
@@ -249,7 +275,9 @@ pub fn Outlook.of(site: Site, history: History, weather: Weather, block: Block) 
     is_estimated: is_pole_dead or spots.any(spot => not spot.is_measured),
     due: first_to_reach(spots, block.tolerates + site.rules.margin, now),
     is_foreseeable: now >= weather.night.coldest()
-      or (weather.cooling.overall is not none and not is_stirred),
+      or (weather.cooling.overall is not none
+        and not weather.cooling.is_doubtful
+        and not is_stirred),
     is_morning: now >= weather.night.coldest(),
     fan: fan_state(history, weather, block),
   }
@@ -318,9 +346,9 @@ pub spec fn Outlook.keeps_dead_sensor_rule(
 }
 
 // What any sensor's place is known to be at. If it's stuck or its clock is ahead, its own number
-// counts for nothing, and only a reading by hand does.
+// counts for nothing, and only a reading by hand does. `is_distrusted` has its own claim.
 spec fn believed(site: Site, history: History, weather: Weather, sensor: Str) -> Temperature? {
-  if is_discredited(site, history, weather, sensor) {
+  if is_distrusted(site, history, weather, sensor) {
     return (try history.by_hand.get(sensor)).at(weather.now, site.rules.dead_after)
   }
 

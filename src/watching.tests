@@ -351,6 +351,7 @@ test "a stuck sensor's flat fit doesn't make safe a block whose own sensor has o
   log([reading("c1", clock("02:00"), -1.0)])
   var watch = started_at("02:00")
   expect watch.row("C").ends_with("keep watch")
+  expect watch.press("\x1b[B").any(line => line.contains("The fit has only dead sensors"))
 }
 
 test "nor does one that flattens the fit of a night whose cooling has only paused" {
@@ -360,4 +361,26 @@ test "nor does one that flattens the fit of a night whose cooling has only pause
   log(steady("c1", 0.0, "23:30", "00:55") + [reading("c1", clock("01:00"), 0.1)])
   var watch = started_at("01:00")
   expect watch.row("C").contains("fan: leave by")
+}
+
+test "a stuck sensor's repeats don't hide the fall that's being read by hand" {
+  log(
+    steady("a1", 5.0, "18:40", "02:00") + cooling("c1", 9.0, "02:00") + cooling("p", 9.0, "02:00")
+  )
+  readings: List<(Text, Temperature)> = [("00:30", 2.5), ("01:15", 1.5), ("02:00", 0.5)]
+  log(readings.map(((time, shown)) => Entry {
+    minute: clock(time),
+    event: :hand_reading("a1", shown),
+  }))
+
+  var watch = started_at("02:00")
+  expect watch.is_measured("A") and watch.row("A").contains("fan: leave by")
+}
+
+test "a site's only bud sensor still gets its fan when a stray line kills it" {
+  log(
+    cooling("a1", 2.5, "02:00") + cooling("p", 9.0, "02:00") + [reading("a1", clock("09:00"), 9.0)]
+  )
+  var watch = started_at("02:00")
+  expect watch.row("A").starts_with("A -1.7 est ") and watch.row("A").ends_with("GO NOW: start fan")
 }
