@@ -98,6 +98,24 @@ test "the report needs no terminal, and warns of what it skipped" with scenarios
   })
 }
 
+test "the report names each file whose end it left out" with scenarios {
+  scenarios.run(main.main, autostart: false, () => {
+    write_file("farm/orchards.json", site_json)
+    write_file("farm/logs/a.csv", "1969-04-11T01:00Z,b1,-1.0\n")
+    whole = run_command("farm --report")
+
+    write_file("farm/logs/a.csv", "1969-04-11T01:00Z,b1,-1.0\n1969-04-11T01:05Z,b1,-5.0")
+    write_file("farm/logs/b.csv", "1969-04-11T01:00Z,r1,-3.0\r1969-04-11T01:05Z,r1,-4.0\r")
+    write_file("farm/logs/empty.csv", "")
+    result = run_command("farm --report")
+    expect result.exit_code == 0 and result.stdout == whole.stdout and whole.stderr == ""
+    expect result.stderr.lines() == [
+      "frost: Left out the end of a.csv, which has no line ending (LF or CR LF)",
+      "frost: Left out the end of b.csv, which has no line ending (LF or CR LF)",
+    ]
+  })
+}
+
 test "a command line has to ask for one thing" with scenarios {
   scenarios.run(main.main, autostart: false, () => {
     for arguments in ["", "farm --demo", "--report", "--demo --report"] {
