@@ -116,6 +116,32 @@ test "the report names each file whose end it left out" with scenarios {
   })
 }
 
+table Ending | text: Str {
+  lf         | "\n"
+  cr_lf      | "\r\n"
+  cr         | "\r"
+  nothing    | ""
+}
+
+type Endings = List<Ending> where it.size <= 3
+
+test "however its lines end, a file is all in the report, or else it's named" (endings: Endings)
+    with scenarios {
+  scenarios.run(main.main, autostart: false, () => {
+    // Each line is in a night of its own.
+    var text = ""
+    for i, ending in endings {
+      text.add("1969-04-1{i + 1}T01:00Z,b1,-3.0 by hand{ending.text}")
+    }
+
+    write_file("farm/orchards.json", site_json)
+    write_file("farm/logs/home.csv", text)
+    result = run_command("farm --report")
+    is_whole = result.stdout.count(",Bench,-2.0,16,-3.0,") == endings.size
+    expect result.exit_code == 0 and result.stderr.contains("home.csv") == not is_whole
+  })
+}
+
 test "a command line has to ask for one thing" with scenarios {
   scenarios.run(main.main, autostart: false, () => {
     for arguments in ["", "farm --demo", "--report", "--demo --report"] {
