@@ -4,8 +4,6 @@
 - **Is there one person to start the fans?** The board plans for one, who visits them in the order
   that they fall due. That can go back and forth between orchards, and make a fan late that another
   order would reach.
-- **Should the report warn of a last line that has no ending?** It's taken to be still being written,
-  and is left out without a word. So is a whole file whose lines end in CR alone.
 
 ## Rules that must always hold
 1. I'm only sent to start a fan where a working pole sensor shows that the air above is
@@ -42,7 +40,8 @@
 - A reading by hand stands for its sensor for `dead_after_minutes`. If the sensor works, the colder counts.
   If it's stuck or ahead, only the reading by hand does.
 - A log's line is read once it has its line ending. One that can't be read or names nothing known is
-  skipped, with a warning.
+  skipped, with a warning. The report names each file that ends in text with no line ending, as one
+  with CR-only endings does, on standard error. That doesn't change its exit code, and blanks aren't text.
 - A sensor, bud or pole, is ahead and so dead while the logs hold a logger's reading or fault for it that's
   dated more than 5 minutes and at most 24 hours ahead. One warning names all such sensors, and comes first.
 - A logger's reading that's further ahead, or any other line that's over 5 minutes ahead, kills nothing, and

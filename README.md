@@ -51,6 +51,7 @@ Below that are the selected block's reasons, record and chart. The bell rings wh
 **logs/** holds any number of .csv files, to which loggers add lines of `time,sensor,temperature`.
 A time is in ISO 8601, and is local unless it has an offset. The board follows the files as they
 grow, and saves what you tell it in logs/board.csv. To correct a mistake, edit the file.
+A line counts once it ends in LF or CR LF, and the report warns of each file whose last one doesn't.
 
 A sensor, at bud height or on a pole, is dead once it has logged one number for `stuck_after_minutes`
 since sunset. **A stuck sensor can pass for that long,** and its block can be called safe meanwhile.

@@ -12,8 +12,15 @@ import ./units { Minute }
 const own_log = "board.csv"
 
 // How far a file has been read. `hash` shows whether what was read is still there, and `stat` is
-// the file as it was when that was last known.
-data Bookmark { stat: io.Stat, offset: Size = 0, line_count: Size = 0, hash: Xxh64 = Xxh64.new() }
+// the file as it was when that was last known. `is_unfinished` says that text with no line ending
+// comes after that.
+data Bookmark {
+  stat: io.Stat,
+  offset: Size = 0,
+  line_count: Size = 0,
+  hash: Xxh64 = Xxh64.new(),
+  is_unfinished: Bool = false,
+}
 
 // A line that's warned of as dated in the future, `until` that minute. `skipped_before` is how many
 // lines that can't be used had been read by then.
@@ -90,6 +97,12 @@ fn Logs.last_reason(self) -> Text {
   }
 
   @last_skipped
+}
+
+// Returns the files that end in text that hasn't been read. The board doesn't warn of them, since a
+// logger may be in the middle of a line.
+pub fn Logs.unfinished_files(self) -> List<Text> {
+  @bookmarks.keys().filter(name => @bookmarks[name].is_unfinished)
 }
 
 pub fn Logs.unsaved_lines(self) -> Text {
@@ -169,6 +182,7 @@ fn Logs.read_on(edit self, name: Str) {
     @bookmarks[name] = bookmark
   })
 
+  bookmark.is_unfinished = not line.trim().is_empty()
   @bookmarks[name] = bookmark
   if name == own_log { @keep_only_unsaved() }
 }

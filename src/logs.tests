@@ -37,10 +37,11 @@ test "every CSV file is followed as it grows" {
 test "half a line waits for the rest" {
   append("home.csv", "2027-04-10T22:00Z,h1,-1")
   var logs = opened()
-  expect logs.shows("h1") is none
+  expect logs.shows("h1") is none and logs.warnings().is_empty()
+  expect logs.unfinished_files() == ["home.csv"]
   append("home.csv", "2.5\n")
   logs.catch_up()
-  expect logs.shows("h1") == -12.5
+  expect logs.shows("h1") == -12.5 and logs.unfinished_files().is_empty()
 }
 
 test "a bad line is reported once, and the rest are used" {

@@ -116,6 +116,10 @@ fn print_report(site: Site, logs: Logs) -> u8 {
   record = report.cold_record(site, logs.history, minute_of(Clock.now()))
   io.write_stdout(record) catch e { fail Failure { message: "the report was lost: {e}" } }
   for warning in logs.warnings() { io.print_error("frost: {warning}") }
+  for name in logs.unfinished_files() {
+    io.print_error("frost: Left out the end of {name}, which has no line ending (LF or CR LF)")
+  }
+
   if logs.failures.is_empty() { 0 } else { 1 }
 }
 
