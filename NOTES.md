@@ -43,7 +43,7 @@
   skipped, with a warning. The report names each file that ends in text with no line ending, as one
   with CR-only endings does, on standard error. That doesn't change its exit code, and blanks aren't text.
 - A sensor, bud or pole, is ahead and so dead while the logs hold a logger's reading or fault for it that's
-  dated more than 5 minutes and at most 24 hours ahead. One warning names all such sensors, and comes first.
+  dated more than 5 minutes and at most 24 hours ahead. Warnings name such sensors, three to a line.
 - A logger's reading that's further ahead, or any other line that's over 5 minutes ahead, kills nothing, and
   is warned of as skipped meanwhile. Every line counts once its time has come, and the record goes by its time.
 - A local time in the hour that's repeated when the clocks go back is taken for the earlier one.

@@ -11,6 +11,9 @@ import ./units { Minute }
 
 const own_log = "board.csv"
 
+// A warning gets one line of the screen, and more names could run off its end.
+const names_per_warning = 3
+
 // How far a file has been read. `hash` shows whether what was read is still there, and `stat` is
 // the file as it was when that was last known. `is_unfinished` says that text with no line ending
 // comes after that.
@@ -76,13 +79,12 @@ pub fn Logs.sync(edit self, now: Minute) {
 }
 
 pub fn Logs.warnings(self) -> List<Text> {
-  var warnings = List<Text>()
-  sensors = @history.logged.keys().filter(sensor => ahead.is_ahead(@history, sensor, @now))
-  if not sensors.is_empty() {
-    warnings.push("Dead, as a logger's clock is ahead: {sensors.sorted().join(", ")}")
+  var warnings = copy @failures
+  sensors = @history.logged.keys().filter(sensor => ahead.is_ahead(@history, sensor, @now)).sorted()
+  for names in sensors.chunks(names_per_warning) {
+    warnings.push("Dead, as a logger's clock is ahead: {names.join(", ")}")
   }
 
-  warnings.extend(@failures)
   count = @skipped_count + @strays.size
   if count > 0 {
     warnings.push("Skipped {count.with_noun("line", "lines")}: {@last_reason()}")

@@ -351,3 +351,12 @@ test "lines from the future are counted with the bad ones, until they're nearly 
     == ["Skipped 1 line: line {bad_line} of home.csv isn't a time, a name and a value"]
   expect logs.history.fan_runs("Hollow", april_night(), clock("22:16")).size == 1
 }
+
+test "a logger's many sensors are named a few to a warning" {
+  for sensor in ["rp", "r1", "hp", "h2", "h1"] {
+    append("home.csv", "2027-04-10T23:10Z,{sensor},1.0\n")
+  }
+
+  expect opened().warnings()
+    == ["h1, h2, hp", "r1, rp"].map(names => "Dead, as a logger's clock is ahead: {names}")
+}
