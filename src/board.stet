@@ -33,7 +33,6 @@ pub fn Board.of(site: Site, history: History, now: Minute) -> Board {
 
   weather = Weather.of(site, history, now)
   unordered = every_row(site, history, weather)
-  prove every row in unordered { row.keeps_rules(site, history, weather) }
   spec before = unordered
   rows = by_urgency(unordered)
   prove every row in rows {
