@@ -3,7 +3,7 @@
 ## Open questions
 - **Is there one person to start the fans?** The board plans for one, who visits them in the order
   that they fall due. That can go back and forth between orchards, and make a fan late that another
-  order would reach.
+  order would reach. The owner has left this for now.
 
 ## Rules that must always hold
 1. I'm only sent to start a fan where a working pole sensor shows that the air above is

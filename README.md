@@ -68,9 +68,9 @@ worked out from them. Of the screen, they cover only the headline's words and th
 Advice column. They're about calls that return, and don't rule out a panic.
 
 - **Fans.** A fan is recommended only where the block's own pole has a current reading that's at least
-  `min_inversion` above the buds. If the pole is stuck or ahead of time, only a reading by hand will do. Where it has, the fan is recommended if the buds are projected to
-  come within the margin, unless the last that was said of it tonight is that it's on. The buds may be
-  an estimate, which is only tested.
+  `min_inversion` above the buds. Where it has, the fan is recommended if the buds are projected to
+  come within the margin, unless the last that was said of it tonight is that it's on. For a pole that's
+  stuck or ahead of time, only a reading by hand counts. The buds may be an estimate, which is only tested.
 - **Dead sensors.** A block is marked as estimated just when one of its sensors is silent, faulty,
   stuck or ahead of time, and hasn't just been read by hand. It's then never called safe, and its fan
   isn't stopped or questioned. The number from a sensor that's stuck or ahead is never taken as measured,
@@ -88,7 +88,7 @@ Advice column. They're about calls that return, and don't rule out a panic.
   none is above one that has less time left. The curves, and the times that they begin, are only tested.
 - **The round.** Every fan to start is on it once, with its own due time. It begins now, from where the
   adviser last arrived or started a fan tonight, and its travel times are the sums of the site's minutes.
-  A logger's "on" doesn't move the adviser, and nor does a start and a stop told in the same minute.
+  A logger's "on" never moves the adviser. Which of their own starts count as undone is only tested.
   Its departures reach every machine in time, and none is earlier than that order of visits needs.
   The order is by due time, which isn't always the quickest.
 - **Being late.** The headline says GO NOW just when the first time to leave has come, and a block whose
