@@ -288,14 +288,14 @@ type Said = from_a1 | from_p | a1_fault | a1_by_hand | fan_on | here
 data Dated { said: Said, lead: Span, wait: Span }
 type DatedLines = List<Dated> where it.size <= 4
 
-fn Dated.entry(self, now: Minute) -> Entry {
+fn Dated.entry(self, now: Minute, shown: Temperature) -> Entry {
   Entry {
     minute: now + @lead.minutes,
     event: match @said {
-      :from_a1 => :reading("a1", 4.0)
-      :from_p => :reading("p", 4.0)
+      :from_a1 => :reading("a1", shown)
+      :from_p => :reading("p", shown)
       :a1_fault => :reading("a1", none)
-      :a1_by_hand => :hand_reading("a1", 4.0)
+      :a1_by_hand => :hand_reading("a1", shown)
       :fan_on => :fan("C", true)
       :here => :arrival("C")
     },
@@ -305,15 +305,17 @@ fn Dated.entry(self, now: Minute) -> Entry {
 test "however lines are dated, just the sensors that are ahead are dead, as after a restart" (
   lines: DatedLines,
 ) {
+  // No number comes twice, so that no sensor is dead for being stuck.
+  numbers: List<(Temperature, Temperature)> = [(4.0, 8.0), (4.1, 9.0), (4.2, 8.1), (4.3, 9.1)]
   var watch = started_at("22:00"), written = List<Entry>()
   for i, line in lines {
-    written.push(line.entry(watch.app.now()))
+    written.push(line.entry(watch.app.now(), numbers[i].0))
     log(written[i..])
     watch.catch_up(watch.app.now())
 
     // Both sensors have just logged a new number.
     now = watch.app.now() + line.wait.minutes
-    log(["a1", "p"].map(sensor => reading(sensor, now, if i % 2 == 0 { 8.0 } else { 9.0 })))
+    log(["a1", "p"].map(sensor => reading(sensor, now, numbers[i].1)))
     watch.catch_up(now)
 
     ahead = ["a1", "p"].filter(sensor => {
@@ -383,4 +385,14 @@ test "a site's only bud sensor still gets its fan when a stray line kills it" {
   )
   var watch = started_at("02:00")
   expect watch.row("A").starts_with("A -1.7 est ") and watch.row("A").ends_with("GO NOW: start fan")
+}
+
+test "a line that was dated ahead counts toward being stuck, once its time has come" {
+  log([reading("a1", clock("22:00"), 8.0), reading("a1", clock("22:05"), 4.0)])
+  var watch = started_at("21:59")
+  log([reading("a1", clock("22:30"), 4.0), reading("p", clock("22:30"), 9.0)])
+  watch.catch_up(clock("22:30"))
+
+  // These three readings fit a fall of over 2 degrees since 22:05.
+  expect not watch.is_measured("A") and watch.app.warnings.is_empty()
 }
