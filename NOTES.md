@@ -1,9 +1,9 @@
 # Notes
 
 ## Open questions
-- **Is there one person to start the fans?** The board plans for one, who visits them in the order
-  that they fall due. That can go back and forth between orchards, and make a fan late that another
-  order would reach. The owner has left this for now.
+- **Should a fan's lateness count from when it first fell due?** Once a due time has passed, the board
+  takes the fan to be due now. So its minutes late are counted from now, and in the very minute that
+  I'm expected at it, it isn't counted as late. The order of the round is the same either way.
 
 ## Rules that must always hold
 1. I'm only sent to start a fan where a working pole sensor shows that the air above is
@@ -14,13 +14,17 @@
 5. If I leave when the board says, I reach every machine in time, even when several fall due
    together. If it's too late for that, the board says so.
 6. If the board is stopped and started again, it shows the same night, with all that I told it.
+   That includes the same round, and the same trip under way.
 7. A sensor that the board finds stuck or ahead of time never makes a block safe or supplies the air above.
 8. Nobody else's fan start changes where my time to leave is counted from.
+9. With up to eight fans, I'm told that one will be late just when no order still open to me reaches
+   them all in time.
+10. Every fan to start is on the round once, and setting out never hides a late one.
 
 ## Other rules
 - A night runs from noon to noon by the sun. Cooling ends 30 minutes after sunrise. Latitudes beyond
   65° are refused, since some days there have no sunset.
-- At that noon, fans count as stopped and the adviser as back at base.
+- At that noon, fans count as stopped and the adviser as back at base, even from a trip under way.
 - Lines about fans or the adviser in the same minute count in the order of their files' names, and
   what was told to the board counts last.
 - The adviser is moved by a "here" line in any log, and by a start in logs/board.csv. A logger's "on" only
@@ -68,8 +72,19 @@
   One that's ahead is also no warmer than where it was heading when it was last read by hand.
 - Time left is until the limit, and doesn't take travel off. The time to leave does, and aims at the margin.
 - After the blocks that will reach their limit come those with no data, and then the rest.
-- A drive between two orchards is taken to go by way of the base. The time to leave for a later fan
-  is from the fan before it.
+- Every drive takes the quickest chain of roads and `drive_minutes`, which may pass the base or other gates.
+  The time to leave for a later fan is from the fan before it.
+- Fans that are due together fall due in the table's order. A block that isn't projected to reach its limit
+  adds no minutes past it. When orders are compared, a time to leave that has passed counts as it stands.
+- With over eight fans to order, the round is the best of three: as they fall due, each orchard in turn, and
+  the same with my own orchard first. Without the third, following the board could make a fan late (rule 5).
+- A "going" line counts in any log, for any block with a fan. I'm expected at its time plus the travel from
+  where I was. Another is ignored through that minute, and for good, even if the trip is then called off.
+  So a logger's wins over a `g` in the same minute.
+- An arrival, or a start of mine that stands, ends a trip. After the expected minute I'm at the block, and its
+  fan isn't taken to be running.
+- On a trip, the other fans are timed from its block and its expected minute, whether or not its own fan is
+  still to start. Their rows and alarms go by their times to leave, even if those come before I can.
 - A running fan is questioned if its pole is 0.5° colder than the buds, and may stop once the cooling
   is over and the buds are above the margin. Neither is said of an estimated block.
 - Minutes below a threshold are measured, never estimated, and a minute at the threshold isn't below it.
@@ -78,7 +93,8 @@
   from a bud sensor's first reading of a number that it goes on to hold for `stuck_after_minutes`, until it
   logs another. The 2 °C test adds none, and a minute isn't counted for a sensor that's just been read by hand.
 - The alarm also rings for a questioned fan, for a threatened block whose fan's pole is dead, and for a
-  block with no working bud sensor in the dark. A silenced alert rings again if it passes and returns,
+  block with no working bud sensor in the dark. It rings too while I'm on the way to a fan that isn't one
+  to start, beside any other alert for that block. A silenced alert rings again if it passes and returns,
   or if the board is restarted.
 - An entry that can't be saved still counts, and is retried. If it's unsaved at the end, it's printed,
   and the exit code is 1. So it is for a report that couldn't read one of the logs.
