@@ -44,6 +44,7 @@ Below that are the selected block's reasons, record and chart. The bell rings wh
 | `dead_after_minutes` | How long a sensor may be silent. The default is 15 |
 | `stuck_after_minutes` | How long a sensor may log one number, from 30 to 1440. The default is 120 |
 | An orchard's `drive_minutes` | From your base to its gate |
+| `roads` | Optional, as in `[{"from": "North", "to": "South", "minutes": 8}]`. Each runs gate to gate, both ways, in 0 to 1440 minutes. Every drive takes the quickest chain of these and `drive_minutes` |
 | A block's `tolerates`, `also_count` | The grower's limit, and any other thresholds to total |
 | A block's `sensors`, `pole` | The names of its thermometers at bud height, and of the one overhead, if any |
 | A block's `minutes_to_fan` | From the gate until the fan is running. Leave it out if there's no fan |

@@ -3,7 +3,7 @@ import ./exposure { Exposure }
 import ./history { History }
 import ./outlook { Outlook, Weather }
 import ./round { Machine, Place, Trip }
-import ./site { Block, Orchard, Site }
+import ./site { Block, Orchard, Site, gate_of }
 import ./units { Minute }
 
 pub data Row { place: Place, outlook: Outlook, exposure: Exposure }
@@ -28,7 +28,7 @@ pub fn Board.of(site: Site, history: History, now: Minute) -> Board {
   // The round starts now, from where the adviser is.
   claim result.position?.block == history.position(result.weather.night, now)
   claim result.position is none or result.rows.any(row => row.place == result.position)
-  claim round.is_timed_from(result.trips, result.position, now)
+  claim round.is_timed_from(result.trips, site.drives, result.position, now)
   claim round.is_just_in_time(result.trips)
 
   weather = Weather.of(site, history, now)
@@ -41,7 +41,7 @@ pub fn Board.of(site: Site, history: History, now: Minute) -> Board {
 
   prove every row in rows { row.keeps_rules(site, history, weather) }
   position = history.position(weather.night, now).map(block => find_place(rows, block))
-  trips = round.plan(machines_to_start(rows), position, now)
+  trips = round.plan(machines_to_start(rows), site.drives, position, now)
   Board { weather, position, rows, trips }
 }
 
@@ -81,14 +81,14 @@ fn every_row(site: Site, history: History, weather: Weather) -> List<Row> {
 }
 
 fn Row.of(site: Site, history: History, weather: Weather, orchard: Orchard, block: Block) -> Row {
-  claim result.outlook.block == block and is_place_of(result.place, orchard, block)
+  claim result.outlook.block == block and is_place_of(result.place, site, orchard, block)
   claim result.keeps_rules(site, history, weather)
   claim if site.orchards.has(orchard) and orchard.blocks.has(block) {
     result.is_its_own(site, history, weather)
   }
 
   Row {
-    place: place_of(orchard, block),
+    place: place_of(site, orchard, block),
     outlook: Outlook.of(site, history, weather, block),
     exposure: Exposure.of(history, block, weather.night, weather.now, site.rules),
   }
@@ -108,14 +108,15 @@ spec fn Row.is_its_own(self, site: Site, history: History, weather: Weather) -> 
   identical(@outlook, Outlook.of(site, history, weather, block))
     and @exposure == Exposure.of(history, block, weather.night, weather.now, site.rules)
     and any orchard in site.orchards {
-      orchard.blocks.has(block) and is_place_of(@place, orchard, block)
+      orchard.blocks.has(block) and is_place_of(@place, site, orchard, block)
     }
 }
 
-spec fn is_place_of(place: Place, orchard: Orchard, block: Block) -> Bool {
+spec fn is_place_of(place: Place, site: Site, orchard: Orchard, block: Block) -> Bool {
   place.block == block.name
     and place.orchard == orchard.name
-    and place.drive_minutes == orchard.drive_minutes
+    and 1 <= place.gate <= site.orchards.size
+    and site.orchards[place.gate - 1].name == orchard.name
     and place.minutes_from_gate == (block.minutes_to_fan else 0)
 }
 
@@ -150,11 +151,11 @@ fn machines_to_start(rows: [Row]) -> List<Machine> {
 }
 
 // A block that has no fan is taken to be by the gate.
-fn place_of(orchard: Orchard, block: Block) -> Place {
+fn place_of(site: Site, orchard: Orchard, block: Block) -> Place {
   Place {
     block: block.name,
     orchard: orchard.name,
-    drive_minutes: orchard.drive_minutes,
+    gate: gate_of(site.orchards, orchard.name) else panic("the orchard is one of the site's"),
     minutes_from_gate: block.minutes_to_fan else 0,
   }
 }

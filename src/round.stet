@@ -1,8 +1,9 @@
 // Plans one person's round of the machines that need starting.
+import ./drives { Drives, Gate, base }
 import ./units { Minute, Minutes }
 
-// Where a block is. `drive_minutes` is from the base to its orchard's gate.
-pub data Place { block: Text, orchard: Text, drive_minutes: Minutes, minutes_from_gate: Minutes }
+// Where a block is.
+pub data Place { block: Text, orchard: Text, gate: Gate, minutes_from_gate: Minutes }
 
 pub data Machine { place: Place, due: Minute }
 
@@ -10,30 +11,26 @@ pub data Machine { place: Place, due: Minute }
 // starts. `earliest` is when the fan would be running if the round started now and never paused.
 pub data Trip { machine: Machine, travel: Int, leave_by: Minute, earliest: Minute }
 
-// `from` is none at the base. Only the drives from there are known, and no road between two
-// orchards is longer than the one through it.
-fn travel_minutes(from: Place?, to: Place) -> Int {
-  claim result == legs(from, to)
+// `from` is none at the base.
+fn travel_minutes(drives: Drives, from: Place?, to: Place) -> Int {
+  claim result == legs(drives, from, to)
 
-  start = from else return to.drive_minutes + to.minutes_from_gate
+  start = from else return drives.between(base, to.gate) + to.minutes_from_gate
   if start.block == to.block { return to.minutes_from_gate }
-  drive = if start.orchard == to.orchard { 0 } else { start.drive_minutes + to.drive_minutes }
-  start.minutes_from_gate + drive + to.minutes_from_gate
+  start.minutes_from_gate + drives.between(start.gate, to.gate) + to.minutes_from_gate
 }
 
-// The way out to the gate, the drive to the base, the drive from it, and the way in to the fan.
-spec fn legs(from: Place?, to: Place) -> Int {
+// The way out to the gate, the drive, and the way in to the fan.
+spec fn legs(drives: Drives, from: Place?, to: Place) -> Int {
   is_same_block = from?.block == to.block
-  is_same_orchard = is_same_block or from?.orchard == to.orchard
   out_to_gate = if is_same_block { 0 } else { from?.minutes_from_gate else 0 }
-  back_to_base = if is_same_orchard { 0 } else { from?.drive_minutes else 0 }
-  out_from_base = if is_same_orchard { 0 } else { to.drive_minutes }
-  out_to_gate + back_to_base + out_from_base + to.minutes_from_gate
+  drive = if is_same_block { 0 } else { drives.listed(from?.gate else base, to.gate) }
+  out_to_gate + drive + to.minutes_from_gate
 }
 
 // Visits the machines in the order that they fall due. It works back from the last, so that a
 // machine is started early if the next one would otherwise be missed.
-pub fn plan(machines: [Machine], start: Place?, now: Minute) -> List<Trip> {
+pub fn plan(machines: [Machine], drives: Drives, start: Place?, now: Minute) -> List<Trip> {
   claim result.size == machines.size
   claim every machine in machines {
     any trip in result { trip.machine == machine }
@@ -41,7 +38,7 @@ pub fn plan(machines: [Machine], start: Place?, now: Minute) -> List<Trip> {
 
   claim is_permutation(result.map(trip => trip.machine), machines)
   claim every i in 1..result.size { result[i - 1].machine.due <= result[i].machine.due }
-  claim is_timed_from(result, start, now)
+  claim is_timed_from(result, drives, start, now)
   claim is_just_in_time(result)
 
   // A fan will be late just when the time to leave has passed, so "leave by" never hides one.
@@ -54,7 +51,8 @@ pub fn plan(machines: [Machine], start: Place?, now: Minute) -> List<Trip> {
     invariant trips.size == i and every j in 0..i { trips[j].machine == ordered[j] }
     invariant earliest == if i == 0 { now } else { trips[i - 1].earliest }
 
-    travel = travel_minutes(if i == 0 { start } else { ordered[i - 1].place }, machine.place)
+    travel =
+      travel_minutes(drives, if i == 0 { start } else { ordered[i - 1].place }, machine.place)
     earliest += travel
     trips.push(Trip { machine, travel, leave_by: machine.due, earliest })
   }
@@ -67,16 +65,17 @@ pub fn plan(machines: [Machine], start: Place?, now: Minute) -> List<Trip> {
     trips[i].leave_by = latest_arrival(trips, i) - trips[i].travel
   }
 
-  proof late_only_if_past(trips, start, now)
+  proof late_only_if_past(trips, drives, start, now)
   trips
 }
 
 // Each trip is from the machine before, and the first is from `start`, at `now`.
-pub spec fn is_timed_from(trips: [Trip], start: Place?, now: Minute) -> Bool {
+pub spec fn is_timed_from(trips: [Trip], drives: Drives, start: Place?, now: Minute) -> Bool {
   every i, trip in trips {
     from: Place? = if i == 0 { start } else { trips[i - 1].machine.place }
     setting_out = if i == 0 { now } else { trips[i - 1].earliest }
-    trip.travel == legs(from, trip.machine.place) and trip.earliest == setting_out + trip.travel
+    trip.travel == legs(drives, from, trip.machine.place)
+      and trip.earliest == setting_out + trip.travel
   }
 }
 
@@ -92,14 +91,14 @@ pub spec fn is_just_in_time(trips: [Trip]) -> Bool {
   }
 }
 
-pub proof fn late_only_if_past(trips: [Trip], start: Place?, now: Minute) {
-  require is_timed_from(trips, start, now), is_just_in_time(trips)
+pub proof fn late_only_if_past(trips: [Trip], drives: Drives, start: Place?, now: Minute) {
+  require is_timed_from(trips, drives, start, now), is_just_in_time(trips)
   claim trips.any(trip => trip.earliest > trip.machine.due)
     == (trips.size > 0 and trips[0].leave_by < now)
   decreases trips.size
 
   if trips.size > 0 {
-    late_only_if_past(trips[1..], trips[0].machine.place, trips[0].earliest)
+    late_only_if_past(trips[1..], drives, trips[0].machine.place, trips[0].earliest)
   }
 }
 

@@ -1,6 +1,7 @@
 // The orchards, their blocks and the adviser's rules, as orchards.json describes them.
 import json { Json }
 import system
+import ./drives { Drives, Gate, Link }
 import ./units { Degrees, Minutes, Temperature, Unit }
 
 // A name has to fit in one cell of a log's line, and cells are trimmed.
@@ -34,6 +35,9 @@ pub data Block {
 // `drive_minutes` is the drive from the adviser's base to the gate.
 pub data Orchard { name: Name, drive_minutes: Minutes, blocks: List<Block> }
 
+// A road runs both ways, between the gates of two orchards.
+pub data Road { from: Name, to: Name, minutes: Minutes }
+
 pub data Rules {
   // A fan needs the pole to be at least this much warmer than the buds.
   min_inversion: Inversion,
@@ -51,6 +55,7 @@ pub data Site {
   longitude: Longitude,
   rules: Rules,
   orchards: List<Orchard>,
+  drives: Drives,
 }
 
 data SiteFile {
@@ -62,10 +67,12 @@ data SiteFile {
   dead_after_minutes: Silence = 15,
   stuck_after_minutes: Repetition = 120,
   orchards: List<Orchard>,
+  roads: List<Road> = [],
 }
 
 pub Block is Json
 pub Orchard is Json
+pub Road is Json
 SiteFile is Json
 
 pub data InvalidSite { reason: Text }
@@ -95,10 +102,39 @@ pub fn Site.parse(source: [u8]) -> Site {
     longitude: file.longitude,
     rules,
     orchards: file.orchards,
+    drives: Drives.of(file.orchards.size + 1, links(file.orchards, file.roads)),
   }
 
   if site.naming_mistake() is some(reason) { fail InvalidSite { reason } }
   site
+}
+
+// Returns each orchard's drive from the base, and each road, in both directions.
+fn links(orchards: [Orchard], roads: [Road]) -> List<Link> {
+  var one_way = List.filled_by(orchards.size, i => {
+    Link { from: drives.base, to: i + 1, minutes: orchards[i].drive_minutes }
+  })
+
+  var joined = Set<(Gate, Gate)>()
+  for road in roads {
+    from =
+      gate_of(orchards, road.from) else fail bad_road(road, "names an unknown orchard, {road.from}")
+    to = gate_of(orchards, road.to) else fail bad_road(road, "names an unknown orchard, {road.to}")
+    if from == to { fail bad_road(road, "joins an orchard to itself") }
+    if joined.has((from, to)) or joined.has((to, from)) { fail bad_road(road, "is given twice") }
+    joined.add((from, to))
+    one_way.push(Link { from, to, minutes: road.minutes })
+  }
+
+  one_way + one_way.map(link => Link { ..link, from: link.to, to: link.from })
+}
+
+fn bad_road(road: Road, mistake: Str) -> InvalidSite {
+  InvalidSite { reason: "the road from {road.from} to {road.to} {mistake}" }
+}
+
+pub fn gate_of(orchards: [Orchard], name: Str) -> Gate? {
+  (try orchards.find_where(orchard => orchard.name == name)) + 1
 }
 
 fn Site.naming_mistake(self) -> Text? {

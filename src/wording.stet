@@ -69,7 +69,7 @@ pub fn headline(app: App) -> Run {
     result.text.ends_with(" {late.with_noun("fan", "fans")} will be late.")
   }
 
-  proof round.late_only_if_past(app.board.trips, app.board.position, app.now())
+  proof round.late_only_if_past(app.board.trips, app.site.drives, app.board.position, app.now())
   trip = app.board.trips.first() else return Run { text: "No fan to start for now.", style: muted }
   errand = "start the fan in {trip.machine.place.block}, {span(trip.travel)} away"
   if trip.leave_by > app.now() {
