@@ -65,9 +65,11 @@ spec fn is_by_time_left(rows: [Row]) -> Bool {
 }
 
 spec fn fans_to_start(rows: [Row]) -> [Machine] {
-  rows
-    .filter(row => row.outlook.advice is :start_fan)
-    .map(row => Machine { place: row.place, due: row.outlook.facts.due else 0 })
+  rows.filter(row => row.outlook.advice is :start_fan).map(row => Machine {
+    place: row.place,
+    due: row.outlook.facts.due else 0,
+    limit: row.outlook.limit_at,
+  })
 }
 
 fn every_row(site: Site, history: History, weather: Weather) -> List<Row> {
@@ -147,6 +149,7 @@ fn machines_to_start(rows: [Row]) -> List<Machine> {
   rows.filter(row => row.outlook.advice is :start_fan).map(row => Machine {
     place: row.place,
     due: row.outlook.facts.due else panic("a fan to start is due"),
+    limit: row.outlook.limit_at,
   })
 }
 

@@ -1,18 +1,20 @@
 // Plans one person's round of the machines that need starting.
 import ./drives { Drives, Gate, base }
+import ./ordering
 import ./units { Minute, Minutes }
 
 // Where a block is.
 pub data Place { block: Text, orchard: Text, gate: Gate, minutes_from_gate: Minutes }
 
-pub data Machine { place: Place, due: Minute }
+// `limit` is when its block will be down to what the buds tolerate, if that's foreseen.
+pub data Machine { place: Place, due: Minute, limit: Minute? }
 
 // `travel` and `leave_by` are from the machine before, or for the first, from where the round
 // starts. `earliest` is when the fan would be running if the round started now and never paused.
 pub data Trip { machine: Machine, travel: Int, leave_by: Minute, earliest: Minute }
 
 // `from` is none at the base.
-fn travel_minutes(drives: Drives, from: Place?, to: Place) -> Int {
+pub fn travel_minutes(drives: Drives, from: Place?, to: Place) -> Int {
   claim result == legs(drives, from, to)
 
   start = from else return drives.between(base, to.gate) + to.minutes_from_gate
@@ -28,7 +30,7 @@ spec fn legs(drives: Drives, from: Place?, to: Place) -> Int {
   out_to_gate + drive + to.minutes_from_gate
 }
 
-// Visits the machines in the order that they fall due. It works back from the last, so that a
+// Visits the machines in the best order that it finds. It works back from the last, so that a
 // machine is started early if the next one would otherwise be missed.
 pub fn plan(machines: [Machine], drives: Drives, start: Place?, now: Minute) -> List<Trip> {
   claim result.size == machines.size
@@ -37,7 +39,6 @@ pub fn plan(machines: [Machine], drives: Drives, start: Place?, now: Minute) -> 
   }
 
   claim is_permutation(result.map(trip => trip.machine), machines)
-  claim every i in 1..result.size { result[i - 1].machine.due <= result[i].machine.due }
   claim is_timed_from(result, drives, start, now)
   claim is_just_in_time(result)
 
@@ -45,7 +46,7 @@ pub fn plan(machines: [Machine], drives: Drives, start: Place?, now: Minute) -> 
   claim result.any(trip => trip.earliest > trip.machine.due)
     == (result.size > 0 and result[0].leave_by < now)
 
-  ordered = machines.sorted_by(machine => machine.due)
+  ordered = ordering.best(machines, drives, start, now)
   var trips = List<Trip>(), earliest = now
   for i, machine in ordered {
     invariant trips.size == i and every j in 0..i { trips[j].machine == ordered[j] }

@@ -5,9 +5,9 @@ const at_base: Place? = none
 const in_hollow = Place { block: "Hollow", orchard: "Home", gate: 1, minutes_from_gate: 4 }
 const on_ridge = Place { block: "Ridge", orchard: "Far", gate: 2, minutes_from_gate: 6 }
 
-fn hollow(due: Minute) -> Machine { Machine { place: in_hollow, due } }
+fn hollow(due: Minute) -> Machine { Machine { place: in_hollow, due, limit: none } }
 
-fn ridge(due: Minute) -> Machine { Machine { place: on_ridge, due } }
+fn ridge(due: Minute) -> Machine { Machine { place: on_ridge, due, limit: none } }
 
 fn planned(machines: [Machine], start: Place?, now: Minute) -> List<Trip> {
   plan(machines, small_site().drives, start, now)

@@ -285,9 +285,10 @@ test "with two fans to start, the headline has the first, and counts each that w
   _ = screen.press("\x1b[B")
   expect screen.details()[0].ends_with("It's 35m from the fan before it.")
 
+  // Both are past their limits, for 9 and 44 minutes this way round, and for 26 and 61 the other.
   for sensor in ["h1", "r1"] { screen.history.add(reading(sensor, now, -3.0)) }
   screen.app.refresh(screen.history, now)
-  expect screen.lines()[1] == "GO NOW to start the fan in Ridge, 26m away. 2 fans will be late."
+  expect screen.lines()[1] == "GO NOW to start the fan in Hollow, 9m away. 2 fans will be late."
 }
 
 // A site whose blocks are "Row 0" and so on, each with a sensor that's named by its number.
