@@ -7,12 +7,14 @@ pub type Event =
   | reading(sensor: Text, temperature: Temperature?)  // none is a fault
   | hand_reading(sensor: Text, temperature: Temperature)
   | fan(block: Text, is_on: Bool)
-  | arrival(block: Text?)  // none is the base
+  | arrival(block: Text?)   // none is the base
+  | departure(block: Text)  // The adviser has left for its fan.
 
 pub data Entry { minute: Minute, event: Event }
 
-// A fan's switch or an arrival. `logger` is the file that it's from, or none for the board's own.
-// It's provisional if the board was told of it, and hasn't yet read it back from its own log.
+// A fan's switch, an arrival or a departure. `logger` is the file that it's from, or none for the
+// board's own. It's provisional if the board was told of it, and hasn't yet read it back from its
+// own log.
 data Action { minute: Minute, event: Event, logger: Text?, is_provisional: Bool }
 
 // Within a minute, the order can't depend on which file was read first, or a restart could change
@@ -23,6 +25,8 @@ fn Action.rank(self) -> (Minute, Bool, Bool, Str) {
 
 // `until` is none while the fan is still running.
 pub data FanRun { from: Minute, until: Minute? }
+
+pub data Departure { block: Text, minute: Minute }
 
 pub type History {
   pub readonly logged: Map<Text, Series> = Map(),
@@ -58,7 +62,7 @@ pub fn History.add(edit self, entry: Entry, logger: Str? = none, is_provisional:
       @by_hand.get_or_insert(sensor, Series.new())
         .add(Reading { minute: entry.minute, temperature })
     }
-    :fan(_, _) | :arrival(_) => {
+    :fan(_, _) | :arrival(_) | :departure(_) => {
       action = Action { minute: entry.minute, event: entry.event, logger, is_provisional }
       @actions.insert(@actions.partition_point(other => other.rank() <= action.rank()), action)
     }
@@ -225,7 +229,7 @@ pub fn History.fan_runs(self, block: Str, night: Night, now: Minute) -> List<Fan
   runs
 }
 
-// Returns the block where the adviser is, or none for the base.
+// Returns the block where the adviser last arrived or started a fan, or none for the base.
 pub fn History.position(self, night: Night, now: Minute) -> Text? {
   spec tonight = @tonight(night, now)
   claim match tonight.last_where(action => action.moves_adviser(tonight))?.event {
@@ -238,8 +242,19 @@ pub fn History.position(self, night: Night, now: Minute) -> Text? {
   match (try actions.last_where(action => action.moves_adviser(actions))).event {
     :arrival(block) => block
     :fan(block, _) => block
-    else => panic("a reading isn't an action")
+    else => panic("nothing else moves the adviser")
   }
+}
+
+// Returns what has been said of setting out since then, in order. That arrival or start ended any
+// earlier trip.
+pub fn History.departures(self, night: Night, now: Minute) -> List<Departure> {
+  actions = @actions_in(night, now)
+  moved = actions.find_last_where(action => action.moves_adviser(actions)) else -1
+  actions[moved + 1..].filter_map(action => {
+    :departure(block) = action.event else return none
+    Departure { block, minute: action.minute }
+  })
 }
 
 // Starting a fan puts the adviser at it, unless the start is one half of a slip of the finger. This

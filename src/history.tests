@@ -52,3 +52,18 @@ test "starting a fan puts the adviser at it" {
   history = history_of([fan_switch("Ridge", clock("01:00"), true)])
   expect history.position(april_night(), clock("01:30")) == "Ridge"
 }
+
+test "only tonight's departures since the adviser last arrived or started a fan are listed" {
+  var history = History.new()
+  for minute in [clock("01:00") - 1440, clock("01:00"), clock("02:00")] {
+    history.add(Entry { minute, event: :departure("Ridge") })
+  }
+
+  history.add(fan_switch("Ridge", clock("01:10"), true), logger: "home.csv")
+  ended = each(Event.arrival(none), Event.fan("Hollow", true))
+  history.add(Entry { minute: clock("01:30"), event: ended })
+  expect history.departures(april_night(), clock("01:29"))
+    == [Departure { block: "Ridge", minute: clock("01:00") }]
+  expect history.departures(april_night(), clock("01:30")).is_empty()
+  expect history.departures(april_night(), clock("02:00")).size == 1
+}

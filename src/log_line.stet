@@ -4,6 +4,7 @@
 //     2027-04-10T23:10:00-07:00,creek-2,0.5 by hand
 //     2027-04-10T23:20:00-07:00,Creek,on        a block's fan, on or off
 //     2027-04-10T23:40:00-07:00,Creek,here      the adviser at a block, or with no name, the base
+//     2027-04-10T23:45:00-07:00,Swale,going     the adviser setting out for a block's fan
 import csv
 import zone { Zone }
 import ./history { Entry, Event }
@@ -69,6 +70,7 @@ fn LineReader.read_time(self, text: Str) -> Minute? {
 fn LineReader.read_event(self, name: Str, value: Str) -> Event? {
   match value {
     "on" | "off" if @fans.has(name) => Event.fan(name, value == "on")
+    "going" if @fans.has(name) => Event.departure(name)
     "here" if name.is_empty() => Event.arrival(none)
     "here" if @blocks.has(name) => Event.arrival(name)
     _ if @sensors.has(name) => @read_reading(name, value)
@@ -92,6 +94,7 @@ pub fn write(entry: Entry, local: Zone) -> Text {
     :hand_reading(sensor, temperature) => (sensor, "{temperature}{hand_mark}")
     :fan(block, is_on) => (block, if is_on { "on" } else { "off" })
     :arrival(block) => (block else "", "here")
+    :departure(block) => (block, "going")
   }
 
   time = local.format("%Y-%m-%dT%H:%M:%S%:z", moment_of(entry.minute))

@@ -36,6 +36,7 @@ test "a bad line is refused with its reason" {
   expect read("2027-04-10T23:05Z,h9,1") fails :unknown_name
   expect read("2027-04-10T23:05Z,Bench,on") fails :unknown_name
   expect read("2027-04-10T23:05Z,Nowhere,here") fails :unknown_name
+  expect read("2027-04-10T23:05Z,{each("Bench", "Nowhere", "")},going") fails :unknown_name
 }
 
 test "what the board writes reads back" {
@@ -49,6 +50,7 @@ test "what the board writes reads back" {
     fan_switch("Ridge", minute, false),
     Entry { minute, event: :arrival("Bench") },
     Entry { minute, event: :arrival(none) },
+    Entry { minute, event: :departure("Ridge") },
   )
 
   expect LineReader.new(site, pacific_time()).read(write(entry, pacific_time())) == entry
@@ -61,7 +63,12 @@ test "so does any reading by hand, whatever the names" (name: Name, temperature:
 
   // The form refuses what's colder than a reading can be.
   typed = Unit.fahrenheit.read("{temperature}") else -76.0
-  for event in [Event.hand_reading(name, typed), :fan(name, true), :arrival(name)] {
+  for event in [
+    Event.hand_reading(name, typed),
+    :fan(name, true),
+    :arrival(name),
+    :departure(name),
+  ] {
     entry = Entry { minute: clock("22:05"), event }
     expect reader.read(write(entry, pacific_time())) == entry
   }
