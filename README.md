@@ -28,6 +28,7 @@ Below that are the selected block's reasons, record and chart. The bell rings wh
 |-|-|
 | ↑ ↓ | Chooses a block. If they don't all fit, the most urgent stay put, and the chosen one takes the last line |
 | f | Records that you've started its fan, which also puts you there, or that the fan has stopped. Pressed again in the same minute, it leaves you where you were |
+| g | Records that you've left for its fan, if that's one to start. Until you're expected there, that fan is first and the others are timed from it. After that you're taken to be there. `h`, `b` or a start ends the trip sooner |
 | h, b | Records that you're at that block, or back at base |
 | r | Enters a thermometer that you've read by hand |
 | s | Silences the alarm |
@@ -52,6 +53,7 @@ Below that are the selected block's reasons, record and chart. The bell rings wh
 **logs/** holds any number of .csv files, to which loggers add lines of `time,sensor,temperature`.
 A time is in ISO 8601, and is local unless it has an offset. The board follows the files as they
 grow, and saves what you tell it in logs/board.csv. To correct a mistake, edit the file.
+A line of `time,block,going` in any log counts as a press of `g`, for any block with a fan.
 A line counts once it ends in LF or CR LF, and the report warns of each file whose last one doesn't.
 
 A sensor, at bud height or on a pole, is dead once it has logged one number for `stuck_after_minutes`

@@ -19,7 +19,7 @@ pub type App {
   pub warnings: List<Text> = [],
 }
   // The round that's on show is always a planned one.
-  claim round.is_timed_from(@board.trips, @site.drives, @board.position, @board.weather.now)
+  claim round.is_timed_from(@board.trips, @site.drives, @board.position, @board.free_at())
   claim round.is_just_in_time(@board.trips)
 
 pub fn App.new(site: Site, local: Zone, history: History, now: Minute) -> App {

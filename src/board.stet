@@ -1,6 +1,7 @@
 // The whole board at one minute. It depends only on the site, the history and the time.
 import ./exposure { Exposure }
 import ./history { History }
+import ./journey { Journey }
 import ./outlook { Outlook, Weather }
 import ./round { Machine, Place, Trip }
 import ./site { Block, Orchard, Site, gate_of }
@@ -8,8 +9,17 @@ import ./units { Minute }
 
 pub data Row { place: Place, outlook: Outlook, exposure: Exposure }
 
-// `position` is where the adviser is, or none for the base.
-pub data Board { weather: Weather, position: Place?, rows: List<Row>, trips: List<Trip> }
+pub data Board {
+  weather: Weather,
+  rows: List<Row>,
+  // Where the adviser is or is on the way to, or none for the base.
+  position: Place?,
+  journey: Journey?,
+  // The trip that the adviser is on, while its fan is one to start.
+  under_way: Trip?,
+  // The trips that they have yet to leave on.
+  trips: List<Trip>,
+}
 
 pub fn Board.of(site: Site, history: History, now: Minute) -> Board {
   claim result.weather.now == now and identical(result.weather, Weather.of(site, history, now))
@@ -23,27 +33,63 @@ pub fn Board.of(site: Site, history: History, now: Minute) -> Board {
   claim is_by_time_left(result.rows)
 
   // Every fan to start is on the round once, with its own due time, and no other is.
-  claim is_permutation(result.trips.map(trip => trip.machine), fans_to_start(result.rows))
+  claim is_permutation(result.stops().map(trip => trip.machine), fans_to_start(result.rows))
 
   // The round starts now, from where the adviser is.
-  claim result.position?.block == history.position(result.weather.night, now)
+  claim if history.departures(result.weather.night, now).is_empty() {
+    result.position?.block == history.position(result.weather.night, now)
+  }
+
   claim result.position is none or result.rows.any(row => row.place == result.position)
-  claim round.is_timed_from(result.trips, site.drives, result.position, now)
+  claim round.is_timed_from(result.trips, site.drives, result.position, result.free_at())
   claim round.is_just_in_time(result.trips)
 
   weather = Weather.of(site, history, now)
-  unordered = every_row(site, history, weather)
-  spec before = unordered
+  Board.of_rows(site, history, weather, every_row(site, history, weather))
+}
+
+// Puts the rows in order, and plans the round of their fans.
+pub fn Board.of_rows(
+  site: Site,
+  history: History,
+  weather: Weather,
+  take unordered: List<Row>,
+) -> Board {
+  (night, now) = (weather.night, weather.now)
   rows = by_urgency(unordered)
-  prove every row in rows {
-    any given in before { identical(row, given) }
+  arrived = history.position(night, now).map(block => find_place(rows, block))
+  departures =
+    history.departures(night, now).map(going => (going.minute, find_place(rows, going.block)))
+  latest = journey.latest(departures, site.drives, arrived)
+  position = latest?.to else arrived
+  machines = machines_to_start(rows)
+  if latest is some(current) and now <= current.expected {
+    under_way = machines.first_where(machine => machine.place == current.to).map(machine => Trip {
+      machine,
+      travel: current.expected - current.left,
+      leave_by: current.left,
+      earliest: current.expected,
+    })
+
+    others = machines.filter(machine => machine.place != current.to)
+    trips = round.plan(others, site.drives, position, current.expected)
+    return Board { weather, rows, position, journey: current, under_way, trips }
   }
 
-  prove every row in rows { row.keeps_rules(site, history, weather) }
-  position = history.position(weather.night, now).map(block => find_place(rows, block))
-  trips = round.plan(machines_to_start(rows), site.drives, position, now)
-  Board { weather, position, rows, trips }
+  trips = round.plan(machines, site.drives, position, now)
+  Board { weather, rows, position, journey: none, under_way: none, trips }
 }
+
+// The first minute at which the adviser can leave on one of the `trips`.
+pub fn Board.free_at(self) -> Minute { @journey?.expected else @weather.now }
+
+// The whole round.
+pub fn Board.stops(self) -> List<Trip> {
+  if @under_way is some(first) { [first] + @trips } else { @trips }
+}
+
+// Whether the adviser is on the way to start this block's fan.
+pub fn Board.is_bound_for(self, block: Str) -> Bool { @under_way?.machine.place.block == block }
 
 spec fn has_every_block(rows: [Row], site: Site) -> Bool {
   rows.size == site.orchards.sum(orchard => orchard.blocks.size)

@@ -52,12 +52,21 @@ fn threat(app: App, outlook: Outlook) -> Text {
 }
 
 fn errand(app: App, outlook: Outlook) -> Text {
+  if app.board.is_bound_for(outlook.block.name) {
+    return "You're on the way, to have the fan on at {clock(app, app.board.free_at())}."
+  }
+
   trip = app.board.trip_to(outlook.block.name) else panic("a fan to start is on the round")
   if trip.earliest > trip.machine.due {
     return "The soonest that you can have the fan on is {clock(app, trip.earliest)}."
   }
 
-  from = if app.board.trips[0] == trip { "you" } else { "the fan before it" }
+  from = if app.board.trips[0] == trip {
+    app.board.journey?.to.block else "you"
+  } else {
+    "the fan before it"
+  }
+
   "Have the fan on by {clock(app, trip.machine.due)}. It's {span(trip.travel)} from {from}."
 }
 

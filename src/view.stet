@@ -35,6 +35,7 @@ const help_text = """
 
   ↑ ↓    Choose a block.
   f      Record that its fan has stopped, or that you've started it there.
+  g      Record that you've left for its fan. h or b calls that off.
   h, b   Record that you're there, or back at base.
   r      Enter a thermometer that you've read by hand.
   s      Silence the alarm, until something new comes up.
@@ -83,6 +84,8 @@ fn block_keys(edit app: App) -> Event? {
     }
   }
 
+  can_set_out = row.outlook.advice is :start_fan and app.board.journey is none
+  if can_set_out and ui.is_pressed(:char('g'), help: "going") { event = :departure(block.name) }
   if ui.is_pressed(:char('h'), help: "I'm here") { event = :arrival(block.name) }
   if ui.is_pressed(:char('b'), help: "at base") { event = :arrival(none) }
   if ui.is_pressed(:char('r'), help: "reading") { app.form = ReadingForm.new(block) }
@@ -121,7 +124,8 @@ fn status_line(app: App) {
 
   time = app.local.format("%a %-d %b %H:%M", moment_of(app.now()))
   place = app.board.position?.block else "base"
-  ui.label(" {time} · {sun} · {cooling} · you're at {place}", style: Style { reverse: true })
+  adviser = if app.board.journey is none { "you're at {place}" } else { "on the way to {place}" }
+  ui.label(" {time} · {sun} · {cooling} · {adviser}", style: Style { reverse: true })
 }
 
 // The table never scrolls, since that would hide the blocks with the least time left. If there

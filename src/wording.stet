@@ -50,6 +50,10 @@ table brief(advice: Advice) -> (Str, Style) {
 pub fn short_advice(app: App, outlook: Outlook) -> Run {
   claim if result.text == "safe" { outlook.advice is :safe }
 
+  if app.board.is_bound_for(outlook.block.name) {
+    return Run { text: "on the way", style: caution }
+  }
+
   if app.board.trip_to(outlook.block.name) is some(trip) and trip.leave_by > app.now() {
     return Run { text: "fan: leave by {clock(app, trip.leave_by)}", style: caution }
   }
@@ -62,11 +66,25 @@ pub fn short_advice(app: App, outlook: Outlook) -> Run {
 pub fn headline(app: App) -> Run {
   // It says GO NOW just when the time to leave has come, and it counts every fan that will be late.
   spec trips = app.board.trips
-  spec late = trips.count(trip => trip.earliest > trip.machine.due)
-  claim result.text.starts_with("GO NOW") == (trips.size > 0 and trips[0].leave_by <= app.now())
+  spec late = app.board.stops().count(trip => trip.earliest > trip.machine.due)
+  claim result.text.starts_with("GO NOW")
+    == (app.board.journey is none and trips.size > 0 and trips[0].leave_by <= app.now())
   claim result.text.ends_with(" will be late.") == (late > 0)
   claim if late > 0 {
     result.text.ends_with(" {late.with_noun("fan", "fans")} will be late.")
+  }
+
+  if app.board.journey is some(journey) {
+    (news, style) = if app.board.under_way is none {
+      ("but don't start its fan", urgent)
+    } else {
+      ("fan on at {clock(app, journey.expected)}", caution)
+    }
+
+    return Run {
+      text: "On the way to {journey.to.block}, {news}.{lateness(app.board.stops())}",
+      style,
+    }
   }
 
   proof round.late_only_if_past(app.board.trips, app.site.drives, app.board.position, app.now())

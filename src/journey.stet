@@ -1,0 +1,19 @@
+// Follows the adviser from the time that they say they've set out for a fan.
+import ./drives { Drives }
+import ./round { Place, travel_minutes }
+import ./units { Minute }
+
+// The adviser is on the way through the `expected` minute, and at the block after it.
+pub data Journey { to: Place, left: Minute, expected: Minute }
+
+// Returns the last journey that these departures began, in order, for an adviser who was at
+// `start`. One that comes while they're still on the way is ignored.
+pub fn latest(departures: [(Minute, Place)], drives: Drives, start: Place?) -> Journey? {
+  var last: Journey? = none
+  for (left, to) in departures {
+    if last is some(journey) and left <= journey.expected { continue }
+    last = Journey { to, left, expected: left + travel_minutes(drives, last?.to else start, to) }
+  }
+
+  last
+}
