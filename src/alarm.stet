@@ -4,6 +4,7 @@ import ./outlook { Outlook }
 
 pub table Cause | words: Str {
   time_to_leave | "needs its fan"
+  not_to_start  | "shouldn't have its fan started"
   cold_above    | "has colder air above its fan"
   pole_is_dead  | "needs a reading from its pole"
   is_unwatched  | "has no working bud sensor"
@@ -41,12 +42,21 @@ pub fn Alarm.update(edit self, board: Board) {
     }
   }
 
+  // So has a block that they're on the way to, if its fan isn't one to start.
+  claim if board.journey is some(journey) and board.under_way is none {
+    @alerts.any(alert => alert.block == journey.to.block and alert.cause is :not_to_start)
+  }
+
   claim every alert in @silenced { (old @silenced).has(alert) and @alerts.has(alert) }
 
-  alerts = board.rows.filter_map(row => Alert {
+  var alerts = board.rows.filter_map(row => Alert {
     block: row.outlook.block.name,
     cause: try cause(board, row.outlook),
   })
+
+  if board.journey is some(journey) and board.under_way is none {
+    alerts.insert(0, Alert { block: journey.to.block, cause: :not_to_start })
+  }
 
   @silenced.retain(alert => alerts.has(alert))
   @alerts = alerts

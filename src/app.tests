@@ -2,6 +2,7 @@
 // but each fan's times are given, so that they stay put as the clock moves.
 import system { FakeDisk }
 import extra/term_ui as ui
+import ./details
 import ./fixtures { clock, fan_switch, reading }
 import ./history { Entry }
 import ./log_line
@@ -219,4 +220,141 @@ test "the night's end ends a trip" {
   expect desk.shows("on the way to A")
   desk.catch_up(clock("11:59") + 1)
   expect desk.shows("you're at base")
+}
+
+const called_off = "On the way to A, but don't start its fan."
+
+test "the alarm rings if the fan that the adviser is going to is no longer one to start" {
+  (news, advice) = each(
+    (reading("A-pole", clock("01:30"), -1.0), "fan would do no good"),
+    (fan_switch("A", clock("01:30"), true), "fan running"),
+  )
+
+  var desk = set_out_for_a()
+  log(news)
+  desk.wait_until("01:30")
+  expect desk.headline() == called_off and desk.advises("A", advice)
+  expect desk.shows("ALARM (s silences): A shouldn't have its fan started")
+  expect desk.advises("C", "fan: leave by 01:48")
+  desk.press_on("C", "")
+  reason = details.paragraphs(desk.app, desk.logs.history, desk.app.selected_row())[0].text
+  expect reason.ends_with("It's 10m from A.")
+  desk.expect_the_same_after_a_restart()
+}
+
+test "the fan is first again if it's again one to start, and a dead pole keeps its own alert" {
+  var desk = set_out_for_a()
+  log(reading("A-pole", clock("01:30"), none))
+  desk.wait_until("01:30")
+  expect desk.app.alarm.ringing().map(alert => alert.cause) == [:not_to_start, :pole_is_dead]
+  log(reading("A-pole", clock("01:35"), 3.1))
+  desk.wait_until("01:35")
+  expect desk.headline() == "On the way to A, fan on at 01:48." and not desk.shows("ALARM")
+}
+
+test "a trip to a fan that isn't to start doesn't hide the others that will be late" {
+  var desk = desk_of(four_fans())
+  log(fan_switch("A", clock("01:30"), true))
+  log(going("A", "01:30"))
+  desk.wait_until("01:30")
+  expect desk.headline() == "{called_off} 2 fans will be late."
+}
+
+type Doing = presses_g | presses_f | presses_h | presses_b | logs_going | logs_on | loses_its_pole
+type Which = Int where 0 <= it <= 3
+
+table Wait | minutes: Int {
+  a_minute | 1
+  nine     | 9
+  ten      | 10
+  a_drive  | 25
+  long     | 51
+}
+
+data Deed { wait: Wait, doing: Doing, which: Which }
+type Deeds = List<Deed> where it.size <= 8
+
+fn minutes_between(from: Fan?, to: Fan) -> Int {
+  start = from else return 25
+  if start == to { 5 } else if start.is_north == to.is_north { 10 } else { 50 }
+}
+
+// Whether some order of these fans has each on by the time that it's due.
+fn can_reach(fans: [Fan], from: Fan?, now: Minute) -> Bool {
+  fans.is_empty() or fans.any(next => {
+    on = now + minutes_between(from, next)
+    on <= next.due and can_reach(fans.filter(other => other != next), next, on)
+  })
+}
+
+test "whatever is done, the board follows the adviser, and says just when a fan must be late" (
+  deeds: Deeds,
+) {
+  set_time_limit(120s)
+  fans = four_fans()
+  var desk = desk_of(fans), now = clock("01:00")
+  var at: Fan? = none, expected: Minute? = none, running = List<Fan>(), unmeasured = List<Fan>()
+  for deed in deeds {
+    now += deed.wait.minutes
+    if expected is some(minute) and now > minute { expected = none }
+    desk.catch_up(now)
+
+    one = fans[deed.which]
+    var sets_out = false
+    match deed.doing {
+      :presses_g => {
+        desk.press_on(one.block, "g")
+        sets_out = not running.has(one) and not unmeasured.has(one)
+      }
+      :logs_going => {
+        log(Entry { minute: now, event: :departure(one.block) })
+        sets_out = true
+      }
+      :presses_f => {
+        desk.press_on(one.block, "f")
+        if running.has(one) {
+          running.retain(other => other != one)
+        } else {
+          running.push(one)
+          (at, expected) = (one, none)
+        }
+      }
+      :presses_h => {
+        desk.press_on(one.block, "h")
+        (at, expected) = (one, none)
+      }
+      :presses_b => {
+        _ = desk.press("b")
+        (at, expected) = (none, none)
+      }
+      :logs_on => {
+        log(fan_switch(one.block, now, true))
+        running.push(one)
+      }
+      :loses_its_pole => {
+        log(reading("{one.block}-pole", now, none))
+        unmeasured.push(one)
+      }
+    }
+
+    if sets_out and expected is none { (at, expected) = (one, now + minutes_between(at, one)) }
+    desk.catch_up(now)
+    lines = desk.press("")
+    place = at?.block else "base"
+    expect lines[0].ends_with(if expected is none { "at {place}" } else { "the way to {place}" })
+    expect desk.app.board.journey?.expected == expected
+
+    to_start = fans.filter(other => not running.has(other) and not unmeasured.has(other))
+    expect desk.app.board.stops().map(trip => trip.machine.place.block).sorted()
+      == to_start.map(other => other.block)
+    is_on_time = match (at, expected) {
+      (some(first), some(on)) => (on <= first.due or not to_start.has(first))
+        and can_reach(to_start.filter(other => other != first), first, on)
+      else => can_reach(to_start, at, now)
+    }
+
+    expect lines[1].ends_with("will be late.") == not is_on_time
+  }
+
+  desk.expect_the_same_after_a_restart()
 }
