@@ -31,6 +31,7 @@ Below that are the selected block's reasons, record and chart. The bell rings wh
 | g | Records that you've left for its fan, if that's one to start. Until you're expected there, that fan is first and the others are timed from it. After that you're taken to be there. `h`, `b` or a start ends the trip sooner |
 | h, b | Records that you're at that block, or back at base |
 | r | Enters a thermometer that you've read by hand |
+| v | Shows the round in place of the block, and back: when to leave for each fan, the travel, when it will be on, when it's due, and any minutes late |
 | s | Silences the alarm |
 | ?, q | Explains the columns, and quits |
 

@@ -16,6 +16,7 @@ pub type App {
   pub alarm: Alarm,
   pub form: ReadingForm? = none,
   pub is_helping: Bool = false,
+  pub is_showing_round: Bool = false,
   pub warnings: List<Text> = [],
 }
   // The round that's on show is always a planned one.

@@ -189,11 +189,11 @@ test "setting out late doesn't hide the fans that will be late, even the first" 
 
 test "g is only for a fan to start, and not while a trip is under way" {
   var desk = desk_of(four_fans())
-  expect desk.shows("g going")
+  expect desk.shows("g go")
   log(each(reading("A-pole", clock("01:30"), -1.0), going("B", "01:30")))
   desk.wait_until("01:30")
   before = desk.press("")
-  expect desk.press("g") == before and not desk.shows("g going")
+  expect desk.press("g") == before and not desk.shows("g go")
   expect not Fs.files.has("logs/board.csv")
 }
 
@@ -357,4 +357,128 @@ test "whatever is done, the board follows the adviser, and says just when a fan 
   }
 
   desk.expect_the_same_after_a_restart()
+}
+
+// Returns the lines in the round's panel.
+fn Desk.round(edit self) -> List<Text> {
+  lines = @press(if @app.is_showing_round { "" } else { "v" })
+  top = lines.find_where(line => line.contains("The round")) else panic("v shows the round")
+  lines[top + 1..]
+    .filter(line => line.starts_with("│"))
+    .map(line => Text(line.trim_prefix("│").trim_suffix("│").trim()))
+    .filter(line => not line.is_empty())
+}
+
+test "v shows the round, and then the block again" {
+  var desk = desk_of(four_fans())
+  expect desk.round() == [
+    "A leave 01:23 25m on 01:48 due 02:40",
+    "C leave 01:48 10m on 01:58 due 02:56",
+    "B leave 01:58 50m on 02:48 due 02:48",
+    "D leave 02:54 10m on 03:04 due 03:04",
+  ]
+
+  expect not desk.shows("A, North")
+  _ = desk.press("\x1b[Bv")
+  expect desk.shows("B, South") and not desk.shows("The round")
+}
+
+test "a road shortens the round, and can be the quickest way from the base" {
+  (fans, road) = (four_fans(), `{"from": "South", "to": "North", "minutes": 8}`)
+  var desk = desk_with(fans, site_of(fans, roads: road))
+  expect desk.headline() == "Leave by 01:55 (in 55m) to start the fan in A, 25m away."
+  expect desk.round().map(line => line[..1]).join("") == "ACBD"
+  expect desk.round()[2] == "B leave 02:30 18m on 02:48 due 02:48"
+
+  var farther = desk_with(fans, site_of(fans, to_south: 40, roads: road))
+  farther.press_on("B", "g")
+  expect farther.round()[0] == "B left 01:00 33m on 01:33 due 02:48"
+}
+
+fn two_fans(limit_in_b: Str) -> Desk {
+  desk_of([
+    Fan { block: "A", is_north: true, due: clock("01:10"), limit: clock("03:00") },
+    Fan { block: "B", is_north: false, due: clock("01:30"), limit: clock(limit_in_b) },
+  ])
+}
+
+test "a block that's near its limit comes before a fan that's due sooner" {
+  var desk = two_fans("01:45")
+  expect desk.headline() == "GO NOW to start the fan in B, 25m away. 1 fan will be late."
+  expect desk.round()
+    == ["B leave 01:00 25m on 01:25 due 01:30", "A leave 01:25 50m on 02:15 due 01:10 65m late"]
+}
+
+test "with no limit in reach, the fewest minutes late count, and not the fewest fans" {
+  var desk = two_fans("03:00")
+  expect desk.headline() == "GO NOW to start the fan in A, 25m away. 2 fans will be late."
+  expect desk.round() == [
+    "A leave 01:00 25m on 01:25 due 01:10 15m late",
+    "B leave 01:25 50m on 02:15 due 01:30 45m late",
+  ]
+}
+
+test "the fan that's set out for is the first stop, and keys work beside the round" {
+  var desk = desk_of(four_fans())
+  before = desk.round()
+  desk.press_on("B", "g")
+  expect desk.round() == [
+    "B left 01:00 25m on 01:25 due 02:48",
+    "D leave 01:40 10m on 01:50 due 03:04",
+    "A leave 01:50 50m on 02:40 due 02:40",
+    "C leave 02:46 10m on 02:56 due 02:56",
+  ]
+
+  _ = desk.press("b")
+  expect desk.round() == before
+  desk.wait_until("01:30")
+  desk.press_on("A", "g")
+  expect desk.round() == [
+    "A left 01:30 25m on 01:55 due 02:40",
+    "C leave 01:55 10m on 02:05 due 02:56",
+    "B leave 02:05 50m on 02:55 due 02:48 7m late",
+    "D leave 02:55 10m on 03:05 due 03:04 1m late",
+  ]
+}
+
+test "the round says which fan a trip that overran makes late" {
+  var desk = set_out_for_a()
+  desk.wait_until("01:49")
+  expect desk.round().filter(line => line.ends_with("late"))
+    == ["B leave 02:04 50m on 02:54 due 02:48 6m late"]
+}
+
+test "a fan that's no longer one to start is off the round" {
+  var desk = set_out_for_a()
+  log(reading("A-pole", clock("01:30"), -1.0))
+  desk.wait_until("01:30")
+  expect desk.round().size == 3 and desk.round()[0] == "C leave 01:48 10m on 01:58 due 02:56"
+}
+
+test "an empty round says so" {
+  var desk = two_fans("03:00")
+  for block in ["A", "B"] { desk.press_on(block, "f") }
+  expect desk.round() == ["The round is empty: no fan to start."]
+}
+
+// They fall due two minutes apart, North's and South's by turns.
+fn many_fans(count: Int) -> Desk {
+  desk_of(List.filled_by(count, i => fan("F{i}", i % 2 == 0, clock("04:00") + 2 * i)))
+}
+
+test "twelve fans are reached in time, and the stops that don't fit are counted" {
+  var desk = many_fans(12)
+  expect desk.headline() == "Leave by 01:27 (in 27m) to start the fan in F0, 25m away."
+  expect desk.round().size == 10 and desk.round()[9] == "3 more"
+  expect desk.round()[8].starts_with("F5 ") and not desk.shows("late")
+}
+
+test "a round that just fits is shown whole" {
+  var desk = many_fans(10)
+  expect desk.round().size == 10 and desk.round()[9].starts_with("F9 ")
+}
+
+test "a long name doesn't push a stop's times off its line" {
+  var desk = desk_of([fan("Long ".repeat(20).trim(), true, clock("01:10"))])
+  expect desk.round()[0].ends_with("… leave 01:00 25m on 01:25 due 01:10 15m late")
 }

@@ -13,6 +13,11 @@ pub data Machine { place: Place, due: Minute, limit: Minute? }
 // starts. `earliest` is when the fan would be running if the round started now and never paused.
 pub data Trip { machine: Machine, travel: Int, leave_by: Minute, earliest: Minute }
 
+// The time to leave, unless the adviser can't leave that soon.
+pub fn Trip.leaving_time(self) -> Minute { max(@leave_by, @earliest - @travel) }
+
+pub fn Trip.minutes_late(self) -> Int { max(@earliest - @machine.due, 0) }
+
 // `from` is none at the base.
 pub fn travel_minutes(drives: Drives, from: Place?, to: Place) -> Int {
   claim result == legs(drives, from, to)

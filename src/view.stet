@@ -7,6 +7,7 @@ import ./chart
 import ./details
 import ./history { Event, History }
 import ./reading_form { ReadingForm }
+import ./round_panel
 import ./units { moment_of }
 import ./wording { clock, degrees, muted, urgent }
 
@@ -21,6 +22,8 @@ table Column | title: Str | width: ui.Length | align: ui.Align {
   below      | "Below"    | :fixed(5)        | :right
   advice     | " Advice"  | :weighted(3)     | :left
 }
+
+const panel_height: ui.Length = :percent(50)
 
 // More would crowd the blocks off a small screen.
 const max_warning_lines = 3
@@ -38,6 +41,7 @@ const help_text = """
   g      Record that you've left for its fan. h or b calls that off.
   h, b   Record that you're there, or back at base.
   r      Enter a thermometer that you've read by hand.
+  v      Show the round in place of the block, and back.
   s      Silence the alarm, until something new comes up.
   """
 
@@ -46,10 +50,19 @@ pub fn show(edit app: App, history: History) -> Event? {
   status_line(app)
   ui.styled_text([wording.headline(app)])
   ui.with_size((_, height) => block_table(edit app, room: max(height - 1, 1)))
-  selected_block(app, history)
+  if app.is_showing_round {
+    round_panel.show(app, panel_height)
+  } else {
+    selected_block(app, history)
+  }
+
   alarm_line(edit app)
   warning_lines(app.warnings)
   pressed = block_keys(edit app)
+  if ui.is_pressed(:char('v'), help: if app.is_showing_round { "block" } else { "round" }) {
+    app.is_showing_round = not app.is_showing_round
+  }
+
   if ui.is_pressed(:char('?'), help: "help") { app.is_helping = true }
   if ui.is_pressed(:char('q'), help: "quit") { ui.quit() }
   ui.key_help()
@@ -85,7 +98,7 @@ fn block_keys(edit app: App) -> Event? {
   }
 
   can_set_out = row.outlook.advice is :start_fan and app.board.journey is none
-  if can_set_out and ui.is_pressed(:char('g'), help: "going") { event = :departure(block.name) }
+  if can_set_out and ui.is_pressed(:char('g'), help: "go") { event = :departure(block.name) }
   if ui.is_pressed(:char('h'), help: "I'm here") { event = :arrival(block.name) }
   if ui.is_pressed(:char('b'), help: "at base") { event = :arrival(none) }
   if ui.is_pressed(:char('r'), help: "reading") { app.form = ReadingForm.new(block) }
@@ -93,7 +106,7 @@ fn block_keys(edit app: App) -> Event? {
 }
 
 fn help_dialog(edit app: App) {
-  ui.dialog("help", "Help", width: :fixed(72), () => {
+  ui.dialog("help", "Help", width: :fixed(76), () => {
     ui.text(help_text)
     if ui.is_pressed(:escape, help: "close") or ui.is_pressed(:char('?')) { app.is_helping = false }
     ui.key_help()
@@ -212,7 +225,7 @@ fn minutes_below(row: Row) -> Text {
 fn selected_block(app: App, history: History) {
   row = app.selected_row()
   title = "{row.outlook.block.name}, {row.place.orchard}"
-  ui.panel(title, height: :percent(50), padding: (1, 0), () => ui.row(gap: 1, () => {
+  ui.panel(title, height: panel_height, padding: (1, 0), () => ui.row(gap: 1, () => {
     ui.column(width: :fill, () => {
       for paragraph in details.paragraphs(app, history, row) { ui.styled_text([paragraph]) }
     })

@@ -213,6 +213,18 @@ test "? explains the columns and the keys" {
   expect not screen.press(each("?", "\x1b")).contains("What its buds tolerate.")
 }
 
+test "all of the help fits the screen, with no line broken" {
+  var screen = screen_at("22:23")
+  shown = screen.press("?")
+  for line in help_text.lines() { expect shown.contains(line) }
+  for key in ["g      Record", "v      Show", "close"] { expect shown.contains(key) }
+}
+
+test "every key that's offered is in sight" {
+  var screen = screen_at("22:23")
+  expect screen.lines()[23].contains("g go") and screen.lines()[23].ends_with("q quit")
+}
+
 test "a block that its fan will carry through the night has no time left to show" {
   var screen = screen_at("22:23", [fixtures.fan_switch("Hollow", fixtures.clock("22:00"), true)])
   for sensor in ["h1", "h2", "hp"] {
