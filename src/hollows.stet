@@ -25,22 +25,33 @@ pub type Hollows { offsets: Map<Text, F64> }
 // A plain mean would take a night when the cold sensors were dead for a night of colder ridges.
 pub fn Hollows.learn(site: Site, history: History, now: Minute) -> Hollows {
   samples = collect_samples(site, history, now)
-  var offsets = Map<Text, F64>()
+
+  // The rounds go by number, since looking up names took most of a large site's time.
+  var numbers = Map<Text, Size>()
+  numbered = samples.map(sample => sample.temperatures.map(((sensor, temperature)) => {
+    next = numbers.size
+    (numbers.get_or_insert(sensor, next), temperature)
+  }))
+
+  var offsets = List.filled(numbers.size, 0.0)
   for _ in 0..fitting_rounds {
-    var sums = Map<Text, F64>(), weights = Map<Text, F64>()
-    for sample in samples {
-      level = mean_level(offsets, sample.temperatures)
-      for (sensor, temperature) in sample.temperatures {
-        sums.get_or_insert(sensor, 0.0) += sample.weight * (temperature - level)
-        weights.get_or_insert(sensor, 0.0) += sample.weight
+    var sums = List.filled(numbers.size, 0.0), weights = List.filled(numbers.size, 0.0)
+    for i, sample in samples {
+      total = numbered[i].sum(((sensor, temperature)) => temperature - offsets[sensor])
+      level = total / F64(numbered[i].size)
+      for (sensor, temperature) in numbered[i] {
+        sums[sensor] += sample.weight * (temperature - level)
+        weights[sensor] += sample.weight
       }
     }
 
     for sensor, sum in sums { offsets[sensor] = sum / weights[sensor] }
   }
 
-  average = offsets.values().sum() / F64(offsets.size)
-  Hollows { offsets: Map.of_pairs(offsets.map((sensor, offset) => (sensor, offset - average))) }
+  average = offsets.sum() / F64(offsets.size)
+  Hollows {
+    offsets: Map.of_pairs(numbers.map((name, sensor) => (name, offsets[sensor] - average))),
+  }
 }
 
 fn collect_samples(site: Site, history: History, now: Minute) -> List<Sample> {
