@@ -4,7 +4,6 @@ import ./alarm { Alarm }
 import ./board { Board, Row }
 import ./history { History }
 import ./reading_form { ReadingForm }
-import ./round
 import ./site { Site }
 import ./units { Minute }
 
@@ -20,8 +19,7 @@ pub type App {
   pub warnings: List<Text> = [],
 }
   // The round that's on show is always a planned one.
-  claim round.is_timed_from(@board.trips, @site.drives, @board.position, @board.free_at())
-  claim round.is_just_in_time(@board.trips)
+  claim @board.is_planned(@site.drives)
 
 pub fn App.new(site: Site, local: Zone, history: History, now: Minute) -> App {
   board = Board.of(site, history, now)

@@ -6,6 +6,7 @@ import ./outlook { Outlook, Weather }
 import ./round { Machine, Place, Trip }
 import ./site { Block, Orchard, Site, gate_of }
 import ./units { Minute }
+import ./drives { Drives }
 
 pub data Row { place: Place, outlook: Outlook, exposure: Exposure }
 
@@ -32,20 +33,18 @@ pub fn Board.of(site: Site, history: History, now: Minute) -> Board {
   // No block is listed above one that has less time left.
   claim is_by_time_left(result.rows)
 
-  // Every fan to start is on the round once, with its own due time, and no other is.
-  claim is_permutation(result.stops().map(trip => trip.machine), fans_to_start(result.rows))
-
-  // The round starts now, from where the adviser is.
-  claim if history.departures(result.weather.night, now).is_empty() {
-    result.position?.block == history.position(result.weather.night, now)
-  }
-
-  claim result.position is none or result.rows.any(row => row.place == result.position)
-  claim round.is_timed_from(result.trips, site.drives, result.position, result.free_at())
-  claim round.is_just_in_time(result.trips)
+  claim result.has_its_round(site, history)
 
   weather = Weather.of(site, history, now)
-  Board.of_rows(site, history, weather, every_row(site, history, weather))
+  unordered = every_row(site, history, weather)
+  spec before = unordered
+  board = Board.of_rows(site, history, weather, unordered)
+  prove every row in board.rows {
+    any given in before { identical(row, given) }
+  }
+
+  prove every row in board.rows { row.keeps_rules(site, history, weather) }
+  board
 }
 
 // Puts the rows in order, and plans the round of their fans.
@@ -55,29 +54,97 @@ pub fn Board.of_rows(
   weather: Weather,
   take unordered: List<Row>,
 ) -> Board {
-  (night, now) = (weather.night, weather.now)
+  claim identical(result.weather, weather)
+  claim is_permutation(result.rows, old unordered) and is_by_time_left(result.rows)
+  claim result.has_its_round(site, history)
+
   rows = by_urgency(unordered)
+  (position, current) = whereabouts(site, history, weather, rows)
+  var machines = machines_to_start(rows)
+  under_way = take_under_way(edit machines, current)
+  trips = round.plan(machines, site.drives, position, current?.expected else weather.now)
+  board = Board { weather, rows, position, journey: current, under_way, trips }
+  spec planned = board.trips.map(trip => trip.machine)
+  prove board.stops().map(trip => trip.machine) == first_machine(board.under_way) + planned
+  proof same_first(first_machine(board.under_way), planned, machines, fans_to_start(board.rows))
+  board
+}
+
+spec fn Board.has_its_round(self, site: Site, history: History) -> Bool {
+  // Every fan to start is on the round once, with its own times, and no other is.
+  is_permutation(@stops().map(trip => trip.machine), fans_to_start(@rows))
+    and is_whereabouts(@position, @journey, history, @weather, @rows)
+    and @is_planned(site.drives)
+    // The fan that the adviser has left for is only left out if it isn't one to start.
+    and if @journey is some(on) and @under_way is none {
+      not fans_to_start(@rows).any(machine => machine.place == on.to)
+    }
+}
+
+// A trip that's under way ends when it's expected to. The others begin there and then, or else now.
+pub spec fn Board.is_planned(self, drives: Drives) -> Bool {
+  round.is_timed_from(@trips, drives, @position, @free_at())
+    and round.is_just_in_time(@trips)
+    and round.is_well_ordered(@trips, drives, @position, @free_at())
+    and if @under_way is some(trip) {
+      @journey is some(on) and trip.machine.place == on.to and trip.earliest == on.expected
+    }
+}
+
+// Returns where the adviser is or is on the way to, and the journey if they're still on it.
+fn whereabouts(site: Site, history: History, weather: Weather, rows: [Row]) -> (Place?, Journey?) {
+  claim is_whereabouts(result.0, result.1, history, weather, rows)
+
+  (night, now) = (weather.night, weather.now)
   arrived = history.position(night, now).map(block => find_place(rows, block))
   departures =
     history.departures(night, now).map(going => (going.minute, find_place(rows, going.block)))
-  latest = journey.latest(departures, site.drives, arrived)
-  position = latest?.to else arrived
-  machines = machines_to_start(rows)
-  if latest is some(current) and now <= current.expected {
-    under_way = machines.first_where(machine => machine.place == current.to).map(machine => Trip {
-      machine,
-      travel: current.expected - current.left,
-      leave_by: current.left,
-      earliest: current.expected,
-    })
+  latest = journey.latest(departures, site.drives, arrived) else return (arrived, none)
+  (latest.to, if now <= latest.expected { latest } else { none })
+}
 
-    others = machines.filter(machine => machine.place != current.to)
-    trips = round.plan(others, site.drives, position, current.expected)
-    return Board { weather, rows, position, journey: current, under_way, trips }
+// The adviser is where they last arrived or started a fan, unless they've since set out.
+spec fn is_whereabouts(
+  position: Place?,
+  current: Journey?,
+  history: History,
+  weather: Weather,
+  rows: [Row],
+) -> Bool {
+  opaque
+  departures = history.departures(weather.night, weather.now)
+  is_accounted_for = if departures.is_empty() {
+    position?.block == history.position(weather.night, weather.now) and current is none
+  } else {
+    departures.any(going => going.block == position?.block)
   }
 
-  trips = round.plan(machines, site.drives, position, now)
-  Board { weather, rows, position, journey: none, under_way: none, trips }
+  is_accounted_for
+    and (position is none or rows.any(row => row.place == position))
+    and if current is some(on) { on.to == position and weather.now <= on.expected }
+}
+
+// Takes out the machine that the adviser has left for, if it's among these, and returns its trip.
+fn take_under_way(edit machines: List<Machine>, current: Journey?) -> Trip? {
+  claim is_permutation(first_machine(result) + machines, old machines)
+  claim match (result, current) {
+    (some(trip), some(on)) => trip.machine.place == on.to and trip.earliest == on.expected
+    (none, some(on)) => not (old machines).any(machine => machine.place == on.to)
+    (_, none) => result is none
+  }
+
+  Journey { to, left, expected } = try current
+  machine = machines.remove(try machines.find_where(machine => machine.place == to))
+  Trip { machine, travel: expected - left, leave_by: left, earliest: expected }
+}
+
+spec fn first_machine(under_way: Trip?) -> [Machine] {
+  if under_way is some(trip) { [trip.machine] } else { [] }
+}
+
+proof fn same_first(first: [Machine], a: [Machine], b: [Machine], whole: [Machine]) {
+  require is_permutation(a, b), is_permutation(first + b, whole)
+  claim is_permutation(first + a, whole)
 }
 
 // The first minute at which the adviser can leave on one of the `trips`.

@@ -9,6 +9,9 @@ pub data Journey { to: Place, left: Minute, expected: Minute }
 // Returns the last journey that these departures began, in order, for an adviser who was at
 // `start`. One that comes while they're still on the way is ignored.
 pub fn latest(departures: [(Minute, Place)], drives: Drives, start: Place?) -> Journey? {
+  claim (result is none) == departures.is_empty()
+  claim if result is some(found) { departures.has((found.left, found.to)) }
+
   var last: Journey? = none
   for (left, to) in departures {
     if last is some(journey) and left <= journey.expected { continue }

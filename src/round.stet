@@ -1,4 +1,6 @@
 // Plans one person's round of the machines that need starting.
+part proofs/round
+
 import ./drives { Drives, Gate, base }
 import ./ordering
 import ./units { Minute, Minutes }
@@ -9,12 +11,22 @@ pub data Place { block: Text, orchard: Text, gate: Gate, minutes_from_gate: Minu
 // `limit` is when its block will be down to what the buds tolerate, if that's foreseen.
 pub data Machine { place: Place, due: Minute, limit: Minute? }
 
+fn Machine.is_due_by_its_limit(self) -> Bool { @due <= (@limit else @due) }
+
 // `travel` and `leave_by` are from the machine before, or for the first, from where the round
 // starts. `earliest` is when the fan would be running if the round started now and never paused.
 pub data Trip { machine: Machine, travel: Int, leave_by: Minute, earliest: Minute }
 
 // The time to leave, unless the adviser can't leave that soon.
-pub fn Trip.leaving_time(self) -> Minute { max(@leave_by, @earliest - @travel) }
+pub fn Trip.leaving_time(self) -> Minute {
+  // Leaving then has the fan on in time if it can be, and otherwise as soon as it can be.
+  claim result + @travel >= @earliest
+  claim if @leave_by + @travel <= @machine.due {
+    max(result + @travel - @machine.due, 0) == @minutes_late()
+  }
+
+  max(@leave_by, @earliest - @travel)
+}
 
 pub fn Trip.minutes_late(self) -> Int { max(@earliest - @machine.due, 0) }
 
@@ -28,7 +40,7 @@ pub fn travel_minutes(drives: Drives, from: Place?, to: Place) -> Int {
 }
 
 // The way out to the gate, the drive, and the way in to the fan.
-spec fn legs(drives: Drives, from: Place?, to: Place) -> Int {
+pub spec fn legs(drives: Drives, from: Place?, to: Place) -> Int {
   is_same_block = from?.block == to.block
   out_to_gate = if is_same_block { 0 } else { from?.minutes_from_gate else 0 }
   drive = if is_same_block { 0 } else { drives.listed(from?.gate else base, to.gate) }
@@ -38,12 +50,15 @@ spec fn legs(drives: Drives, from: Place?, to: Place) -> Int {
 // Visits the machines in the best order that it finds. It works back from the last, so that a
 // machine is started early if the next one would otherwise be missed.
 pub fn plan(machines: [Machine], drives: Drives, start: Place?, now: Minute) -> List<Trip> {
+  require machines.all(machine => machine.is_due_by_its_limit())
   claim result.size == machines.size
   claim every machine in machines {
     any trip in result { trip.machine == machine }
   }
 
   claim is_permutation(result.map(trip => trip.machine), machines)
+  claim result.map(trip => trip.machine) == ordering.best(machines, drives, start, now)
+  claim is_well_ordered(result, drives, start, now)
   claim is_timed_from(result, drives, start, now)
   claim is_just_in_time(result)
 
@@ -72,7 +87,28 @@ pub fn plan(machines: [Machine], drives: Drives, start: Place?, now: Minute) -> 
   }
 
   proof late_only_if_past(trips, drives, start, now)
+  prove trips.map(trip => trip.machine) == ordered
+  proof best_is_well_ordered(trips, drives, start, now)
   trips
+}
+
+// With up to eight trips, no order is better, and a fan is only late if one is in every order.
+pub spec fn is_well_ordered(trips: [Trip], drives: Drives, start: Place?, now: Minute) -> Bool {
+  opaque
+  order = trips.map(trip => trip.machine)
+  trips.size > 8
+    or (ordering.is_best(order, drives, start, now)
+      and if trips.any(trip => trip.earliest > trip.machine.due) {
+        every other: List<Machine> {
+          if is_permutation(other, order) { not is_on_time(other, drives, start, now) }
+        }
+      })
+}
+
+spec fn is_on_time(order: [Machine], drives: Drives, from: Place?, now: Int) -> Bool {
+  first = order.first() else return true
+  on = now + legs(drives, from, first.place)
+  on <= first.due and is_on_time(order[1..], drives, first.place, on)
 }
 
 // Each trip is from the machine before, and the first is from `start`, at `now`.

@@ -111,12 +111,35 @@ pub fn Site.parse(source: [u8]) -> Site {
 
 // Returns each orchard's drive from the base, and each road, in both directions.
 fn links(orchards: [Orchard], roads: [Road]) -> List<Link> {
+  claim if succeeds {
+    every link in result {
+      is_given(orchards, roads, link.from, link.to, link.minutes)
+        or is_given(orchards, roads, link.to, link.from, link.minutes)
+    }
+  }
+
+  claim if succeeds {
+    every link: Link {
+      if is_given(orchards, roads, link.from, link.to, link.minutes) {
+        result.has(link) and result.has(Link { ..link, from: link.to, to: link.from })
+      }
+    }
+  }
+
   var one_way = List.filled_by(orchards.size, i => {
     Link { from: drives.base, to: i + 1, minutes: orchards[i].drive_minutes }
   })
 
   var joined = Set<(Gate, Gate)>()
-  for road in roads {
+  for done, road in roads {
+    invariant every link in one_way {
+      is_given(orchards, roads[..done], link.from, link.to, link.minutes)
+    }
+
+    invariant every link: Link {
+      if is_given(orchards, roads[..done], link.from, link.to, link.minutes) { one_way.has(link) }
+    }
+
     from =
       gate_of(orchards, road.from) else fail bad_road(road, "names an unknown orchard, {road.from}")
     to = gate_of(orchards, road.to) else fail bad_road(road, "names an unknown orchard, {road.to}")
@@ -129,11 +152,24 @@ fn links(orchards: [Orchard], roads: [Road]) -> List<Link> {
   one_way + one_way.map(link => Link { ..link, from: link.to, to: link.from })
 }
 
+spec fn is_given(orchards: [Orchard], roads: [Road], from: Int, to: Int, minutes: Int) -> Bool {
+  (from == 0 and 1 <= to <= orchards.size and orchards[to - 1].drive_minutes == minutes)
+    or any road in roads {
+      gate_of(orchards, road.from) == from
+        and gate_of(orchards, road.to) == to
+        and road.minutes == minutes
+    }
+}
+
 fn bad_road(road: Road, mistake: Str) -> InvalidSite {
   InvalidSite { reason: "the road from {road.from} to {road.to} {mistake}" }
 }
 
 pub fn gate_of(orchards: [Orchard], name: Str) -> Gate? {
+  claim if result is some(gate) {
+    1 <= gate <= orchards.size and orchards[gate - 1].name == name
+  }
+
   (try orchards.find_where(orchard => orchard.name == name)) + 1
 }
 

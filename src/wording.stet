@@ -69,7 +69,11 @@ pub fn headline(app: App) -> Run {
   spec late = app.board.stops().count(trip => trip.earliest > trip.machine.due)
   claim result.text.starts_with("GO NOW")
     == (app.board.journey is none and trips.size > 0 and trips[0].leave_by <= app.now())
-  claim result.text.ends_with(" will be late.") == (late > 0)
+  claim if app.board.under_way is none { result.text.ends_with(" will be late.") == (late > 0) }
+  claim if app.board.under_way is some(trip) and late == 0 {
+    result.text.ends_with(", fan on at {clock(app, trip.earliest)}.")
+  }
+
   claim if late > 0 {
     result.text.ends_with(" {late.with_noun("fan", "fans")} will be late.")
   }

@@ -1,0 +1,49 @@
+// Why the best order has no late fan, if any order has none.
+part of round
+
+proof fn on_time_costs_nothing(order: [Machine], drives: Drives, from: Place?, now: Int) {
+  require every machine in order { machine.is_due_by_its_limit() }
+
+  spec score = ordering.score(order, drives, from, now)
+  claim score.past_limit >= 0 and score.past_due >= 0
+  claim is_on_time(order, drives, from, now) == (score.past_limit == 0 and score.past_due == 0)
+
+  decreases order.size
+
+  if order.first() is some(first) {
+    on_time_costs_nothing(order[1..], drives, first.place, now + legs(drives, from, first.place))
+  }
+}
+
+proof fn late_as_timed(trips: [Trip], drives: Drives, start: Place?, now: Minute) {
+  require is_timed_from(trips, drives, start, now)
+  claim is_on_time(trips.map(trip => trip.machine), drives, start, now)
+    == not trips.any(trip => trip.earliest > trip.machine.due)
+  decreases trips.size
+
+  if trips.size > 0 {
+    late_as_timed(trips[1..], drives, trips[0].machine.place, trips[0].earliest)
+    prove trips.map(trip => trip.machine)[1..] == trips[1..].map(trip => trip.machine)
+  }
+}
+
+proof fn best_is_well_ordered(trips: [Trip], drives: Drives, start: Place?, now: Minute) {
+  spec order = trips.map(trip => trip.machine)
+
+  require is_timed_from(trips, drives, start, now)
+  require every machine in order { machine.is_due_by_its_limit() }
+  require trips.size > 8 or ordering.is_best(order, drives, start, now)
+
+  claim is_well_ordered(trips, drives, start, now)
+
+  late_as_timed(trips, drives, start, now)
+  on_time_costs_nothing(order, drives, start, now)
+  if trips.size <= 8 and not is_on_time(order, drives, start, now) {
+    prove every other: List<Machine> {
+      if is_permutation(other, order) { not is_on_time(other, drives, start, now) }
+    } by {
+      permutation_has_same_items(other, order)
+      on_time_costs_nothing(other, drives, start, now)
+    }
+  }
+}
