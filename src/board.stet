@@ -66,7 +66,6 @@ pub fn Board.of_rows(
   board = Board { weather, rows, position, journey: current, under_way, trips }
   spec planned = board.trips.map(trip => trip.machine)
   prove board.stops().map(trip => trip.machine) == first_machine(board.under_way) + planned
-  proof same_first(first_machine(board.under_way), planned, machines, fans_to_start(board.rows))
   board
 }
 
@@ -140,11 +139,6 @@ fn take_under_way(edit machines: List<Machine>, current: Journey?) -> Trip? {
 
 spec fn first_machine(under_way: Trip?) -> [Machine] {
   if under_way is some(trip) { [trip.machine] } else { [] }
-}
-
-proof fn same_first(first: [Machine], a: [Machine], b: [Machine], whole: [Machine]) {
-  require is_permutation(a, b), is_permutation(first + b, whole)
-  claim is_permutation(first + a, whole)
 }
 
 // The first minute at which the adviser can leave on one of the `trips`.

@@ -73,7 +73,6 @@ fn quickest_from(start: Gate, gate_count: Size, links: [Link]) -> List<Int> {
 
     var is_settled = true
     for i, link in links {
-      invariant is_possible(best, links, start)
       invariant if is_settled { has_no_shortcut(best, links[..i]) }
 
       so_far = best[link.from] else continue

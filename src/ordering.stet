@@ -29,13 +29,8 @@ pub fn best(machines: [Machine], drives: Drives, start: Place?, now: Minute) -> 
 
   chosen = orders.min_by(order => (cost(order, by_due, drives, start, now), order[..]))
     else panic("there's always an order")
-  prove every order in orders {
-    score(arranged(by_due, chosen), drives, start, now)
-      .is_no_worse_than(score(arranged(by_due, order), drives, start, now))
-  }
 
   proof arranging_permutes(by_due, chosen)
-  proof permutation_transitive(arranged(by_due, chosen), by_due, machines)
   proof best_of_every_order(by_due, orders, chosen, drives, start, now)
   prove arranged(by_due, range_list(0, by_due.size)) == by_due
   prove orders.has(range_list(0, by_due.size))

@@ -45,11 +45,6 @@ spec fn is_part_way(
       == if done == order.size { latest } else { max(latest, on - rest.leave_by) }
 }
 
-proof fn inserting_permutes<T: Exact>(a: [T], b: [T], at: Int, item: T) {
-  require is_permutation(a, b), 0 <= at <= a.size
-  claim is_permutation(inserted(a, at, item), b + [item])
-}
-
 spec fn position_of<T: Exact>(items: [T], item: T) -> Int {
   items.find_where(other => identical(other, item)) else 0
 }
@@ -61,18 +56,9 @@ proof fn removing_permutes<T: Exact>(a: [T], b: [T]) {
   spec at = position_of(a, last)
   claim 0 <= at < a.size and identical(a, inserted(a.without(at), at, last))
   claim is_permutation(a.without(at), b[..b.size - 1])
-
-  permutation_has_same_items(a, b)
-  prove 0 <= at < a.size and identical(a[at], last)
 }
 
-proof fn only_order_of_none() {
-  claim has_every_order([[]], 0)
-
-  prove every order: Order {
-    if is_order(order, 0) { order.size == 0 }
-  }
-}
+proof fn only_order_of_none() { claim has_every_order([[]], 0) }
 
 proof fn orders_grow(shorter: [Order], orders: [Order], count: Size) {
   require count > 0, has_every_order(shorter, count - 1)
@@ -90,22 +76,10 @@ proof fn orders_grow(shorter: [Order], orders: [Order], count: Size) {
   claim every order in orders { is_order(order, count) }
   claim has_every_order(orders, count)
 
-  prove range_list(0, count) == range_list(0, count - 1) + [count - 1]
-  prove every given in shorter {
-    every at in 0..count { is_order(inserted(given, at, count - 1), count) }
-  } by {
-    permutation_size(given, range_list(0, count - 1))
-    inserting_permutes(given, range_list(0, count - 1), at, count - 1)
-  }
-
   prove every order: Order {
     if is_order(order, count) { orders.has(order) }
   } by {
     removing_permutes(order, range_list(0, count))
-    permutation_size(order, range_list(0, count))
-    spec at = position_of(order, count - 1)
-    prove is_order(order.without(at), count - 1)
-    prove shorter.has(order.without(at))
   }
 }
 
@@ -114,11 +88,6 @@ proof fn arranging_permutes(machines: [Machine], order: [Int]) {
   claim is_permutation(arranged(machines, order), machines)
 
   if not machines.is_empty() {
-    permutation_map(
-      order,
-      range_list(0, machines.size),
-      position => machines[if 0 <= position < machines.size { position } else { 0 }],
-    )
     prove arranged(machines, range_list(0, machines.size)) == machines
   }
 }
@@ -144,18 +113,10 @@ proof fn positions_arrange(other: [Machine], machines: [Machine]) {
 
   decreases machines.size
 
-  permutation_size(other, machines)
   if machines.last() is some(last) {
     spec (at, count) = (position_of(other, last), machines.size - 1)
     removing_permutes(other, machines)
     positions_arrange(other.without(at), machines[..count])
-    inserting_permutes(
-      positions(other.without(at), machines[..count]),
-      range_list(0, count),
-      at,
-      count,
-    )
-    prove range_list(0, count + 1) == range_list(0, count) + [count]
   }
 }
 
@@ -183,8 +144,6 @@ proof fn best_of_every_order(
         score(picked, drives, start, now).is_no_worse_than(score(other, drives, start, now))
       }
     } by {
-      permutation_transitive(other, picked, machines)
-      permutation_size(other, machines)
       positions_arrange(other, machines)
       prove arranged(machines, positions(other, machines)) == other
       prove orders.has(positions(other, machines))

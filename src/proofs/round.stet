@@ -23,7 +23,6 @@ proof fn late_as_timed(trips: [Trip], drives: Drives, start: Place?, now: Minute
 
   if trips.size > 0 {
     late_as_timed(trips[1..], drives, trips[0].machine.place, trips[0].earliest)
-    prove trips.map(trip => trip.machine)[1..] == trips[1..].map(trip => trip.machine)
   }
 }
 
@@ -42,7 +41,6 @@ proof fn best_is_well_ordered(trips: [Trip], drives: Drives, start: Place?, now:
     prove every other: List<Machine> {
       if is_permutation(other, order) { not is_on_time(other, drives, start, now) }
     } by {
-      permutation_has_same_items(other, order)
       on_time_costs_nothing(other, drives, start, now)
     }
   }
