@@ -35,6 +35,33 @@ test "a second board, and one that starts after a power cut, know what the first
   })
 }
 
+test "a trip that's under way is the same after a power cut" with scenarios {
+  scenarios.run(main.main, autostart: false, () => {
+    write_file("farm/orchards.json", site_json)
+    now = Clock.now()
+    readings = ["h1,-1.5", "h2,-1.5", "hp,3.0", "b1,5.0", "r1,5.0"]
+    write_file("farm/logs/home.csv", readings.map(reading => "{now},{reading}\n").join(""))
+    first = start_command("farm", has_terminal: true)
+    press(first, "gv", "The round")
+    before = screen(first)
+    expect before.contains("On the way to Hollow, fan on at ")
+    power_loss()
+
+    second = start_command("farm", has_terminal: true)
+    press(second, "v", "The round")
+    expect screen(second) == before
+  })
+}
+
+test "a bad road is refused at the start" with scenarios {
+  scenarios.run(main.main, autostart: false, () => {
+    road = `"C", "roads": [{"from": "Home", "to": "Nowhere", "minutes": 8}]`
+    write_file("farm/orchards.json", site_json.replace(`"C"`, road))
+    result = run_command(each("farm", "farm --report"))
+    expect result.exit_code == 1 and result.stderr.contains("an unknown orchard, Nowhere")
+  })
+}
+
 fn hollow_buds(board: HostProcess) -> Text? {
   shown = screen(board)
   (try shown.lines().first_where(line => line.starts_with("Hollow"))).words().get(1)
