@@ -35,6 +35,13 @@ Below that are the selected block's reasons, record and chart. The bell rings wh
 | s | Silences the alarm |
 | ?, q | Explains the columns, and quits |
 
+**The round** is the order in which one person starts the fans. Each order is pictured as driven without a
+pause, and the best has, in turn: the fewest minutes from blocks reaching their limits until their fans are on,
+the fewest minutes that fans are past due, the latest first time to leave, and the fan that's due sooner at the
+first stop that differs. **The best is only found for up to eight fans,** not counting one that you've left for.
+With more, the round is no worse than taking them as they fall due, or than finishing each orchard in turn, so
+it can call a fan late that some other order would reach.
+
 **orchards.json** describes the site, as in [the example](example/orchards.json). It's read at the start.
 
 | Field | Meaning |
@@ -90,14 +97,20 @@ Advice column. They're about calls that return, and don't rule out a panic.
 - **The order.** A block's time left is until the first minute at which any of its sensors' curves is
   down to the limit, and its fan is due when one is down to the margin. Every block has one row, and
   none is above one that has less time left. The curves, and the times that they begin, are only tested.
-- **The round.** Every fan to start is on it once, with its own due time. It begins now, from where the
-  adviser last arrived or started a fan tonight, and its travel times are the sums of the site's minutes.
-  A logger's "on" never moves the adviser. Which of their own starts count as undone is only tested.
-  Its departures reach every machine in time, and none is earlier than that order of visits needs.
-  The order is by due time, which isn't always the quickest.
-- **Being late.** The headline says GO NOW just when the first time to leave has come, and a block whose
-  time has come has an alert. It says that fans will be late just when some will, and how many. That
-  goes by the projection at that minute, which the next reading can move.
+- **Drives.** Each drive takes just as long as the quickest chain of `roads` and `drive_minutes`, and a trip
+  adds the way out to one gate and in from the other. Reading them from orchards.json is only tested.
+- **The round.** Every fan to start is on it once, with its own due time and limit. Unless the adviser has
+  since set out, it begins now, from where they last arrived or started a fan tonight. A logger's "on" never
+  moves the adviser. Which of their own starts count as undone is only tested. On a trip, its fan is the first
+  stop if it's one to start, and the others are timed from that block and the expected minute.
+  Their departures reach every machine in time, and none is earlier than that order of visits needs.
+- **The round's order.** With up to eight fans to order, no order is better by minutes past limits, then
+  minutes past due, then the first time to leave. With any number, it's no worse than as they fall due.
+- **Being late.** The headline says GO NOW just when no trip is under way and the first time to leave has
+  come, and a block whose time has come has an alert. So has a block that the adviser is on the way to, if its
+  fan isn't one to start. The headline says that fans will be late just when some will, and how many, counting
+  the one that the adviser has left for. With up to eight fans to order, one of those is only late if every
+  order would have one late. That goes by the projection at that minute, which the next reading can move.
 
 ## What's only tested
 
@@ -109,11 +122,17 @@ Advice column. They're about calls that return, and don't rule out a panic.
   cut the power during a save, cut a line short at every byte, and compare two running boards with a
   fresh one after generated entries from four writers, generated edits of a log, and generated lines
   that are dated ahead.
-- The rest of the screen, including that the most urgent blocks are in sight.
+- Which "going" line counts, when the adviser is expected, and when the trip ends. A generated test compares
+  them with a plain model.
+- How ties between orders are broken, and that a round of over eight fans is no worse than finishing each
+  orchard in turn, and stays on time if it's followed.
+- That keys answer within a quarter of a second with 100 fans. It takes about 0.07 s, with eight nights of logs.
+- The rest of the screen, including the round's panel, and that the most urgent blocks are in sight.
 - The bell, the alarm's other causes, the lowest temperature, the minutes with a dead sensor, and the
   report. One test checks the report against a separate count of a million readings.
 
 ## What's checked as it runs
 
-orchards.json is checked at the start, for its ranges and for names that mean two things. Each log
-line is checked as it's read. Arithmetic that overflows panics, and never gives a wrong number.
+orchards.json is checked at the start, for its ranges, for names that mean two things, and for a road that
+names an unknown orchard, joins one to itself or is given twice, either way round. Each log line is checked
+as it's read. Arithmetic that overflows panics, and never gives a wrong number.
