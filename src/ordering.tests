@@ -123,12 +123,12 @@ test "many fans do no worse than as they fall due, or an orchard at a time" (
 
 // Leaves for each fan just when the round says, and plans afresh once it's on.
 fn expect_to_be_on_time(machines: [Machine], start: Place?, until_left: Size) {
-  var trips = plan(machines, roads(), start, 0)
-  while trips.size > until_left {
-    trip = copy trips[0]
-    expect trips.all(each_trip => each_trip.earliest <= each_trip.machine.due)
-    left = machines.filter(machine => trips[1..].any(later => later.machine == machine))
-    trips = plan(left, roads(), trip.machine.place, trip.leave_by + trip.travel)
+  var left = copy machines, at = copy start, now = 0
+  while left.size > until_left {
+    trips = plan(left, roads(), at, now)
+    expect trips.all(trip => trip.earliest <= trip.machine.due)
+    left.retain(machine => machine != trips[0].machine)
+    (at, now) = (trips[0].machine.place, trips[0].leave_by + trips[0].travel)
   }
 }
 
