@@ -1,9 +1,9 @@
 # Notes
 
 ## Open questions
-- **Should a fan's lateness count from when it first fell due?** Once a due time has passed, the board
-  takes the fan to be due now. So its minutes late are counted from now, and in the very minute that
-  I'm expected at it, it isn't counted as late. The order of the round is the same either way.
+- **Should the headline say why it's holding back "All safe"?** The ticket goes by the Lows and the fans
+  alone, but a Low can be a guess. Rules 2 and 7 come first, so while any block is estimated, even for a dead
+  pole, or the night's fit has only dead sensors to go by, it stays "No fan to start for now."
 
 ## Rules that must always hold
 1. I'm only sent to start a fan where a working pole sensor shows that the air above is
@@ -20,6 +20,9 @@
 9. With up to eight fans, I'm told that one will be late just when no order still open to me reaches
    them all in time.
 10. Every fan to start is on the round once, and setting out never hides a late one.
+11. The headline never says "All safe" while there's a fan to start, or a block will reach its limit.
+12. With no fan to start and no trip under way, a block that will reach its limit is named in the
+    headline, and it's the one with the least time left.
 
 ## Other rules
 - A night runs from noon to noon by the sun. Cooling ends 30 minutes after sunrise. Latitudes beyond
@@ -85,6 +88,10 @@
   fan isn't taken to be running.
 - On a trip, the other fans are timed from its block and its expected minute, whether or not its own fan is
   still to start. Their rows and alarms go by their times to leave, even if those come before I can.
+- The headline goes by time left and the Lows, and not by the record. So it can say "All safe" once a block
+  that was under its limit has warmed up.
+- After the cooling ends, a row can say "safe" with no Low, or just after its fan has stopped. "All safe"
+  still needs every Low, and waits the 30 minutes. A fan that's on and off in one minute hasn't run.
 - A running fan is questioned if its pole is 0.5° colder than the buds, and may stop once the cooling
   is over and the buds are above the margin. Neither is said of an estimated block.
 - Minutes below a threshold are measured, never estimated, and a minute at the threshold isn't below it.

@@ -40,7 +40,8 @@ pause, and the best has, in turn: the fewest minutes from blocks reaching their 
 the fewest minutes that fans are past due, the latest first time to leave, and the fan that's due sooner at the
 first stop that differs. **The best is only found for up to eight fans,** not counting one that you've left for.
 With more, the round is no worse than taking them as they fall due, or than finishing each orchard in turn, so
-it can call a fan late that some other order would reach.
+it can call a fan late that some other order would reach. A due time that has passed counts as now, so such a
+fan's minutes late are counted from now.
 
 **orchards.json** describes the site, as in [the example](example/orchards.json). It's read at the start.
 
