@@ -14,6 +14,13 @@ block, and says when to leave to start each wind machine, and where one would do
 
 Below that are the selected block's reasons, record and chart. The bell rings when it's time to go.
 
+With no fan to start and no trip under way, the headline is the first of these that fits:
+
+| Headline | When |
+|-|-|
+| No fan to start, but B reaches its limit at 02:40. | A block will reach its limit. It names the one that's highest in the table, in magenta. Once its time left is NONE, it says "B has reached its limit" |
+| No fan to start for now. | Otherwise |
+
 ## Running it
 
     stet release -o out/frost    # builds it

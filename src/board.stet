@@ -152,6 +152,11 @@ pub fn Board.stops(self) -> List<Trip> {
 // Whether the adviser is on the way to start this block's fan.
 pub fn Board.is_bound_for(self, block: Str) -> Bool { @under_way?.machine.place.block == block }
 
+// Returns the highest block in the table that will reach its limit, or has, and when.
+pub fn Board.first_limit(self) -> (Text, Minute)? {
+  @rows.filter_map(row => (Text(row.outlook.block.name), try row.outlook.limit_at)).first()
+}
+
 spec fn has_every_block(rows: [Row], site: Site) -> Bool {
   rows.size == site.orchards.sum(orchard => orchard.blocks.size)
     and every orchard in site.orchards {

@@ -92,7 +92,7 @@ pub fn headline(app: App) -> Run {
   }
 
   proof round.late_only_if_past(app.board.trips, app.site.drives, app.board.position, app.now())
-  trip = app.board.trips.first() else return Run { text: "No fan to start for now.", style: muted }
+  trip = app.board.trips.first() else return idle_headline(app)
   errand = "start the fan in {trip.machine.place.block}, {span(trip.travel)} away"
   if trip.leave_by > app.now() {
     wait = span(trip.leave_by - app.now())
@@ -103,6 +103,21 @@ pub fn headline(app: App) -> Run {
   }
 
   Run { text: "GO NOW to {errand}.{lateness(app.board.trips)}", style: urgent }
+}
+
+// With no fan to start, the headline says whether the adviser can go to bed.
+fn idle_headline(app: App) -> Run {
+  if app.board.first_limit() is some((block, limit)) {
+    news = if limit > app.now() {
+      "reaches its limit at {clock(app, limit)}"
+    } else {
+      "has reached its limit"
+    }
+
+    return Run { text: "No fan to start, but {block} {news}.", style: brief(:no_good).1 }
+  }
+
+  Run { text: "No fan to start for now.", style: muted }
 }
 
 fn lateness(trips: [Trip]) -> Text {
