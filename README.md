@@ -19,7 +19,8 @@ With no fan to start and no trip under way, the headline is the first of these t
 | Headline | When |
 |-|-|
 | No fan to start, but B reaches its limit at 02:40. | A block will reach its limit. It names the one that's highest in the table, in magenta. Once its time left is NONE, it says "B has reached its limit" |
-| No fan to start for now. | Otherwise |
+| All safe. The closest is B, with a low 1.8° above its limit. | Every block has a Low that's more than the margin above its limit, and no fan is running or stopped less than 30 minutes ago. Every row has to say "safe" too, so **one estimated block holds it back.** It's in green, and names the block whose Low is least above its own limit, or of equals, the higher in the table |
+| No fan to start for now. | Otherwise: it's too soon to tell, a block will come within the margin, a fan has been running, or a sensor is dead |
 
 ## Running it
 

@@ -6,6 +6,7 @@ import ./app { App }
 import ./fixtures { clear_night, clock, fan_switch, history_of, reading }
 import ./history { Entry, History }
 import ./site { Site }
+import ./units { Degrees, Temperature }
 import ./view
 
 // Its sensors are named after it. Its fan, if it has one, is 25 minutes from base.
@@ -112,4 +113,128 @@ test "a block can be at its limit before there's a fit" {
 test "a fan to start comes before a block that no fan can help" {
   expect screen_at("01:00", three_blocks(), frost(above_a: 4.0)).headline()
     == "Leave by 01:06 (in 6m) to start the fan in A, 25m away."
+}
+
+// A block's readings from midnight in a night that has stopped cooling, so its Low is its `buds`.
+fn steady(name: Str, buds: Temperature, above: Degrees = 4.0) -> List<Entry> {
+  List.filled_by(19, i => clock("00:00") + 5 * i).flat_map(minute => {
+    [reading("{name}-bud", minute, buds), reading("{name}-pole", minute, buds + above)]
+  })
+}
+
+fn mild() -> List<Entry> { steady("A", 1.0) + steady("B", -0.4) + steady("C", 2.5) }
+
+const b_is_closest = "All safe. The closest is B, with a low 1.8° above its limit."
+const undecided = "No fan to start for now."
+
+test "on a harmless night, the headline says in green which block is the closest" {
+  screen = screen_at("01:00", three_blocks(), mild())
+  expect screen.headline() == b_is_closest
+  expect screen.style_of(b_is_closest) == Style { color: :green }
+}
+
+test "the closest goes by the Low, and not by the buds or the table" {
+  readings = falling("A", 4.75, 0.1) + falling("B", 15.2, 0.6) + falling("C", 6.25, 0.1)
+  screen = screen_at("01:00", three_blocks(), readings)
+  expect screen.blocks() == [
+    "A 2.8 -2.2 1.0 - +0.5 0m safe",
+    "B 3.5 -2.2 -0.4 - +0.5 0m safe",
+    "C 4.3 -2.2 2.5 - +0.5 0m safe",
+  ]
+
+  expect screen.headline() == b_is_closest
+}
+
+test "each Low is measured from its own block's limit" {
+  site = site_of([block("A"), block("B"), block("C", tolerates: "1.0")])
+  expect screen_at("01:00", site, mild()).headline()
+    == "All safe. The closest is C, with a low 1.5° above its limit."
+}
+
+test "of two that are as close, it's the one that's higher in the table" {
+  readings = falling("A", 9.85, 0.4) + falling("B", 7.45, 0.3) + falling("C", 6.15, 0.1)
+  screen = screen_at("01:00", three_blocks(), readings)
+  expect screen.blocks() == [
+    "B 1.6 -2.2 -0.4 - +0.5 0m safe",
+    "A 2.1 -2.2 -0.4 - +0.5 0m safe",
+    "C 4.2 -2.2 2.5 - +0.5 0m safe",
+  ]
+
+  expect screen.headline() == b_is_closest
+}
+
+test "a Low has to be more than the margin above the limit" {
+  (low, headline): (Temperature, Str) =
+    each((-1.1, "All safe. The closest is B, with a low 1.1° above its limit."), (-1.2, undecided))
+
+  readings = steady("A", 1.0) + steady("B", low, above: 0.5) + steady("C", 2.5)
+  expect screen_at("01:00", three_blocks(), readings).headline() == headline
+}
+
+test "it isn't all safe while a fan runs, or for 30 minutes after" {
+  running = mild() + [fan_switch("C", clock("00:45"), true)]
+  expect screen_at("01:00", three_blocks(), running).headline() == undecided
+
+  stopped = running + [fan_switch("C", clock("01:00"), false)]
+  expect screen_at("01:29", three_blocks(), stopped).headline() == undecided
+  expect screen_at("01:30", three_blocks(), stopped).headline() == b_is_closest
+}
+
+test "a slip of f doesn't hold it back" {
+  expect screen_at("01:00", three_blocks(), mild(), keys: "f").headline() == undecided
+  expect screen_at("01:00", three_blocks(), mild(), keys: "ff").headline() == b_is_closest
+}
+
+// Every block's buds are at 9.0 at this time.
+fn all_at_nine(time: Str) -> List<Entry> {
+  ["A", "B", "C"].flat_map(name => {
+    [reading("{name}-bud", clock(time), 9.0), reading("{name}-pole", clock(time), 12.0)]
+  })
+}
+
+test "it isn't all safe without the Lows, just after sunset or once the cooling is over" {
+  (time, row) =
+    each(("18:58", "A 9.0 -2.2 ? ? +3.0 0m+ keep watch"), ("07:00", "A 9.0 -2.2 ? - +3.0 0m+ safe"))
+
+  screen = screen_at(time, three_blocks(), all_at_nine(time))
+  expect screen.blocks()[0] == row and screen.headline() == undecided
+}
+
+test "the 30 minutes hold after the cooling is over, though the row says safe" {
+  run = [fan_switch("C", clock("06:00"), true), fan_switch("C", clock("06:31"), false)]
+  entries = mild() + run + all_at_nine("07:00")
+  screen = screen_at("07:00", three_blocks(), entries)
+  expect screen.blocks().all(row => row.ends_with(" safe")) and screen.headline() == undecided
+  expect screen_at("07:01", three_blocks(), entries).headline()
+    == "All safe. The closest is A, with a low 11.2° above its limit."
+}
+
+test "a trip under way keeps its headline, until it's called off" {
+  entries = mild() + [Entry { minute: clock("01:00"), event: :departure("A") }]
+  expect screen_at("01:10", three_blocks(), entries).headline()
+    == "On the way to A, but don't start its fan."
+  expect screen_at("01:10", three_blocks(), entries, keys: "b").headline() == b_is_closest
+}
+
+test "the figure is in the site's unit" {
+  site = site_of([block("A", tolerates: "28.0")], unit: "F")
+  expect screen_at("01:00", site, steady("A", 31.5)).headline()
+    == "All safe. The closest is A, with a low 3.5° above its limit."
+  expect screen_at("01:00", site, steady("A", 30.0)).headline()
+    == "All safe. The closest is A, with a low 2.0° above its limit."
+  expect screen_at("01:00", site, steady("A", 29.8, above: 0.5)).headline() == undecided
+}
+
+test "it isn't all safe while a sensor is dead, however high the Lows" {
+  sensor = each("C-bud", "C-pole")
+  screen = screen_at("01:01", three_blocks(), mild() + [reading(sensor, clock("01:01"), none)])
+  expect screen.blocks().any(row => row.contains(" est ")) and screen.headline() == undecided
+}
+
+test "nor on a fit of stuck sensors, even if they've been read by hand" {
+  stuck = clear_night("A-bud", 5.0, 0.0, clock("01:00"))
+    + clear_night("A-pole", 12.0, 0.1, clock("01:00"))
+  by_hand = Entry { minute: clock("01:00"), event: :hand_reading("A-bud", 5.0) }
+  screen = screen_at("01:00", site_of([block("A")]), stuck + [by_hand])
+  expect screen.line(3) == "A 5.0 -2.2 5.0 - +5.1 0m+ keep watch" and screen.headline() == undecided
 }

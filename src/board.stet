@@ -5,7 +5,7 @@ import ./journey { Journey }
 import ./outlook { Outlook, Weather }
 import ./round { Machine, Place, Trip }
 import ./site { Block, Orchard, Site, gate_of }
-import ./units { Minute }
+import ./units { Degrees, Minute }
 import ./drives { Drives }
 
 pub data Row { place: Place, outlook: Outlook, exposure: Exposure }
@@ -155,6 +155,25 @@ pub fn Board.is_bound_for(self, block: Str) -> Bool { @under_way?.machine.place.
 // Returns the highest block in the table that will reach its limit, or has, and when.
 pub fn Board.first_limit(self) -> (Text, Minute)? {
   @rows.filter_map(row => (Text(row.outlook.block.name), try row.outlook.limit_at)).first()
+}
+
+// How cold a block is projected to get by dawn.
+pub fn Board.low(self, row: Row) -> Degrees? { row.outlook.projected(@weather.night.coldest()) }
+
+// If the night is harmless, returns the block whose low is least above its limit, and by how much.
+pub fn Board.closest_if_harmless(self, margin: Degrees) -> (Text, Degrees)? {
+  var clearances = List<(Text, Degrees)>()
+  for row in @rows {
+    block = row.outlook.block
+    clearance = (try @low(row)) - block.tolerates
+    is_stirred = block.sensors.any(sensor => @weather.stirring.covers(sensor, @weather.now))
+
+    // A low can be a guess, or come from a fit of dead sensors. Then the row isn't called safe.
+    if clearance <= margin or is_stirred or row.outlook.advice is not :safe { return none }
+    clearances.push((block.name, clearance))
+  }
+
+  clearances.min_by(((_, clearance)) => clearance)
 }
 
 spec fn has_every_block(rows: [Row], site: Site) -> Bool {

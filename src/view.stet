@@ -198,7 +198,7 @@ fn cell(app: App, row: Row, column: Column) -> Run {
     }
     :estimated => Run { text: if facts.is_estimated { "est" } else { "" }, style: wording.caution }
     :limit => Run { text: "{outlook.block.tolerates}", style: muted }
-    :low => Run { text: degrees(outlook.projected(app.board.weather.night.coldest())) }
+    :low => Run { text: degrees(app.board.low(row)) }
     :left => Run { text: wording.time_left(app, outlook), style: Style { bold: true } }
     :above => Run { text: inversion(row) }
     :below => Run { text: minutes_below(row) }

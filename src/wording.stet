@@ -117,6 +117,13 @@ fn idle_headline(app: App) -> Run {
     return Run { text: "No fan to start, but {block} {news}.", style: brief(:no_good).1 }
   }
 
+  if app.board.closest_if_harmless(app.site.rules.margin) is some((block, clearance)) {
+    return Run {
+      text: "All safe. The closest is {block}, with a low {clearance}° above its limit.",
+      style: brief(:safe).1,
+    }
+  }
+
   Run { text: "No fan to start for now.", style: muted }
 }
 
