@@ -120,6 +120,12 @@ Advice column. They're about calls that return, and don't rule out a panic.
   fan isn't one to start. The headline says that fans will be late just when some will, and how many, counting
   the one that the adviser has left for. With up to eight fans to order, one of those is only late if every
   order would have one late. That goes by the projection at that minute, which the next reading can move.
+- **Going to bed.** The headline never says "All safe" while there's a fan to start, a block will reach its
+  limit, or any block isn't itself called safe. With no fan to start and no trip under way, it names the top
+  block if any will reach its limit, and none has less time left. Otherwise it says "All safe" just when every
+  block is safe, has a Low that's more than the margin above its limit, and has air that no fan has stirred. It
+  then gives the closest, the higher of equals, and its figure. The Lows themselves, the 30 minutes after a
+  fan, how a time is written and the colors are only tested.
 
 ## What's only tested
 

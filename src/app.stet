@@ -1,7 +1,7 @@
 // The state of the interface. There are no ports here, so the caller says what time it is.
 import zone { Zone }
 import ./alarm { Alarm }
-import ./board { Board, Row }
+import ./board { Board, Row, is_by_time_left }
 import ./history { History }
 import ./reading_form { ReadingForm }
 import ./site { Site }
@@ -18,8 +18,9 @@ pub type App {
   pub is_showing_round: Bool = false,
   pub warnings: List<Text> = [],
 }
-  // The round that's on show is always a planned one.
+  // The round that's on show is always a planned one, and the table is always in order.
   claim @board.is_planned(@site.drives)
+  claim is_by_time_left(@board.rows)
 
 pub fn App.new(site: Site, local: Zone, history: History, now: Minute) -> App {
   board = Board.of(site, history, now)

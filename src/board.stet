@@ -154,6 +154,11 @@ pub fn Board.is_bound_for(self, block: Str) -> Bool { @under_way?.machine.place.
 
 // Returns the highest block in the table that will reach its limit, or has, and when.
 pub fn Board.first_limit(self) -> (Text, Minute)? {
+  claim (result is none) == @rows.all(row => row.outlook.limit_at is none)
+  claim if is_by_time_left(@rows) and result is some((block, limit)) {
+    @rows[0].outlook.block.name == block and @rows[0].outlook.limit_at == limit
+  }
+
   @rows.filter_map(row => (Text(row.outlook.block.name), try row.outlook.limit_at)).first()
 }
 
@@ -162,6 +167,13 @@ pub fn Board.low(self, row: Row) -> Degrees? { row.outlook.projected(@weather.ni
 
 // If the night is harmless, returns the block whose low is least above its limit, and by how much.
 pub fn Board.closest_if_harmless(self, margin: Degrees) -> (Text, Degrees)? {
+  claim (result is not none) == @is_harmless(margin)
+  claim if result is some((block, clearance)) {
+    any i in 0..@rows.size {
+      @is_closest(i, clearance) and @rows[i].outlook.block.name == block
+    }
+  }
+
   var clearances = List<(Text, Degrees)>()
   for row in @rows {
     block = row.outlook.block
@@ -176,6 +188,31 @@ pub fn Board.closest_if_harmless(self, margin: Degrees) -> (Text, Degrees)? {
   clearances.min_by(((_, clearance)) => clearance)
 }
 
+pub spec fn Board.is_harmless(self, margin: Degrees) -> Bool {
+  @rows.size > 0 and every row in @rows {
+    row.outlook.advice is :safe
+      and @low(row) is some(low)
+      and low - row.outlook.block.tolerates > margin
+      and every sensor in row.outlook.block.sensors {
+        not @weather.stirring.covers(sensor, @weather.now)
+      }
+  }
+}
+
+// This row's low is just `clearance` above its limit. No other is closer, nor as close and higher.
+pub spec fn Board.is_closest(self, position: Int, clearance: Degrees) -> Bool {
+  every i, row in @rows {
+    @low(row) is some(low)
+      and if i == position {
+        low - row.outlook.block.tolerates == clearance
+      } else if i < position {
+        low - row.outlook.block.tolerates > clearance
+      } else {
+        low - row.outlook.block.tolerates >= clearance
+      }
+  }
+}
+
 spec fn has_every_block(rows: [Row], site: Site) -> Bool {
   rows.size == site.orchards.sum(orchard => orchard.blocks.size)
     and every orchard in site.orchards {
@@ -185,7 +222,7 @@ spec fn has_every_block(rows: [Row], site: Site) -> Bool {
     }
 }
 
-spec fn is_by_time_left(rows: [Row]) -> Bool {
+pub spec fn is_by_time_left(rows: [Row]) -> Bool {
   every i in 0..rows.size {
     every above in 0..i {
       if rows[i].outlook.limit_at is some(limit) {

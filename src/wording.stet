@@ -10,7 +10,10 @@ pub const urgent = Style { color: :red, bold: true }
 pub const caution = Style { color: :yellow }
 pub const muted = Style { dim: true }
 
-pub fn clock(app: App, minute: Minute) -> Text { app.local.format("%H:%M", moment_of(minute)) }
+pub fn clock(app: App, minute: Minute) -> Text {
+  time = app.local.to_local(moment_of(minute)).time
+  "{time.hour.zero_pad(2)}:{time.minute.zero_pad(2)}"
+}
 
 pub fn span(minutes: Int) -> Text {
   if minutes < 60 { "{minutes}m" } else { "{minutes / 60}h{(minutes % 60).zero_pad(2)}" }
@@ -76,6 +79,46 @@ pub fn headline(app: App) -> Run {
 
   claim if late > 0 {
     result.text.ends_with(" {late.with_noun("fan", "fans")} will be late.")
+  }
+
+  // It never says "All safe" with a fan to start, or a block that's in danger or in doubt.
+  spec rows = app.board.rows
+  claim if result.text.starts_with("All safe") {
+    app.board.stops().is_empty()
+      and every row in rows { row.outlook.advice is :safe and row.outlook.limit_at is none }
+  }
+
+  // With nothing to do, it names the block with the least time left, or else the closest.
+  spec is_idle = app.board.journey is none and trips.is_empty()
+  claim if is_idle {
+    every row in rows {
+      if row.outlook.limit_at is some(limit) {
+        name = rows[0].outlook.block.name
+        rows[0].outlook.limit_at is some(first)
+          and first <= limit
+          and if first > app.now() {
+            result.text == "No fan to start, but {name} reaches its limit at {clock(app, first)}."
+          } else {
+            result.text == "No fan to start, but {name} has reached its limit."
+          }
+      }
+    }
+  }
+
+  claim if is_idle and rows.all(row => row.outlook.limit_at is none) {
+    if app.board.is_harmless(app.site.rules.margin) {
+      any i, row in rows {
+        name = row.outlook.block.name
+        app.board.low(row) is some(low) and {
+          above = low - row.outlook.block.tolerates
+          app.board.is_closest(i, above)
+            and result.text
+              == "All safe. The closest is {name}, with a low {above}° above its limit."
+        }
+      }
+    } else {
+      result.text == "No fan to start for now."
+    }
   }
 
   if app.board.journey is some(journey) {
