@@ -238,3 +238,37 @@ test "nor on a fit of stuck sensors, even if they've been read by hand" {
   screen = screen_at("01:00", site_of([block("A")]), stuck + [by_hand])
   expect screen.line(3) == "A 5.0 -2.2 5.0 - +5.1 0m+ keep watch" and screen.headline() == undecided
 }
+
+type Clearance = Degrees where -0.2 <= it <= 3.0
+type Ago = Int where 0 <= it <= 40
+
+// Its buds hold steady, `clearance` above their limit, under a pole that's no warmer.
+data Patch { clearance: Clearance, fan_stopped: Ago?, is_pole_dead: Bool }
+
+fn Patch.entries(self, name: Str) -> List<Entry> {
+  now = clock("01:00")
+  var entries = steady(name, @clearance - 2.2, above: 0.0)
+  if @is_pole_dead {
+    entries.retain(entry => entry.event is not :reading(sensor, _) or sensor != "{name}-pole")
+  }
+
+  if @fan_stopped is some(ago) {
+    entries += [fan_switch(name, now - ago - 1, true), fan_switch(name, now - ago, false)]
+  }
+
+  entries
+}
+
+test "on any steady night, the headline is the first of the three that fits" (a: Patch, b: Patch) {
+  screen = screen_at("01:00", site_of([block("A"), block("B")]), a.entries("A") + b.entries("B"))
+  (name, least) = if b.clearance < a.clearance { ("B", b.clearance) } else { ("A", a.clearance) }
+  is_settled = [a, b].all(patch => not patch.is_pole_dead and (patch.fan_stopped else 30) >= 30)
+  expect screen.headline()
+    == if least <= 0 {
+      "No fan to start, but {name} has reached its limit."
+    } else if least > 1.0 and is_settled {
+      "All safe. The closest is {name}, with a low {least}° above its limit."
+    } else {
+      undecided
+    }
+}
