@@ -84,48 +84,54 @@ logger stops, or sends its lines late, old readings can pass for fresh ones.
 ## What's proved
 
 The proofs begin with the lines once they've been read from the logs, and end with the board that's
-worked out from them. Of the screen, they cover only the headline's words and the word "safe" in the
-Advice column. They're about calls that return, and don't rule out a panic.
+worked out from them. They don't rule out a panic. Two gaps apply to every rule below:
+
+- **The projection itself is only tested.** That's the cooling fit, the Lows, the estimates, and which readings
+  a fan has stirred. So "safe" and "in time" are proved to follow from the projection, and not to come true.
+- **Most of the screen is only tested,** and so is keeping it up to date. What's proved of it is the word "safe" in
+  the Advice column, and the parts of the headline that are named below. The block, the time to leave and the
+  travel that the headline gives for the next fan are only tested.
+
+The rules:
 
 - **Fans.** A fan is recommended only where the block's own pole has a current reading that's at least
-  `min_inversion` above the buds. Where it has, the fan is recommended if the buds are projected to
-  come within the margin, unless the last that was said of it tonight is that it's on. For a pole that's
-  stuck or ahead of time, only a reading by hand counts. The buds may be an estimate, which is only tested.
+  `min_inversion` above the buds, which may be an estimate. Where it has, the fan is recommended if the buds are
+  projected to come within the margin, unless the last that was said of it tonight is that it's on.
 - **Dead sensors.** A block is marked as estimated just when one of its sensors is silent, faulty,
   stuck or ahead of time, and hasn't just been read by hand. It's then never called safe, and its fan
-  isn't stopped or questioned. The number from a sensor that's stuck or ahead is never taken as measured,
-  for the buds or the air above. Any sensor is stuck once it has logged one number for
-  `stuck_after_minutes`. A bud sensor is also stuck if it ignores 2 °C of cooling. A running fan can excuse
-  that, but not as the ground for "safe" or "fan can stop". The 2 °C goes by the night's fit and by when
-  fans stirred the air, and both of those are only tested.
+  isn't stopped or questioned. While a sensor is stuck or ahead, its number is never taken for the buds or the
+  air above, and only a reading by hand is. That its numbers stay out of the projection isn't proved.
+- **Stuck sensors.** Any sensor is stuck once it has logged one number for `stuck_after_minutes` since sunset.
+  A bud sensor is also stuck if it holds one number while the night's fit falls 2 °C. A fan can excuse
+  that, but the block then isn't called safe, nor told that its fan can stop.
 - **Safe.** The buds are never taken to be warmer than a working sensor says. No block is called safe
   while it's within the margin of its limit or projected to be, nor without a fit before the cooling ends.
-- **The record.** Each of a row's totals is just the number of tonight's minutes in which at least one
-  of that block's bud sensors read below the threshold. A reading is never dropped, except for one
-  that's as cold in the same minute.
-- **The order.** A block's time left is until the first minute at which any of its sensors' curves is
-  down to the limit, and its fan is due when one is down to the margin. Every block has one row, and
-  none is above one that has less time left. The curves, and the times that they begin, are only tested.
+- **The record.** Each of a block's totals is just the number of tonight's minutes in which at least one
+  of its bud sensors was below the threshold. A reading stands until the next, or until it's more than
+  `dead_after_minutes` old. None is dropped, unless that sensor has one at least as cold in the same minute.
+- **The table's order.** A block's time left is until any of its sensors is first projected to be down to the
+  limit, and its fan is due when one is down to the margin. Every block has one row, and none is above one that
+  has less time left.
 - **Drives.** Each drive takes just as long as the quickest chain of `roads` and `drive_minutes`, and a trip
   adds the way out to one gate and in from the other. Reading them from orchards.json is only tested.
-- **The round.** Every fan to start is on it once, with its own due time and limit. Unless the adviser has
-  since set out, it begins now, from where they last arrived or started a fan tonight. A logger's "on" never
-  moves the adviser. Which of their own starts count as undone is only tested. On a trip, its fan is the first
-  stop if it's one to start, and the others are timed from that block and the expected minute.
-  Their departures reach every machine in time, and none is earlier than that order of visits needs.
+- **The round.** Every fan to start is on it once. Leaving at its times has each fan on by when it's due, and
+  none of them is earlier than that order of visits needs. A time to leave may already have passed, and then a
+  fan will be late.
+- **Where the round begins.** It begins now, from where you last arrived or started a fan tonight. A logger's
+  "on" never moves you. Telling a logger's lines from yours, and which of your starts count as undone, are only
+  tested. On a trip, its fan is the first stop if it's one to start, and the others are timed from that block
+  and the minute that you're expected.
 - **The round's order.** With up to eight fans to order, no order is better by minutes past limits, then
   minutes past due, then the first time to leave. With any number, it's no worse than as they fall due.
 - **Being late.** The headline says GO NOW just when no trip is under way and the first time to leave has
-  come, and a block whose time has come has an alert. So has a block that the adviser is on the way to, if its
-  fan isn't one to start. The headline says that fans will be late just when some will, and how many, counting
-  the one that the adviser has left for. With up to eight fans to order, one of those is only late if every
-  order would have one late. That goes by the projection at that minute, which the next reading can move.
+  come. It says that fans will be late just when some will, and how many, counting the one that you've left for.
+  With up to eight fans to order, one of those is only late if every order would have one late.
+- **Alerts.** A block has an alert once it's time to leave for it, and while you're on the way to it but its
+  fan isn't one to start.
 - **Going to bed.** The headline never says "All safe" while there's a fan to start, a block will reach its
-  limit, or any block isn't itself called safe. With no fan to start and no trip under way, it names the top
-  block if any will reach its limit, and none has less time left. Otherwise it says "All safe" just when every
-  block is safe, has a Low that's more than the margin above its limit, and has air that no fan has stirred. It
-  then gives the closest, the higher of equals, and its figure. The Lows themselves, the 30 minutes after a
-  fan, how a time is written and the colors are only tested.
+  limit, or any block isn't itself called safe. With no fan to start and no trip under way, it's the one that the
+  table of headlines above gives, with the right block and figure. The 30 minutes after a fan, how a time is
+  written and the colors are only tested.
 
 ## What's only tested
 
