@@ -1,13 +1,17 @@
 // These tests check which readings the projection goes by.
-import ./equator { at, board_at, clear, expect_to_leave, holding, site_of, through }
-import ./fixtures { history_of }
+import ./board { Board }
+import ./equator {
+  at, board_at, by_hand, clear, expect_to_leave, holding, last_night, site_of, through,
+}
+import ./fixtures { history_of, reading }
 import ./history { Entry }
 import ./report
 import ./units { Temperature }
+import ./wording { degrees }
 
 // B is 3 degrees warmer than A, whose sensor logs one number from dusk through `last`.
 fn stuck_until(last: Str, number: Temperature) -> List<Entry> {
-  holding(number, at("18:15"), at(last), clear("a1"))
+  holding("a1", number, at("18:15"), at(last), clear("a1"))
     + clear("ap", 4.0)
     + clear("b1", 3.0)
     + clear("bp", 7.0)
@@ -31,4 +35,53 @@ test "that number is still on the record" {
   history = history_of(through(at("02:00"), stuck_until("00:45", 0.0)))
   expect report.cold_record(site_of(["a1", "b1"]), history, at("02:00")).lines()[1..]
     == ["2027-01-10,Home,A,-2.2,0,0.0,399,0", "2027-01-10,Home,B,-2.2,0,3.3,4,0"]
+}
+
+// In readings after 18:15. A spell of 25 readings lasts two hours.
+type Onset = Int where 0 <= it <= 90
+type Length = Int where 25 <= it <= 50
+type Wait = Int where 0 <= it <= 150
+type Number = Temperature where -9 <= it <= 12
+type Sensor = a1 | a2 | b1
+data Sticking { sensor: Sensor, onset: Onset, length: Length, number: Number, was_last_night: Bool }
+
+fn projections(board: Board) -> List<Text> {
+  board.rows.map(row => {
+    outlook = row.outlook
+    times = [outlook.facts.due, outlook.limit_at].map(minute => minute else 0)
+    "{row.place.block} {degrees(outlook.facts.buds)} {degrees(board.low(row))} {times} {outlook.advice}"
+  })
+}
+
+test "once any sensor works again, the board is as if it had logged faults" (
+  sticking: Sticking,
+  wait: Wait,
+  silent: Sensor?,
+  read_at: Wait?,
+) {
+  site = site_of(["a1 a2", "b1"])
+  night =
+    clear("a1") + clear("a2", 1.0, 0.4) + clear("b1", 2.0) + clear("ap", 4.0) + clear("bp", 6.0)
+  start = at("18:15") + 5 * sticking.onset - if sticking.was_last_night { 1440 } else { 0 }
+  last = start + 5 * (sticking.length - 1)
+  (sensor, now) = (sticking.sensor.name, max(last + 5, at("19:30")) + wait)
+
+  // Another sensor may have been silent all tonight, so that it's estimated by the hollows.
+  var entries = (last_night(night) + night).filter(entry => {
+    entry.minute < at("18:00")
+      or silent == sticking.sensor
+      or entry.event is not :reading(name, _)
+      or name != silent?.name
+  })
+
+  if read_at is some(after) { entries.push(by_hand(sensor, start + after, 3.0)) }
+
+  // If the air was at that number on either side of the spell, the spell would be a longer one.
+  if [start - 5, last + 5].any(minute => entries.has(reading(sensor, minute, sticking.number))) {
+    return
+  }
+
+  stuck = board_at(now, site, holding(sensor, sticking.number, start, last, entries))
+  expect projections(stuck)
+    == projections(board_at(now, site, holding(sensor, none, start, last, entries)))
 }
