@@ -16,6 +16,7 @@
 6. If the board is stopped and started again, it shows the same night, with all that I told it.
    That includes the same round, and the same trip under way.
 7. A sensor that the board finds stuck or ahead of time never makes a block safe or supplies the air above.
+   A number that it held for `stuck_after_minutes` never makes a block safe, even once it works again.
 8. Nobody else's fan start changes where my time to leave is counted from.
 9. With up to eight fans, I'm told that one will be late just when no order still open to me reaches
    them all in time.
@@ -38,7 +39,8 @@
   dead until its next good reading.
 - A sensor, bud or pole, is stuck and so dead once it has logged one number, faults aside, for
   `stuck_after_minutes`, fan or no fan. That's counted from the first such reading at or after tonight's
-  sunset to the latest. It works again when it logs another number.
+  sunset to the latest. It works again when it logs another number. The projection then takes the number
+  that it held for faults, from its first reading of it, in the hollows of later nights too.
 - A bud sensor is also stuck if it repeats one number while the night's fit falls 2 °C (3.6 °F). A fan
   excuses it from this test until 30 minutes after it stops, or until the cooling ends, but not as the
   ground for "fan can stop" or "safe".

@@ -1,10 +1,8 @@
 // Fits the night's cooling. Under a clear sky, the air at the ground falls by the square root of
 // the time since sunset (Brunt, 1932), so a fit is a straight line against that root.
-import ./ahead
-import ./history { History }
+import ./evidence { Evidence, Testimony }
 import ./night { Night }
 import ./series { Reading }
-import ./site { Site }
 import ./stirring { Stirring }
 import ./units { Degrees, Minute }
 
@@ -77,8 +75,7 @@ pub type Cooling {
 
 // It leaves out what the `distrusted` sensors have logged since they went wrong.
 pub fn Cooling.fit(
-  site: Site,
-  history: History,
+  evidence: Evidence,
   stirring: Stirring,
   night: Night,
   now: Minute,
@@ -89,17 +86,17 @@ pub fn Cooling.fit(
   through = min(now, night.coldest())
   recently = max(night.sunset, through - recent_minutes)
   var trends = List<Trend>(), trends_with_repeats = List<Trend>(), recent_rates = Map<Text, F64>()
-  for sensor in site.bud_sensors() {
-    since = if distrusted.has(sensor) { wrong_since(history, sensor, night, now) } else { none }
+  for sensor, testimony in evidence {
+    since = if distrusted.has(sensor) { wrong_since(testimony, night, now) } else { none }
     logged_through = since.map(minute => min(minute - 1, through))
-    readings = history.readings(sensor, night.sunset, through, logged_through)
+    readings = testimony.readings(through, logged_through)
     if Trend.of(readings, stirring, night, sensor) is some(trend) {
       trends_with_repeats.push(trend)
       if since is not none { trends.push(trend) }
     }
 
     if since is none {
-      trusted = trusted_readings(history, sensor, night.sunset, through)
+      trusted = trusted_readings(testimony, night, through)
       if Trend.of(trusted, stirring, night, sensor) is some(trend) { trends.push(trend) }
     }
 
@@ -116,9 +113,8 @@ pub fn Cooling.fit(
 }
 
 // Nothing tells when a clock went wrong, so that's taken to be all night.
-fn wrong_since(history: History, sensor: Str, night: Night, now: Minute) -> Minute? {
-  if ahead.is_ahead(history, sensor, now) { return night.sunset }
-  history.repeating_since(sensor, night.sunset, now)
+fn wrong_since(testimony: Testimony, night: Night, now: Minute) -> Minute? {
+  if testimony.is_ahead { night.sunset } else { testimony.repeating_since(now) }
 }
 
 // Takes the steeper of each rate here and in `sound`, the fit without the distrusted sensors. So
@@ -150,12 +146,12 @@ pub fn Cooling.curve(self, sensor: Str) -> Curve? {
 // A stuck sensor would flatten the fit that's to find it out, so this leaves out a number that's
 // still being repeated. But a sensor that moves in half or whole degrees repeats itself whenever
 // the cooling stops, and the fit has to see that.
-fn trusted_readings(history: History, sensor: Str, from: Minute, through: Minute) -> List<Reading> {
+fn trusted_readings(testimony: Testimony, night: Night, through: Minute) -> List<Reading> {
   numbers =
-    history.logged_readings(sensor, from, through).filter_map(reading => reading.temperature)
+    testimony.logged.between(night.sunset, through).filter_map(reading => reading.temperature)
   is_coarse = numbers.min() != numbers.max() and numbers.all(number => number.units % 5 == 0)
-  since = if is_coarse { none } else { history.repeating_since(sensor, from, through) }
-  history.readings(sensor, from, through, logged_through: since.map(minute => minute - 1))
+  since = if is_coarse { none } else { testimony.repeating_since(through) }
+  testimony.readings(through, logged_through: since.map(minute => minute - 1))
 }
 
 // The least-squares sums of one sensor's unstirred readings, against the curve's progress.

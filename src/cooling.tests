@@ -1,9 +1,10 @@
+import ./evidence { gather }
 import ./fixtures { april_night, clear_night, clock, fan_switch, history_of, reading, small_site }
 import ./history { Entry }
 
 fn fit_at(now: Minute, entries: [Entry]) -> Cooling {
   (site, history, night) = (small_site(), history_of(entries), april_night())
-  Cooling.fit(site, history, Stirring.of(site, history, night, now), night, now)
+  Cooling.fit(gather(site, history, night, now), Stirring.of(site, history, night, now), night, now)
 }
 
 fn Cooling.has_rate(self, sensor: Str, rate: F64) -> Bool {

@@ -69,9 +69,16 @@ pub fn last_night(entries: [Entry]) -> List<Entry> {
 }
 
 // Puts one number, or faults, in place of a sensor's readings in a span.
-pub fn holding(sensor: Str, number: Temperature?, from: Minute, last: Minute, entries: [Entry]) -> List<Entry> {
+pub fn holding(
+  sensor: Str,
+  number: Temperature?,
+  from: Minute,
+  last: Minute,
+  entries: [Entry],
+) -> List<Entry> {
   entries.map(entry => match entry.event {
-    :reading(name, _) if name == sensor and from <= entry.minute <= last => reading(sensor, entry.minute, number)
+    :reading(name, _) if name == sensor and from <= entry.minute <= last =>
+      reading(sensor, entry.minute, number)
     else => entry
   })
 }

@@ -156,24 +156,6 @@ pub fn History.logged_readings(self, sensor: Str, from: Minute, through: Minute)
   series.between(from, through)
 }
 
-// Returns when a sensor began to repeat the last number that it logged in a span, faults aside, or
-// none if that number is new. Until the number changes, the sensor may be stuck.
-pub fn History.repeating_since(self, sensor: Str, from: Minute, through: Minute) -> Minute? {
-  var shown: Temperature? = none, since: Minute? = none
-  for reading in reverse @logged_readings(sensor, from, through) {
-    if reading.temperature is none { continue }
-    if shown is none {
-      shown = reading.temperature
-    } else if reading.temperature == shown {
-      since = reading.minute
-    } else {
-      break
-    }
-  }
-
-  since
-}
-
 // Returns the first minute in a span for which there's any reading.
 pub fn History.first_reading(self, from: Minute, through: Minute) -> Minute? {
   logged = @logged.filter_map((_, series) => series.between(from, through).first()?.minute)

@@ -1,5 +1,6 @@
 // Learns which spots run colder than the rest, so that a dead sensor can be estimated from the
 // ones that still work.
+import ./evidence { Evidence, gather }
 import ./history { History }
 import ./night { Night }
 import ./site { Site }
@@ -58,14 +59,15 @@ fn collect_samples(site: Site, history: History, now: Minute) -> List<Sample> {
   sensors = site.bud_sensors().keys()
   var samples = List<Sample>(), night = Night.containing(site, now), recency = 1.0
   for _ in 0..=nights_remembered {
+    evidence = gather(site, history, night, now)
     stirring = Stirring.of(site, history, night, now)
     (first, last) = (night.sunset + draining_minutes, min(night.sunrise, now))
 
     // A sensor that may be stuck teaches nothing from the time that it began to repeat itself.
-    ends = sensors.map(sensor => (sensor, history.repeating_since(sensor, night.sunset, last)))
+    ends = sensors.map(sensor => (sensor, evidence[sensor].repeating_since(last)))
     for minute in first..=last by minutes_between_samples {
       changing = ends.filter(((_, since)) => minute < (since else last + 1)).map(end => end.0)
-      temperatures = unstirred(site, history, stirring, changing, minute)
+      temperatures = unstirred(evidence, stirring, changing, minute)
       if temperatures.size < 2 { continue }
 
       // Hollows only show on clear, calm nights, so a sample counts by how far its sensors differ.
@@ -82,15 +84,14 @@ fn collect_samples(site: Site, history: History, now: Minute) -> List<Sample> {
 }
 
 fn unstirred(
-  site: Site,
-  history: History,
+  evidence: Evidence,
   stirring: Stirring,
   sensors: [Text],
   minute: Minute,
 ) -> List<(Text, F64)> {
   sensors.filter_map(sensor => {
     if stirring.covers(sensor, minute) { return none }
-    (sensor, F64(try history.measured(sensor, minute, site.rules.dead_after)))
+    (sensor, F64(try evidence[sensor].measured(minute)))
   })
 }
 
@@ -108,15 +109,14 @@ pub fn Hollows.offset(self, sensor: Str) -> Degrees? { to_degrees(try @offsets.g
 // `distrusted` or stirred. One that has never been seen is taken for the coldest hollow.
 pub fn Hollows.estimate(
   self,
-  site: Site,
-  history: History,
+  evidence: Evidence,
   stirring: Stirring,
   sensor: Str,
   now: Minute,
   distrusted: Set<Text>,
 ) -> Degrees? {
-  sensors = site.bud_sensors().filter(other => other != sensor and not distrusted.has(other))
-  others = unstirred(site, history, stirring, sensors.keys(), now)
+  sensors = evidence.keys().filter(other => other != sensor and not distrusted.has(other))
+  others = unstirred(evidence, stirring, sensors, now)
   if others.is_empty() { return none }
 
   offset = @offsets.get(sensor) else @offsets.values().min() else 0.0

@@ -8,7 +8,8 @@ fn learn_at(now: Minute, entries: [Entry]) -> Hollows {
 fn estimate_at(now: Minute, sensor: Str, entries: [Entry]) -> Degrees? {
   (site, history) = (small_site(), history_of(entries))
   stirring = Stirring.of(site, history, april_night(), now)
-  learn_at(now, entries).estimate(site, history, stirring, sensor, now, distrusted: Set())
+  evidence = gather(site, history, april_night(), now)
+  learn_at(now, entries).estimate(evidence, stirring, sensor, now, distrusted: Set())
 }
 
 // h1 runs 2 degrees colder than b1, and r1 runs 2 warmer.

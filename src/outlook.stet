@@ -2,6 +2,7 @@
 import ./advice { Advice, Facts, Fan, advise }
 import ./ahead
 import ./cooling { Cooling, Curve }
+import ./evidence { Evidence, gather }
 import ./history { History }
 import ./hollows { Hollows }
 import ./night { Night }
@@ -15,6 +16,7 @@ import ./units { Degrees, Minute, Temperature, Unit }
 pub data Weather {
   now: Minute,
   night: Night,
+  evidence: Evidence,
   stirring: Stirring,
   cooling: Cooling,
   hollows: Hollows,
@@ -26,10 +28,11 @@ pub fn Weather.of(site: Site, history: History, now: Minute) -> Weather {
   claim if result.cooling.overall is some(curve) { curve.night == result.night }
 
   night = Night.containing(site, now)
+  evidence = gather(site, history, night, now)
   stirring = Stirring.of(site, history, night, now)
-  cooling = Cooling.fit(site, history, stirring, night, now)
+  cooling = Cooling.fit(evidence, stirring, night, now)
   hollows = Hollows.learn(site, history, now)
-  var weather = Weather { now, night, stirring, cooling, hollows }
+  var weather = Weather { now, night, evidence, stirring, cooling, hollows }
 
   // Without the sensors that are found out, the fit may be steeper, and so find out more.
   var left_out = Set<Text>()
@@ -37,7 +40,7 @@ pub fn Weather.of(site: Site, history: History, now: Minute) -> Weather {
     distrusted = distrusted_bud_sensors(site, history, weather)
     if left_out.has_all(distrusted) { return weather }
     left_out.add_all(distrusted)
-    weather.cooling.check_against(Cooling.fit(site, history, stirring, night, now, left_out))
+    weather.cooling.check_against(Cooling.fit(evidence, stirring, night, now, left_out))
   }
 }
 
@@ -150,29 +153,25 @@ fn missed_fall(history: History, weather: Weather, sensor: Str) -> Degrees? {
 // Takes the colder of what the other sensors suggest and where this one was heading.
 fn estimate(site: Site, history: History, weather: Weather, sensor: Str) -> Degrees? {
   dead = distrusted_bud_sensors(site, history, weather)
-  suggested = weather.hollows.estimate(site, history, weather.stirring, sensor, weather.now, dead)
+  suggested =
+    weather.hollows.estimate(weather.evidence, weather.stirring, sensor, weather.now, dead)
 
   // A number that it has gone on repeating isn't news.
-  since = history.repeating_since(sensor, weather.night.sunset, weather.now)
-  var guesses: List<Degrees?> = [suggested, carried_forward(history, weather, sensor, since)]
+  since = weather.evidence[sensor].repeating_since(weather.now)
+  var guesses: List<Degrees?> = [suggested, carried_forward(weather, sensor, since)]
 
   // If its clock is ahead, its latest lines may be older than the last reading by hand.
   if ahead.is_ahead(history, sensor, weather.now) {
-    guesses.push(carried_forward(history, weather, sensor, weather.night.sunset - 1))
+    guesses.push(carried_forward(weather, sensor, weather.night.sunset - 1))
   }
 
   guesses.filter_map(guess => guess).min()
 }
 
 // Carries the last news of a sensor tonight down the curve, which says nothing about the morning.
-fn carried_forward(
-  history: History,
-  weather: Weather,
-  sensor: Str,
-  logged_through: Minute?,
-) -> Degrees? {
+fn carried_forward(weather: Weather, sensor: Str, logged_through: Minute?) -> Degrees? {
   if weather.now > weather.night.coldest() { return none }
-  readings = history.readings(sensor, weather.night.sunset, weather.now, logged_through)
+  readings = weather.evidence[sensor].readings(weather.now, logged_through)
   last = try readings.last_where(reading => reading.temperature is not none)
   (try last.temperature) - (try weather.cooling.curve(sensor)).fall(last.minute, weather.now)
 }

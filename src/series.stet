@@ -52,6 +52,17 @@ pub fn Series.between(self, from: Minute, through: Minute) -> [Reading] {
   @readings[@count_before(from)..@count_before(through + 1)]
 }
 
+pub fn Series.part(self, from: Minute, through: Minute) -> Series {
+  Series { readings: copy @between(from, through) }
+}
+
+// Turns the readings from `from` up to but not including `until` into faults.
+pub fn Series.mark_faulty(edit self, from: Minute, until: Minute) {
+  @readings = @readings.map(reading => {
+    if from <= reading.minute < until { Reading { ..reading, temperature: none } } else { reading }
+  })
+}
+
 // Whether the reading at this position is the last one by `minute`, and recent enough to believe.
 pub spec fn Series.is_current(self, position: Int, minute: Minute, dead_after: Int) -> Bool {
   0 <= position < @readings.size
