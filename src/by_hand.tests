@@ -1,8 +1,11 @@
 // These tests check what a reading by hand does to the projection.
 import ./equator {
-  at, board_at, by_hand, clearing, expect_to_leave, low_of, outlook_of, screen_at, site_of,
+  at, board_at, by_hand, clear, clearing, expect_no_milder, expect_to_leave, low_of, outlook_of,
+  screen_at, silent_after, site_of,
 }
+import ./fixtures { history_of }
 import ./history { Entry }
+import ./units { Degrees, Minute }
 
 fn clearing_night() -> List<Entry> { clearing("a1") + clearing("ap", 4.0) }
 
@@ -26,4 +29,52 @@ test "and doesn't put the fan off later on" {
   board = board_at(now, site, clearing_night() + [by_hand("a1", at("23:40"), -0.5)])
   expect low_of(board, "A") is some(low) and low <= -2.6
   expect board.trips[0].leave_by <= board_at(now, site, clearing_night()).trips[0].leave_by
+}
+
+type Sensor = a1 | a2 | b1
+type Offset = Degrees where -4.0 <= it <= 4.0
+type Evening = Int where 30 <= it <= 600
+type Ago = Int where 0 <= it <= 100
+
+// It's `offset` from what its sensor showed, `ago` minutes before the board is looked at.
+data Check { sensor: Sensor, ago: Ago, offset: Offset }
+data Silence { sensor: Sensor, ago: Ago }
+
+// Returns none if the sensor wasn't working then.
+fn Check.entry(self, now: Minute, logged: [Entry]) -> Entry? {
+  shown = try history_of(logged).measured(@sensor.name, now - @ago, 15)
+  by_hand(@sensor.name, now - @ago, shown + @offset)
+}
+
+test "no reading by hand of a sensor that works makes a Low warmer, or a fan due later" (
+  check: Check,
+  others: [Check?; 2],
+  minutes: Evening,
+  silence: Silence?,
+  is_clear: Bool,
+  is_seldom: Bool,
+) {
+  (site, now) = (site_of(["a1 a2", "b1"]), at("20:00") + minutes)
+  var logged = if is_clear {
+    clear("a1") + clear("a2", 0.5, 0.4) + clear("b1", 1.0)
+  } else {
+    clearing("a1") + clearing("a2", 0.5, 0.3) + clearing("b1", 1.0)
+  }
+
+  if is_seldom { logged.retain(entry => entry.minute % 15 == 0) }
+  if silence is some(from) {
+    logged = silent_after(now - from.ago, from.sensor.name, logged)
+  }
+
+  entries = logged + others.filter_map(other => try (try other).entry(now, logged))
+  entered = check.entry(now, logged) else return
+  (without, board) = (board_at(now, site, entries), board_at(now, site, entries + [entered]))
+  for block in ["A", "B"] {
+    expect_no_milder(board, without, block)
+
+    // A warmer one changes nothing, so long as its sensor works.
+    if check.offset > 0 and silence?.sensor != check.sensor {
+      expect_no_milder(without, board, block)
+    }
+  }
 }

@@ -64,6 +64,12 @@ pub fn through(minute: Minute, entries: [Entry]) -> List<Entry> {
   entries.filter(entry => entry.minute <= minute)
 }
 
+pub fn silent_after(last: Minute, sensor: Str, entries: [Entry]) -> List<Entry> {
+  entries.filter(entry => {
+    entry.minute <= last or entry.event is not :reading(name, _) or name != sensor
+  })
+}
+
 pub fn last_night(entries: [Entry]) -> List<Entry> {
   through(at("06:00"), entries).map(entry => Entry { ..entry, minute: entry.minute - 1440 })
 }
@@ -118,6 +124,14 @@ pub fn is_about(found: Degrees?, expected: Degrees) -> Bool {
 pub fn expect_to_leave(board: Board, block: Str, about: Str, low: Degrees) {
   trip = board.trip_to(block) else panic("{block}'s fan isn't on the round")
   expect (trip.leave_by - at(about)).abs() <= 10 and is_about(low_of(board, block), low)
+}
+
+// Checks that a block's Low is no warmer than on the `other` board, and its times are no later.
+pub fn expect_no_milder(board: Board, other: Board, block: Str) {
+  (outlook, bound) = (outlook_of(board, block), outlook_of(other, block))
+  if low_of(other, block) is some(most) { expect low_of(board, block) is some(low) and low <= most }
+  if bound.facts.due is some(latest) { expect outlook.facts.due is some(due) and due <= latest }
+  if bound.limit_at is some(latest) { expect outlook.limit_at is some(limit) and limit <= latest }
 }
 
 expect tonight().sunset == at("18:11") and tonight().sunrise == at("06:04")
