@@ -24,6 +24,7 @@
 11. The headline never says "All safe" while there's a fan to start, or a block will reach its limit.
 12. With no fan to start and no trip under way, a block that will reach its limit is named in the
     headline, and it's the one with the least time left.
+13. A reading by hand of a sensor that works never makes a Low warmer or a fan due later.
 
 ## Other rules
 - A night runs from noon to noon by the sun. Cooling ends 30 minutes after sunrise. Latitudes beyond
@@ -48,6 +49,10 @@
   leans cold. The air above is never estimated.
 - A reading by hand stands for its sensor for `dead_after_minutes`. If the sensor works, the colder counts.
   If it's stuck or ahead, only the reading by hand does.
+- A reading by hand that's taken while a bud sensor works is only projected if it's colder than the sensor then
+  was. It's then projected beside the sensor's own number, and may steepen that sensor's last 90 minutes, and cool
+  the estimates. It teaches the night's fit and the hollows nothing, and a warmer one after it doesn't take it back.
+  One that's taken while the sensor is silent, faulty or ahead, or on a number that proves stuck, counts as its own.
 - A log's line is read once it has its line ending. One that can't be read or names nothing known is
   skipped, with a warning. The report names each file that ends in text with no line ending, as one
   with CR-only endings does, on standard error. That doesn't change its exit code, and blanks aren't text.

@@ -2,7 +2,7 @@
 // the time since sunset (Brunt, 1932), so a fit is a straight line against that root.
 import ./evidence { Evidence, Testimony }
 import ./night { Night }
-import ./series { Reading }
+import ./series { Measurement }
 import ./stirring { Stirring }
 import ./units { Degrees, Minute }
 
@@ -87,9 +87,12 @@ pub fn Cooling.fit(
   recently = max(night.sunset, through - recent_minutes)
   var trends = List<Trend>(), trends_with_repeats = List<Trend>(), recent_rates = Map<Text, F64>()
   for sensor, testimony in evidence {
-    since = if distrusted.has(sensor) { wrong_since(testimony, night, now) } else { none }
-    logged_through = since.map(minute => min(minute - 1, through))
-    readings = testimony.readings(through, logged_through)
+    since = if distrusted.has(sensor) { testimony.distrusted(now).wrong_since } else { none }
+    readings = match since {
+      some(minute) => testimony.distrusted(now).readings(through, min(minute - 1, through))
+      none => testimony.readings(through)
+    }
+
     if Trend.of(readings, stirring, night, sensor) is some(trend) {
       trends_with_repeats.push(trend)
       if since is not none { trends.push(trend) }
@@ -100,21 +103,18 @@ pub fn Cooling.fit(
       if Trend.of(trusted, stirring, night, sensor) is some(trend) { trends.push(trend) }
     }
 
+    // Each check is tried by itself, so that it can't flatten what another has made steep.
     recent = readings.filter(reading => reading.minute >= recently)
-    if Trend.of(recent, stirring, night, sensor) is some(trend) {
-      recent_rates[sensor] = rate_of([trend])
-    }
+    checked = testimony.cold_checks(recently, through)
+      .map(check => (recent + [check]).sorted_by(reading => reading.minute))
+    fits = (checked + [recent]).filter_map(tried => Trend.of(tried, stirring, night, sensor))
+    if fits.map(trend => rate_of([trend])).max() is some(rate) { recent_rates[sensor] = rate }
   }
 
   // If there's nothing to go by except repeats, the night is taken to be a steady one.
   if trends.is_empty() { trends = trends_with_repeats }
   if trends.is_empty() { return Cooling { overall: none, recent_rates } }
   Cooling { overall: Curve { night, rate: max(rate_of(trends), 0.0) }, recent_rates }
-}
-
-// Nothing tells when a clock went wrong, so that's taken to be all night.
-fn wrong_since(testimony: Testimony, night: Night, now: Minute) -> Minute? {
-  if testimony.is_ahead { night.sunset } else { testimony.repeating_since(now) }
 }
 
 // Takes the steeper of each rate here and in `sound`, the fit without the distrusted sensors. So
@@ -146,7 +146,7 @@ pub fn Cooling.curve(self, sensor: Str) -> Curve? {
 // A stuck sensor would flatten the fit that's to find it out, so this leaves out a number that's
 // still being repeated. But a sensor that moves in half or whole degrees repeats itself whenever
 // the cooling stops, and the fit has to see that.
-fn trusted_readings(testimony: Testimony, night: Night, through: Minute) -> List<Reading> {
+fn trusted_readings(testimony: Testimony, night: Night, through: Minute) -> List<Measurement> {
   numbers =
     testimony.logged.between(night.sunset, through).filter_map(reading => reading.temperature)
   is_coarse = numbers.min() != numbers.max() and numbers.all(number => number.units % 5 == 0)
@@ -157,10 +157,10 @@ fn trusted_readings(testimony: Testimony, night: Night, through: Minute) -> List
 // The least-squares sums of one sensor's unstirred readings, against the curve's progress.
 data Trend { covariance: F64, variance: F64 }
 
-fn Trend.of(readings: [Reading], stirring: Stirring, night: Night, sensor: Str) -> Trend? {
+fn Trend.of(readings: [Measurement], stirring: Stirring, night: Night, sensor: Str) -> Trend? {
   points = readings.filter_map(reading => {
     if stirring.covers(sensor, reading.minute) { return none }
-    (reading.minute, F64(try reading.temperature))
+    (reading.minute, F64(reading.temperature))
   })
 
   if points.size < min_readings { return none }

@@ -2,17 +2,21 @@
 import ./ahead
 import ./history { History }
 import ./night { Night }
-import ./series { Reading, Series }
+import ./series { Measurement, Series }
 import ./site { Rules, Site }
 import ./stuck
 import ./units { Minute, Temperature }
 
-// What one bud sensor has to say of one night.
+// What one bud sensor has to say of one night. A reading by hand is a *stand-in* if the sensor was
+// dead then, and counts as the sensor's own would. Otherwise it's a *check*. In a fit or a hollow,
+// even a cold check could make the night look milder, so checks are kept out of those.
 pub type Testimony {
   // A number that it was stuck on, and has since let go of, is here as faults.
   pub readonly logged: Series,
   by_hand: Series,
-  pub readonly is_ahead: Bool,
+  // When it went wrong, if it's stuck or its clock is ahead.
+  pub readonly wrong_since: Minute?,
+  is_ahead: Bool,
   sunset: Minute,
   dead_after: Int,
 }
@@ -35,33 +39,105 @@ fn Testimony.of(
 ) -> Testimony {
   (from, through) = (night.start - rules.dead_after, min(now, night.end() - 1))
   var logged = history.logged.get(sensor)?.part(from, through) else Series.new()
+  var stuck_since: Minute? = none
   for spell in stuck.spells(history, sensor, night, through, rules.stuck_after) {
-    if spell.until is some(until) { logged.mark_faulty(spell.from, until) }
+    match spell.until {
+      some(until) => logged.mark_faulty(spell.from, until)
+      none => stuck_since = spell.from
+    }
   }
 
+  // Nothing tells when a clock went wrong, so that's taken to be all night.
+  is_ahead = ahead.is_ahead(history, sensor, now)
   Testimony {
     logged,
     by_hand: history.by_hand.get(sensor)?.part(from, through) else Series.new(),
-    is_ahead: ahead.is_ahead(history, sensor, now),
+    wrong_since: if is_ahead { from } else { stuck_since },
+    is_ahead,
     sunset: night.sunset,
     dead_after: rules.dead_after,
   }
 }
 
-// Returns what it shows at this minute, or the colder if it has also just been read by hand.
-pub fn Testimony.measured(self, minute: Minute) -> Temperature? {
-  logged = @logged.at(minute, @dead_after)
-  by_hand = @by_hand.at(minute, @dead_after) else return logged
-  min(by_hand, logged else by_hand)
+// Returns the testimony of a sensor that isn't to be believed at this minute. If it isn't yet known
+// to have gone wrong, then it's the cooling that has shown it to be stuck.
+pub fn Testimony.distrusted(self, minute: Minute) -> Testimony {
+  if @wrong_since is some(since) and since <= minute { return self }
+  Testimony { ..self, wrong_since: @repeating_since(minute) }
 }
 
-// Returns its readings of both kinds since sunset, in order. With `logged_through`, the logger's
-// readings end there, and only those by hand go on.
-pub fn Testimony.readings(self, through: Minute, logged_through: Minute? = none) -> List<Reading> {
-  var readings = copy @logged.between(@sunset, logged_through else through)
-  readings.extend(@by_hand.between(@sunset, through))
+// Returns what the sensor itself shows at this minute, or none if it's dead.
+fn Testimony.shown(self, minute: Minute) -> Temperature? {
+  if @wrong_since is some(since) and since <= minute { return none }
+  @logged.at(minute, @dead_after)
+}
+
+// Whether it's dead at this minute, with no stand-in.
+pub fn Testimony.is_missing(self, minute: Minute) -> Bool {
+  @shown(minute) is none and @stand_ins(minute - @dead_after, minute).is_empty()
+}
+
+fn Testimony.stand_ins(self, from: Minute, through: Minute) -> List<Measurement> {
+  @by_hand.between(from, through).filter_map(reading => if @shown(reading.minute) is none {
+    reading.measurement()
+  } else {
+    none
+  })
+}
+
+// Returns the checks in a span that were colder than the sensor, since its last stand-in. The other
+// checks count for nothing.
+pub fn Testimony.cold_checks(self, from: Minute, through: Minute) -> List<Measurement> {
+  since = @stand_ins(from, through).last()?.minute else from
+  @by_hand.between(since, through)
+    .filter_map(reading => reading.measurement())
+    .filter(check => @shown(check.minute) is some(shown) and check.temperature < shown)
+}
+
+// Returns the readings by hand that count at this minute.
+pub fn Testimony.standing_by_hand(self, minute: Minute) -> List<Measurement> {
+  from = minute - @dead_after
+  @stand_ins(from, minute).last_items(1) + @cold_checks(from, minute)
+}
+
+// Returns what it shows at this minute, or the colder if it has a stand-in too.
+pub fn Testimony.measured(self, minute: Minute) -> Temperature? {
+  logged = @logged.at(minute, @dead_after)
+  stand_in = @stand_ins(minute - @dead_after, minute).last()?.temperature else return logged
+  min(stand_in, logged else stand_in)
+}
+
+// The same, or a colder check.
+pub fn Testimony.coldest(self, minute: Minute) -> Temperature? {
+  measured = try @measured(minute)
+  checked = @cold_checks(minute - @dead_after, minute).map(check => check.temperature).min()
+  min(measured, checked else measured)
+}
+
+// Returns its numbers and stand-ins since sunset, in order. With `logged_through`, its own numbers
+// end there, and only the stand-ins go on.
+pub fn Testimony.readings(
+  self,
+  through: Minute,
+  logged_through: Minute? = none,
+) -> List<Measurement> {
+  var readings = @logged.between(@sunset, logged_through else through)
+    .filter_map(reading => reading.measurement())
+  readings += @stand_ins(@sunset, through)
   readings.sort_by(reading => reading.minute)
   readings
+}
+
+// Returns the readings tonight from which a dead sensor's estimate goes on. A number that it has
+// gone on repeating isn't news.
+pub fn Testimony.last_news(self, now: Minute) -> List<Measurement> {
+  var news = copy @readings(now, logged_through: @repeating_since(now)).last_items(1)
+  checked_from = news.first().map(last => last.minute - @dead_after) else @sunset
+  news += @cold_checks(max(checked_from, @sunset), now)
+
+  // If its clock is ahead, its latest lines may be older than the last reading by hand.
+  if @is_ahead { news += @stand_ins(@sunset, now).last_items(1) }
+  news
 }
 
 // Returns when it began to repeat the last number that it logged since sunset, faults aside, or

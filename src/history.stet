@@ -130,21 +130,6 @@ fn value_at(
   (try sensors.get(sensor)).at(minute, dead_after)
 }
 
-// Returns a sensor's readings of both kinds in order, from `from` up to and including `through`.
-// With `logged_through`, the logger's readings end there, and only those by hand go on.
-pub fn History.readings(
-  self,
-  sensor: Str,
-  from: Minute,
-  through: Minute,
-  logged_through: Minute? = none,
-) -> List<Reading> {
-  var readings = copy @logged_readings(sensor, from, logged_through else through)
-  if @by_hand.get(sensor) is some(series) { readings.extend(series.between(from, through)) }
-  readings.sort_by(reading => reading.minute)
-  readings
-}
-
 pub fn History.logged_readings(self, sensor: Str, from: Minute, through: Minute) -> [Reading] {
   claim if @logged.get(sensor) is some(series) {
     result == series.readings.filter(reading => from <= reading.minute <= through)

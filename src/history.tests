@@ -45,7 +45,7 @@ test "a reading by hand outlasts the faults that a broken sensor keeps sending" 
   by_hand = Entry { minute: 101, event: :hand_reading("hp", 2.0) }
   history = history_of([reading("hp", 100, none), by_hand, reading("hp", 105, none)])
   expect history.measured("hp", 116, 15) == 2.0 and history.measured("hp", 117, 15) is none
-  expect history.readings("hp", 0, 200).map(kept => kept.minute) == [100, 101, 105]
+  expect history.logged_readings("hp", 0, 200).map(kept => kept.minute) == [100, 105]
 }
 
 test "starting a fan puts the adviser at it" {

@@ -5,7 +5,7 @@ import ./history { History }
 import ./night { Night }
 import ./site { Site }
 import ./stirring { Stirring }
-import ./units { Degrees, Minute }
+import ./units { Degrees, Minute, Temperature }
 
 const nights_remembered = 7
 const minutes_between_samples = 15
@@ -67,7 +67,8 @@ fn collect_samples(site: Site, history: History, now: Minute) -> List<Sample> {
     ends = sensors.map(sensor => (sensor, evidence[sensor].repeating_since(last)))
     for minute in first..=last by minutes_between_samples {
       changing = ends.filter(((_, since)) => minute < (since else last + 1)).map(end => end.0)
-      temperatures = unstirred(evidence, stirring, changing, minute)
+      temperatures =
+        unstirred(stirring, changing, minute, sensor => evidence[sensor].measured(minute))
       if temperatures.size < 2 { continue }
 
       // Hollows only show on clear, calm nights, so a sample counts by how far its sensors differ.
@@ -84,14 +85,14 @@ fn collect_samples(site: Site, history: History, now: Minute) -> List<Sample> {
 }
 
 fn unstirred(
-  evidence: Evidence,
   stirring: Stirring,
   sensors: [Text],
   minute: Minute,
+  shown: fn(Str) -> Temperature?,
 ) -> List<(Text, F64)> {
   sensors.filter_map(sensor => {
     if stirring.covers(sensor, minute) { return none }
-    (sensor, F64(try evidence[sensor].measured(minute)))
+    (sensor, F64(try shown(sensor)))
   })
 }
 
@@ -116,7 +117,7 @@ pub fn Hollows.estimate(
   distrusted: Set<Text>,
 ) -> Degrees? {
   sensors = evidence.keys().filter(other => other != sensor and not distrusted.has(other))
-  others = unstirred(evidence, stirring, sensors, now)
+  others = unstirred(stirring, sensors, now, other => evidence[other].coldest(now))
   if others.is_empty() { return none }
 
   offset = @offsets.get(sensor) else @offsets.values().min() else 0.0

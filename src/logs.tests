@@ -16,6 +16,10 @@ fn Logs.catch_up(edit self) { @sync(clock("22:10")) }
 
 fn Logs.shows(self, sensor: Str) -> Temperature? { @history.measured(sensor, clock("22:10"), 15) }
 
+fn Logs.has_heard_of(self, sensor: Str) -> Bool {
+  @history.logged.has(sensor) or @history.by_hand.has(sensor)
+}
+
 fn Logs.is_fan_on(self) -> Bool {
   @history.fan_runs("Hollow", april_night(), clock("22:10")).any(run => run.until is none)
 }
@@ -126,7 +130,7 @@ test "a line that a power cut left short never counts, whatever is saved after i
   logs.record(fan_switch("Hollow", clock("22:05"), true))
   logs.catch_up()
   for board in [logs, opened()] {
-    expect board.is_fan_on() and board.history.readings("h1", 0, clock("22:10")).is_empty()
+    expect board.is_fan_on() and not board.has_heard_of("h1")
     expect board.warnings() == ["Skipped 1 line: line 2 of board.csv was cut short"]
   }
 }
@@ -138,7 +142,7 @@ test "nor does it if the power fails again while it's being marked" {
   logs.record(fan_switch("Hollow", clock("22:05"), true))
   logs.catch_up()
   restarted = opened()
-  expect restarted.is_fan_on() and restarted.history.readings("h1", 0, clock("22:10")).is_empty()
+  expect restarted.is_fan_on() and not restarted.has_heard_of("h1")
 }
 
 // What the logs say of the fans and the adviser, and of one sensor, at each of the last minutes.

@@ -1,13 +1,15 @@
 // Works out where one block stands now, and where it's heading.
 import ./advice { Advice, Facts, Fan, advise }
 import ./ahead
-import ./cooling { Cooling, Curve }
+import ./cooling { Cooling }
+import ./estimates
 import ./evidence { Evidence, gather }
+import ./heading { Heading }
 import ./history { History }
 import ./hollows { Hollows }
 import ./night { Night }
-import ./series { Reading }
-import ./site { Block, Rules, Site }
+import ./series { Measurement, Reading }
+import ./site { Block, Site }
 import ./stirring { Stirring }
 import ./stuck
 import ./units { Degrees, Minute, Temperature, Unit }
@@ -16,10 +18,11 @@ import ./units { Degrees, Minute, Temperature, Unit }
 pub data Weather {
   now: Minute,
   night: Night,
-  evidence: Evidence,
   stirring: Stirring,
   cooling: Cooling,
   hollows: Hollows,
+  // The headings that each bud sensor has from readings by hand, or as an estimate.
+  headings: Map<Text, List<Heading>> = Map(),
 }
 
 pub fn Weather.of(site: Site, history: History, now: Minute) -> Weather {
@@ -28,20 +31,43 @@ pub fn Weather.of(site: Site, history: History, now: Minute) -> Weather {
   claim if result.cooling.overall is some(curve) { curve.night == result.night }
 
   night = Night.containing(site, now)
-  evidence = gather(site, history, night, now)
+  var evidence = gather(site, history, night, now)
   stirring = Stirring.of(site, history, night, now)
   cooling = Cooling.fit(evidence, stirring, night, now)
   hollows = Hollows.learn(site, history, now)
-  var weather = Weather { now, night, evidence, stirring, cooling, hollows }
+  var weather = Weather { now, night, stirring, cooling, hollows }
 
   // Without the sensors that are found out, the fit may be steeper, and so find out more.
   var left_out = Set<Text>()
   loop {
     distrusted = distrusted_bud_sensors(site, history, weather)
-    if left_out.has_all(distrusted) { return weather }
+    if left_out.has_all(distrusted) { break }
     left_out.add_all(distrusted)
     weather.cooling.check_against(Cooling.fit(evidence, stirring, night, now, left_out))
   }
+
+  for sensor in left_out { evidence[sensor] = evidence[sensor].distrusted(now) }
+  weather.headings = Map.of(evidence.keys(), sensor => {
+    (sensor, other_headings(evidence, weather, sensor, left_out))
+  })
+
+  weather
+}
+
+fn other_headings(
+  evidence: Evidence,
+  weather: Weather,
+  sensor: Str,
+  distrusted: Set<Text>,
+) -> List<Heading> {
+  (testimony, curve) = (evidence[sensor], weather.cooling.curve(sensor))
+  var headings = testimony.standing_by_hand(weather.now).map(reading => Heading.of(reading, curve))
+  if testimony.is_missing(weather.now)
+      and estimates.estimate(evidence, weather, sensor, distrusted) is some(estimate) {
+    headings.push(estimate)
+  }
+
+  headings
 }
 
 // A sensor that shows none of this much cooling is stuck. It allows for one that reads whole
@@ -52,52 +78,38 @@ table stuck_fall(unit: Unit) -> Degrees {
 }
 
 // The place of one bud sensor. Each is projected by itself, so that when the coldest one dies, its
-// block doesn't seem to warm up. `as_of` is when it had `temperature`, and where its curve begins.
-pub data Spot {
-  sensor: Text,
-  is_measured: Bool,
-  temperature: Degrees?,
-  as_of: Minute,
-  curve: Curve?,
-}
+// block doesn't seem to warm up.
+pub data Spot { sensor: Text, is_measured: Bool, temperature: Degrees?, headings: List<Heading> }
 
 fn Spot.of(site: Site, history: History, weather: Weather, sensor: Str) -> Spot {
   claim result.is_spot_of(site, history, weather, sensor)
 
-  is_hand_only = is_bud_sensor_distrusted(site, history, weather, sensor)
-  shown = if is_hand_only {
-    history.read_by_hand(sensor, weather.now, site.rules.dead_after)
+  (now, dead_after) = (weather.now, site.rules.dead_after)
+  by_hand = history.by_hand.get(sensor)?.current(now, dead_after)
+  (shown, start): (Temperature?, Measurement?) = if is_bud_sensor_distrusted(
+    site, history, weather, sensor,
+  ) {
+    (history.read_by_hand(sensor, now, dead_after), by_hand)
   } else {
-    history.measured(sensor, weather.now, site.rules.dead_after)
+    logged = history.logged.get(sensor)?.current(now, dead_after)
+    (history.measured(sensor, now, dead_after), logged else by_hand)
   }
 
-  as_of =
-    shown.map(number => read_at(history, weather.now, site.rules, sensor, number, is_hand_only))
+  var headings = copy weather.headings[sensor]
+  if start is some(reading) {
+    headings.push(Heading.of(reading, weather.cooling.curve(sensor)))
+  }
+
   Spot {
     sensor,
     is_measured: shown is not none,
     temperature: if shown is some(number) {
       number
     } else {
-      estimate(site, history, weather, sensor)
+      headings.map(heading => heading.at(now)).min()
     },
-    as_of: as_of else weather.now,
-    curve: weather.cooling.curve(sensor),
+    headings,
   }
-}
-
-fn read_at(
-  history: History,
-  now: Minute,
-  rules: Rules,
-  sensor: Str,
-  shown: Temperature,
-  is_hand_only: Bool,
-) -> Minute {
-  from = now - rules.dead_after
-  readings = history.readings(sensor, from, now, if is_hand_only { from - 1 } else { now })
-  readings.last_where(reading => reading.temperature == shown)?.minute
-    else panic("what a sensor shows is one of its recent readings")
 }
 
 // Whether a sensor of either kind is dead although it still reports.
@@ -150,47 +162,19 @@ fn missed_fall(history: History, weather: Weather, sensor: Str) -> Degrees? {
   (try weather.cooling.overall).fall(numbers[changed + 1].minute, numbers[last].minute)
 }
 
-// Takes the colder of what the other sensors suggest and where this one was heading.
-fn estimate(site: Site, history: History, weather: Weather, sensor: Str) -> Degrees? {
-  dead = distrusted_bud_sensors(site, history, weather)
-  suggested =
-    weather.hollows.estimate(weather.evidence, weather.stirring, sensor, weather.now, dead)
-
-  // A number that it has gone on repeating isn't news.
-  since = weather.evidence[sensor].repeating_since(weather.now)
-  var guesses: List<Degrees?> = [suggested, carried_forward(weather, sensor, since)]
-
-  // If its clock is ahead, its latest lines may be older than the last reading by hand.
-  if ahead.is_ahead(history, sensor, weather.now) {
-    guesses.push(carried_forward(weather, sensor, weather.night.sunset - 1))
-  }
-
-  guesses.filter_map(guess => guess).min()
-}
-
-// Carries the last news of a sensor tonight down the curve, which says nothing about the morning.
-fn carried_forward(weather: Weather, sensor: Str, logged_through: Minute?) -> Degrees? {
-  if weather.now > weather.night.coldest() { return none }
-  readings = weather.evidence[sensor].readings(weather.now, logged_through)
-  last = try readings.last_where(reading => reading.temperature is not none)
-  (try last.temperature) - (try weather.cooling.curve(sensor)).fall(last.minute, weather.now)
-}
-
 fn Spot.reaches(self, target: Degrees, now: Minute) -> Minute? {
   claim if result is some(first) { first >= now and @is_down_to(target, now, first) }
   claim every minute: Minute {
     if @is_down_to(target, now, minute) { result is some(first) and first <= minute }
   }
 
-  temperature = try @temperature
-  if temperature <= target { return now }
-  (try @curve).reaches(target, temperature, @as_of, now)
+  if @temperature is some(temperature) and temperature <= target { return now }
+  @headings.filter_map(heading => heading.reaches(target, now)).min()
 }
 
 spec fn Spot.is_down_to(self, target: Degrees, now: Minute, minute: Minute) -> Bool {
-  temperature = @temperature else return false
-  (minute == now and temperature <= target)
-    or (@curve is some(curve) and curve.is_down_to(target, temperature, @as_of, now, minute))
+  (minute == now and @temperature is some(temperature) and temperature <= target)
+    or any heading in @headings { heading.is_down_to(target, now, minute) }
 }
 
 pub data Outlook {
@@ -310,7 +294,8 @@ fn fan_state(history: History, weather: Weather, block: Block) -> Fan {
 // Returns how cold the block is expected to be at a later minute, or none if there's no fit.
 pub fn Outlook.projected(self, minute: Minute) -> Degrees? {
   @spots
-    .filter_map(spot => (try spot.temperature) - (try spot.curve).fall(spot.as_of, minute))
+    .flat_map(spot => spot.headings)
+    .filter_map(heading => if heading.curve is none { none } else { heading.at(minute) })
     .min()
 }
 
@@ -416,13 +401,24 @@ spec fn is_excused(weather: Weather, sensor: Str, reading: Reading) -> Bool {
     and weather.stirring.covers(sensor, reading.minute)
 }
 
-// A spot is measured just when its temperature is known, and then it has just that.
+// A spot is measured just when its temperature is known, and then it has just that. It's then
+// projected down its own curve, from its logger's number if it works, whatever was read by hand.
 spec fn Spot.is_spot_of(self, site: Site, history: History, weather: Weather, sensor: Str) -> Bool {
   shown = known(site, history, weather, sensor)
+  logged = history.logged.get(sensor)?.at(weather.now, site.rules.dead_after)
   @sensor == sensor
-    and identical(@curve, weather.cooling.curve(sensor))
     and @is_measured == (shown is not none)
-    and if shown is some(number) { @temperature is some(taken) and taken == number }
+    and if shown is some(number) {
+      start = if is_bud_sensor_distrusted(site, history, weather, sensor) {
+        number
+      } else {
+        logged else number
+      }
+
+      @temperature is some(taken) and taken == number and any heading in @headings {
+        heading.temperature == start and identical(heading.curve, weather.cooling.curve(sensor))
+      }
+    }
 }
 
 // The buds are never shown warmer than a working sensor says, or called safe while one of them is

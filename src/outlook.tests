@@ -1,6 +1,6 @@
 import ./fixtures { april_night, clear_night, clock, fan_switch, history_of, reading, small_site }
 import ./history { Entry }
-import ./site { Repetition }
+import ./site { Repetition, Rules }
 
 // The Hollow tolerates -2, so its fan is due at -1.
 fn hollow_at(now: Minute, entries: [Entry], stuck_after: Repetition = 120) -> Outlook {
@@ -338,7 +338,8 @@ test "with a longer setting, coarse sensors aren't dead when clouds stop the coo
 test "a stuck sensor's number doesn't freshen a reading by hand that happens to agree" {
   now = after_sunset(400)
   by_hand = Entry { minute: now - 12, event: :hand_reading("h1", 3.9) }
-  expect hollow_at(now, frost_with_stuck_h1(now) + [by_hand]).spots[0].as_of == now - 12
+  headings = hollow_at(now, frost_with_stuck_h1(now) + [by_hand]).spots[0].headings
+  expect not headings.is_empty() and headings.all(heading => heading.as_of == now - 12)
 }
 
 type Level = Int where 0 <= it <= 30

@@ -4,6 +4,13 @@ import ./units { Minute, Temperature }
 // `temperature` is none if the sensor reported a fault.
 pub data Reading { minute: Minute, temperature: Temperature? }
 
+// A reading that isn't a fault.
+pub data Measurement { minute: Minute, temperature: Temperature }
+
+pub fn Reading.measurement(self) -> Measurement? {
+  Measurement { minute: @minute, temperature: try @temperature }
+}
+
 pub type Series { pub readonly readings: List<Reading> = [] }
   // There's at most one reading for a minute, and they're in order.
   claim every i in 0..@readings.size {
@@ -82,4 +89,12 @@ pub fn Series.at(self, minute: Minute, dead_after: Int) -> Temperature? {
   count = @count_before(minute + 1)
   if count == 0 or @readings[count - 1].minute < minute - dead_after { return none }
   @readings[count - 1].temperature
+}
+
+// The same, with the minute when it was read.
+pub fn Series.current(self, minute: Minute, dead_after: Int) -> Measurement? {
+  claim result?.temperature == @at(minute, dead_after)
+
+  temperature = try @at(minute, dead_after)
+  Measurement { minute: @readings[@count_before(minute + 1) - 1].minute, temperature }
 }
