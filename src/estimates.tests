@@ -1,9 +1,12 @@
 // These tests follow a dead sensor's estimate through the night.
+import ./board { Board }
 import ./equator {
-  at, board_at, clear, clearing, expect_to_leave, holding, is_about, outlook_of, screen_at,
-  silent_after, site_of,
+  at, board_at, clear, clearing, expect_no_milder, expect_to_leave, holding, is_about, logging,
+  outlook_of, screen_at, silent_after, site_of, tonight,
 }
+import ./fixtures { history_of }
 import ./history { Entry }
+import ./units { Minute }
 
 // a1 is in a hollow, and cools much faster than a2.
 fn hollow_night() -> List<Entry> {
@@ -43,4 +46,57 @@ test "a fan stays on the round when its sensor dies under a sky that has cleared
     low: -2.6,
   )
   expect screen_at(at("06:00"), site, entries)[1].starts_with("GO NOW to start the fan in A")
+}
+
+type Percent = Int where 0 <= it <= 100
+type Evening = Int where 0 <= it <= 110  // in readings after 19:00
+type Wait = Int where 0 <= it <= 690
+type Death = falls_silent | logs_faults | sticks | jumps_and_sticks
+
+// A sensor's air falls by the root of the time, and from `turns` on by a steady rate of its own.
+data Air { early: Percent, turns: Evening, late: Percent }
+
+fn Air.entries(self, sensor: Str) -> List<Entry> {
+  turns = at("19:00") + 5 * @turns
+  logging(sensor, at("18:15"), at("08:00"), minute => {
+    early = (0.2 + F64(@early) / 250.0) * F64(min(minute, turns) - at("18:11")).sqrt()
+    11.1 - early - F64(@late + 20) / 6000.0 * F64(max(minute - turns, 0))
+  })
+}
+
+// Returns the entries with a1 dead after `last`, and when its true number last changed.
+fn Death.befall(self, last: Minute, entries: [Entry]) -> (List<Entry>, Minute) {
+  logged = history_of(entries).logged["a1"]
+  number = logged.at(last, 0)
+  var changed = last
+  while logged.at(changed - 5, 0) == number { changed -= 5 }
+  dead = match self {
+    :falls_silent => silent_after(last, "a1", entries)
+    :logs_faults => holding("a1", none, last + 1, at("08:00"), entries)
+    :sticks => holding("a1", number, last + 1, at("08:00"), entries)
+    :jumps_and_sticks => holding("a1", 15.0, last + 1, at("08:00"), entries)
+  }
+
+  (dead, changed)
+}
+
+// Checks that a block is no milder than an `earlier` board projected it to be.
+fn expect_to_keep_cooling(board: Board, earlier: Board, block: Str) {
+  expect_no_milder(board, earlier, block)
+  projected = outlook_of(earlier, block).projected(board.weather.now) else return
+  expect outlook_of(board, block).facts.buds is some(buds) and buds <= projected
+}
+
+test "however a sensor dies, it's never estimated warmer than where it was heading" (
+  airs: [Air; 3],
+  death: Death,
+  dies: Evening,
+  wait: Wait,
+) {
+  (site, last) = (site_of(["a1", "b1 b2"]), at("19:00") + 5 * dies)
+  night = airs[0].entries("a1") + airs[1].entries("b1") + airs[2].entries("b2")
+  (entries, changed) = death.befall(last, night)
+  board = board_at(min(last + wait, tonight().coldest()), site, entries)
+  if outlook_of(board, "A").spots[0].is_measured { return }
+  expect_to_keep_cooling(board, board_at(changed, site, entries), "A")
 }
