@@ -1,9 +1,9 @@
 # Notes
 
 ## Open questions
-- **Should the headline say why it's holding back "All safe"?** The ticket goes by the Lows and the fans
-  alone, but a Low can be a guess. Rules 2 and 7 come first, so while any block is estimated, even for a dead
-  pole, or the night's fit has only dead sensors to go by, it stays "No fan to start for now."
+- **Should a dead sensor keep its steeper curve once it has been read by hand?** Such readings were to count as
+  they did, so its estimate goes on from one by the curve of now, which may be gentler than where it was heading.
+  A true reading of a dead hollow can therefore put its fan off.
 
 ## Rules that must always hold
 1. I'm only sent to start a fan where a working pole sensor shows that the air above is
@@ -25,6 +25,8 @@
 12. With no fan to start and no trip under way, a block that will reach its limit is named in the
     headline, and it's the one with the least time left.
 13. A reading by hand of a sensor that works never makes a Low warmer or a fan due later.
+14. Until the cooling ends, a sensor that died tonight and stays unread is never estimated warmer than
+    where it was heading.
 
 ## Other rules
 - A night runs from noon to noon by the sun. Cooling ends 30 minutes after sunrise. Latitudes beyond
@@ -77,9 +79,11 @@
   safe before the cooling ends. A block whose fan is running is never safe.
 - Hollows are learned from tonight and the seven nights before. Each counts half as much as the next,
   and clear nights count most.
-- A dead sensor is estimated as the colder of what the working ones suggest and where it was heading
-  when it last changed or was read by hand. One whose hollow isn't learned yet is taken for the coldest.
-  One that's ahead is also no warmer than where it was heading when it was last read by hand.
+- A dead sensor is estimated as the colder of what the working ones suggest and where it was heading when it
+  last changed, by its curve of that minute or of now. A reading by hand starts it afresh, by its curve of now.
+  One whose hollow isn't learned yet is taken for the coldest. One that's ahead is also no warmer than where it was
+  heading when it was last read by hand, and one that's stuck than where it was before it first logged that number.
+- An estimate is rounded to a tenth before it's projected, so its Low can waver by that, and its times by minutes.
 - Time left is until the limit, and doesn't take travel off. The time to leave does, and aims at the margin.
 - After the blocks that will reach their limit come those with no data, and then the rest.
 - Every drive takes the quickest chain of roads and `drive_minutes`, which may pass the base or other gates.
@@ -95,6 +99,8 @@
   fan isn't taken to be running.
 - On a trip, the other fans are timed from its block and its expected minute, whether or not its own fan is
   still to start. Their rows and alarms go by their times to leave, even if those come before I can.
+- While any block is estimated, even for a dead pole, or the night's fit has only dead sensors to go by, the headline
+  holds back "All safe", and doesn't say why.
 - The headline goes by time left and the Lows, and not by the record. So it can say "All safe" once a block
   that was under its limit has warmed up.
 - After the cooling ends, a row can say "safe" with no Low, or just after its fan has stopped. "All safe"

@@ -127,12 +127,12 @@ pub fn expect_to_leave(board: Board, block: Str, about: Str, low: Degrees) {
 }
 
 // Checks that a block's Low is no warmer than on the `other` board, and its times are no later.
-// A time that has passed counts as now.
 pub fn expect_no_milder(board: Board, other: Board, block: Str) {
-  (outlook, bound, now) = (outlook_of(board, block), outlook_of(other, block), board.weather.now)
+  (outlook, bound) = (outlook_of(board, block), outlook_of(other, block))
   if low_of(other, block) is some(most) { expect low_of(board, block) is some(low) and low <= most }
-  if bound.facts.due is some(latest) { expect outlook.facts.due is some(due) and due <= max(latest, now) }
-  if bound.limit_at is some(latest) { expect outlook.limit_at is some(limit) and limit <= max(latest, now) }
+  if bound.facts.due is some(latest) { expect outlook.facts.due is some(due) and due <= latest }
+
+  if bound.limit_at is some(latest) { expect outlook.limit_at is some(limit) and limit <= latest }
 }
 
 expect tonight().sunset == at("18:11") and tonight().sunrise == at("06:04")

@@ -1,8 +1,8 @@
 // These tests follow a dead sensor's estimate through the night.
 import ./board { Board }
 import ./equator {
-  at, board_at, clear, clearing, expect_no_milder, expect_to_leave, holding, is_about, logging,
-  outlook_of, screen_at, silent_after, site_of, tonight,
+  at, board_at, clear, clearing, expect_to_leave, holding, is_about, logging, outlook_of, screen_at,
+  silent_after, site_of, tonight,
 }
 import ./fixtures { history_of }
 import ./history { Entry }
@@ -80,11 +80,15 @@ fn Death.befall(self, last: Minute, entries: [Entry]) -> (List<Entry>, Minute) {
   (dead, changed)
 }
 
-// Checks that a block is no milder than an `earlier` board projected it to be.
+// Checks that a block is no warmer than an `earlier` board projected it to be. From there on it may
+// be a tenth off, since an estimate is rounded before it's projected.
 fn expect_to_keep_cooling(board: Board, earlier: Board, block: Str) {
-  expect_no_milder(board, earlier, block)
-  projected = outlook_of(earlier, block).projected(board.weather.now) else return
-  expect outlook_of(board, block).facts.buds is some(buds) and buds <= projected
+  (outlook, now) = (outlook_of(board, block), board.weather.now)
+  for minute in now..=tonight().coldest() {
+    most = outlook_of(earlier, block).projected(minute) else return
+    if minute == now { expect outlook.facts.buds is some(buds) and buds <= most }
+    expect outlook.projected(minute) is some(projected) and projected <= most + 0.1
+  }
 }
 
 test "however a sensor dies, it's never estimated warmer than where it was heading" (

@@ -4,7 +4,7 @@ import ./history { History }
 import ./night { Night }
 import ./series { Measurement, Series }
 import ./site { Rules, Site }
-import ./stuck
+import ./stuck { Spell }
 import ./units { Minute, Temperature }
 
 // What one bud sensor has to say of one night. A reading by hand is a *stand-in* if the sensor was
@@ -14,9 +14,10 @@ pub type Testimony {
   // A number that it was stuck on, and has since let go of, is here as faults.
   pub readonly logged: Series,
   by_hand: Series,
+  spells: List<Spell>,
   // When it went wrong, if it's stuck or its clock is ahead.
   pub readonly wrong_since: Minute?,
-  is_ahead: Bool,
+  pub readonly is_ahead: Bool,
   sunset: Minute,
   dead_after: Int,
 }
@@ -40,7 +41,8 @@ fn Testimony.of(
   (from, through) = (night.start - rules.dead_after, min(now, night.end() - 1))
   var logged = history.logged.get(sensor)?.part(from, through) else Series.new()
   var stuck_since: Minute? = none
-  for spell in stuck.spells(history, sensor, night, through, rules.stuck_after) {
+  spells = stuck.spells(history, sensor, night, through, rules.stuck_after)
+  for spell in spells {
     match spell.until {
       some(until) => logged.mark_faulty(spell.from, until)
       none => stuck_since = spell.from
@@ -52,6 +54,7 @@ fn Testimony.of(
   Testimony {
     logged,
     by_hand: history.by_hand.get(sensor)?.part(from, through) else Series.new(),
+    spells,
     wrong_since: if is_ahead { from } else { stuck_since },
     is_ahead,
     sunset: night.sunset,
@@ -64,6 +67,11 @@ fn Testimony.of(
 pub fn Testimony.distrusted(self, minute: Minute) -> Testimony {
   if @wrong_since is some(since) and since <= minute { return self }
   Testimony { ..self, wrong_since: @repeating_since(minute) }
+}
+
+// Whether the number that it was logging at this minute has been turned into faults.
+pub fn Testimony.is_blanked(self, minute: Minute) -> Bool {
+  @spells.any(spell => spell.until is some(until) and spell.from <= minute < until)
 }
 
 // Returns what the sensor itself shows at this minute, or none if it's dead.
@@ -83,6 +91,10 @@ fn Testimony.stand_ins(self, from: Minute, through: Minute) -> List<Measurement>
   } else {
     none
   })
+}
+
+pub fn Testimony.last_stand_in(self, now: Minute) -> Measurement? {
+  @stand_ins(@sunset, now).last()
 }
 
 // Returns the checks in a span that were colder than the sensor, since its last stand-in. The other
@@ -128,16 +140,23 @@ pub fn Testimony.readings(
   readings
 }
 
-// Returns the readings tonight from which a dead sensor's estimate goes on. A number that it has
-// gone on repeating isn't news.
+// Returns the readings tonight from which a dead sensor's estimate goes on.
 pub fn Testimony.last_news(self, now: Minute) -> List<Measurement> {
-  var news = copy @readings(now, logged_through: @repeating_since(now)).last_items(1)
-  checked_from = news.first().map(last => last.minute - @dead_after) else @sunset
-  news += @cold_checks(max(checked_from, @sunset), now)
+  var news = @last_change(now, logged_through: now)
 
-  // If its clock is ahead, its latest lines may be older than the last reading by hand.
-  if @is_ahead { news += @stand_ins(@sunset, now).last_items(1) }
-  news
+  // It may have gone wrong with a jump, and if its clock is ahead, its latest lines may be older
+  // than the last reading by hand.
+  if @wrong_since is some(since) and since <= now {
+    news += @last_change(now, logged_through: since - 1)
+  }
+
+  checked_from = news.map(last => last.minute - @dead_after).min() else @sunset
+  news + @cold_checks(max(checked_from, @sunset), now)
+}
+
+// Returns its last new number or stand-in, if it has one. A number that it repeats isn't news.
+fn Testimony.last_change(self, now: Minute, logged_through: Minute) -> List<Measurement> {
+  copy @readings(now, @repeating_since(logged_through) else logged_through).last_items(1)
 }
 
 // Returns when it began to repeat the last number that it logged since sunset, faults aside, or

@@ -3,7 +3,7 @@ import ./advice { Advice, Facts, Fan, advise }
 import ./ahead
 import ./cooling { Cooling }
 import ./estimates
-import ./evidence { Evidence, gather }
+import ./evidence { Evidence, Testimony, gather }
 import ./heading { Heading }
 import ./history { History }
 import ./hollows { Hollows }
@@ -21,6 +21,8 @@ pub data Weather {
   stirring: Stirring,
   cooling: Cooling,
   hollows: Hollows,
+  // The bud sensors that are stuck or ahead.
+  distrusted: Set<Text> = Set(),
   // The headings that each bud sensor has from readings by hand, or as an estimate.
   headings: Map<Text, List<Heading>> = Map(),
 }
@@ -33,41 +35,61 @@ pub fn Weather.of(site: Site, history: History, now: Minute) -> Weather {
   night = Night.containing(site, now)
   var evidence = gather(site, history, night, now)
   stirring = Stirring.of(site, history, night, now)
-  cooling = Cooling.fit(evidence, stirring, night, now)
   hollows = Hollows.learn(site, history, now)
-  var weather = Weather { now, night, stirring, cooling, hollows }
+  var weather = Weather.fit(site, history, evidence, stirring, hollows, night, now)
+  for sensor in weather.distrusted { evidence[sensor] = evidence[sensor].distrusted(now) }
 
-  // Without the sensors that are found out, the fit may be steeper, and so find out more.
-  var left_out = Set<Text>()
-  loop {
-    distrusted = distrusted_bud_sensors(site, history, weather)
-    if left_out.has_all(distrusted) { break }
-    left_out.add_all(distrusted)
-    weather.cooling.check_against(Cooling.fit(evidence, stirring, night, now, left_out))
+  var headings = estimates.of_missing(site, history, evidence, weather)
+  for sensor, testimony in evidence {
+    curve = weather.cooling.curve(sensor)
+    by_hand = testimony.standing_by_hand(now).map(reading => Heading.of(reading, curve))
+    headings.get_or_insert(sensor, []).append(by_hand)
   }
 
-  for sensor in left_out { evidence[sensor] = evidence[sensor].distrusted(now) }
-  weather.headings = Map.of(evidence.keys(), sensor => {
-    (sensor, other_headings(evidence, weather, sensor, left_out))
-  })
-
+  weather.headings = headings
   weather
 }
 
-fn other_headings(
+// Returns the weather, without its headings, as it was at any minute that the `evidence` covers.
+pub fn Weather.fit(
+  site: Site,
+  history: History,
   evidence: Evidence,
+  stirring: Stirring,
+  hollows: Hollows,
+  night: Night,
+  now: Minute,
+) -> Weather {
+  claim result.now == now and result.night == night
+  claim if result.cooling.overall is some(curve) { curve.night == night }
+
+  cooling = Cooling.fit(evidence, stirring, night, now)
+  var weather = Weather { now, night, stirring, cooling, hollows }
+
+  // Without the sensors that are found out, the fit may be steeper, and so find out more.
+  loop {
+    found = evidence.keys().filter(sensor => {
+      not weather.distrusted.has(sensor)
+        and is_found_out(site, history, evidence[sensor], weather, sensor)
+    })
+
+    if found.is_empty() { return weather }
+    weather.distrusted.extend(found)
+    weather.cooling.check_against(Cooling.fit(evidence, stirring, night, now, weather.distrusted))
+  }
+}
+
+// From an earlier minute every later line looks ahead, so it's the testimony that says if one is.
+fn is_found_out(
+  site: Site,
+  history: History,
+  testimony: Testimony,
   weather: Weather,
   sensor: Str,
-  distrusted: Set<Text>,
-) -> List<Heading> {
-  (testimony, curve) = (evidence[sensor], weather.cooling.curve(sensor))
-  var headings = testimony.standing_by_hand(weather.now).map(reading => Heading.of(reading, curve))
-  if testimony.is_missing(weather.now)
-      and estimates.estimate(evidence, weather, sensor, distrusted) is some(estimate) {
-    headings.push(estimate)
-  }
-
-  headings
+) -> Bool {
+  testimony.is_ahead
+    or (not testimony.is_blanked(weather.now)
+      and is_bud_sensor_stuck(site, history, weather, sensor))
 }
 
 // A sensor that shows none of this much cooling is stuck. It allows for one that reads whole
@@ -120,13 +142,14 @@ fn is_distrusted(site: Site, history: History, weather: Weather, sensor: Str) ->
     or ahead.is_ahead(history, sensor, weather.now)
 }
 
-fn is_bud_sensor_distrusted(site: Site, history: History, weather: Weather, sensor: Str) -> Bool {
-  is_distrusted(site, history, weather, sensor)
+fn is_bud_sensor_stuck(site: Site, history: History, weather: Weather, sensor: Str) -> Bool {
+  stuck.is_stuck(history, sensor, weather.night, weather.now, site.rules.stuck_after)
     or (missed_fall(history, weather, sensor) is some(missed) and missed >= stuck_fall(site.unit))
 }
 
-fn distrusted_bud_sensors(site: Site, history: History, weather: Weather) -> Set<Text> {
-  site.bud_sensors().filter(sensor => is_bud_sensor_distrusted(site, history, weather, sensor))
+fn is_bud_sensor_distrusted(site: Site, history: History, weather: Weather, sensor: Str) -> Bool {
+  is_bud_sensor_stuck(site, history, weather, sensor)
+    or ahead.is_ahead(history, sensor, weather.now)
 }
 
 fn air_above(site: Site, history: History, weather: Weather, pole: Str) -> Temperature? {
