@@ -1,10 +1,10 @@
 // These tests follow a dead sensor's estimate through the night.
 import ./board { Board }
 import ./equator {
-  at, board_at, clear, clearing, expect_to_leave, holding, is_about, logging, outlook_of, screen_at,
-  silent_after, site_of, tonight,
+  at, board_at, clear, clearing, expect_no_milder, expect_to_leave, holding, is_about, last_night,
+  logging, low_of, outlook_of, screen_at, silent_after, site_of, tonight,
 }
-import ./fixtures { history_of }
+import ./fixtures { fan_switch, history_of }
 import ./history { Entry }
 import ./units { Minute }
 
@@ -103,4 +103,43 @@ test "however a sensor dies, it's never estimated warmer than where it was headi
   board = board_at(min(last + wait, tonight().coldest()), site, entries)
   if outlook_of(board, "A").spots[0].is_measured { return }
   expect_to_keep_cooling(board, board_at(changed, site, entries), "A")
+}
+
+fn both_blocks(buds: fn(Str, F64) -> List<Entry>) -> List<Entry> {
+  buds("a1", 0.0) + buds("ap", 4.0) + buds("b1", 0.0) + buds("bp", 4.0)
+}
+
+fn b_is_silent_since_last_night() -> List<Entry> {
+  night = both_blocks((sensor, warmer) => clear(sensor, warmer))
+  last_night(night) + silent_after(at("12:00"), "b1", night)
+}
+
+test "starting one fan leaves an estimated block's on the round" {
+  (site, entries) = (site_of(["a1", "b1"]), b_is_silent_since_last_night())
+  before = board_at(at("03:00"), site, entries)
+  expect low_of(before, "A") == -2.5 and low_of(before, "B") == -2.5
+  expect before.trip_to("B") is some(trip) and (trip.machine.due - at("04:12")).abs() <= 10
+
+  started = entries + [fan_switch("A", at("03:00"), true)]
+  after = board_at(at("03:00"), site, started)
+  expect outlook_of(after, "B").facts.is_estimated
+  expect_to_leave(after, "B", about: "04:02", low: -2.5)
+
+  later = if each(true, false) { started + [fan_switch("A", at("04:00"), false)] } else { started }
+  expect screen_at(at("04:15"), site, later)[1]
+    == "GO NOW to start the fan in B, 10m away. 1 fan will be late."
+}
+
+test "nor does it warm a block whose sensor died tonight" {
+  site = site_of(["a1", "b1"])
+  entries =
+    silent_after(at("22:00"), "b1", both_blocks((sensor, warmer) => clearing(sensor, warmer)))
+  before = board_at(at("03:00"), site, entries)
+  expect outlook_of(before, "B").facts.buds == -0.6 and outlook_of(before, "B").advice == :start_fan
+
+  started = entries + [fan_switch("A", at("03:00"), true)]
+  after = board_at(at("03:00"), site, started)
+  expect outlook_of(after, "B").facts.buds is some(buds) and buds <= -0.6
+  expect_no_milder(after, before, "B")
+  expect screen_at(at("05:55"), site, started)[1].starts_with("GO NOW to start the fan in B")
 }
