@@ -4,9 +4,9 @@ import ./equator {
   at, board_at, clear, clearing, expect_no_milder, expect_to_leave, holding, is_about, last_night,
   logging, low_of, outlook_of, screen_at, silent_after, site_of, tonight,
 }
-import ./fixtures { fan_switch, history_of }
+import ./fixtures { fan_switch, history_of, reading }
 import ./history { Entry }
-import ./units { Minute }
+import ./units { Degrees, Minute }
 
 // a1 is in a hollow, and cools much faster than a2.
 fn hollow_night() -> List<Entry> {
@@ -64,28 +64,29 @@ fn Air.entries(self, sensor: Str) -> List<Entry> {
   })
 }
 
-// Returns the entries with a1 dead after `last`, and when its true number last changed.
-fn Death.befall(self, last: Minute, entries: [Entry]) -> (List<Entry>, Minute) {
-  logged = history_of(entries).logged["a1"]
+// Returns the entries with a sensor dead after `last`, and when its true number last changed.
+fn Death.befall(self, sensor: Str, last: Minute, entries: [Entry]) -> (List<Entry>, Minute) {
+  logged = history_of(entries).logged[sensor]
   number = logged.at(last, 0)
   var changed = last
   while logged.at(changed - 5, 0) == number { changed -= 5 }
   dead = match self {
-    :falls_silent => silent_after(last, "a1", entries)
-    :logs_faults => holding("a1", none, last + 1, at("08:00"), entries)
-    :sticks => holding("a1", number, last + 1, at("08:00"), entries)
-    :jumps_and_sticks => holding("a1", 15.0, last + 1, at("08:00"), entries)
+    :falls_silent => silent_after(last, sensor, entries)
+    :logs_faults => holding(sensor, none, last + 1, at("08:00"), entries)
+    :sticks => holding(sensor, number, last + 1, at("08:00"), entries)
+    :jumps_and_sticks => holding(sensor, 15.0, last + 1, at("08:00"), entries)
   }
 
   (dead, changed)
 }
 
 // Checks that a block is no warmer than an `earlier` board projected it to be. From there on it may
-// be a tenth off, since an estimate is rounded before it's projected.
-fn expect_to_keep_cooling(board: Board, earlier: Board, block: Str) {
+// be a tenth off, since an estimate is rounded before it's projected. `rounding` allows for that
+// on the earlier board too, if it was already estimated there.
+fn expect_to_keep_cooling(board: Board, earlier: Board, block: Str, rounding: Degrees = 0.0) {
   (outlook, now) = (outlook_of(board, block), board.weather.now)
   for minute in now..=tonight().coldest() {
-    most = outlook_of(earlier, block).projected(minute) else return
+    most = (outlook_of(earlier, block).projected(minute) else return) + rounding
     if minute == now { expect outlook.facts.buds is some(buds) and buds <= most }
     expect outlook.projected(minute) is some(projected) and projected <= most + 0.1
   }
@@ -99,7 +100,7 @@ test "however a sensor dies, it's never estimated warmer than where it was headi
 ) {
   (site, last) = (site_of(["a1", "b1 b2"]), at("19:00") + 5 * dies)
   night = airs[0].entries("a1") + airs[1].entries("b1") + airs[2].entries("b2")
-  (entries, changed) = death.befall(last, night)
+  (entries, changed) = death.befall("a1", last, night)
   board = board_at(min(last + wait, tonight().coldest()), site, entries)
   if outlook_of(board, "A").spots[0].is_measured { return }
   expect_to_keep_cooling(board, board_at(changed, site, entries), "A")
@@ -142,4 +143,60 @@ test "nor does it warm a block whose sensor died tonight" {
   expect outlook_of(after, "B").facts.buds is some(buds) and buds <= -0.6
   expect_no_milder(after, before, "B")
   expect screen_at(at("05:55"), site, started)[1].starts_with("GO NOW to start the fan in B")
+}
+
+type Gap = Int where 0 <= it <= 120
+type Lift = Degrees where 0 <= it <= 3.0
+
+// A fan warms its block by `lift` from the minute that it's started, and for good.
+data Run { minutes: Gap?, lift: Lift }
+type Past = died_tonight(Death, Evening) | died_last_night | never_logged
+
+fn Run.entries(self, block: Str, start: Minute, logged: [Entry]) -> List<Entry> {
+  var entries = logged.map(entry => match entry.event {
+    :reading(sensor, some(air))
+      if entry.minute >= start and sensor.upper_ascii().starts_with(block) =>
+        reading(sensor, entry.minute, air + @lift)
+    else => entry
+  })
+
+  entries.push(fan_switch(block, start, true))
+  if @minutes is some(minutes) { entries.push(fan_switch(block, start + minutes + 1, false)) }
+  entries
+}
+
+test "whatever fans are started, a dead sensor goes on cooling as it was projected to" (
+  airs: [Air; 4],
+  past: Past,
+  runs: [Run; 2],
+  times: (Wait, Gap, Wait),
+) {
+  site = site_of(["a1 a2", "b1", "c1"])
+  var night = List<Entry>()
+  for i, sensor in ["a1", "a2", "b1", "c1"] { night += airs[i].entries(sensor) }
+  logged = match past {
+    :died_tonight(death, dies) => death.befall("b1", at("19:00") + 5 * dies, night).0
+    :died_last_night => last_night(night) + silent_after(at("12:00"), "b1", night)
+    :never_logged => silent_after(at("12:00"), "b1", night)
+  }
+
+  // C's fan is started after A's, and perhaps in the same minute.
+  first = min(at("19:00") + times.0, tonight().coldest())
+  second = min(first + times.1, tonight().coldest())
+  one_fan = runs[0].entries("A", first, logged)
+  two_fans = runs[1].entries("C", second, one_fan)
+  later = board_at(min(second + times.2, tonight().coldest()), site, two_fans)
+  for (block, start, entries) in [("A", first, logged), ("C", second, one_fan)] {
+    before = board_at(start, site, entries)
+    if outlook_of(before, "B").spots[0].is_measured { continue }
+    pressed = board_at(start, site, entries + [fan_switch(block, start, true)])
+    expect_no_milder(pressed, before, "B")
+    expect_to_keep_cooling(pressed, before, "B")
+
+    // The fan may have warmed a reading in its first minute, so this goes by the minute before.
+    earlier = board_at(start - 1, site, entries)
+    if not outlook_of(earlier, "B").spots[0].is_measured {
+      expect_to_keep_cooling(later, earlier, "B", rounding: 0.1)
+    }
+  }
 }
