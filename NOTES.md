@@ -26,7 +26,7 @@
     headline, and it's the one with the least time left.
 13. A reading by hand of a sensor that works never makes a Low warmer or a fan due later.
 14. Until the cooling ends, a sensor that died tonight and stays unread is never estimated warmer than
-    where it was heading.
+    where it was heading. Starting a fan never warms another block's estimate.
 
 ## Other rules
 - A night runs from noon to noon by the sun. Cooling ends 30 minutes after sunrise. Latitudes beyond
@@ -78,11 +78,15 @@
 - While a fan runs, and for 30 minutes after, its block's readings teach nothing, and the block isn't
   safe before the cooling ends. A block whose fan is running is never safe.
 - Hollows are learned from tonight and the seven nights before. Each counts half as much as the next,
-  and clear nights count most.
+  and clear nights count most. What tonight teaches is added each quarter of an hour.
 - A dead sensor is estimated as the colder of what the working ones suggest and where it was heading when it
   last changed, by its curve of that minute or of now. A reading by hand starts it afresh, by its curve of now.
   One whose hollow isn't learned yet is taken for the coldest. One that's ahead is also no warmer than where it was
   heading when it was last read by hand, and one that's stuck than where it was before it first logged that number.
+- An estimate also keeps to what was projected for it as each other block's fan was started, and a minute before,
+  until the sensor works again or is read by hand. That lasts until the cooling ends, or for a run that's over by day,
+  until its air has settled. In the morning it still lasts while the fan stirs, unless the block's own fan has run
+  since the cooling ended.
 - An estimate is rounded to a tenth before it's projected, so its Low can waver by that, and its times by minutes.
 - Time left is until the limit, and doesn't take travel off. The time to leave does, and aims at the margin.
 - After the blocks that will reach their limit come those with no data, and then the rest.

@@ -1,61 +1,124 @@
-// Works out where a dead bud sensor is heading. The fit moves on without it, so its estimate also
-// keeps to what the board projected at earlier minutes. Those are worked out afresh from the logs,
-// so that a restart shows the same.
+// Works out where a dead bud sensor is heading. The fit moves on without it, and a fan takes away
+// the sensors that it's judged by, so its estimate also keeps to what the board projected at
+// earlier minutes. Those are worked out afresh from the logs, so that a restart shows the same.
 import ./evidence { Evidence, Testimony }
 import ./heading { Heading }
-import ./history { History }
+import ./history { FanRun, History }
+import ./hollows { Lessons }
 import ./outlook { Weather }
 import ./site { Site }
+import ./stirring { settled_at }
 import ./units { Minute }
+
+// The sensors whose estimates keep to each minute.
+type Bounds = Map<Minute, Set<Text>>
 
 // Returns the headings of each sensor that's dead and has no stand-in.
 pub fn of_missing(
   site: Site,
   history: History,
   evidence: Evidence,
+  edit lessons: Lessons,
   present: Weather,
 ) -> Map<Text, List<Heading>> {
-  var estimates = Map<Text, List<Heading>>(), earlier = Map<Minute, Weather>()
-  now = present.now
-  for sensor, testimony in evidence {
-    if not testimony.is_missing(now) { continue }
-    var headings = suggested(evidence, present, sensor)
+  (now, night) = (present.now, present.night)
+  missing = evidence.keys().filter(sensor => evidence[sensor].is_missing(now))
+  var estimates = Map.of(missing, sensor => (sensor, List<Heading>()))
+  if missing.is_empty() { return estimates }
 
-    // The curve says nothing about the morning.
-    if now <= present.night.coldest() {
-      headings += carried(testimony, present, sensor)
-
-      // A reading by hand ends what the sensor was heading for.
-      read_at = testimony.last_stand_in(now)?.minute else Int.min_value()
-      for news in testimony.last_news(now).filter(news => news.minute > read_at) {
-        then = earlier.get_or_insert_by(news.minute, () => {
-          Weather.fit(
-            site, history, evidence, present.stirring, present.hollows, present.night, news.minute,
-          )
-        })
-
-        headings += carried(testimony, then, sensor)
-      }
-    }
-
-    // The curves begin now, at the tenths that the board would show.
-    estimates[sensor] =
-      headings.map(heading => Heading { ..heading, temperature: heading.at(now), as_of: now })
+  for minute, sensors in last_changes(evidence, missing, present) {
+    then = Weather.fit(site, history, evidence, present.stirring, night, minute)
+    for sensor in sensors { estimates[sensor] += carried(evidence[sensor], then, sensor) }
   }
 
+  var bounds = fan_starts(site, history, evidence, Set.of(missing), present)
+  bounds[now] = Set.of(missing)
+  for minute, sensors in bounds {
+    stirring = present.stirring.before(minute)
+    then = Weather.fit(site, history, evidence, stirring, night, minute)
+    suggestions = lessons.hollows(evidence, stirring, minute)
+      .estimates(evidence, stirring, minute, then.distrusted)
+    for sensor in sensors {
+      estimates[sensor] += carried(evidence[sensor], then, sensor)
+      temperature = suggestions.get(sensor) else continue
+      curve = then.cooling.curve(sensor) else present.cooling.curve(sensor)
+      estimates[sensor].push(Heading { temperature, as_of: minute, curve })
+    }
+  }
+
+  for _, edit headings in estimates { headings = coldest_from(now, headings) }
   estimates
 }
 
-// What the other sensors suggest.
-fn suggested(evidence: Evidence, weather: Weather, sensor: Str) -> List<Heading> {
-  temperature = weather.hollows.estimate(
-    evidence, weather.stirring, sensor, weather.now, weather.distrusted,
-  ) else return []
-  [Heading { temperature, as_of: weather.now, curve: weather.cooling.curve(sensor) }]
+// A sensor keeps to its last change until the cooling ends, or until it's read by hand.
+fn last_changes(evidence: Evidence, missing: [Text], present: Weather) -> Bounds {
+  var bounds = Bounds()
+  if present.now > present.night.coldest() { return bounds }
+  for sensor in missing {
+    read_at = evidence[sensor].last_stand_in(present.now)?.minute else Int.min_value()
+    for news in evidence[sensor].last_news(present.now) {
+      if news.minute > read_at { bounds.get_or_insert(news.minute, Set()).add(sensor) }
+    }
+  }
+
+  bounds
 }
 
-// Carries the last news of a sensor down the curve.
+// It also keeps to each start of another block's fan since it was last known. The minute before
+// counts too, since the fan may have warmed a reading in its first.
+fn fan_starts(
+  site: Site,
+  history: History,
+  evidence: Evidence,
+  missing: Set<Text>,
+  present: Weather,
+) -> Bounds {
+  blocks = site.blocks()
+  runs = blocks.map(block => history.fan_runs(block.name, present.night, present.now))
+  var bounds = Bounds()
+  for own, block in blocks {
+    for sensor in block.sensors.filter(sensor => missing.has(sensor)) {
+      known_at = evidence[sensor].last_known(present.now)?.minute else Int.min_value()
+      for other in 0..blocks.size {
+        for run in runs[other].filter(run => other != own and is_binding(run, runs[own], present)) {
+          for minute in max(run.from - 1, known_at)..=run.from {
+            bounds.get_or_insert(minute, Set()).add(sensor)
+          }
+        }
+      }
+    }
+  }
+
+  bounds
+}
+
+// A run in the dark binds until the cooling ends, and any run until its air has settled. But in the
+// morning, that mustn't send the adviser back to a block whose `own` fan has seen the night out.
+fn is_binding(run: FanRun, own: [FanRun], present: Weather) -> Bool {
+  (now, night) = (present.now, present.night)
+  if now <= night.coldest() { return settled_at(run, now) > min(now, night.sunset) }
+  settled_at(run, now) > now and own.all(mine => (mine.until else now) <= night.coldest())
+}
+
+// Carries the last news of a sensor down the curve, which says nothing about the morning.
 fn carried(testimony: Testimony, weather: Weather, sensor: Str) -> List<Heading> {
+  if weather.now > weather.night.coldest() { return [] }
   curve = weather.cooling.curve(sensor) else return []
   testimony.last_news(weather.now).map(news => Heading.of(news, curve))
 }
+
+// Begins each heading now, at the tenths that the board would show. It drops those that are no
+// colder and no steeper than another.
+fn coldest_from(now: Minute, headings: [Heading]) -> List<Heading> {
+  var kept = List<Heading>()
+  begun = headings.map(heading => Heading { ..heading, temperature: heading.at(now), as_of: now })
+  for heading in begun.sorted_by(heading => (heading.temperature, -steepness(heading))) {
+    if kept.last() is some(colder) and steepness(colder) >= steepness(heading) { continue }
+    kept.push(heading)
+  }
+
+  kept
+}
+
+// Any curve is better than none.
+fn steepness(heading: Heading) -> F64 { heading.curve?.rate else -1.0 }

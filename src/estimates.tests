@@ -1,8 +1,8 @@
 // These tests follow a dead sensor's estimate through the night.
 import ./board { Board }
 import ./equator {
-  at, board_at, clear, clearing, expect_no_milder, expect_to_leave, holding, is_about, last_night,
-  logging, low_of, outlook_of, screen_at, silent_after, site_of, tonight,
+  at, board_at, by_hand, clear, clearing, expect_no_milder, expect_to_leave, holding, is_about,
+  last_night, logging, low_of, outlook_of, screen_at, silent_after, site_of, tonight,
 }
 import ./fixtures { fan_switch, history_of, reading }
 import ./history { Entry }
@@ -126,9 +126,12 @@ test "starting one fan leaves an estimated block's on the round" {
   expect outlook_of(after, "B").facts.is_estimated
   expect_to_leave(after, "B", about: "04:02", low: -2.5)
 
-  later = if each(true, false) { started + [fan_switch("A", at("04:00"), false)] } else { started }
-  expect screen_at(at("04:15"), site, later)[1]
+  expect screen_at(at("04:15"), site, started)[1]
     == "GO NOW to start the fan in B, 10m away. 1 fan will be late."
+
+  // Once it's stopped, A's fan is to start again too.
+  stopped = board_at(at("04:15"), site, started + [fan_switch("A", at("04:00"), false)])
+  expect stopped.trip_to("B") is some(late) and late.earliest > late.machine.due
 }
 
 test "nor does it warm a block whose sensor died tonight" {
@@ -143,6 +146,41 @@ test "nor does it warm a block whose sensor died tonight" {
   expect outlook_of(after, "B").facts.buds is some(buds) and buds <= -0.6
   expect_no_milder(after, before, "B")
   expect screen_at(at("05:55"), site, started)[1].starts_with("GO NOW to start the fan in B")
+}
+
+fn switched(block: Str, on: Str, off: Str? = none) -> List<Entry> {
+  [fan_switch(block, at(on), true)]
+    + [off].filter_map(time => fan_switch(block, at(try time), false))
+}
+
+test "once the cooling is over, that holds until the fan's air has settled" {
+  site = site_of(["a1", "b1"])
+  sunny = holding("a1", 6.0, at("07:00"), at("08:00"), b_is_silent_since_last_night())
+  entries = sunny + switched("A", each("03:00", "06:40"), "07:00")
+  held = board_at(at("07:29"), site, entries)
+  expect is_about(outlook_of(held, "B").facts.buds, -2.5) and held.trip_to("B") is not none
+  expect outlook_of(board_at(at("07:30"), site, entries), "B").facts.buds == 6.0
+}
+
+test "but it doesn't send the adviser back to a fan that they've stopped for the day" {
+  entries =
+    b_is_silent_since_last_night() + switched("A", "03:00") + switched("B", "04:00", "07:00")
+  expect board_at(at("07:00"), site_of(["a1", "b1"]), entries).trips.is_empty()
+}
+
+test "a fan that's tried in the afternoon has no bearing on the night" {
+  site = site_of(["a1", "b1"])
+  entries = b_is_silent_since_last_night()
+    + [reading("a1", at("13:00"), 5.0)]
+    + switched("A", "13:00", "13:05")
+  expect outlook_of(board_at(at("13:30"), site, entries), "B").facts.buds == 5.0
+  expect low_of(board_at(at("03:00"), site, entries), "B") == -2.5
+}
+
+test "a dead sensor that works again, or is read by hand, no longer keeps to a fan's start" {
+  news = each(reading("b1", at("03:30"), 3.0), by_hand("b1", at("03:30"), 3.0))
+  entries = b_is_silent_since_last_night() + switched("A", "03:00") + [news]
+  expect outlook_of(board_at(at("04:00"), site_of(["a1", "b1"]), entries), "B").facts.buds == 2.7
 }
 
 type Gap = Int where 0 <= it <= 120

@@ -142,21 +142,20 @@ pub fn Testimony.readings(
 
 // Returns the readings tonight from which a dead sensor's estimate goes on.
 pub fn Testimony.last_news(self, now: Minute) -> List<Measurement> {
-  var news = @last_change(now, logged_through: now)
-
-  // It may have gone wrong with a jump, and if its clock is ahead, its latest lines may be older
-  // than the last reading by hand.
-  if @wrong_since is some(since) and since <= now {
-    news += @last_change(now, logged_through: since - 1)
-  }
-
+  news = [@last_change(now, logged_through: now), @last_known(now)].filter_map(last => last)
   checked_from = news.map(last => last.minute - @dead_after).min() else @sunset
   news + @cold_checks(max(checked_from, @sunset), now)
 }
 
-// Returns its last new number or stand-in, if it has one. A number that it repeats isn't news.
-fn Testimony.last_change(self, now: Minute, logged_through: Minute) -> List<Measurement> {
-  copy @readings(now, @repeating_since(logged_through) else logged_through).last_items(1)
+// Returns its last change before it went wrong, or a later stand-in. It may have gone wrong with a
+// jump, and if its clock is ahead, its latest lines may be older than the last reading by hand.
+pub fn Testimony.last_known(self, now: Minute) -> Measurement? {
+  @last_change(now, logged_through: min(now, (@wrong_since else now + 1) - 1))
+}
+
+// Returns its last new number or stand-in. A number that it has gone on repeating isn't news.
+fn Testimony.last_change(self, now: Minute, logged_through: Minute) -> Measurement? {
+  @readings(now, @repeating_since(logged_through) else logged_through).last()
 }
 
 // Returns when it began to repeat the last number that it logged since sunset, faults aside, or

@@ -5,7 +5,7 @@ import ./history { History }
 import ./night { Night }
 import ./site { Site }
 import ./stirring { Stirring }
-import ./units { Degrees, Minute, Temperature }
+import ./units { Degrees, Minute }
 
 const nights_remembered = 7
 const minutes_between_samples = 15
@@ -16,112 +16,139 @@ const draining_minutes = 60
 // The fit has settled long before this many rounds.
 const fitting_rounds = 30
 
-// What the working, unstirred bud sensors showed at one minute.
-data Sample { temperatures: List<(Text, F64)>, weight: F64 }
+// What the working, unstirred bud sensors showed at one minute. They go by their place in the
+// evidence, since looking up names took most of a large site's time.
+data Sample { temperatures: List<(Size, F64)>, weight: F64 }
 
 // How much warmer than the average each bud sensor runs. A hollow's offset is negative.
-pub type Hollows { offsets: Map<Text, F64> }
+pub type Hollows { offsets: Map<Text, F64> = Map() }
+
+pub fn Hollows.unlearned() -> Hollows { Hollows {} }
+
+// The samples of the nights before this one, and the hollows as of those of tonight's samples that
+// have been asked for.
+pub type Lessons { night: Night, earlier: List<Sample>, learned: Map<Minute, Hollows> = Map() }
+
+pub fn Lessons.before(site: Site, history: History, tonight: Night, now: Minute) -> Lessons {
+  var earlier = List<Sample>(), night = tonight, recency = 1.0
+  for _ in 0..nights_remembered {
+    night = Night.containing(site, night.start - 1)
+    recency /= 2.0
+    evidence = gather(site, history, night, now)
+    stirring = Stirring.of(site, history, night, now)
+    earlier += collect_samples(evidence, stirring, night, night.sunrise, recency)
+  }
+
+  Lessons { night: tonight, earlier }
+}
+
+// Returns the hollows as they were known at a minute tonight. A sample only counts once its own
+// minute is over, so that starting a fan can't take it back.
+pub fn Lessons.hollows(
+  edit self,
+  evidence: Evidence,
+  stirring: Stirring,
+  minute: Minute,
+) -> Hollows {
+  since_first = minute - 1 - (@night.sunset + draining_minutes)
+  last = min(minute - 1 - since_first.floor_mod(minutes_between_samples), @night.sunrise)
+  if not @learned.has(last) {
+    samples = collect_samples(evidence, stirring, @night, last, recency: 1.0) + @earlier
+    @learned[last] = Hollows.fit(evidence.keys(), samples)
+  }
+
+  @learned[last]
+}
 
 // Fits each temperature as its sample's level plus its sensor's offset, by improving each in turn.
 // A plain mean would take a night when the cold sensors were dead for a night of colder ridges.
-pub fn Hollows.learn(site: Site, history: History, now: Minute) -> Hollows {
-  samples = collect_samples(site, history, now)
+fn Hollows.fit(sensors: [Text], samples: [Sample]) -> Hollows {
+  var offsets = List.filled(sensors.size, 0.0), weights = List.filled(sensors.size, 0.0)
+  for sample in samples {
+    for (sensor, _) in sample.temperatures { weights[sensor] += sample.weight }
+  }
 
-  // The rounds go by number, since looking up names took most of a large site's time.
-  var numbers = Map<Text, Size>()
-  numbered = samples.map(sample => sample.temperatures.map(((sensor, temperature)) => {
-    next = numbers.size
-    (numbers.get_or_insert(sensor, next), temperature)
-  }))
-
-  var offsets = List.filled(numbers.size, 0.0)
+  seen = List.filled_by(sensors.size, i => i).filter(sensor => weights[sensor] > 0.0)
   for _ in 0..fitting_rounds {
-    var sums = List.filled(numbers.size, 0.0), weights = List.filled(numbers.size, 0.0)
-    for i, sample in samples {
-      total = numbered[i].sum(((sensor, temperature)) => temperature - offsets[sensor])
-      level = total / F64(numbered[i].size)
-      for (sensor, temperature) in numbered[i] {
+    var sums = List.filled(sensors.size, 0.0)
+    for sample in samples {
+      total = sample.temperatures.sum(((sensor, temperature)) => temperature - offsets[sensor])
+      level = total / F64(sample.temperatures.size)
+      for (sensor, temperature) in sample.temperatures {
         sums[sensor] += sample.weight * (temperature - level)
-        weights[sensor] += sample.weight
       }
     }
 
-    for sensor, sum in sums { offsets[sensor] = sum / weights[sensor] }
+    for sensor in seen { offsets[sensor] = sums[sensor] / weights[sensor] }
   }
 
-  average = offsets.sum() / F64(offsets.size)
-  Hollows {
-    offsets: Map.of_pairs(numbers.map((name, sensor) => (name, offsets[sensor] - average))),
-  }
+  average = offsets.sum() / F64(seen.size)
+  Hollows { offsets: Map.of(seen, sensor => (sensors[sensor], offsets[sensor] - average)) }
 }
 
-fn collect_samples(site: Site, history: History, now: Minute) -> List<Sample> {
-  sensors = site.bud_sensors().keys()
-  var samples = List<Sample>(), night = Night.containing(site, now), recency = 1.0
-  for _ in 0..=nights_remembered {
-    evidence = gather(site, history, night, now)
-    stirring = Stirring.of(site, history, night, now)
-    (first, last) = (night.sunset + draining_minutes, min(night.sunrise, now))
-
-    // A sensor that may be stuck teaches nothing from the time that it began to repeat itself.
-    ends = sensors.map(sensor => (sensor, evidence[sensor].repeating_since(last)))
-    for minute in first..=last by minutes_between_samples {
-      changing = ends.filter(((_, since)) => minute < (since else last + 1)).map(end => end.0)
-      temperatures =
-        unstirred(stirring, changing, minute, sensor => evidence[sensor].measured(minute))
-      if temperatures.size < 2 { continue }
-
-      // Hollows only show on clear, calm nights, so a sample counts by how far its sensors differ.
-      values = temperatures.map(((_, temperature)) => temperature).sorted()
-      spread = values[values.size - 1] - values[0]
-      samples.push(Sample { temperatures, weight: recency * (spread + 0.1) })
-    }
-
-    night = Night.containing(site, night.start - 1)
-    recency /= 2.0
-  }
-
-  samples
-}
-
-fn unstirred(
+fn collect_samples(
+  evidence: Evidence,
   stirring: Stirring,
-  sensors: [Text],
-  minute: Minute,
-  shown: fn(Str) -> Temperature?,
-) -> List<(Text, F64)> {
-  sensors.filter_map(sensor => {
-    if stirring.covers(sensor, minute) { return none }
-    (sensor, F64(try shown(sensor)))
-  })
-}
+  night: Night,
+  last: Minute,
+  recency: F64,
+) -> List<Sample> {
+  var minutes = List<Minute>()
+  for minute in night.sunset + draining_minutes..=last by minutes_between_samples {
+    minutes.push(minute)
+  }
 
-// A sensor that has no offset yet is taken to be average.
-fn mean_level(offsets: Map<Text, F64>, temperatures: [(Text, F64)]) -> F64 {
-  total = temperatures.sum(((sensor, temperature)) => temperature - (offsets.get(sensor) else 0.0))
-  total / F64(temperatures.size)
+  var shown = minutes.map(_ => List<(Size, F64)>())
+  for number, sensor in evidence.keys() {
+    // A sensor that may be stuck teaches nothing from the time that it began to repeat itself.
+    testimony = evidence[sensor]
+    end = testimony.repeating_since(last) else last + 1
+    for i, minute in minutes {
+      if minute >= end or stirring.covers(sensor, minute) { continue }
+      if testimony.measured(minute) is some(temperature) {
+        shown[i].push((number, F64(temperature)))
+      }
+    }
+  }
+
+  // Hollows only show on clear, calm nights, so a sample counts by how far its sensors differ.
+  shown.filter(temperatures => temperatures.size >= 2).map(temperatures => {
+    values = temperatures.map(((_, temperature)) => temperature).sorted()
+    spread = values[values.size - 1] - values[0]
+    Sample { temperatures, weight: recency * (spread + 0.1) }
+  })
 }
 
 // Returns how much warmer than average a sensor runs, or none if it has never been seen beside
 // another.
 pub fn Hollows.offset(self, sensor: Str) -> Degrees? { to_degrees(try @offsets.get(sensor)) }
 
-// Returns what a sensor would show now, going by the others, or none if they're all silent,
+// Returns what each sensor would show now, going by the others, unless they're all silent,
 // `distrusted` or stirred. One that has never been seen is taken for the coldest hollow.
-pub fn Hollows.estimate(
+pub fn Hollows.estimates(
   self,
   evidence: Evidence,
   stirring: Stirring,
-  sensor: Str,
   now: Minute,
   distrusted: Set<Text>,
-) -> Degrees? {
-  sensors = evidence.keys().filter(other => other != sensor and not distrusted.has(other))
-  others = unstirred(stirring, sensors, now, other => evidence[other].coldest(now))
-  if others.is_empty() { return none }
+) -> Map<Text, Degrees> {
+  // Among those to go by, one that has no offset yet is taken to be average.
+  levels = Map.of_pairs(evidence.filter_map((sensor, testimony) => {
+    if distrusted.has(sensor) or stirring.covers(sensor, now) { return none }
+    (Text(sensor), F64(try testimony.coldest(now)) - (@offsets.get(sensor) else 0.0))
+  }))
 
-  offset = @offsets.get(sensor) else @offsets.values().min() else 0.0
-  to_degrees(mean_level(@offsets, others) + offset)
+  (total, coldest) = (levels.values().sum(), @offsets.values().min() else 0.0)
+  Map.of_pairs(evidence.filter_map((sensor, _) => {
+    (others, count) = if levels.get(sensor) is some(own) {
+      (total - own, levels.size - 1)
+    } else {
+      (total, levels.size)
+    }
+
+    if count == 0 { return none }
+    (Text(sensor), to_degrees(others / F64(count) + (@offsets.get(sensor) else coldest)))
+  }))
 }
 
 fn to_degrees(value: F64) -> Degrees {

@@ -2,14 +2,16 @@ import ./fixtures { april_night, clear_night, clock, fan_switch, history_of, rea
 import ./history { Entry }
 
 fn learn_at(now: Minute, entries: [Entry]) -> Hollows {
-  Hollows.learn(small_site(), history_of(entries), now)
+  (site, history, night) = (small_site(), history_of(entries), april_night())
+  var lessons = Lessons.before(site, history, night, now)
+  lessons.hollows(gather(site, history, night, now), Stirring.of(site, history, night, now), now)
 }
 
 fn estimate_at(now: Minute, sensor: Str, entries: [Entry]) -> Degrees? {
   (site, history) = (small_site(), history_of(entries))
   stirring = Stirring.of(site, history, april_night(), now)
   evidence = gather(site, history, april_night(), now)
-  learn_at(now, entries).estimate(evidence, stirring, sensor, now, distrusted: Set())
+  learn_at(now, entries).estimates(evidence, stirring, now, distrusted: Set()).get(sensor)
 }
 
 // h1 runs 2 degrees colder than b1, and r1 runs 2 warmer.

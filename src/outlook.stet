@@ -6,7 +6,7 @@ import ./estimates
 import ./evidence { Evidence, Testimony, gather }
 import ./heading { Heading }
 import ./history { History }
-import ./hollows { Hollows }
+import ./hollows { Hollows, Lessons }
 import ./night { Night }
 import ./series { Measurement, Reading }
 import ./site { Block, Site }
@@ -20,7 +20,7 @@ pub data Weather {
   night: Night,
   stirring: Stirring,
   cooling: Cooling,
-  hollows: Hollows,
+  hollows: Hollows = Hollows.unlearned(),
   // The bud sensors that are stuck or ahead.
   distrusted: Set<Text> = Set(),
   // The headings that each bud sensor has from readings by hand, or as an estimate.
@@ -35,11 +35,12 @@ pub fn Weather.of(site: Site, history: History, now: Minute) -> Weather {
   night = Night.containing(site, now)
   var evidence = gather(site, history, night, now)
   stirring = Stirring.of(site, history, night, now)
-  hollows = Hollows.learn(site, history, now)
-  var weather = Weather.fit(site, history, evidence, stirring, hollows, night, now)
+  var weather = Weather.fit(site, history, evidence, stirring, night, now)
   for sensor in weather.distrusted { evidence[sensor] = evidence[sensor].distrusted(now) }
 
-  var headings = estimates.of_missing(site, history, evidence, weather)
+  var lessons = Lessons.before(site, history, night, now)
+  weather.hollows = lessons.hollows(evidence, stirring, now)
+  var headings = estimates.of_missing(site, history, evidence, edit lessons, weather)
   for sensor, testimony in evidence {
     curve = weather.cooling.curve(sensor)
     by_hand = testimony.standing_by_hand(now).map(reading => Heading.of(reading, curve))
@@ -50,13 +51,13 @@ pub fn Weather.of(site: Site, history: History, now: Minute) -> Weather {
   weather
 }
 
-// Returns the weather, without its headings, as it was at any minute that the `evidence` covers.
+// Returns the weather, without its hollows and headings, as it was at any minute that the
+// `evidence` covers.
 pub fn Weather.fit(
   site: Site,
   history: History,
   evidence: Evidence,
   stirring: Stirring,
-  hollows: Hollows,
   night: Night,
   now: Minute,
 ) -> Weather {
@@ -64,7 +65,7 @@ pub fn Weather.fit(
   claim if result.cooling.overall is some(curve) { curve.night == night }
 
   cooling = Cooling.fit(evidence, stirring, night, now)
-  var weather = Weather { now, night, stirring, cooling, hollows }
+  var weather = Weather { now, night, stirring, cooling }
 
   // Without the sensors that are found out, the fit may be steeper, and so find out more.
   loop {

@@ -22,5 +22,15 @@ pub fn Stirring.of(site: Site, history: History, night: Night, now: Minute) -> S
 
 pub fn Stirring.covers(self, sensor: Str, minute: Minute) -> Bool {
   runs = @runs.get(sensor) else return false
-  runs.any(run => run.from <= minute < (run.until else minute) + settling_minutes)
+  runs.any(run => run.from <= minute < settled_at(run, minute))
 }
+
+// Returns it as it was before any fan was started in this minute.
+pub fn Stirring.before(self, minute: Minute) -> Stirring {
+  var earlier = copy self
+  for _, edit runs in earlier.runs { runs.retain(run => run.from < minute) }
+  earlier
+}
+
+// The first minute at which the air can be still again, as far as is known `now`.
+pub fn settled_at(run: FanRun, now: Minute) -> Minute { (run.until else now) + settling_minutes }
