@@ -147,7 +147,8 @@ The rules:
   them with a plain model.
 - How ties between orders are broken, and that a round of over eight fans is no worse than finishing each
   orchard in turn, and stays on time if it's followed.
-- That keys answer within a quarter of a second with 100 fans. It takes about 0.07 s, with eight nights of logs.
+- That keys answer within a quarter of a second with 100 fans. It takes about 0.02 s, with eight nights of logs.
+  With 100 dead sensors and 90 fans started it takes about 0.12 s, and is tested against half a second.
 - The rest of the screen, including the round's panel, and that the most urgent blocks are in sight.
 - The bell, the alarm's other causes, the lowest temperature, the minutes with a dead sensor, and the
   report. One test checks the report against a separate count of a million readings.

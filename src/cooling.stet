@@ -1,9 +1,10 @@
 // Fits the night's cooling. Under a clear sky, the air at the ground falls by the square root of
 // the time since sunset (Brunt, 1932), so a fit is a straight line against that root.
 import ./evidence { Evidence, Testimony }
+import ./history { FanRun }
 import ./night { Night }
 import ./series { Measurement }
-import ./stirring { Stirring }
+import ./stirring { Stirring, is_stirred }
 import ./units { Degrees, Minute }
 
 // Fewer readings than this, or a shorter span of them, would fit the noise.
@@ -87,27 +88,28 @@ pub fn Cooling.fit(
   recently = max(night.sunset, through - recent_minutes)
   var trends = List<Trend>(), trends_with_repeats = List<Trend>(), recent_rates = Map<Text, F64>()
   for sensor, testimony in evidence {
+    runs = stirring.runs_at(sensor)
     since = if distrusted.has(sensor) { testimony.distrusted(now).wrong_since } else { none }
     readings = match since {
       some(minute) => testimony.distrusted(now).readings(through, min(minute - 1, through))
       none => testimony.readings(through)
     }
 
-    if Trend.of(readings, stirring, night, sensor) is some(trend) {
-      trends_with_repeats.push(trend)
-      if since is not none { trends.push(trend) }
+    whole = Trend.of(readings, runs, night)
+    if whole is some(trend) { trends_with_repeats.push(trend) }
+    trusted = if since is none and doubted_since(testimony, night, through) is some(minute) {
+      Trend.of(testimony.readings(through, logged_through: minute - 1), runs, night)
+    } else {
+      whole
     }
 
-    if since is none {
-      trusted = trusted_readings(testimony, night, through)
-      if Trend.of(trusted, stirring, night, sensor) is some(trend) { trends.push(trend) }
-    }
+    if trusted is some(trend) { trends.push(trend) }
 
     // Each check is tried by itself, so that it can't flatten what another has made steep.
     recent = readings.filter(reading => reading.minute >= recently)
     checked = testimony.cold_checks(recently, through)
       .map(check => (recent + [check]).sorted_by(reading => reading.minute))
-    fits = (checked + [recent]).filter_map(tried => Trend.of(tried, stirring, night, sensor))
+    fits = (checked + [recent]).filter_map(tried => Trend.of(tried, runs, night))
     if fits.map(trend => rate_of([trend])).max() is some(rate) { recent_rates[sensor] = rate }
   }
 
@@ -143,23 +145,23 @@ pub fn Cooling.curve(self, sensor: Str) -> Curve? {
   Curve { ..overall, rate: max(overall.rate, recent) }
 }
 
-// A stuck sensor would flatten the fit that's to find it out, so this leaves out a number that's
+// A stuck sensor would flatten the fit that's to find it out, so the fit leaves out a number that's
 // still being repeated. But a sensor that moves in half or whole degrees repeats itself whenever
 // the cooling stops, and the fit has to see that.
-fn trusted_readings(testimony: Testimony, night: Night, through: Minute) -> List<Measurement> {
+fn doubted_since(testimony: Testimony, night: Night, through: Minute) -> Minute? {
+  since = try testimony.repeating_since(through)
   numbers =
     testimony.logged.between(night.sunset, through).filter_map(reading => reading.temperature)
-  is_coarse = numbers.min() != numbers.max() and numbers.all(number => number.units % 5 == 0)
-  since = if is_coarse { none } else { testimony.repeating_since(through) }
-  testimony.readings(through, logged_through: since.map(minute => minute - 1))
+  is_coarse = numbers.all(number => number.units % 5 == 0) and numbers.min() != numbers.max()
+  if is_coarse { none } else { since }
 }
 
 // The least-squares sums of one sensor's unstirred readings, against the curve's progress.
 data Trend { covariance: F64, variance: F64 }
 
-fn Trend.of(readings: [Measurement], stirring: Stirring, night: Night, sensor: Str) -> Trend? {
+fn Trend.of(readings: [Measurement], runs: [FanRun], night: Night) -> Trend? {
   points = readings.filter_map(reading => {
-    if stirring.covers(sensor, reading.minute) { return none }
+    if is_stirred(runs, reading.minute) { return none }
     (reading.minute, F64(reading.temperature))
   })
 

@@ -4,7 +4,7 @@ import ./evidence { Evidence, gather }
 import ./history { History }
 import ./night { Night }
 import ./site { Site }
-import ./stirring { Stirring }
+import ./stirring { Stirring, is_stirred }
 import ./units { Degrees, Minute }
 
 const nights_remembered = 7
@@ -13,7 +13,8 @@ const minutes_between_samples = 15
 // Cold air takes a while after sunset to drain into the hollows.
 const draining_minutes = 60
 
-// The fit has settled long before this many rounds.
+// The fit has settled once no offset moves this far, which is long before this many rounds.
+const settled_degrees = 0.0001
 const fitting_rounds = 30
 
 // What the working, unstirred bud sensors showed at one minute. They go by their place in the
@@ -79,7 +80,14 @@ fn Hollows.fit(sensors: [Text], samples: [Sample]) -> Hollows {
       }
     }
 
-    for sensor in seen { offsets[sensor] = sums[sensor] / weights[sensor] }
+    var moved = 0.0
+    for sensor in seen {
+      offset = sums[sensor] / weights[sensor]
+      moved = max(moved, (offset - offsets[sensor]).abs())
+      offsets[sensor] = offset
+    }
+
+    if moved < settled_degrees { break }
   }
 
   average = offsets.sum() / F64(seen.size)
@@ -102,9 +110,9 @@ fn collect_samples(
   for number, sensor in evidence.keys() {
     // A sensor that may be stuck teaches nothing from the time that it began to repeat itself.
     testimony = evidence[sensor]
-    end = testimony.repeating_since(last) else last + 1
+    (end, runs) = (testimony.repeating_since(last) else last + 1, stirring.runs_at(sensor))
     for i, minute in minutes {
-      if minute >= end or stirring.covers(sensor, minute) { continue }
+      if minute >= end or is_stirred(runs, minute) { continue }
       if testimony.measured(minute) is some(temperature) {
         shown[i].push((number, F64(temperature)))
       }

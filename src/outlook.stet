@@ -88,9 +88,10 @@ fn is_found_out(
   weather: Weather,
   sensor: Str,
 ) -> Bool {
-  testimony.is_ahead
-    or (not testimony.is_blanked(weather.now)
-      and is_bud_sensor_stuck(site, history, weather, sensor))
+  if testimony.is_ahead { return true }
+  is_repeating =
+    testimony.repeating_since(weather.now) is not none and not testimony.is_blanked(weather.now)
+  is_repeating and is_bud_sensor_stuck(site, history, weather, sensor)
 }
 
 // A sensor that shows none of this much cooling is stuck. It allows for one that reads whole

@@ -20,8 +20,13 @@ pub fn Stirring.of(site: Site, history: History, night: Night, now: Minute) -> S
   Stirring { runs }
 }
 
+pub fn Stirring.runs_at(self, sensor: Str) -> [FanRun] { @runs.get(sensor) else return [] }
+
 pub fn Stirring.covers(self, sensor: Str, minute: Minute) -> Bool {
-  runs = @runs.get(sensor) else return false
+  is_stirred(@runs_at(sensor), minute)
+}
+
+pub fn is_stirred(runs: [FanRun], minute: Minute) -> Bool {
   runs.any(run => run.from <= minute < settled_at(run, minute))
 }
 

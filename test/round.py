@@ -1,6 +1,7 @@
 #!/usr/bin/env python3
 """Times the keys of the built program, $PROGRAM, with 100 fans to start. Each is in an orchard of
-its own, every two orchards have a road, and the logs hold the eight nights that the board uses."""
+its own, every two orchards have a road, and the logs hold the eight nights that the board uses.
+Then it times them with half of the bud sensors dead and most fans started, each at its own time."""
 import fcntl
 import itertools
 import json
@@ -33,15 +34,23 @@ with open("farm/orchards.json", "w") as file:
     site = {"unit": "C", "latitude": 0, "longitude": longitude, "orchards": orchards, "roads": roads}
     json.dump(site, file)
 
-with open("farm/logs/home.csv", "w") as file:
-    for minute in range(now - NIGHTS * 1440, now + 1, STEP):
-        stamp = time.strftime("%Y-%m-%dT%H:%MZ", time.gmtime(minute * 60))
-        since_sunset = (minute - now + 600) % 1440
-        for n in range(FANS):
-            buds = 8 + n / 200 - 0.4 * since_sunset ** 0.5
-            file.write(f"{stamp},{n}a,{buds:.1f}\n{stamp},{n}b,{buds + 1:.1f}\n")
-            file.write(f"{stamp},{n}p,{buds + 4:.1f}\n")
 
+def write_log(silent_after, started):
+    with open("home.csv", "w") as file:
+        for minute in range(now - NIGHTS * 1440, now + 1, STEP):
+            stamp = time.strftime("%Y-%m-%dT%H:%MZ", time.gmtime(minute * 60))
+            since_sunset = (minute - now + 600) % 1440
+            for n in range(FANS):
+                buds = 8 + n / 200 - 0.4 * since_sunset ** 0.5
+                if minute <= silent_after.get(n, now):
+                    file.write(f"{stamp},{n}a,{buds:.1f}\n")
+                file.write(f"{stamp},{n}b,{buds + 1:.1f}\n{stamp},{n}p,{buds + 4:.1f}\n")
+                if started.get(n) == minute:
+                    file.write(f"{stamp},B{n},on\n")
+    os.replace("home.csv", "farm/logs/home.csv")
+
+
+write_log({}, {})
 keyboard, terminal = pty.openpty()
 fcntl.ioctl(terminal, termios.TIOCSWINSZ, struct.pack("4H", 24, 80, 0, 0))
 program = subprocess.Popen([os.environ["PROGRAM"], "farm"], stdin=terminal, stdout=terminal)
@@ -64,9 +73,17 @@ try:
     times = []
     for _ in range(15):
         times += [press(b"g", b"On the way"), press(b"b", b"GO NOW to")]
+
+    write_log({n: now - STEP * (n + 4) for n in range(FANS)},
+              {n: now - STEP * n for n in range(10, FANS)})
+    press(b"", b"est")
+    estimated_times = []
+    for _ in range(15):
+        estimated_times += [press(b"h", b"you're at B"), press(b"b", b"you're at base")]
 finally:
     program.kill()
 
 # The median isn't moved by other tests that are sharing the machine.
-print(f"keys took {statistics.median(times):.3f} s, and at most {max(times):.3f} s")
-assert statistics.median(times) < 0.25
+for taken, limit in ((times, 0.25), (estimated_times, 0.5)):
+    print(f"keys took {statistics.median(taken):.3f} s, and at most {max(taken):.3f} s")
+    assert statistics.median(taken) < limit
