@@ -5,6 +5,7 @@ import fcntl
 import json
 import os
 import pty
+import random
 import select
 import shutil
 import struct
@@ -28,13 +29,15 @@ with open("farm/orchards.json", "w") as file:
     orchards = [{"name": "Home", "drive_minutes": 5, "blocks": blocks}]
     json.dump({"unit": "C", "latitude": 0, "longitude": 0, "orchards": orchards}, file)
 
-lines = []
+lines, with_fans = [], []
 for minute in minutes:
     stamp = time.strftime("%Y-%m-%dT%H:%MZ", time.gmtime(minute * 60))
     buds = 11.1 - 0.5 * ((minute - 18 * 60) % 1440) ** 0.5
     for n in range(BLOCKS):
         lines += [f"{stamp},{n}{sensor},{buds + warmer:.1f}\n"
                   for sensor, warmer in (("a", 0), ("b", 1), ("p", 4))]
+        with_fans += [lines[-3], f"{stamp},B{n},{'on' if buds < -1 else 'off'}\n",
+                      f"{stamp},{n}b,{buds:.1f} by hand\n"]
 
 
 def time_report():
@@ -103,4 +106,23 @@ compare({
     "by date": {"1.csv": lines[:half], "2.csv": lines[half:]},
     "by month's name": {"march.csv": lines[:half], "april.csv": lines[half:]},
     "newest first": {"all.csv": lines[::-1]},
+})
+
+
+def share(lines, file_of):
+    files = {}
+    for line in lines:
+        files.setdefault(f"{file_of(line)}.csv", []).append(line)
+    return files
+
+
+# Lines of every kind, in any order and any files.
+rng = random.Random(1)
+shuffled = rng.sample(with_fans, len(with_fans))
+compare({
+    "with fans": {"all.csv": with_fans},
+    "newest first": {"all.csv": with_fans[::-1]},
+    "a file for each name": share(with_fans, lambda line: line.split(",")[1]),
+    "a file for each hour of each day": share(with_fans, lambda line: line[:13][::-1]),
+    "shuffled among files": share(shuffled, lambda _: rng.randrange(50)),
 })
