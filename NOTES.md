@@ -55,6 +55,7 @@
   was. It's then projected beside the sensor's own number, and may steepen that sensor's last 90 minutes, and cool
   the estimates. It teaches the night's fit and the hollows nothing, and a warmer one after it doesn't take it back.
   One that's taken while the sensor is silent, faulty or ahead, or on a number that proves stuck, counts as its own.
+- The same lines take about as long to read, within a factor of three, however they're ordered or shared among files.
 - A log's line is read once it has its line ending. One that can't be read or names nothing known is
   skipped, with a warning. The report names each file that ends in text with no line ending, as one
   with CR-only endings does, on standard error. That doesn't change its exit code, and blanks aren't text.

@@ -41,6 +41,7 @@ pub type History {
 
 pub fn History.new() -> History { History {} }
 
+// An entry that's earlier than others has to move them all, so a log's lines go in a `Batch`.
 pub fn History.add(edit self, entry: Entry, logger: Str? = none, is_provisional: Bool = false) {
   // A reading goes to its own sensor, and no entry is dropped.
   claim match entry.event {
@@ -66,6 +67,83 @@ pub fn History.add(edit self, entry: Entry, logger: Str? = none, is_provisional:
       action = Action { minute: entry.minute, event: entry.event, logger, is_provisional }
       @actions.insert(@actions.partition_point(other => other.rank() <= action.rank()), action)
     }
+  }
+}
+
+// Entries that are yet to go into a history, in the order that they were read.
+pub type Batch {
+  logged: Map<Text, List<Reading>> = Map(),
+  by_hand: Map<Text, List<Reading>> = Map(),
+  actions: List<Action> = [],
+}
+
+pub fn Batch.new() -> Batch { Batch {} }
+
+pub fn Batch.add(edit self, entry: Entry, logger: Str?) {
+  // A reading goes to its own sensor, and no entry is dropped.
+  claim match entry.event {
+    :reading(sensor, temperature) => @logged.get(sensor) is some(readings)
+      and readings.has(Reading { minute: entry.minute, temperature })
+    :hand_reading(sensor, temperature) => @by_hand.get(sensor) is some(readings)
+      and readings.has(Reading { minute: entry.minute, temperature })
+    else => @actions.any(action => action.minute == entry.minute and action.event == entry.event)
+  }
+
+  claim still_lists(old @logged, @logged) and still_lists(old @by_hand, @by_hand)
+  claim every action in old @actions { @actions.has(action) }
+
+  match entry.event {
+    :reading(sensor, temperature) => {
+      @logged.get_or_insert(sensor, []).push(Reading { minute: entry.minute, temperature })
+    }
+    :hand_reading(sensor, temperature) => {
+      @by_hand.get_or_insert(sensor, []).push(Reading { minute: entry.minute, temperature })
+    }
+    :fan(_, _) | :arrival(_) | :departure(_) => {
+      @actions.push(Action {
+        minute: entry.minute,
+        event: entry.event,
+        logger,
+        is_provisional: false,
+      })
+    }
+  }
+}
+
+spec fn still_lists(before: Map<Text, List<Reading>>, after: Map<Text, List<Reading>>) -> Bool {
+  every sensor, readings in before {
+    after.get(sensor) is some(kept) and every reading in readings { kept.has(reading) }
+  }
+}
+
+// The same as adding each of its entries in turn, but it takes about as long in any order.
+pub fn History.add_all(edit self, take batch: Batch) {
+  claim has_readings(@logged, (old batch).logged) and has_readings(@by_hand, (old batch).by_hand)
+  claim keeps_readings(old @logged, @logged) and keeps_readings(old @by_hand, @by_hand)
+  claim every action in old @actions + (old batch).actions { @actions.has(action) }
+
+  Batch { logged, by_hand, actions } = take batch
+  add_readings(edit @logged, logged)
+  add_readings(edit @by_hand, by_hand)
+  first = actions.map(action => action.minute).min() else return
+  var later = @actions.split_off(@actions.partition_point(action => action.minute < first))
+  later.append(actions)
+  later.sort_by(action => action.rank())
+  @actions.append(later)
+}
+
+fn add_readings(edit sensors: Map<Text, Series>, take added: Map<Text, List<Reading>>) {
+  claim has_readings(sensors, old added) and keeps_readings(old sensors, sensors)
+
+  for sensor, readings in take added {
+    sensors.get_or_insert(sensor, Series.new()).add_all(readings)
+  }
+}
+
+spec fn has_readings(sensors: Map<Text, Series>, added: Map<Text, List<Reading>>) -> Bool {
+  every sensor, readings in added {
+    sensors.get(sensor) is some(series)
+      and every reading in readings { series.accounts_for(reading) }
   }
 }
 

@@ -4,7 +4,7 @@ import io
 import xxh { Xxh64 }
 import zone { Zone }
 import ./ahead
-import ./history { Entry, History }
+import ./history { Batch, Entry, History }
 import ./log_line { LineReader }
 import ./site { Site }
 import ./units { Minute }
@@ -67,15 +67,19 @@ pub fn Logs.sync(edit self, now: Minute) {
   names = @log_names() catch e { return @failures.push("Can't read {e}") }
 
   // A file that can't be looked at is reported when it's read, below.
+  listed = Set.of(names)
   for name in @bookmarks.keys() {
-    if names.has(name) and (@has_only_grown(name) catch _ { true }) { continue }
+    if listed.has(name) and (@has_only_grown(name) catch _ { true }) { continue }
     @start_over()
     break
   }
 
+  var batch = Batch.new()
   for name in names {
-    @read_on(name) catch e { @failures.push("Can't read {e}") }
+    @read_on(name, edit batch) catch e { @failures.push("Can't read {e}") }
   }
+
+  @history.add_all(batch)
 }
 
 pub fn Logs.warnings(self) -> List<Text> {
@@ -166,7 +170,7 @@ fn Logs.keep_only_unsaved(edit self) {
 }
 
 // A line isn't read until it has its ending, since "-1" may be the start of "-12.5".
-fn Logs.read_on(edit self, name: Str) {
+fn Logs.read_on(edit self, name: Str, edit batch: Batch) {
   file = io.open("{@folder}/{name}")
   var bookmark = copy @bookmarks.get(name) else Bookmark { stat: file.stat() }
   var line = List<u8>()
@@ -176,7 +180,7 @@ fn Logs.read_on(edit self, name: Str) {
       if byte != '\n' { continue }
       bookmark.offset += line.size
       bookmark.line_count += 1
-      @add_line(name, bookmark.line_count, line)
+      @add_line(name, bookmark.line_count, line, edit batch)
       bookmark.hash.add(line)
       line.clear()
     }
@@ -189,7 +193,7 @@ fn Logs.read_on(edit self, name: Str) {
   if name == own_log { @keep_only_unsaved() }
 }
 
-fn Logs.add_line(edit self, name: Str, number: Size, line: [u8]) {
+fn Logs.add_line(edit self, name: Str, number: Size, line: [u8], edit batch: Batch) {
   entry = @reader.read(line) catch problem {
     @skipped_count += 1
     @last_skipped = "line {number} of {name} {problem.message}"
@@ -197,7 +201,7 @@ fn Logs.add_line(edit self, name: Str, number: Size, line: [u8]) {
   }
 
   found = entry else return
-  @history.add(found, if name == own_log { none } else { name })
+  batch.add(found, if name == own_log { none } else { name })
   until = ahead.stray_until(found)
   if @now < until {
     @strays.push(Stray { file: name, number, until, skipped_before: @skipped_count })

@@ -209,6 +209,26 @@ test "whoever wrote what, and in whatever order, a restart shows the same night"
   expect logs.warnings().is_empty()
 }
 
+type File = a | board | z
+data Line { step: Step, file: File }
+type Lines = List<Line> where it.size <= 8
+
+test "lines that are read together count as if they'd been added one at a time" (
+  looks: [Lines; 2],
+) {
+  var logs = opened(), expected = History.new()
+  for lines in looks {
+    for line in lines {
+      name = "{line.file.name}.csv"
+      append(name, log_line.write(line.step.entry(), Zone.new_utc()))
+      expected.add(line.step.entry(), if line.file is :board { none } else { name })
+    }
+
+    logs.catch_up()
+    expect logs.history == expected
+  }
+}
+
 test "a correction is read even if the file grows in the same save" {
   last = "2027-04-10T22:00Z,h2,1.0\n"
   append("home.csv", "2027-04-10T22:00Z,h1,+4.0\n{last}")

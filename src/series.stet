@@ -37,6 +37,18 @@ pub fn Series.add(edit self, reading: Reading) {
   @readings[at] = reading
 }
 
+// The same as adding each, but quick in any order, since each then goes at the end.
+pub fn Series.add_all(edit self, take readings: List<Reading>) {
+  claim every kept in @readings { (old readings).has(kept) or (old @readings).has(kept) }
+  claim every reading in old readings { @accounts_for(reading) }
+  claim every earlier in old @readings { @accounts_for(earlier) }
+
+  first = readings.map(reading => reading.minute).min() else return
+  readings.append(@readings.split_off(@count_before(first)))
+  readings.sort_by_int(reading => reading.minute)
+  for reading in readings { @add(reading) }
+}
+
 pub spec fn Series.accounts_for(self, reading: Reading) -> Bool {
   any kept in @readings {
     kept.minute == reading.minute

@@ -33,3 +33,13 @@ test "neither order nor repeats change a series" (drawn: List<(Soon, Temperature
   readings: List<(Minute, Temperature?)> = drawn.map(((minute, value)) => (Int(minute), value))
   expect series_of(readings.reversed() + readings) == series_of(readings)
 }
+
+test "nor does adding many at once" (drawn: [List<(Soon, Temperature?)>; 2]) {
+  var together = Series.new(), singly = Series.new()
+  for part in drawn {
+    readings = part.map(((minute, temperature)) => Reading { minute, temperature })
+    for reading in readings { singly.add(reading) }
+    together.add_all(readings)
+    expect together == singly
+  }
+}
