@@ -1,7 +1,7 @@
 // These tests check which readings the projection goes by.
 import ./board { Board }
 import ./equator {
-  at, board_at, by_hand, clear, expect_to_leave, holding, last_night, site_of, through,
+  at, board_at, by_hand, clear, expect_to_leave, holding, logging, last_night, site_of, through,
 }
 import ./fixtures { history_of, reading }
 import ./history { Entry }
@@ -84,4 +84,12 @@ test "once any sensor works again, the board is as if it had logged faults" (
   stuck = board_at(now, site, holding(sensor, sticking.number, start, last, entries))
   expect projections(stuck)
     == projections(board_at(now, site, holding(sensor, none, start, last, entries)))
+}
+
+test "so it is if most of the spell was before sunset" {
+  (site, now) = (site_of(["a1"]), at("21:00"))
+  night = logging("a1", at("12:00"), at("18:10"), _ => 11.1) + clear("a1") + clear("ap", 4.0)
+  stuck = board_at(now, site, holding("a1", 0.0, at(each("12:00", "17:30")), at("19:30"), night))
+  faulty = board_at(now, site, holding("a1", none, at("12:00"), at("19:30"), night))
+  expect projections(stuck) == projections(faulty) and stuck.trips.size == 1
 }
