@@ -4,6 +4,9 @@
 - **Should a dead sensor keep its steeper curve once it has been read by hand?** Such readings were to count as
   they did, so its estimate goes on from one by the curve of now, which may be gentler than where it was heading.
   A true reading of a dead hollow can therefore put its fan off.
+- **Should a number that's held since before sunset count as stuck at once?** The count still begins at sunset, so
+  such a sensor can pass for working, and its block for safe, until `stuck_after_minutes` later. Rule 7 is kept
+  from then on, or from when it logs another number.
 
 ## Rules that must always hold
 1. I'm only sent to start a fan where a working pole sensor shows that the air above is
@@ -43,7 +46,8 @@
 - A sensor, bud or pole, is stuck and so dead once it has logged one number, faults aside, for
   `stuck_after_minutes`, fan or no fan. That's counted from the first such reading at or after tonight's
   sunset to the latest. It works again when it logs another number. The projection then takes the number
-  that it held for faults, from its first reading of it, in the hollows of later nights too.
+  that it held for faults, from its first reading of it, in the hollows of later nights too. For that, the time that it
+  held the number before sunset counts as well.
 - A bud sensor is also stuck if it repeats one number while the night's fit falls 2 °C (3.6 °F). A fan
   excuses it from this test until 30 minutes after it stops, or until the cooling ends, but not as the
   ground for "fan can stop" or "safe".

@@ -1,7 +1,7 @@
 // Which readings the projection may go by. The record has them all, just as they were logged.
 import ./ahead
 import ./history { History }
-import ./night { Night }
+import ./night { Night, minutes_per_day }
 import ./series { Measurement, Series }
 import ./site { Rules, Site }
 import ./stuck { Spell }
@@ -40,12 +40,15 @@ fn Testimony.of(
 ) -> Testimony {
   (from, through) = (night.start - rules.dead_after, min(now, night.end() - 1))
   var logged = history.logged.get(sensor)?.part(from, through) else Series.new()
+
+  // A spell that has ended counts however much of it was before sunset.
   var stuck_since: Minute? = none
-  spells = stuck.spells(history, sensor, night, through, rules.stuck_after)
+  spells = stuck.spells(history, sensor, night.sunset - minutes_per_day, through, rules.stuck_after)
   for spell in spells {
-    match spell.until {
-      some(until) => logged.mark_faulty(spell.from, until)
-      none => stuck_since = spell.from
+    if spell.until is some(until) {
+      logged.mark_faulty(spell.from, until)
+    } else if stuck.is_stuck(history, sensor, night, through, rules.stuck_after) {
+      stuck_since = spell.from
     }
   }
 

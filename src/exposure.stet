@@ -72,7 +72,7 @@ fn stuck_minutes(
   through = min(now, night.end() - 1)
   var minutes = Set<Minute>()
   for sensor in sensors {
-    for spell in stuck.spells(history, sensor, night, through, rules.stuck_after) {
+    for spell in stuck.spells(history, sensor, night.sunset, through, rules.stuck_after) {
       for minute in spell.from..(spell.until else through) {
         if history.read_by_hand(sensor, minute, rules.dead_after) is none { minutes.add(minute) }
       }

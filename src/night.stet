@@ -4,7 +4,7 @@ import time
 import ./site { Site }
 import ./units { Minute, moment_of }
 
-const minutes_per_day = 1440
+pub const minutes_per_day = 1440
 
 // The air goes on cooling for a while after the sun is up.
 const cooling_after_sunrise = 30

@@ -365,7 +365,9 @@ spec fn believed(site: Site, history: History, weather: Weather, sensor: Str) ->
 }
 
 spec fn is_discredited(site: Site, history: History, weather: Weather, sensor: Str) -> Bool {
-  stuck.has_held_one_number(history, sensor, weather.night, weather.now, site.rules.stuck_after)
+  stuck.has_held_one_number(
+    history, sensor, weather.night.sunset, weather.now, site.rules.stuck_after,
+  )
     or (history.logged.get(sensor) is some(series)
       and any reading in series.readings { 5 < reading.minute - weather.now <= 24 * 60 })
 }

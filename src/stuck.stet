@@ -7,20 +7,20 @@ import ./units { Minute }
 // `until` is none while it's still stuck.
 pub data Spell { from: Minute, until: Minute? }
 
-// Returns the times in this night, up to `now`, that a sensor has held one number for `minutes` or
+// Returns the times from `since` up to `now` that a sensor has held one number for `minutes` or
 // more. A fault doesn't start the count again, and no fan excuses a sensor.
 pub fn spells(
   history: History,
   sensor: Str,
-  night: Night,
+  since: Minute,
   now: Minute,
   minutes: Int,
 ) -> List<Spell> {
   claim (result.last() is some(spell) and spell.until is none)
-    == has_held_one_number(history, sensor, night, now, minutes)
+    == has_held_one_number(history, sensor, since, now, minutes)
 
-  numbers = history.logged_readings(sensor, night.sunset, now)
-    .filter(reading => reading.temperature is not none)
+  numbers =
+    history.logged_readings(sensor, since, now).filter(reading => reading.temperature is not none)
   latest = numbers.last() else return []
   var found = List<Spell>(), first = 0
   for at, reading in numbers {
@@ -45,21 +45,21 @@ pub fn spells(
 }
 
 pub fn is_stuck(history: History, sensor: Str, night: Night, now: Minute, minutes: Int) -> Bool {
-  claim result == has_held_one_number(history, sensor, night, now, minutes)
+  claim result == has_held_one_number(history, sensor, night.sunset, now, minutes)
 
-  spells(history, sensor, night, now, minutes).last() is some(spell) and spell.until is none
+  spells(history, sensor, night.sunset, now, minutes).last() is some(spell) and spell.until is none
 }
 
-// Whether a sensor's numbers since sunset end in one that it has logged for `minutes` or more.
+// Whether a sensor's numbers from `since` on end in one that it has logged for `minutes` or more.
 pub spec fn has_held_one_number(
   history: History,
   sensor: Str,
-  night: Night,
+  since: Minute,
   now: Minute,
   minutes: Int,
 ) -> Bool {
-  numbers = history.logged_readings(sensor, night.sunset, now)
-    .filter(reading => reading.temperature is not none)
+  numbers =
+    history.logged_readings(sensor, since, now).filter(reading => reading.temperature is not none)
   any first in 0..numbers.size {
     numbers[numbers.size - 1].minute - numbers[first].minute >= minutes
       and every i in first..numbers.size { numbers[i].temperature == numbers[first].temperature }
