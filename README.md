@@ -77,6 +77,11 @@ A sensor, at bud height or on a pole, is dead once it has logged one number for 
 since sunset. **A stuck sensor can pass for that long,** and its block can be called safe meanwhile.
 A coarse one, which moves in half or whole degrees, may need a longer setting.
 
+A dead bud sensor is estimated. Until the cooling ends, it's no warmer than where it was heading when it last
+changed, or than it was projected to be when another block's fan was started, unless it works again or you read it
+by hand. Once a stuck sensor works again, the number that it held counts in the projection as faults would.
+A reading by hand of a sensor that works can only make the projection colder.
+
 A sensor is also dead, with a warning, while the logs hold a reading from it that's dated more than
 5 minutes and at most 24 hours ahead. **A wrong clock is only noticed while it has lines ahead.** If its
 logger stops, or sends its lines late, old readings can pass for fresh ones.
@@ -106,6 +111,7 @@ The rules:
   that, but the block then isn't called safe, nor told that its fan can stop.
 - **Safe.** The buds are never taken to be warmer than a working sensor says. No block is called safe
   while it's within the margin of its limit or projected to be, nor without a fit before the cooling ends.
+  A working sensor is always projected from its own latest number, whatever else is read by hand.
 - **The record.** Each of a block's totals is just the number of tonight's minutes in which at least one
   of its bud sensors was below the threshold. A reading stands until the next, or until it's more than
   `dead_after_minutes` old. None is dropped, unless that sensor has one at least as cold in the same minute.
@@ -139,6 +145,11 @@ The rules:
   hollows and the estimates. They've been tried on made-up nights, and not on a real orchard's. A generated
   test lets any of the sensors stick or fall silent, and compares the estimates with the truth.
   Another checks that a sensor that's stuck or ahead doesn't make a different block safe through the fit.
+- That a dead sensor keeps to where it was heading, that a fan never warms another block's estimate, that a
+  reading by hand of a working sensor never makes a Low warmer or a fan due later, and that a number that a sensor
+  was stuck on counts as faults. Each has a generated test. The first two allow a tenth or two for rounding.
+- That the same lines take within three times as long in any order and any files, for the report, the first screen
+  and an edit. A script times eight layouts of 60 days. With 60 sensors that log each minute, a report takes 2 s.
 - Reading and saving the logs, and so that a restart shows the same night. The tests fail the disk and
   cut the power during a save, cut a line short at every byte, and compare two running boards with a
   fresh one after generated entries from four writers, generated edits of a log, and generated lines

@@ -89,15 +89,16 @@ pub fn Cooling.fit(
   var trends = List<Trend>(), trends_with_repeats = List<Trend>(), recent_rates = Map<Text, F64>()
   for sensor, testimony in evidence {
     runs = stirring.runs_at(sensor)
-    since = if distrusted.has(sensor) { testimony.distrusted(now).wrong_since } else { none }
-    readings = match since {
-      some(minute) => testimony.distrusted(now).readings(through, min(minute - 1, through))
-      none => testimony.readings(through)
+    is_distrusted = distrusted.has(sensor)
+    readings = if is_distrusted {
+      testimony.distrusted(now).sound_readings(through)
+    } else {
+      testimony.readings(through)
     }
 
     whole = Trend.of(readings, runs, night)
     if whole is some(trend) { trends_with_repeats.push(trend) }
-    trusted = if since is none and doubted_since(testimony, night, through) is some(minute) {
+    trusted = if not is_distrusted and doubted_since(testimony, night, through) is some(minute) {
       Trend.of(testimony.readings(through, logged_through: minute - 1), runs, night)
     } else {
       whole

@@ -9,14 +9,15 @@ import ./units { Minute, Temperature }
 
 // What one bud sensor has to say of one night. A reading by hand is a *stand-in* if the sensor was
 // dead then, and counts as the sensor's own would. Otherwise it's a *check*. In a fit or a hollow,
-// even a cold check could make the night look milder, so checks are kept out of those.
+// even a cold check could make the night look milder, so a check may only add a heading, steepen
+// its own sensor's last minutes or cool an estimate.
 pub type Testimony {
   // A number that it was stuck on, and has since let go of, is here as faults.
   pub readonly logged: Series,
   by_hand: Series,
   spells: List<Spell>,
   // When it went wrong, if it's stuck or its clock is ahead.
-  pub readonly wrong_since: Minute?,
+  wrong_since: Minute?,
   pub readonly is_ahead: Bool,
   sunset: Minute,
   dead_after: Int,
@@ -89,11 +90,9 @@ pub fn Testimony.is_missing(self, minute: Minute) -> Bool {
 }
 
 fn Testimony.stand_ins(self, from: Minute, through: Minute) -> List<Measurement> {
-  @by_hand.between(from, through).filter_map(reading => if @shown(reading.minute) is none {
-    reading.measurement()
-  } else {
-    none
-  })
+  @by_hand.between(from, through)
+    .filter_map(reading => reading.measurement())
+    .filter(reading => @shown(reading.minute) is none)
 }
 
 pub fn Testimony.last_stand_in(self, now: Minute) -> Measurement? {
@@ -143,6 +142,15 @@ pub fn Testimony.readings(
   readings
 }
 
+// The same, without what it has logged since it went wrong.
+pub fn Testimony.sound_readings(self, through: Minute) -> List<Measurement> {
+  @readings(through, logged_through: @last_sound(through))
+}
+
+fn Testimony.last_sound(self, through: Minute) -> Minute {
+  if @wrong_since is some(since) { min(since - 1, through) } else { through }
+}
+
 // Returns the readings tonight from which a dead sensor's estimate goes on.
 pub fn Testimony.last_news(self, now: Minute) -> List<Measurement> {
   news = [@last_change(now, logged_through: now), @last_known(now)].filter_map(last => last)
@@ -153,7 +161,7 @@ pub fn Testimony.last_news(self, now: Minute) -> List<Measurement> {
 // Returns its last change before it went wrong, or a later stand-in. It may have gone wrong with a
 // jump, and if its clock is ahead, its latest lines may be older than the last reading by hand.
 pub fn Testimony.last_known(self, now: Minute) -> Measurement? {
-  @last_change(now, logged_through: min(now, (@wrong_since else now + 1) - 1))
+  @last_change(now, logged_through: @last_sound(now))
 }
 
 // Returns its last new number or stand-in. A number that it has gone on repeating isn't news.

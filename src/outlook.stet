@@ -8,7 +8,7 @@ import ./heading { Heading }
 import ./history { History }
 import ./hollows { Hollows, Lessons }
 import ./night { Night }
-import ./series { Measurement, Reading }
+import ./series { Reading }
 import ./site { Block, Site }
 import ./stirring { Stirring }
 import ./stuck
@@ -110,17 +110,16 @@ fn Spot.of(site: Site, history: History, weather: Weather, sensor: Str) -> Spot 
 
   (now, dead_after) = (weather.now, site.rules.dead_after)
   by_hand = history.by_hand.get(sensor)?.current(now, dead_after)
-  (shown, start): (Temperature?, Measurement?) = if is_bud_sensor_distrusted(
-    site, history, weather, sensor,
-  ) {
-    (history.read_by_hand(sensor, now, dead_after), by_hand)
+  is_hand_only = is_bud_sensor_distrusted(site, history, weather, sensor)
+  logged = if is_hand_only { none } else { history.logged.get(sensor)?.current(now, dead_after) }
+  shown = if is_hand_only {
+    by_hand?.temperature
   } else {
-    logged = history.logged.get(sensor)?.current(now, dead_after)
-    (history.measured(sensor, now, dead_after), logged else by_hand)
+    history.measured(sensor, now, dead_after)
   }
 
   var headings = copy weather.headings[sensor]
-  if start is some(reading) {
+  if (logged else by_hand) is some(reading) {
     headings.push(Heading.of(reading, weather.cooling.curve(sensor)))
   }
 
