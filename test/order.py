@@ -76,10 +76,10 @@ def time_board():
 
 
 def compare(layouts):
-    """Takes the lines of each file, for each layout. The best of two tries counts, since other tests
-    are sharing the machine."""
+    """Takes the lines of each file, for each layout. The best of up to four tries counts, since other
+    tests are sharing the machine."""
     reports, times = set(), {}
-    for _ in range(2):
+    for _ in range(4):
         for name, files in layouts.items():
             shutil.rmtree("farm/logs", ignore_errors=True)
             os.makedirs("farm/logs")
