@@ -1,13 +1,11 @@
 // These tests check what a reading by hand does to the projection.
 import ./equator {
-  at, board_at, by_hand, clear, clearing, expect_no_milder, expect_to_leave, low_of, outlook_of,
-  screen_at, silent_after, site_of,
+  at, board_at, by_hand, clear, clearing, clearing_night, expect_no_milder, expect_to_leave, low_of,
+  outlook_of, screen_at, silent_after, site_of,
 }
 import ./fixtures { history_of }
 import ./history { Entry }
 import ./units { Degrees, Minute }
-
-fn clearing_night() -> List<Entry> { clearing("a1") + clearing("ap", 4.0) }
 
 test "a warmer reading of a sensor that works leaves the headline and the row as they were" {
   site = site_of(["a1"])

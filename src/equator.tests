@@ -60,6 +60,13 @@ pub fn clearing(sensor: Str, warmer: F64 = 0.0, late_fall: F64 = 0.8) -> List<En
   })
 }
 
+pub fn clearing_night() -> List<Entry> { clearing("a1") + clearing("ap", 4.0) }
+
+// a1 is in a hollow, and cools much faster than a2.
+pub fn hollow_night() -> List<Entry> {
+  clear("a1", rate: 0.52) + clear("a2", rate: 0.3) + clear("ap", 5.0, 0.52)
+}
+
 pub fn through(minute: Minute, entries: [Entry]) -> List<Entry> {
   entries.filter(entry => entry.minute <= minute)
 }

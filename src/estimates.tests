@@ -1,17 +1,12 @@
 // These tests follow a dead sensor's estimate through the night.
 import ./board { Board }
 import ./equator {
-  at, board_at, by_hand, clear, clearing, expect_no_milder, expect_to_leave, holding, is_about,
-  last_night, logging, low_of, outlook_of, screen_at, silent_after, site_of, tonight,
+  at, board_at, by_hand, clear, clearing, expect_no_milder, expect_to_leave, holding, hollow_night,
+  is_about, last_night, logging, low_of, outlook_of, screen_at, silent_after, site_of, tonight,
 }
 import ./fixtures { fan_switch, history_of, reading }
 import ./history { Entry }
 import ./units { Degrees, Minute }
-
-// a1 is in a hollow, and cools much faster than a2.
-fn hollow_night() -> List<Entry> {
-  clear("a1", rate: 0.52) + clear("a2", rate: 0.3) + clear("ap", 5.0, 0.52)
-}
 
 fn hollow_is_silent() -> List<Entry> { silent_after(at("23:00"), "a1", hollow_night()) }
 
