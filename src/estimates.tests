@@ -1,10 +1,11 @@
 // These tests follow a dead sensor's estimate through the night.
 import ./board { Board }
+import ./deaths { Air, Death, Evening }
 import ./equator {
   at, board_at, by_hand, clear, clearing, expect_no_milder, expect_to_leave, holding, hollow_night,
-  is_about, last_night, logging, low_of, outlook_of, screen_at, silent_after, site_of, tonight,
+  is_about, last_night, low_of, outlook_of, screen_at, silent_after, site_of, tonight,
 }
-import ./fixtures { fan_switch, history_of, reading }
+import ./fixtures { fan_switch, reading }
 import ./history { Entry }
 import ./units { Degrees, Minute }
 
@@ -43,37 +44,7 @@ test "a fan stays on the round when its sensor dies under a sky that has cleared
   expect screen_at(at("06:00"), site, entries)[1].starts_with("GO NOW to start the fan in A")
 }
 
-type Percent = Int where 0 <= it <= 100
-type Evening = Int where 0 <= it <= 110  // in readings after 19:00
 type Wait = Int where 0 <= it <= 690
-type Death = falls_silent | logs_faults | sticks | jumps_and_sticks
-
-// A sensor's air falls by the root of the time, and from `turns` on by a steady rate of its own.
-data Air { early: Percent, turns: Evening, late: Percent }
-
-fn Air.entries(self, sensor: Str) -> List<Entry> {
-  turns = at("19:00") + 5 * @turns
-  logging(sensor, at("18:15"), at("08:00"), minute => {
-    early = (0.2 + F64(@early) / 250.0) * F64(min(minute, turns) - at("18:11")).sqrt()
-    11.1 - early - F64(@late + 20) / 6000.0 * F64(max(minute - turns, 0))
-  })
-}
-
-// Returns the entries with a sensor dead after `last`, and when its true number last changed.
-fn Death.befall(self, sensor: Str, last: Minute, entries: [Entry]) -> (List<Entry>, Minute) {
-  logged = history_of(entries).logged[sensor]
-  number = logged.at(last, 0)
-  var changed = last
-  while logged.at(changed - 5, 0) == number { changed -= 5 }
-  dead = match self {
-    :falls_silent => silent_after(last, sensor, entries)
-    :logs_faults => holding(sensor, none, last + 1, at("08:00"), entries)
-    :sticks => holding(sensor, number, last + 1, at("08:00"), entries)
-    :jumps_and_sticks => holding(sensor, 15.0, last + 1, at("08:00"), entries)
-  }
-
-  (dead, changed)
-}
 
 // Checks that a block is no warmer than an `earlier` board projected it to be. From there on it may
 // be a tenth off, since an estimate is rounded before it's projected. `rounding` allows for that

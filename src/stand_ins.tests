@@ -2,14 +2,16 @@
 import system { FakeDisk }
 import zone { Zone }
 import ./board { Board }
+import ./deaths { Air, Death, Evening }
 import ./equator {
   at, board_at, by_hand, clearing, clearing_night, expect_to_leave, holding, hollow_night, is_about,
-  logging, low_of, outlook_of, screen_at, silent_after, site_of, through,
+  logging, low_of, outlook_of, screen_at, silent_after, site_of, through, tonight,
 }
+import ./fixtures { fan_switch, history_of, reading }
 import ./history { Entry }
 import ./log_line
 import ./logs { Logs }
-import ./units { Temperature }
+import ./units { Degrees, Minute, Temperature }
 
 with Fs, Disk, FileInfo, FileControl = FakeDisk.new()
 
@@ -109,4 +111,77 @@ test "a sensor that works again lets go of its steeper curve" {
   entries = silent_and_read("02:35", -0.3) + cloudy
   expect low_of(board_at(at("05:00"), site, entries), "A") == -0.7
   expect screen_at(at("05:00"), site, entries)[1].starts_with("All safe.")
+}
+
+type Fate = dies(Death) | never_logs | runs_ahead
+type Gap = Int where 1 <= it <= 150
+type Offset = Degrees where -4.0 <= it <= 4.0
+type Wait = Int where 0 <= it <= 120
+type Fan = own | other
+
+// The adviser reads a1 `gap` minutes after the last visit, and finds it `offset` from its drawn
+// air. They may then start a fan, in the same minute.
+data Visit { gap: Gap, offset: Offset, starts: Fan? }
+
+// Returns the entries with a1 dead after `last`, and when it last changed, if that counts.
+fn Fate.befall(self, last: Minute, night: [Entry]) -> (List<Entry>, Minute?) {
+  match self {
+    :never_logs => (silent_after(at("12:00"), "a1", night), none)
+    :runs_ahead => (copy night, none)
+    :dies(death) => {
+      (entries, changed) = death.befall("a1", last, night)
+      (entries, if death is :sticks { death.befall("a1", changed - 5, night).1 } else { changed })
+    }
+  }
+}
+
+fn Fate.board(self, now: Minute, entries: [Entry]) -> Board {
+  var history = history_of(through(now, entries))
+  if self is :runs_ahead { history.add(reading("a1", at("11:00"), 9.0)) }
+  Board.of(site_of(["a1", "b1"]), history, now)
+}
+
+// Checks that A falls from a reading by at least as much as an `earlier` board had it fall over the
+// same minutes. That's a difference of two rounded numbers, so it may be a tenth off.
+fn expect_as_steep(board: Board, earlier: Board, read_at: Minute, found: Degrees) {
+  (outlook, before) = (outlook_of(board, "A"), outlook_of(earlier, "A"))
+  start = before.projected(read_at) else return
+  for minute in board.weather.now..=tonight().coldest() {
+    fall = start - (before.projected(minute) else panic("it has a curve"))
+    expect outlook.projected(minute) is some(projected) and projected <= found - fall + 0.1
+  }
+}
+
+test "however a dead sensor is read, it cools as steeply as at its last change and each reading" (
+  airs: [Air; 2],
+  fate: Fate,
+  dies: Evening,
+  visits: [Visit; 3],
+  wait: Wait,
+) {
+  (last, night) = (at("19:00") + 5 * dies, airs[0].entries("a1") + airs[1].entries("b1"))
+  (logged, changed) = fate.befall(last, night)
+  air = history_of(night).logged["a1"]
+  var entries = copy logged, shown = [changed].filter_map(minute => fate.board(try minute, logged))
+  var read_at = last
+  for visit in visits {
+    read_at += visit.gap
+    if read_at > tonight().coldest() { return }
+    found = (air.at(read_at, 5) else panic("the air is drawn all night")) + visit.offset
+    entries.push(by_hand("a1", read_at, found))
+    shown.push(fate.board(read_at, entries))
+    if visit.starts is some(fan) {
+      entries.push(fan_switch(if fan is :own { "A" } else { "B" }, read_at, true))
+      shown.push(fate.board(read_at, entries))
+    }
+
+    // A sensor passes for working for a while after it falls silent or sticks.
+    is_silent = history_of(logged).logged.get("a1")?.at(read_at, 15) is none
+    for now in [read_at, min(read_at + wait, tonight().coldest())] {
+      board = fate.board(now, entries)
+      if not is_silent and not board.weather.distrusted.has("a1") { continue }
+      if now <= read_at + 15 { expect outlook_of(board, "A").facts.buds == found }
+      for earlier in shown { expect_as_steep(board, earlier, read_at, found) }
+    }
+  }
 }
