@@ -1,13 +1,15 @@
 // Works out where a dead bud sensor is heading. The fit moves on without it, and a fan takes away
 // the sensors that it's judged by, so its estimate also keeps to what the board projected at
 // earlier minutes. Those are worked out afresh from the logs, so that a restart shows the same.
+import ./cooling { Cooling }
 import ./evidence { Evidence, Testimony }
 import ./heading { Heading }
 import ./history { FanRun, History }
 import ./hollows { Lessons }
 import ./outlook { Weather }
 import ./site { Site }
-import ./stirring { settled_at }
+import ./stirring { Stirring, settled_at }
+import ./stuck
 import ./units { Minute }
 
 // The sensors whose estimates keep to each minute.
@@ -50,7 +52,72 @@ pub fn of_missing(
   estimates
 }
 
-// A sensor keeps to its last change until the cooling ends, or until it's read by hand.
+// Returns a heading for each dead sensor that goes on from a reading by hand. A few readings say
+// little of how fast it's cooling, so it takes the steepest curve that it had at any sighting.
+pub fn from_stand_ins(
+  site: Site,
+  history: History,
+  evidence: Evidence,
+  present: Weather,
+) -> Map<Text, Heading> {
+  now = present.now
+  if now > present.night.coldest() { return Map() }
+  stand_ins = Map.of_pairs(evidence.filter_map((sensor, testimony) => {
+    (Text(sensor), try testimony.current_stand_in(now))
+  }))
+
+  var headings = Map<Text, Heading>()
+  for minute, sensors in sightings(evidence, stand_ins.keys(), now) {
+    for cooling in fits_shown(site, history, evidence, present, minute) {
+      for sensor in sensors {
+        curve = cooling.curve(sensor) else continue
+        heading = Heading.of(stand_ins[sensor], curve)
+        edit kept = headings.get_or_insert(sensor, heading)
+        if steepness(heading) > steepness(kept) { kept = heading }
+      }
+    }
+  }
+
+  headings
+}
+
+fn sightings(evidence: Evidence, sensors: [Text], now: Minute) -> Bounds {
+  var bounds = Bounds()
+  for sensor in sensors {
+    for minute in evidence[sensor].sightings(now) {
+      bounds.get_or_insert(minute, Set()).add(sensor)
+    }
+  }
+
+  bounds
+}
+
+// Returns the fit that the board had at an earlier minute, both before and after any fan was
+// started in it. A sensor that has only since proved stuck was still believed, so its stand-ins
+// were checks.
+fn fits_shown(
+  site: Site,
+  history: History,
+  evidence: Evidence,
+  present: Weather,
+  minute: Minute,
+) -> List<Cooling> {
+  night = present.night
+  var known = copy evidence
+  for sensor in present.distrusted {
+    is_stuck = stuck.is_stuck(history, sensor, night, minute, site.rules.stuck_after)
+    if not is_stuck and not evidence[sensor].is_ahead {
+      known[sensor] = evidence[sensor].believed()
+    }
+  }
+
+  var stirrings: List<Stirring> = [present.stirring.before(minute)]
+  stirrings.push_unique(present.stirring.before(minute + 1))
+  stirrings.map(stirring => Weather.fit(site, history, known, stirring, night, minute).cooling)
+}
+
+// A sensor keeps to where it was heading at its last change until the cooling ends, or until it's
+// read by hand.
 fn last_changes(evidence: Evidence, missing: [Text], present: Weather) -> Bounds {
   var bounds = Bounds()
   if present.now > present.night.coldest() { return bounds }

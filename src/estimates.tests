@@ -156,6 +156,10 @@ type Lift = Degrees where 0 <= it <= 3.0
 data Run { minutes: Gap?, lift: Lift }
 type Past = died_tonight(Death, Evening) | died_last_night | never_logged
 
+// A reading by hand that lapses `before` minutes ahead of the first fan.
+data Visit { before: Gap, found: Found }
+type Found = Degrees where -3.0 <= it <= 9.0
+
 fn Run.entries(self, block: Str, start: Minute, logged: [Entry]) -> List<Entry> {
   var entries = logged.map(entry => match entry.event {
     :reading(sensor, some(air))
@@ -174,11 +178,12 @@ test "whatever fans are started, a dead sensor goes on cooling as it was project
   past: Past,
   runs: [Run; 2],
   times: (Wait, Gap, Wait),
+  lapsed: Visit?,
 ) {
   site = site_of(["a1 a2", "b1", "c1"])
   var night = List<Entry>()
   for i, sensor in ["a1", "a2", "b1", "c1"] { night += airs[i].entries(sensor) }
-  logged = match past {
+  var logged = match past {
     :died_tonight(death, dies) => death.befall("b1", at("19:00") + 5 * dies, night).0
     :died_last_night => last_night(night) + silent_after(at("12:00"), "b1", night)
     :never_logged => silent_after(at("12:00"), "b1", night)
@@ -187,6 +192,10 @@ test "whatever fans are started, a dead sensor goes on cooling as it was project
   // C's fan is started after A's, and perhaps in the same minute.
   first = min(at("19:00") + times.0, tonight().coldest())
   second = min(first + times.1, tonight().coldest())
+  if lapsed is some(visit) {
+    logged.push(by_hand("b1", first - 16 - visit.before, visit.found))
+  }
+
   one_fan = runs[0].entries("A", first, logged)
   two_fans = runs[1].entries("C", second, one_fan)
   later = board_at(min(second + times.2, tonight().coldest()), site, two_fans)

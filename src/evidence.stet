@@ -73,6 +73,9 @@ pub fn Testimony.distrusted(self, minute: Minute) -> Testimony {
   Testimony { ..self, wrong_since: @repeating_since(minute) }
 }
 
+// Returns the testimony as it stood before the sensor was found to be stuck.
+pub fn Testimony.believed(self) -> Testimony { Testimony { ..self, wrong_since: none } }
+
 // Whether the number that it was logging at this minute has been turned into faults.
 pub fn Testimony.is_blanked(self, minute: Minute) -> Bool {
   @spells.any(spell => spell.until is some(until) and spell.from <= minute < until)
@@ -167,6 +170,23 @@ pub fn Testimony.last_known(self, now: Minute) -> Measurement? {
 // Returns its last new number or stand-in. A number that it has gone on repeating isn't news.
 fn Testimony.last_change(self, now: Minute, logged_through: Minute) -> Measurement? {
   @readings(now, @repeating_since(logged_through) else logged_through).last()
+}
+
+// Returns the stand-in that a dead sensor is projected from, whether it stands or has lapsed.
+pub fn Testimony.current_stand_in(self, now: Minute) -> Measurement? {
+  if @shown(now) is not none { return none }
+  stand_in = try @last_stand_in(now)
+  if @is_missing(now) and @last_known(now) != stand_in { none } else { stand_in }
+}
+
+// Returns the minutes tonight when its own number last changed before it went wrong, if it has, and
+// when it has been read by hand since.
+pub fn Testimony.sightings(self, now: Minute) -> List<Minute> {
+  sound = @last_sound(now)
+  changed = @logged.between(@sunset, @repeating_since(sound) else sound)
+    .last_where(reading => reading.temperature is not none)?.minute
+  [changed].filter_map(minute => minute)
+    + @by_hand.between(changed else @sunset, now).map(reading => reading.minute)
 }
 
 // Returns when it began to repeat the last number that it logged since sunset, faults aside, or

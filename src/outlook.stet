@@ -47,6 +47,10 @@ pub fn Weather.of(site: Site, history: History, now: Minute) -> Weather {
     headings.get_or_insert(sensor, []).append(by_hand)
   }
 
+  for sensor, heading in estimates.from_stand_ins(site, history, evidence, weather) {
+    headings[sensor].push(heading)
+  }
+
   weather.headings = headings
   weather
 }

@@ -216,7 +216,8 @@ test "a block whose coldest sensor is stuck still gets its fan, and after that s
 test "a stuck sensor's estimate goes on from a reading by hand" {
   now = after_sunset(400)
   by_hand = Entry { minute: now - 20, event: :hand_reading("h1", -2.5) }
-  expect hollow_at(now, frost_with_stuck_h1(now) + [by_hand]).facts.buds == -2.7
+  expect hollow_at(now - 20, frost_with_stuck_h1(now - 20) + [by_hand]).projected(now) == -2.8
+  expect hollow_at(now, frost_with_stuck_h1(now) + [by_hand]).facts.buds == -2.8
 }
 
 test "a stuck sensor has no say in another's estimate" {

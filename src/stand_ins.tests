@@ -113,6 +113,43 @@ test "a sensor that works again lets go of its steeper curve" {
   expect screen_at(at("05:00"), site, entries)[1].starts_with("All safe.")
 }
 
+test "it does so at once, while the reading still stands" {
+  (now, site) = (at("02:40"), site_of(["a1"]))
+  board = board_at(now, site, silent_and_read("02:35", -0.3) + [reading("a1", now, -0.2)])
+  expect low_of(board, "A") == -1.0
+}
+
+test "an old reading says nothing of a sensor that has worked and died again since" {
+  worked = logging("a1", at("03:00"), at("04:40"), minute => F64(minute % 10) / 50.0 + 2.0)
+  board = board_at(at("05:00"), site_of(["a1"]), silent_and_read("02:35", -0.3) + worked)
+  expect outlook_of(board, "A").facts.is_estimated and is_about(low_of(board, "A"), 1.8)
+}
+
+test "a reading that has lapsed is let go once the cooling ends" {
+  sunny = holding("a2", 6.0, at("06:40"), at("08:00"), hollow_night())
+  entries = silent_after(at("23:00"), "a1", sunny) + [by_hand("a1", at("01:00"), 0.6)]
+  board = board_at(at("06:40"), site_of(["a1 a2"]), entries)
+  expect outlook_of(board, "A").facts.buds is some(buds) and buds > 0
+}
+
+test "starting the fan in the minute of a reading doesn't take that reading's curve away" {
+  site = site_of(["a1 a2"])
+  entries = clearing("a2", 1.0, 0.2)
+    + [by_hand("a1", at("23:30"), 2.2), by_hand("a1", at("00:15"), 1.6)]
+    + [by_hand("a1", at("01:00"), 1.0), fan_switch("A", at("01:00"), true)]
+  expect is_about(low_of(board_at(at(each("01:00", "02:00")), site, entries), "A"), -2.6)
+}
+
+test "a sensor keeps to what was shown at a reading that was taken before it proved stuck" {
+  site = site_of(["a1 a2"])
+  entries = holding("a1", 15.0, at("21:00"), at("08:00"), hollow_night())
+    + [by_hand("a1", at("21:35"), 3.7), by_hand("a1", at("22:45"), 2.5)]
+  earlier = board_at(at("22:45"), site, entries)
+  board = board_at(at("23:30"), site, entries)
+  expect earlier.weather.distrusted.is_empty() and board.weather.distrusted.has("a1")
+  expect_as_steep(board, earlier, at("22:45"), 2.5)
+}
+
 type Fate = dies(Death) | never_logs | runs_ahead
 type Gap = Int where 1 <= it <= 150
 type Offset = Degrees where -4.0 <= it <= 4.0

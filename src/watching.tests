@@ -344,8 +344,10 @@ test "the estimate for a sensor that's ahead goes on from a colder reading by ha
   log([Entry { minute: clock("01:40"), event: :hand_reading("a1", -1.5) }])
   var watch = started_at("02:00")
 
-  // The night's fit alone gives -1.6, but that reading also steepens a1's own last 90 minutes.
-  expect watch.row("A").starts_with("A -1.8 est ") and watch.row("A").ends_with("start fan")
+  // The night's fit alone gives -1.6, but that reading also steepens a1's own last 90 minutes, and
+  // it keeps to the curve of 01:40.
+  expect started_at("01:40").app.board.rows[0].outlook.projected(clock("02:00")) == -1.9
+  expect watch.row("A").starts_with("A -1.9 est ") and watch.row("A").ends_with("start fan")
 }
 
 test "a stuck sensor's flat fit doesn't make safe a block whose own sensor has only just begun" {

@@ -1,7 +1,8 @@
 #!/usr/bin/env python3
 """Times the keys of the built program, $PROGRAM, with 100 fans to start. Each is in an orchard of
 its own, every two orchards have a road, and the logs hold the eight nights that the board uses.
-Then it times them with half of the bud sensors dead and most fans started, each at its own time."""
+Then it times them with half of the bud sensors dead and most fans started, each at its own time, and
+again once each of those sensors has been read by hand."""
 import fcntl
 import itertools
 import json
@@ -35,7 +36,7 @@ with open("farm/orchards.json", "w") as file:
     json.dump(site, file)
 
 
-def write_log(silent_after, started):
+def write_log(silent_after, started, read_at):
     with open("home.csv", "w") as file:
         for minute in range(now - NIGHTS * 1440, now + 1, STEP):
             stamp = time.strftime("%Y-%m-%dT%H:%MZ", time.gmtime(minute * 60))
@@ -47,10 +48,13 @@ def write_log(silent_after, started):
                 file.write(f"{stamp},{n}b,{buds + 1:.1f}\n{stamp},{n}p,{buds + 4:.1f}\n")
                 if started.get(n) == minute:
                     file.write(f"{stamp},B{n},on\n")
+        for n, minute in read_at.items():
+            stamp = time.strftime("%Y-%m-%dT%H:%MZ", time.gmtime(minute * 60))
+            file.write(f"{stamp},{n}a,-7.7 by hand\n")
     os.replace("home.csv", "farm/logs/home.csv")
 
 
-write_log({}, {})
+write_log({}, {}, {})
 keyboard, terminal = pty.openpty()
 fcntl.ioctl(terminal, termios.TIOCSWINSZ, struct.pack("4H", 24, 80, 0, 0))
 program = subprocess.Popen([os.environ["PROGRAM"], "farm"], stdin=terminal, stdout=terminal)
@@ -67,6 +71,11 @@ def press(keys, text):
     return time.time() - started
 
 
+def time_moves():
+    moves = [(b"h", b"you're at B"), (b"b", b"you're at base")]
+    return [press(key, text) for key, text in moves * 15]
+
+
 try:
     press(b"", b"GO NOW")
     press(b"v", b"91 more")
@@ -74,16 +83,18 @@ try:
     for _ in range(15):
         times += [press(b"g", b"On the way"), press(b"b", b"GO NOW to")]
 
-    write_log({n: now - STEP * (n + 4) for n in range(FANS)},
-              {n: now - STEP * n for n in range(10, FANS)})
+    silent_after = {n: now - STEP * (n + 4) for n in range(FANS)}
+    started = {n: now - STEP * n for n in range(10, FANS)}
+    write_log(silent_after, started, {})
     press(b"", b"est")
-    estimated_times = []
-    for _ in range(15):
-        estimated_times += [press(b"h", b"you're at B"), press(b"b", b"you're at base")]
+    estimated_times = time_moves()
+
+    write_log(silent_after, started, {n: now - 3 * n for n in range(FANS)})
+    read_times = time_moves()  # An entry has the logs read at once.
 finally:
     program.kill()
 
 # The median isn't moved by other tests that are sharing the machine.
-for taken, limit in ((times, 0.25), (estimated_times, 0.5)):
+for taken, limit in ((times, 0.25), (estimated_times, 0.5), (read_times, 0.5)):
     print(f"keys took {statistics.median(taken):.3f} s, and at most {max(taken):.3f} s")
     assert statistics.median(taken) < limit
