@@ -1,12 +1,11 @@
 # Notes
 
 ## Open questions
-- **Should a dead sensor keep its steeper curve once it has been read by hand?** Such readings were to count as
-  they did, so its estimate goes on from one by the curve of now, which may be gentler than where it was heading.
-  A true reading of a dead hollow can therefore put its fan off.
-- **Should a number that's held since before sunset count as stuck at once?** The count still begins at sunset, so
-  such a sensor can pass for working, and its block for safe, until `stuck_after_minutes` later. Rule 7 is kept
-  from then on, or from when it logs another number.
+- **Should a stuck sensor's wrong number be left out of the curve that a reading by hand keeps?** The curve that's
+  kept is the one that the board showed at the reading, and that's fitted to the stuck number too. If the number is
+  far too warm, or the sensor jumped down to it within the last 90 minutes, the curve is far too steep, and rule 15
+  makes it last the night. On a night with a true Low of -3.1, a jump to -9.0 at 23:05 and a true reading at 23:30
+  leave a Low of -49.1. That errs cold, but it gives GO NOW hours early, and overstates how much warmer the pole is.
 
 ## Rules that must always hold
 1. I'm only sent to start a fan where a working pole sensor shows that the air above is
@@ -30,6 +29,8 @@
 13. A reading by hand of a sensor that works never makes a Low warmer or a fan due later.
 14. Until the cooling ends, a sensor that died tonight and stays unread is never estimated warmer than
     where it was heading. Starting a fan never warms another block's estimate.
+15. Reading a dead sensor by hand never makes its projected cooling gentler than when it last changed,
+    or than at an earlier reading by hand since then.
 
 ## Other rules
 - A night runs from noon to noon by the sun. Cooling ends 30 minutes after sunrise. Latitudes beyond
@@ -85,9 +86,12 @@
 - Hollows are learned from tonight and the seven nights before. Each counts half as much as the next,
   and clear nights count most. What tonight teaches is added each quarter of an hour.
 - A dead sensor is estimated as the colder of what the working ones suggest and where it was heading when it
-  last changed, by its curve of that minute or of now. A reading by hand starts it afresh, by its curve of now.
+  last changed, by its curve of that minute or of now. A reading by hand sets the number that it goes on from.
   One whose hollow isn't learned yet is taken for the coldest. One that's ahead is also no warmer than where it was
   heading when it was last read by hand, and one that's stuck than where it was before it first logged that number.
+- The readings by hand whose curves a dead sensor keeps to include those taken while it still passed for working.
+  If a fan was started in the same minute as one, the steeper of the curves before and after that counts. A number
+  that any sensor has since come unstuck from counts as faults in those curves too.
 - An estimate also keeps to what was projected for it as each other block's fan was started, and a minute before,
   until the sensor works again or is read by hand. That lasts until the cooling ends, or for a run that's over by day,
   until its air has settled. In the morning it still lasts while the fan stirs, unless the block's own fan has run

@@ -75,12 +75,21 @@ A line counts once it ends in LF or CR LF, and the report warns of each file who
 
 A sensor, at bud height or on a pole, is dead once it has logged one number for `stuck_after_minutes`
 since sunset. **A stuck sensor can pass for that long,** and its block can be called safe meanwhile.
-A coarse one, which moves in half or whole degrees, may need a longer setting.
+The count begins at sunset at the earliest, so even one that has held its number all day can pass until
+`stuck_after_minutes` after sunset. A coarse one, which moves in half or whole degrees, may need a longer
+setting.
 
 A dead bud sensor is estimated. Until the cooling ends, it's no warmer than where it was heading when it last
 changed, or than it was projected to be when another block's fan was started, unless it works again or you read it
 by hand. Once a stuck sensor works again, the number that it held counts in the projection as faults would.
 A reading by hand of a sensor that works can only make the projection colder.
+
+A reading by hand of a dead bud sensor sets the number that it's projected from, whether that's warmer or colder
+than the estimate. From the latest one, it falls at least as steeply as it was projected to when it last changed
+tonight, and at each reading by hand since. That holds while the reading stands and after it lapses, until the
+cooling ends or the sensor works again. **This errs cold if clouds come in:** another reading corrects the number,
+but not how fast it falls. For a stuck sensor, the last change is the one before it first logged the number that it
+holds. One that's ahead, or has logged nothing since sunset, has only its readings by hand to keep to.
 
 A sensor is also dead, with a warning, while the logs hold a reading from it that's dated more than
 5 minutes and at most 24 hours ahead. **A wrong clock is only noticed while it has lines ahead.** If its
@@ -148,6 +157,8 @@ The rules:
 - That a dead sensor keeps to where it was heading, that a fan never warms another block's estimate, that a
   reading by hand of a working sensor never makes a Low warmer or a fan due later, and that a number that a sensor
   was stuck on counts as faults. Each has a generated test. The first two allow a tenth or two for rounding.
+- That reading a dead sensor by hand never makes its cooling gentler. A generated test reads one that has died in
+  each way, and compares the board with those shown at its last change and at each reading, to within a tenth.
 - That the same lines take within three times as long in any order and any files, for the report, the first screen
   and an edit. A script times eight layouts of 60 days. With 60 sensors that log each minute, a report takes 2 s.
 - Reading and saving the logs, and so that a restart shows the same night. The tests fail the disk and
@@ -159,7 +170,8 @@ The rules:
 - How ties between orders are broken, and that a round of over eight fans is no worse than finishing each
   orchard in turn, and stays on time if it's followed.
 - That keys answer within a quarter of a second with 100 fans. It takes about 0.02 s, with eight nights of logs.
-  With 100 dead sensors and 90 fans started it takes about 0.12 s, and is tested against half a second.
+  With 100 dead sensors and 90 fans started it takes 0.1 to 0.2 s, read by hand or not, and is tested against half
+  a second. Each minute with a reading by hand of a dead sensor adds up to 2 ms, for the rest of the night.
 - The rest of the screen, including the round's panel, and that the most urgent blocks are in sight.
 - The bell, the alarm's other causes, the lowest temperature, the minutes with a dead sensor, and the
   report. One test checks the report against a separate count of a million readings.
