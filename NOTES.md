@@ -1,11 +1,7 @@
 # Notes
 
 ## Open questions
-- **Should a stuck sensor's wrong number be left out of the curve that a reading by hand keeps?** The curve that's
-  kept is the one that the board showed at the reading, and that's fitted to the stuck number too. If the number is
-  far too warm, or the sensor jumped down to it within the last 90 minutes, the curve is far too steep, and rule 15
-  makes it last the night. On a night with a true Low of -3.1, a jump to -9.0 at 23:05 and a true reading at 23:30
-  leave a Low of -49.1. That errs cold, but it gives GO NOW hours early, and overstates how much warmer the pole is.
+None.
 
 ## Rules that must always hold
 1. I'm only sent to start a fan where a working pole sensor shows that the air above is
@@ -91,7 +87,8 @@
   heading when it was last read by hand, and one that's stuck than where it was before it first logged that number.
 - The readings by hand whose curves a dead sensor keeps to include those taken while it still passed for working.
   If a fan was started in the same minute as one, the steeper of the curves before and after that counts. A number
-  that any sensor has since come unstuck from counts as faults in those curves too.
+  that any sensor has since come unstuck from counts as faults in those curves too. A mistyped reading stays in
+  them, and so does the wrong number of a sensor that's still stuck.
 - An estimate also keeps to what was projected for it as each other block's fan was started, and a minute before,
   until the sensor works again or is read by hand. That lasts until the cooling ends, or for a run that's over by day,
   until its air has settled. In the morning it still lasts while the fan stirs, unless the block's own fan has run
