@@ -1,4 +1,5 @@
-import ./fixtures { clock, fan_switch, history_of, reading, site_json, small_site }
+import ./fixtures/nights { clock, fan_switch, history_of, reading }
+import ./fixtures/sites { site_json, small_site }
 import ./history { Entry }
 import ./site { Site }
 import ./units { Minute }

@@ -3,10 +3,12 @@
 import system { FakeDisk }
 import extra/term_ui as ui
 import ./details
-import ./fixtures { clock, fan_switch, reading }
+import ./fixtures/nights { clock, fan_switch, reading }
+import ./fixtures/sites { block_named, site_of_orchards }
 import ./history { Entry }
 import ./log_line
 import ./logs { Logs }
+import ./site { Orchard }
 import ./view
 
 with Fs, Disk, FileInfo, FileControl = FakeDisk.new()
@@ -27,21 +29,13 @@ fn four_fans() -> List<Fan> {
 }
 
 // Each block has its own pole, and is 5 minutes from its gate.
-fn site_of(fans: [Fan], to_south: Int = 20, roads: Str = "") -> Site {
+fn two_orchards(fans: [Fan], to_south: Int = 20, roads: Str = "") -> Site {
   orchards = [("North", 20, true), ("South", to_south, false)].map(((name, drive, is_north)) => {
-    blocks = fans.filter(one => one.is_north == is_north).map(one => """
-      \{"name": "{one.block}", "tolerates": -2, "sensors": ["{one.block}-bud"],
-        "pole": "{one.block}-pole", "minutes_to_fan": 5}
-      """)
-    "\{\"name\": \"{name}\", \"drive_minutes\": {drive}, \"blocks\": [{blocks.join(",")}]}"
+    own = fans.filter(one => one.is_north == is_north)
+    Orchard { name, drive_minutes: drive, blocks: own.map(one => block_named(one.block, -2.0)) }
   })
 
-  source = """
-    \{"unit": "C", "latitude": 45, "longitude": 0, "dead_after_minutes": 1440,
-      "orchards": [{orchards.join(",")}], "roads": [{roads}]}
-    """
-
-  Site.parse(source) catch e { panic("{e.reason}") }
+  site_of_orchards(orchards, "\"dead_after_minutes\": 1440, \"roads\": [{roads}],")
 }
 
 fn log(entry: Entry) {
@@ -69,7 +63,7 @@ fn desk_with(fans: [Fan], site: Site) -> Desk {
   Desk.new(site, fans, clock("01:00"))
 }
 
-fn desk_of(fans: [Fan]) -> Desk { desk_with(fans, site_of(fans)) }
+fn desk_of(fans: [Fan]) -> Desk { desk_with(fans, two_orchards(fans)) }
 
 fn Desk.catch_up(edit self, now: Minute) {
   @logs.sync(now)
@@ -385,12 +379,12 @@ test "v shows the round, and then the block again" {
 
 test "a road shortens the round, and can be the quickest way from the base" {
   (fans, road) = (four_fans(), `{"from": "South", "to": "North", "minutes": 8}`)
-  var desk = desk_with(fans, site_of(fans, roads: road))
+  var desk = desk_with(fans, two_orchards(fans, roads: road))
   expect desk.headline() == "Leave by 01:55 (in 55m) to start the fan in A, 25m away."
   expect desk.round().map(line => line[..1]).join("") == "ACBD"
   expect desk.round()[2] == "B leave 02:30 18m on 02:48 due 02:48"
 
-  var farther = desk_with(fans, site_of(fans, to_south: 40, roads: road))
+  var farther = desk_with(fans, two_orchards(fans, to_south: 40, roads: road))
   farther.press_on("B", "g")
   expect farther.round()[0] == "B left 01:00 33m on 01:33 due 02:48"
 }

@@ -3,31 +3,16 @@ import zone { Zone }
 import extra/term_ui as ui
 import extra/tui { Frame, Style }
 import ./app { App }
-import ./fixtures { clear_night, clock, fan_switch, history_of, reading }
+import ./fixtures/nights { by_hand, clear_night, clock, fan_switch, history_of, reading, steady }
+import ./fixtures/sites { block_named, site_of }
 import ./history { Entry, History }
-import ./site { Site }
+import ./site { Block, Site }
 import ./units { Degrees, Temperature }
 import ./view
 
-// Its sensors are named after it. Its fan, if it has one, is 25 minutes from base.
-fn block(name: Str, tolerates: Str = "-2.2", has_fan: Bool = true) -> Text {
-  fan = if has_fan { `, "minutes_to_fan": 5` } else { "" }
-  """
-    \{"name": "{name}", "tolerates": {tolerates}, "sensors": ["{name}-bud"],
-      "pole": "{name}-pole"{fan}}
-    """
+fn three_blocks() -> Site {
+  site_of([block_named("A"), block_named("B"), block_named("C")])
 }
-
-fn site_of(blocks: [Text], unit: Str = "C") -> Site {
-  source = """
-    \{"unit": "{unit}", "latitude": 45, "longitude": 0,
-      "orchards": [\{"name": "Home", "drive_minutes": 20, "blocks": [{blocks.join(",")}]}]}
-    """
-
-  Site.parse(source) catch e { panic("{e.reason}") }
-}
-
-fn three_blocks() -> Site { site_of([block("A"), block("B"), block("C")]) }
 
 // A block's readings in a clear night, with its pole this far `above` its buds.
 fn falling(name: Str, at_sunset: F64, rate: F64, above: F64 = 0.5) -> List<Entry> {
@@ -85,7 +70,11 @@ test "with no fan to start, the headline names the block with the least time lef
 }
 
 test "it's named if it has no fan, or its fan is running, or a sensor of its is dead" {
-  fanless = site_of([block("A"), block("B", has_fan: false), block("C")])
+  fanless = site_of([
+    block_named("A"),
+    Block { ..block_named("B"), minutes_to_fan: none },
+    block_named("C"),
+  ])
   expect screen_at("01:00", fanless, frost()).headline() == b_is_next
 
   news = each(fan_switch("B", clock("01:00"), true), reading("B-pole", clock("01:00"), none))
@@ -116,13 +105,12 @@ test "a fan to start comes before a block that no fan can help" {
 }
 
 // A block's readings from midnight in a night that has stopped cooling, so its Low is its `buds`.
-fn steady(name: Str, buds: Temperature, above: Degrees = 4.0) -> List<Entry> {
-  List.filled_by(19, i => clock("00:00") + 5 * i).flat_map(minute => {
-    [reading("{name}-bud", minute, buds), reading("{name}-pole", minute, buds + above)]
-  })
+fn level(name: Str, buds: Temperature, above: Degrees = 4.0) -> List<Entry> {
+  steady("{name}-bud", buds, "00:00", "01:30")
+    + steady("{name}-pole", buds + above, "00:00", "01:30")
 }
 
-fn mild() -> List<Entry> { steady("A", 1.0) + steady("B", -0.4) + steady("C", 2.5) }
+fn mild() -> List<Entry> { level("A", 1.0) + level("B", -0.4) + level("C", 2.5) }
 
 const b_is_closest = "All safe. The closest is B, with a low 1.8° above its limit."
 const undecided = "No fan to start for now."
@@ -146,7 +134,7 @@ test "the closest goes by the Low, and not by the buds or the table" {
 }
 
 test "each Low is measured from its own block's limit" {
-  site = site_of([block("A"), block("B"), block("C", tolerates: "1.0")])
+  site = site_of([block_named("A"), block_named("B"), block_named("C", tolerates: 1.0)])
   expect screen_at("01:00", site, mild()).headline()
     == "All safe. The closest is C, with a low 1.5° above its limit."
 }
@@ -167,7 +155,7 @@ test "a Low has to be more than the margin above the limit" {
   (low, headline): (Temperature, Str) =
     each((-1.1, "All safe. The closest is B, with a low 1.1° above its limit."), (-1.2, undecided))
 
-  readings = steady("A", 1.0) + steady("B", low, above: 0.5) + steady("C", 2.5)
+  readings = level("A", 1.0) + level("B", low, above: 0.5) + level("C", 2.5)
   expect screen_at("01:00", three_blocks(), readings).headline() == headline
 }
 
@@ -217,12 +205,12 @@ test "a trip under way keeps its headline, until it's called off" {
 }
 
 test "the figure is in the site's unit" {
-  site = site_of([block("A", tolerates: "28.0")], unit: "F")
-  expect screen_at("01:00", site, steady("A", 31.5)).headline()
+  site = site_of([block_named("A", tolerates: 28.0)], unit: :fahrenheit)
+  expect screen_at("01:00", site, level("A", 31.5)).headline()
     == "All safe. The closest is A, with a low 3.5° above its limit."
-  expect screen_at("01:00", site, steady("A", 30.0)).headline()
+  expect screen_at("01:00", site, level("A", 30.0)).headline()
     == "All safe. The closest is A, with a low 2.0° above its limit."
-  expect screen_at("01:00", site, steady("A", 29.8, above: 0.5)).headline() == undecided
+  expect screen_at("01:00", site, level("A", 29.8, above: 0.5)).headline() == undecided
 }
 
 test "it isn't all safe while a sensor is dead, however high the Lows" {
@@ -234,8 +222,8 @@ test "it isn't all safe while a sensor is dead, however high the Lows" {
 test "nor on a fit of stuck sensors, even if they've been read by hand" {
   stuck = clear_night("A-bud", 5.0, 0.0, clock("01:00"))
     + clear_night("A-pole", 12.0, 0.1, clock("01:00"))
-  by_hand = Entry { minute: clock("01:00"), event: :hand_reading("A-bud", 5.0) }
-  screen = screen_at("01:00", site_of([block("A")]), stuck + [by_hand])
+  screen =
+    screen_at("01:00", site_of([block_named("A")]), stuck + [by_hand("A-bud", clock("01:00"), 5.0)])
   expect screen.line(3) == "A 5.0 -2.2 5.0 - +5.1 0m+ keep watch" and screen.headline() == undecided
 }
 
@@ -247,7 +235,7 @@ data Patch { clearance: Clearance, fan_stopped: Ago?, is_pole_dead: Bool }
 
 fn Patch.entries(self, name: Str) -> List<Entry> {
   now = clock("01:00")
-  var entries = steady(name, @clearance - 2.2, above: 0.0)
+  var entries = level(name, @clearance - 2.2, above: 0.0)
   if @is_pole_dead {
     entries.retain(entry => entry.event is not :reading(sensor, _) or sensor != "{name}-pole")
   }
@@ -260,7 +248,11 @@ fn Patch.entries(self, name: Str) -> List<Entry> {
 }
 
 test "on any steady night, the headline is the first of the three that fits" (a: Patch, b: Patch) {
-  screen = screen_at("01:00", site_of([block("A"), block("B")]), a.entries("A") + b.entries("B"))
+  screen = screen_at(
+    "01:00",
+    site_of([block_named("A"), block_named("B")]),
+    a.entries("A") + b.entries("B"),
+  )
   (name, least) = if b.clearance < a.clearance { ("B", b.clearance) } else { ("A", a.clearance) }
   is_settled = [a, b].all(patch => not patch.is_pole_dead and (patch.fan_stopped else 30) >= 30)
   expect screen.headline()

@@ -1,8 +1,9 @@
-import ./fixtures { april_night, clear_night, fan_switch, history_of, reading, small_site }
+import ./fixtures/nights { clear_night, fan_switch, history_of, northern_night, reading }
+import ./fixtures/sites { small_site }
 import ./history { Entry }
 import ./units { Temperature }
 
-fn late_evening() -> Minute { april_night().sunset + 225 }
+fn late_evening() -> Minute { northern_night().sunset + 225 }
 
 fn board_of(entries: [Entry]) -> Board {
   Board.of(small_site(), history_of(entries), late_evening())

@@ -1,30 +1,35 @@
 // These tests check what a reading by hand does to the projection.
-import ./equator {
-  at, board_at, by_hand, clear, clearing, clearing_night, expect_no_milder, expect_to_leave, low_of,
-  outlook_of, screen_at, silent_after, site_of,
+import ./fixtures/boards {
+  board_at, expect_no_milder, expect_to_leave, low_of, outlook_of, screen_at,
 }
-import ./fixtures { history_of }
+import ./fixtures/nights {
+  by_hand, clearing, clearing_night, clock, equator_clear, history_of, silent_after,
+}
+import ./fixtures/sites { equator_site }
 import ./history { Entry }
 import ./units { Degrees, Minute }
 
 test "a warmer reading of a sensor that works leaves the headline and the row as they were" {
-  site = site_of(["a1"])
-  expect_to_leave(board_at(at("01:00"), site, clearing_night()), "A", about: "03:46", low: -2.6)
-  (now, entered) = (at(each("01:00", "01:30")), by_hand("a1", at("01:00"), each(2.2, 3.5)))
+  site = equator_site(["a1"])
+  expect_to_leave(board_at(clock("01:00"), site, clearing_night()), "A", about: "03:46", low: -2.6)
+  (now, entered) = (clock(each("01:00", "01:30")), by_hand("a1", clock("01:00"), each(2.2, 3.5)))
   expect screen_at(now, site, clearing_night() + [entered])[..4]
     == screen_at(now, site, clearing_night())[..4]
 }
 
 test "a colder one counts" {
-  board =
-    board_at(at("01:00"), site_of(["a1"]), clearing_night() + [by_hand("a1", at("01:00"), 0.5)])
+  board = board_at(
+    clock("01:00"),
+    equator_site(["a1"]),
+    clearing_night() + [by_hand("a1", clock("01:00"), 0.5)],
+  )
   expect outlook_of(board, "A").facts.buds == 0.5 and low_of(board, "A") == -3.4
-  expect board.trips[0].leave_by < at("03:15")
+  expect board.trips[0].leave_by < clock("03:15")
 }
 
 test "and doesn't put the fan off later on" {
-  (now, site) = (at("01:00"), site_of(["a1"]))
-  board = board_at(now, site, clearing_night() + [by_hand("a1", at("23:40"), -0.5)])
+  (now, site) = (clock("01:00"), equator_site(["a1"]))
+  board = board_at(now, site, clearing_night() + [by_hand("a1", clock("23:40"), -0.5)])
   expect low_of(board, "A") is some(low) and low <= -2.6
   expect board.trips[0].leave_by <= board_at(now, site, clearing_night()).trips[0].leave_by
 }
@@ -52,9 +57,9 @@ test "no reading by hand of a sensor that works makes a Low warmer, or a fan due
   is_clear: Bool,
   is_seldom: Bool,
 ) {
-  (site, now) = (site_of(["a1 a2", "b1"]), at("20:00") + minutes)
+  (site, now) = (equator_site(["a1 a2", "b1"]), clock("20:00") + minutes)
   var logged = if is_clear {
-    clear("a1") + clear("a2", 0.5, 0.4) + clear("b1", 1.0)
+    equator_clear("a1", 11.1) + equator_clear("a2", 11.6, 0.4) + equator_clear("b1", 12.1)
   } else {
     clearing("a1") + clearing("a2", 0.5, 0.3) + clearing("b1", 1.0)
   }

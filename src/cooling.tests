@@ -1,9 +1,12 @@
 import ./evidence { gather }
-import ./fixtures { april_night, clear_night, clock, fan_switch, history_of, reading, small_site }
+import ./fixtures/nights {
+  clear_night, clock, fan_switch, history_of, northern_night, reading, rounded,
+}
+import ./fixtures/sites { small_site }
 import ./history { Entry }
 
 fn fit_at(now: Minute, entries: [Entry]) -> Cooling {
-  (site, history, night) = (small_site(), history_of(entries), april_night())
+  (site, history, night) = (small_site(), history_of(entries), northern_night())
   Cooling.fit(gather(site, history, night, now), Stirring.of(site, history, night, now), night, now)
 }
 
@@ -17,7 +20,7 @@ test "a textbook night gives back its rate" {
 }
 
 test "there's no fit until half an hour after sunset" {
-  sunset = april_night().sunset
+  sunset = northern_night().sunset
   entries = clear_night("h1", 8.0, 0.4, clock("04:00"))
   expect fit_at(sunset - 60, entries).overall is none
   expect fit_at(sunset + 29, entries).overall is none
@@ -55,7 +58,7 @@ test "the warmth from a fan, and its settling, aren't fitted" {
 }
 
 test "a curve says when it reaches a temperature" {
-  night = april_night()
+  night = northern_night()
   curve = Curve { night, rate: 0.5 }
   (now, morning) = (night.sunset + 100, night.coldest() + 5)
   expect curve.fall(now, night.sunset + 400) == 5.0
@@ -82,11 +85,11 @@ test "half an hour of one sensor can't overturn a whole night of the others" (
   start: Start,
   shown: [Tenths; 3],
 ) {
-  now = april_night().sunset + 600
+  now = northern_night().sunset + 600
   var entries = ["h1", "h2", "r1"].flat_map(sensor => clear_night(sensor, 8.0, 0.4, now))
   for i, tenths in shown {
-    temperature = Degrees.from_float(F64(tenths) / 10.0, :half_up) else panic("it's finite")
-    entries.push(reading("b1", april_night().sunset + start + 15 * i, temperature))
+    temperature = rounded(F64(tenths) / 10.0)
+    entries.push(reading("b1", northern_night().sunset + start + 15 * i, temperature))
   }
 
   expect fit_at(now, entries).overall is some(curve) and (curve.rate - 0.4).abs() < 0.03

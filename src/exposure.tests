@@ -1,9 +1,16 @@
-import ./fixtures { april_night, clock, history_of, reading, small_site }
+import ./fixtures/nights { by_hand, clear_night, clock, history_of, northern_night, reading }
+import ./fixtures/sites { small_site }
 import ./history { Entry }
 
 // The Hollow has the sensors h1 and h2, and the thresholds 0, -2 and -4.
 fn hollow_after(entries: [Entry], now: Minute) -> Exposure {
-  Exposure.of(history_of(entries), small_site().blocks()[0], april_night(), now, small_site().rules)
+  Exposure.of(
+    history_of(entries),
+    small_site().blocks()[0],
+    northern_night(),
+    now,
+    small_site().rules,
+  )
 }
 
 fn Exposure.minutes(self) -> List<Int> { @tallies.map(tally => tally.minutes) }
@@ -31,7 +38,7 @@ test "the pole's cold isn't the buds'" {
 }
 
 test "a dead sensor's last reading stops counting, and the gap is recorded" {
-  sunset = april_night().sunset
+  sunset = northern_night().sunset
   exposure = hollow_after([reading("h1", sunset, -3.0), reading("h2", sunset, 1.0)], sunset + 60)
   expect exposure.minutes() == [16, 16, 0] and exposure.blind_minutes == 44
 }
@@ -56,8 +63,8 @@ test "a second sensor that agrees adds nothing" (drawn: List<(u8, Temperature?)>
 }
 
 test "one dead sensor of two is a gap in the record" {
-  sunset = april_night().sunset
-  working = fixtures.clear_night("h1", 5.0, 0.0, sunset + 60)
+  sunset = northern_night().sunset
+  working = clear_night("h1", 5.0, 0.0, sunset + 60)
   expect hollow_after(working + [reading("h2", sunset, 1.0)], sunset + 60).blind_minutes == 44
 }
 
@@ -71,7 +78,7 @@ fn entries_of(sensor: Str, stretches: [Stretch], start: Minute) -> List<Entry> {
   var entries = List<Entry>(), minute = start
   for stretch in stretches {
     if stretch.said is :by_hand {
-      entries.push(Entry { minute: minute - stretch.readings, event: :hand_reading(sensor, 1.0) })
+      entries.push(by_hand(sensor, minute - stretch.readings, 1.0))
       continue
     }
 
@@ -93,7 +100,7 @@ fn entries_of(sensor: Str, stretches: [Stretch], start: Minute) -> List<Entry> {
 // The rule, for one minute: the number that the sensor had last logged then is one of a run that
 // spans two hours.
 fn was_stuck(history: History, sensor: Str, minute: Minute, now: Minute) -> Bool {
-  night = april_night()
+  night = northern_night()
   numbers = history.logged_readings(sensor, night.sunset, min(now, night.end() - 1))
     .filter(logged => logged.temperature is not none)
   var first = numbers.find_last_where(logged => logged.minute <= minute) else return false
@@ -112,13 +119,13 @@ test "each dark minute in which a sensor is silent, faulty or stuck is on record
   offset: Offset,
   later: Later,
 ) {
-  night = april_night()
+  night = northern_night()
   (start, now) = (night.sunset + offset, night.sunset + offset + later)
   entries = entries_of("h1", h1, start)
     + if h2 is some(stretches) {
       entries_of("h2", stretches, start)
     } else {
-      fixtures.clear_night("h2", 9.0, 0.4, now)
+      clear_night("h2", 9.0, 0.4, now)
     }
 
   history = history_of(entries)

@@ -1,16 +1,19 @@
-import ./fixtures { april_night, clear_night, clock, fan_switch, history_of, reading, small_site }
+import ./fixtures/nights {
+  clear_night, clock, days_earlier, fan_switch, history_of, northern_night, reading,
+}
+import ./fixtures/sites { small_site }
 import ./history { Entry }
 
 fn learn_at(now: Minute, entries: [Entry]) -> Hollows {
-  (site, history, night) = (small_site(), history_of(entries), april_night())
+  (site, history, night) = (small_site(), history_of(entries), northern_night())
   var lessons = Lessons.before(site, history, night, now)
   lessons.hollows(gather(site, history, night, now), Stirring.of(site, history, night, now), now)
 }
 
 fn estimate_at(now: Minute, sensor: Str, entries: [Entry]) -> Degrees? {
   (site, history) = (small_site(), history_of(entries))
-  stirring = Stirring.of(site, history, april_night(), now)
-  evidence = gather(site, history, april_night(), now)
+  stirring = Stirring.of(site, history, northern_night(), now)
+  evidence = gather(site, history, northern_night(), now)
   learn_at(now, entries).estimates(evidence, stirring, now, distrusted: Set()).get(sensor)
 }
 
@@ -21,10 +24,6 @@ fn three_sensors(h1_until: Minute, until: Minute) -> List<Entry> {
     + clear_night("r1", 10.0, 0.4, until)
 }
 
-fn days_earlier(days: Int, entries: [Entry]) -> List<Entry> {
-  entries.map(entry => Entry { ..entry, minute: entry.minute - days * 1440 })
-}
-
 test "offsets are learned, even if the cold sensor dies halfway" {
   now = clock("04:00")
   hollows = learn_at(now, three_sensors(each(now, clock("23:00")), now))
@@ -33,12 +32,12 @@ test "offsets are learned, even if the cold sensor dies halfway" {
 }
 
 test "a dead sensor is estimated from the others" {
-  now = april_night().sunset + 400
+  now = northern_night().sunset + 400
   expect estimate_at(now, "h1", three_sensors(clock("22:00"), now)) == -2.0
 }
 
 test "last night teaches tonight, and a cloudy night in between doesn't wash it out" {
-  (now, dawn) = (clock("19:00"), april_night().sunrise)
+  (now, dawn) = (clock("19:00"), northern_night().sunrise)
   clear = days_earlier(2, three_sensors(dawn, dawn))
   cloudy =
     days_earlier(1, ["h1", "b1", "r1"].flat_map(sensor => clear_night(sensor, 5.0, 0.1, dawn)))
@@ -47,12 +46,12 @@ test "last night teaches tonight, and a cloudy night in between doesn't wash it 
 }
 
 test "a sensor that was never seen is taken for the coldest hollow" {
-  now = april_night().sunset + 400
+  now = northern_night().sunset + 400
   expect estimate_at(now, "h2", three_sensors(now, now)) == -2.0
 }
 
 test "a block that a fan is warming neither teaches nor estimates" {
-  now = april_night().sunset + 400
+  now = northern_night().sunset + 400
   latest = [reading("b1", now, 0.0), reading("r1", now, 9.0)]
   fanned = latest[..] + [fan_switch("Ridge", clock("22:00"), true)]
   expect estimate_at(now, "h1", three_sensors(clock("22:00"), now - 1) + fanned) == -2.0

@@ -1,4 +1,5 @@
-import ./fixtures { clock, fan_switch, pacific_time, reading, site_json, small_site }
+import ./fixtures/nights { clock, fan_switch, pacific_time, reading, utc }
+import ./fixtures/sites { site_json, small_site }
 import ./site { Block, Name, Orchard }
 import ./units { Temperature }
 
@@ -12,7 +13,7 @@ test "a time may have any offset, or be local" {
 test "a local time that the clocks show twice is taken for the earlier" {
   reader = LineReader.new(small_site(), pacific_time())
   entry = reader.read("2027-11-07T01:30,h1,1")
-  expect entry?.minute == fixtures.utc("2027-11-07T08:30:00Z")
+  expect entry?.minute == utc("2027-11-07T08:30:00Z")
 }
 
 test "spaces, quotes, extra digits and a spreadsheet's marks are accepted" {

@@ -1,6 +1,7 @@
 import system { FakeDisk }
 import tasks
-import ./fixtures { april_night, clock, fan_switch, small_site }
+import ./fixtures/nights { clock, fan_switch, northern_night }
+import ./fixtures/sites { small_site }
 import ./units { Temperature }
 import ./wording
 
@@ -21,7 +22,7 @@ fn Logs.has_heard_of(self, sensor: Str) -> Bool {
 }
 
 fn Logs.is_fan_on(self) -> Bool {
-  @history.fan_runs("Hollow", april_night(), clock("22:10")).any(run => run.until is none)
+  @history.fan_runs("Hollow", northern_night(), clock("22:10")).any(run => run.until is none)
 }
 
 fn append(name: Str, text: Str) { Fs.files.get_or_insert("logs/{name}", []).extend(text) }
@@ -119,7 +120,7 @@ test "two boards that save at the same time both get both entries" {
     var logs = copy taken
     logs.catch_up()
     expect logs.is_fan_on() and logs.warnings().is_empty()
-    expect logs.history.fan_runs("Ridge", april_night(), clock("22:10")).size == 1
+    expect logs.history.fan_runs("Ridge", northern_night(), clock("22:10")).size == 1
   }
 }
 
@@ -148,8 +149,8 @@ test "nor does it if the power fails again while it's being marked" {
 // What the logs say of the fans and the adviser, and of one sensor, at each of the last minutes.
 fn Logs.night_so_far(self) -> List<Text> {
   [clock("22:04"), clock("22:05"), clock("22:10")].map(now => {
-    runs = ["Hollow", "Ridge"].map(block => @history.fan_runs(block, april_night(), now))
-    position = @history.position(april_night(), now) else "base"
+    runs = ["Hollow", "Ridge"].map(block => @history.fan_runs(block, northern_night(), now))
+    position = @history.position(northern_night(), now) else "base"
     "{runs} at {position}, {wording.degrees(@history.measured("h1", now, 15))}"
   })
 }
@@ -161,7 +162,8 @@ test "in the same minute as a logger's line, what the adviser said stands, and a
   logs.record(fan_switch("Hollow", clock("22:05"), true))
   logs.catch_up()
   for board in [logs, opened()] {
-    expect board.is_fan_on() and board.history.position(april_night(), clock("22:10")) == "Hollow"
+    expect board.is_fan_on()
+      and board.history.position(northern_night(), clock("22:10")) == "Hollow"
   }
 }
 
@@ -303,7 +305,7 @@ test "only an arrival, or the adviser's own start that stands, moves them" (deed
 
     match deed.doing {
       :presses_f => {
-        is_on = logs.history.fan_runs(block, april_night(), now).any(run => run.until is none)
+        is_on = logs.history.fan_runs(block, northern_night(), now).any(run => run.until is none)
         logs.record(fan_switch(block, now, not is_on))
         if moves.find_where(move => move.slip == block) is some(undone) {
           _ = moves.remove(undone)
@@ -338,7 +340,7 @@ test "only an arrival, or the adviser's own start that stands, moves them" (deed
   logs.catch_up()
   expected = moves.last_where(move => not move.is_a_stop)?.to
   for board in [logs, opened()] {
-    expect board.history.position(april_night(), now) == expected
+    expect board.history.position(northern_night(), now) == expected
   }
 }
 
@@ -349,7 +351,7 @@ test "a start that undoes another board's unread stop moves nobody, as after a r
   logs.record(fan_switch("Hollow", clock("22:05"), true))
   logs.catch_up()
   for board in [logs, opened()] {
-    expect board.is_fan_on() and board.history.position(april_night(), clock("22:10")) is none
+    expect board.is_fan_on() and board.history.position(northern_night(), clock("22:10")) is none
   }
 }
 
@@ -357,7 +359,7 @@ test "presses that a failed save wrote twice count as they would once" {
   (on, off) = ("2027-04-10T22:05Z,Hollow,on\n", "2027-04-10T22:05Z,Hollow,off\n")
   (lines, is_moved) = each((on + on, true), (on + on + off, false), (off + on + off + on, false))
   append("board.csv", lines)
-  expect (opened().history.position(april_night(), clock("22:10")) == "Hollow") == is_moved
+  expect (opened().history.position(northern_night(), clock("22:10")) == "Hollow") == is_moved
 }
 
 test "lines from the future are counted with the bad ones, until they're nearly due" {
@@ -373,7 +375,7 @@ test "lines from the future are counted with the bad ones, until they're nearly 
   logs.sync(clock("22:11"))
   expect logs.warnings()
     == ["Skipped 1 line: line {bad_line} of home.csv isn't a time, a name and a value"]
-  expect logs.history.fan_runs("Hollow", april_night(), clock("22:16")).size == 1
+  expect logs.history.fan_runs("Hollow", northern_night(), clock("22:16")).size == 1
 }
 
 test "a logger's many sensors are named a few to a warning" {

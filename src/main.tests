@@ -2,7 +2,7 @@
 import sockets { FakeSignals }
 import system { FakeDisk, FakeEnv, FakeLog, FakeStdin, FakeStdout }
 import unix { FakeTerminal }
-import ./fixtures { site_json }
+import ./fixtures/sites { site_json }
 
 fn disk_with_site() -> FakeDisk {
   var disk = FakeDisk.new()

@@ -1,4 +1,5 @@
-import ./fixtures { small_site, utc }
+import ./fixtures/nights { utc }
+import ./fixtures/sites { small_site }
 import ./site { Latitude, Longitude }
 
 fn night_at(latitude: Latitude, longitude: Longitude, minute: Minute) -> Night {

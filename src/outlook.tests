@@ -1,4 +1,7 @@
-import ./fixtures { april_night, clear_night, clock, fan_switch, history_of, reading, small_site }
+import ./fixtures/nights {
+  by_hand, clear_night, clock, fan_switch, history_of, northern_night, reading, rounded,
+}
+import ./fixtures/sites { small_site }
 import ./history { Entry }
 import ./site { Repetition, Rules }
 
@@ -10,13 +13,13 @@ fn hollow_at(now: Minute, entries: [Entry], stuck_after: Repetition = 120) -> Ou
 }
 
 // h1 starts from `at_sunset`, and h2 runs 2 degrees warmer.
-fn hollow_night(at_sunset: F64, h1_until: Minute, until: Minute) -> List<Entry> {
+fn textbook_night(at_sunset: F64, h1_until: Minute, until: Minute) -> List<Entry> {
   clear_night("h1", at_sunset, 0.4, h1_until)
     + clear_night("h2", at_sunset + 2.0, 0.4, until)
     + clear_night("hp", at_sunset, 0.1, until)
 }
 
-fn after_sunset(minutes: Int) -> Minute { april_night().sunset + minutes }
+fn after_sunset(minutes: Int) -> Minute { northern_night().sunset + minutes }
 
 fn is_near(found: Minute?, expected: Minute) -> Bool {
   found is some(minute) and (minute - expected).abs() <= 15
@@ -24,7 +27,7 @@ fn is_near(found: Minute?, expected: Minute) -> Bool {
 
 test "the coldest spot is projected to the margin and to the limit" {
   now = after_sunset(225)
-  outlook = hollow_at(now, hollow_night(7.0, now, now))
+  outlook = hollow_at(now, textbook_night(7.0, now, now))
   expect outlook.facts.buds == 1.0 and outlook.advice == :start_fan
   expect is_near(outlook.facts.due, after_sunset(400))
   expect is_near(outlook.limit_at, after_sunset(506))
@@ -50,24 +53,24 @@ test "a warmer spot that's falling faster can be the first to reach the limit" {
 
 test "a mild night is safe" {
   now = after_sunset(225)
-  expect hollow_at(now, hollow_night(12.0, now, now)).advice == :safe
+  expect hollow_at(now, textbook_night(12.0, now, now)).advice == :safe
 }
 
 test "when the coldest sensor dies, the block doesn't warm up" {
   now = after_sunset(225)
-  outlook = hollow_at(now, hollow_night(7.0, after_sunset(100), now))
+  outlook = hollow_at(now, textbook_night(7.0, after_sunset(100), now))
   expect outlook.facts.buds == 1.0 and outlook.facts.is_estimated
 }
 
 test "however mild the night, any dead sensor keeps a block from being safe" {
   now = after_sunset(225)
   fault = reading(each("h1", "h2", "hp"), now + 1, none)
-  outlook = hollow_at(now + 1, hollow_night(30.0, now, now) + [fault])
+  outlook = hollow_at(now + 1, textbook_night(30.0, now, now) + [fault])
   expect outlook.advice == :watch and outlook.facts.is_estimated
 }
 
 test "if every sensor falls silent, the block follows its curve and gets no fan" {
-  outlook = hollow_at(after_sunset(400), hollow_night(7.0, after_sunset(225), after_sunset(225)))
+  outlook = hollow_at(after_sunset(400), textbook_night(7.0, after_sunset(225), after_sunset(225)))
   expect outlook.facts.buds == -1.0 and outlook.advice == :unmeasured
 }
 
@@ -82,8 +85,8 @@ test "before there's a fit, a block isn't safe, and one that's cold already is d
 test "a block isn't safe on the warmth of a fan that has just stopped" {
   now = after_sunset(225)
   run = [fan_switch("Hollow", now - 60, true), fan_switch("Hollow", now - 5, false)]
-  expect hollow_at(now, hollow_night(12.0, now, now) + run).advice == :watch
-  expect hollow_at(now, hollow_night(12.0, now, now) + run[..1]).advice == :keep_running
+  expect hollow_at(now, textbook_night(12.0, now, now) + run).advice == :watch
+  expect hollow_at(now, textbook_night(12.0, now, now) + run[..1]).advice == :keep_running
 }
 
 test "in the morning, a warm block's fan can stop" {
@@ -99,7 +102,7 @@ const all_day = 1440
 // A mild night in which h1 has shown 26.0 ever since 105 minutes after sunset.
 fn night_with_stuck_h1(now: Minute) -> List<Entry> {
   stuck = clear_night("h1", 26.0, 0.0, now).filter(entry => entry.minute > after_sunset(100))
-  hollow_night(30.0, after_sunset(100), now) + stuck
+  textbook_night(30.0, after_sunset(100), now) + stuck
 }
 
 test "a sensor that repeats one number while the night cools is dead" {
@@ -120,8 +123,8 @@ test "sensors that are steady on a steady night aren't, until they've held too l
 test "a reading by hand stands in for a stuck sensor, and doesn't make it pass for mended" {
   now = after_sunset(500)
   entries = night_with_stuck_h1(now)
-  recent = hollow_at(now, entries + [Entry { minute: now - 7, event: :hand_reading("h1", 20.0) }])
-  stale = hollow_at(now, entries + [Entry { minute: now - 17, event: :hand_reading("h1", 20.0) }])
+  recent = hollow_at(now, entries + [by_hand("h1", now - 7, 20.0)])
+  stale = hollow_at(now, entries + [by_hand("h1", now - 17, 20.0)])
   expect recent.facts.buds == 20.0 and not recent.facts.is_estimated and stale.facts.is_estimated
 }
 
@@ -154,7 +157,7 @@ test "a fan excuses a sensor for ignoring the cooling until the air has settled"
 
 test "a dead sensor takes the colder of where it was heading and what the others suggest" {
   (died, now) = (after_sunset(200), after_sunset(225))
-  entries = hollow_night(7.0, died, now - 5)
+  entries = textbook_night(7.0, died, now - 5)
 
   // The true curve gives 1.0, but its last reading and the fall since are each rounded.
   expect hollow_at(now, entries + [reading("h2", now, 9.0)]).spots[0].temperature == 0.9
@@ -169,8 +172,8 @@ test "a stuck sensor is taken to have cooled with the night" {
 }
 
 test "the cooling ends half an hour after sunrise, and a dead sensor's curve with it" {
-  last = april_night().sunrise + 30
-  entries = hollow_night(7.0, after_sunset(225), after_sunset(225))
+  last = northern_night().sunrise + 30
+  entries = textbook_night(7.0, after_sunset(225), after_sunset(225))
   expect not hollow_at(last - 1, entries).facts.is_morning
   expect hollow_at(last, entries).facts.is_morning
     and hollow_at(last, entries).facts.buds is not none
@@ -179,7 +182,7 @@ test "the cooling ends half an hour after sunrise, and a dead sensor's curve wit
 
 test "a sensor that's put out late, in a lull, doesn't make another block safe" {
   (lull, now) = (after_sunset(300), after_sunset(390))
-  var entries = hollow_night(7.0, lull, lull)
+  var entries = textbook_night(7.0, lull, lull)
   for minute in lull + 5..=now by 5 {
     for sensor in ["h1", "h2", "hp"] {
       level: Degrees = if sensor == "hp" { 5.0 } else if sensor == "h1" { 0.1 } else { 2.1 }
@@ -215,9 +218,9 @@ test "a block whose coldest sensor is stuck still gets its fan, and after that s
 
 test "a stuck sensor's estimate goes on from a reading by hand" {
   now = after_sunset(400)
-  by_hand = Entry { minute: now - 20, event: :hand_reading("h1", -2.5) }
-  expect hollow_at(now - 20, frost_with_stuck_h1(now - 20) + [by_hand]).projected(now) == -2.8
-  expect hollow_at(now, frost_with_stuck_h1(now) + [by_hand]).facts.buds == -2.8
+  entered = by_hand("h1", now - 20, -2.5)
+  expect hollow_at(now - 20, frost_with_stuck_h1(now - 20) + [entered]).projected(now) == -2.8
+  expect hollow_at(now, frost_with_stuck_h1(now) + [entered]).facts.buds == -2.8
 }
 
 test "a stuck sensor has no say in another's estimate" {
@@ -271,8 +274,7 @@ test "a reading by hand overrules a sensor that's stuck too cold, so no fan chil
     + clear_night("hp", 11.0, 0.4, now)
   cases: List<(Int, Degrees, Advice)> = [(0, 5.0, :safe), (16, 4.8, :watch)]
   for (ago, buds, advice) in cases {
-    outlook =
-      hollow_at(now, logged + [Entry { minute: now - ago, event: :hand_reading("h1", 5.0) }])
+    outlook = hollow_at(now, logged + [by_hand("h1", now - ago, 5.0)])
     expect outlook.advice == advice and outlook.facts.buds == buds
   }
 }
@@ -295,7 +297,7 @@ test "the time that's left runs down between readings" {
   read_at = after_sunset(225)
 
   // The steeper Bench sets the fit, so it doesn't matter that h1's own last 90 minutes move on.
-  entries = hollow_night(7.0, read_at, read_at) + clear_night("b1", 9.0, 0.6, read_at)
+  entries = textbook_night(7.0, read_at, read_at) + clear_night("b1", 9.0, 0.6, read_at)
   (fresh, aged) = (hollow_at(read_at, entries), hollow_at(read_at + 15, entries))
   expect aged.facts.buds == 1.0 and not aged.facts.is_estimated
   expect aged.facts.due == fresh.facts.due and aged.limit_at == fresh.limit_at
@@ -309,7 +311,8 @@ test "however seldom a logger reports, its fan isn't due late" (beat: Beat, minu
   rules = Rules { ..small_site().rules, dead_after: 60 }
   site = Site { ..small_site(), rules }
   history = history_of(
-    hollow_night(7.0, now, now).filter(entry => (entry.minute - after_sunset(0)) % (5 * beat) == 0)
+    textbook_night(7.0, now, now)
+      .filter(entry => (entry.minute - after_sunset(0)) % (5 * beat) == 0)
   )
 
   // It's truly due at 400. A tenth of a degree takes ten minutes by then, and a fit is rounded too.
@@ -328,7 +331,7 @@ test "with a longer setting, coarse sensors aren't dead when clouds stop the coo
   for i, sensor in ["h1", "h2"] {
     for minutes in 0..=600 by 5 {
       air = 7.0 + F64(tenths[i]) / 10.0 - 0.4 * F64(min(minutes, 100)).sqrt()
-      shown = Degrees.from_float((air / step).round() * step, :half_up) else panic("it's finite")
+      shown = rounded((air / step).round() * step)
       entries.push(reading(sensor, after_sunset(minutes), shown))
     }
   }
@@ -338,8 +341,8 @@ test "with a longer setting, coarse sensors aren't dead when clouds stop the coo
 
 test "a stuck sensor's number doesn't freshen a reading by hand that happens to agree" {
   now = after_sunset(400)
-  by_hand = Entry { minute: now - 12, event: :hand_reading("h1", 3.9) }
-  headings = hollow_at(now, frost_with_stuck_h1(now) + [by_hand]).spots[0].headings
+  entered = by_hand("h1", now - 12, 3.9)
+  headings = hollow_at(now, frost_with_stuck_h1(now) + [entered]).spots[0].headings
   expect not headings.is_empty() and headings.all(heading => heading.as_of == now - 12)
 }
 
@@ -359,7 +362,7 @@ test "no block is safe on lines from a sensor that's stuck or ahead" (
   for minutes in (if is_put_out_late { 410 } else { 0 })..=420 by 5 {
     to_fall = 0.4 * (F64(lull * 5).sqrt() - F64(min(minutes, lull * 5)).sqrt())
     air = F64(level + minutes % 2) / 10.0 - 1.0 + to_fall
-    shown = Degrees.from_float(air, :half_up) else panic("it's finite")
+    shown = rounded(air)
     for sensor in ["h1", "h2"] { entries.push(reading(sensor, after_sunset(minutes), shown)) }
   }
 

@@ -1,5 +1,5 @@
-import ./fixtures { clock, fan_switch, history_of, reading, small_site }
-import ./history { Entry }
+import ./fixtures/nights { by_hand, clock, fan_switch, history_of, reading }
+import ./fixtures/sites { small_site }
 
 test "each night with a reading is reported, however far apart they are" {
   history = history_of([
@@ -23,10 +23,8 @@ test "each night with a reading is reported, however far apart they are" {
 expect cold_record(small_site(), history_of([]), 0).lines().size == 1
 
 test "a night with only a reading by hand is reported, and a fan left on stops at noon" {
-  history = history_of([
-    Entry { minute: clock("01:00"), event: :hand_reading("r1", -1.5) },
-    fan_switch("Ridge", clock("11:00"), true),
-  ])
+  history =
+    history_of([by_hand("r1", clock("01:00"), -1.5), fan_switch("Ridge", clock("11:00"), true)])
 
   lines = cold_record(small_site(), history, clock("01:00") + 3 * 1440).lines()
   expect lines.size == 6 and lines[5] == "2027-04-10,Far,Ridge,-1.0,16,-1.5,658,60"

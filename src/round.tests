@@ -1,4 +1,4 @@
-import ./fixtures { site_json, small_site }
+import ./fixtures/sites { site_json, small_site }
 import ./site { Site }
 
 const at_base: Place? = none

@@ -1,4 +1,4 @@
-import ./fixtures { site_json, small_site }
+import ./fixtures/sites { site_json, small_site }
 
 // Returns why the small site is refused once `from` is replaced with `to`.
 fn refusal(from: Str, to: Str) -> Text {

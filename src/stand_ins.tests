@@ -2,12 +2,13 @@
 import system { FakeDisk }
 import zone { Zone }
 import ./board { Board }
-import ./deaths { Air, Death, Evening }
-import ./equator {
-  at, board_at, by_hand, clearing, clearing_night, expect_to_leave, holding, hollow_night, is_about,
-  logging, low_of, outlook_of, screen_at, silent_after, site_of, through, tonight,
+import ./fixtures/boards { board_at, expect_to_leave, is_about, low_of, outlook_of, screen_at }
+import ./fixtures/deaths { Air, Death, Evening }
+import ./fixtures/nights {
+  by_hand, clearing, clearing_night, clock, equator_night, fan_switch, history_of, holding,
+  hollow_night, logging, reading, silent_after, through,
 }
-import ./fixtures { fan_switch, history_of, reading }
+import ./fixtures/sites { equator_site }
 import ./history { Entry }
 import ./log_line
 import ./logs { Logs }
@@ -17,23 +18,24 @@ with Fs, Disk, FileInfo, FileControl = FakeDisk.new()
 
 // On the clearing night, a1 is silent after 01:00, and is then read once.
 fn silent_and_read(time: Str, temperature: Temperature) -> List<Entry> {
-  silent_after(at("01:00"), "a1", clearing_night()) + [by_hand("a1", at(time), temperature)]
+  silent_after(clock("01:00"), "a1", clearing_night()) + [by_hand("a1", clock(time), temperature)]
 }
 
 test "the fan stays on the round when a true reading lapses" {
-  (site, entries) = (site_of(["a1"]), silent_and_read("02:10", 0.1))
+  (site, entries) = (equator_site(["a1"]), silent_and_read("02:10", 0.1))
   for time in ["02:10", "02:30"] {
-    expect_to_leave(board_at(at(time), site, entries), "A", about: "03:31", low: -2.8)
+    expect_to_leave(board_at(clock(time), site, entries), "A", about: "03:31", low: -2.8)
   }
 
-  screen = screen_at(at("05:55"), site, entries)
+  screen = screen_at(clock("05:55"), site, entries)
   expect screen[1].starts_with("GO NOW to start the fan in A")
   expect screen.has("ALARM (s silences): A needs its fan")
 }
 
 test "a reading that's colder than the estimate doesn't make all safe" {
-  (site, entries) = (site_of(["a1"]), silent_and_read("02:35", -0.3))
-  (standing, lapsed) = (board_at(at("02:35"), site, entries), board_at(at("03:00"), site, entries))
+  (site, entries) = (equator_site(["a1"]), silent_and_read("02:35", -0.3))
+  (standing, lapsed) =
+    (board_at(clock("02:35"), site, entries), board_at(clock("03:00"), site, entries))
   expect outlook_of(standing, "A").facts.buds == -0.3
   expect not outlook_of(standing, "A").facts.is_estimated
   expect outlook_of(lapsed, "A").facts.is_estimated
@@ -41,15 +43,16 @@ test "a reading that's colder than the estimate doesn't make all safe" {
 }
 
 test "and a restart shows the same" {
-  site = site_of(["a1"])
-  for entry in through(at("01:00"), clearing("a1")) + through(at("03:00"), clearing("ap", 4.0)) {
+  site = equator_site(["a1"])
+  for entry in through(clock("01:00"), clearing("a1"))
+      + through(clock("03:00"), clearing("ap", 4.0)) {
     Fs.files.get_or_insert("logs/home.csv", []).extend(log_line.write(entry, Zone.new_utc()))
   }
 
   var running = Logs.new("logs", site, Zone.new_utc())
-  running.sync(at("02:35"))
-  running.record(by_hand("a1", at("02:35"), -0.3))
-  now = at("03:00")
+  running.sync(clock("02:35"))
+  running.record(by_hand("a1", clock("02:35"), -0.3))
+  now = clock("03:00")
   running.sync(now)
 
   var restarted = Logs.new("logs", site, Zone.new_utc())
@@ -60,34 +63,36 @@ test "and a restart shows the same" {
 }
 
 test "a warmer reading still sets the number" {
-  (site, entries) = (site_of(["a1"]), silent_and_read("02:35", 3.0))
-  (standing, lapsed) = (board_at(at("02:35"), site, entries), board_at(at("03:00"), site, entries))
+  (site, entries) = (equator_site(["a1"]), silent_and_read("02:35", 3.0))
+  (standing, lapsed) =
+    (board_at(clock("02:35"), site, entries), board_at(clock("03:00"), site, entries))
   expect outlook_of(standing, "A").facts.buds == 3.0 and is_about(low_of(standing, "A"), 0.6)
-  expect screen_at(at("02:35"), site, entries)[1].starts_with("All safe.")
+  expect screen_at(clock("02:35"), site, entries)[1].starts_with("All safe.")
   expect outlook_of(lapsed, "A").facts.is_estimated and is_about(low_of(lapsed, "A"), 0.6)
-  expect screen_at(at("03:00"), site, entries)[3].ends_with("keep watch")
+  expect screen_at(clock("03:00"), site, entries)[3].ends_with("keep watch")
 }
 
 test "a silent hollow goes on cooling as a hollow once it's read" {
-  site = site_of(["a1 a2"])
-  entries = silent_after(at("23:00"), "a1", hollow_night()) + [by_hand("a1", at("01:00"), 0.6)]
+  site = equator_site(["a1 a2"])
+  entries =
+    silent_after(clock("23:00"), "a1", hollow_night()) + [by_hand("a1", clock("01:00"), 0.6)]
   for time in ["01:00", "01:20"] {
-    expect_to_leave(board_at(at(time), site, entries), "A", about: "03:00", low: -3.1)
+    expect_to_leave(board_at(clock(time), site, entries), "A", about: "03:00", low: -3.1)
   }
 
-  expect screen_at(at("03:15"), site, entries)[1]
+  expect screen_at(clock("03:15"), site, entries)[1]
     == "GO NOW to start the fan in A, 25m away. 1 fan will be late."
 }
 
 test "so does a stuck one, whatever number it holds" {
-  entries = holding("a1", each(2.3, -9.0), at("23:05"), at("08:00"), hollow_night())
-    + [by_hand("a1", at("02:30"), -0.5)]
-  board = board_at(at(each("02:30", "02:50")), site_of(["a1 a2"]), entries)
+  entries = holding("a1", each(2.3, -9.0), clock("23:05"), clock("08:00"), hollow_night())
+    + [by_hand("a1", clock("02:30"), -0.5)]
+  board = board_at(clock(each("02:30", "02:50")), equator_site(["a1 a2"]), entries)
   expect_to_leave(board, "A", about: "03:02", low: -3.1)
 }
 
 test "a sensor that has logged nothing keeps to its earlier readings by hand" {
-  site = site_of(["a1 a2"])
+  site = equator_site(["a1 a2"])
   readings: List<(Text, Temperature)> = [
     ("23:30", 2.2),
     ("00:15", 1.6),
@@ -96,58 +101,62 @@ test "a sensor that has logged nothing keeps to its earlier readings by hand" {
   ]
   entries = clearing("a2", 1.0, 0.2)
     + clearing("ap", 4.0)
-    + readings.map(((time, temperature)) => by_hand("a1", at(time), temperature))
+    + readings.map(((time, temperature)) => by_hand("a1", clock(time), temperature))
   for time in ["01:00", "01:30"] {
-    expect_to_leave(board_at(at(time), site, entries), "A", about: "03:45", low: -2.6)
+    expect_to_leave(board_at(clock(time), site, entries), "A", about: "03:45", low: -2.6)
   }
 
-  expect_to_leave(board_at(at("02:35"), site, entries), "A", about: "03:28", low: -2.7)
+  expect_to_leave(board_at(clock("02:35"), site, entries), "A", about: "03:28", low: -2.7)
 }
 
 test "a sensor that works again lets go of its steeper curve" {
-  site = site_of(["a1"])
-  cloudy =
-    logging("a1", at("03:00"), at("05:00"), minute => if minute % 10 == 0 { -0.3 } else { -0.4 })
+  site = equator_site(["a1"])
+  cloudy = logging("a1", clock("03:00"), clock("05:00"), minute => if minute % 10 == 0 {
+    -0.3
+  } else {
+    -0.4
+  })
+
   entries = silent_and_read("02:35", -0.3) + cloudy
-  expect low_of(board_at(at("05:00"), site, entries), "A") == -0.7
-  expect screen_at(at("05:00"), site, entries)[1].starts_with("All safe.")
+  expect low_of(board_at(clock("05:00"), site, entries), "A") == -0.7
+  expect screen_at(clock("05:00"), site, entries)[1].starts_with("All safe.")
 }
 
 test "it does so at once, while the reading still stands" {
-  (now, site) = (at("02:40"), site_of(["a1"]))
+  (now, site) = (clock("02:40"), equator_site(["a1"]))
   board = board_at(now, site, silent_and_read("02:35", -0.3) + [reading("a1", now, -0.2)])
   expect low_of(board, "A") == -1.0
 }
 
 test "an old reading says nothing of a sensor that has worked and died again since" {
-  worked = logging("a1", at("03:00"), at("04:40"), minute => F64(minute % 10) / 50.0 + 2.0)
-  board = board_at(at("05:00"), site_of(["a1"]), silent_and_read("02:35", -0.3) + worked)
+  worked = logging("a1", clock("03:00"), clock("04:40"), minute => F64(minute % 10) / 50.0 + 2.0)
+  board = board_at(clock("05:00"), equator_site(["a1"]), silent_and_read("02:35", -0.3) + worked)
   expect outlook_of(board, "A").facts.is_estimated and is_about(low_of(board, "A"), 1.8)
 }
 
 test "a reading that has lapsed is let go once the cooling ends" {
-  sunny = holding("a2", 6.0, at("06:40"), at("08:00"), hollow_night())
-  entries = silent_after(at("23:00"), "a1", sunny) + [by_hand("a1", at("01:00"), 0.6)]
-  board = board_at(at("06:40"), site_of(["a1 a2"]), entries)
+  sunny = holding("a2", 6.0, clock("06:40"), clock("08:00"), hollow_night())
+  entries = silent_after(clock("23:00"), "a1", sunny) + [by_hand("a1", clock("01:00"), 0.6)]
+  board = board_at(clock("06:40"), equator_site(["a1 a2"]), entries)
   expect outlook_of(board, "A").facts.buds is some(buds) and buds > 0
 }
 
 test "starting the fan in the minute of a reading doesn't take that reading's curve away" {
-  site = site_of(["a1 a2"])
+  site = equator_site(["a1 a2"])
   entries = clearing("a2", 1.0, 0.2)
-    + [by_hand("a1", at("23:30"), 2.2), by_hand("a1", at("00:15"), 1.6)]
-    + [by_hand("a1", at("01:00"), 1.0), fan_switch("A", at("01:00"), true)]
-  expect is_about(low_of(board_at(at(each("01:00", "02:00")), site, entries), "A"), -2.6)
+    + [by_hand("a1", clock("23:30"), 2.2), by_hand("a1", clock("00:15"), 1.6)]
+    + [by_hand("a1", clock("01:00"), 1.0), fan_switch("A", clock("01:00"), true)]
+  expect is_about(low_of(board_at(clock(each("01:00", "02:00")), site, entries), "A"), -2.6)
 }
 
 test "a sensor keeps to what was shown at a reading that was taken before it proved stuck" {
-  site = site_of(["a1 a2"])
-  entries = holding("a1", 15.0, at("21:00"), at("08:00"), hollow_night())
-    + [by_hand("a1", at("21:35"), 3.7), by_hand("a1", at("22:45"), 2.5)]
-  earlier = board_at(at("22:45"), site, entries)
-  board = board_at(at("23:30"), site, entries)
+  site = equator_site(["a1 a2"])
+  entries = holding("a1", 15.0, clock("21:00"), clock("08:00"), hollow_night())
+    + [by_hand("a1", clock("21:35"), 3.7), by_hand("a1", clock("22:45"), 2.5)]
+  earlier = board_at(clock("22:45"), site, entries)
+  board = board_at(clock("23:30"), site, entries)
   expect earlier.weather.distrusted.is_empty() and board.weather.distrusted.has("a1")
-  expect_as_steep(board, earlier, at("22:45"), 2.5)
+  expect_as_steep(board, earlier, clock("22:45"), 2.5)
 }
 
 type Fate = dies(Death) | never_logs | runs_ahead
@@ -163,7 +172,7 @@ data Visit { gap: Gap, offset: Offset, starts: Fan? }
 // Returns the entries with a1 dead after `last`, and when it last changed, if that counts.
 fn Fate.befall(self, last: Minute, night: [Entry]) -> (List<Entry>, Minute?) {
   match self {
-    :never_logs => (silent_after(at("12:00"), "a1", night), none)
+    :never_logs => (silent_after(clock("12:00"), "a1", night), none)
     :runs_ahead => (copy night, none)
     :dies(death) => {
       (entries, changed) = death.befall("a1", last, night)
@@ -174,8 +183,8 @@ fn Fate.befall(self, last: Minute, night: [Entry]) -> (List<Entry>, Minute?) {
 
 fn Fate.board(self, now: Minute, entries: [Entry]) -> Board {
   var history = history_of(through(now, entries))
-  if self is :runs_ahead { history.add(reading("a1", at("11:00"), 9.0)) }
-  Board.of(site_of(["a1", "b1"]), history, now)
+  if self is :runs_ahead { history.add(reading("a1", clock("11:00"), 9.0)) }
+  Board.of(equator_site(["a1", "b1"]), history, now)
 }
 
 // Checks that A falls from a reading by at least as much as an `earlier` board had it fall over the
@@ -183,7 +192,7 @@ fn Fate.board(self, now: Minute, entries: [Entry]) -> Board {
 fn expect_as_steep(board: Board, earlier: Board, read_at: Minute, found: Degrees) {
   (outlook, before) = (outlook_of(board, "A"), outlook_of(earlier, "A"))
   start = before.projected(read_at) else return
-  for minute in board.weather.now..=tonight().coldest() {
+  for minute in board.weather.now..=equator_night().coldest() {
     fall = start - (before.projected(minute) else panic("it has a curve"))
     expect outlook.projected(minute) is some(projected) and projected <= found - fall + 0.1
   }
@@ -196,14 +205,14 @@ test "however a dead sensor is read, it cools as steeply as at its last change a
   visits: [Visit; 3],
   wait: Wait,
 ) {
-  (last, night) = (at("19:00") + 5 * dies, airs[0].entries("a1") + airs[1].entries("b1"))
+  (last, night) = (clock("19:00") + 5 * dies, airs[0].entries("a1") + airs[1].entries("b1"))
   (logged, changed) = fate.befall(last, night)
   air = history_of(night).logged["a1"]
   var entries = copy logged, shown = [changed].filter_map(minute => fate.board(try minute, logged))
   var read_at = last
   for visit in visits {
     read_at += visit.gap
-    if read_at > tonight().coldest() { return }
+    if read_at > equator_night().coldest() { return }
     found = (air.at(read_at, 5) else panic("the air is drawn all night")) + visit.offset
     entries.push(by_hand("a1", read_at, found))
     shown.push(fate.board(read_at, entries))
@@ -214,7 +223,7 @@ test "however a dead sensor is read, it cools as steeply as at its last change a
 
     // A sensor passes for working for a while after it falls silent or sticks.
     is_silent = history_of(logged).logged.get("a1")?.at(read_at, 15) is none
-    for now in [read_at, min(read_at + wait, tonight().coldest())] {
+    for now in [read_at, min(read_at + wait, equator_night().coldest())] {
       board = fate.board(now, entries)
       if not is_silent and not board.weather.distrusted.has("a1") { continue }
       if now <= read_at + 15 { expect outlook_of(board, "A").facts.buds == found }

@@ -1,8 +1,9 @@
 // A Session runs the view with no terminal.
 import zone { Zone }
-import ./fixtures { clear_night, history_of, reading, site_json, small_site }
+import ./fixtures/nights { clear_night, fan_switch, history_of, reading, rounded }
+import ./fixtures/sites { site_json, site_of, small_site }
 import ./history { Entry, History }
-import ./site { Site }
+import ./site { Block, Site }
 import ./units { Degrees, Minute, Temperature }
 
 type Screen { app: App, history: History, session: ui.Session }
@@ -22,7 +23,7 @@ fn frosty_night(now: Minute) -> List<Entry> {
 }
 
 fn screen_at(time: Str, more: [Entry] = []) -> Screen {
-  now = fixtures.clock(time)
+  now = nights.clock(time)
   history = history_of(frosty_night(now) + more)
   app = App.new(small_site(), Zone.new_utc(), history, now)
   Screen { app, history, session: ui.Session.new((80, 24)) }
@@ -80,8 +81,8 @@ test "the headline and the alarm turn at the time to leave, and a minute later t
 }
 
 test "a block with a dead sensor is marked, and the word safe is gone" {
-  var screen = screen_at("22:23", [reading("b1", fixtures.clock("22:20"), none)])
-  screen.app.refresh(screen.history, fixtures.clock("22:20"))
+  var screen = screen_at("22:23", [reading("b1", nights.clock("22:20"), none)])
+  screen.app.refresh(screen.history, nights.clock("22:20"))
   expect screen.lines()[5].contains(" est ") and not screen.press("").contains("safe")
 }
 
@@ -110,10 +111,10 @@ test "h and b move the adviser, which changes when to leave" {
 
 test "a reading by hand stands in for a dead sensor" {
   var screen = screen_at("22:23")
-  screen.app.refresh(screen.history, fixtures.clock("23:00"))
+  screen.app.refresh(screen.history, nights.clock("23:00"))
   expect screen.press("").contains("air unmeasured")
   expect screen.press("r\x1b[B\x1b[B3.5\r").contains("fan: leave by")
-  expect screen.history.measured("hp", fixtures.clock("23:00"), 0) == 3.5
+  expect screen.history.measured("hp", nights.clock("23:00"), 0) == 3.5
 }
 
 test "a reading that isn't a temperature is refused" {
@@ -157,7 +158,7 @@ test "the details give the reason for the advice" {
 test "the details name a dead sensor, and give the night's record" {
   var screen = screen_at("22:23")
   _ = screen.press("f")
-  screen.app.refresh(screen.history, fixtures.clock("22:50"))
+  screen.app.refresh(screen.history, nights.clock("22:50"))
   expect screen.details()[1] == "h1 DEAD (estimated -0.4), h2 DEAD (estimated 0.6), hp DEAD"
   expect screen.details()[3].ends_with("A sensor was dead for 11m.")
   expect screen.details()[4] == "Fan on since 22:23."
@@ -179,8 +180,8 @@ test "the chart has the readings, the projection and the limit" {
 
 // Moves on to a later time, with every sensor still reporting.
 fn Screen.wait_until(edit self, time: Str) {
-  for entry in frosty_night(fixtures.clock(time)) { @history.add(entry) }
-  @app.refresh(@history, fixtures.clock(time))
+  for entry in frosty_night(nights.clock(time)) { @history.add(entry) }
+  @app.refresh(@history, nights.clock(time))
 }
 
 test "the alarm rings when it's time to leave, until it's silenced or the fan is started" {
@@ -197,7 +198,7 @@ test "silencing one alert doesn't silence the next" {
   var screen = screen_at("23:38")
   _ = screen.press("s")
   for sensor in ["hp", "b1"] {
-    screen.history.add(reading(sensor, fixtures.clock("23:39"), none))
+    screen.history.add(reading(sensor, nights.clock("23:39"), none))
   }
 
   screen.wait_until("23:39")
@@ -226,9 +227,9 @@ test "every key that's offered is in sight" {
 }
 
 test "a block that its fan will carry through the night has no time left to show" {
-  var screen = screen_at("22:23", [fixtures.fan_switch("Hollow", fixtures.clock("22:00"), true)])
+  var screen = screen_at("22:23", [fan_switch("Hollow", nights.clock("22:00"), true)])
   for sensor in ["h1", "h2", "hp"] {
-    screen.history.add(reading(sensor, fixtures.clock("22:24"), 5.0))
+    screen.history.add(reading(sensor, nights.clock("22:24"), 5.0))
   }
 
   screen.wait_until("22:24")
@@ -236,7 +237,7 @@ test "a block that its fan will carry through the night has no time left to show
 }
 
 test "before there's a fit, an estimated block gets no reassurance" {
-  screen = screen_at("18:50", [reading("h2", fixtures.clock("18:49"), none)])
+  screen = screen_at("18:50", [reading("h2", nights.clock("18:49"), none)])
   expect screen.app.selected_row().outlook.facts.is_estimated
   expect screen.details()[0] == "A fit needs half an hour of readings after sunset."
 }
@@ -246,7 +247,7 @@ fn Screen.row(edit self, block: Str) -> Text {
 }
 
 test "a dead pole marks its block as estimated too" {
-  var screen = screen_at("22:23", [reading("hp", fixtures.clock("22:24"), none)])
+  var screen = screen_at("22:23", [reading("hp", nights.clock("22:24"), none)])
   screen.wait_until("22:24")
   expect screen.row("Hollow").starts_with("Hollow 0.0 est ")
   expect screen.row("Hollow").ends_with("? 0m no fan: air unmeasured")
@@ -254,11 +255,8 @@ test "a dead pole marks its block as estimated too" {
 
 test "Below is the minutes under the block's own limit, with a plus if some went unseen" {
   // From 22:13 to 22:18 the Hollow is under its limit, and until 22:23 it's under 0.
-  cold = [
-    reading("h1", fixtures.clock("22:13"), -3.0),
-    reading("h1", fixtures.clock("22:18"), -1.0),
-  ]
-  var screen = screen_at("22:23", cold[..] + [reading("b1", fixtures.clock("22:20"), none)])
+  cold = [reading("h1", nights.clock("22:13"), -3.0), reading("h1", nights.clock("22:18"), -1.0)]
+  var screen = screen_at("22:23", cold[..] + [reading("b1", nights.clock("22:20"), none)])
   expect screen.row("Hollow").contains(" 5m ") and screen.row("Bench").contains(" 0m+ ")
 }
 
@@ -268,7 +266,7 @@ test "time left is unknown, and not ample, until there's a fit" {
 }
 
 test "the table tells a fan to check, a fan to stop and a cold block with none apart" {
-  now = fixtures.clock("07:00")
+  now = nights.clock("07:00")
   cases: List<(Temperature, Temperature, Text)> = [
     (3.0, 2.0, "fan can stop"),
     (-9.0, -8.0, "CHECK FAN: cold above"),
@@ -277,7 +275,7 @@ test "the table tells a fan to check, a fan to stop and a cold block with none a
     var screen = screen_at("22:23")
     var entries = ["h1", "h2"].map(sensor => reading(sensor, now, buds))
     entries += [reading("hp", now, pole), reading("b1", now, -5.0)]
-    screen.history = history_of(entries + [fixtures.fan_switch("Hollow", now - 60, true)])
+    screen.history = history_of(entries + [fan_switch("Hollow", now - 60, true)])
     screen.app.refresh(screen.history, now)
     expect screen.row("Hollow").ends_with(expected)
     expect screen.row("Bench").ends_with("at risk, has no fan")
@@ -285,7 +283,7 @@ test "the table tells a fan to check, a fan to stop and a cold block with none a
 }
 
 test "with two fans to start, the headline has the first, and counts each that will be late" {
-  now = fixtures.clock("22:23")
+  now = nights.clock("22:23")
   var screen = screen_at("22:23")
   screen.history = history_of(
     frosty_night(now).filter(entry => entry.event is not :reading("rp", _))
@@ -305,21 +303,16 @@ test "with two fans to start, the headline has the first, and counts each that w
 
 // A site whose blocks are "Row 0" and so on, each with a sensor that's named by its number.
 fn screen_of_rows(count: Int) -> Screen {
-  blocks = List.filled_by(
-    count,
-    i => "\{\"name\": \"Row {i}\", \"tolerates\": -2, \"sensors\": [\"{i}\"]}",
-  )
-  (start, _) = site_json.cut_text(`{"name": "Hollow"`)
-  site = Site.parse("{start}{blocks.join(",")}]}]}") catch e { panic("{e.reason}") }
-  app = App.new(site, Zone.new_utc(), History.new(), fixtures.clock("22:23"))
+  site =
+    site_of(List.filled_by(count, i => Block { name: "Row {i}", tolerates: -2, sensors: ["{i}"] }))
+  app = App.new(site, Zone.new_utc(), History.new(), nights.clock("22:23"))
   Screen { app, history: History.new(), session: ui.Session.new((80, 24)) }
 }
 
 // Lets a minute pass, in which this block is reported to be colder than any has been.
 fn Screen.chill(edit self, block: Int) {
   now = @app.now() + 1
-  colder =
-    Degrees.from_float(F64(fixtures.clock("22:23") - now), :half_up) else panic("it's finite")
+  colder = rounded(F64(nights.clock("22:23") - now))
   @history.add(reading("{block}", now, colder))
   @app.refresh(@history, now)
 }

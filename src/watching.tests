@@ -3,12 +3,15 @@ import system { FakeDisk }
 import zone { Zone }
 import extra/term_ui as ui
 import ./app { App }
-import ./fixtures { april_night, clear_night, clock, fan_switch, reading }
+import ./fixtures/nights {
+  by_hand, clear_night, clock, fan_switch, northern_night, reading, steady,
+}
+import ./fixtures/sites { block_with, site_of }
 import ./history { Entry }
 import ./log_line
 import ./logs { Logs }
 import ./report
-import ./site { Site }
+import ./site { Block, Site }
 import ./units { Minute, Temperature }
 import ./view
 
@@ -16,30 +19,13 @@ with Fs, Disk, FileInfo, FileControl = FakeDisk.new()
 
 // The blocks A and C share the pole p. `settings` goes among the fields of orchards.json.
 fn two_blocks(settings: Str = "") -> Site {
-  source = """
-    \{"unit": "C", "latitude": 45, "longitude": 0, {settings} "orchards": [
-      \{"name": "Home", "drive_minutes": 20, "blocks": [
-        \{"name": "A", "tolerates": -2.2, "sensors": ["a1"], "pole": "p", "minutes_to_fan": 5},
-        \{"name": "C", "tolerates": -2.2, "sensors": ["c1"], "pole": "p", "minutes_to_fan": 5}]}]}
-    """
-
-  Site.parse(source) catch e { panic("{e.reason}") }
+  site_of(["a1", "c1"].map(sensor => Block { ..block_with(sensor), pole: "p" }), settings)
 }
 
 fn log(entries: [Entry], file: Str = "home.csv") {
   for entry in entries {
     Fs.files.get_or_insert("logs/{file}", []).extend(log_line.write(entry, Zone.new_utc()))
   }
-}
-
-// Returns the same reading for each fifth minute.
-fn steady(sensor: Str, temperature: Temperature, from: Str, through: Str) -> List<Entry> {
-  var entries = List<Entry>()
-  for minute in clock(from)..=clock(through) by 5 {
-    entries.push(reading(sensor, minute, temperature))
-  }
-
-  entries
 }
 
 // Returns a working sensor's readings in a night that cools slowly.
@@ -146,7 +132,7 @@ test "the count begins with the first reading at or after sunset" {
   log(steady("p", 9.0, "12:03", "20:38") + cooling("a1", 9.0, "20:38"))
   var watch = started_at("20:37")
   expect watch.is_measured("A")
-  watch.catch_up(april_night().sunset + 120)
+  watch.catch_up(northern_night().sunset + 120)
   expect not watch.is_measured("A")
 }
 
@@ -202,7 +188,7 @@ test "a start that's undone in the same minute leaves the adviser where they wer
   var watch = with_a_fan_due()
   _ = watch.press("ff")
   watch.expect_to_show(["you're at base", "the fan in A, 25m away"])
-  expect watch.logs.history.fan_runs("A", april_night(), clock("03:50")).is_empty()
+  expect watch.logs.history.fan_runs("A", northern_night(), clock("03:50")).is_empty()
 
   _ = watch.press("\x1b[Bh\x1b[Aff")
   watch.expect_to_show(["you're at C", "the fan in A, 10m away"])
@@ -341,7 +327,7 @@ test "however lines are dated, just the sensors that are ahead are dead, as afte
 
 test "the estimate for a sensor that's ahead goes on from a colder reading by hand" {
   log(cooling("a1", 9.0, "03:00") + cooling("c1", 9.0, "02:00") + cooling("p", 12.0, "02:00"))
-  log([Entry { minute: clock("01:40"), event: :hand_reading("a1", -1.5) }])
+  log([by_hand("a1", clock("01:40"), -1.5)])
   var watch = started_at("02:00")
 
   // The night's fit alone gives -1.6, but that reading also steepens a1's own last 90 minutes, and
@@ -372,10 +358,7 @@ test "a stuck sensor's repeats don't hide the fall that's being read by hand" {
     steady("a1", 5.0, "18:40", "02:00") + cooling("c1", 9.0, "02:00") + cooling("p", 9.0, "02:00")
   )
   readings: List<(Text, Temperature)> = [("00:30", 2.5), ("01:15", 1.5), ("02:00", 0.5)]
-  log(readings.map(((time, shown)) => Entry {
-    minute: clock(time),
-    event: :hand_reading("a1", shown),
-  }))
+  log(readings.map(((time, shown)) => by_hand("a1", clock(time), shown)))
 
   var watch = started_at("02:00")
   expect watch.is_measured("A") and watch.row("A").contains("fan: leave by")

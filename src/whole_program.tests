@@ -3,7 +3,7 @@ import extra/tui
 import server/scenarios {
   HostProcess, becomes_true, main_host, power_loss, run_command, start_command, wait, write_file,
 }
-import ./fixtures { site_json }
+import ./fixtures/sites { site_json }
 import ./main
 
 fn screen(board: HostProcess) -> Text {
