@@ -1,15 +1,11 @@
 // These tests follow a round from the logs to the screen. The advice is worked out from readings,
 // but each fan's times are given, so that they stay put as the clock moves.
 import system { FakeDisk }
-import extra/term_ui as ui
-import ./details
 import ./fixtures/nights { clock, fan_switch, reading }
+import ./fixtures/screens { Screen, log, watching }
 import ./fixtures/sites { block_named, site_of_orchards }
 import ./history { Entry }
-import ./log_line
-import ./logs { Logs }
 import ./site { Orchard }
-import ./view
 
 with Fs, Disk, FileInfo, FileControl = FakeDisk.new()
 
@@ -38,135 +34,101 @@ fn two_orchards(fans: [Fan], to_south: Int = 20, roads: Str = "") -> Site {
   site_of_orchards(orchards, "\"dead_after_minutes\": 1440, \"roads\": [{roads}],")
 }
 
-fn log(entry: Entry) {
-  Fs.files.get_or_insert("logs/home.csv", []).extend(log_line.write(entry, Zone.new_utc()))
-}
-
 fn going(block: Str, time: Str) -> Entry { Entry { minute: clock(time), event: :departure(block) } }
 
-type Desk { app: App, logs: Logs, fans: List<Fan> }
-
-fn Desk.new(site: Site, fans: [Fan], now: Minute) -> Desk {
-  logs = Logs.new("logs", site, Zone.new_utc())
-  var desk = Desk { app: App.new(site, Zone.new_utc(), logs.history, now), logs, fans }
-  desk.catch_up(now)
-  desk
-}
-
-// It's 01:00, the adviser is at base, and every fan is one to start.
-fn desk_with(fans: [Fan], site: Site) -> Desk {
-  for one in fans {
-    log(reading("{one.block}-bud", clock("01:00"), -1.5))
-    log(reading("{one.block}-pole", clock("01:00"), 3.0))
-  }
-
-  Desk.new(site, fans, clock("01:00"))
-}
-
-fn desk_of(fans: [Fan]) -> Desk { desk_with(fans, two_orchards(fans)) }
-
-fn Desk.catch_up(edit self, now: Minute) {
-  @logs.sync(now)
-  Board { weather, rows, .. } = Board.of(@app.site, @logs.history, now)
+// Works out the board, and then gives each fan its times.
+fn refresh_with_times(edit app: App, history: History, now: Minute, fans: List<Fan>) {
+  Board { weather, rows, .. } = Board.of(app.site, history, now)
   var given = copy rows
   for edit row in given {
-    times = @fans.first_where(one => one.block == row.place.block) else panic("it has a fan")
+    times = fans.first_where(one => one.block == row.place.block) else panic("it has a fan")
     row.outlook.facts.due = times.due
     row.outlook.limit_at = times.limit
   }
 
-  @app.board = Board.of_rows(@app.site, @logs.history, weather, given)
-  @app.alarm.update(@app.board)
+  app.board = Board.of_rows(app.site, history, weather, given)
+  app.alarm.update(app.board)
 }
 
-fn Desk.wait_until(edit self, time: Str) { @catch_up(clock(time)) }
+// It's 01:00, the adviser is at base, and every fan is one to start.
+fn screen_with(fans: [Fan], site: Site) -> Screen {
+  for one in fans {
+    log([reading("{one.block}-bud", clock("01:00"), -1.5)])
+    log([reading("{one.block}-pole", clock("01:00"), 3.0)])
+  }
 
-// Returns the lines on the screen after these keys are typed, with single spaces.
-fn Desk.press(edit self, keys: Str) -> List<Text> {
-  var session = ui.Session.new((80, 24))
-  session.send_keys(keys)
-  frame = session.render((edit provider) => with ui.View = edit provider {
-    if view.show(edit @app, @logs.history) is some(event) {
-      @logs.record(Entry { minute: @app.now(), event })
-      @catch_up(@app.now())
-    }
-  })
-
-  frame.text().lines().map(line => line.words().list().join(" "))
+  watching(clock("01:00"), site, refresh_with_times(_, _, _, fans))
 }
 
-fn Desk.press_on(edit self, block: Str, keys: Str) {
-  @app.select(@app.board.rows.find_where(row => row.place.block == block) else panic("no block"))
+fn screen_of(fans: [Fan]) -> Screen { screen_with(fans, two_orchards(fans)) }
+
+fn Screen.wait_until(edit self, time: Str) { @catch_up(clock(time)) }
+
+fn Screen.press_on(edit self, block: Str, keys: Str) {
+  @choose(block)
   _ = @press(keys)
 }
 
-fn Desk.headline(edit self) -> Text { @press("")[1] }
+fn Screen.advises(edit self, block: Str, advice: Str) -> Bool { @row(block).ends_with(" {advice}") }
 
-fn Desk.shows(edit self, text: Str) -> Bool { @press("").any(line => line.contains(text)) }
-
-fn Desk.advises(edit self, block: Str, advice: Str) -> Bool {
-  @press("").any(line => line.starts_with("{block} ") and line.ends_with(" {advice}"))
-}
-
-fn Desk.expect_the_same_after_a_restart(edit self) {
-  var restarted = Desk.new(@app.site, @fans, @app.now())
-  restarted.app.select(@app.selected)
+fn Screen.expect_the_same_after_a_restart(edit self) {
+  var restarted = @restarted()
   expect restarted.press("") == @press("")
   expect restarted.app.board.stops() == @app.board.stops()
 }
 
-fn set_out_for_a() -> Desk {
-  var desk = desk_of(four_fans())
-  desk.wait_until("01:23")
-  desk.press_on("A", "g")
-  desk
+fn set_out_for_a() -> Screen {
+  var screen = screen_of(four_fans())
+  screen.wait_until("01:23")
+  screen.press_on("A", "g")
+  screen
 }
 
 const first_headline = "Leave by 01:23 (in 23m) to start the fan in A, 25m away."
 
 test "one orchard is finished first, and the table is still by time left" {
-  var desk = desk_of(four_fans())
-  expect desk.headline() == first_headline
-  expect desk.app.board.rows.map(row => row.place.block).join("") == "ABCD"
+  var screen = screen_of(four_fans())
+  expect screen.headline() == first_headline
+  expect screen.app.board.rows.map(row => row.place.block).join("") == "ABCD"
 }
 
 test "on the way, the adviser isn't called late" {
-  var desk = set_out_for_a()
+  var screen = set_out_for_a()
   expect Fs.files["logs/board.csv"].ends_with("T01:23:00+00:00,A,going\n")
-  desk.wait_until("01:35")
-  expect desk.headline() == "On the way to A, fan on at 01:48."
-  expect desk.press("")[0].ends_with("· on the way to A") and not desk.shows("ALARM")
-  expect desk.advises("A", "on the way") and desk.advises("C", "fan: leave by 01:48")
-  expect desk.shows("You're on the way")
-  desk.expect_the_same_after_a_restart()
+  screen.wait_until("01:35")
+  expect screen.headline() == "On the way to A, fan on at 01:48."
+  expect screen.lines()[0].ends_with("· on the way to A") and not screen.shows("ALARM")
+  expect screen.advises("A", "on the way") and screen.advises("C", "fan: leave by 01:48")
+  expect screen.shows("You're on the way")
+  screen.expect_the_same_after_a_restart()
 }
 
 test "after the expected minute they're at the block, and its fan is still to start" {
-  var desk = set_out_for_a()
-  desk.wait_until("01:48")
-  expect desk.headline() == "On the way to A, fan on at 01:48."
-    and not desk.shows("A needs its fan")
-  desk.wait_until("01:49")
-  expect desk.shows("you're at A") and desk.shows("ALARM (s silences): A needs its fan")
-  expect desk.headline() == "GO NOW to start the fan in A, 5m away. 1 fan will be late."
-  desk.expect_the_same_after_a_restart()
+  var screen = set_out_for_a()
+  screen.wait_until("01:48")
+  expect screen.headline() == "On the way to A, fan on at 01:48."
+    and not screen.shows("A needs its fan")
+  screen.wait_until("01:49")
+  expect screen.shows("you're at A") and screen.shows("ALARM (s silences): A needs its fan")
+  expect screen.headline() == "GO NOW to start the fan in A, 5m away. 1 fan will be late."
+  screen.expect_the_same_after_a_restart()
 }
 
 test "the next trip is from where the last one ended" {
-  var desk = set_out_for_a()
-  log(going("D", "01:48"))
-  desk.wait_until("01:49")
-  desk.press_on("B", "g")
-  expect desk.headline().starts_with("On the way to B, fan on at 02:39.")
+  var screen = set_out_for_a()
+  log([going("D", "01:48")])
+  screen.wait_until("01:49")
+  screen.press_on("B", "g")
+  expect screen.headline().starts_with("On the way to B, fan on at 02:39.")
 }
 
 test "going back to base calls a trip off" {
-  var desk = desk_of(four_fans())
-  desk.press_on("B", "g")
-  expect desk.headline() == "On the way to B, fan on at 01:25."
-  _ = desk.press("b")
-  expect desk.headline() == first_headline and desk.shows("you're at base")
-  desk.expect_the_same_after_a_restart()
+  var screen = screen_of(four_fans())
+  screen.press_on("B", "g")
+  expect screen.headline() == "On the way to B, fan on at 01:25."
+  _ = screen.press("b")
+  expect screen.headline() == first_headline and screen.shows("you're at base")
+  screen.expect_the_same_after_a_restart()
 }
 
 test "setting out late doesn't hide the fans that will be late, even the first" {
@@ -175,45 +137,45 @@ test "setting out late doesn't hide the fans that will be late, even the first" 
     ("02:16", "On the way to A, fan on at 02:41. 3 fans will be late."),
   )
 
-  var desk = desk_of(four_fans())
-  desk.wait_until(time)
-  desk.press_on("A", "g")
-  expect desk.headline() == headline
+  var screen = screen_of(four_fans())
+  screen.wait_until(time)
+  screen.press_on("A", "g")
+  expect screen.headline() == headline
 }
 
 test "g is only for a fan to start, and not while a trip is under way" {
-  var desk = desk_of(four_fans())
-  expect desk.shows("g go")
-  log(each(reading("A-pole", clock("01:30"), -1.0), going("B", "01:30")))
-  desk.wait_until("01:30")
-  before = desk.press("")
-  expect desk.press("g") == before and not desk.shows("g go")
+  var screen = screen_of(four_fans())
+  expect screen.shows("g go")
+  log([each(reading("A-pole", clock("01:30"), -1.0), going("B", "01:30"))])
+  screen.wait_until("01:30")
+  before = screen.press("")
+  expect screen.press("g") == before and not screen.shows("g go")
   expect not Fs.files.has("logs/board.csv")
 }
 
 test "a slip of f and a second departure leave a trip alone, and a start ends it" {
-  var desk = set_out_for_a()
-  desk.wait_until("01:30")
-  desk.press_on("C", "ff")
-  log(going("B", "01:30"))
-  desk.wait_until("01:30")
-  expect desk.headline() == "On the way to A, fan on at 01:48."
-  desk.expect_the_same_after_a_restart()
+  var screen = set_out_for_a()
+  screen.wait_until("01:30")
+  screen.press_on("C", "ff")
+  log([going("B", "01:30")])
+  screen.wait_until("01:30")
+  expect screen.headline() == "On the way to A, fan on at 01:48."
+  screen.expect_the_same_after_a_restart()
 
-  desk.wait_until("01:45")
-  desk.press_on("A", "f")
-  expect desk.shows("you're at A") and desk.advises("A", "fan running")
-  expect desk.headline() == "Leave by 01:48 (in 3m) to start the fan in C, 10m away."
-  desk.expect_the_same_after_a_restart()
+  screen.wait_until("01:45")
+  screen.press_on("A", "f")
+  expect screen.shows("you're at A") and screen.advises("A", "fan running")
+  expect screen.headline() == "Leave by 01:48 (in 3m) to start the fan in C, 10m away."
+  screen.expect_the_same_after_a_restart()
 }
 
 test "the night's end ends a trip" {
-  var desk = desk_of(four_fans())
-  log(going("A", "11:50"))
-  desk.wait_until("11:59")
-  expect desk.shows("on the way to A")
-  desk.catch_up(clock("11:59") + 1)
-  expect desk.shows("you're at base")
+  var screen = screen_of(four_fans())
+  log([going("A", "11:50")])
+  screen.wait_until("11:59")
+  expect screen.shows("on the way to A")
+  screen.catch_up(clock("11:59") + 1)
+  expect screen.shows("you're at base")
 }
 
 const called_off = "On the way to A, but don't start its fan."
@@ -224,34 +186,33 @@ test "the alarm rings if the fan that the adviser is going to is no longer one t
     (fan_switch("A", clock("01:30"), true), "fan running"),
   )
 
-  var desk = set_out_for_a()
-  log(news)
-  desk.wait_until("01:30")
-  expect desk.headline() == called_off and desk.advises("A", advice)
-  expect desk.shows("ALARM (s silences): A shouldn't have its fan started")
-  expect desk.advises("C", "fan: leave by 01:48")
-  desk.press_on("C", "")
-  reason = details.paragraphs(desk.app, desk.logs.history, desk.app.selected_row())[0].text
-  expect reason.ends_with("It's 10m from A.")
-  desk.expect_the_same_after_a_restart()
+  var screen = set_out_for_a()
+  log([news])
+  screen.wait_until("01:30")
+  expect screen.headline() == called_off and screen.advises("A", advice)
+  expect screen.shows("ALARM (s silences): A shouldn't have its fan started")
+  expect screen.advises("C", "fan: leave by 01:48")
+  screen.press_on("C", "")
+  expect screen.details()[0].ends_with("It's 10m from A.")
+  screen.expect_the_same_after_a_restart()
 }
 
 test "the fan is first again if it's again one to start, and a dead pole keeps its own alert" {
-  var desk = set_out_for_a()
-  log(reading("A-pole", clock("01:30"), none))
-  desk.wait_until("01:30")
-  expect desk.app.alarm.ringing().map(alert => alert.cause) == [:not_to_start, :pole_is_dead]
-  log(reading("A-pole", clock("01:35"), 3.1))
-  desk.wait_until("01:35")
-  expect desk.headline() == "On the way to A, fan on at 01:48." and not desk.shows("ALARM")
+  var screen = set_out_for_a()
+  log([reading("A-pole", clock("01:30"), none)])
+  screen.wait_until("01:30")
+  expect screen.app.alarm.ringing().map(alert => alert.cause) == [:not_to_start, :pole_is_dead]
+  log([reading("A-pole", clock("01:35"), 3.1)])
+  screen.wait_until("01:35")
+  expect screen.headline() == "On the way to A, fan on at 01:48." and not screen.shows("ALARM")
 }
 
 test "a trip to a fan that isn't to start doesn't hide the others that will be late" {
-  var desk = desk_of(four_fans())
-  log(fan_switch("A", clock("01:30"), true))
-  log(going("A", "01:30"))
-  desk.wait_until("01:30")
-  expect desk.headline() == "{called_off} 2 fans will be late."
+  var screen = screen_of(four_fans())
+  log([fan_switch("A", clock("01:30"), true)])
+  log([going("A", "01:30")])
+  screen.wait_until("01:30")
+  expect screen.headline() == "{called_off} 2 fans will be late."
 }
 
 type Doing = presses_g | presses_f | presses_h | presses_b | logs_going | logs_on | loses_its_pole
@@ -286,26 +247,26 @@ test "whatever is done, the board follows the adviser, and says just when a fan 
 ) {
   set_time_limit(120s)
   fans = four_fans()
-  var desk = desk_of(fans), now = clock("01:00")
+  var screen = screen_of(fans), now = clock("01:00")
   var at: Fan? = none, expected: Minute? = none, running = List<Fan>(), unmeasured = List<Fan>()
   for deed in deeds {
     now += deed.wait.minutes
     if expected is some(minute) and now > minute { expected = none }
-    desk.catch_up(now)
+    screen.catch_up(now)
 
     one = fans[deed.which]
     var sets_out = false
     match deed.doing {
       :presses_g => {
-        desk.press_on(one.block, "g")
+        screen.press_on(one.block, "g")
         sets_out = not running.has(one) and not unmeasured.has(one)
       }
       :logs_going => {
-        log(Entry { minute: now, event: :departure(one.block) })
+        log([Entry { minute: now, event: :departure(one.block) }])
         sets_out = true
       }
       :presses_f => {
-        desk.press_on(one.block, "f")
+        screen.press_on(one.block, "f")
         if running.has(one) {
           running.retain(other => other != one)
         } else {
@@ -314,32 +275,32 @@ test "whatever is done, the board follows the adviser, and says just when a fan 
         }
       }
       :presses_h => {
-        desk.press_on(one.block, "h")
+        screen.press_on(one.block, "h")
         (at, expected) = (one, none)
       }
       :presses_b => {
-        _ = desk.press("b")
+        _ = screen.press("b")
         (at, expected) = (none, none)
       }
       :logs_on => {
-        log(fan_switch(one.block, now, true))
+        log([fan_switch(one.block, now, true)])
         running.push(one)
       }
       :loses_its_pole => {
-        log(reading("{one.block}-pole", now, none))
+        log([reading("{one.block}-pole", now, none)])
         unmeasured.push(one)
       }
     }
 
     if sets_out and expected is none { (at, expected) = (one, now + minutes_between(at, one)) }
-    desk.catch_up(now)
-    lines = desk.press("")
+    screen.catch_up(now)
+    lines = screen.lines()
     place = at?.block else "base"
     expect lines[0].ends_with(if expected is none { "at {place}" } else { "the way to {place}" })
-    expect desk.app.board.journey?.expected == expected
+    expect screen.app.board.journey?.expected == expected
 
     to_start = fans.filter(other => not running.has(other) and not unmeasured.has(other))
-    expect desk.app.board.stops().map(trip => trip.machine.place.block).sorted()
+    expect screen.app.board.stops().map(trip => trip.machine.place.block).sorted()
       == to_start.map(other => other.block)
     is_on_time = match (at, expected) {
       (some(first), some(on)) => (on <= first.due or not to_start.has(first))
@@ -350,12 +311,13 @@ test "whatever is done, the board follows the adviser, and says just when a fan 
     expect lines[1].ends_with("will be late.") == not is_on_time
   }
 
-  desk.expect_the_same_after_a_restart()
+  screen.expect_the_same_after_a_restart()
 }
 
 // Returns the lines in the round's panel.
-fn Desk.round(edit self) -> List<Text> {
-  lines = @press(if @app.is_showing_round { "" } else { "v" })
+fn Screen.round(edit self) -> List<Text> {
+  if not @app.is_showing_round { _ = @press("v") }
+  lines = @lines()
   top = lines.find_where(line => line.contains("The round")) else panic("v shows the round")
   lines[top + 1..]
     .filter(line => line.starts_with("│"))
@@ -364,70 +326,70 @@ fn Desk.round(edit self) -> List<Text> {
 }
 
 test "v shows the round, and then the block again" {
-  var desk = desk_of(four_fans())
-  expect desk.round() == [
+  var screen = screen_of(four_fans())
+  expect screen.round() == [
     "A leave 01:23 25m on 01:48 due 02:40",
     "C leave 01:48 10m on 01:58 due 02:56",
     "B leave 01:58 50m on 02:48 due 02:48",
     "D leave 02:54 10m on 03:04 due 03:04",
   ]
 
-  expect not desk.shows("A, North")
-  _ = desk.press("\x1b[Bv")
-  expect desk.shows("B, South") and not desk.shows("The round")
+  expect not screen.shows("A, North")
+  _ = screen.press("\x1b[Bv")
+  expect screen.shows("B, South") and not screen.shows("The round")
 }
 
 test "a road shortens the round, and can be the quickest way from the base" {
   (fans, road) = (four_fans(), `{"from": "South", "to": "North", "minutes": 8}`)
-  var desk = desk_with(fans, two_orchards(fans, roads: road))
-  expect desk.headline() == "Leave by 01:55 (in 55m) to start the fan in A, 25m away."
-  expect desk.round().map(line => line[..1]).join("") == "ACBD"
-  expect desk.round()[2] == "B leave 02:30 18m on 02:48 due 02:48"
+  var screen = screen_with(fans, two_orchards(fans, roads: road))
+  expect screen.headline() == "Leave by 01:55 (in 55m) to start the fan in A, 25m away."
+  expect screen.round().map(line => line[..1]).join("") == "ACBD"
+  expect screen.round()[2] == "B leave 02:30 18m on 02:48 due 02:48"
 
-  var farther = desk_with(fans, two_orchards(fans, to_south: 40, roads: road))
+  var farther = screen_with(fans, two_orchards(fans, to_south: 40, roads: road))
   farther.press_on("B", "g")
   expect farther.round()[0] == "B left 01:00 33m on 01:33 due 02:48"
 }
 
-fn two_fans(limit_in_b: Str) -> Desk {
-  desk_of([
+fn two_fans(limit_in_b: Str) -> Screen {
+  screen_of([
     Fan { block: "A", is_north: true, due: clock("01:10"), limit: clock("03:00") },
     Fan { block: "B", is_north: false, due: clock("01:30"), limit: clock(limit_in_b) },
   ])
 }
 
 test "a block that's near its limit comes before a fan that's due sooner" {
-  var desk = two_fans("01:45")
-  expect desk.headline() == "GO NOW to start the fan in B, 25m away. 1 fan will be late."
-  expect desk.round()
+  var screen = two_fans("01:45")
+  expect screen.headline() == "GO NOW to start the fan in B, 25m away. 1 fan will be late."
+  expect screen.round()
     == ["B leave 01:00 25m on 01:25 due 01:30", "A leave 01:25 50m on 02:15 due 01:10 65m late"]
 }
 
 test "with no limit in reach, the fewest minutes late count, and not the fewest fans" {
-  var desk = two_fans("03:00")
-  expect desk.headline() == "GO NOW to start the fan in A, 25m away. 2 fans will be late."
-  expect desk.round() == [
+  var screen = two_fans("03:00")
+  expect screen.headline() == "GO NOW to start the fan in A, 25m away. 2 fans will be late."
+  expect screen.round() == [
     "A leave 01:00 25m on 01:25 due 01:10 15m late",
     "B leave 01:25 50m on 02:15 due 01:30 45m late",
   ]
 }
 
 test "the fan that's set out for is the first stop, and keys work beside the round" {
-  var desk = desk_of(four_fans())
-  before = desk.round()
-  desk.press_on("B", "g")
-  expect desk.round() == [
+  var screen = screen_of(four_fans())
+  before = screen.round()
+  screen.press_on("B", "g")
+  expect screen.round() == [
     "B left 01:00 25m on 01:25 due 02:48",
     "D leave 01:40 10m on 01:50 due 03:04",
     "A leave 01:50 50m on 02:40 due 02:40",
     "C leave 02:46 10m on 02:56 due 02:56",
   ]
 
-  _ = desk.press("b")
-  expect desk.round() == before
-  desk.wait_until("01:30")
-  desk.press_on("A", "g")
-  expect desk.round() == [
+  _ = screen.press("b")
+  expect screen.round() == before
+  screen.wait_until("01:30")
+  screen.press_on("A", "g")
+  expect screen.round() == [
     "A left 01:30 25m on 01:55 due 02:40",
     "C leave 01:55 10m on 02:05 due 02:56",
     "B leave 02:05 50m on 02:55 due 02:48 7m late",
@@ -436,43 +398,43 @@ test "the fan that's set out for is the first stop, and keys work beside the rou
 }
 
 test "the round says which fan a trip that overran makes late" {
-  var desk = set_out_for_a()
-  desk.wait_until("01:49")
-  expect desk.round().filter(line => line.ends_with("late"))
+  var screen = set_out_for_a()
+  screen.wait_until("01:49")
+  expect screen.round().filter(line => line.ends_with("late"))
     == ["B leave 02:04 50m on 02:54 due 02:48 6m late"]
 }
 
 test "a fan that's no longer one to start is off the round" {
-  var desk = set_out_for_a()
-  log(reading("A-pole", clock("01:30"), -1.0))
-  desk.wait_until("01:30")
-  expect desk.round().size == 3 and desk.round()[0] == "C leave 01:48 10m on 01:58 due 02:56"
+  var screen = set_out_for_a()
+  log([reading("A-pole", clock("01:30"), -1.0)])
+  screen.wait_until("01:30")
+  expect screen.round().size == 3 and screen.round()[0] == "C leave 01:48 10m on 01:58 due 02:56"
 }
 
 test "an empty round says so" {
-  var desk = two_fans("03:00")
-  for block in ["A", "B"] { desk.press_on(block, "f") }
-  expect desk.round() == ["The round is empty: no fan to start."]
+  var screen = two_fans("03:00")
+  for block in ["A", "B"] { screen.press_on(block, "f") }
+  expect screen.round() == ["The round is empty: no fan to start."]
 }
 
 // They fall due two minutes apart, North's and South's by turns.
-fn many_fans(count: Int) -> Desk {
-  desk_of(List.filled_by(count, i => fan("F{i}", i % 2 == 0, clock("04:00") + 2 * i)))
+fn many_fans(count: Int) -> Screen {
+  screen_of(List.filled_by(count, i => fan("F{i}", i % 2 == 0, clock("04:00") + 2 * i)))
 }
 
 test "twelve fans are reached in time, and the stops that don't fit are counted" {
-  var desk = many_fans(12)
-  expect desk.headline() == "Leave by 01:27 (in 27m) to start the fan in F0, 25m away."
-  expect desk.round().size == 10 and desk.round()[9] == "3 more"
-  expect desk.round()[8].starts_with("F5 ") and not desk.shows("late")
+  var screen = many_fans(12)
+  expect screen.headline() == "Leave by 01:27 (in 27m) to start the fan in F0, 25m away."
+  expect screen.round().size == 10 and screen.round()[9] == "3 more"
+  expect screen.round()[8].starts_with("F5 ") and not screen.shows("late")
 }
 
 test "a round that just fits is shown whole" {
-  var desk = many_fans(10)
-  expect desk.round().size == 10 and desk.round()[9].starts_with("F9 ")
+  var screen = many_fans(10)
+  expect screen.round().size == 10 and screen.round()[9].starts_with("F9 ")
 }
 
 test "a long name doesn't push a stop's times off its line" {
-  var desk = desk_of([fan("Long ".repeat(20).trim(), true, clock("01:10"))])
-  expect desk.round()[0].ends_with("… leave 01:00 25m on 01:25 due 01:10 15m late")
+  var screen = screen_of([fan("Long ".repeat(20).trim(), true, clock("01:10"))])
+  expect screen.round()[0].ends_with("… leave 01:00 25m on 01:25 due 01:10 15m late")
 }

@@ -1,10 +1,9 @@
 // These tests check what a reading by hand does to the projection.
-import ./fixtures/boards {
-  board_at, expect_no_milder, expect_to_leave, low_of, outlook_of, screen_at,
-}
+import ./fixtures/boards { board_at, expect_no_milder, expect_to_leave, low_of, outlook_of }
 import ./fixtures/nights {
   by_hand, clearing, clearing_night, clock, equator_clear, history_of, silent_after,
 }
+import ./fixtures/screens { screen_at }
 import ./fixtures/sites { equator_site }
 import ./history { Entry }
 import ./units { Degrees, Minute }
@@ -13,8 +12,8 @@ test "a warmer reading of a sensor that works leaves the headline and the row as
   site = equator_site(["a1"])
   expect_to_leave(board_at(clock("01:00"), site, clearing_night()), "A", about: "03:46", low: -2.6)
   (now, entered) = (clock(each("01:00", "01:30")), by_hand("a1", clock("01:00"), each(2.2, 3.5)))
-  expect screen_at(now, site, clearing_night() + [entered])[..4]
-    == screen_at(now, site, clearing_night())[..4]
+  expect screen_at(now, site, clearing_night() + [entered]).lines()[..4]
+    == screen_at(now, site, clearing_night()).lines()[..4]
 }
 
 test "a colder one counts" {

@@ -1,13 +1,14 @@
 // These tests follow a dead sensor's estimate through the night.
 import ./board { Board }
 import ./fixtures/boards {
-  board_at, expect_no_milder, expect_to_leave, is_about, low_of, outlook_of, screen_at,
+  board_at, expect_no_milder, expect_to_leave, is_about, low_of, outlook_of,
 }
 import ./fixtures/deaths { Air, Death, Evening }
 import ./fixtures/nights {
   by_hand, clearing, clock, equator_clear, equator_night, fan_switch, holding, hollow_night,
   last_night, reading, silent_after,
 }
+import ./fixtures/screens { screen_at }
 import ./fixtures/sites { equator_site }
 import ./history { Entry }
 import ./units { Degrees, Minute }
@@ -31,7 +32,7 @@ test "and the alarm rings once its fan is late" {
   (now, site) = (clock("05:00"), equator_site(["a1 a2"]))
   entries = each(hollow_is_silent(), hollow_is_stuck())
   expect is_about(outlook_of(board_at(now, site, entries), "A").facts.buds, -2.1)
-  screen = screen_at(now, site, entries)
+  screen = screen_at(now, site, entries).lines()
   expect screen[1] == "GO NOW to start the fan in A, 25m away. 1 fan will be late."
   expect screen.has("ALARM (s silences): A needs its fan")
 }
@@ -49,7 +50,9 @@ test "a fan stays on the round when its sensor dies under a sky that has cleared
     about: "03:46",
     low: -2.6,
   )
-  expect screen_at(clock("06:00"), site, entries)[1].starts_with("GO NOW to start the fan in A")
+  expect screen_at(clock("06:00"), site, entries)
+    .headline()
+    .starts_with("GO NOW to start the fan in A")
 }
 
 type Wait = Int where 0 <= it <= 690
@@ -100,7 +103,7 @@ test "starting one fan leaves an estimated block's on the round" {
   expect outlook_of(after, "B").facts.is_estimated
   expect_to_leave(after, "B", about: "04:02", low: -2.5)
 
-  expect screen_at(clock("04:15"), site, started)[1]
+  expect screen_at(clock("04:15"), site, started).headline()
     == "GO NOW to start the fan in B, 10m away. 1 fan will be late."
 
   // Once it's stopped, A's fan is to start again too.
@@ -119,7 +122,9 @@ test "nor does it warm a block whose sensor died tonight" {
   after = board_at(clock("03:00"), site, started)
   expect outlook_of(after, "B").facts.buds is some(buds) and buds <= -0.6
   expect_no_milder(after, before, "B")
-  expect screen_at(clock("05:55"), site, started)[1].starts_with("GO NOW to start the fan in B")
+  expect screen_at(clock("05:55"), site, started)
+    .headline()
+    .starts_with("GO NOW to start the fan in B")
 }
 
 fn switched(block: Str, on: Str, off: Str? = none) -> List<Entry> {

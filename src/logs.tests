@@ -1,6 +1,7 @@
 import system { FakeDisk }
 import tasks
 import ./fixtures/nights { clock, fan_switch, northern_night }
+import ./fixtures/screens { append, log }
 import ./fixtures/sites { small_site }
 import ./units { Temperature }
 import ./wording
@@ -24,8 +25,6 @@ fn Logs.has_heard_of(self, sensor: Str) -> Bool {
 fn Logs.is_fan_on(self) -> Bool {
   @history.fan_runs("Hollow", northern_night(), clock("22:10")).any(run => run.until is none)
 }
-
-fn append(name: Str, text: Str) { Fs.files.get_or_insert("logs/{name}", []).extend(text) }
 
 test "every CSV file is followed as it grows" {
   var logs = opened()
@@ -192,12 +191,11 @@ fn Step.entry(self) -> Entry {
 test "whoever wrote what, and in whatever order, a restart shows the same night" (steps: Steps) {
   var logs = opened(), second = opened()
   for step in steps {
-    line = log_line.write(step.entry(), Zone.new_utc())
     match step.writer {
       :adviser => logs.record(step.entry())
       :second_board => second.record(step.entry())
-      :early_logger => append("a.csv", line)
-      :late_logger => append("z.csv", line)
+      :early_logger => log([step.entry()], "a.csv")
+      :late_logger => log([step.entry()], "z.csv")
     }
 
     second.catch_up()
@@ -222,7 +220,7 @@ test "lines that are read together count as if they'd been added one at a time" 
   for lines in looks {
     for line in lines {
       name = "{line.file.name}.csv"
-      append(name, log_line.write(line.step.entry(), Zone.new_utc()))
+      log([line.step.entry()], name)
       expected.add(line.step.entry(), if line.file is :board { none } else { name })
     }
 
@@ -318,17 +316,9 @@ test "only an arrival, or the adviser's own start that stands, moves them" (deed
         logs.record(Entry { minute: now, event: :arrival(to) })
         moves.push(Move { to })
       }
-      :logs_on | :logs_off => {
-        append(
-          "z.csv",
-          log_line.write(fan_switch(block, now, deed.doing is :logs_on), Zone.new_utc()),
-        )
-      }
+      :logs_on | :logs_off => log([fan_switch(block, now, deed.doing is :logs_on)], "z.csv")
       :logs_here => {
-        append(
-          "z.csv",
-          log_line.write(Entry { minute: now, event: :arrival(block) }, Zone.new_utc()),
-        )
+        log([Entry { minute: now, event: :arrival(block) }], "z.csv")
         moves.push(Move { to: block })
       }
       :a_minute_passes => {}

@@ -1,17 +1,15 @@
 // These tests follow a dead sensor that's read by hand.
 import system { FakeDisk }
-import zone { Zone }
 import ./board { Board }
-import ./fixtures/boards { board_at, expect_to_leave, is_about, low_of, outlook_of, screen_at }
+import ./fixtures/boards { board_at, expect_to_leave, is_about, low_of, outlook_of }
 import ./fixtures/deaths { Air, Death, Evening }
 import ./fixtures/nights {
   by_hand, clearing, clearing_night, clock, equator_night, fan_switch, history_of, holding,
   hollow_night, logging, reading, silent_after, through,
 }
+import ./fixtures/screens { log, screen_at, watching }
 import ./fixtures/sites { equator_site }
 import ./history { Entry }
-import ./log_line
-import ./logs { Logs }
 import ./units { Degrees, Minute, Temperature }
 
 with Fs, Disk, FileInfo, FileControl = FakeDisk.new()
@@ -27,7 +25,7 @@ test "the fan stays on the round when a true reading lapses" {
     expect_to_leave(board_at(clock(time), site, entries), "A", about: "03:31", low: -2.8)
   }
 
-  screen = screen_at(clock("05:55"), site, entries)
+  screen = screen_at(clock("05:55"), site, entries).lines()
   expect screen[1].starts_with("GO NOW to start the fan in A")
   expect screen.has("ALARM (s silences): A needs its fan")
 }
@@ -44,21 +42,13 @@ test "a reading that's colder than the estimate doesn't make all safe" {
 
 test "and a restart shows the same" {
   site = equator_site(["a1"])
-  for entry in through(clock("01:00"), clearing("a1"))
-      + through(clock("03:00"), clearing("ap", 4.0)) {
-    Fs.files.get_or_insert("logs/home.csv", []).extend(log_line.write(entry, Zone.new_utc()))
-  }
+  log(through(clock("01:00"), clearing("a1")) + through(clock("03:00"), clearing("ap", 4.0)))
+  var running = watching(clock("02:35"), site)
+  running.record([by_hand("a1", clock("02:35"), -0.3)])
+  running.catch_up(clock("03:00"))
 
-  var running = Logs.new("logs", site, Zone.new_utc())
-  running.sync(clock("02:35"))
-  running.record(by_hand("a1", clock("02:35"), -0.3))
-  now = clock("03:00")
-  running.sync(now)
-
-  var restarted = Logs.new("logs", site, Zone.new_utc())
-  restarted.sync(now)
-  board = Board.of(site, restarted.history, now)
-  expect board.rows == Board.of(site, running.history, now).rows
+  board = running.restarted().app.board
+  expect board.rows == running.app.board.rows
   expect_to_leave(board, "A", about: "03:29", low: -2.7)
 }
 
@@ -67,9 +57,9 @@ test "a warmer reading still sets the number" {
   (standing, lapsed) =
     (board_at(clock("02:35"), site, entries), board_at(clock("03:00"), site, entries))
   expect outlook_of(standing, "A").facts.buds == 3.0 and is_about(low_of(standing, "A"), 0.6)
-  expect screen_at(clock("02:35"), site, entries)[1].starts_with("All safe.")
+  expect screen_at(clock("02:35"), site, entries).headline().starts_with("All safe.")
   expect outlook_of(lapsed, "A").facts.is_estimated and is_about(low_of(lapsed, "A"), 0.6)
-  expect screen_at(clock("03:00"), site, entries)[3].ends_with("keep watch")
+  expect screen_at(clock("03:00"), site, entries).lines()[3].ends_with("keep watch")
 }
 
 test "a silent hollow goes on cooling as a hollow once it's read" {
@@ -80,7 +70,7 @@ test "a silent hollow goes on cooling as a hollow once it's read" {
     expect_to_leave(board_at(clock(time), site, entries), "A", about: "03:00", low: -3.1)
   }
 
-  expect screen_at(clock("03:15"), site, entries)[1]
+  expect screen_at(clock("03:15"), site, entries).headline()
     == "GO NOW to start the fan in A, 25m away. 1 fan will be late."
 }
 
@@ -119,7 +109,7 @@ test "a sensor that works again lets go of its steeper curve" {
 
   entries = silent_and_read("02:35", -0.3) + cloudy
   expect low_of(board_at(clock("05:00"), site, entries), "A") == -0.7
-  expect screen_at(clock("05:00"), site, entries)[1].starts_with("All safe.")
+  expect screen_at(clock("05:00"), site, entries).headline().starts_with("All safe.")
 }
 
 test "it does so at once, while the reading still stands" {

@@ -1,12 +1,9 @@
-// A Session runs the view with no terminal.
-import zone { Zone }
-import ./fixtures/nights { clear_night, fan_switch, history_of, reading, rounded }
+import ./fixtures/nights { clear_night, fan_switch, reading, rounded }
+import ./fixtures/screens { Screen, screen_at }
 import ./fixtures/sites { site_json, site_of, small_site }
 import ./history { Entry, History }
 import ./site { Block, Site }
 import ./units { Degrees, Minute, Temperature }
-
-type Screen { app: App, history: History, session: ui.Session }
 
 // The Hollow is under a strong inversion, the Ridge is under none, and the Bench is mild.
 fn frosty_night(now: Minute) -> List<Entry> {
@@ -22,32 +19,13 @@ fn frosty_night(now: Minute) -> List<Entry> {
   curves.flat_map(((sensor, start, rate)) => clear_night(sensor, start, rate, now))
 }
 
-fn screen_at(time: Str, more: [Entry] = []) -> Screen {
+fn frosty_screen(time: Str, more: [Entry] = [], site: Site = small_site()) -> Screen {
   now = nights.clock(time)
-  history = history_of(frosty_night(now) + more)
-  app = App.new(small_site(), Zone.new_utc(), history, now)
-  Screen { app, history, session: ui.Session.new((80, 24)) }
-}
-
-// Returns the text on the screen after these keys are typed.
-fn Screen.press(edit self, keys: Str) -> Text {
-  @session.send_keys(keys)
-  frame = @session.render((edit provider) => with ui.View = edit provider {
-    if show(edit @app, @history) is some(event) {
-      @history.add(Entry { minute: @app.now(), event })
-      @app.refresh(@history, @app.now())
-    }
-  })
-
-  frame.text()
-}
-
-fn Screen.lines(edit self) -> List<Text> {
-  @press("").lines().map(line => line.words().list().join(" "))
+  screen_at(now, site, frosty_night(now) + more)
 }
 
 test "the board gives the time left and the advice for each block" {
-  var screen = screen_at("22:23")
+  var screen = frosty_screen("22:23")
   expect screen.lines()[..6] == [
     "Sat 10 Apr 22:23 · sunrise 05:22 · falling 0.8°C in 1h · you're at base",
     "Leave by 23:30 (in 1h07) to start the fan in Hollow, 9m away.",
@@ -59,7 +37,7 @@ test "the board gives the time left and the advice for each block" {
 }
 
 test "a fan that's overdue is called for at once" {
-  var screen = screen_at("01:58")
+  var screen = frosty_screen("01:58")
   expect screen.lines()[1] == "GO NOW to start the fan in Hollow, 9m away. 1 fan will be late."
   expect screen.lines()[3].contains("NONE") and screen.lines()[3].ends_with("GO NOW: start fan")
 }
@@ -71,9 +49,8 @@ test "the headline and the alarm turn at the time to leave, and a minute later t
     (72, "GO NOW to start the fan in Hollow, 1h16 away.", true),
     (73, "GO NOW to start the fan in Hollow, 1h17 away. 1 fan will be late.", true),
   ] {
-    var screen = screen_at("22:23")
     site = Site.parse(site_json.replace(`"drive_minutes": 5`, "\"drive_minutes\": {drive}"))
-    screen.app = App.new(site, Zone.new_utc(), screen.history, screen.app.now())
+    var screen = frosty_screen("22:23", site: site)
     expect screen.lines()[1] == headline and screen.press("").contains("ALARM") == is_ringing
     expect screen.lines()[3].ends_with("GO NOW: start fan") == is_ringing
     expect screen.details()[0].ends_with("can have the fan on is 23:40.") == (drive == 73)
@@ -81,21 +58,21 @@ test "the headline and the alarm turn at the time to leave, and a minute later t
 }
 
 test "a block with a dead sensor is marked, and the word safe is gone" {
-  var screen = screen_at("22:23", [reading("b1", nights.clock("22:20"), none)])
-  screen.app.refresh(screen.history, nights.clock("22:20"))
+  var screen = frosty_screen("22:23", [reading("b1", nights.clock("22:20"), none)])
+  screen.catch_up(nights.clock("22:20"))
   expect screen.lines()[5].contains(" est ") and not screen.press("").contains("safe")
 }
 
 test "the selection follows its block when the order changes" {
-  var screen = screen_at("22:23")
+  var screen = frosty_screen("22:23")
   _ = screen.press("\x1b[B")
-  screen.history.add(reading("b1", screen.app.now(), -9.0))
-  screen.app.refresh(screen.history, screen.app.now())
+  screen.record([reading("b1", screen.app.now(), -9.0)])
+  screen.catch_up(screen.app.now())
   expect screen.app.selected == 2 and screen.app.selected_row().outlook.block.name == "Ridge"
 }
 
 test "f marks the selected fan as started, and then as stopped" {
-  var screen = screen_at("22:23")
+  var screen = frosty_screen("22:23")
   started = screen.press("f")
   expect started.contains("fan running") and started.contains("No fan to start")
   expect screen.press("fb").contains("fan: leave by 23:30")
@@ -103,29 +80,29 @@ test "f marks the selected fan as started, and then as stopped" {
 }
 
 test "h and b move the adviser, which changes when to leave" {
-  var screen = screen_at("22:23")
+  var screen = frosty_screen("22:23")
   expect screen.press("\x1b[Bh").contains("you're at Ridge")
   expect screen.lines()[1] == "Leave by 23:04 (in 41m) to start the fan in Hollow, 35m away."
   expect screen.press("b").contains("Leave by 23:30")
 }
 
 test "a reading by hand stands in for a dead sensor" {
-  var screen = screen_at("22:23")
-  screen.app.refresh(screen.history, nights.clock("23:00"))
+  var screen = frosty_screen("22:23")
+  screen.catch_up(nights.clock("23:00"))
   expect screen.press("").contains("air unmeasured")
   expect screen.press("r\x1b[B\x1b[B3.5\r").contains("fan: leave by")
-  expect screen.history.measured("hp", nights.clock("23:00"), 0) == 3.5
+  expect screen.history().measured("hp", nights.clock("23:00"), 0) == 3.5
 }
 
 test "a reading that isn't a temperature is refused" {
-  var screen = screen_at("22:23")
+  var screen = frosty_screen("22:23")
   expect screen.press("r{each("", "q", "99", "1,5")}\r").contains("Type a number from -60 to 60.")
   expect not screen.press("\x1b").contains("A reading in")
-  expect screen.history == screen_at("22:23").history
+  expect screen.history() == frosty_screen("22:23").history()
 }
 
 test "no keys and no size of screen cause a panic" (choices: List<u8>, columns: u8, rows: u8) {
-  var screen = screen_at("22:23")
+  var screen = frosty_screen("22:23")
   screen.session.resize((Int(columns), Int(rows) / 4))
   _ = screen.press("")
   for choice in choices.first_items(12) {
@@ -137,12 +114,8 @@ test "no keys and no size of screen cause a panic" (choices: List<u8>, columns: 
   expect screen.app.selected < 3
 }
 
-fn Screen.details(self) -> List<Text> {
-  details.paragraphs(@app, @history, @app.selected_row()).map(paragraph => paragraph.text)
-}
-
 test "the details give the reason for the advice" {
-  var screen = screen_at("22:23")
+  var screen = frosty_screen("22:23")
   expect screen.press("").contains("Hollow, Home")
   expect screen.details() == [
     "The buds reach their limit at 01:10. Have the fan on by 23:39. It's 9m from you.",
@@ -156,18 +129,18 @@ test "the details give the reason for the advice" {
 }
 
 test "the details name a dead sensor, and give the night's record" {
-  var screen = screen_at("22:23")
+  var screen = frosty_screen("22:23")
   _ = screen.press("f")
-  screen.app.refresh(screen.history, nights.clock("22:50"))
+  screen.catch_up(nights.clock("22:50"))
   expect screen.details()[1] == "h1 DEAD (estimated -0.4), h2 DEAD (estimated 0.6), hp DEAD"
   expect screen.details()[3].ends_with("A sensor was dead for 11m.")
   expect screen.details()[4] == "Fan on since 22:23."
 }
 
 test "the chart has the readings, the projection and the limit" {
-  screen = screen_at("22:23")
+  screen = frosty_screen("22:23")
   var frame = tui.Frame.new((36, 6))
-  chart.draw(edit frame, screen.app, screen.history, screen.app.selected_row().outlook)
+  chart.draw(edit frame, screen.app, screen.history(), screen.app.selected_row().outlook)
   expect frame.text().lines() == [
     "      buds  projected  pole  limit",
     "  6.9  ⠠⡀⠒⠤⠤⠤⣀⣀⣀",
@@ -180,12 +153,12 @@ test "the chart has the readings, the projection and the limit" {
 
 // Moves on to a later time, with every sensor still reporting.
 fn Screen.wait_until(edit self, time: Str) {
-  for entry in frosty_night(nights.clock(time)) { @history.add(entry) }
-  @app.refresh(@history, nights.clock(time))
+  @record(frosty_night(nights.clock(time)))
+  @catch_up(nights.clock(time))
 }
 
 test "the alarm rings when it's time to leave, until it's silenced or the fan is started" {
-  var screen = screen_at("22:23")
+  var screen = frosty_screen("22:23")
   expect not screen.press("").contains("ALARM")
   screen.wait_until("23:38")
   expect screen.press("").contains("ALARM (s silences): Hollow needs its fan")
@@ -195,10 +168,10 @@ test "the alarm rings when it's time to leave, until it's silenced or the fan is
 }
 
 test "silencing one alert doesn't silence the next" {
-  var screen = screen_at("23:38")
+  var screen = frosty_screen("23:38")
   _ = screen.press("s")
   for sensor in ["hp", "b1"] {
-    screen.history.add(reading(sensor, nights.clock("23:39"), none))
+    screen.record([reading(sensor, nights.clock("23:39"), none)])
   }
 
   screen.wait_until("23:39")
@@ -209,45 +182,40 @@ test "silencing one alert doesn't silence the next" {
 }
 
 test "? explains the columns and the keys" {
-  var screen = screen_at("22:23")
+  var screen = frosty_screen("22:23")
   expect screen.press("?").contains("What its buds tolerate.")
   expect not screen.press(each("?", "\x1b")).contains("What its buds tolerate.")
 }
 
 test "all of the help fits the screen, with no line broken" {
-  var screen = screen_at("22:23")
+  var screen = frosty_screen("22:23")
   shown = screen.press("?")
   for line in help_text.lines() { expect shown.contains(line) }
   for key in ["g      Record", "v      Show", "close"] { expect shown.contains(key) }
 }
 
 test "every key that's offered is in sight" {
-  var screen = screen_at("22:23")
+  var screen = frosty_screen("22:23")
   expect screen.lines()[23].contains("g go") and screen.lines()[23].ends_with("q quit")
 }
 
 test "a block that its fan will carry through the night has no time left to show" {
-  var screen = screen_at("22:23", [fan_switch("Hollow", nights.clock("22:00"), true)])
-  for sensor in ["h1", "h2", "hp"] {
-    screen.history.add(reading(sensor, nights.clock("22:24"), 5.0))
-  }
+  var screen = frosty_screen("22:23", [fan_switch("Hollow", nights.clock("22:00"), true)])
+  for sensor in ["h1", "h2", "hp"] { screen.record([reading(sensor, nights.clock("22:24"), 5.0)]) }
 
   screen.wait_until("22:24")
   expect screen.lines()[4] == "Hollow 5.0 -2.0 0.5 - 0.0 0m fan running"
 }
 
 test "before there's a fit, an estimated block gets no reassurance" {
-  screen = screen_at("18:50", [reading("h2", nights.clock("18:49"), none)])
+  screen = frosty_screen("18:50", [reading("h2", nights.clock("18:49"), none)])
   expect screen.app.selected_row().outlook.facts.is_estimated
   expect screen.details()[0] == "A fit needs half an hour of readings after sunset."
 }
 
-fn Screen.row(edit self, block: Str) -> Text {
-  @lines().first_where(line => line.starts_with(block)) else panic("{block} has a row")
-}
-
 test "a dead pole marks its block as estimated too" {
-  var screen = screen_at("22:23", [reading("hp", nights.clock("22:24"), none)])
+  var screen = frosty_screen("22:23")
+  screen.record([reading("hp", nights.clock("22:24"), none)])
   screen.wait_until("22:24")
   expect screen.row("Hollow").starts_with("Hollow 0.0 est ")
   expect screen.row("Hollow").ends_with("? 0m no fan: air unmeasured")
@@ -256,12 +224,12 @@ test "a dead pole marks its block as estimated too" {
 test "Below is the minutes under the block's own limit, with a plus if some went unseen" {
   // From 22:13 to 22:18 the Hollow is under its limit, and until 22:23 it's under 0.
   cold = [reading("h1", nights.clock("22:13"), -3.0), reading("h1", nights.clock("22:18"), -1.0)]
-  var screen = screen_at("22:23", cold[..] + [reading("b1", nights.clock("22:20"), none)])
+  var screen = frosty_screen("22:23", cold[..] + [reading("b1", nights.clock("22:20"), none)])
   expect screen.row("Hollow").contains(" 5m ") and screen.row("Bench").contains(" 0m+ ")
 }
 
 test "time left is unknown, and not ample, until there's a fit" {
-  var screen = screen_at("18:50")
+  var screen = frosty_screen("18:50")
   expect screen.row("Bench") == "Bench 10.7 -2.0 ? ? - 0m keep watch"
 }
 
@@ -272,11 +240,9 @@ test "the table tells a fan to check, a fan to stop and a cold block with none a
     (-9.0, -8.0, "CHECK FAN: cold above"),
   ]
   for (pole, buds, expected) in cases {
-    var screen = screen_at("22:23")
     var entries = ["h1", "h2"].map(sensor => reading(sensor, now, buds))
     entries += [reading("hp", now, pole), reading("b1", now, -5.0)]
-    screen.history = history_of(entries + [fan_switch("Hollow", now - 60, true)])
-    screen.app.refresh(screen.history, now)
+    var screen = screen_at(now, small_site(), entries + [fan_switch("Hollow", now - 60, true)])
     expect screen.row("Hollow").ends_with(expected)
     expect screen.row("Bench").ends_with("at risk, has no fan")
   }
@@ -284,20 +250,15 @@ test "the table tells a fan to check, a fan to stop and a cold block with none a
 
 test "with two fans to start, the headline has the first, and counts each that will be late" {
   now = nights.clock("22:23")
-  var screen = screen_at("22:23")
-  screen.history = history_of(
-    frosty_night(now).filter(entry => entry.event is not :reading("rp", _))
-      + [reading("rp", now, 9.0)]
-  )
-
-  screen.app.refresh(screen.history, now)
+  entries = frosty_night(now).filter(entry => entry.event is not :reading("rp", _))
+  var screen = screen_at(now, small_site(), entries + [reading("rp", now, 9.0)])
   expect screen.lines()[1] == "Leave by 23:30 (in 1h07) to start the fan in Hollow, 9m away."
   _ = screen.press("\x1b[B")
   expect screen.details()[0].ends_with("It's 35m from the fan before it.")
 
   // Both are past their limits, for 9 and 44 minutes this way round, and for 26 and 61 the other.
-  for sensor in ["h1", "r1"] { screen.history.add(reading(sensor, now, -3.0)) }
-  screen.app.refresh(screen.history, now)
+  for sensor in ["h1", "r1"] { screen.record([reading(sensor, now, -3.0)]) }
+  screen.catch_up(now)
   expect screen.lines()[1] == "GO NOW to start the fan in Hollow, 9m away. 2 fans will be late."
 }
 
@@ -305,16 +266,15 @@ test "with two fans to start, the headline has the first, and counts each that w
 fn screen_of_rows(count: Int) -> Screen {
   site =
     site_of(List.filled_by(count, i => Block { name: "Row {i}", tolerates: -2, sensors: ["{i}"] }))
-  app = App.new(site, Zone.new_utc(), History.new(), nights.clock("22:23"))
-  Screen { app, history: History.new(), session: ui.Session.new((80, 24)) }
+  screen_at(nights.clock("22:23"), site, [])
 }
 
 // Lets a minute pass, in which this block is reported to be colder than any has been.
 fn Screen.chill(edit self, block: Int) {
   now = @app.now() + 1
   colder = rounded(F64(nights.clock("22:23") - now))
-  @history.add(reading("{block}", now, colder))
-  @app.refresh(@history, now)
+  @record([reading("{block}", now, colder)])
+  @catch_up(now)
 }
 
 test "the coldest of many blocks stays at the top when the selected one sinks" {
@@ -328,7 +288,7 @@ test "the coldest of many blocks stays at the top when the selected one sinks" {
 }
 
 test "logs that can't be read don't crowd the blocks off the screen" {
-  var screen = screen_at("22:23")
+  var screen = frosty_screen("22:23")
   screen.app.warnings = List.filled_by(10, i => "Can't read {i}.csv")
   expect screen.lines()[3].starts_with("Hollow ")
 }
@@ -378,7 +338,7 @@ test "a block that doesn't fit is counted, and the arrows bring it to the last l
 }
 
 test "warnings that don't fit are counted" {
-  var screen = screen_at("22:23")
+  var screen = frosty_screen("22:23")
   screen.app.warnings = ["one", "two", "three"]
   expect screen.lines()[20..23] == ["one", "two", "three"]
   screen.app.warnings.push("four")

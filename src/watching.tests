@@ -1,19 +1,14 @@
 // These tests follow a night from the loggers' files to the screen.
 import system { FakeDisk }
-import zone { Zone }
-import extra/term_ui as ui
-import ./app { App }
 import ./fixtures/nights {
   by_hand, clear_night, clock, fan_switch, northern_night, reading, steady,
 }
+import ./fixtures/screens { Screen, log, watching }
 import ./fixtures/sites { block_with, site_of }
 import ./history { Entry }
-import ./log_line
-import ./logs { Logs }
 import ./report
 import ./site { Block, Site }
 import ./units { Minute, Temperature }
-import ./view
 
 with Fs, Disk, FileInfo, FileControl = FakeDisk.new()
 
@@ -22,58 +17,16 @@ fn two_blocks(settings: Str = "") -> Site {
   site_of(["a1", "c1"].map(sensor => Block { ..block_with(sensor), pole: "p" }), settings)
 }
 
-fn log(entries: [Entry], file: Str = "home.csv") {
-  for entry in entries {
-    Fs.files.get_or_insert("logs/{file}", []).extend(log_line.write(entry, Zone.new_utc()))
-  }
-}
-
 // Returns a working sensor's readings in a night that cools slowly.
 fn cooling(sensor: Str, at_sunset: F64, through: Str) -> List<Entry> {
   clear_night(sensor, at_sunset, 0.2, clock(through))
 }
 
-type Watch { app: App, logs: Logs }
+fn started_at(time: Str, site: Site = two_blocks()) -> Screen { watching(clock(time), site) }
 
-fn started(now: Minute, site: Site) -> Watch {
-  var logs = Logs.new("logs", site, Zone.new_utc())
-  logs.sync(now)
-  var watch = Watch { app: App.new(site, Zone.new_utc(), logs.history, now), logs }
-  watch.catch_up(now)
-  watch
-}
+fn Screen.is_measured(edit self, block: Str) -> Bool { not @row(block).contains(" est ") }
 
-fn started_at(time: Str, site: Site = two_blocks()) -> Watch { started(clock(time), site) }
-
-fn Watch.catch_up(edit self, now: Minute) {
-  @logs.sync(now)
-  @app.refresh(@logs.history, now)
-  @app.warnings = @logs.warnings()
-}
-
-// Returns the lines on the screen after these keys are typed, with single spaces.
-fn Watch.press(edit self, keys: Str) -> List<Text> {
-  var session = ui.Session.new((80, 24))
-  session.send_keys(keys)
-  frame = session.render((edit provider) => with ui.View = edit provider {
-    if view.show(edit @app, @logs.history) is some(event) {
-      @logs.record(Entry { minute: @app.now(), event })
-      @catch_up(@app.now())
-    }
-  })
-
-  frame.text().lines().map(line => line.words().list().join(" "))
-}
-
-fn Watch.shows(edit self, text: Str) -> Bool { @press("").any(line => line.contains(text)) }
-
-fn Watch.row(edit self, block: Str) -> Text {
-  @press("").first_where(line => line.starts_with("{block} ")) else panic("{block} has a row")
-}
-
-fn Watch.is_measured(edit self, block: Str) -> Bool { not @row(block).contains(" est ") }
-
-fn Watch.is_safe(edit self, block: Str) -> Bool { @row(block).ends_with(" safe") }
+fn Screen.is_safe(edit self, block: Str) -> Bool { @row(block).ends_with(" safe") }
 
 // a1 cools to 0.5 at 00:55, and the others work until 03:05.
 fn log_the_evening() {
@@ -137,8 +90,8 @@ test "the count begins with the first reading at or after sunset" {
 }
 
 // Returns the report's rows, without the night's date and the orchard.
-fn Watch.record(self) -> List<Text> {
-  record = report.cold_record(@app.site, @logs.history, @app.now())
+fn Screen.report(self) -> List<Text> {
+  record = report.cold_record(@app.site, @history(), @app.now())
   record.lines()[1..].map(line => Text(line.trim_prefix("2027-04-10,Home,")))
 }
 
@@ -146,18 +99,18 @@ test "a stuck sensor's minutes are on record as dead, from its first repeat unti
   log_the_evening()
   log(steady("a1", 0.4, "01:00", "03:00") + [reading("a1", clock("03:05"), 0.3)])
   var watch = started_at("03:10")
-  expect watch.record() == ["A,-2.2,0,0.3,125,0", "C,-2.2,0,4.5,0,0"]
+  expect watch.report() == ["A,-2.2,0,0.3,125,0", "C,-2.2,0,4.5,0,0"]
   expect watch.row("A").contains(" 0m+ ") and watch.shows("dead for 125m")
 }
 
 test "a sensor that moves just in time leaves no mark on the record" {
   log_the_evening()
   log(steady("a1", 0.4, "01:00", "02:55") + [reading("a1", clock("03:00"), 0.3)])
-  expect started_at("03:10").record()[0] == "A,-2.2,0,0.3,0,0"
+  expect started_at("03:10").report()[0] == "A,-2.2,0,0.3,0,0"
 }
 
 // The adviser is at base, and A's fan is due in 24 minutes.
-fn with_a_fan_due() -> Watch {
+fn with_a_fan_due() -> Screen {
   log(cooling("a1", 3.65, "03:38") + cooling("c1", 9.0, "03:38") + cooling("p", 9.0, "03:38"))
   watch = started_at("03:50")
   expect watch.app.board.trips[0].machine.due == clock("03:50") + 24
@@ -165,8 +118,8 @@ fn with_a_fan_due() -> Watch {
 }
 
 // Checks this board, and one that's started afresh.
-fn Watch.expect_to_show(edit self, texts: [Str]) {
-  var restarted = started(@app.now(), @app.site)
+fn Screen.expect_to_show(edit self, texts: [Str]) {
+  var restarted = @restarted()
   for text in texts { expect @shows(text) and restarted.shows(text) }
 }
 
@@ -188,7 +141,7 @@ test "a start that's undone in the same minute leaves the adviser where they wer
   var watch = with_a_fan_due()
   _ = watch.press("ff")
   watch.expect_to_show(["you're at base", "the fan in A, 25m away"])
-  expect watch.logs.history.fan_runs("A", northern_night(), clock("03:50")).is_empty()
+  expect watch.history().fan_runs("A", northern_night(), clock("03:50")).is_empty()
 
   _ = watch.press("\x1b[Bh\x1b[Aff")
   watch.expect_to_show(["you're at C", "the fan in A, 10m away"])
@@ -254,9 +207,9 @@ test "a reading by hand stands alone for a pole or a bud sensor that's ahead" {
 
 test "the record of a sensor that's ahead goes by its lines' own times" {
   log(cooling("a1", 1.0, "02:00") + cooling("c1", 9.0, "02:00"))
-  on_time = started_at("02:00").record()
+  on_time = started_at("02:00").report()
   log([reading("a1", clock("03:00"), -9.0)])
-  expect started_at("02:00").record() == on_time
+  expect started_at("02:00").report() == on_time
 }
 
 table Span  | minutes: Int {
@@ -319,8 +272,8 @@ test "however lines are dated, just the sensors that are ahead are dead, as afte
       entry.minute - now > if entry.event is :reading(_, _) { 1440 } else { 5 }
     })
 
-    var restarted = started(now, two_blocks())
-    expect watch.logs.history == restarted.logs.history
+    var restarted = watch.restarted()
+    expect watch.history() == restarted.history()
     expect watch.app.warnings == restarted.app.warnings
   }
 }
@@ -341,7 +294,7 @@ test "a stuck sensor's flat fit doesn't make safe a block whose own sensor has o
   log([reading("c1", clock("02:00"), -1.0)])
   var watch = started_at("02:00")
   expect watch.row("C").ends_with("keep watch")
-  expect watch.press("\x1b[B").any(line => line.contains("The fit has only dead sensors"))
+  expect watch.press("\x1b[B").contains("The fit has only dead sensors")
 }
 
 test "nor does one that flattens the fit of a night whose cooling has only paused" {
