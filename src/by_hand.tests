@@ -35,7 +35,7 @@ test "and doesn't put the fan off later on" {
 
 type Sensor = a1 | a2 | b1
 type Offset = Degrees where -4.0 <= it <= 4.0
-type Evening = Int where 30 <= it <= 600
+type MinutesAfterEight = Int where 30 <= it <= 600
 type Ago = Int where 0 <= it <= 100
 
 // It's `offset` from what its sensor showed, `ago` minutes before the board is looked at.
@@ -51,7 +51,7 @@ fn Check.entry(self, now: Minute, logged: [Entry]) -> Entry? {
 test "no reading by hand of a sensor that works makes a Low warmer, or a fan due later" (
   check: Check,
   others: [Check?; 2],
-  minutes: Evening,
+  minutes: MinutesAfterEight,
   silence: Silence?,
   is_clear: Bool,
   is_seldom: Bool,

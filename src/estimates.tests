@@ -3,7 +3,7 @@ import ./board { Board }
 import ./fixtures/boards {
   board_at, expect_no_milder, expect_to_leave, is_about, low_of, outlook_of,
 }
-import ./fixtures/deaths { Air, Death, Evening }
+import ./fixtures/deaths { Air, DarkTime, Death, last_change }
 import ./fixtures/nights {
   by_hand, clearing, clock, equator_clear, equator_night, fan_switch, holding, hollow_night,
   last_night, reading, silent_after,
@@ -56,6 +56,7 @@ test "a fan stays on the round when its sensor dies under a sky that has cleared
 }
 
 type Wait = Int where 0 <= it <= 690
+type DeathTonight = Death where it is :falls_silent | :logs_faults | :sticks | :jumps_and_sticks
 
 // Checks that a block is no warmer than an `earlier` board projected it to be. From there on it may
 // be a tenth off, since an estimate is rounded before it's projected. `rounding` allows for that
@@ -71,13 +72,13 @@ fn expect_to_keep_cooling(board: Board, earlier: Board, block: Str, rounding: De
 
 test "however a sensor dies, it's never estimated warmer than where it was heading" (
   airs: [Air; 3],
-  death: Death,
-  dies: Evening,
+  death: DeathTonight,
+  dies: DarkTime,
   wait: Wait,
 ) {
-  (site, last) = (equator_site(["a1", "b1 b2"]), clock("19:00") + 5 * dies)
+  (site, last) = (equator_site(["a1", "b1 b2"]), dies.minute())
   night = airs[0].entries("a1") + airs[1].entries("b1") + airs[2].entries("b2")
-  (entries, changed) = death.befall("a1", last, night)
+  (entries, changed) = (death.befall("a1", last, night), last_change("a1", last, night))
   board = board_at(min(last + wait, equator_night().coldest()), site, entries)
   if outlook_of(board, "A").spots[0].is_measured { return }
   expect_to_keep_cooling(board, board_at(changed, site, entries), "A")
@@ -168,7 +169,7 @@ type Lift = Degrees where 0 <= it <= 3.0
 
 // A fan warms its block by `lift` from the minute that it's started, and for good.
 data Run { minutes: Gap?, lift: Lift }
-type Past = died_tonight(Death, Evening) | died_last_night | never_logged
+type DeathOnTime = Death where it is not :runs_ahead
 
 // A reading by hand that lapses `before` minutes ahead of the first fan.
 data Visit { before: Gap, found: Found }
@@ -189,7 +190,8 @@ fn Run.entries(self, block: Str, start: Minute, logged: [Entry]) -> List<Entry> 
 
 test "whatever fans are started, a dead sensor goes on cooling as it was projected to" (
   airs: [Air; 4],
-  past: Past,
+  death: DeathOnTime,
+  dies: DarkTime,
   runs: [Run; 2],
   times: (Wait, Gap, Wait),
   lapsed: Visit?,
@@ -197,11 +199,7 @@ test "whatever fans are started, a dead sensor goes on cooling as it was project
   site = equator_site(["a1 a2", "b1", "c1"])
   var night = List<Entry>()
   for i, sensor in ["a1", "a2", "b1", "c1"] { night += airs[i].entries(sensor) }
-  var logged = match past {
-    :died_tonight(death, dies) => death.befall("b1", clock("19:00") + 5 * dies, night).0
-    :died_last_night => last_night(night) + silent_after(clock("12:00"), "b1", night)
-    :never_logged => silent_after(clock("12:00"), "b1", night)
-  }
+  var logged = death.befall("b1", dies.minute(), night)
 
   // C's fan is started after A's, and perhaps in the same minute.
   first = min(clock("19:00") + times.0, equator_night().coldest())

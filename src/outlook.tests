@@ -1,3 +1,4 @@
+import ./fixtures/deaths { Death }
 import ./fixtures/nights {
   by_hand, clear_night, clock, fan_switch, history_of, northern_night, reading, rounded,
 }
@@ -197,9 +198,7 @@ test "a sensor that's put out late, in a lull, doesn't make another block safe" 
 
 // A textbook night that goes on showing what it did `sticks` minutes after sunset.
 fn sticking(sensor: Str, at_sunset: F64, sticks: Int, until: Minute) -> List<Entry> {
-  number = at_sunset - 0.4 * F64(sticks).sqrt()
-  clear_night(sensor, at_sunset, 0.4, after_sunset(sticks) - 1)
-    + clear_night(sensor, number, 0.0, until).filter(entry => entry.minute >= after_sunset(sticks))
+  Death.sticks.befall(sensor, after_sunset(sticks), clear_night(sensor, at_sunset, 0.4, until))
 }
 
 // h1 is truly at -1.0 by 400 minutes after sunset, and shows 3.9.
@@ -236,18 +235,19 @@ test "a site's only bud sensor is found to be stuck" {
 
 // In readings after sunset. A fit needs the first seven.
 type Onset = Int where 7 <= it <= 115
-type Fate = works | falls_silent(Onset) | sticks(Onset) | sticks_and_falls_silent(Onset)
+type QuietDeath = Death where it is :falls_silent | :sticks | :sticks_and_falls_silent
 
-test "however its sensors die, the board keeps track of a textbook night" (fates: [Fate; 4]) {
+test "however its sensors die, the board keeps track of a textbook night" (
+  deaths: [(QuietDeath, Onset)?; 4],
+) {
   (site, now) = (small_site(), after_sunset(600))
   places = [("h1", 6.0), ("h2", 7.5), ("b1", 11.0), ("r1", 8.0)]
   var entries = List<Entry>()
   for i, (sensor, start) in places {
-    entries += match fates[i] {
-      :works => clear_night(sensor, start, 0.4, now)
-      :falls_silent(onset) => clear_night(sensor, start, 0.4, after_sunset(onset * 5))
-      :sticks(onset) => sticking(sensor, start, onset * 5, now)
-      :sticks_and_falls_silent(onset) => sticking(sensor, start, onset * 5, now - 20)
+    night = clear_night(sensor, start, 0.4, now)
+    entries += match deaths[i] {
+      some((death, onset)) => death.befall(sensor, after_sunset(onset * 5), night)
+      none => night
     }
   }
 
@@ -261,8 +261,7 @@ test "however its sensors die, the board keeps track of a textbook night" (fates
     expect error < if spot.is_measured { 2.2 } else { 0.4 }
 
     // One that dies in the first hour, before the hollows fill, may be taken for the coldest.
-    is_unlearned =
-      fates[i] is :falls_silent(7..=12) | :sticks(7..=12) | :sticks_and_falls_silent(7..=12)
+    is_unlearned = deaths[i] is some((_, 7..=12))
     expect error > -0.4 + if is_unlearned { 6.0 - start } else { 0.0 }
   }
 }
@@ -304,9 +303,9 @@ test "the time that's left runs down between readings" {
 }
 
 type Beat = Int where 1 <= it <= 12
-type Evening = Int where 120 <= it <= 380
+type SinceSunset = Int where 120 <= it <= 380
 
-test "however seldom a logger reports, its fan isn't due late" (beat: Beat, minutes: Evening) {
+test "however seldom a logger reports, its fan isn't due late" (beat: Beat, minutes: SinceSunset) {
   now = after_sunset(minutes)
   rules = Rules { ..small_site().rules, dead_after: 60 }
   site = Site { ..small_site(), rules }

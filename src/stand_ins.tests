@@ -2,7 +2,7 @@
 import system { FakeDisk }
 import ./board { Board }
 import ./fixtures/boards { board_at, expect_to_leave, is_about, low_of, outlook_of }
-import ./fixtures/deaths { Air, Death, Evening }
+import ./fixtures/deaths { Air, DarkTime, Death, last_change }
 import ./fixtures/nights {
   by_hand, clearing, clearing_night, clock, equator_night, fan_switch, history_of, holding,
   hollow_night, logging, reading, silent_after, through,
@@ -149,7 +149,6 @@ test "a sensor keeps to what was shown at a reading that was taken before it pro
   expect_as_steep(board, earlier, clock("22:45"), 2.5)
 }
 
-type Fate = dies(Death) | never_logs | runs_ahead
 type Gap = Int where 1 <= it <= 150
 type Offset = Degrees where -4.0 <= it <= 4.0
 type Wait = Int where 0 <= it <= 120
@@ -159,22 +158,20 @@ type Fan = own | other
 // air. They may then start a fan, in the same minute.
 data Visit { gap: Gap, offset: Offset, starts: Fan? }
 
-// Returns the entries with a1 dead after `last`, and when it last changed, if that counts.
-fn Fate.befall(self, last: Minute, night: [Entry]) -> (List<Entry>, Minute?) {
-  match self {
-    :never_logs => (silent_after(clock("12:00"), "a1", night), none)
-    :runs_ahead => (copy night, none)
-    :dies(death) => {
-      (entries, changed) = death.befall("a1", last, night)
-      (entries, if death is :sticks { death.befall("a1", changed - 5, night).1 } else { changed })
-    }
+// Returns when a1 last changed before it died after `last`, if that counts.
+fn last_sound_change(death: Death, last: Minute, night: [Entry]) -> Minute? {
+  changed = last_change("a1", last, night)
+  match death {
+    :falls_silent | :logs_faults | :jumps_and_sticks => changed
+    :sticks | :sticks_and_falls_silent => last_change("a1", changed - 5, night)
+    :died_last_night | :never_logs | :runs_ahead => none
   }
 }
 
-fn Fate.board(self, now: Minute, entries: [Entry]) -> Board {
-  var history = history_of(through(now, entries))
-  if self is :runs_ahead { history.add(reading("a1", clock("11:00"), 9.0)) }
-  Board.of(equator_site(["a1", "b1"]), history, now)
+// A line that's dated 11:00 was logged ahead of its time, so it's there all night.
+fn drawn_board(now: Minute, entries: [Entry]) -> Board {
+  logged = entries.filter(entry => entry.minute <= now or entry.minute == clock("11:00"))
+  Board.of(equator_site(["a1", "b1"]), history_of(logged), now)
 }
 
 // Checks that A falls from a reading by at least as much as an `earlier` board had it fall over the
@@ -190,31 +187,31 @@ fn expect_as_steep(board: Board, earlier: Board, read_at: Minute, found: Degrees
 
 test "however a dead sensor is read, it cools as steeply as at its last change and each reading" (
   airs: [Air; 2],
-  fate: Fate,
-  dies: Evening,
+  death: Death,
+  dies: DarkTime,
   visits: [Visit; 3],
   wait: Wait,
 ) {
-  (last, night) = (clock("19:00") + 5 * dies, airs[0].entries("a1") + airs[1].entries("b1"))
-  (logged, changed) = fate.befall(last, night)
+  (last, night) = (dies.minute(), airs[0].entries("a1") + airs[1].entries("b1"))
+  (logged, changed) = (death.befall("a1", last, night), last_sound_change(death, last, night))
   air = history_of(night).logged["a1"]
-  var entries = copy logged, shown = [changed].filter_map(minute => fate.board(try minute, logged))
+  var entries = copy logged, shown = [changed].filter_map(minute => drawn_board(try minute, logged))
   var read_at = last
   for visit in visits {
     read_at += visit.gap
     if read_at > equator_night().coldest() { return }
     found = (air.at(read_at, 5) else panic("the air is drawn all night")) + visit.offset
     entries.push(by_hand("a1", read_at, found))
-    shown.push(fate.board(read_at, entries))
+    shown.push(drawn_board(read_at, entries))
     if visit.starts is some(fan) {
       entries.push(fan_switch(if fan is :own { "A" } else { "B" }, read_at, true))
-      shown.push(fate.board(read_at, entries))
+      shown.push(drawn_board(read_at, entries))
     }
 
     // A sensor passes for working for a while after it falls silent or sticks.
     is_silent = history_of(logged).logged.get("a1")?.at(read_at, 15) is none
     for now in [read_at, min(read_at + wait, equator_night().coldest())] {
-      board = fate.board(now, entries)
+      board = drawn_board(now, entries)
       if not is_silent and not board.weather.distrusted.has("a1") { continue }
       if now <= read_at + 15 { expect outlook_of(board, "A").facts.buds == found }
       for earlier in shown { expect_as_steep(board, earlier, read_at, found) }
