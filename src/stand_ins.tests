@@ -1,4 +1,5 @@
 // These tests follow a dead sensor that's read by hand.
+import io
 import system { FakeDisk }
 import ./board { Board }
 import ./fixtures/boards { board_at, expect_to_leave, is_about, low_of, outlook_of }
@@ -147,6 +148,31 @@ test "a sensor keeps to what was shown at a reading that was taken before it pro
   board = board_at(clock("23:30"), site, entries)
   expect earlier.weather.distrusted.is_empty() and board.weather.distrusted.has("a1")
   expect_as_steep(board, earlier, clock("22:45"), 2.5)
+}
+
+// Checks that A's curve is far too steep at 02:30, until a reading's line is taken out of the log.
+fn expect_to_be_mended_by_removing(time: Str) {
+  var screen = watching(clock("02:30"), equator_site(["a1 a2"]))
+  expect low_of(screen.app.board, "A") is some(low) and low < -20
+  expect screen.headline().starts_with("GO NOW")
+
+  kept = io.read_text("logs/board.csv").lines().filter(line => not line.contains("T{time}:"))
+  io.save("logs/board.csv", kept.map(line => "{line}\n").join(""))
+  screen.catch_up(clock("02:30"))
+  expect_to_leave(screen.app.board, "A", about: "03:02", low: -3.1)
+}
+
+test "a mistyped reading keeps the curve too steep, until its line is removed" {
+  log(through(clock("02:30"), silent_after(clock("23:00"), "a1", hollow_night())))
+  readings: List<(Text, Temperature)> = [("00:00", -14.0), ("00:01", 1.4), ("02:30", -0.5)]
+  log(readings.map(((time, found)) => by_hand("a1", clock(time), found)), "board.csv")
+  expect_to_be_mended_by_removing("00:00")
+}
+
+test "so does a true one that's taken soon after the sensor jumped" {
+  log(through(clock("02:30"), holding("a1", -9.0, clock("23:05"), clock("08:00"), hollow_night())))
+  log([by_hand("a1", clock("23:30"), 1.8), by_hand("a1", clock("02:30"), -0.5)], "board.csv")
+  expect_to_be_mended_by_removing("23:30")
 }
 
 type Gap = Int where 1 <= it <= 150

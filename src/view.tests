@@ -1,6 +1,8 @@
-import ./fixtures/nights { clear_night, fan_switch, reading, rounded }
+import ./fixtures/nights {
+  clear_night, clearing, clearing_night, equator_clear, fan_switch, reading, rounded,
+}
 import ./fixtures/screens { Screen, screen_at }
-import ./fixtures/sites { site_json, site_of, small_site }
+import ./fixtures/sites { equator_site, site_json, site_of, small_site }
 import ./history { Entry, History }
 import ./site { Block, Site }
 import ./units { Degrees, Minute, Temperature }
@@ -343,4 +345,38 @@ test "warnings that don't fit are counted" {
   expect screen.lines()[20..23] == ["one", "two", "three"]
   screen.app.warnings.push("four")
   expect screen.lines()[20..23] == ["one", "two", "2 more warnings, which --report lists"]
+}
+
+test "the top line follows the night from before sunset until the cooling is over" {
+  (time, expected) = each(
+    ("17:00", "sunset 18:11 · no fit yet, °C"),
+    ("06:33", "sunrise 06:04 · falling 0.0°C in 1h"),
+    ("06:34", "sunrise 06:04 · cooling is over, °C"),
+  )
+
+  var screen = screen_at(nights.clock(time), equator_site(["a1"]), clearing_night())
+  expect screen.lines()[0].contains(expected)
+}
+
+test "after a fan has run, the details say that the air is settling, and when it ran" {
+  entries = equator_clear("a1", 11.1, 0.3)
+    + equator_clear("ap", 15.1, 0.3)
+    + [fan_switch("A", nights.clock("01:00"), true), fan_switch("A", nights.clock("02:00"), false)]
+  var settling = screen_at(nights.clock("02:15"), equator_site(["a1"]), entries)
+  expect settling.row("A").ends_with(" keep watch")
+  expect settling.details().has("The air is still settling after the fan.")
+  expect settling.details().has("Fan on 01:00 to 02:00.")
+
+  var settled = screen_at(nights.clock("02:30"), equator_site(["a1"]), entries)
+  expect settled.row("A").ends_with(" safe")
+}
+
+test "a click on a row chooses its block" {
+  entries = clearing_night() + clearing("b1", 3.0) + clearing("bp", 7.0)
+  var screen = screen_at(nights.clock("01:00"), equator_site(["a1", "b1"]), entries)
+  expect screen.lines()[4].starts_with("B ") and screen.shows("A, Home")
+
+  // The left button goes down and up in the second column of the fifth line.
+  expect screen.press("\x1b[<0;2;5M\x1b[<0;2;5m").contains("B, Home")
+  expect screen.details().has("Runs 1.5° warmer than the average.")
 }

@@ -1,10 +1,12 @@
 // These tests follow a night from the loggers' files to the screen.
 import system { FakeDisk }
+import ./fixtures/boards { board_at, expect_to_leave, is_about, low_of, outlook_of }
 import ./fixtures/nights {
-  by_hand, clear_night, clock, fan_switch, northern_night, reading, steady,
+  by_hand, clear_night, clearing_night, clock, equator_clear, fan_switch, holding, northern_night,
+  reading, steady, through,
 }
-import ./fixtures/screens { Screen, log, watching }
-import ./fixtures/sites { block_with, site_of }
+import ./fixtures/screens { Screen, log, screen_at, watching }
+import ./fixtures/sites { block_with, equator_site, site_of }
 import ./history { Entry }
 import ./report
 import ./site { Block, Site }
@@ -333,4 +335,30 @@ test "a line that was dated ahead counts toward being stuck, once its time has c
 
   // These three readings fit a fall of over 2 degrees since 22:05.
   expect not watch.is_measured("A") and watch.app.warnings.is_empty()
+}
+
+test "a log that's rotated, hidden or in a subfolder isn't read, or warned of" {
+  now = clock("01:00")
+  log(through(now, clearing_night()))
+  for file in ["a.csv.1", ".b.csv", "old/c.csv"] { log([reading("a1", now, -9.0)], file) }
+  watch = watching(now, equator_site(["a1"]))
+  expect outlook_of(watch.app.board, "A").facts.buds == 1.0 and watch.app.warnings.is_empty()
+  expect_to_leave(watch.app.board, "A", about: "03:46", low: -2.6)
+}
+
+test "in Fahrenheit, a sensor is stuck once it has missed a fall of 3.6 degrees" {
+  blocks = ["a1", "b1"].map(sensor => block_with(sensor, tolerates: 28.0))
+  site = site_of(blocks, `"stuck_after_minutes": 1440,`, :fahrenheit, :equator)
+  night = [("a1", 52.0), ("ap", 59.0), ("b1", 52.0), ("bp", 59.0)].flat_map(
+    ((sensor, at_sunset)) => equator_clear(sensor, at_sunset, 0.9)
+  )
+  entries = holding("a1", 36.7, clock("23:00"), clock("08:00"), night)
+
+  var early = screen_at(clock("01:00"), site, entries)
+  expect early.row("A").starts_with("A 36.7 28.0 ") and early.is_safe("A")
+
+  board = board_at(clock("01:45"), site, entries)
+  facts = outlook_of(board, "A").facts
+  expect facts.is_estimated and is_about(facts.buds, 32.8) and is_about(low_of(board, "A"), 27.4)
+  expect board.trip_to("A") is not none
 }
