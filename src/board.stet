@@ -1,12 +1,14 @@
 // The whole board at one minute. It depends only on the site, the history and the time.
+import ./drives { Drives }
 import ./exposure { Exposure }
 import ./history { History }
 import ./journey { Journey }
-import ./outlook { Outlook, Weather }
+import ./outlook { Outlook }
 import ./round { Machine, Place, Trip }
 import ./site { Block, Orchard, Site, gate_of }
+import ./survey { Survey }
 import ./units { Degrees, Minute }
-import ./drives { Drives }
+import ./weather { Weather }
 
 pub data Row { place: Place, outlook: Outlook, exposure: Exposure }
 
@@ -23,27 +25,28 @@ pub data Board {
 }
 
 pub fn Board.of(site: Site, history: History, now: Minute) -> Board {
-  claim result.weather.now == now and identical(result.weather, Weather.of(site, history, now))
+  claim result.weather.now == now
+    and identical(result.weather, Survey.of(site, history, now).weather)
 
   // There's one row for each block, and all of it is that block's own, for tonight.
   claim has_every_block(result.rows, site)
   claim every row in result.rows { row.keeps_rules(site, history, result.weather) }
-  claim every row in result.rows { row.is_its_own(site, history, result.weather) }
+  claim every row in result.rows { row.is_its_own(site, history, Survey.of(site, history, now)) }
 
   // No block is listed above one that has less time left.
   claim is_by_time_left(result.rows)
 
   claim result.has_its_round(site, history)
 
-  weather = Weather.of(site, history, now)
-  unordered = every_row(site, history, weather)
+  survey = Survey.of(site, history, now)
+  unordered = every_row(site, history, survey)
   spec before = unordered
-  board = Board.of_rows(site, history, weather, unordered)
+  board = Board.of_rows(site, history, survey.weather, unordered)
   prove every row in board.rows {
     any given in before { identical(row, given) }
   }
 
-  prove every row in board.rows { row.keeps_rules(site, history, weather) }
+  prove every row in board.rows { row.keeps_rules(site, history, survey.weather) }
   board
 }
 
@@ -240,27 +243,29 @@ spec fn fans_to_start(rows: [Row]) -> [Machine] {
   })
 }
 
-fn every_row(site: Site, history: History, weather: Weather) -> List<Row> {
+fn every_row(site: Site, history: History, survey: Survey) -> List<Row> {
+  proved require survey.is_of(site, history)
   claim has_every_block(result, site)
-  claim every row in result { row.keeps_rules(site, history, weather) }
-  claim every row in result { row.is_its_own(site, history, weather) }
+  claim every row in result { row.keeps_rules(site, history, survey.weather) }
+  claim every row in result { row.is_its_own(site, history, survey) }
 
   site.orchards.flat_map(orchard => {
-    orchard.blocks.map(block => Row.of(site, history, weather, orchard, block))
+    orchard.blocks.map(block => Row.of(site, history, survey, orchard, block))
   })
 }
 
-fn Row.of(site: Site, history: History, weather: Weather, orchard: Orchard, block: Block) -> Row {
+fn Row.of(site: Site, history: History, survey: Survey, orchard: Orchard, block: Block) -> Row {
+  proved require survey.is_of(site, history)
   claim result.outlook.block == block and is_place_of(result.place, site, orchard, block)
-  claim result.keeps_rules(site, history, weather)
+  claim result.keeps_rules(site, history, survey.weather)
   claim if site.orchards.has(orchard) and orchard.blocks.has(block) {
-    result.is_its_own(site, history, weather)
+    result.is_its_own(site, history, survey)
   }
 
   Row {
     place: place_of(site, orchard, block),
-    outlook: Outlook.of(site, history, weather, block),
-    exposure: Exposure.of(history, block, weather.night, weather.now, site.rules),
+    outlook: Outlook.of(site, history, survey, block),
+    exposure: Exposure.of(history, block, survey.weather.night, survey.weather.now, site.rules),
   }
 }
 
@@ -272,11 +277,13 @@ spec fn Row.keeps_rules(self, site: Site, history: History, weather: Weather) ->
 }
 
 // So all that `Outlook.of` and `Exposure.of` claim is true of the row.
-spec fn Row.is_its_own(self, site: Site, history: History, weather: Weather) -> Bool {
+spec fn Row.is_its_own(self, site: Site, history: History, survey: Survey) -> Bool {
   opaque
   block = @outlook.block
-  identical(@outlook, Outlook.of(site, history, weather, block))
-    and @exposure == Exposure.of(history, block, weather.night, weather.now, site.rules)
+  survey.is_of(site, history)
+    and identical(@outlook, Outlook.of(site, history, survey, block))
+    and @exposure
+      == Exposure.of(history, block, survey.weather.night, survey.weather.now, site.rules)
     and any orchard in site.orchards {
       orchard.blocks.has(block) and is_place_of(@place, site, orchard, block)
     }

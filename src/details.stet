@@ -3,7 +3,8 @@ import extra/tui { Run, Style }
 import ./app { App }
 import ./board { Row }
 import ./history { History }
-import ./outlook { Outlook, Spot }
+import ./outlook { Outlook }
+import ./spot { Spot }
 import ./wording { clock, degrees, span }
 
 pub fn paragraphs(app: App, history: History, row: Row) -> List<Run> {
@@ -16,7 +17,7 @@ pub fn paragraphs(app: App, history: History, row: Row) -> List<Run> {
     },
   ]
 
-  for fact in [hollow(app, outlook), endured(row), fan_runs(app, history, outlook)] {
+  for fact in [hollow(outlook), endured(row), fan_runs(app, history, outlook)] {
     if fact is some(text) { runs.push(Run { text }) }
   }
 
@@ -84,9 +85,8 @@ fn describe(spot: Spot) -> Text {
   if spot.is_measured { "{spot.sensor} {shown}" } else { "{spot.sensor} DEAD (estimated {shown})" }
 }
 
-fn hollow(app: App, outlook: Outlook) -> Text? {
-  offset =
-    try outlook.block.sensors.filter_map(sensor => app.board.weather.hollows.offset(sensor)).min()
+fn hollow(outlook: Outlook) -> Text? {
+  offset = try outlook.spots.filter_map(spot => spot.offset).min()
   "Runs {offset.abs()}° {if offset < 0 { "colder" } else { "warmer" }} than the average."
 }
 

@@ -6,11 +6,12 @@ import ./evidence { Evidence, Testimony }
 import ./heading { Heading }
 import ./history { FanRun, History }
 import ./hollows { Lessons }
-import ./outlook { Weather }
 import ./site { Site }
 import ./stirring { Stirring, settled_at }
 import ./stuck
+import ./trust { fit_weather }
 import ./units { Minute }
+import ./weather { Weather }
 
 // The sensors whose estimates keep to each minute.
 type Bounds = Map<Minute, Set<Text>>
@@ -29,7 +30,7 @@ pub fn of_missing(
   if missing.is_empty() { return estimates }
 
   for minute, sensors in last_changes(evidence, missing, present) {
-    then = Weather.fit(site, history, evidence, present.stirring, night, minute)
+    then = fit_weather(site, history, evidence, present.stirring, night, minute)
     for sensor in sensors { estimates[sensor] += carried(evidence[sensor], then, sensor) }
   }
 
@@ -37,7 +38,7 @@ pub fn of_missing(
   bounds[now] = Set.of(missing)
   for minute, sensors in bounds {
     stirring = present.stirring.before(minute)
-    then = Weather.fit(site, history, evidence, stirring, night, minute)
+    then = fit_weather(site, history, evidence, stirring, night, minute)
     suggestions = lessons.hollows(evidence, stirring, minute)
       .estimates(evidence, stirring, minute, then.distrusted)
     for sensor in sensors {
@@ -113,7 +114,7 @@ fn fits_shown(
 
   var stirrings: List<Stirring> = [present.stirring.before(minute)]
   stirrings.push_unique(present.stirring.before(minute + 1))
-  stirrings.map(stirring => Weather.fit(site, history, known, stirring, night, minute).cooling)
+  stirrings.map(stirring => fit_weather(site, history, known, stirring, night, minute).cooling)
 }
 
 // A sensor keeps to where it was heading at its last change until the cooling ends, or until it's

@@ -5,12 +5,13 @@ import ./fixtures/nights {
 import ./fixtures/sites { small_site }
 import ./history { Entry }
 import ./site { Repetition, Rules }
+import ./units { Temperature }
 
 // The Hollow tolerates -2, so its fan is due at -1.
 fn hollow_at(now: Minute, entries: [Entry], stuck_after: Repetition = 120) -> Outlook {
   site = Site { ..small_site(), rules: Rules { ..small_site().rules, stuck_after } }
   history = history_of(entries)
-  Outlook.of(site, history, Weather.of(site, history, now), site.blocks()[0])
+  Outlook.of(site, history, Survey.of(site, history, now), site.blocks()[0])
 }
 
 // h1 starts from `at_sunset`, and h2 runs 2 degrees warmer.
@@ -252,9 +253,9 @@ test "however its sensors die, the board keeps track of a textbook night" (
   }
 
   history = history_of(entries)
-  weather = Weather.of(site, history, now)
+  survey = Survey.of(site, history, now)
   for i, (sensor, start) in places {
-    spot = Spot.of(site, history, weather, sensor)
+    spot = survey.spots[sensor]
     error = F64(spot.temperature else panic("it has reported")) - (start - 0.4 * 600.0.sqrt())
 
     // A stuck sensor is believed until it has missed 2 degrees. The rest is rounding.
@@ -315,7 +316,7 @@ test "however seldom a logger reports, its fan isn't due late" (beat: Beat, minu
   )
 
   // It's truly due at 400. A tenth of a degree takes ten minutes by then, and a fit is rounded too.
-  outlook = Outlook.of(site, history, Weather.of(site, history, now), site.blocks()[0])
+  outlook = Outlook.of(site, history, Survey.of(site, history, now), site.blocks()[0])
   expect outlook.facts.due is some(due) and due <= after_sunset(410)
 }
 

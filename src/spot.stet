@@ -1,0 +1,96 @@
+// The place of one bud sensor. Each is projected by itself, so that when the coldest one dies, its
+// block doesn't seem to warm up.
+import ./heading { Heading }
+import ./history { History }
+import ./site { Site }
+import ./trust { is_bud_sensor_distrusted, known }
+import ./units { Degrees, Minute }
+import ./weather { Weather }
+
+pub data Spot {
+  sensor: Text,
+  is_measured: Bool,
+  temperature: Degrees?,
+  headings: List<Heading>,
+  // How much warmer than the average it runs, if that has been learned.
+  offset: Degrees?,
+}
+
+pub fn Spot.of(
+  site: Site,
+  history: History,
+  weather: Weather,
+  sensor: Str,
+  others: [Heading],
+  offset: Degrees?,
+) -> Spot {
+  claim result.is_spot_of(site, history, weather, sensor)
+
+  (now, dead_after) = (weather.now, site.rules.dead_after)
+  by_hand = history.by_hand.get(sensor)?.current(now, dead_after)
+  is_hand_only = is_bud_sensor_distrusted(site, history, weather, sensor)
+  logged = if is_hand_only { none } else { history.logged.get(sensor)?.current(now, dead_after) }
+  shown = if is_hand_only {
+    by_hand?.temperature
+  } else {
+    history.measured(sensor, now, dead_after)
+  }
+
+  var headings = copy others
+  if (logged else by_hand) is some(reading) {
+    headings.push(Heading.of(reading, weather.cooling.curve(sensor)))
+  }
+
+  Spot {
+    sensor,
+    is_measured: shown is not none,
+    temperature: if shown is some(number) {
+      number
+    } else {
+      headings.map(heading => heading.at(now)).min()
+    },
+    headings,
+    offset,
+  }
+}
+
+pub fn Spot.reaches(self, target: Degrees, now: Minute) -> Minute? {
+  claim if result is some(first) { first >= now and @is_down_to(target, now, first) }
+  claim every minute: Minute {
+    if @is_down_to(target, now, minute) { result is some(first) and first <= minute }
+  }
+
+  if @temperature is some(temperature) and temperature <= target { return now }
+  @headings.filter_map(heading => heading.reaches(target, now)).min()
+}
+
+spec fn Spot.is_down_to(self, target: Degrees, now: Minute, minute: Minute) -> Bool {
+  (minute == now and @temperature is some(temperature) and temperature <= target)
+    or any heading in @headings { heading.is_down_to(target, now, minute) }
+}
+
+// A spot is measured just when its temperature is known, and then it has just that. It's then
+// projected down its own curve, from its logger's number if it works, whatever was read by hand.
+pub spec fn Spot.is_spot_of(
+  self,
+  site: Site,
+  history: History,
+  weather: Weather,
+  sensor: Str,
+) -> Bool {
+  shown = known(site, history, weather, sensor)
+  logged = history.logged.get(sensor)?.at(weather.now, site.rules.dead_after)
+  @sensor == sensor
+    and @is_measured == (shown is not none)
+    and if shown is some(number) {
+      start = if is_bud_sensor_distrusted(site, history, weather, sensor) {
+        number
+      } else {
+        logged else number
+      }
+
+      @temperature is some(taken) and taken == number and any heading in @headings {
+        heading.temperature == start and identical(heading.curve, weather.cooling.curve(sensor))
+      }
+    }
+}

@@ -1,0 +1,52 @@
+// What has been worked out for the whole site at one minute.
+import ./estimates
+import ./evidence { gather }
+import ./heading { Heading }
+import ./history { History }
+import ./hollows { Lessons }
+import ./night { Night }
+import ./site { Site }
+import ./spot { Spot }
+import ./stirring { Stirring }
+import ./trust
+import ./units { Minute }
+import ./weather { Weather }
+
+// It has a spot for each bud sensor.
+pub data Survey { weather: Weather, spots: Map<Text, Spot> }
+
+pub fn Survey.of(site: Site, history: History, now: Minute) -> Survey {
+  claim result.weather.now == now and result.weather.night == Night.containing(site, now)
+  claim result.weather.night.start <= now < result.weather.night.end()
+  claim if result.weather.cooling.overall is some(curve) { curve.night == result.weather.night }
+  claim result.is_of(site, history)
+
+  night = Night.containing(site, now)
+  var evidence = gather(site, history, night, now)
+  stirring = Stirring.of(site, history, night, now)
+  weather = trust.fit_weather(site, history, evidence, stirring, night, now)
+  for sensor in weather.distrusted { evidence[sensor] = evidence[sensor].distrusted(now) }
+
+  var lessons = Lessons.before(site, history, night, now)
+  hollows = lessons.hollows(evidence, stirring, now)
+  var headings = estimates.of_missing(site, history, evidence, edit lessons, weather)
+  for sensor, testimony in evidence {
+    curve = weather.cooling.curve(sensor)
+    by_hand = testimony.standing_by_hand(now).map(reading => Heading.of(reading, curve))
+    headings.get_or_insert(sensor, []).append(by_hand)
+  }
+
+  for sensor, heading in estimates.from_stand_ins(site, history, evidence, weather) {
+    headings[sensor].push(heading)
+  }
+
+  spots = Map.of(evidence.keys(), sensor => {
+    (sensor, Spot.of(site, history, weather, sensor, headings[sensor], hollows.offset(sensor)))
+  })
+
+  Survey { weather, spots }
+}
+
+pub spec fn Survey.is_of(self, site: Site, history: History) -> Bool {
+  every sensor, spot in @spots { spot.is_spot_of(site, history, @weather, sensor) }
+}
