@@ -70,8 +70,8 @@ pub type Cooling {
   // The fit of all the bud sensors since sunset, or none if there's too little to go by.
   pub readonly overall: Curve?,
   recent_rates: Map<Text, F64>,
-  // Whether there's a fit only thanks to sensors that are stuck or ahead.
-  pub readonly is_doubtful: Bool = false,
+  // Whether there's a fit only thanks to sensors that are distrusted.
+  pub readonly rests_on_distrusted: Bool = false,
 }
 
 // It leaves out what the `distrusted` sensors have logged since they went wrong.
@@ -91,20 +91,20 @@ pub fn Cooling.fit(
     runs = stirring.runs_at(sensor)
     is_distrusted = distrusted.has(sensor)
     readings = if is_distrusted {
-      testimony.distrusted(now).sound_readings(through)
+      testimony.marked_wrong(now).sound_readings(through)
     } else {
       testimony.readings(through)
     }
 
     whole = Trend.of(readings, runs, night)
     if whole is some(trend) { trends_with_repeats.push(trend) }
-    trusted = if not is_distrusted and doubted_since(testimony, night, through) is some(minute) {
+    fitted = if not is_distrusted and unfitted_from(testimony, night, through) is some(minute) {
       Trend.of(testimony.readings(through, logged_through: minute - 1), runs, night)
     } else {
       whole
     }
 
-    if trusted is some(trend) { trends.push(trend) }
+    if fitted is some(trend) { trends.push(trend) }
 
     // Each check is tried by itself, so that it can't flatten what another has made steep.
     recent = readings.filter(reading => reading.minute >= recently)
@@ -125,7 +125,7 @@ pub fn Cooling.fit(
 pub fn Cooling.check_against(edit self, sound: Cooling) {
   claim @overall?.night == (old @overall)?.night
 
-  @is_doubtful = @overall is not none and sound.overall is none
+  @rests_on_distrusted = @overall is not none and sound.overall is none
   if edit @overall is some(curve) and sound.overall is some(other) {
     curve.rate = max(curve.rate, other.rate)
   }
@@ -149,7 +149,7 @@ pub fn Cooling.curve(self, sensor: Str) -> Curve? {
 // A stuck sensor would flatten the fit that's to find it out, so the fit leaves out a number that's
 // still being repeated. But a sensor that moves in half or whole degrees repeats itself whenever
 // the cooling stops, and the fit has to see that.
-fn doubted_since(testimony: Testimony, night: Night, through: Minute) -> Minute? {
+fn unfitted_from(testimony: Testimony, night: Night, through: Minute) -> Minute? {
   since = try testimony.repeating_since(through)
   numbers =
     testimony.logged.between(night.sunset, through).filter_map(reading => reading.temperature)

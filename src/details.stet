@@ -38,7 +38,8 @@ fn reason(app: App, outlook: Outlook) -> Text {
     :watch if app.board.weather.cooling.overall is none and not outlook.facts.is_morning =>
       "A fit needs half an hour of readings after sunset."
     :watch if outlook.facts.is_estimated => "No trouble is foreseen, but part of that is a guess."
-    :watch if app.board.weather.cooling.is_doubtful => "The fit has only dead sensors to go by."
+    :watch if app.board.weather.cooling.rests_on_distrusted =>
+      "The fit has only dead sensors to go by."
     :watch => "The air is still settling after the fan."
     :safe =>
       "On the present trend, the buds stay more than {app.site.rules.margin}° above their limit."

@@ -8,7 +8,6 @@ import ./history { FanRun, History }
 import ./hollows { Lessons }
 import ./site { Site }
 import ./stirring { Stirring, settled_at }
-import ./stuck
 import ./trust { fit_weather }
 import ./units { Minute }
 import ./weather { Weather }
@@ -58,6 +57,7 @@ pub fn of_missing(
 pub fn from_stand_ins(
   site: Site,
   history: History,
+  gathered: Evidence,
   evidence: Evidence,
   present: Weather,
 ) -> Map<Text, Heading> {
@@ -69,7 +69,7 @@ pub fn from_stand_ins(
 
   var headings = Map<Text, Heading>()
   for minute, sensors in sightings(evidence, stand_ins.keys(), now) {
-    for cooling in fits_shown(site, history, evidence, present, minute) {
+    for cooling in fits_shown(site, history, gathered, present, minute) {
       for sensor in sensors {
         curve = cooling.curve(sensor) else continue
         heading = Heading.of(stand_ins[sensor], curve)
@@ -94,24 +94,16 @@ fn sightings(evidence: Evidence, sensors: [Text], now: Minute) -> Bounds {
 }
 
 // Returns the fit that the board had at an earlier minute, both before and after any fan was
-// started in it. A sensor that has only since proved stuck was still believed, so its stand-ins
-// were checks.
+// started in it.
 fn fits_shown(
   site: Site,
   history: History,
-  evidence: Evidence,
+  gathered: Evidence,
   present: Weather,
   minute: Minute,
 ) -> List<Cooling> {
   night = present.night
-  var known = copy evidence
-  for sensor in present.distrusted {
-    is_stuck = stuck.is_stuck(history, sensor, night, minute, site.rules.stuck_after)
-    if not is_stuck and not evidence[sensor].is_ahead {
-      known[sensor] = evidence[sensor].believed()
-    }
-  }
-
+  known = Map.of(gathered.keys(), sensor => (sensor, gathered[sensor].as_known_at(minute)))
   var stirrings: List<Stirring> = [present.stirring.before(minute)]
   stirrings.push_unique(present.stirring.before(minute + 1))
   stirrings.map(stirring => fit_weather(site, history, known, stirring, night, minute).cooling)

@@ -1,4 +1,5 @@
-// Which readings the projection may go by. The record has them all, just as they were logged.
+// What each sensor has to say of a night. The board and the projection both go by this. The record
+// has all the readings, just as they were logged.
 import ./ahead
 import ./history { History }
 import ./night { Night, minutes_per_day }
@@ -7,7 +8,7 @@ import ./site { Rules, Site }
 import ./stuck { Spell }
 import ./units { Minute, Temperature }
 
-// What one bud sensor has to say of one night. A reading by hand is a *stand-in* if the sensor was
+// What one sensor has to say of one night. A reading by hand is a *stand-in* if the sensor was
 // dead then, and counts as the sensor's own would. Otherwise it's a *check*. In a fit or a hollow,
 // even a cold check could make the night look milder, so a check may only add a heading, steepen
 // its own sensor's last minutes or cool an estimate.
@@ -16,9 +17,10 @@ pub type Testimony {
   pub readonly logged: Series,
   by_hand: Series,
   spells: List<Spell>,
-  // When it went wrong, if it's stuck or its clock is ahead.
+  // When its own lines showed that it's ahead, or had held one number for too long.
+  discredited_at: Minute?,
+  // When it went wrong, if it's distrusted.
   wrong_since: Minute?,
-  pub readonly is_ahead: Bool,
   sunset: Minute,
   dead_after: Int,
 }
@@ -32,7 +34,7 @@ pub fn gather(site: Site, history: History, night: Night, now: Minute) -> Eviden
   })
 }
 
-fn Testimony.of(
+pub fn Testimony.of(
   history: History,
   sensor: Str,
   night: Night,
@@ -43,59 +45,91 @@ fn Testimony.of(
   var logged = history.logged.get(sensor)?.part(from, through) else Series.new()
 
   // A spell that has ended counts however much of it was before sunset.
-  var stuck_since: Minute? = none
   spells = stuck.spells(history, sensor, night.sunset - minutes_per_day, through, rules.stuck_after)
   for spell in spells {
-    if spell.until is some(until) {
-      logged.mark_faulty(spell.from, until)
-    } else if stuck.is_stuck(history, sensor, night, through, rules.stuck_after) {
-      stuck_since = spell.from
-    }
+    if spell.until is some(until) { logged.mark_faulty(spell.from, until) }
   }
 
-  // Nothing tells when a clock went wrong, so that's taken to be all night.
-  is_ahead = ahead.is_ahead(history, sensor, now)
+  var discredited_at: Minute? = none, wrong_since: Minute? = none
+  if ahead.is_ahead(history, sensor, now) {
+    // Nothing tells when a clock went wrong, so that's taken to be all night.
+    (discredited_at, wrong_since) = (from, from)
+  } else if spells.last() is some(spell) and spell.until is none {
+    discredited_at = stuck.found_at(history, sensor, night, through, rules.stuck_after)
+    if discredited_at is not none { wrong_since = spell.from }
+  }
+
   Testimony {
     logged,
     by_hand: history.by_hand.get(sensor)?.part(from, through) else Series.new(),
     spells,
-    wrong_since: if is_ahead { from } else { stuck_since },
-    is_ahead,
+    discredited_at,
+    wrong_since,
     sunset: night.sunset,
     dead_after: rules.dead_after,
   }
 }
 
-// Returns the testimony of a sensor that isn't to be believed at this minute. If it isn't yet known
-// to have gone wrong, then it's the cooling that has shown it to be stuck.
-pub fn Testimony.distrusted(self, minute: Minute) -> Testimony {
-  if @wrong_since is some(since) and since <= minute { return self }
-  Testimony { ..self, wrong_since: @repeating_since(minute) }
+pub fn Testimony.is_discredited(self, minute: Minute) -> Bool {
+  @discredited_at is some(found) and found <= minute
 }
 
-// Returns the testimony as it stood before the sensor was found to be stuck.
-pub fn Testimony.believed(self) -> Testimony { Testimony { ..self, wrong_since: none } }
+fn Testimony.is_wrong(self, minute: Minute) -> Bool {
+  @wrong_since is some(since) and since <= minute
+}
+
+// Returns the testimony of a sensor that's distrusted at this minute. If it isn't yet known to have
+// gone wrong, then it's the cooling that has shown it to be stuck.
+pub fn Testimony.marked_wrong(self, minute: Minute) -> Testimony {
+  if @is_wrong(minute) { return self }
+  since = @repeating_since(minute) else panic("a sensor that misses the cooling is repeating")
+  Testimony { ..self, wrong_since: since }
+}
+
+// Returns the testimony as the board had it at an earlier minute. A sensor that has only since
+// proved stuck was still believed, so its stand-ins were checks.
+pub fn Testimony.as_known_at(self, minute: Minute) -> Testimony {
+  if @is_discredited(minute) { self } else { Testimony { ..self, wrong_since: none } }
+}
 
 // Whether the number that it was logging at this minute has been turned into faults.
 pub fn Testimony.is_blanked(self, minute: Minute) -> Bool {
   @spells.any(spell => spell.until is some(until) and spell.from <= minute < until)
 }
 
-// Returns what the sensor itself shows at this minute, or none if it's dead.
-fn Testimony.shown(self, minute: Minute) -> Temperature? {
-  if @wrong_since is some(since) and since <= minute { return none }
-  @logged.at(minute, @dead_after)
+// Returns the sensor's own current reading, or none if it's dead.
+fn Testimony.own_reading(self, minute: Minute) -> Measurement? {
+  if @is_wrong(minute) { none } else { @logged.current(minute, @dead_after) }
+}
+
+// Returns what the board shows for it: its own number, or its latest reading by hand, or of both
+// the colder. It's none if it has to be estimated.
+pub fn Testimony.shown(self, minute: Minute) -> Temperature? {
+  own = @own_reading(minute)?.temperature
+  by_hand = @by_hand.at(minute, @dead_after) else return own
+  min(by_hand, own else by_hand)
+}
+
+// Returns the readings that it's projected from, of those that still stand at this minute.
+pub fn Testimony.standing(self, minute: Minute) -> List<Measurement> {
+  from = minute - @dead_after
+  var readings = @stand_ins(from, minute).last_items(1) + @cold_checks(from, minute)
+  if (@own_reading(minute) else @by_hand.current(minute, @dead_after)) is some(latest) {
+    readings.push(latest)
+  }
+
+  readings
 }
 
 // Whether it's dead at this minute, with no stand-in.
 pub fn Testimony.is_missing(self, minute: Minute) -> Bool {
-  @shown(minute) is none and @stand_ins(minute - @dead_after, minute).is_empty()
+  @own_reading(minute) is none and @stand_ins(minute - @dead_after, minute).is_empty()
 }
 
 fn Testimony.stand_ins(self, from: Minute, through: Minute) -> List<Measurement> {
   @by_hand.between(from, through)
     .filter_map(reading => reading.measurement())
-    .filter(reading => @shown(reading.minute) is none)
+    .filter(reading => @own_reading(reading.minute) is none)
 }
 
 pub fn Testimony.last_stand_in(self, now: Minute) -> Measurement? {
@@ -108,27 +142,24 @@ pub fn Testimony.cold_checks(self, from: Minute, through: Minute) -> List<Measur
   since = @stand_ins(from, through).last()?.minute else from
   @by_hand.between(since, through)
     .filter_map(reading => reading.measurement())
-    .filter(check => @shown(check.minute) is some(shown) and check.temperature < shown)
+    .filter(
+      check => @own_reading(check.minute) is some(own) and check.temperature < own.temperature
+    )
 }
 
-// Returns the readings by hand that count at this minute.
-pub fn Testimony.standing_by_hand(self, minute: Minute) -> List<Measurement> {
-  from = minute - @dead_after
-  @stand_ins(from, minute).last_items(1) + @cold_checks(from, minute)
-}
-
-// Returns what it shows at this minute, or the colder if it has a stand-in too.
-pub fn Testimony.measured(self, minute: Minute) -> Temperature? {
+// Returns what it says of the hollows at this minute: the colder of its number and its stand-in.
+// The caller leaves out a sensor that may be stuck.
+pub fn Testimony.sample(self, minute: Minute) -> Temperature? {
   logged = @logged.at(minute, @dead_after)
   stand_in = @stand_ins(minute - @dead_after, minute).last()?.temperature else return logged
   min(stand_in, logged else stand_in)
 }
 
-// The same, or a colder check.
-pub fn Testimony.coldest(self, minute: Minute) -> Temperature? {
-  measured = try @measured(minute)
+// The same, or a colder check, which is what another sensor is estimated from.
+pub fn Testimony.checked_sample(self, minute: Minute) -> Temperature? {
+  sample = try @sample(minute)
   checked = @cold_checks(minute - @dead_after, minute).map(check => check.temperature).min()
-  min(measured, checked else measured)
+  min(sample, checked else sample)
 }
 
 // Returns its numbers and stand-ins since sunset, in order. With `logged_through`, its own numbers
@@ -174,7 +205,7 @@ fn Testimony.last_change(self, now: Minute, logged_through: Minute) -> Measureme
 
 // Returns the stand-in that a dead sensor is projected from, whether it stands or has lapsed.
 pub fn Testimony.current_stand_in(self, now: Minute) -> Measurement? {
-  if @shown(now) is not none { return none }
+  if @own_reading(now) is not none { return none }
   stand_in = try @last_stand_in(now)
   if @is_missing(now) and @last_known(now) != stand_in { none } else { stand_in }
 }

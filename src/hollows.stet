@@ -113,9 +113,7 @@ fn collect_samples(
     (end, runs) = (testimony.repeating_since(last) else last + 1, stirring.runs_at(sensor))
     for i, minute in minutes {
       if minute >= end or is_stirred(runs, minute) { continue }
-      if testimony.measured(minute) is some(temperature) {
-        shown[i].push((number, F64(temperature)))
-      }
+      if testimony.sample(minute) is some(temperature) { shown[i].push((number, F64(temperature))) }
     }
   }
 
@@ -143,7 +141,7 @@ pub fn Hollows.estimates(
   // Among those to go by, one that has no offset yet is taken to be average.
   levels = Map.of_pairs(evidence.filter_map((sensor, testimony) => {
     if distrusted.has(sensor) or stirring.covers(sensor, now) { return none }
-    (Text(sensor), F64(try testimony.coldest(now)) - (@offsets.get(sensor) else 0.0))
+    (Text(sensor), F64(try testimony.checked_sample(now)) - (@offsets.get(sensor) else 0.0))
   }))
 
   (total, coldest) = (levels.values().sum(), @offsets.values().min() else 0.0)

@@ -57,7 +57,7 @@ pub fn Outlook.of(site: Site, history: History, survey: Survey, block: Block) ->
   // stirred.
   claim if result.advice is :safe and weather.now < weather.night.coldest() {
     weather.cooling.overall is not none
-      and not weather.cooling.is_doubtful
+      and not weather.cooling.rests_on_distrusted
       and every sensor in block.sensors { not weather.stirring.covers(sensor, weather.now) }
   }
 
@@ -98,7 +98,7 @@ pub fn Outlook.of(site: Site, history: History, survey: Survey, block: Block) ->
     is_estimated: is_pole_dead or spots.any(spot => not spot.is_measured),
     due: first_to_reach(spots, block.tolerates + site.rules.margin, now),
     is_foreseeable: now >= night.coldest()
-      or (cooling.overall is not none and not cooling.is_doubtful and not is_stirred),
+      or (cooling.overall is not none and not cooling.rests_on_distrusted and not is_stirred),
     is_morning: now >= night.coldest(),
     fan: fan_state(history, survey.weather, block),
   }

@@ -1,9 +1,10 @@
 // The place of one bud sensor. Each is projected by itself, so that when the coldest one dies, its
 // block doesn't seem to warm up.
+import ./evidence { Testimony }
 import ./heading { Heading }
 import ./history { History }
 import ./site { Site }
-import ./trust { is_bud_sensor_distrusted, known }
+import ./trust { has_missed_cooling, is_discredited, known }
 import ./units { Degrees, Minute }
 import ./weather { Weather }
 
@@ -16,31 +17,17 @@ pub data Spot {
   offset: Degrees?,
 }
 
+// It's projected from each reading that stands, and by the `estimates` that it has if it's dead.
 pub fn Spot.of(
-  site: Site,
-  history: History,
-  weather: Weather,
   sensor: Str,
-  others: [Heading],
+  testimony: Testimony,
+  weather: Weather,
+  estimates: [Heading],
   offset: Degrees?,
 ) -> Spot {
-  claim result.is_spot_of(site, history, weather, sensor)
-
-  (now, dead_after) = (weather.now, site.rules.dead_after)
-  by_hand = history.by_hand.get(sensor)?.current(now, dead_after)
-  is_hand_only = is_bud_sensor_distrusted(site, history, weather, sensor)
-  logged = if is_hand_only { none } else { history.logged.get(sensor)?.current(now, dead_after) }
-  shown = if is_hand_only {
-    by_hand?.temperature
-  } else {
-    history.measured(sensor, now, dead_after)
-  }
-
-  var headings = copy others
-  if (logged else by_hand) is some(reading) {
-    headings.push(Heading.of(reading, weather.cooling.curve(sensor)))
-  }
-
+  (now, curve) = (weather.now, weather.cooling.curve(sensor))
+  headings = testimony.standing(now).map(reading => Heading.of(reading, curve)) + estimates
+  shown = testimony.shown(now)
   Spot {
     sensor,
     is_measured: shown is not none,
@@ -80,14 +67,12 @@ pub spec fn Spot.is_spot_of(
 ) -> Bool {
   shown = known(site, history, weather, sensor)
   logged = history.logged.get(sensor)?.at(weather.now, site.rules.dead_after)
+  is_distrusted = is_discredited(site, history, weather, sensor)
+    or has_missed_cooling(site, history, weather, sensor)
   @sensor == sensor
     and @is_measured == (shown is not none)
     and if shown is some(number) {
-      start = if is_bud_sensor_distrusted(site, history, weather, sensor) {
-        number
-      } else {
-        logged else number
-      }
+      start = if is_distrusted { number } else { logged else number }
 
       @temperature is some(taken) and taken == number and any heading in @headings {
         heading.temperature == start and identical(heading.curve, weather.cooling.curve(sensor))

@@ -44,10 +44,17 @@ pub fn spells(
   found
 }
 
-pub fn is_stuck(history: History, sensor: Str, night: Night, now: Minute, minutes: Int) -> Bool {
-  claim result == has_held_one_number(history, sensor, night.sunset, now, minutes)
+// If a sensor is stuck on a number now, returns when it had first held it for `minutes` since
+// sunset.
+pub fn found_at(history: History, sensor: Str, night: Night, now: Minute, minutes: Int) -> Minute? {
+  claim (result is not none) == has_held_one_number(history, sensor, night.sunset, now, minutes)
+  claim if result is some(found) { found <= now }
 
-  spells(history, sensor, night.sunset, now, minutes).last() is some(spell) and spell.until is none
+  spell = try spells(history, sensor, night.sunset, now, minutes).last()
+  if spell.until is not none { return none }
+  history.logged_readings(sensor, spell.from + minutes, now)
+      .first_where(reading => reading.temperature is not none)?.minute
+    else panic("a spell lasts that long")
 }
 
 // Whether a sensor's numbers from `since` on end in one that it has logged for `minutes` or more.

@@ -1,7 +1,6 @@
 // What has been worked out for the whole site at one minute.
 import ./estimates
 import ./evidence { gather }
-import ./heading { Heading }
 import ./history { History }
 import ./hollows { Lessons }
 import ./night { Night }
@@ -22,26 +21,21 @@ pub fn Survey.of(site: Site, history: History, now: Minute) -> Survey {
   claim result.is_of(site, history)
 
   night = Night.containing(site, now)
-  var evidence = gather(site, history, night, now)
   stirring = Stirring.of(site, history, night, now)
-  weather = trust.fit_weather(site, history, evidence, stirring, night, now)
-  for sensor in weather.distrusted { evidence[sensor] = evidence[sensor].distrusted(now) }
+  gathered = gather(site, history, night, now)
+  weather = trust.fit_weather(site, history, gathered, stirring, night, now)
+  evidence = trust.judged(gathered, weather)
 
   var lessons = Lessons.before(site, history, night, now)
   hollows = lessons.hollows(evidence, stirring, now)
-  var headings = estimates.of_missing(site, history, evidence, edit lessons, weather)
-  for sensor, testimony in evidence {
-    curve = weather.cooling.curve(sensor)
-    by_hand = testimony.standing_by_hand(now).map(reading => Heading.of(reading, curve))
-    headings.get_or_insert(sensor, []).append(by_hand)
-  }
-
-  for sensor, heading in estimates.from_stand_ins(site, history, evidence, weather) {
-    headings[sensor].push(heading)
+  var estimated = estimates.of_missing(site, history, evidence, edit lessons, weather)
+  for sensor, heading in estimates.from_stand_ins(site, history, gathered, evidence, weather) {
+    estimated.get_or_insert(sensor, []).push(heading)
   }
 
   spots = Map.of(evidence.keys(), sensor => {
-    (sensor, Spot.of(site, history, weather, sensor, headings[sensor], hollows.offset(sensor)))
+    headings = estimated.get(sensor) else []
+    (sensor, Spot.of(sensor, evidence[sensor], weather, headings, hollows.offset(sensor)))
   })
 
   Survey { weather, spots }

@@ -1,5 +1,6 @@
-// Decides which sensors are believed.
-import ./ahead
+// Decides which sensors are believed. Any sensor is *discredited* by its own lines, if they're
+// ahead of time or hold one number for too long. A bud sensor is *distrusted* if it's discredited,
+// or has missed the cooling. Either is dead although it still reports.
 import ./cooling { Cooling }
 import ./evidence { Evidence, Testimony }
 import ./history { History }
@@ -26,70 +27,53 @@ pub fn fit_weather(
   cooling = Cooling.fit(evidence, stirring, night, now)
   var weather = Weather { now, night, stirring, cooling }
 
-  // Without the sensors that are found out, the fit may be steeper, and so find out more.
+  // Without the distrusted sensors, the fit may be steeper, and so find out more. It never gets
+  // gentler, so none is believed again.
   loop {
-    found = evidence.keys().filter(sensor => {
-      not weather.distrusted.has(sensor)
-        and is_found_out(site, history, evidence[sensor], weather, sensor)
-    })
+    found = Set.of(evidence.keys().filter(sensor => {
+      is_distrusted(site, history, weather, sensor, evidence[sensor])
+    }))
 
-    if found.is_empty() { return weather }
-    weather.distrusted.extend(found)
-    weather.cooling.check_against(Cooling.fit(evidence, stirring, night, now, weather.distrusted))
+    if found == weather.distrusted { return weather }
+    weather.cooling.check_against(Cooling.fit(evidence, stirring, night, now, found))
+    weather.distrusted = found
   }
 }
 
-// From an earlier minute every later line looks ahead, so it's the testimony that says if one is.
-fn is_found_out(
+// A number that has been turned into faults can't miss the cooling.
+fn is_distrusted(
   site: Site,
   history: History,
+  weather: Weather,
+  sensor: Str,
   testimony: Testimony,
-  weather: Weather,
-  sensor: Str,
 ) -> Bool {
-  if testimony.is_ahead { return true }
-  is_repeating =
-    testimony.repeating_since(weather.now) is not none and not testimony.is_blanked(weather.now)
-  is_repeating and is_bud_sensor_stuck(site, history, weather, sensor)
+  if testimony.is_discredited(weather.now) { return true }
+  if testimony.is_blanked(weather.now) { return false }
+  missed_fall(history, weather, sensor) is some(missed) and missed >= stuck_fall(site.unit)
 }
 
-// Whether a sensor of either kind is dead although it still reports.
-fn is_distrusted(site: Site, history: History, weather: Weather, sensor: Str) -> Bool {
-  claim result == is_discredited(site, history, weather, sensor)
-
-  stuck.is_stuck(history, sensor, weather.night, weather.now, site.rules.stuck_after)
-    or ahead.is_ahead(history, sensor, weather.now)
-}
-
-fn is_bud_sensor_stuck(site: Site, history: History, weather: Weather, sensor: Str) -> Bool {
-  stuck.is_stuck(history, sensor, weather.night, weather.now, site.rules.stuck_after)
-    or (missed_fall(history, weather, sensor) is some(missed) and missed >= stuck_fall(site.unit))
-}
-
-pub fn is_bud_sensor_distrusted(
-  site: Site,
-  history: History,
-  weather: Weather,
-  sensor: Str,
-) -> Bool {
-  is_bud_sensor_stuck(site, history, weather, sensor)
-    or ahead.is_ahead(history, sensor, weather.now)
+// Returns the evidence with each distrusted sensor marked as wrong.
+pub fn judged(evidence: Evidence, weather: Weather) -> Evidence {
+  Map.of(evidence.keys(), sensor => {
+    testimony = evidence[sensor]
+    (
+      sensor,
+      if weather.distrusted.has(sensor) { testimony.marked_wrong(weather.now) } else { testimony },
+    )
+  })
 }
 
 pub fn air_above(site: Site, history: History, weather: Weather, pole: Str) -> Temperature? {
   claim result == believed(site, history, weather, pole)
 
-  if is_distrusted(site, history, weather, pole) {
-    return history.read_by_hand(pole, weather.now, site.rules.dead_after)
-  }
-
-  history.measured(pole, weather.now, site.rules.dead_after)
+  Testimony.of(history, pole, weather.night, weather.now, site.rules).shown(weather.now)
 }
 
 // What any sensor's place is known to be at. If it's stuck or its clock is ahead, its own number
-// counts for nothing, and only a reading by hand does. `is_distrusted` has its own claim.
+// counts for nothing, and only a reading by hand does.
 pub spec fn believed(site: Site, history: History, weather: Weather, sensor: Str) -> Temperature? {
-  if is_distrusted(site, history, weather, sensor) {
+  if is_discredited(site, history, weather, sensor) {
     return (try history.by_hand.get(sensor)).at(weather.now, site.rules.dead_after)
   }
 
@@ -104,13 +88,22 @@ pub spec fn is_discredited(site: Site, history: History, weather: Weather, senso
       and any reading in series.readings { 5 < reading.minute - weather.now <= 24 * 60 })
 }
 
-// The same for a bud sensor, which is also stuck if it ignores the cooling. `missed_fall` has its
-// own claim, of what it measures.
+// The same for a bud sensor, which is also stuck if it has missed the cooling.
 pub spec fn known(site: Site, history: History, weather: Weather, sensor: Str) -> Temperature? {
-  fall: Degrees = if site.unit is :celsius { 2.0 } else { 3.6 }
-  if missed_fall(history, weather, sensor) is some(missed) and missed >= fall {
+  if has_missed_cooling(site, history, weather, sensor) {
     return (try history.by_hand.get(sensor)).at(weather.now, site.rules.dead_after)
   }
 
   believed(site, history, weather, sensor)
+}
+
+// `missed_fall` has its own claim, of what it measures.
+pub spec fn has_missed_cooling(
+  site: Site,
+  history: History,
+  weather: Weather,
+  sensor: Str,
+) -> Bool {
+  fall: Degrees = if site.unit is :celsius { 2.0 } else { 3.6 }
+  missed_fall(history, weather, sensor) is some(missed) and missed >= fall
 }
