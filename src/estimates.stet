@@ -1,155 +1,115 @@
 // Works out where a dead bud sensor is heading. The fit moves on without it, and a fan takes away
-// the sensors that it's judged by, so its estimate also keeps to what the board projected at
-// earlier minutes. Those are worked out afresh from the logs, so that a restart shows the same.
-import ./cooling { Cooling }
+// the sensors that it's judged by, so it also keeps to what was projected at earlier minutes.
 import ./evidence { Evidence, Testimony }
 import ./heading { Heading }
 import ./history { FanRun, History }
-import ./hollows { Lessons }
-import ./site { Site }
-import ./stirring { Stirring, settled_at }
-import ./trust { fit_weather }
+import ./past { Look, Past }
+import ./site { Block, Site }
+import ./stirring { settled_at }
 import ./units { Minute }
 import ./weather { Weather }
 
-// The sensors whose estimates keep to each minute.
-type Bounds = Map<Minute, Set<Text>>
-
-// Returns the headings of each sensor that's dead and has no stand-in.
-pub fn of_missing(
+// Returns the headings of each dead sensor.
+pub fn of_dead_sensors(
   site: Site,
   history: History,
   evidence: Evidence,
-  edit lessons: Lessons,
   present: Weather,
+  edit past: Past,
 ) -> Map<Text, List<Heading>> {
-  (now, night) = (present.now, present.night)
-  missing = evidence.keys().filter(sensor => evidence[sensor].is_missing(now))
-  var estimates = Map.of(missing, sensor => (sensor, List<Heading>()))
-  if missing.is_empty() { return estimates }
+  now = present.now
+  dead = evidence.keys().filter(sensor => evidence[sensor].is_dead(now))
+  if dead.is_empty() { return Map() }
 
-  for minute, sensors in last_changes(evidence, missing, present) {
-    then = fit_weather(site, history, evidence, present.stirring, night, minute)
-    for sensor in sensors { estimates[sensor] += carried(evidence[sensor], then, sensor) }
-  }
+  fans = site.blocks().map(block => (block, history.fan_runs(block.name, present.night, now)))
+  Map.of(dead, sensor => {
+    testimony = evidence[sensor]
+    var headings = List<Heading>()
+    if not testimony.has_stand_in(now) {
+      headings = from_last_news(sensor, testimony, present, edit past)
+      for minute in fan_minutes(sensor, testimony, fans, present) + [now] {
+        headings += estimated_at(minute, sensor, testimony, present, edit past)
+      }
 
-  var bounds = fan_starts(site, history, evidence, Set.of(missing), present)
-  bounds[now] = Set.of(missing)
-  for minute, sensors in bounds {
-    stirring = present.stirring.before(minute)
-    then = fit_weather(site, history, evidence, stirring, night, minute)
-    suggestions = lessons.hollows(evidence, stirring, minute)
-      .estimates(evidence, stirring, minute, then.distrusted)
-    for sensor in sensors {
-      estimates[sensor] += carried(evidence[sensor], then, sensor)
-      temperature = suggestions.get(sensor) else continue
-      curve = then.cooling.curve(sensor) else present.cooling.curve(sensor)
-      estimates[sensor].push(Heading { temperature, as_of: minute, curve })
+      headings = coldest_from(now, headings)
     }
-  }
 
-  for _, edit headings in estimates { headings = coldest_from(now, headings) }
-  estimates
+    if from_stand_in(sensor, testimony, present, edit past) is some(heading) {
+      headings.push(heading)
+    }
+
+    (sensor, headings)
+  })
 }
 
-// Returns a heading for each dead sensor that goes on from a reading by hand. A few readings say
-// little of how fast it's cooling, so it takes the steepest curve that it had at any sighting.
-pub fn from_stand_ins(
-  site: Site,
-  history: History,
-  gathered: Evidence,
-  evidence: Evidence,
+// A sensor keeps to where it was heading at its last news until the cooling ends, or until it's
+// read by hand.
+fn from_last_news(
+  sensor: Str,
+  testimony: Testimony,
   present: Weather,
-) -> Map<Text, Heading> {
-  now = present.now
-  if now > present.night.coldest() { return Map() }
-  stand_ins = Map.of_pairs(evidence.filter_map((sensor, testimony) => {
-    (Text(sensor), try testimony.current_stand_in(now))
-  }))
+  edit past: Past,
+) -> List<Heading> {
+  if present.now > present.night.coldest() { return [] }
+  read_at = testimony.last_stand_in(present.now)?.minute else Int.min_value()
+  minutes = Set.of(testimony.last_news(present.now).map(news => news.minute))
+  minutes.keys()
+    .filter(minute => minute > read_at)
+    .flat_map(minute => carried(Look { minute }, sensor, testimony, present, edit past))
+}
 
-  var headings = Map<Text, Heading>()
-  for minute, sensors in sightings(evidence, stand_ins.keys(), now) {
-    for cooling in fits_shown(site, history, gathered, present, minute) {
-      for sensor in sensors {
-        curve = cooling.curve(sensor) else continue
-        heading = Heading.of(stand_ins[sensor], curve)
-        edit kept = headings.get_or_insert(sensor, heading)
-        if steepness(heading) > steepness(kept) { kept = heading }
-      }
-    }
+// Returns its estimate at a minute, before any fan was started in it: where it was heading, and
+// what the other sensors suggested.
+fn estimated_at(
+  minute: Minute,
+  sensor: Str,
+  testimony: Testimony,
+  present: Weather,
+  edit past: Past,
+) -> List<Heading> {
+  look = Look { minute, is_before_fans: true }
+  var headings = carried(look, sensor, testimony, present, edit past)
+  if past.suggestion(minute, sensor) is some(temperature) {
+    curve = past.curve(look, sensor) else present.cooling.curve(sensor)
+    headings.push(Heading { temperature, as_of: minute, curve })
   }
 
   headings
 }
 
-fn sightings(evidence: Evidence, sensors: [Text], now: Minute) -> Bounds {
-  var bounds = Bounds()
-  for sensor in sensors {
-    for minute in evidence[sensor].sightings(now) {
-      bounds.get_or_insert(minute, Set()).add(sensor)
-    }
-  }
-
-  bounds
-}
-
-// Returns the fit that the board had at an earlier minute, both before and after any fan was
-// started in it.
-fn fits_shown(
-  site: Site,
-  history: History,
-  gathered: Evidence,
+// Carries the news that there was of a sensor down its curve, which says nothing about the morning.
+fn carried(
+  look: Look,
+  sensor: Str,
+  testimony: Testimony,
   present: Weather,
-  minute: Minute,
-) -> List<Cooling> {
-  night = present.night
-  known = Map.of(gathered.keys(), sensor => (sensor, gathered[sensor].as_known_at(minute)))
-  var stirrings: List<Stirring> = [present.stirring.before(minute)]
-  stirrings.push_unique(present.stirring.before(minute + 1))
-  stirrings.map(stirring => fit_weather(site, history, known, stirring, night, minute).cooling)
-}
-
-// A sensor keeps to where it was heading at its last change until the cooling ends, or until it's
-// read by hand.
-fn last_changes(evidence: Evidence, missing: [Text], present: Weather) -> Bounds {
-  var bounds = Bounds()
-  if present.now > present.night.coldest() { return bounds }
-  for sensor in missing {
-    read_at = evidence[sensor].last_stand_in(present.now)?.minute else Int.min_value()
-    for news in evidence[sensor].last_news(present.now) {
-      if news.minute > read_at { bounds.get_or_insert(news.minute, Set()).add(sensor) }
-    }
-  }
-
-  bounds
+  edit past: Past,
+) -> List<Heading> {
+  if look.minute > present.night.coldest() { return [] }
+  curve = past.curve(look, sensor) else return []
+  testimony.last_news(look.minute).map(news => Heading.of(news, curve))
 }
 
 // It also keeps to each start of another block's fan since it was last known. The minute before
 // counts too, since the fan may have warmed a reading in its first.
-fn fan_starts(
-  site: Site,
-  history: History,
-  evidence: Evidence,
-  missing: Set<Text>,
+fn fan_minutes(
+  sensor: Str,
+  testimony: Testimony,
+  fans: [(Block, List<FanRun>)],
   present: Weather,
-) -> Bounds {
-  blocks = site.blocks()
-  runs = blocks.map(block => history.fan_runs(block.name, present.night, present.now))
-  var bounds = Bounds()
-  for own, block in blocks {
-    for sensor in block.sensors.filter(sensor => missing.has(sensor)) {
-      known_at = evidence[sensor].last_known(present.now)?.minute else Int.min_value()
-      for other in 0..blocks.size {
-        for run in runs[other].filter(run => other != own and is_binding(run, runs[own], present)) {
-          for minute in max(run.from - 1, known_at)..=run.from {
-            bounds.get_or_insert(minute, Set()).add(sensor)
-          }
-        }
+) -> List<Minute> {
+  known_at = testimony.last_known(present.now)?.minute else Int.min_value()
+  var minutes = Set<Minute>()
+  for own, (block, own_runs) in fans {
+    if not block.sensors.any(name => name == sensor) { continue }
+    for other, (_, runs) in fans {
+      for run in runs.filter(run => other != own and is_binding(run, own_runs, present)) {
+        for minute in max(run.from - 1, known_at)..=run.from { minutes.add(minute) }
       }
     }
   }
 
-  bounds
+  minutes.keys()
 }
 
 // A run in the dark binds until the cooling ends, and any run until its air has settled. But in the
@@ -160,11 +120,19 @@ fn is_binding(run: FanRun, own: [FanRun], present: Weather) -> Bool {
   settled_at(run, now) > now and own.all(mine => (mine.until else now) <= night.coldest())
 }
 
-// Carries the last news of a sensor down the curve, which says nothing about the morning.
-fn carried(testimony: Testimony, weather: Weather, sensor: Str) -> List<Heading> {
-  if weather.now > weather.night.coldest() { return [] }
-  curve = weather.cooling.curve(sensor) else return []
-  testimony.last_news(weather.now).map(news => Heading.of(news, curve))
+// Returns its heading from the reading by hand that it goes on from, if there is one. A few
+// readings say little of how fast it's cooling, so it takes the steepest curve that the board
+// showed for it at any sighting.
+fn from_stand_in(sensor: Str, testimony: Testimony, present: Weather, edit past: Past) -> Heading? {
+  if present.now > present.night.coldest() { return none }
+  stand_in = try testimony.current_stand_in(present.now)
+  curves = testimony.sightings(present.now).flat_map(minute => {
+    [true, false].filter_map(is_before_fans => {
+      past.curve(Look { minute, is_before_fans, has_hindsight: false }, sensor)
+    })
+  })
+
+  Heading.of(stand_in, try curves.max_by(curve => curve.rate))
 }
 
 // Begins each heading now, at the tenths that the board would show. It drops those that are no

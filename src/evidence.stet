@@ -121,9 +121,10 @@ pub fn Testimony.standing(self, minute: Minute) -> List<Measurement> {
   readings
 }
 
-// Whether it's dead at this minute, with no stand-in.
-pub fn Testimony.is_missing(self, minute: Minute) -> Bool {
-  @own_reading(minute) is none and @stand_ins(minute - @dead_after, minute).is_empty()
+pub fn Testimony.is_dead(self, minute: Minute) -> Bool { @own_reading(minute) is none }
+
+pub fn Testimony.has_stand_in(self, minute: Minute) -> Bool {
+  not @stand_ins(minute - @dead_after, minute).is_empty()
 }
 
 fn Testimony.stand_ins(self, from: Minute, through: Minute) -> List<Measurement> {
@@ -205,9 +206,8 @@ fn Testimony.last_change(self, now: Minute, logged_through: Minute) -> Measureme
 
 // Returns the stand-in that a dead sensor is projected from, whether it stands or has lapsed.
 pub fn Testimony.current_stand_in(self, now: Minute) -> Measurement? {
-  if @own_reading(now) is not none { return none }
   stand_in = try @last_stand_in(now)
-  if @is_missing(now) and @last_known(now) != stand_in { none } else { stand_in }
+  if not @has_stand_in(now) and @last_known(now) != stand_in { none } else { stand_in }
 }
 
 // Returns the minutes tonight when its own number last changed before it went wrong, if it has, and

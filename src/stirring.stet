@@ -30,6 +30,11 @@ pub fn is_stirred(runs: [FanRun], minute: Minute) -> Bool {
   runs.any(run => run.from <= minute < settled_at(run, minute))
 }
 
+// Returns the minutes in which any fan was started.
+pub fn Stirring.starts(self) -> Set<Minute> {
+  Set.of(@runs.values().flat_map(runs => runs.map(run => run.from)))
+}
+
 // Returns it as it was before any fan was started in this minute.
 pub fn Stirring.before(self, minute: Minute) -> Stirring {
   var earlier = copy self

@@ -4,6 +4,7 @@ import ./evidence { gather }
 import ./history { History }
 import ./hollows { Lessons }
 import ./night { Night }
+import ./past { Past }
 import ./site { Site }
 import ./spot { Spot }
 import ./stirring { Stirring }
@@ -28,11 +29,8 @@ pub fn Survey.of(site: Site, history: History, now: Minute) -> Survey {
 
   var lessons = Lessons.before(site, history, night, now)
   hollows = lessons.hollows(evidence, stirring, now)
-  var estimated = estimates.of_missing(site, history, evidence, edit lessons, weather)
-  for sensor, heading in estimates.from_stand_ins(site, history, gathered, evidence, weather) {
-    estimated.get_or_insert(sensor, []).push(heading)
-  }
-
+  var past = Past.new(site, history, weather, gathered, evidence, lessons)
+  estimated = estimates.of_dead_sensors(site, history, evidence, weather, edit past)
   spots = Map.of(evidence.keys(), sensor => {
     headings = estimated.get(sensor) else []
     (sensor, Spot.of(sensor, evidence[sensor], weather, headings, hollows.offset(sensor)))
