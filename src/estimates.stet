@@ -9,6 +9,11 @@ import ./stirring { settled_at }
 import ./units { Minute }
 import ./weather { Weather }
 
+type DeadSensor { name: Str, testimony: read Testimony, present: read Weather }
+
+// A block, and the runs of its fan tonight.
+type BlockRuns = (Block, List<FanRun>)
+
 // Returns the headings of each dead sensor.
 pub fn of_dead_sensors(
   site: Site,
@@ -22,89 +27,44 @@ pub fn of_dead_sensors(
   if dead.is_empty() { return Map() }
 
   fans = site.blocks().map(block => (block, history.fan_runs(block.name, present.night, now)))
-  Map.of(dead, sensor => {
-    testimony = evidence[sensor]
-    var headings = List<Heading>()
-    if not testimony.has_stand_in(now) {
-      headings = from_last_news(sensor, testimony, present, edit past)
-      for minute in fan_minutes(sensor, testimony, fans, present) + [now] {
-        headings += estimated_at(minute, sensor, testimony, present, edit past)
-      }
-
-      headings = coldest_from(now, headings)
-    }
-
-    if from_stand_in(sensor, testimony, present, edit past) is some(heading) {
-      headings.push(heading)
-    }
-
-    (sensor, headings)
+  Map.of(dead, name => {
+    (name, DeadSensor { name, testimony: evidence[name], present }.headings(fans, edit past))
   })
 }
 
-// A sensor keeps to where it was heading at its last news until the cooling ends, or until it's
-// read by hand.
-fn from_last_news(
-  sensor: Str,
-  testimony: Testimony,
-  present: Weather,
-  edit past: Past,
-) -> List<Heading> {
-  if present.now > present.night.coldest() { return [] }
-  read_at = testimony.last_stand_in(present.now)?.minute else Int.min_value()
-  minutes = Set.of(testimony.last_news(present.now).map(news => news.minute))
-  minutes.keys()
-    .filter(minute => minute > read_at)
-    .flat_map(minute => carried(Look { minute }, sensor, testimony, present, edit past))
-}
-
-// Returns its estimate at a minute, before any fan was started in it: where it was heading, and
-// what the other sensors suggested.
-fn estimated_at(
-  minute: Minute,
-  sensor: Str,
-  testimony: Testimony,
-  present: Weather,
-  edit past: Past,
-) -> List<Heading> {
-  look = Look { minute, is_before_fans: true }
-  var headings = carried(look, sensor, testimony, present, edit past)
-  if past.suggestion(minute, sensor) is some(temperature) {
-    curve = past.curve(look, sensor) else present.cooling.curve(sensor)
-    headings.push(Heading { temperature, as_of: minute, curve })
+// It's only estimated while no reading by hand stands in for it.
+fn DeadSensor.headings(self, fans: [BlockRuns], edit past: Past) -> List<Heading> {
+  now = @present.now
+  var estimates = List<Heading>()
+  if not @testimony.has_stand_in(now) {
+    for minute in @last_changes() { estimates += @carried(Look { minute }, edit past) }
+    for minute in @fan_starts(fans) + [now] { estimates += @estimated_at(minute, edit past) }
   }
 
+  var headings = coldest_from(now, estimates)
+  if @from_stand_in(edit past) is some(heading) { headings.push(heading) }
   headings
 }
 
-// Carries the news that there was of a sensor down its curve, which says nothing about the morning.
-fn carried(
-  look: Look,
-  sensor: Str,
-  testimony: Testimony,
-  present: Weather,
-  edit past: Past,
-) -> List<Heading> {
-  if look.minute > present.night.coldest() { return [] }
-  curve = past.curve(look, sensor) else return []
-  testimony.last_news(look.minute).map(news => Heading.of(news, curve))
+// It keeps to where it was heading at its last change until the cooling ends, or until it's read by
+// hand.
+fn DeadSensor.last_changes(self) -> List<Minute> {
+  if @present.now > @present.night.coldest() { return [] }
+  read_at = @testimony.last_stand_in(@present.now)?.minute else Int.min_value()
+  minutes = Set.of(@testimony.starting_points(@present.now).map(point => point.minute))
+  minutes.keys().filter(minute => minute > read_at)
 }
 
-// It also keeps to each start of another block's fan since it was last known. The minute before
+// It also keeps to each start of another block's fan since it was last sound. The minute before
 // counts too, since the fan may have warmed a reading in its first.
-fn fan_minutes(
-  sensor: Str,
-  testimony: Testimony,
-  fans: [(Block, List<FanRun>)],
-  present: Weather,
-) -> List<Minute> {
-  known_at = testimony.last_known(present.now)?.minute else Int.min_value()
+fn DeadSensor.fan_starts(self, fans: [BlockRuns]) -> List<Minute> {
+  sound_at = @testimony.newest_sound(@present.now)?.minute else Int.min_value()
   var minutes = Set<Minute>()
   for own, (block, own_runs) in fans {
-    if not block.sensors.any(name => name == sensor) { continue }
+    if not block.sensors.any(sensor => sensor == @name) { continue }
     for other, (_, runs) in fans {
-      for run in runs.filter(run => other != own and is_binding(run, own_runs, present)) {
-        for minute in max(run.from - 1, known_at)..=run.from { minutes.add(minute) }
+      for run in runs.filter(run => other != own and is_binding(run, own_runs, @present)) {
+        for minute in max(run.from - 1, sound_at)..=run.from { minutes.add(minute) }
       }
     }
   }
@@ -120,15 +80,38 @@ fn is_binding(run: FanRun, own: [FanRun], present: Weather) -> Bool {
   settled_at(run, now) > now and own.all(mine => (mine.until else now) <= night.coldest())
 }
 
-// Returns its heading from the reading by hand that it goes on from, if there is one. A few
-// readings say little of how fast it's cooling, so it takes the steepest curve that the board
+// Returns its estimate at a minute, before any fan was started in it: where it was heading, and
+// what the other sensors suggested.
+fn DeadSensor.estimated_at(self, minute: Minute, edit past: Past) -> List<Heading> {
+  look = Look { minute, is_before_fans: true }
+  var headings = @carried(look, edit past)
+  if past.suggestion(minute, @name) is some(temperature) {
+    curve = past.curve(look, @name) else @present.cooling.curve(@name)
+    headings.push(Heading { temperature, as_of: minute, curve })
+  }
+
+  headings
+}
+
+// Carries the readings that it then had down its curve, which says nothing about the morning.
+fn DeadSensor.carried(self, look: Look, edit past: Past) -> List<Heading> {
+  if look.minute > @present.night.coldest() { return [] }
+  curve = past.curve(look, @name) else return []
+  @testimony.starting_points(look.minute).map(point => Heading.of(point, curve))
+}
+
+// It goes on from its last reading by hand, even once that has lapsed, unless it has worked since.
+// A few readings say little of how fast it's cooling, so it takes the steepest curve that the board
 // showed for it at any sighting.
-fn from_stand_in(sensor: Str, testimony: Testimony, present: Weather, edit past: Past) -> Heading? {
-  if present.now > present.night.coldest() { return none }
-  stand_in = try testimony.current_stand_in(present.now)
-  curves = testimony.sightings(present.now).flat_map(minute => {
+fn DeadSensor.from_stand_in(self, edit past: Past) -> Heading? {
+  now = @present.now
+  if now > @present.night.coldest() { return none }
+  stand_in = try @testimony.last_stand_in(now)
+  if not @testimony.has_stand_in(now) and @testimony.newest_sound(now) != stand_in { return none }
+
+  curves = @testimony.sightings(now).flat_map(minute => {
     [true, false].filter_map(is_before_fans => {
-      past.curve(Look { minute, is_before_fans, has_hindsight: false }, sensor)
+      past.curve(Look { minute, is_before_fans, has_hindsight: false }, @name)
     })
   })
 

@@ -179,41 +179,36 @@ pub fn Testimony.readings(
 
 // The same, without what it has logged since it went wrong.
 pub fn Testimony.sound_readings(self, through: Minute) -> List<Measurement> {
-  @readings(through, logged_through: @last_sound(through))
+  @readings(through, logged_through: @sound_through(through))
 }
 
-fn Testimony.last_sound(self, through: Minute) -> Minute {
+fn Testimony.sound_through(self, through: Minute) -> Minute {
   if @wrong_since is some(since) { min(since - 1, through) } else { through }
 }
 
-// Returns the readings tonight from which a dead sensor's estimate goes on.
-pub fn Testimony.last_news(self, now: Minute) -> List<Measurement> {
-  news = [@last_change(now, logged_through: now), @last_known(now)].filter_map(last => last)
-  checked_from = news.map(last => last.minute - @dead_after).min() else @sunset
-  news + @cold_checks(max(checked_from, @sunset), now)
+// Returns the readings from which a dead sensor's estimate goes on: its newest, its newest sound
+// one, and the cold checks from when those were fresh.
+pub fn Testimony.starting_points(self, now: Minute) -> List<Measurement> {
+  newest = [@newest(now, logged_through: now), @newest_sound(now)].filter_map(reading => reading)
+  checked_from = newest.map(reading => reading.minute - @dead_after).min() else @sunset
+  newest + @cold_checks(max(checked_from, @sunset), now)
 }
 
-// Returns its last change before it went wrong, or a later stand-in. It may have gone wrong with a
-// jump, and if its clock is ahead, its latest lines may be older than the last reading by hand.
-pub fn Testimony.last_known(self, now: Minute) -> Measurement? {
-  @last_change(now, logged_through: @last_sound(now))
-}
-
-// Returns its last new number or stand-in. A number that it has gone on repeating isn't news.
-fn Testimony.last_change(self, now: Minute, logged_through: Minute) -> Measurement? {
+// Returns its last new number or stand-in. A number that it has gone on repeating isn't new.
+fn Testimony.newest(self, now: Minute, logged_through: Minute) -> Measurement? {
   @readings(now, @repeating_since(logged_through) else logged_through).last()
 }
 
-// Returns the stand-in that a dead sensor is projected from, whether it stands or has lapsed.
-pub fn Testimony.current_stand_in(self, now: Minute) -> Measurement? {
-  stand_in = try @last_stand_in(now)
-  if not @has_stand_in(now) and @last_known(now) != stand_in { none } else { stand_in }
+// The same, without what it has logged since it went wrong. It may have gone wrong with a jump, and
+// if its clock is ahead, its latest lines may be older than the last reading by hand.
+pub fn Testimony.newest_sound(self, now: Minute) -> Measurement? {
+  @newest(now, logged_through: @sound_through(now))
 }
 
 // Returns the minutes tonight when its own number last changed before it went wrong, if it has, and
 // when it has been read by hand since.
 pub fn Testimony.sightings(self, now: Minute) -> List<Minute> {
-  sound = @last_sound(now)
+  sound = @sound_through(now)
   changed = @logged.between(@sunset, @repeating_since(sound) else sound)
     .last_where(reading => reading.temperature is not none)?.minute
   [changed].filter_map(minute => minute)
