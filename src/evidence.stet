@@ -14,7 +14,7 @@ import ./units { Minute, Temperature }
 // its own sensor's last minutes or cool an estimate.
 pub type Testimony {
   // A number that it was stuck on, and has since let go of, is here as faults.
-  pub readonly logged: Series,
+  pub readonly logged: Frozen<Series>,
   by_hand: Series,
   spells: List<Spell>,
   // When its own lines showed that it's ahead, or had held one number for too long.
@@ -22,6 +22,7 @@ pub type Testimony {
   // When it went wrong, if it's distrusted.
   wrong_since: Minute?,
   sunset: Minute,
+  through: Minute,
   dead_after: Int,
 }
 
@@ -60,12 +61,13 @@ pub fn Testimony.of(
   }
 
   Testimony {
-    logged,
+    logged: Frozen.of(logged),
     by_hand: history.by_hand.get(sensor)?.part(from, through) else Series.new(),
     spells,
     discredited_at,
     wrong_since,
     sunset: night.sunset,
+    through,
     dead_after: rules.dead_after,
   }
 }
@@ -92,9 +94,11 @@ pub fn Testimony.as_known_at(self, minute: Minute) -> Testimony {
   if @is_discredited(minute) { self } else { Testimony { ..self, wrong_since: none } }
 }
 
-// Whether the number that it was logging at this minute has been turned into faults.
-pub fn Testimony.is_blanked(self, minute: Minute) -> Bool {
-  @spells.any(spell => spell.until is some(until) and spell.from <= minute < until)
+// Whether it can't have been stuck at an earlier minute, since its number was new then, or has
+// since been turned into faults.
+pub fn Testimony.is_cleared(self, minute: Minute) -> Bool {
+  is_blanked = @spells.any(spell => spell.until is some(until) and spell.from <= minute < until)
+  minute < @through and (is_blanked or @repeating_since(minute) is none)
 }
 
 // Returns the sensor's own current reading, or none if it's dead.

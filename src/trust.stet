@@ -40,7 +40,6 @@ pub fn fit_weather(
   }
 }
 
-// A number that has been turned into faults can't miss the cooling.
 fn is_distrusted(
   site: Site,
   history: History,
@@ -49,7 +48,7 @@ fn is_distrusted(
   testimony: Testimony,
 ) -> Bool {
   if testimony.is_discredited(weather.now) { return true }
-  if testimony.is_blanked(weather.now) { return false }
+  if testimony.is_cleared(weather.now) { return false }
   missed_fall(history, weather, sensor) is some(missed) and missed >= stuck_fall(site.unit)
 }
 
