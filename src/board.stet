@@ -244,7 +244,6 @@ spec fn fans_to_start(rows: [Row]) -> [Machine] {
 }
 
 fn every_row(site: Site, history: History, survey: Survey) -> List<Row> {
-  proved require survey.is_of(site, history)
   claim has_every_block(result, site)
   claim every row in result { row.keeps_rules(site, history, survey.weather) }
   claim every row in result { row.is_its_own(site, history, survey) }
@@ -255,7 +254,6 @@ fn every_row(site: Site, history: History, survey: Survey) -> List<Row> {
 }
 
 fn Row.of(site: Site, history: History, survey: Survey, orchard: Orchard, block: Block) -> Row {
-  proved require survey.is_of(site, history)
   claim result.outlook.block == block and is_place_of(result.place, site, orchard, block)
   claim result.keeps_rules(site, history, survey.weather)
   claim if site.orchards.has(orchard) and orchard.blocks.has(block) {
@@ -280,8 +278,7 @@ spec fn Row.keeps_rules(self, site: Site, history: History, weather: Weather) ->
 spec fn Row.is_its_own(self, site: Site, history: History, survey: Survey) -> Bool {
   opaque
   block = @outlook.block
-  survey.is_of(site, history)
-    and identical(@outlook, Outlook.of(site, history, survey, block))
+  identical(@outlook, Outlook.of(site, history, survey, block))
     and @exposure
       == Exposure.of(history, block, survey.weather.night, survey.weather.now, site.rules)
     and any orchard in site.orchards {

@@ -1,5 +1,7 @@
 // What each sensor has to say of a night. The board and the projection both go by this. The record
 // has all the readings, just as they were logged.
+part proofs/evidence
+
 import ./ahead
 import ./history { History }
 import ./night { Night, minutes_per_day }
@@ -42,15 +44,17 @@ pub fn Testimony.of(
   now: Minute,
   rules: Rules,
 ) -> Testimony {
+  claim if night.start <= now < night.end() { result.is_of(history, sensor, night, now, rules) }
+
   (from, through) = (night.start - rules.dead_after, min(now, night.end() - 1))
-  var logged = history.logged.get(sensor)?.part(from, through) else Series.new()
 
   // A spell that has ended counts however much of it was before sunset.
-  spells = stuck.spells(history, sensor, night.sunset - minutes_per_day, through, rules.stuck_after)
-  for spell in spells {
-    if spell.until is some(until) { logged.mark_faulty(spell.from, until) }
-  }
+  day_before = night.sunset - minutes_per_day
+  spells = stuck.spells(history, sensor, day_before, through, rules.stuck_after)
 
+  proof stuck.is_held_from_earlier(
+    history, sensor, day_before, night.sunset, through, rules.stuck_after,
+  )
   var discredited_at: Minute? = none, wrong_since: Minute? = none
   if ahead.is_ahead(history, sensor, now) {
     // Nothing tells when a clock went wrong, so that's taken to be all night.
@@ -61,8 +65,8 @@ pub fn Testimony.of(
   }
 
   Testimony {
-    logged: Frozen.of(logged),
-    by_hand: history.by_hand.get(sensor)?.part(from, through) else Series.new(),
+    logged: Frozen.of(blanked(history, sensor, from, through, spells)),
+    by_hand: part_of(history.by_hand, sensor, from, through),
     spells,
     discredited_at,
     wrong_since,
@@ -72,11 +76,40 @@ pub fn Testimony.of(
   }
 }
 
+fn part_of(sensors: Map<Text, Series>, sensor: Str, from: Minute, through: Minute) -> Series {
+  claim ends_alike(result, sensors, sensor, from, through)
+  claim result.readings.last() == sensors.get(sensor)?.last_in(from, through)
+
+  sensors.get(sensor)?.part(from, through) else Series.new()
+}
+
+// Returns a sensor's readings in a span, with faults in place of each spell that has ended.
+fn blanked(
+  history: History,
+  sensor: Str,
+  from: Minute,
+  through: Minute,
+  spells: [Spell],
+) -> Series {
+  proved require every spell in spells { spell.is_by(through, history, sensor) }
+  claim ends_alike(result, history.logged, sensor, from, through)
+
+  var logged = part_of(history.logged, sensor, from, through)
+  spec whole = logged
+  for spell in spells {
+    invariant logged.readings.last() == whole.readings.last()
+
+    if spell.until is some(until) { logged.mark_faulty(spell.from, until) }
+  }
+
+  logged
+}
+
 pub fn Testimony.is_discredited(self, minute: Minute) -> Bool {
   @discredited_at is some(found) and found <= minute
 }
 
-fn Testimony.is_wrong(self, minute: Minute) -> Bool {
+pub fn Testimony.is_wrong(self, minute: Minute) -> Bool {
   @wrong_since is some(since) and since <= minute
 }
 
@@ -222,6 +255,8 @@ pub fn Testimony.sightings(self, now: Minute) -> List<Minute> {
 // Returns when it began to repeat the last number that it logged since sunset, faults aside, or
 // none if that number is new. Until the number changes, the sensor may be stuck.
 pub fn Testimony.repeating_since(self, through: Minute) -> Minute? {
+  claim if result is some(since) { since <= through }
+
   var shown: Temperature? = none, since: Minute? = none
   for reading in reverse @logged.between(@sunset, through) {
     if reading.temperature is none { continue }

@@ -19,8 +19,6 @@ pub data Outlook {
 }
 
 pub fn Outlook.of(site: Site, history: History, survey: Survey, block: Block) -> Outlook {
-  proved require survey.is_of(site, history)
-
   spec weather = survey.weather
   claim result.block == block
   claim result.keeps_fan_rule(site, history, weather)
@@ -83,7 +81,7 @@ pub fn Outlook.of(site: Site, history: History, survey: Survey, block: Block) ->
   }
 
   (now, night, cooling) = (survey.weather.now, survey.weather.night, survey.weather.cooling)
-  spots = block.sensors.map(sensor => survey.spots[sensor])
+  spots = block.sensors.map(sensor => Spot.of(site, history, survey, sensor))
   above = if block.pole is some(pole) {
     air_above(site, history, survey.weather, pole)
   } else {

@@ -255,7 +255,7 @@ test "however its sensors die, the board keeps track of a textbook night" (
   history = history_of(entries)
   survey = Survey.of(site, history, now)
   for i, (sensor, start) in places {
-    spot = survey.spots[sensor]
+    spot = Spot.of(site, history, survey, sensor)
     error = F64(spot.temperature else panic("it has reported")) - (start - 0.4 * 600.0.sqrt())
 
     // A stuck sensor is believed until it has missed 2 degrees. The rest is rounding.

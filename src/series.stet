@@ -71,12 +71,25 @@ pub fn Series.between(self, from: Minute, through: Minute) -> [Reading] {
   @readings[@count_before(from)..@count_before(through + 1)]
 }
 
+pub spec fn Series.last_in(self, from: Minute, through: Minute) -> Reading? {
+  @readings.last_where(reading => from <= reading.minute <= through)
+}
+
 pub fn Series.part(self, from: Minute, through: Minute) -> Series {
+  // It ends as the series does at `through`, unless that's before `from`.
+  claim result.readings.last() == @last_in(from, through)
+
   Series { readings: copy @between(from, through) }
 }
 
 // Turns the readings from `from` up to but not including `until` into faults.
 pub fn Series.mark_faulty(edit self, from: Minute, until: Minute) {
+  claim if (old @readings).last() is some(last) {
+    last.minute < until or @readings.last() == last
+  } else {
+    @readings.is_empty()
+  }
+
   @readings = @readings.map(reading => {
     if from <= reading.minute < until { Reading { ..reading, temperature: none } } else { reading }
   })

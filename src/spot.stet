@@ -1,9 +1,9 @@
 // The place of one bud sensor. Each is projected by itself, so that when the coldest one dies, its
 // block doesn't seem to warm up.
-import ./evidence { Testimony }
 import ./heading { Heading }
 import ./history { History }
 import ./site { Site }
+import ./survey { Survey }
 import ./trust { has_missed_cooling, is_discredited, known }
 import ./units { Degrees, Minute }
 import ./weather { Weather }
@@ -17,16 +17,14 @@ pub data Spot {
   offset: Degrees?,
 }
 
-// It's projected from each reading that stands, and by the `estimates` that it has if it's dead.
-pub fn Spot.of(
-  sensor: Str,
-  testimony: Testimony,
-  weather: Weather,
-  estimates: [Heading],
-  offset: Degrees?,
-) -> Spot {
-  (now, curve) = (weather.now, weather.cooling.curve(sensor))
-  headings = testimony.standing(now).map(reading => Heading.of(reading, curve)) + estimates
+// It's projected from each reading that stands, and by its estimates if it's dead.
+pub fn Spot.of(site: Site, history: History, survey: Survey, sensor: Str) -> Spot {
+  claim result.is_spot_of(site, history, survey.weather, sensor)
+
+  (now, curve) = (survey.weather.now, survey.weather.cooling.curve(sensor))
+  testimony = trust.testimony_of(site, history, survey.weather, sensor)
+  var headings = testimony.standing(now).map(reading => Heading.of(reading, curve))
+  if survey.estimates.get(sensor) is some(estimates) { headings.extend(estimates) }
   shown = testimony.shown(now)
   Spot {
     sensor,
@@ -37,7 +35,7 @@ pub fn Spot.of(
       headings.map(heading => heading.at(now)).min()
     },
     headings,
-    offset,
+    offset: survey.hollows.offset(sensor),
   }
 }
 

@@ -1,11 +1,24 @@
 // Finds when a sensor, at bud height or on a pole, has logged one number for too long.
+part proofs/stuck
+
 import ./history { History }
 import ./night { Night }
+import ./series { Reading }
 import ./units { Minute }
 
 // From the first reading of a number that was held too long, until the sensor logged another.
 // `until` is none while it's still stuck.
 pub data Spell { from: Minute, until: Minute? }
+
+// Whether it began by `now`, and if it has ended, did so with a reading by then.
+pub spec fn Spell.is_by(self, now: Minute, history: History, sensor: Str) -> Bool {
+  @from <= now
+    and if @until is some(until) {
+      until <= now
+        and history.logged.get(sensor) is some(series)
+        and series.readings.any(reading => reading.minute == until)
+    }
+}
 
 // Returns the times from `since` up to `now` that a sensor has held one number for `minutes` or
 // more. A fault doesn't start the count again, and no fan excuses a sensor.
@@ -18,6 +31,7 @@ pub fn spells(
 ) -> List<Spell> {
   claim (result.last() is some(spell) and spell.until is none)
     == has_held_one_number(history, sensor, since, now, minutes)
+  claim every spell in result { spell.is_by(now, history, sensor) }
 
   numbers =
     history.logged_readings(sensor, since, now).filter(reading => reading.temperature is not none)
@@ -27,7 +41,9 @@ pub fn spells(
     invariant first == 0
       or (first < at and numbers[first - 1].temperature != numbers[first].temperature)
     invariant every i in first..at { numbers[i].temperature == numbers[first].temperature }
-    invariant every spell in found { spell.until is not none }
+    invariant every spell in found {
+      spell.until is not none and spell.is_by(now, history, sensor)
+    }
 
     if reading.temperature == numbers[first].temperature { continue }
     if numbers[at - 1].minute - numbers[first].minute >= minutes {

@@ -1,25 +1,28 @@
 // What has been worked out for the whole site at one minute.
 import ./estimates
 import ./evidence { gather }
+import ./heading { Heading }
 import ./history { History }
-import ./hollows { Lessons }
+import ./hollows { Hollows, Lessons }
 import ./night { Night }
 import ./past { Past }
 import ./site { Site }
-import ./spot { Spot }
 import ./stirring { Stirring }
 import ./trust
 import ./units { Minute }
 import ./weather { Weather }
 
-// It has a spot for each bud sensor.
-pub data Survey { weather: Weather, spots: Map<Text, Spot> }
+pub data Survey {
+  weather: Weather,
+  hollows: Hollows,
+  // The headings of each dead bud sensor.
+  estimates: Map<Text, List<Heading>>,
+}
 
 pub fn Survey.of(site: Site, history: History, now: Minute) -> Survey {
   claim result.weather.now == now and result.weather.night == Night.containing(site, now)
   claim result.weather.night.start <= now < result.weather.night.end()
   claim if result.weather.cooling.overall is some(curve) { curve.night == result.weather.night }
-  claim result.is_of(site, history)
 
   night = Night.containing(site, now)
   stirring = Stirring.of(site, history, night, now)
@@ -30,15 +33,9 @@ pub fn Survey.of(site: Site, history: History, now: Minute) -> Survey {
   var lessons = Lessons.before(site, history, night, now)
   hollows = lessons.hollows(evidence, stirring, now)
   var past = Past.new(site, history, weather, gathered, evidence, lessons)
-  estimated = estimates.of_dead_sensors(site, history, evidence, weather, edit past)
-  spots = Map.of(evidence.keys(), sensor => {
-    headings = estimated.get(sensor) else []
-    (sensor, Spot.of(sensor, evidence[sensor], weather, headings, hollows.offset(sensor)))
-  })
-
-  Survey { weather, spots }
-}
-
-pub spec fn Survey.is_of(self, site: Site, history: History) -> Bool {
-  every sensor, spot in @spots { spot.is_spot_of(site, history, @weather, sensor) }
+  Survey {
+    weather,
+    hollows,
+    estimates: estimates.of_dead_sensors(site, history, evidence, weather, edit past),
+  }
 }

@@ -1,13 +1,15 @@
 // Decides which sensors are believed. Any sensor is *discredited* by its own lines, if they're
 // ahead of time or hold one number for too long. A bud sensor is *distrusted* if it's discredited,
 // or has missed the cooling. Either is dead although it still reports.
+import ./ahead
 import ./cooling { Cooling }
-import ./evidence { Evidence, Testimony }
+import ./evidence { Evidence, Testimony, is_held_or_ahead }
 import ./history { History }
 import ./missed_cooling { missed_fall, stuck_fall }
 import ./night { Night }
 import ./site { Site }
 import ./stirring { Stirring }
+import ./stuck
 import ./stuck
 import ./units { Degrees, Minute, Temperature }
 import ./weather { Weather }
@@ -23,6 +25,9 @@ pub fn fit_weather(
 ) -> Weather {
   claim result.now == now and result.night == night
   claim if result.cooling.overall is some(curve) { curve.night == night }
+  claim every sensor, testimony in evidence {
+    result.distrusted.has(sensor) == is_distrusted(site, history, result, sensor, testimony)
+  }
 
   cooling = Cooling.fit(evidence, stirring, night, now)
   var weather = Weather { now, night, stirring, cooling }
@@ -53,26 +58,45 @@ fn is_distrusted(
 }
 
 // Returns the evidence with each distrusted sensor marked as wrong.
-pub fn judged(evidence: Evidence, weather: Weather) -> Evidence {
-  Map.of(evidence.keys(), sensor => {
-    testimony = evidence[sensor]
-    (
-      sensor,
-      if weather.distrusted.has(sensor) { testimony.marked_wrong(weather.now) } else { testimony },
-    )
-  })
+pub fn judged(gathered: Evidence, weather: Weather) -> Evidence {
+  var evidence = copy gathered
+  for sensor in weather.distrusted {
+    evidence[sensor] = gathered[sensor].marked_wrong(weather.now)
+  }
+
+  evidence
+}
+
+// The same for one bud sensor. It's taken straight from the history, so that what's proved of a
+// block's row holds whatever the fit was made from.
+pub fn testimony_of(site: Site, history: History, weather: Weather, sensor: Str) -> Testimony {
+  require weather.night.start <= weather.now < weather.night.end()
+  claim result.is_current(history, sensor, weather.now, site.rules)
+  claim result.is_wrong(weather.now)
+    == (is_discredited(site, history, weather, sensor)
+      or has_missed_cooling(site, history, weather, sensor))
+
+  given = Testimony.of(history, sensor, weather.night, weather.now, site.rules)
+  if is_distrusted(site, history, weather, sensor, given) {
+    given.marked_wrong(weather.now)
+  } else {
+    given
+  }
 }
 
 pub fn air_above(site: Site, history: History, weather: Weather, pole: Str) -> Temperature? {
+  require weather.night.start <= weather.now < weather.night.end()
   claim result == believed(site, history, weather, pole)
 
   Testimony.of(history, pole, weather.night, weather.now, site.rules).shown(weather.now)
 }
 
 // What any sensor's place is known to be at. If it's stuck or its clock is ahead, its own number
-// counts for nothing, and only a reading by hand does.
+// counts for nothing, and only a reading by hand does. `found_at` has its own claim.
 pub spec fn believed(site: Site, history: History, weather: Weather, sensor: Str) -> Temperature? {
-  if is_discredited(site, history, weather, sensor) {
+  is_stuck =
+    stuck.found_at(history, sensor, weather.night, weather.now, site.rules.stuck_after) is not none
+  if is_stuck or ahead.is_ahead(history, sensor, weather.now) {
     return (try history.by_hand.get(sensor)).at(weather.now, site.rules.dead_after)
   }
 
@@ -80,11 +104,7 @@ pub spec fn believed(site: Site, history: History, weather: Weather, sensor: Str
 }
 
 pub spec fn is_discredited(site: Site, history: History, weather: Weather, sensor: Str) -> Bool {
-  stuck.has_held_one_number(
-    history, sensor, weather.night.sunset, weather.now, site.rules.stuck_after,
-  )
-    or (history.logged.get(sensor) is some(series)
-      and any reading in series.readings { 5 < reading.minute - weather.now <= 24 * 60 })
+  is_held_or_ahead(history, sensor, weather.night, weather.now, site.rules)
 }
 
 // The same for a bud sensor, which is also stuck if it has missed the cooling.
