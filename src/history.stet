@@ -219,6 +219,19 @@ pub fn History.logged_readings(self, sensor: Str, from: Minute, through: Minute)
   series.between(from, through)
 }
 
+// The same without its faults. Those are rare, so it's quicker to copy them all than to filter.
+pub fn History.logged_numbers(self, sensor: Str, from: Minute, through: Minute) -> List<Reading> {
+  claim result
+    == @logged_readings(sensor, from, through).filter(reading => reading.temperature is not none)
+
+  var numbers = copy @logged_readings(sensor, from, through)
+  if numbers.any(reading => reading.temperature is none) {
+    numbers.retain(reading => reading.temperature is not none)
+  }
+
+  numbers
+}
+
 // Returns the first minute in a span for which there's any reading.
 pub fn History.first_reading(self, from: Minute, through: Minute) -> Minute? {
   logged = @logged.filter_map((_, series) => series.between(from, through).first()?.minute)

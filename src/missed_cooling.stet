@@ -20,8 +20,7 @@ pub fn missed_fall(history: History, weather: Weather, sensor: Str) -> Degrees? 
     (result is some(missed) and missed >= fall) == is_steady_through(history, weather, sensor, fall)
   }
 
-  numbers = history.logged_readings(sensor, weather.night.sunset, weather.now)
-    .filter(reading => reading.temperature is not none)
+  numbers = history.logged_numbers(sensor, weather.night.sunset, weather.now)
   shown = (try numbers.last()).temperature
   changed = numbers.find_last_where(reading => reading.temperature != shown) else -1
   may_be_held =

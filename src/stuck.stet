@@ -33,8 +33,7 @@ pub fn spells(
     == has_held_one_number(history, sensor, since, now, minutes)
   claim every spell in result { spell.is_by(now, history, sensor) }
 
-  numbers =
-    history.logged_readings(sensor, since, now).filter(reading => reading.temperature is not none)
+  numbers = history.logged_numbers(sensor, since, now)
   latest = numbers.last() else return []
   var found = List<Spell>(), first = 0
   for at, reading in numbers {
