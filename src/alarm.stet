@@ -14,7 +14,7 @@ pub data Alert { block: Text, cause: Cause }
 
 fn cause(board: Board, outlook: Outlook) -> Cause? {
   (now, night) = (board.weather.now, board.weather.night)
-  if board.trip_to(outlook.block.name) is some(trip) and trip.leave_by <= now {
+  if board.stop_at(outlook.block.name) is some(stop) and stop.leave_by <= now {
     return :time_to_leave
   }
 
@@ -37,14 +37,14 @@ pub fn Alarm.update(edit self, board: Board) {
   // Each block that it's time to leave for has an alert, and only the adviser silences one.
   claim every row in board.rows {
     name = row.outlook.block.name
-    if board.trip_to(name) is some(trip) and trip.leave_by <= board.weather.now {
+    if board.stop_at(name) is some(stop) and stop.leave_by <= board.weather.now {
       @alerts.any(alert => alert.block == name and alert.cause is :time_to_leave)
     }
   }
 
   // So has a block that they're on the way to, if its fan isn't one to start.
-  claim if board.journey is some(journey) and board.under_way is none {
-    @alerts.any(alert => alert.block == journey.to.block and alert.cause is :not_to_start)
+  claim if board.trip is some(trip) and board.under_way is none {
+    @alerts.any(alert => alert.block == trip.to.block and alert.cause is :not_to_start)
   }
 
   claim every alert in @silenced { (old @silenced).has(alert) and @alerts.has(alert) }
@@ -54,8 +54,8 @@ pub fn Alarm.update(edit self, board: Board) {
     cause: try cause(board, row.outlook),
   })
 
-  if board.journey is some(journey) and board.under_way is none {
-    alerts.insert(0, Alert { block: journey.to.block, cause: :not_to_start })
+  if board.trip is some(trip) and board.under_way is none {
+    alerts.insert(0, Alert { block: trip.to.block, cause: :not_to_start })
   }
 
   @silenced.retain(alert => alerts.has(alert))

@@ -297,10 +297,10 @@ test "whatever is done, the board follows the adviser, and says just when a fan 
     lines = screen.lines()
     place = at?.block else "base"
     expect lines[0].ends_with(if expected is none { "at {place}" } else { "the way to {place}" })
-    expect screen.app.board.journey?.expected == expected
+    expect screen.app.board.trip?.expected == expected
 
     to_start = fans.filter(other => not running.has(other) and not unmeasured.has(other))
-    expect screen.app.board.stops().map(trip => trip.machine.place.block).sorted()
+    expect screen.app.board.stops().map(stop => stop.machine.place.block).sorted()
       == to_start.map(other => other.block)
     is_on_time = match (at, expected) {
       (some(first), some(on)) => (on <= first.due or not to_start.has(first))

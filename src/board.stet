@@ -2,9 +2,9 @@
 import ./drives { Drives }
 import ./exposure { Exposure }
 import ./history { History }
-import ./journey { Journey }
+import ./trip { Trip }
 import ./outlook { Outlook }
-import ./round { Machine, Place, Trip }
+import ./round { Machine, Place, Stop }
 import ./site { Block, Orchard, Site, gate_of }
 import ./survey { Survey }
 import ./units { Degrees, Minute }
@@ -17,11 +17,11 @@ pub data Board {
   rows: List<Row>,
   // Where the adviser is or is on the way to, or none for the base.
   position: Place?,
-  journey: Journey?,
-  // The trip that the adviser is on, while its fan is one to start.
-  under_way: Trip?,
-  // The trips that they have yet to leave on.
-  trips: List<Trip>,
+  trip: Trip?,
+  // The stop that the trip leads to, while its fan is one to start.
+  under_way: Stop?,
+  // The stops that they have yet to leave for.
+  to_come: List<Stop>,
 }
 
 pub fn Board.of(site: Site, history: History, now: Minute) -> Board {
@@ -65,50 +65,50 @@ pub fn Board.of_rows(
   (position, current) = whereabouts(site, history, weather, rows)
   var machines = machines_to_start(rows)
   under_way = take_under_way(edit machines, current)
-  trips = round.plan(machines, site.drives, position, current?.expected else weather.now)
-  board = Board { weather, rows, position, journey: current, under_way, trips }
-  spec planned = board.trips.map(trip => trip.machine)
-  prove board.stops().map(trip => trip.machine) == first_machine(board.under_way) + planned
+  to_come = round.plan(machines, site.drives, position, current?.expected else weather.now)
+  board = Board { weather, rows, position, trip: current, under_way, to_come }
+  spec planned = board.to_come.map(stop => stop.machine)
+  prove board.stops().map(stop => stop.machine) == first_machine(board.under_way) + planned
   board
 }
 
 spec fn Board.has_its_round(self, site: Site, history: History) -> Bool {
   // Every fan to start is on the round once, with its own times, and no other is.
-  is_permutation(@stops().map(trip => trip.machine), fans_to_start(@rows))
-    and is_whereabouts(@position, @journey, history, @weather, @rows)
+  is_permutation(@stops().map(stop => stop.machine), fans_to_start(@rows))
+    and is_whereabouts(@position, @trip, history, @weather, @rows)
     and @is_planned(site.drives)
     // The fan that the adviser has left for is only left out if it isn't one to start.
-    and if @journey is some(on) and @under_way is none {
+    and if @trip is some(on) and @under_way is none {
       not fans_to_start(@rows).any(machine => machine.place == on.to)
     }
 }
 
-// A trip that's under way ends when it's expected to. The others begin there and then, or else now.
+// A trip ends when it's expected to. The stops to come are timed from there and then, or else now.
 pub spec fn Board.is_planned(self, drives: Drives) -> Bool {
-  round.is_timed_from(@trips, drives, @position, @free_at())
-    and round.is_just_in_time(@trips)
-    and round.is_well_ordered(@trips, drives, @position, @free_at())
-    and if @under_way is some(trip) {
-      @journey is some(on) and trip.machine.place == on.to and trip.earliest == on.expected
+  round.is_timed_from(@to_come, drives, @position, @free_at())
+    and round.is_just_in_time(@to_come)
+    and round.is_well_ordered(@to_come, drives, @position, @free_at())
+    and if @under_way is some(stop) {
+      @trip is some(on) and stop.machine.place == on.to and stop.earliest == on.expected
     }
 }
 
-// Returns where the adviser is or is on the way to, and the journey if they're still on it.
-fn whereabouts(site: Site, history: History, weather: Weather, rows: [Row]) -> (Place?, Journey?) {
+// Returns where the adviser is or is on the way to, and the trip if they're still on it.
+fn whereabouts(site: Site, history: History, weather: Weather, rows: [Row]) -> (Place?, Trip?) {
   claim is_whereabouts(result.0, result.1, history, weather, rows)
 
   (night, now) = (weather.night, weather.now)
   arrived = history.position(night, now).map(block => find_place(rows, block))
   departures =
     history.departures(night, now).map(going => (going.minute, find_place(rows, going.block)))
-  latest = journey.latest(departures, site.drives, arrived) else return (arrived, none)
+  latest = trip.latest(departures, site.drives, arrived) else return (arrived, none)
   (latest.to, if now <= latest.expected { latest } else { none })
 }
 
 // The adviser is where they last arrived or started a fan, unless they've since set out.
 spec fn is_whereabouts(
   position: Place?,
-  current: Journey?,
+  current: Trip?,
   history: History,
   weather: Weather,
   rows: [Row],
@@ -126,30 +126,30 @@ spec fn is_whereabouts(
     and if current is some(on) { on.to == position and weather.now <= on.expected }
 }
 
-// Takes out the machine that the adviser has left for, if it's among these, and returns its trip.
-fn take_under_way(edit machines: List<Machine>, current: Journey?) -> Trip? {
+// Takes out the machine that the adviser has left for, if it's among these, and returns its stop.
+fn take_under_way(edit machines: List<Machine>, current: Trip?) -> Stop? {
   claim is_permutation(first_machine(result) + machines, old machines)
   claim match (result, current) {
-    (some(trip), some(on)) => trip.machine.place == on.to and trip.earliest == on.expected
+    (some(stop), some(on)) => stop.machine.place == on.to and stop.earliest == on.expected
     (none, some(on)) => not (old machines).any(machine => machine.place == on.to)
     (_, none) => result is none
   }
 
-  Journey { to, left, expected } = try current
+  Trip { to, left, expected } = try current
   machine = machines.remove(try machines.find_where(machine => machine.place == to))
-  Trip { machine, travel: expected - left, leave_by: left, earliest: expected }
+  Stop { machine, travel: expected - left, leave_by: left, earliest: expected }
 }
 
-spec fn first_machine(under_way: Trip?) -> [Machine] {
-  if under_way is some(trip) { [trip.machine] } else { [] }
+spec fn first_machine(under_way: Stop?) -> [Machine] {
+  if under_way is some(stop) { [stop.machine] } else { [] }
 }
 
-// The first minute at which the adviser can leave on one of the `trips`.
-pub fn Board.free_at(self) -> Minute { @journey?.expected else @weather.now }
+// The first minute at which the adviser can leave for one of the stops `to_come`.
+pub fn Board.free_at(self) -> Minute { @trip?.expected else @weather.now }
 
 // The whole round.
-pub fn Board.stops(self) -> List<Trip> {
-  if @under_way is some(first) { [first] + @trips } else { @trips }
+pub fn Board.stops(self) -> List<Stop> {
+  if @under_way is some(first) { [first] + @to_come } else { @to_come }
 }
 
 // Whether the adviser is on the way to start this block's fan.
@@ -340,9 +340,9 @@ fn find_place(rows: [Row], block: Str) -> Place {
     else panic("the history only names the site's blocks")
 }
 
-pub fn Board.trip_to(self, block: Str) -> Trip? {
-  claim (result is none) == not @trips.any(trip => trip.machine.place.block == block)
-  claim if result is some(trip) { @trips.has(trip) and trip.machine.place.block == block }
+pub fn Board.stop_at(self, block: Str) -> Stop? {
+  claim (result is none) == not @to_come.any(stop => stop.machine.place.block == block)
+  claim if result is some(stop) { @to_come.has(stop) and stop.machine.place.block == block }
 
-  @trips.first_where(trip => trip.machine.place.block == block)
+  @to_come.first_where(stop => stop.machine.place.block == block)
 }

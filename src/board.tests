@@ -37,12 +37,12 @@ test "with no readings, every block is still listed" {
 
 test "the round starts from the adviser, and drops a fan once it's running" {
   entries = night_from(6.0, 6.0, 7.5)
-  expect board_of(entries).trips.map(trip => trip.travel) == [9, 35]
+  expect board_of(entries).to_come.map(stop => stop.travel) == [9, 35]
 
   started = fan_switch("Hollow", late_evening(), true)
   arrived = Entry { minute: late_evening(), event: :arrival("Ridge") }
-  expect board_of(entries + [started]).trip_to("Ridge")?.travel == 35
-  expect board_of(entries + [started, arrived]).trips.map(trip => trip.travel) == [6]
+  expect board_of(entries + [started]).stop_at("Ridge")?.travel == 35
+  expect board_of(entries + [started, arrived]).to_come.map(stop => stop.travel) == [6]
 }
 
 type Sensor = h1 | h2 | b1 | r1 | hp | rp
@@ -57,7 +57,7 @@ test "whatever is reported, the round has just the recommended fans" (steps: Lis
   board = board_of(entries + night_from(6.0, 6.0, 7.5).filter(entry => entry.minute % 3 == 0))
   expect board.rows.size == 3
   for row in board.rows {
-    due = board.trip_to(row.outlook.block.name)?.machine.due
+    due = board.stop_at(row.outlook.block.name)?.machine.due
     expect due == if row.outlook.advice is :start_fan { row.outlook.facts.due } else { none }
   }
 }
@@ -65,7 +65,7 @@ test "whatever is reported, the round has just the recommended fans" (steps: Lis
 test "starting a fan on time doesn't change when to leave for the next" {
   entries = night_from(6.0, 6.0, 7.5)
   started = fan_switch("Hollow", late_evening(), true)
-  expect board_of(entries + [started]).trips[0].leave_by == board_of(entries).trips[1].leave_by
+  expect board_of(entries + [started]).to_come[0].leave_by == board_of(entries).to_come[1].leave_by
 }
 
 test "each row has its own block's cold, and only tonight's" {

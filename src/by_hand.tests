@@ -23,14 +23,14 @@ test "a colder one counts" {
     clearing_night() + [by_hand("a1", clock("01:00"), 0.5)],
   )
   expect outlook_of(board, "A").facts.buds == 0.5 and low_of(board, "A") == -3.4
-  expect board.trips[0].leave_by < clock("03:15")
+  expect board.to_come[0].leave_by < clock("03:15")
 }
 
 test "and doesn't put the fan off later on" {
   (now, site) = (clock("01:00"), equator_site(["a1"]))
   board = board_at(now, site, clearing_night() + [by_hand("a1", clock("23:40"), -0.5)])
   expect low_of(board, "A") is some(low) and low <= -2.6
-  expect board.trips[0].leave_by <= board_at(now, site, clearing_night()).trips[0].leave_by
+  expect board.to_come[0].leave_by <= board_at(now, site, clearing_night()).to_come[0].leave_by
 }
 
 type Sensor = a1 | a2 | b1

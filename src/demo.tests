@@ -27,10 +27,10 @@ test "an adviser who does as the board says saves every block that a fan can" {
   var demo = Demo.new(), started = List<Text>()
   while not demo.is_over() {
     // The adviser looks every five minutes, so leaves up to that much early.
-    if demo.board().trips.first() is some(trip) and trip.leave_by < demo.now + 5 {
-      for _ in 0..trip.travel { demo.advance() }
-      demo.record(:fan(trip.machine.place.block, true))
-      started.push(trip.machine.place.block)
+    if demo.board().to_come.first() is some(stop) and stop.leave_by < demo.now + 5 {
+      for _ in 0..stop.travel { demo.advance() }
+      demo.record(:fan(stop.machine.place.block, true))
+      started.push(stop.machine.place.block)
     } else {
       for _ in 0..5 { demo.advance() }
     }

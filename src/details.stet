@@ -58,18 +58,18 @@ fn errand(app: App, outlook: Outlook) -> Text {
     return "You're on the way, to have the fan on at {clock(app, app.board.free_at())}."
   }
 
-  trip = app.board.trip_to(outlook.block.name) else panic("a fan to start is on the round")
-  if trip.earliest > trip.machine.due {
-    return "The soonest that you can have the fan on is {clock(app, trip.earliest)}."
+  stop = app.board.stop_at(outlook.block.name) else panic("a fan to start is on the round")
+  if stop.earliest > stop.machine.due {
+    return "The soonest that you can have the fan on is {clock(app, stop.earliest)}."
   }
 
-  from = if app.board.trips[0] == trip {
-    app.board.journey?.to.block else "you"
+  from = if app.board.to_come[0] == stop {
+    app.board.trip?.to.block else "you"
   } else {
     "the fan before it"
   }
 
-  "Have the fan on by {clock(app, trip.machine.due)}. It's {span(trip.travel)} from {from}."
+  "Have the fan on by {clock(app, stop.machine.due)}. It's {span(stop.travel)} from {from}."
 }
 
 fn sensors(outlook: Outlook) -> Text {

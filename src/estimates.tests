@@ -97,7 +97,7 @@ test "starting one fan leaves an estimated block's on the round" {
   (site, entries) = (equator_site(["a1", "b1"]), b_is_silent_since_last_night())
   before = board_at(clock("03:00"), site, entries)
   expect low_of(before, "A") == -2.5 and low_of(before, "B") == -2.5
-  expect before.trip_to("B") is some(trip) and (trip.machine.due - clock("04:12")).abs() <= 10
+  expect before.stop_at("B") is some(stop) and (stop.machine.due - clock("04:12")).abs() <= 10
 
   started = entries + [fan_switch("A", clock("03:00"), true)]
   after = board_at(clock("03:00"), site, started)
@@ -109,7 +109,7 @@ test "starting one fan leaves an estimated block's on the round" {
 
   // Once it's stopped, A's fan is to start again too.
   stopped = board_at(clock("04:15"), site, started + [fan_switch("A", clock("04:00"), false)])
-  expect stopped.trip_to("B") is some(late) and late.earliest > late.machine.due
+  expect stopped.stop_at("B") is some(late) and late.earliest > late.machine.due
 }
 
 test "nor does it warm a block whose sensor died tonight" {
@@ -138,14 +138,14 @@ test "once the cooling is over, that holds until the fan's air has settled" {
   sunny = holding("a1", 6.0, clock("07:00"), clock("08:00"), b_is_silent_since_last_night())
   entries = sunny + switched("A", each("03:00", "06:40"), "07:00")
   held = board_at(clock("07:29"), site, entries)
-  expect is_about(outlook_of(held, "B").facts.buds, -2.5) and held.trip_to("B") is not none
+  expect is_about(outlook_of(held, "B").facts.buds, -2.5) and held.stop_at("B") is not none
   expect outlook_of(board_at(clock("07:30"), site, entries), "B").facts.buds == 6.0
 }
 
 test "but it doesn't send the adviser back to a fan that they've stopped for the day" {
   entries =
     b_is_silent_since_last_night() + switched("A", "03:00") + switched("B", "04:00", "07:00")
-  expect board_at(clock("07:00"), equator_site(["a1", "b1"]), entries).trips.is_empty()
+  expect board_at(clock("07:00"), equator_site(["a1", "b1"]), entries).to_come.is_empty()
 }
 
 test "a fan that's tried in the afternoon has no bearing on the night" {

@@ -98,5 +98,5 @@ test "so it is if most of the spell was before sunset" {
   stuck =
     board_at(now, site, holding("a1", 0.0, clock(each("12:00", "17:30")), clock("19:30"), night))
   faulty = board_at(now, site, holding("a1", none, clock("12:00"), clock("19:30"), night))
-  expect projections(stuck) == projections(faulty) and stuck.trips.size == 1
+  expect projections(stuck) == projections(faulty) and stuck.to_come.size == 1
 }

@@ -1,6 +1,6 @@
 // These compare the round with a slow model of the rules for its order.
 import ./drives { Link }
-import ./round { Trip, plan }
+import ./round { Stop, plan }
 
 // Three orchards, of which the first two have a road between them.
 fn roads() -> Drives {
@@ -70,7 +70,7 @@ fn best_by_trial(done: [Machine], left: [Machine], table: Drives, start: Place?)
 }
 
 fn visited(machines: [Machine], start: Place?) -> List<Machine> {
-  plan(machines, roads(), start, 0).map(trip => trip.machine)
+  plan(machines, roads(), start, 0).map(stop => stop.machine)
 }
 
 fn expect_the_best(machines: [Machine], start: Place?) {
@@ -125,10 +125,10 @@ test "many fans do no worse than as they fall due, or an orchard at a time" (
 fn expect_to_be_on_time(machines: [Machine], start: Place?, until_left: Size) {
   var left = copy machines, at = copy start, now = 0
   while left.size > until_left {
-    trips = plan(left, roads(), at, now)
-    expect trips.all(trip => trip.earliest <= trip.machine.due)
-    left.retain(machine => machine != trips[0].machine)
-    (at, now) = (trips[0].machine.place, trips[0].leave_by + trips[0].travel)
+    stops = plan(left, roads(), at, now)
+    expect stops.all(stop => stop.earliest <= stop.machine.due)
+    left.retain(machine => machine != stops[0].machine)
+    (at, now) = (stops[0].machine.place, stops[0].leave_by + stops[0].travel)
   }
 }
 

@@ -15,10 +15,10 @@ fn Machine.is_due_by_its_limit(self) -> Bool { @due <= (@limit else @due) }
 
 // `travel` and `leave_by` are from the machine before, or for the first, from where the round
 // starts. `earliest` is when the fan would be running if the round started now and never paused.
-pub data Trip { machine: Machine, travel: Int, leave_by: Minute, earliest: Minute }
+pub data Stop { machine: Machine, travel: Int, leave_by: Minute, earliest: Minute }
 
 // The time to leave, unless the adviser can't leave that soon.
-pub fn Trip.leaving_time(self) -> Minute {
+pub fn Stop.leaving_time(self) -> Minute {
   // Leaving then has the fan on in time if it can be, and otherwise as soon as it can be.
   claim result + @travel >= @earliest
   claim if @leave_by + @travel <= @machine.due {
@@ -28,7 +28,7 @@ pub fn Trip.leaving_time(self) -> Minute {
   max(@leave_by, @earliest - @travel)
 }
 
-pub fn Trip.minutes_late(self) -> Int { max(@earliest - @machine.due, 0) }
+pub fn Stop.minutes_late(self) -> Int { max(@earliest - @machine.due, 0) }
 
 // `from` is none at the base.
 pub fn travel_minutes(drives: Drives, from: Place?, to: Place) -> Int {
@@ -49,56 +49,56 @@ pub spec fn legs(drives: Drives, from: Place?, to: Place) -> Int {
 
 // Visits the machines in the best order that it finds. It works back from the last, so that a
 // machine is started early if the next one would otherwise be missed.
-pub fn plan(machines: [Machine], drives: Drives, start: Place?, now: Minute) -> List<Trip> {
+pub fn plan(machines: [Machine], drives: Drives, start: Place?, now: Minute) -> List<Stop> {
   require machines.all(machine => machine.is_due_by_its_limit())
   claim result.size == machines.size
   claim every machine in machines {
-    any trip in result { trip.machine == machine }
+    any stop in result { stop.machine == machine }
   }
 
-  claim is_permutation(result.map(trip => trip.machine), machines)
-  claim result.map(trip => trip.machine) == ordering.best(machines, drives, start, now)
+  claim is_permutation(result.map(stop => stop.machine), machines)
+  claim result.map(stop => stop.machine) == ordering.best(machines, drives, start, now)
   claim is_well_ordered(result, drives, start, now)
   claim is_timed_from(result, drives, start, now)
   claim is_just_in_time(result)
 
   // A fan will be late just when the time to leave has passed, so "leave by" never hides one.
-  claim result.any(trip => trip.earliest > trip.machine.due)
+  claim result.any(stop => stop.earliest > stop.machine.due)
     == (result.size > 0 and result[0].leave_by < now)
 
   ordered = ordering.best(machines, drives, start, now)
-  var trips = List<Trip>(), earliest = now
+  var stops = List<Stop>(), earliest = now
   for i, machine in ordered {
-    invariant trips.size == i and every j in 0..i { trips[j].machine == ordered[j] }
-    invariant earliest == if i == 0 { now } else { trips[i - 1].earliest }
+    invariant stops.size == i and every j in 0..i { stops[j].machine == ordered[j] }
+    invariant earliest == if i == 0 { now } else { stops[i - 1].earliest }
 
     travel =
       travel_minutes(drives, if i == 0 { start } else { ordered[i - 1].place }, machine.place)
     earliest += travel
-    trips.push(Trip { machine, travel, leave_by: machine.due, earliest })
+    stops.push(Stop { machine, travel, leave_by: machine.due, earliest })
   }
 
-  for i in reverse 0..trips.size {
-    invariant every j in i..trips.size {
-      trips[j].leave_by + trips[j].travel == latest_arrival(trips, j)
+  for i in reverse 0..stops.size {
+    invariant every j in i..stops.size {
+      stops[j].leave_by + stops[j].travel == latest_arrival(stops, j)
     }
 
-    trips[i].leave_by = latest_arrival(trips, i) - trips[i].travel
+    stops[i].leave_by = latest_arrival(stops, i) - stops[i].travel
   }
 
-  proof late_only_if_past(trips, drives, start, now)
-  prove trips.map(trip => trip.machine) == ordered
-  proof best_is_well_ordered(trips, drives, start, now)
-  trips
+  proof late_only_if_past(stops, drives, start, now)
+  prove stops.map(stop => stop.machine) == ordered
+  proof best_is_well_ordered(stops, drives, start, now)
+  stops
 }
 
-// With up to eight trips, no order is better, and a fan is only late if one is in every order.
-pub spec fn is_well_ordered(trips: [Trip], drives: Drives, start: Place?, now: Minute) -> Bool {
+// With up to eight stops, no order is better, and a fan is only late if one is in every order.
+pub spec fn is_well_ordered(stops: [Stop], drives: Drives, start: Place?, now: Minute) -> Bool {
   opaque
-  order = trips.map(trip => trip.machine)
-  trips.size > 8
+  order = stops.map(stop => stop.machine)
+  stops.size > 8
     or (ordering.is_best(order, drives, start, now)
-      and if trips.any(trip => trip.earliest > trip.machine.due) {
+      and if stops.any(stop => stop.earliest > stop.machine.due) {
         every other: List<Machine> {
           if is_permutation(other, order) { not is_on_time(other, drives, start, now) }
         }
@@ -111,40 +111,40 @@ spec fn is_on_time(order: [Machine], drives: Drives, from: Place?, now: Int) -> 
   on <= first.due and is_on_time(order[1..], drives, first.place, on)
 }
 
-// Each trip is from the machine before, and the first is from `start`, at `now`.
-pub spec fn is_timed_from(trips: [Trip], drives: Drives, start: Place?, now: Minute) -> Bool {
-  every i, trip in trips {
-    from: Place? = if i == 0 { start } else { trips[i - 1].machine.place }
-    setting_out = if i == 0 { now } else { trips[i - 1].earliest }
-    trip.travel == legs(drives, from, trip.machine.place)
-      and trip.earliest == setting_out + trip.travel
+// Each stop is timed from the one before, and the first from `start`, at `now`.
+pub spec fn is_timed_from(stops: [Stop], drives: Drives, start: Place?, now: Minute) -> Bool {
+  every i, stop in stops {
+    from: Place? = if i == 0 { start } else { stops[i - 1].machine.place }
+    setting_out = if i == 0 { now } else { stops[i - 1].earliest }
+    stop.travel == legs(drives, from, stop.machine.place)
+      and stop.earliest == setting_out + stop.travel
   }
 }
 
 // Each machine is reached by the time that it's due, and before it's time to leave for the next.
 // Nobody is sent out sooner than that takes.
-pub spec fn is_just_in_time(trips: [Trip]) -> Bool {
-  every i, trip in trips {
-    arrival = trip.leave_by + trip.travel
-    has_next = i + 1 < trips.size
-    arrival <= trip.machine.due
-      and (not has_next or arrival <= trips[i + 1].leave_by)
-      and (arrival == trip.machine.due or (has_next and arrival == trips[i + 1].leave_by))
+pub spec fn is_just_in_time(stops: [Stop]) -> Bool {
+  every i, stop in stops {
+    arrival = stop.leave_by + stop.travel
+    has_next = i + 1 < stops.size
+    arrival <= stop.machine.due
+      and (not has_next or arrival <= stops[i + 1].leave_by)
+      and (arrival == stop.machine.due or (has_next and arrival == stops[i + 1].leave_by))
   }
 }
 
-pub proof fn late_only_if_past(trips: [Trip], drives: Drives, start: Place?, now: Minute) {
-  require is_timed_from(trips, drives, start, now), is_just_in_time(trips)
-  claim trips.any(trip => trip.earliest > trip.machine.due)
-    == (trips.size > 0 and trips[0].leave_by < now)
-  decreases trips.size
+pub proof fn late_only_if_past(stops: [Stop], drives: Drives, start: Place?, now: Minute) {
+  require is_timed_from(stops, drives, start, now), is_just_in_time(stops)
+  claim stops.any(stop => stop.earliest > stop.machine.due)
+    == (stops.size > 0 and stops[0].leave_by < now)
+  decreases stops.size
 
-  if trips.size > 0 {
-    late_only_if_past(trips[1..], drives, trips[0].machine.place, trips[0].earliest)
+  if stops.size > 0 {
+    late_only_if_past(stops[1..], drives, stops[0].machine.place, stops[0].earliest)
   }
 }
 
-fn latest_arrival(trips: [Trip], position: Size) -> Minute {
-  due = trips[position].machine.due
-  if trips.get(position + 1) is some(next) { min(due, next.leave_by) } else { due }
+fn latest_arrival(stops: [Stop], position: Size) -> Minute {
+  due = stops[position].machine.due
+  if stops.get(position + 1) is some(next) { min(due, next.leave_by) } else { due }
 }

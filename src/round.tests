@@ -9,12 +9,12 @@ fn hollow(due: Minute) -> Machine { Machine { place: in_hollow, due, limit: none
 
 fn ridge(due: Minute) -> Machine { Machine { place: on_ridge, due, limit: none } }
 
-fn planned(machines: [Machine], start: Place?, now: Minute) -> List<Trip> {
+fn planned(machines: [Machine], start: Place?, now: Minute) -> List<Stop> {
   plan(machines, small_site().drives, start, now)
 }
 
-fn departures(trips: [Trip]) -> List<Text> {
-  trips.map(trip => "{trip.machine.place.block} {trip.leave_by}")
+fn departures(stops: [Stop]) -> List<Text> {
+  stops.map(stop => "{stop.machine.place.block} {stop.leave_by}")
 }
 
 test "travel depends on where the adviser is" {
@@ -33,14 +33,14 @@ test "of two that fall due together, the first is started early" {
 }
 
 test "a round that's too late says when each machine can be reached" {
-  trips = planned([hollow(100), ridge(100)], at_base, 90)
-  expect trips.map(trip => trip.earliest) == [99, 134]
+  stops = planned([hollow(100), ridge(100)], at_base, 90)
+  expect stops.map(stop => stop.earliest) == [99, 134]
 }
 
 test "a round that starts at its time to leave is on time, and a minute later it isn't" {
   machines = [hollow(100), ridge(100)]
-  expect planned(machines, at_base, 56).map(trip => trip.earliest) == [65, 100]
-  expect planned(machines, at_base, 57).map(trip => trip.earliest) == [66, 101]
+  expect planned(machines, at_base, 56).map(stop => stop.earliest) == [65, 100]
+  expect planned(machines, at_base, 57).map(stop => stop.earliest) == [66, 101]
 }
 
 expect planned([], at_base, 0).is_empty()

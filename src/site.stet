@@ -83,7 +83,7 @@ pub InvalidSite is Shown {
 
 // An unknown field is refused, since a misspelled "pole" would quietly switch a fan's advice off.
 pub fn Site.parse(source: [u8]) -> Site {
-  // Logs, trips and alerts all name a block, so no two blocks may share a name.
+  // Logs, stops and alerts all name a block, so no two blocks may share a name.
   claim if succeeds {
     has_no_repeats(result.blocks().map(block => Text(block.name)))
   }

@@ -97,7 +97,7 @@ fn block_keys(edit app: App) -> Event? {
     }
   }
 
-  can_set_out = row.outlook.advice is :start_fan and app.board.journey is none
+  can_set_out = row.outlook.advice is :start_fan and app.board.trip is none
   if can_set_out and ui.is_pressed(:char('g'), help: "go") { event = :departure(block.name) }
   if ui.is_pressed(:char('h'), help: "I'm here") { event = :arrival(block.name) }
   if ui.is_pressed(:char('b'), help: "at base") { event = :arrival(none) }
@@ -137,7 +137,7 @@ fn status_line(app: App) {
 
   time = app.local.format("%a %-d %b %H:%M", moment_of(app.now()))
   place = app.board.position?.block else "base"
-  adviser = if app.board.journey is none { "you're at {place}" } else { "on the way to {place}" }
+  adviser = if app.board.trip is none { "you're at {place}" } else { "on the way to {place}" }
   ui.label(" {time} · {sun} · {cooling} · {adviser}", style: Style { reverse: true })
 }
 

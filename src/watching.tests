@@ -115,7 +115,7 @@ test "a sensor that moves just in time leaves no mark on the record" {
 fn with_a_fan_due() -> Screen {
   log(cooling("a1", 3.65, "03:38") + cooling("c1", 9.0, "03:38") + cooling("p", 9.0, "03:38"))
   watch = started_at("03:50")
-  expect watch.app.board.trips[0].machine.due == clock("03:50") + 24
+  expect watch.app.board.to_come[0].machine.due == clock("03:50") + 24
   watch
 }
 
@@ -360,5 +360,5 @@ test "in Fahrenheit, a sensor is stuck once it has missed a fall of 3.6 degrees"
   board = board_at(clock("01:45"), site, entries)
   facts = outlook_of(board, "A").facts
   expect facts.is_estimated and is_about(facts.buds, 32.8) and is_about(low_of(board, "A"), 27.4)
-  expect board.trip_to("A") is not none
+  expect board.stop_at("A") is not none
 }

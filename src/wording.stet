@@ -3,7 +3,7 @@ import extra/tui { Run, Style }
 import ./advice { Advice }
 import ./app { App }
 import ./outlook { Outlook }
-import ./round { Trip }
+import ./round { Stop }
 import ./units { Degrees, Minute, moment_of }
 
 pub const urgent = Style { color: :red, bold: true }
@@ -57,8 +57,8 @@ pub fn short_advice(app: App, outlook: Outlook) -> Run {
     return Run { text: "on the way", style: caution }
   }
 
-  if app.board.trip_to(outlook.block.name) is some(trip) and trip.leave_by > app.now() {
-    return Run { text: "fan: leave by {clock(app, trip.leave_by)}", style: caution }
+  if app.board.stop_at(outlook.block.name) is some(stop) and stop.leave_by > app.now() {
+    return Run { text: "fan: leave by {clock(app, stop.leave_by)}", style: caution }
   }
 
   (text, style) = brief(outlook.advice)
@@ -68,13 +68,13 @@ pub fn short_advice(app: App, outlook: Outlook) -> Run {
 // The one thing to do next.
 pub fn headline(app: App) -> Run {
   // It says GO NOW just when the time to leave has come, and it counts every fan that will be late.
-  spec trips = app.board.trips
-  spec late = app.board.stops().count(trip => trip.earliest > trip.machine.due)
+  spec stops = app.board.to_come
+  spec late = app.board.stops().count(stop => stop.earliest > stop.machine.due)
   claim result.text.starts_with("GO NOW")
-    == (app.board.journey is none and trips.size > 0 and trips[0].leave_by <= app.now())
+    == (app.board.trip is none and stops.size > 0 and stops[0].leave_by <= app.now())
   claim if app.board.under_way is none { result.text.ends_with(" will be late.") == (late > 0) }
-  claim if app.board.under_way is some(trip) and late == 0 {
-    result.text.ends_with(", fan on at {clock(app, trip.earliest)}.")
+  claim if app.board.under_way is some(stop) and late == 0 {
+    result.text.ends_with(", fan on at {clock(app, stop.earliest)}.")
   }
 
   claim if late > 0 {
@@ -89,7 +89,7 @@ pub fn headline(app: App) -> Run {
   }
 
   // With nothing to do, it names the block with the least time left, or else the closest.
-  spec is_idle = app.board.journey is none and trips.is_empty()
+  spec is_idle = app.board.trip is none and stops.is_empty()
   claim if is_idle {
     every row in rows {
       if row.outlook.limit_at is some(limit) {
@@ -121,31 +121,31 @@ pub fn headline(app: App) -> Run {
     }
   }
 
-  if app.board.journey is some(journey) {
+  if app.board.trip is some(trip) {
     (news, style) = if app.board.under_way is none {
       ("but don't start its fan", urgent)
     } else {
-      ("fan on at {clock(app, journey.expected)}", caution)
+      ("fan on at {clock(app, trip.expected)}", caution)
     }
 
     return Run {
-      text: "On the way to {journey.to.block}, {news}.{lateness(app.board.stops())}",
+      text: "On the way to {trip.to.block}, {news}.{lateness(app.board.stops())}",
       style,
     }
   }
 
-  proof round.late_only_if_past(app.board.trips, app.site.drives, app.board.position, app.now())
-  trip = app.board.trips.first() else return idle_headline(app)
-  errand = "start the fan in {trip.machine.place.block}, {span(trip.travel)} away"
-  if trip.leave_by > app.now() {
-    wait = span(trip.leave_by - app.now())
+  proof round.late_only_if_past(app.board.to_come, app.site.drives, app.board.position, app.now())
+  stop = app.board.to_come.first() else return idle_headline(app)
+  errand = "start the fan in {stop.machine.place.block}, {span(stop.travel)} away"
+  if stop.leave_by > app.now() {
+    wait = span(stop.leave_by - app.now())
     return Run {
-      text: "Leave by {clock(app, trip.leave_by)} (in {wait}) to {errand}.",
+      text: "Leave by {clock(app, stop.leave_by)} (in {wait}) to {errand}.",
       style: caution,
     }
   }
 
-  Run { text: "GO NOW to {errand}.{lateness(app.board.trips)}", style: urgent }
+  Run { text: "GO NOW to {errand}.{lateness(app.board.to_come)}", style: urgent }
 }
 
 // With no fan to start, the headline says whether the adviser can go to bed.
@@ -170,7 +170,7 @@ fn idle_headline(app: App) -> Run {
   Run { text: "No fan to start for now.", style: muted }
 }
 
-fn lateness(trips: [Trip]) -> Text {
-  late = trips.count(trip => trip.earliest > trip.machine.due)
+fn lateness(stops: [Stop]) -> Text {
+  late = stops.count(stop => stop.earliest > stop.machine.due)
   if late == 0 { "" } else { " {late.with_noun("fan", "fans")} will be late." }
 }

@@ -15,29 +15,29 @@ proof fn on_time_costs_nothing(order: [Machine], drives: Drives, from: Place?, n
   }
 }
 
-proof fn late_as_timed(trips: [Trip], drives: Drives, start: Place?, now: Minute) {
-  require is_timed_from(trips, drives, start, now)
-  claim is_on_time(trips.map(trip => trip.machine), drives, start, now)
-    == not trips.any(trip => trip.earliest > trip.machine.due)
-  decreases trips.size
+proof fn late_as_timed(stops: [Stop], drives: Drives, start: Place?, now: Minute) {
+  require is_timed_from(stops, drives, start, now)
+  claim is_on_time(stops.map(stop => stop.machine), drives, start, now)
+    == not stops.any(stop => stop.earliest > stop.machine.due)
+  decreases stops.size
 
-  if trips.size > 0 {
-    late_as_timed(trips[1..], drives, trips[0].machine.place, trips[0].earliest)
+  if stops.size > 0 {
+    late_as_timed(stops[1..], drives, stops[0].machine.place, stops[0].earliest)
   }
 }
 
-proof fn best_is_well_ordered(trips: [Trip], drives: Drives, start: Place?, now: Minute) {
-  spec order = trips.map(trip => trip.machine)
+proof fn best_is_well_ordered(stops: [Stop], drives: Drives, start: Place?, now: Minute) {
+  spec order = stops.map(stop => stop.machine)
 
-  require is_timed_from(trips, drives, start, now)
+  require is_timed_from(stops, drives, start, now)
   require every machine in order { machine.is_due_by_its_limit() }
-  require trips.size > 8 or ordering.is_best(order, drives, start, now)
+  require stops.size > 8 or ordering.is_best(order, drives, start, now)
 
-  claim is_well_ordered(trips, drives, start, now)
+  claim is_well_ordered(stops, drives, start, now)
 
-  late_as_timed(trips, drives, start, now)
+  late_as_timed(stops, drives, start, now)
   on_time_costs_nothing(order, drives, start, now)
-  if trips.size <= 8 and not is_on_time(order, drives, start, now) {
+  if stops.size <= 8 and not is_on_time(order, drives, start, now) {
     prove every other: List<Machine> {
       if is_permutation(other, order) { not is_on_time(other, drives, start, now) }
     } by {
