@@ -2,13 +2,13 @@
 import ./drives { Drives }
 import ./exposure { Exposure }
 import ./history { History }
-import ./trip { Trip }
 import ./outlook { Outlook }
 import ./round { Machine, Place, Stop }
 import ./site { Block, Orchard, Site, gate_of }
 import ./survey { Survey }
 import ./units { Degrees, Minute }
 import ./weather { Weather }
+import ./whereabouts { Trip, is_whereabouts }
 
 pub data Row { place: Place, outlook: Outlook, exposure: Exposure }
 
@@ -62,11 +62,12 @@ pub fn Board.of_rows(
   claim result.has_its_round(site, history)
 
   rows = by_urgency(unordered)
-  (position, current) = whereabouts(site, history, weather, rows)
+  places = rows.map(row => row.place)
+  (position, trip) = whereabouts.find(history, places, site.drives, weather.night, weather.now)
   var machines = machines_to_start(rows)
-  under_way = take_under_way(edit machines, current)
-  to_come = round.plan(machines, site.drives, position, current?.expected else weather.now)
-  board = Board { weather, rows, position, trip: current, under_way, to_come }
+  under_way = take_under_way(edit machines, trip)
+  to_come = round.plan(machines, site.drives, position, trip?.expected else weather.now)
+  board = Board { weather, rows, position, trip, under_way, to_come }
   spec planned = board.to_come.map(stop => stop.machine)
   prove board.stops().map(stop => stop.machine) == first_machine(board.under_way) + planned
   board
@@ -75,7 +76,14 @@ pub fn Board.of_rows(
 spec fn Board.has_its_round(self, site: Site, history: History) -> Bool {
   // Every fan to start is on the round once, with its own times, and no other is.
   is_permutation(@stops().map(stop => stop.machine), fans_to_start(@rows))
-    and is_whereabouts(@position, @trip, history, @weather, @rows)
+    and is_whereabouts(
+      @position,
+      @trip,
+      history,
+      @rows.map(row => row.place),
+      @weather.night,
+      @weather.now,
+    )
     and @is_planned(site.drives)
     // The fan that the adviser has left for is only left out if it isn't one to start.
     and if @trip is some(on) and @under_way is none {
@@ -93,49 +101,16 @@ pub spec fn Board.is_planned(self, drives: Drives) -> Bool {
     }
 }
 
-// Returns where the adviser is or is on the way to, and the trip if they're still on it.
-fn whereabouts(site: Site, history: History, weather: Weather, rows: [Row]) -> (Place?, Trip?) {
-  claim is_whereabouts(result.0, result.1, history, weather, rows)
-
-  (night, now) = (weather.night, weather.now)
-  arrived = history.position(night, now).map(block => find_place(rows, block))
-  departures =
-    history.departures(night, now).map(going => (going.minute, find_place(rows, going.block)))
-  latest = trip.latest(departures, site.drives, arrived) else return (arrived, none)
-  (latest.to, if now <= latest.expected { latest } else { none })
-}
-
-// The adviser is where they last arrived or started a fan, unless they've since set out.
-spec fn is_whereabouts(
-  position: Place?,
-  current: Trip?,
-  history: History,
-  weather: Weather,
-  rows: [Row],
-) -> Bool {
-  opaque
-  departures = history.departures(weather.night, weather.now)
-  is_accounted_for = if departures.is_empty() {
-    position?.block == history.position(weather.night, weather.now) and current is none
-  } else {
-    departures.any(going => going.block == position?.block)
-  }
-
-  is_accounted_for
-    and (position is none or rows.any(row => row.place == position))
-    and if current is some(on) { on.to == position and weather.now <= on.expected }
-}
-
 // Takes out the machine that the adviser has left for, if it's among these, and returns its stop.
-fn take_under_way(edit machines: List<Machine>, current: Trip?) -> Stop? {
+fn take_under_way(edit machines: List<Machine>, trip: Trip?) -> Stop? {
   claim is_permutation(first_machine(result) + machines, old machines)
-  claim match (result, current) {
+  claim match (result, trip) {
     (some(stop), some(on)) => stop.machine.place == on.to and stop.earliest == on.expected
     (none, some(on)) => not (old machines).any(machine => machine.place == on.to)
     (_, none) => result is none
   }
 
-  Trip { to, left, expected } = try current
+  Trip { to, left, expected } = try trip
   machine = machines.remove(try machines.find_where(machine => machine.place == to))
   Stop { machine, travel: expected - left, leave_by: left, earliest: expected }
 }
@@ -333,11 +308,6 @@ fn place_of(site: Site, orchard: Orchard, block: Block) -> Place {
     gate: gate_of(site.orchards, orchard.name) else panic("the orchard is one of the site's"),
     minutes_from_gate: block.minutes_to_fan else 0,
   }
-}
-
-fn find_place(rows: [Row], block: Str) -> Place {
-  rows.first_where(row => row.place.block == block)?.place
-    else panic("the history only names the site's blocks")
 }
 
 pub fn Board.stop_at(self, block: Str) -> Stop? {

@@ -15,7 +15,7 @@ pub data Entry { minute: Minute, event: Event }
 // A fan's switch, an arrival or a departure. `logger` is the file that it's from, or none for the
 // board's own. It's provisional if the board was told of it, and hasn't yet read it back from its
 // own log.
-data Action { minute: Minute, event: Event, logger: Text?, is_provisional: Bool }
+pub data Action { minute: Minute, event: Event, logger: Text?, is_provisional: Bool }
 
 // Within a minute, the order can't depend on which file was read first, or a restart could change
 // it. The loggers go by name, and the adviser has the last word.
@@ -25,8 +25,6 @@ fn Action.rank(self) -> (Minute, Bool, Bool, Str) {
 
 // `until` is none while the fan is still running.
 pub data FanRun { from: Minute, until: Minute? }
-
-pub data Departure { block: Text, minute: Minute }
 
 pub type History {
   pub readonly logged: Map<Text, Series> = Map(),
@@ -241,7 +239,7 @@ pub fn History.first_reading(self, from: Minute, through: Minute) -> Minute? {
 
 // An action lasts only for its night. Otherwise a fan that nobody marked as stopped would still
 // pass for running tomorrow, and nobody would be sent to start it.
-fn History.actions_in(self, night: Night, now: Minute) -> [Action] {
+pub fn History.actions_in(self, night: Night, now: Minute) -> [Action] {
   claim result == @tonight(night, now)
 
   first = @actions.partition_point(action => action.minute < night.start)
@@ -249,7 +247,7 @@ fn History.actions_in(self, night: Night, now: Minute) -> [Action] {
   rest[..rest.partition_point(action => action.minute <= now and action.minute < night.end())]
 }
 
-spec fn History.tonight(self, night: Night, now: Minute) -> [Action] {
+pub spec fn History.tonight(self, night: Night, now: Minute) -> [Action] {
   @actions.filter(action => night.start <= action.minute <= now and action.minute < night.end())
 }
 
@@ -285,64 +283,4 @@ pub fn History.fan_runs(self, block: Str, night: Night, now: Minute) -> List<Fan
 
   if started is some(from) { runs.push(FanRun { from, until: none }) }
   runs
-}
-
-// Returns the block where the adviser last arrived or started a fan, or none for the base.
-pub fn History.position(self, night: Night, now: Minute) -> Text? {
-  spec tonight = @tonight(night, now)
-  claim match tonight.last_where(action => action.moves_adviser(tonight))?.event {
-    some(:arrival(block)) => result == block
-    some(:fan(block, _)) => result == block
-    else => result is none
-  }
-
-  actions = @actions_in(night, now)
-  match (try actions.last_where(action => action.moves_adviser(actions))).event {
-    :arrival(block) => block
-    :fan(block, _) => block
-    else => panic("nothing else moves the adviser")
-  }
-}
-
-// Returns what has been said of setting out since then, in order. That arrival or start ended any
-// earlier trip.
-pub fn History.departures(self, night: Night, now: Minute) -> List<Departure> {
-  actions = @actions_in(night, now)
-  moved = actions.find_last_where(action => action.moves_adviser(actions)) else -1
-  actions[moved + 1..].filter_map(action => {
-    :departure(block) = action.event else return none
-    Departure { block, minute: action.minute }
-  })
-}
-
-// Starting a fan puts the adviser at it, unless the start is one half of a slip of the finger. This
-// goes by the minute's first and last presses and not by their number, since a save that's tried
-// again can write a line twice.
-fn Action.moves_adviser(self, actions: [Action]) -> Bool {
-  // An arrival always does, and a logger's word about a fan never does.
-  claim if @event is :arrival(_) { result }
-  claim if @event is :fan(_, is_on) and (@logger is not none or not is_on) { not result }
-
-  // Nor does a start that's taken back in its minute, or that takes a stop back. Any other does.
-  claim if @event is :fan(block, true) and @logger is none and actions.has(self) {
-    told = presses(actions, block, @minute)
-    (if told.size == 2 and told[0].event != told[1].event { not result })
-      and if told.all(press => press.event == @event) { result }
-  }
-
-  if @event is :arrival(_) { return true }
-  :fan(block, true) = @event else return false
-  if @logger is not none { return false }
-  told = presses(actions, block, @minute)
-  told.first()?.event == @event and told.last()?.event == @event
-}
-
-// Returns what the board was told of a block's fan in one minute.
-fn presses(actions: [Action], block: Str, minute: Minute) -> List<Action> {
-  actions.filter(action => {
-    action.minute == minute
-      and action.logger is none
-      and action.event is :fan(name, _)
-      and name == block
-  })
 }

@@ -25,20 +25,10 @@ test "a start that's taken back at once is no run" {
   expect history.fan_runs("Hollow", northern_night(), clock("01:00")).is_empty()
 }
 
-test "last night's fan and position don't carry over" {
+test "last night's fan doesn't carry over" {
   var history = History.new()
   history.add(fan_switch("Hollow", clock("01:00") - 1440, true))
-  history.add(Entry { minute: clock("01:00") - 1440, event: :arrival("Ridge") })
   expect history.fan_runs("Hollow", northern_night(), clock("01:00")).is_empty()
-  expect history.position(northern_night(), clock("01:00")) is none
-}
-
-test "the adviser is where they last arrived" {
-  var history = History.new()
-  history.add(Entry { minute: clock("01:00"), event: :arrival("Ridge") })
-  history.add(Entry { minute: clock("02:00"), event: :arrival(none) })
-  expect history.position(northern_night(), clock("01:30")) == "Ridge"
-  expect history.position(northern_night(), clock("02:00")) is none
 }
 
 test "a reading by hand outlasts the faults that a broken sensor keeps sending" {
@@ -46,24 +36,4 @@ test "a reading by hand outlasts the faults that a broken sensor keeps sending" 
   history = history_of([reading("hp", 100, none), entered, reading("hp", 105, none)])
   expect history.measured("hp", 116, 15) == 2.0 and history.measured("hp", 117, 15) is none
   expect history.logged_readings("hp", 0, 200).map(kept => kept.minute) == [100, 105]
-}
-
-test "starting a fan puts the adviser at it" {
-  history = history_of([fan_switch("Ridge", clock("01:00"), true)])
-  expect history.position(northern_night(), clock("01:30")) == "Ridge"
-}
-
-test "only tonight's departures since the adviser last arrived or started a fan are listed" {
-  var history = History.new()
-  for minute in [clock("01:00") - 1440, clock("01:00"), clock("02:00")] {
-    history.add(Entry { minute, event: :departure("Ridge") })
-  }
-
-  history.add(fan_switch("Ridge", clock("01:10"), true), logger: "home.csv")
-  ended = each(Event.arrival(none), Event.fan("Hollow", true))
-  history.add(Entry { minute: clock("01:30"), event: ended })
-  expect history.departures(northern_night(), clock("01:29"))
-    == [Departure { block: "Ridge", minute: clock("01:00") }]
-  expect history.departures(northern_night(), clock("01:30")).is_empty()
-  expect history.departures(northern_night(), clock("02:00")).size == 1
 }

@@ -4,6 +4,7 @@ import ./fixtures/nights { clock, fan_switch, northern_night }
 import ./fixtures/screens { append, log }
 import ./fixtures/sites { small_site }
 import ./units { Temperature }
+import ./whereabouts { last_arrival }
 import ./wording
 
 with Fs, Disk, FileInfo, FileControl = FakeDisk.new()
@@ -149,7 +150,7 @@ test "nor does it if the power fails again while it's being marked" {
 fn Logs.night_so_far(self) -> List<Text> {
   [clock("22:04"), clock("22:05"), clock("22:10")].map(now => {
     runs = ["Hollow", "Ridge"].map(block => @history.fan_runs(block, northern_night(), now))
-    position = @history.position(northern_night(), now) else "base"
+    position = last_arrival(@history, northern_night(), now) else "base"
     "{runs} at {position}, {wording.degrees(@history.measured("h1", now, 15))}"
   })
 }
@@ -162,7 +163,7 @@ test "in the same minute as a logger's line, what the adviser said stands, and a
   logs.catch_up()
   for board in [logs, opened()] {
     expect board.is_fan_on()
-      and board.history.position(northern_night(), clock("22:10")) == "Hollow"
+      and last_arrival(board.history, northern_night(), clock("22:10")) == "Hollow"
   }
 }
 
@@ -330,7 +331,7 @@ test "only an arrival, or the adviser's own start that stands, moves them" (deed
   logs.catch_up()
   expected = moves.last_where(move => not move.is_a_stop)?.to
   for board in [logs, opened()] {
-    expect board.history.position(northern_night(), now) == expected
+    expect last_arrival(board.history, northern_night(), now) == expected
   }
 }
 
@@ -341,7 +342,8 @@ test "a start that undoes another board's unread stop moves nobody, as after a r
   logs.record(fan_switch("Hollow", clock("22:05"), true))
   logs.catch_up()
   for board in [logs, opened()] {
-    expect board.is_fan_on() and board.history.position(northern_night(), clock("22:10")) is none
+    expect board.is_fan_on()
+      and last_arrival(board.history, northern_night(), clock("22:10")) is none
   }
 }
 
@@ -349,7 +351,7 @@ test "presses that a failed save wrote twice count as they would once" {
   (on, off) = ("2027-04-10T22:05Z,Hollow,on\n", "2027-04-10T22:05Z,Hollow,off\n")
   (lines, is_moved) = each((on + on, true), (on + on + off, false), (off + on + off + on, false))
   append("board.csv", lines)
-  expect (opened().history.position(northern_night(), clock("22:10")) == "Hollow") == is_moved
+  expect (last_arrival(opened().history, northern_night(), clock("22:10")) == "Hollow") == is_moved
 }
 
 test "lines from the future are counted with the bad ones, until they're nearly due" {
