@@ -1,6 +1,7 @@
 // What to make of lines that are dated ahead of the board's clock. They're all kept, and judged
 // afresh at each minute, so it doesn't matter when one was read.
-import ./history { Entry, History }
+import ./entry { Entry }
+import ./history { History }
 import ./units { Minute }
 
 // A logger whose clock is further ahead than this would make old readings pass for fresh ones.

@@ -1,6 +1,6 @@
+import ./entry { Entry }
 import ./fixtures/nights { clock, fan_switch, history_of, reading }
 import ./fixtures/sites { site_json, small_site }
-import ./history { Entry }
 import ./site { Site }
 import ./units { Minute }
 

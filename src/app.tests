@@ -1,10 +1,10 @@
 // These tests follow a round from the logs to the screen. The advice is worked out from readings,
 // but each fan's times are given, so that they stay put as the clock moves.
 import system { FakeDisk }
+import ./entry { Entry }
 import ./fixtures/nights { clock, fan_switch, reading }
 import ./fixtures/screens { Screen, log, watching }
 import ./fixtures/sites { block_named, site_of_orchards }
-import ./history { Entry }
 import ./site { Orchard }
 
 with Fs, Disk, FileInfo, FileControl = FakeDisk.new()

@@ -1,9 +1,9 @@
 // These tests follow a night with no fan to start, from its readings to the headline on the screen.
 import extra/tui { Frame, Style }
+import ./entry { Entry }
 import ./fixtures/nights { by_hand, clear_night, clock, fan_switch, reading, steady }
 import ./fixtures/screens { Screen, screen_at }
 import ./fixtures/sites { block_named, site_of }
-import ./history { Entry, History }
 import ./site { Block, Site }
 import ./units { Degrees, Temperature }
 

@@ -1,6 +1,6 @@
+import ./entry { Entry }
 import ./fixtures/nights { clear_night, fan_switch, history_of, northern_night, reading }
 import ./fixtures/sites { small_site }
-import ./history { Entry }
 import ./units { Temperature }
 
 fn late_evening() -> Minute { northern_night().sunset + 225 }

@@ -1,11 +1,11 @@
 // These tests check what a reading by hand does to the projection.
+import ./entry { Entry }
 import ./fixtures/boards { board_at, expect_no_milder, expect_to_leave, low_of, outlook_of }
 import ./fixtures/nights {
   by_hand, clearing, clearing_night, clock, equator_clear, history_of, silent_after,
 }
 import ./fixtures/screens { screen_at }
 import ./fixtures/sites { equator_site }
-import ./history { Entry }
 import ./units { Degrees, Minute }
 
 test "a warmer reading of a sensor that works leaves the headline and the row as they were" {

@@ -1,7 +1,7 @@
 // Fits the night's cooling. Under a clear sky, the air at the ground falls by the square root of
 // the time since sunset (Brunt, 1932), so a fit is a straight line against that root.
 import ./evidence { Evidence, Testimony }
-import ./history { FanRun }
+import ./fans { FanRun }
 import ./night { Night }
 import ./series { Measurement }
 import ./stirring { Stirring, is_stirred }

@@ -1,9 +1,9 @@
+import ./entry { Entry }
 import ./evidence { gather }
 import ./fixtures/nights {
   clear_night, clock, fan_switch, history_of, northern_night, reading, rounded,
 }
 import ./fixtures/sites { small_site }
-import ./history { Entry }
 
 fn fit_at(now: Minute, entries: [Entry]) -> Cooling {
   (site, history, night) = (small_site(), history_of(entries), northern_night())

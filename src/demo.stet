@@ -3,7 +3,9 @@
 import random
 import time
 import zone { Zone }
-import ./history { Entry, Event, History }
+import ./entry { Entry, Event }
+import ./fans { fan_runs }
+import ./history { History }
 import ./night { Night }
 import ./site { Site }
 import ./units { Degrees, Minute, minute_of }
@@ -58,7 +60,7 @@ pub fn Demo.record(edit self, event: Event) { @history.add(Entry { minute: @now,
 pub fn Demo.advance(edit self) {
   @now += 1
   for block in @site.blocks() {
-    is_fanned = @history.fan_runs(block.name, @night, @now).any(run => run.until is none)
+    is_fanned = fan_runs(@history, block.name, @night, @now).any(run => run.until is none)
     for i, sensor in block.sensors {
       place = places.first_where(place => place.sensor == sensor) else panic("{sensor} has a place")
       (buds, above) = place.air(@night, @now)

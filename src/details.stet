@@ -2,6 +2,7 @@
 import extra/tui { Run, Style }
 import ./app { App }
 import ./board { Row }
+import ./fans { fan_runs }
 import ./history { History }
 import ./outlook { Outlook }
 import ./spot { Spot }
@@ -17,7 +18,7 @@ pub fn paragraphs(app: App, history: History, row: Row) -> List<Run> {
     },
   ]
 
-  for fact in [hollow(outlook), endured(row), fan_runs(app, history, outlook)] {
+  for fact in [hollow(outlook), endured(row), fan_times(app, history, outlook)] {
     if fact is some(text) { runs.push(Run { text }) }
   }
 
@@ -103,8 +104,8 @@ fn endured(row: Row) -> Text {
   "Lowest {degrees(exposure.lowest)}; {tallies}.{gap}"
 }
 
-fn fan_runs(app: App, history: History, outlook: Outlook) -> Text? {
-  runs = history.fan_runs(outlook.block.name, app.board.weather.night, app.now())
+fn fan_times(app: App, history: History, outlook: Outlook) -> Text? {
+  runs = fan_runs(history, outlook.block.name, app.board.weather.night, app.now())
   if runs.is_empty() { return none }
   times = runs.map(run => match run.until {
     some(until) => "{clock(app, run.from)} to {clock(app, until)}"

@@ -1,8 +1,9 @@
 // Works out where a dead bud sensor is heading. The fit moves on without it, and a fan takes away
 // the sensors that it's judged by, so it also keeps to what was projected at earlier minutes.
 import ./evidence { Evidence, Testimony }
+import ./fans { FanRun, fan_runs }
 import ./heading { Heading }
-import ./history { FanRun, History }
+import ./history { History }
 import ./past { Look, Past }
 import ./site { Block, Site }
 import ./stirring { settled_at }
@@ -26,19 +27,20 @@ pub fn of_dead_sensors(
   dead = evidence.keys().filter(sensor => evidence[sensor].is_dead(now))
   if dead.is_empty() { return Map() }
 
-  fans = site.blocks().map(block => (block, history.fan_runs(block.name, present.night, now)))
+  block_runs =
+    site.blocks().map(block => (block, fan_runs(history, block.name, present.night, now)))
   Map.of(dead, name => {
-    (name, DeadSensor { name, testimony: evidence[name], present }.headings(fans, edit past))
+    (name, DeadSensor { name, testimony: evidence[name], present }.headings(block_runs, edit past))
   })
 }
 
 // It's only estimated while no reading by hand stands in for it.
-fn DeadSensor.headings(self, fans: [BlockRuns], edit past: Past) -> List<Heading> {
+fn DeadSensor.headings(self, block_runs: [BlockRuns], edit past: Past) -> List<Heading> {
   now = @present.now
   var estimates = List<Heading>()
   if not @testimony.has_stand_in(now) {
     for minute in @last_changes() { estimates += @carried(Look { minute }, edit past) }
-    for minute in @fan_starts(fans) + [now] { estimates += @estimated_at(minute, edit past) }
+    for minute in @fan_starts(block_runs) + [now] { estimates += @estimated_at(minute, edit past) }
   }
 
   var headings = coldest_from(now, estimates)
@@ -57,12 +59,12 @@ fn DeadSensor.last_changes(self) -> List<Minute> {
 
 // It also keeps to each start of another block's fan since it was last sound. The minute before
 // counts too, since the fan may have warmed a reading in its first.
-fn DeadSensor.fan_starts(self, fans: [BlockRuns]) -> List<Minute> {
+fn DeadSensor.fan_starts(self, block_runs: [BlockRuns]) -> List<Minute> {
   sound_at = @testimony.newest_sound(@present.now)?.minute else Int.min_value()
   var minutes = Set<Minute>()
-  for own, (block, own_runs) in fans {
+  for own, (block, own_runs) in block_runs {
     if not block.sensors.any(sensor => sensor == @name) { continue }
-    for other, (_, runs) in fans {
+    for other, (_, runs) in block_runs {
       for run in runs.filter(run => other != own and is_binding(run, own_runs, @present)) {
         for minute in max(run.from - 1, sound_at)..=run.from { minutes.add(minute) }
       }

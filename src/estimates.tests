@@ -1,5 +1,6 @@
 // These tests follow a dead sensor's estimate through the night.
 import ./board { Board }
+import ./entry { Entry }
 import ./fixtures/boards {
   board_at, expect_no_milder, expect_to_leave, is_about, low_of, outlook_of,
 }
@@ -10,7 +11,6 @@ import ./fixtures/nights {
 }
 import ./fixtures/screens { screen_at }
 import ./fixtures/sites { equator_site }
-import ./history { Entry }
 import ./units { Degrees, Minute }
 
 fn hollow_is_silent() -> List<Entry> { silent_after(clock("23:00"), "a1", hollow_night()) }

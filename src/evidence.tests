@@ -1,11 +1,11 @@
 // These tests check which readings the projection goes by.
 import ./board { Board }
+import ./entry { Entry }
 import ./fixtures/boards { board_at, expect_to_leave }
 import ./fixtures/nights {
   by_hand, clock, equator_clear, history_of, holding, last_night, logging, reading, through,
 }
 import ./fixtures/sites { equator_site }
-import ./history { Entry }
 import ./report
 import ./units { Temperature }
 import ./wording { degrees }

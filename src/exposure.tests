@@ -1,6 +1,6 @@
+import ./entry { Entry }
 import ./fixtures/nights { by_hand, clear_night, clock, history_of, northern_night, reading }
 import ./fixtures/sites { small_site }
-import ./history { Entry }
 
 // The Hollow has the sensors h1 and h2, and the thresholds 0, -2 and -4.
 fn hollow_after(entries: [Entry], now: Minute) -> Exposure {

@@ -1,30 +1,9 @@
-// All that the logs have said: readings, fans going on and off, and where the adviser is.
+// All that the logs have said: each sensor's readings, and the actions of the fans and the adviser.
+import ./batch { Batch }
+import ./entry { Action, Entry }
 import ./night { Night }
 import ./series { Reading, Series }
 import ./units { Minute, Temperature }
-
-pub type Event =
-  | reading(sensor: Text, temperature: Temperature?)  // none is a fault
-  | hand_reading(sensor: Text, temperature: Temperature)
-  | fan(block: Text, is_on: Bool)
-  | arrival(block: Text?)   // none is the base
-  | departure(block: Text)  // The adviser has left for its fan.
-
-pub data Entry { minute: Minute, event: Event }
-
-// A fan's switch, an arrival or a departure. `logger` is the file that it's from, or none for the
-// board's own. It's provisional if the board was told of it, and hasn't yet read it back from its
-// own log.
-pub data Action { minute: Minute, event: Event, logger: Text?, is_provisional: Bool }
-
-// Within a minute, the order can't depend on which file was read first, or a restart could change
-// it. The loggers go by name, and the adviser has the last word.
-fn Action.rank(self) -> (Minute, Bool, Bool, Str) {
-  (@minute, @logger is none, @is_provisional, @logger else "")
-}
-
-// `until` is none while the fan is still running.
-pub data FanRun { from: Minute, until: Minute? }
 
 pub type History {
   pub readonly logged: Map<Text, Series> = Map(),
@@ -65,52 +44,6 @@ pub fn History.add(edit self, entry: Entry, logger: Str? = none, is_provisional:
       action = Action { minute: entry.minute, event: entry.event, logger, is_provisional }
       @actions.insert(@actions.partition_point(other => other.rank() <= action.rank()), action)
     }
-  }
-}
-
-// Entries that are yet to go into a history, in the order that they were read.
-pub type Batch {
-  logged: Map<Text, List<Reading>> = Map(),
-  by_hand: Map<Text, List<Reading>> = Map(),
-  actions: List<Action> = [],
-}
-
-pub fn Batch.new() -> Batch { Batch {} }
-
-pub fn Batch.add(edit self, entry: Entry, logger: Str?) {
-  // A reading goes to its own sensor, and no entry is dropped.
-  claim match entry.event {
-    :reading(sensor, temperature) => @logged.get(sensor) is some(readings)
-      and readings.has(Reading { minute: entry.minute, temperature })
-    :hand_reading(sensor, temperature) => @by_hand.get(sensor) is some(readings)
-      and readings.has(Reading { minute: entry.minute, temperature })
-    else => @actions.any(action => action.minute == entry.minute and action.event == entry.event)
-  }
-
-  claim still_lists(old @logged, @logged) and still_lists(old @by_hand, @by_hand)
-  claim every action in old @actions { @actions.has(action) }
-
-  match entry.event {
-    :reading(sensor, temperature) => {
-      @logged.get_or_insert(sensor, []).push(Reading { minute: entry.minute, temperature })
-    }
-    :hand_reading(sensor, temperature) => {
-      @by_hand.get_or_insert(sensor, []).push(Reading { minute: entry.minute, temperature })
-    }
-    :fan(_, _) | :arrival(_) | :departure(_) => {
-      @actions.push(Action {
-        minute: entry.minute,
-        event: entry.event,
-        logger,
-        is_provisional: false,
-      })
-    }
-  }
-}
-
-spec fn still_lists(before: Map<Text, List<Reading>>, after: Map<Text, List<Reading>>) -> Bool {
-  every sensor, readings in before {
-    after.get(sensor) is some(kept) and every reading in readings { kept.has(reading) }
   }
 }
 
@@ -249,38 +182,4 @@ pub fn History.actions_in(self, night: Night, now: Minute) -> [Action] {
 
 pub spec fn History.tonight(self, night: Night, now: Minute) -> [Action] {
   @actions.filter(action => night.start <= action.minute <= now and action.minute < night.end())
-}
-
-// Whether the last that was said of a block's fan tonight is that it's on.
-pub spec fn History.is_switched_on(self, block: Str, night: Night, now: Minute) -> Bool {
-  ends_switched_on(@tonight(night, now), block)
-}
-
-spec fn ends_switched_on(actions: [Action], block: Str) -> Bool {
-  last = actions.last() else return false
-  if last.event is :fan(name, is_on) and name == block { return is_on }
-  ends_switched_on(actions[..actions.size - 1], block)
-}
-
-// Returns the times that a block's fan has run in this night, up to `now`.
-pub fn History.fan_runs(self, block: Str, night: Night, now: Minute) -> List<FanRun> {
-  claim (result.last() is some(run) and run.until is none) == @is_switched_on(block, night, now)
-
-  actions = @actions_in(night, now)
-  var runs = List<FanRun>(), started: Minute? = none
-  for at, action in actions {
-    invariant (started is not none) == ends_switched_on(actions[..at], block)
-
-    :fan(name, is_on) = action.event else continue
-    if name != block { continue }
-    if is_on {
-      started = started else action.minute
-    } else if started.take() is some(from) and from < action.minute {
-      // Off in the same minute as on is a slip of the finger, and no run.
-      runs.push(FanRun { from, until: action.minute })
-    }
-  }
-
-  if started is some(from) { runs.push(FanRun { from, until: none }) }
-  runs
 }

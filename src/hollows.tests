@@ -1,8 +1,8 @@
+import ./entry { Entry }
 import ./fixtures/nights {
   clear_night, clock, days_earlier, fan_switch, history_of, northern_night, reading,
 }
 import ./fixtures/sites { small_site }
-import ./history { Entry }
 
 fn learn_at(now: Minute, entries: [Entry]) -> Hollows {
   (site, history, night) = (small_site(), history_of(entries), northern_night())

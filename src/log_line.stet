@@ -7,7 +7,7 @@
 //     2027-04-10T23:45:00-07:00,Swale,going     the adviser setting out for a block's fan
 import csv
 import zone { Zone }
-import ./history { Entry, Event }
+import ./entry { Entry, Event }
 import ./site { Site }
 import ./units { Minute, Unit, minute_of, moment_of }
 

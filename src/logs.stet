@@ -4,7 +4,9 @@ import io
 import xxh { Xxh64 }
 import zone { Zone }
 import ./ahead
-import ./history { Batch, Entry, History }
+import ./batch { Batch }
+import ./entry { Entry }
+import ./history { History }
 import ./log_line { LineReader }
 import ./site { Site }
 import ./units { Minute }

@@ -1,5 +1,6 @@
 import system { FakeDisk }
 import tasks
+import ./fans { fan_runs }
 import ./fixtures/nights { clock, fan_switch, northern_night }
 import ./fixtures/screens { append, log }
 import ./fixtures/sites { small_site }
@@ -24,7 +25,7 @@ fn Logs.has_heard_of(self, sensor: Str) -> Bool {
 }
 
 fn Logs.is_fan_on(self) -> Bool {
-  @history.fan_runs("Hollow", northern_night(), clock("22:10")).any(run => run.until is none)
+  fan_runs(@history, "Hollow", northern_night(), clock("22:10")).any(run => run.until is none)
 }
 
 test "every CSV file is followed as it grows" {
@@ -120,7 +121,7 @@ test "two boards that save at the same time both get both entries" {
     var logs = copy taken
     logs.catch_up()
     expect logs.is_fan_on() and logs.warnings().is_empty()
-    expect logs.history.fan_runs("Ridge", northern_night(), clock("22:10")).size == 1
+    expect fan_runs(logs.history, "Ridge", northern_night(), clock("22:10")).size == 1
   }
 }
 
@@ -149,7 +150,7 @@ test "nor does it if the power fails again while it's being marked" {
 // What the logs say of the fans and the adviser, and of one sensor, at each of the last minutes.
 fn Logs.night_so_far(self) -> List<Text> {
   [clock("22:04"), clock("22:05"), clock("22:10")].map(now => {
-    runs = ["Hollow", "Ridge"].map(block => @history.fan_runs(block, northern_night(), now))
+    runs = ["Hollow", "Ridge"].map(block => fan_runs(@history, block, northern_night(), now))
     position = last_arrival(@history, northern_night(), now) else "base"
     "{runs} at {position}, {wording.degrees(@history.measured("h1", now, 15))}"
   })
@@ -304,7 +305,7 @@ test "only an arrival, or the adviser's own start that stands, moves them" (deed
 
     match deed.doing {
       :presses_f => {
-        is_on = logs.history.fan_runs(block, northern_night(), now).any(run => run.until is none)
+        is_on = fan_runs(logs.history, block, northern_night(), now).any(run => run.until is none)
         logs.record(fan_switch(block, now, not is_on))
         if moves.find_where(move => move.slip == block) is some(undone) {
           _ = moves.remove(undone)
@@ -367,7 +368,7 @@ test "lines from the future are counted with the bad ones, until they're nearly 
   logs.sync(clock("22:11"))
   expect logs.warnings()
     == ["Skipped 1 line: line {bad_line} of home.csv isn't a time, a name and a value"]
-  expect logs.history.fan_runs("Hollow", northern_night(), clock("22:16")).size == 1
+  expect fan_runs(logs.history, "Hollow", northern_night(), clock("22:16")).size == 1
 }
 
 test "a logger's many sensors are named a few to a warning" {

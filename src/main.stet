@@ -10,7 +10,7 @@ import zone { Zone }
 import extra/term_ui as ui
 import ./app { App }
 import ./demo { Demo }
-import ./history { Entry }
+import ./entry { Entry }
 import ./logs { Logs }
 import ./report
 import ./site { Site }

@@ -1,5 +1,6 @@
 // Works out where one block stands now, and where it's heading.
 import ./advice { Advice, Facts, Fan, advise }
+import ./fans { fan_runs, is_switched_on }
 import ./history { History }
 import ./missed_cooling { has_ignored_cooling, stuck_fall }
 import ./site { Block, Site }
@@ -28,7 +29,7 @@ pub fn Outlook.of(site: Site, history: History, survey: Survey, block: Block) ->
   // A fan only counts as running, and so is only left off the round, if it was switched on tonight.
   claim (result.facts.fan is :running(_))
     == (block.minutes_to_fan is not none
-      and history.is_switched_on(block.name, weather.night, weather.now))
+      and is_switched_on(history, block.name, weather.night, weather.now))
 
   // Each bud sensor has its spot, and the buds are as cold as the coldest.
   claim result.spots.size == block.sensors.size
@@ -123,7 +124,7 @@ spec fn is_first_down_to(found: Minute?, spots: [Spot], target: Degrees, now: Mi
 
 fn fan_state(history: History, weather: Weather, block: Block) -> Fan {
   if block.minutes_to_fan is none { return :absent }
-  runs = history.fan_runs(block.name, weather.night, weather.now)
+  runs = fan_runs(history, block.name, weather.night, weather.now)
   if runs.last() is some(run) and run.until is none { :running(run.from) } else { :idle }
 }
 

@@ -1,9 +1,9 @@
+import ./entry { Entry }
 import ./fixtures/deaths { Death }
 import ./fixtures/nights {
   by_hand, clear_night, clock, fan_switch, history_of, northern_night, reading, rounded,
 }
 import ./fixtures/sites { small_site }
-import ./history { Entry }
 import ./site { Repetition, Rules }
 import ./units { Temperature }
 

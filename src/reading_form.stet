@@ -1,6 +1,6 @@
 // The dialog for a thermometer that the adviser reads by hand.
 import extra/term_ui as ui
-import ./history { Event }
+import ./entry { Event }
 import ./site { Block }
 import ./units { Unit }
 import ./wording

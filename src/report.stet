@@ -1,6 +1,7 @@
 // The record of the cold that each block endured, as CSV.
 import csv
 import ./exposure { Exposure }
+import ./fans { fan_runs }
 import ./history { History }
 import ./night { Night }
 import ./site { Site }
@@ -26,7 +27,7 @@ pub fn cold_record(site: Site, history: History, now: Minute) -> Text {
       for block in orchard.blocks {
         exposure = Exposure.of(history, block, night, now, site.rules)
         lowest = if exposure.lowest is some(known) { "{known}" } else { "" }
-        runs = history.fan_runs(block.name, night, now)
+        runs = fan_runs(history, block.name, night, now)
         fan_minutes = runs.sum(run => (run.until else min(now, night.end())) - run.from)
         for tally in exposure.tallies {
           out.write_row([

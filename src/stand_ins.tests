@@ -2,6 +2,7 @@
 import io
 import system { FakeDisk }
 import ./board { Board }
+import ./entry { Entry }
 import ./fixtures/boards { board_at, expect_to_leave, is_about, low_of, outlook_of }
 import ./fixtures/deaths { Air, DarkTime, Death, last_change }
 import ./fixtures/nights {
@@ -10,7 +11,6 @@ import ./fixtures/nights {
 }
 import ./fixtures/screens { log, screen_at, watching }
 import ./fixtures/sites { equator_site }
-import ./history { Entry }
 import ./units { Degrees, Minute, Temperature }
 
 with Fs, Disk, FileInfo, FileControl = FakeDisk.new()

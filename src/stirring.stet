@@ -1,5 +1,6 @@
 // Which readings a fan has had a hand in. They say nothing of how the night itself is cooling.
-import ./history { FanRun, History }
+import ./fans { FanRun, fan_runs }
+import ./history { History }
 import ./night { Night }
 import ./site { Site }
 import ./units { Minute }
@@ -13,7 +14,7 @@ pub type Stirring { runs: Map<Text, List<FanRun>> }
 pub fn Stirring.of(site: Site, history: History, night: Night, now: Minute) -> Stirring {
   var runs = Map<Text, List<FanRun>>()
   for block in site.blocks() {
-    block_runs = history.fan_runs(block.name, night, now)
+    block_runs = fan_runs(history, block.name, night, now)
     for sensor in block.sensors { runs.get_or_insert(sensor, []).extend(block_runs) }
   }
 

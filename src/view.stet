@@ -5,7 +5,8 @@ import ./app { App }
 import ./board { Row }
 import ./chart
 import ./details
-import ./history { Event, History }
+import ./entry { Event }
+import ./history { History }
 import ./reading_form { ReadingForm }
 import ./round_panel
 import ./units { moment_of }

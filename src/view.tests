@@ -1,9 +1,9 @@
+import ./entry { Entry }
 import ./fixtures/nights {
   clear_night, clearing, clearing_night, equator_clear, fan_switch, reading, rounded,
 }
 import ./fixtures/screens { Screen, screen_at }
 import ./fixtures/sites { equator_site, site_json, site_of, small_site }
-import ./history { Entry, History }
 import ./site { Block, Site }
 import ./units { Degrees, Minute, Temperature }
 

@@ -1,5 +1,7 @@
 // These tests follow a night from the loggers' files to the screen.
 import system { FakeDisk }
+import ./entry { Entry }
+import ./fans { fan_runs }
 import ./fixtures/boards { board_at, expect_to_leave, is_about, low_of, outlook_of }
 import ./fixtures/nights {
   by_hand, clear_night, clearing_night, clock, equator_clear, fan_switch, holding, northern_night,
@@ -7,7 +9,6 @@ import ./fixtures/nights {
 }
 import ./fixtures/screens { Screen, log, screen_at, watching }
 import ./fixtures/sites { block_with, equator_site, site_of }
-import ./history { Entry }
 import ./report
 import ./site { Block, Site }
 import ./units { Minute, Temperature }
@@ -143,7 +144,7 @@ test "a start that's undone in the same minute leaves the adviser where they wer
   var watch = with_a_fan_due()
   _ = watch.press("ff")
   watch.expect_to_show(["you're at base", "the fan in A, 25m away"])
-  expect watch.history().fan_runs("A", northern_night(), clock("03:50")).is_empty()
+  expect fan_runs(watch.history(), "A", northern_night(), clock("03:50")).is_empty()
 
   _ = watch.press("\x1b[Bh\x1b[Aff")
   watch.expect_to_show(["you're at C", "the fan in A, 10m away"])

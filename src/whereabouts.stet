@@ -1,6 +1,7 @@
 // Where the adviser is: at the base, at a block, or on a trip to a fan.
 import ./drives { Drives }
-import ./history { Action, History }
+import ./entry { Action }
+import ./history { History }
 import ./night { Night }
 import ./round { Place, travel_minutes }
 import ./units { Minute }

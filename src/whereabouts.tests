@@ -1,5 +1,5 @@
+import ./entry { Entry, Event }
 import ./fixtures/nights { clock, fan_switch, history_of, northern_night }
-import ./history { Entry, Event }
 
 test "the adviser is where they last arrived" {
   var history = History.new()
