@@ -5,7 +5,7 @@ import ./units { Degrees, Minute, Temperature }
 // A running fan evens the air out, so the pole has to be clearly colder before that means harm.
 const harmful_lapse: Degrees = 0.5
 
-pub type Fan = absent | idle | running(since: Minute)
+pub type Fan = absent | idle | running
 
 pub data Facts {
   // The coldest of the block's bud sensors, whether measured or estimated.
@@ -46,7 +46,7 @@ pub fn advise(facts: Facts, rules: Rules) -> Advice {
       and facts.buds is not none
       and facts.due is none
       and facts.is_foreseeable
-      and facts.fan is not :running(_))
+      and facts.fan is not :running)
 
   // A fan is never started into air that would chill the buds, or stopped on a guess.
   claim if result is :start_fan {
@@ -55,7 +55,7 @@ pub fn advise(facts: Facts, rules: Rules) -> Advice {
 
   claim if result is :can_stop | :check_fan { not facts.is_estimated }
 
-  if facts.fan is :running(_) { return advise_running(facts) }
+  if facts.fan is :running { return advise_running(facts) }
   buds = facts.buds else return :no_data
   if facts.due is none {
     return if facts.is_foreseeable and not facts.is_estimated { :safe } else { :watch }

@@ -11,7 +11,7 @@ const threatened = Facts {
 }
 
 const mild = Facts { ..threatened, due: none }
-const running = Facts { ..threatened, fan: :running(50) }
+const running = Facts { ..threatened, fan: :running }
 
 expect advise(Facts { ..threatened, above: 1.5 }, rules) == :start_fan
 expect advise(Facts { ..threatened, above: 1.4 }, rules) == :no_good

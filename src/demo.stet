@@ -14,20 +14,20 @@ const site_file: [u8] = embed "../example/orchards.json"
 
 const minutes_between_readings = 5
 
-// A bud sensor in the simulation. It cools from `at_sunset` at `rate`, and `inversion` is how much
-// warmer its pole will be by sunrise. `dies_after` is in minutes from sunset.
-data Place { sensor: Str, at_sunset: F64, rate: F64, inversion: F64, dies_after: Int? = none }
+// The made-up air at one bud sensor. It cools from `at_sunset` at `rate`, and `inversion` is how
+// much warmer its pole will be by sunrise. `dies_after` is in minutes from sunset.
+data Climate { sensor: Str, at_sunset: F64, rate: F64, inversion: F64, dies_after: Int? = none }
 
-const places = [
-  Place { sensor: "creek-1", at_sunset: 7.0, rate: 0.45, inversion: 5.5 },
-  Place { sensor: "creek-2", at_sunset: 7.6, rate: 0.44, inversion: 4.6 },
-  Place { sensor: "house", at_sunset: 8.5, rate: 0.40, inversion: 4.0 },
-  Place { sensor: "bench", at_sunset: 9.5, rate: 0.34, inversion: 2.0 },
-  Place { sensor: "swale-1", at_sunset: 7.2, rate: 0.43, inversion: 5.0, dies_after: 200 },
-  Place { sensor: "swale-2", at_sunset: 8.1, rate: 0.42, inversion: 3.8 },
-  Place { sensor: "pond", at_sunset: 7.5, rate: 0.41, inversion: 4.0 },
-  Place { sensor: "gap", at_sunset: 7.0, rate: 0.38, inversion: 0.7 },
-  Place { sensor: "top", at_sunset: 10.0, rate: 0.31, inversion: 1.0, dies_after: 330 },
+const climates = [
+  Climate { sensor: "creek-1", at_sunset: 7.0, rate: 0.45, inversion: 5.5 },
+  Climate { sensor: "creek-2", at_sunset: 7.6, rate: 0.44, inversion: 4.6 },
+  Climate { sensor: "house", at_sunset: 8.5, rate: 0.40, inversion: 4.0 },
+  Climate { sensor: "bench", at_sunset: 9.5, rate: 0.34, inversion: 2.0 },
+  Climate { sensor: "swale-1", at_sunset: 7.2, rate: 0.43, inversion: 5.0, dies_after: 200 },
+  Climate { sensor: "swale-2", at_sunset: 8.1, rate: 0.42, inversion: 3.8 },
+  Climate { sensor: "pond", at_sunset: 7.5, rate: 0.41, inversion: 4.0 },
+  Climate { sensor: "gap", at_sunset: 7.0, rate: 0.38, inversion: 0.7 },
+  Climate { sensor: "top", at_sunset: 10.0, rate: 0.31, inversion: 1.0, dies_after: 330 },
 ]
 
 pub type Demo {
@@ -62,14 +62,15 @@ pub fn Demo.advance(edit self) {
   for block in @site.blocks() {
     is_fanned = fan_runs(@history, block.name, @night, @now).any(run => run.until is none)
     for i, sensor in block.sensors {
-      place = places.first_where(place => place.sensor == sensor) else panic("{sensor} has a place")
-      (buds, above) = place.air(@night, @now)
+      climate = climates.first_where(climate => climate.sensor == sensor)
+        else panic("{sensor} has a climate")
+      (buds, above) = climate.air(@night, @now)
       edit lift = @lifts.get_or_insert(sensor, 0.0)
       lift += ((if is_fanned { (above - buds) / 2.0 } else { 0.0 }) - lift) * 0.15
       warmed = buds + lift
 
       if @now % minutes_between_readings != 0 { continue }
-      is_dead = place.dies_after is some(minutes) and @now > @night.sunset + minutes
+      is_dead = climate.dies_after is some(minutes) and @now > @night.sunset + minutes
       if not is_dead { @report(sensor, warmed) }
       if i == 0 and block.pole is some(pole) { @report(pole, above) }
     }
@@ -77,7 +78,7 @@ pub fn Demo.advance(edit self) {
 }
 
 // Returns the temperatures at bud height and on the pole, with no fan.
-fn Place.air(self, night: Night, now: Minute) -> (F64, F64) {
+fn Climate.air(self, night: Night, now: Minute) -> (F64, F64) {
   dark = F64(min(now, night.sunrise) - night.sunset)
   if dark < 0.0 { return (@at_sunset - dark * 0.04, @at_sunset - dark * 0.03) }
 

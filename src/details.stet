@@ -60,7 +60,7 @@ fn errand(app: App, outlook: Outlook) -> Text {
   }
 
   stop = app.board.stop_at(outlook.block.name) else panic("a fan to start is on the round")
-  if stop.earliest > stop.machine.due {
+  if stop.minutes_late() > 0 {
     return "The soonest that you can have the fan on is {clock(app, stop.earliest)}."
   }
 

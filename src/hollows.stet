@@ -22,9 +22,7 @@ const fitting_rounds = 30
 data Sample { temperatures: List<(Size, F64)>, weight: F64 }
 
 // How much warmer than the average each bud sensor runs. A hollow's offset is negative.
-pub type Hollows { offsets: Map<Text, F64> = Map() }
-
-pub fn Hollows.unlearned() -> Hollows { Hollows {} }
+pub type Hollows { offsets: Map<Text, F64> }
 
 // The samples of the nights before this one, and the hollows as of those of tonight's samples that
 // have been asked for.

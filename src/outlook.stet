@@ -27,7 +27,7 @@ pub fn Outlook.of(site: Site, history: History, survey: Survey, block: Block) ->
   claim result.is_honest(site, history, weather)
 
   // A fan only counts as running, and so is only left off the round, if it was switched on tonight.
-  claim (result.facts.fan is :running(_))
+  claim (result.facts.fan is :running)
     == (block.minutes_to_fan is not none
       and is_switched_on(history, block.name, weather.night, weather.now))
 
@@ -125,7 +125,7 @@ spec fn is_first_down_to(found: Minute?, spots: [Spot], target: Degrees, now: Mi
 fn fan_state(history: History, weather: Weather, block: Block) -> Fan {
   if block.minutes_to_fan is none { return :absent }
   runs = fan_runs(history, block.name, weather.night, weather.now)
-  if runs.last() is some(run) and run.until is none { :running(run.from) } else { :idle }
+  if runs.last() is some(run) and run.until is none { :running } else { :idle }
 }
 
 // Returns how cold the block is expected to be at a later minute, or none if there's no fit.
@@ -141,7 +141,7 @@ pub fn Outlook.projected(self, minute: Minute) -> Degrees? {
 pub spec fn Outlook.keeps_fan_rule(self, site: Site, history: History, weather: Weather) -> Bool {
   (@advice is :start_fan)
     == (@block.minutes_to_fan is not none
-      and @facts.fan is not :running(_)
+      and @facts.fan is not :running
       and @facts.due is not none
       and @block.pole is some(pole)
       and believed(site, history, weather, pole) is some(above)

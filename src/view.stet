@@ -92,7 +92,7 @@ fn block_keys(edit app: App) -> Event? {
   block = row.outlook.block
   var event: Event? = none
   if row.outlook.facts.fan is not :absent {
-    is_on = row.outlook.facts.fan is :running(_)
+    is_on = row.outlook.facts.fan is :running
     if ui.is_pressed(:char('f'), help: if is_on { "fan stopped" } else { "fan started" }) {
       event = :fan(block.name, not is_on)
     }

@@ -9,6 +9,10 @@ import ./units { Degrees, Minute, moment_of }
 pub const urgent = Style { color: :red, bold: true }
 pub const caution = Style { color: :yellow }
 pub const muted = Style { dim: true }
+const reassuring = Style { color: :green }
+
+// For a danger that no fan is to be started against.
+const helpless = Style { color: :magenta }
 
 pub fn clock(app: App, minute: Minute) -> Text {
   time = app.local.to_local(moment_of(minute)).time
@@ -38,15 +42,15 @@ pub fn time_left(app: App, outlook: Outlook) -> Text {
 
 table brief(advice: Advice) -> (Str, Style) {
   :start_fan    => ("GO NOW: start fan", urgent)
-  :no_good      => ("fan would do no good", Style { color: :magenta })
-  :unmeasured   => ("no fan: air unmeasured", Style { color: :magenta })
-  :no_fan       => ("at risk, has no fan", Style { color: :magenta })
+  :no_good      => ("fan would do no good", helpless)
+  :unmeasured   => ("no fan: air unmeasured", helpless)
+  :no_fan       => ("at risk, has no fan", helpless)
   :keep_running => ("fan running", Style { color: :cyan })
   :check_fan    => ("CHECK FAN: cold above", urgent)
-  :can_stop     => ("fan can stop", Style { color: :green })
+  :can_stop     => ("fan can stop", reassuring)
   :no_data      => ("NO DATA", urgent)
   :watch        => ("keep watch", caution)
-  :safe         => ("safe", Style { color: :green })
+  :safe         => ("safe", reassuring)
 }
 
 // The advice in a few words, for the table.
@@ -157,13 +161,13 @@ fn idle_headline(app: App) -> Run {
       "has reached its limit"
     }
 
-    return Run { text: "No fan to start, but {block} {news}.", style: brief(:no_good).1 }
+    return Run { text: "No fan to start, but {block} {news}.", style: helpless }
   }
 
   if app.board.closest_if_harmless(app.site.rules.margin) is some((block, clearance)) {
     return Run {
       text: "All safe. The closest is {block}, with a low {clearance}° above its limit.",
-      style: brief(:safe).1,
+      style: reassuring,
     }
   }
 
@@ -171,6 +175,6 @@ fn idle_headline(app: App) -> Run {
 }
 
 fn lateness(stops: [Stop]) -> Text {
-  late = stops.count(stop => stop.earliest > stop.machine.due)
+  late = stops.count(stop => stop.minutes_late() > 0)
   if late == 0 { "" } else { " {late.with_noun("fan", "fans")} will be late." }
 }
