@@ -3,29 +3,21 @@
 report with minutes that are counted here from the raw readings."""
 import csv
 import io
-import json
-import os
 import random
-import subprocess
-import time
+
+import farm
 
 BLOCKS, DAYS, STEP, DEAD_AFTER = 40, 45, 5, 15
 FIRST_NOON = 1_772_366_400 // 60  # 2026-03-01T12:00Z, which starts a night at longitude 0
 THRESHOLDS = (0, -22)  # in tenths, like the readings
 
-blocks = [
-    {"name": f"Block {n}", "tolerates": -2.2, "also_count": [0], "sensors": [f"{n}a", f"{n}b"],
-     "pole": f"{n}p", "minutes_to_fan": 5}
-    for n in range(BLOCKS)
-]
-orchards = [{"name": "Home", "drive_minutes": 5, "blocks": blocks}]
-os.makedirs("farm/logs")
-with open("farm/orchards.json", "w") as file:
-    json.dump({"unit": "C", "latitude": 45, "longitude": 0, "orchards": orchards}, file)
+blocks = [farm.block(f"Block {n}", [f"{n}a", f"{n}b"], f"{n}p", also_count=[0])
+          for n in range(BLOCKS)]
+farm.make([farm.orchard(blocks)], latitude=45)
 
 rng = random.Random(1)
 minutes = range(FIRST_NOON, FIRST_NOON + DAYS * 1440)
-stamps = {minute: time.strftime("%Y-%m-%dT%H:%MZ", time.gmtime(minute * 60)) for minute in minutes}
+stamps = {minute: farm.stamp(minute) for minute in minutes}
 cold_minutes = {(n, threshold): set() for n in range(BLOCKS) for threshold in THRESHOLDS}
 for n in range(BLOCKS):
     with open(f"farm/logs/{n}.csv", "w") as file:
@@ -48,10 +40,8 @@ for (n, threshold), cold in cold_minutes.items():
         key = (stamps[noon][:10], f"Block {n}", f"{threshold / 10}")
         expected[key] = len(cold.intersection(range(noon, noon + 1440)))
 
-started = time.time()
-result = subprocess.run([os.environ["PROGRAM"], "farm", "--report"], capture_output=True, text=True)
-print(f"the report took {time.time() - started:.1f} s")
-assert (result.returncode, result.stderr) == (0, ""), result.stderr
-rows = csv.DictReader(io.StringIO(result.stdout))
+seconds, report = farm.report()
+print(f"the report took {seconds:.1f} s")
+rows = csv.DictReader(io.StringIO(report))
 found = {(row["night"], row["block"], row["threshold"]): int(row["minutes_below"]) for row in rows}
 assert found == expected
