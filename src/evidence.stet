@@ -24,6 +24,7 @@ pub type Testimony {
   // When it went wrong, if it's distrusted.
   wrong_since: Minute?,
   sunset: Minute,
+  // The last minute that it covers.
   through: Minute,
   dead_after: Int,
 }
@@ -178,11 +179,10 @@ pub fn Testimony.last_stand_in(self, now: Minute) -> Measurement? {
 // checks count for nothing.
 pub fn Testimony.cold_checks(self, from: Minute, through: Minute) -> List<Measurement> {
   since = @stand_ins(from, through).last()?.minute else from
-  @by_hand.between(since, through)
-    .filter_map(reading => reading.measurement())
-    .filter(
-      check => @own_reading(check.minute) is some(own) and check.temperature < own.temperature
-    )
+  taken = @by_hand.between(since, through).filter_map(reading => reading.measurement())
+  taken.filter(check => {
+    @own_reading(check.minute) is some(own) and check.temperature < own.temperature
+  })
 }
 
 // Returns what it says of the hollows at this minute: the colder of its number and its stand-in.

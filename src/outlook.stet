@@ -52,8 +52,8 @@ pub fn Outlook.of(site: Site, history: History, survey: Survey, block: Block) ->
     result.facts.due is some(due) and weather.now <= due <= limit and result.advice is not :safe
   }
 
-  // Until the cooling is over, "safe" takes a fit that isn't in doubt, and air that no fan has
-  // stirred.
+  // Until the cooling is over, "safe" takes a fit that doesn't rest on distrusted sensors, and air
+  // that no fan has stirred.
   claim if result.advice is :safe and weather.now < weather.night.coldest() {
     weather.cooling.overall is not none
       and not weather.cooling.rests_on_distrusted

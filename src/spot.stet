@@ -71,7 +71,6 @@ pub spec fn Spot.is_spot_of(
     and @is_measured == (shown is not none)
     and if shown is some(number) {
       start = if is_distrusted { number } else { logged else number }
-
       @temperature is some(taken) and taken == number and any heading in @headings {
         heading.temperature == start and identical(heading.curve, weather.cooling.curve(sensor))
       }

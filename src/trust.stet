@@ -10,7 +10,6 @@ import ./night { Night }
 import ./site { Site }
 import ./stirring { Stirring }
 import ./stuck
-import ./stuck
 import ./units { Degrees, Minute, Temperature }
 import ./weather { Weather }
 
@@ -84,6 +83,7 @@ pub fn testimony_of(site: Site, history: History, weather: Weather, sensor: Str)
   }
 }
 
+// A pole isn't tested against the cooling.
 pub fn air_above(site: Site, history: History, weather: Weather, pole: Str) -> Temperature? {
   require weather.night.start <= weather.now < weather.night.end()
   claim result == believed(site, history, weather, pole)
@@ -103,10 +103,6 @@ pub spec fn believed(site: Site, history: History, weather: Weather, sensor: Str
   history.measured(sensor, weather.now, site.rules.dead_after)
 }
 
-pub spec fn is_discredited(site: Site, history: History, weather: Weather, sensor: Str) -> Bool {
-  is_held_or_ahead(history, sensor, weather.night, weather.now, site.rules)
-}
-
 // The same for a bud sensor, which is also stuck if it has missed the cooling.
 pub spec fn known(site: Site, history: History, weather: Weather, sensor: Str) -> Temperature? {
   if has_missed_cooling(site, history, weather, sensor) {
@@ -114,6 +110,10 @@ pub spec fn known(site: Site, history: History, weather: Weather, sensor: Str) -
   }
 
   believed(site, history, weather, sensor)
+}
+
+pub spec fn is_discredited(site: Site, history: History, weather: Weather, sensor: Str) -> Bool {
+  is_held_or_ahead(history, sensor, weather.night, weather.now, site.rules)
 }
 
 // `missed_fall` has its own claim, of what it measures.
