@@ -15,36 +15,7 @@ pub proof fn is_held_from_earlier(
   }
 
   if history.logged.get(sensor) is some(series) {
-    spec before = numbers_in(series.readings, earlier, min(since - 1, now))
-    spec after = numbers_in(series.readings, since, now)
     numbers_split(series.readings, earlier, since, now)
-    prove history.logged_readings(sensor, since, now)
-        .filter(reading => reading.temperature is not none)
-      == after
-    prove history.logged_readings(sensor, earlier, now)
-        .filter(reading => reading.temperature is not none)
-      == before + after
-    ends_the_same(before, after, minutes)
-  }
-}
-
-spec fn ends_held(numbers: [Reading], minutes: Int) -> Bool {
-  any first in 0..numbers.size { is_held_from(numbers, first, minutes) }
-}
-
-spec fn is_held_from(numbers: [Reading], first: Int, minutes: Int) -> Bool {
-  0 <= first < numbers.size
-    and numbers[numbers.size - 1].minute - numbers[first].minute >= minutes
-    and every i in first..numbers.size { numbers[i].temperature == numbers[first].temperature }
-}
-
-proof fn ends_the_same(before: [Reading], after: [Reading], minutes: Int) {
-  claim if ends_held(after, minutes) { ends_held(before + after, minutes) }
-
-  prove every first in 0..after.size {
-    if is_held_from(after, first, minutes) {
-      is_held_from(before + after, before.size + first, minutes)
-    }
   }
 }
 
