@@ -1,7 +1,8 @@
 # The Orchard's Frost Night
 
-An overnight board for a crop adviser. It fits the night's cooling, projects it for each orchard
-block, and says when to leave to start each wind machine, and where one would do no good.
+This is an overnight board for a crop adviser who watches several orchards on a frost night. It reads their
+thermometers, fits the night's cooling, and projects it for each block. It says when to leave to start each wind
+machine, and where one would do no good. It also keeps a record of the cold that each block endured.
 
      Sun 11 Apr 03:07 · sunrise 06:22 · falling 0.5°C in 1h · you're at Creek cherries
     GO NOW to start the fan in Swale apricots, 27m away. 1 fan will be late.
@@ -12,25 +13,54 @@ block, and says when to leave to start each wind machine, and where one would do
     House apples      0.1      -2.2  -1.8     -  +3.3    0m  fan: leave by 05:03
     Bench pears       2.4      -2.8   0.5     -     -    0m  safe
 
-Below that are the selected block's reasons, record and chart. The bell rings when it's time to go.
-
-With no fan to start and no trip under way, the headline is the first of these that fits:
-
-| Headline | When |
-|-|-|
-| No fan to start, but B reaches its limit at 02:40. | A block will reach its limit. It names the one that's highest in the table, in magenta. Once its time left is NONE, it says "B has reached its limit" |
-| All safe. The closest is B, with a low 1.8° above its limit. | Every block has a Low that's more than the margin above its limit, and no fan is running or stopped less than 30 minutes ago. Every row has to say "safe" too, so **one estimated block holds it back.** It's in green, and names the block whose Low is least above its own limit, or of equals, the higher in the table |
-| No fan to start for now. | Otherwise: it's too soon to tell, a block will come within the margin, a fan has been running, or a sensor is dead |
+Below the table are the chosen block's reasons, record and chart. The bell rings when it's time to go.
 
 ## Running it
 
-    stet release -o out/frost    # builds it
-    out/frost --demo             # a made-up night in three minutes; p pauses
+Build the program, and watch it play a made-up night in three minutes. Press `p` to pause, and `q` to quit.
 
-    mkdir -p farm/logs && cp example/orchards.json farm
-    echo "$(date +%Y-%m-%dT%H:%M),creek-1,-0.4" >> farm/logs/home.csv
-    out/frost farm               # tonight's board
-    out/frost farm --report      # each night's minutes below each threshold, as CSV
+    stet release -o out/frost
+    out/frost --demo
+
+A real site is a folder that holds orchards.json and logs/. This example makes one, with a few lines from one night,
+and asks for the report of each night's minutes below each threshold.
+
+```sh
+mkdir -p farm/logs
+cp example/orchards.json farm
+cat > farm/logs/home.csv <<'END'
+2026-04-11T03:00-07:00,creek-1,-1.9
+2026-04-11T03:10-07:00,creek-1,-2.4
+2026-04-11T03:15-07:00,creek-2,-2.3
+2026-04-11T03:20-07:00,Creek cherries,on
+2026-04-11T03:25-07:00,creek-1,0.4
+2026-04-11T03:25-07:00,creek-2,0.6
+2026-04-11T06:50-07:00,Creek cherries,off
+END
+out/frost farm --report
+```
+
+It prints this. Creek cherries was below -2.2 from 03:10 until 03:25, and the five minutes that both of its sensors
+reported are counted once.
+
+```csv
+night,orchard,block,threshold,minutes_below,lowest,dead_sensor_minutes,fan_minutes
+2026-04-10,Home Ranch,Creek cherries,0.0,25,-2.4,642,210
+2026-04-10,Home Ranch,Creek cherries,-2.2,15,-2.4,642,210
+2026-04-10,Home Ranch,Creek cherries,-3.9,0,-2.4,642,210
+2026-04-10,Home Ranch,House apples,-2.2,0,,668,0
+2026-04-10,Home Ranch,Bench pears,-2.8,0,,668,0
+2026-04-10,Ortega's,Swale apricots,-2.2,0,,668,0
+2026-04-10,Ortega's,Swale apricots,-5.6,0,,668,0
+2026-04-10,Ortega's,Pond peaches,-2.5,0,,668,0
+2026-04-10,Windy Gap,Gap cherries,-2.2,0,,668,0
+2026-04-10,Windy Gap,Hilltop apples,-2.8,0,,668,0
+```
+
+Run `out/frost farm` to see tonight's board. Each block says NO DATA until a logger adds a reading from tonight.
+Read [the limits](#limits) before you rely on it.
+
+### The keys
 
 | Key | What it does |
 |-|-|
@@ -43,15 +73,9 @@ With no fan to start and no trip under way, the headline is the first of these t
 | s | Silences the alarm |
 | ?, q | Explains the columns, and quits |
 
-**The round** is the order in which one person starts the fans. Each order is pictured as driven without a
-pause, and the best has, in turn: the fewest minutes from blocks reaching their limits until their fans are on,
-the fewest minutes that fans are past due, the latest first time to leave, and the fan that's due sooner at the
-first stop that differs. **The best is only found for up to eight fans,** not counting one that you've left for.
-With more, the round is no worse than taking them as they fall due, or than finishing each orchard in turn, so
-it can call a fan late that some other order would reach. A due time that has passed counts as now, so such a
-fan's minutes late are counted from now.
+### Describing a site
 
-**orchards.json** describes the site, as in [the example](example/orchards.json). It's read at the start.
+orchards.json describes the site, as in [the example](example/orchards.json). The program reads it at the start.
 
 | Field | Meaning |
 |-|-|
@@ -67,17 +91,37 @@ fan's minutes late are counted from now.
 | A block's `sensors`, `pole` | The names of its thermometers at bud height, and of the one overhead, if any |
 | A block's `minutes_to_fan` | From the gate until the fan is running. Leave it out if there's no fan |
 
-**logs/** holds any number of .csv files, to which loggers add lines of `time,sensor,temperature`.
-A time is in ISO 8601, and is local unless it has an offset. The board follows the files as they
-grow, and saves what you tell it in logs/board.csv. To correct a mistake, edit the file.
-A line of `time,block,going` in any log counts as a press of `g`, for any block with a fan.
-A line counts once it ends in LF or CR LF, and the report warns of each file whose last one doesn't.
+### The logs
 
-A sensor, at bud height or on a pole, is dead once it has logged one number for `stuck_after_minutes`
-since sunset. **A stuck sensor can pass for that long,** and its block can be called safe meanwhile.
-The count begins at sunset at the earliest, so even one that has held its number all day can pass until
-`stuck_after_minutes` after sunset. A coarse one, which moves in half or whole degrees, may need a longer
-setting.
+logs/ holds any number of .csv files, to which loggers add lines of `time,sensor,temperature`. A time is in ISO 8601,
+and is local unless it has an offset. A line counts once it ends in LF or CR LF, and the report warns of each file
+whose last line doesn't.
+
+The board follows the files as they grow, and saves what you tell it in logs/board.csv. To correct a mistake, edit
+the file. A line of `time,block,going` in any log counts as a press of `g`, for any block with a fan.
+
+### The headline
+
+With no fan to start and no trip under way, the headline is the first of these that fits:
+
+| Headline | When |
+|-|-|
+| No fan to start, but B reaches its limit at 02:40. | A block will reach its limit. It names the one that's highest in the table, in magenta. Once its time left is NONE, it says "B has reached its limit" |
+| All safe. The closest is B, with a low 1.8° above its limit. | Every block has a Low that's more than the margin above its limit, and no fan is running or stopped less than 30 minutes ago. Every row has to say "safe" too, so **one estimated block holds it back.** It's in green, and names the block whose Low is least above its own limit, or of equals, the higher in the table |
+| No fan to start for now. | Otherwise: it's too soon to tell, a block will come within the margin, a fan has been running, or a sensor is dead |
+
+### The round
+
+The round is the order in which one person starts the fans. Each order is pictured as driven without a pause. The
+best one has, in turn, the fewest minutes from blocks reaching their limits until their fans are on, the fewest
+minutes that fans are past due, the latest first time to leave, and the fan that's due sooner at the first stop that
+differs. A due time that has passed counts as now, so such a fan's minutes late are counted from now.
+
+### Dead sensors
+
+A sensor, at bud height or on a pole, is dead while it's silent or faulty. It's also dead once it has logged one
+number for `stuck_after_minutes` since sunset. And it's dead, with a warning, while the logs hold a reading from it
+that's dated more than 5 minutes and at most 24 hours ahead.
 
 A dead bud sensor is estimated. Until the cooling ends, it's no warmer than where it was heading when it last
 changed, or than it was projected to be when another block's fan was started, unless it works again or you read it
@@ -87,13 +131,10 @@ A reading by hand of a sensor that works can only make the projection colder.
 A reading by hand of a dead bud sensor sets the number that it's projected from, whether that's warmer or colder
 than the estimate. From the latest one, it falls at least as steeply as it was projected to when it last changed
 tonight, and at each reading by hand since. That holds while the reading stands and after it lapses, until the
-cooling ends or the sensor works again. **This errs cold if clouds come in:** another reading corrects the number,
-but not how fast it falls. For a stuck sensor, the last change is the one before it first logged the number that it
-holds. One that's ahead, or has logged nothing since sunset, has only its readings by hand to keep to.
+cooling ends or the sensor works again. For a stuck sensor, the last change is the one before it first logged the
+number that it holds. One that's ahead, or has logged nothing since sunset, has only its readings by hand to keep to.
 
-A sensor is also dead, with a warning, while the logs hold a reading from it that's dated more than
-5 minutes and at most 24 hours ahead. **A wrong clock is only noticed while it has lines ahead.** If its
-logger stops, or sends its lines late, old readings can pass for fresh ones.
+[NOTES.md](NOTES.md) has the finer rules.
 
 ## What's proved
 
@@ -106,7 +147,7 @@ worked out from them. They don't rule out a panic. Two gaps apply to every rule 
   the Advice column, and the parts of the headline that are named below. The block, the time to leave and the
   travel that the headline gives for the next fan are only tested.
 
-The rules:
+These rules are proved:
 
 - **Fans.** A fan is recommended only where the block's own pole has a current reading that's at least
   `min_inversion` above the buds, which may be an estimate. Where it has, the fan is recommended if the buds are
@@ -127,8 +168,8 @@ The rules:
 - **The table's order.** A block's time left is until any of its sensors is first projected to be down to the
   limit, and its fan is due when one is down to the margin. Every block has one row, and none is above one that
   has less time left.
-- **Drives.** Each drive takes just as long as the quickest chain of `roads` and `drive_minutes`, and a trip
-  adds the way out to one gate and in from the other. Reading them from orchards.json is only tested.
+- **Drives.** Each drive takes just as long as the quickest chain of `roads` and `drive_minutes`, and the travel to
+  a fan adds the way out to one gate and in from the other. Reading them from orchards.json is only tested.
 - **The round.** Every fan to start is on it once. Leaving at its times has each fan on by when it's due, and
   none of them is earlier than that order of visits needs. A time to leave may already have passed, and then a
   fan will be late.
@@ -150,34 +191,77 @@ The rules:
 
 ## What's only tested
 
-- The projection: the cooling fit, sunset and sunrise, which readings a fan has stirred, the learned
-  hollows and the estimates. They've been tried on made-up nights, and not on a real orchard's. A generated
-  test lets any of the sensors stick or fall silent, and compares the estimates with the truth.
-  Another checks that a sensor that's stuck or ahead doesn't make a different block safe through the fit.
-- That a dead sensor keeps to where it was heading, that a fan never warms another block's estimate, that a
-  reading by hand of a working sensor never makes a Low warmer or a fan due later, and that a number that a sensor
-  was stuck on counts as faults. Each has a generated test. The first two allow a tenth or two for rounding.
-- That reading a dead sensor by hand never makes its cooling gentler. A generated test reads one that has died in
-  each way, and compares the board with those shown at its last change and at each reading, to within a tenth.
-- That the same lines take within three times as long in any order and any files, for the report, the first screen
-  and an edit. A script times eight layouts of 60 days. With 60 sensors that log each minute, a report takes 2 s.
-- Reading and saving the logs, and so that a restart shows the same night. The tests fail the disk and
-  cut the power during a save, cut a line short at every byte, and compare two running boards with a
-  fresh one after generated entries from four writers, generated edits of a log, and generated lines
-  that are dated ahead.
-- Which "going" line counts, when the adviser is expected, and when the trip ends. A generated test compares
-  them with a plain model.
-- How ties between orders are broken, and that a round of over eight fans is no worse than finishing each
-  orchard in turn, and stays on time if it's followed.
-- That keys answer within a quarter of a second with 100 fans. It takes about 0.02 s, with eight nights of logs.
-  With 100 dead sensors and 90 fans started it takes 0.1 to 0.2 s, read by hand or not, and is tested against half
-  a second. Each minute with a reading by hand of a dead sensor adds up to 2 ms, for the rest of the night.
-- The rest of the screen, including the round's panel, and that the most urgent blocks are in sight.
-- The bell, the alarm's other causes, the lowest temperature, the minutes with a dead sensor, and the
-  report. One test checks the report against a separate count of a million readings.
+- The projection is tested on made-up nights. That covers the cooling fit, sunset and sunrise, which readings a fan
+  has stirred, the learned hollows and the estimates. A generated test lets any of the sensors stick or fall silent,
+  and compares the estimates with the truth. Another checks that a sensor that's stuck or ahead doesn't make a
+  different block safe through the fit.
+- Generated tests check that a dead sensor keeps to where it was heading, and that a fan never warms another block's
+  estimate. They allow a tenth or two for rounding. Others check that a reading by hand of a working sensor never
+  makes a Low warmer or a fan due later, and that a number that a sensor was stuck on counts as faults.
+- A generated test checks that reading a dead sensor by hand never makes its cooling gentler. It reads one that has
+  died in each way, and compares the board with those shown at its last change and at each reading, to within a tenth.
+- A script checks that the same lines take within three times as long in any order and any files, for the report,
+  the first screen and an edit. It times eight layouts of 60 days. With 60 sensors that log each minute, a report
+  takes 2 s.
+- Reading and saving the logs are tested, and so is the rule that a restart shows the same night. The tests fail the
+  disk and cut the power during a save, and cut a line short at every byte. They also compare two running boards with
+  a fresh one, after generated entries from four writers, generated edits of a log, and generated lines that are
+  dated ahead.
+- A generated test compares a plain model with which "going" line counts, when the adviser is expected, and when the
+  trip ends.
+- Tests check how ties between orders are broken. They also check that a round of over eight fans is no worse than
+  finishing each orchard in turn, and stays on time if it's followed.
+- A script checks that keys answer within a quarter of a second with 100 fans. They take about 0.02 s, with eight
+  nights of logs. With 100 dead sensors and 90 fans started they take 0.1 to 0.2 s, read by hand or not, and are
+  tested against half a second.
+- The rest of the screen is tested, including the round's panel, and that the most urgent blocks are in sight.
+- So are the bell, the alarm's other causes, the lowest temperature, the minutes with a dead sensor, and the report.
+  One test checks the report against a separate count of a million readings.
 
-## What's checked as it runs
+Some things are checked as the program runs. orchards.json is checked at the start, for its ranges, for names that
+mean two things, and for a road that names an unknown orchard, joins one to itself or is given twice, either way
+round. Each log line is checked as it's read. Arithmetic that overflows panics, and never gives a wrong number.
 
-orchards.json is checked at the start, for its ranges, for names that mean two things, and for a road that
-names an unknown orchard, joins one to itself or is given twice, either way round. Each log line is checked
-as it's read. Arithmetic that overflows panics, and never gives a wrong number.
+## Limits
+
+The projection has been tried on made-up nights, and not on a real orchard's. It can be too warm in these ways:
+
+- **A sensor with no fit of its own last 90 minutes goes by the whole night's fit,** so it can be "All safe" under a
+  sky that has cleared. That happens after an outage or a fan, and with an hourly logger. One wild reading can do the
+  same.
+- **A stuck sensor can pass for `stuck_after_minutes`.** Its block can be called safe meanwhile, and a stuck pole can
+  send you to a fan. The count begins at sunset at the earliest, so even one that has held its number all day can pass
+  until that long after sunset. A coarse one, which moves in half or whole degrees, may need a longer setting.
+- **A wrong clock is only noticed while it has lines ahead.** If its logger stops, or sends its lines late, old
+  readings can pass for fresh ones.
+- **An estimate can lean warm in a hollow,** although it's meant to lean cold.
+
+It can be too cold in these ways:
+
+- **A dead sensor's curve can be far too steep all night,** after a mistyped reading of it, or a true one that's taken
+  soon after it jumped to a wrong number. That calls for the fan hours early, and overstates how much warmer the pole
+  is. Entering another reading doesn't mend it. To mend it, remove that reading's line from logs/board.csv, which you
+  can do while the board runs.
+- **A dead sensor that's read by hand errs cold if clouds come in.** Another reading corrects the number, but not how
+  fast it falls.
+
+The board has these limits:
+
+- "All safe" goes by what's to come, and not by the record. So it can appear once a block that was under its limit has
+  warmed up.
+- No alarm rings when buds pass their limit with no fan to start.
+- The best round is only found for up to eight fans, not counting one that you've left for. With more, the round is no
+  worse than taking them as they fall due, or than finishing each orchard in turn, so it can call a fan late that some
+  other order would reach.
+- A screen of 12 lines may show no block.
+- Each minute with a reading by hand of a dead sensor slows the keys by up to 2 ms, for the rest of the night.
+- Latitudes beyond 65° are refused, since some days there have no sunset.
+
+The logs and the report have these:
+
+- Only .csv files directly in logs/ are read, so a log that's rotated to a name such as home.csv.1 is forgotten, with
+  no warning. A name that begins with a dot is passed over too.
+- The board doesn't warn of a last line with no ending, which it leaves out. Only the report does.
+- The report leaves out a night with no readings, and counts earlier nights by today's `tolerates`.
+- With local times, the report loses the hour that's repeated when the clocks go back, since such a time is taken for
+  the earlier one. A time with an offset has no such trouble.
