@@ -40,7 +40,7 @@ END
 out/frost farm --report
 ```
 
-It prints this. Creek cherries was below -2.2 from 03:10 until 03:25, and the five minutes that both of its sensors
+It prints this. Creek cherries was below -2.2 from 03:10 until 03:25, and the ten minutes that both of its sensors
 reported are counted once.
 
 ```csv
