@@ -12,6 +12,10 @@ const max_clock_error = 24 * 60
 
 // Whether a sensor has a reading, or a fault, that shows its logger's clock to be ahead.
 pub fn is_ahead(history: History, sensor: Str, now: Minute) -> Bool {
+  claim result
+    == (history.logged.get(sensor) is some(series)
+      and any reading in series.readings { 5 < reading.minute - now <= 24 * 60 })
+
   not history.logged_readings(sensor, now + max_minutes_ahead + 1, now + max_clock_error).is_empty()
 }
 

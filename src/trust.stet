@@ -92,7 +92,7 @@ pub fn air_above(site: Site, history: History, weather: Weather, pole: Str) -> T
 }
 
 // What any sensor's place is known to be at. If it's stuck or its clock is ahead, its own number
-// counts for nothing, and only a reading by hand does. `found_at` has its own claim.
+// counts for nothing, and only a reading by hand does. `found_at` and `is_ahead` have claims.
 pub spec fn believed(site: Site, history: History, weather: Weather, sensor: Str) -> Temperature? {
   is_stuck =
     stuck.found_at(history, sensor, weather.night, weather.now, site.rules.stuck_after) is not none
