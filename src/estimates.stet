@@ -25,10 +25,14 @@ pub fn of_dead_sensors(
 ) -> Map<Text, List<Heading>> {
   now = present.now
   dead = evidence.keys().filter(sensor => evidence[sensor].is_dead(now))
-  if dead.is_empty() { return Map() }
 
-  block_runs =
-    site.blocks().map(block => (block, fan_runs(history, block.name, present.night, now)))
+  // Only an estimate keeps to the fans, and finding their runs is slow if each minute is logged.
+  var block_runs = List<BlockRuns>()
+  if dead.any(sensor => not evidence[sensor].has_stand_in(now)) {
+    block_runs =
+      site.blocks().map(block => (block, fan_runs(history, block.name, present.night, now)))
+  }
+
   Map.of(dead, name => {
     (name, DeadSensor { name, testimony: evidence[name], present }.headings(block_runs, edit past))
   })
